@@ -1,0 +1,152 @@
+// The one gate through which the records change. An edit proposes new records, and they're taken
+// only if they keep the rules.
+import time { Date }
+import ./records { Girder, Position, Records, Span }
+
+// Why a change was refused, as a sentence for the engineer.
+pub data Refusal { reason: Text }
+
+pub type Project { pub readonly records: Records }
+  claim is_sound(@records)
+  // No method of a project moves or reassigns an erected girder, including one that's added later.
+  claim every method { keeps_erected(old @records, @records) }
+
+pub spec fn is_sound(records: Records) -> Bool {
+  has_fair_decisions(records)
+    and has_no_girder_twice(records.spans)
+    and has_piers_in_order(records)
+    and every mark, girder in records.girders { girder.mark == mark }
+}
+
+// A pinned or erected girder is in the yard's list, is of its span's type, and is ready in time.
+spec fn has_fair_decisions(records: Records) -> Bool {
+  every span in records.spans {
+    if span.decision.mark() is some(mark) {
+      records.girders.get(mark) is some(girder)
+        and girder.kind == span.kind
+        and girder.ready <= span.date
+    }
+  }
+}
+
+spec fn has_no_girder_twice(spans: [Span]) -> Bool {
+  every later in 0..spans.size {
+    every earlier in 0..later {
+      spans[later].decision is :open
+        or spans[earlier].decision.mark() != spans[later].decision.mark()
+    }
+  }
+}
+
+spec fn has_piers_in_order(records: Records) -> Bool {
+  every span in 0..records.spans.size {
+    records.piers[span].chainage < records.piers[span + 1].chainage
+  }
+}
+
+// All that says which girder went up, where and when.
+data AsBuilt { mark: Text, length: Int?, start: Position, back: Text, ahead: Text, date: Date }
+
+fn as_built(records: Records, span: Size) -> AsBuilt? {
+  :erected(mark, start) = records.spans[span].decision else return none
+  AsBuilt {
+    mark,
+    length: records.girders.get(mark)?.length,
+    start,
+    back: records.piers[span].name,
+    ahead: records.piers[span + 1].name,
+    date: records.spans[span].date,
+  }
+}
+
+// Spans can be added before an erected one, so its number may change.
+spec fn keeps_erected(before: Records, after: Records) -> Bool {
+  every span in 0..before.spans.size {
+    if as_built(before, span) is some(built) {
+      any kept in 0..after.spans.size { as_built(after, kept) == built }
+    }
+  }
+}
+
+pub fn Project.new(take records: Records) -> Project {
+  claim succeeds == is_sound(records)
+  claim if succeeds { result.records == records }
+
+  check_piers(records)
+  check_decisions(records)
+  if records.girders.any((mark, girder) => girder.mark != mark) {
+    fail Refusal { reason: "A girder is filed under another's mark." }
+  }
+
+  Project { records }
+}
+
+pub fn Project.revise(edit self, take next: Records) {
+  claim succeeds == (is_sound(next) and keeps_erected(old @records, next))
+  claim if succeeds { @records == next } else { identical(self, old self) }
+
+  check_erected(@records, next)
+  self = Project(next)
+}
+
+fn check_piers(records: Records) {
+  claim succeeds == has_piers_in_order(records)
+
+  for span in 0..records.spans.size {
+    (back, ahead) = (records.piers[span], records.piers[span + 1])
+    if back.chainage >= ahead.chainage {
+      fail Refusal { reason: "{ahead.name} has to be further along the line than {back.name}." }
+    }
+  }
+}
+
+fn check_decisions(records: Records) {
+  claim succeeds == (has_fair_decisions(records) and has_no_girder_twice(records.spans))
+
+  for at, span in records.spans {
+    mark = span.decision.mark() else continue
+    girder = records.girders.get(mark) else fail Refusal { reason: "There's no girder {mark}." }
+    if not girder.can_serve(span) {
+      fail Refusal { reason: why_not(girder, span, records.span_name(at)) }
+    }
+
+    if records.holder_of(mark) is some(first) and first != at {
+      both = "{records.span_name(first)} and {records.span_name(at)}"
+      fail Refusal { reason: "{mark} can't serve both {both}." }
+    }
+  }
+}
+
+fn why_not(girder: Girder, span: Span, span_name: Str) -> Text {
+  if girder.kind != span.kind {
+    "{girder.mark} is of type {girder.kind.name}, and {span_name} needs {span.kind.name}."
+  } else {
+    "{girder.mark} isn't ready until {girder.ready}, so it can't go on {span_name} on {span.date}."
+  }
+}
+
+fn check_erected(before: Records, after: Records) {
+  claim succeeds == keeps_erected(before, after)
+
+  standing = List.filled_by(after.spans.size, span => as_built(after, span))
+  for span in 0..before.spans.size {
+    built = as_built(before, span) else continue
+    if not standing.has(built) {
+      fail Refusal {
+        reason: "{built.mark} is erected on {before.span_name(span)}, and that can't be changed.",
+      }
+    }
+  }
+}
+
+// A project is saved as its records, and those that break a rule aren't loaded.
+pub Project is StandIn {
+  fn stand_in(self) -> Records { @records }
+
+  fn from_stand_in(take records: Records) -> Project? {
+    claim (result is not none) == is_sound(records)
+    claim if result is some(project) { project.records == records }
+
+    Project(records) catch _ { return none }
+  }
+}

@@ -1,0 +1,55 @@
+import json
+import ./fixtures { line, march, short_box }
+
+fn with_first_erected() -> Records {
+  var records = line([0, 0, 0])
+  records.spans[0].decision = :erected("G0", 100_050)
+  records
+}
+
+// Returns why the change is refused, or "" if it's taken.
+fn refusal_of(change: fn(edit Records)) -> Text {
+  var project = Project(with_first_erected()) catch refusal { panic("{refusal.reason}") }
+  var next = with_first_erected()
+  change(edit next)
+  project.revise(next) catch refusal { return refusal.reason }
+  ""
+}
+
+test "a girder serves one span, of its own type, once it's ready" {
+  expect refusal_of(it => it.spans[1].decision = :pinned("G2", 0)) == ""
+  expect refusal_of(it => it.spans[1].decision = :pinned("G9", 0)) == "There's no girder G9."
+  expect refusal_of(it => it.spans[1].decision = :pinned("G0", 0))
+    == "G0 can't serve both P0–P1 and P1–P2."
+  expect refusal_of(it => it.spans[1] = Span {
+    kind: short_box,
+    date: march(11),
+    decision: :pinned("G1", 0),
+  }) == "G1 is of type 32 m, and P1–P2 needs 24 m."
+
+  expect refusal_of(it => it.girders["G0"].ready = march(10)) == ""
+  expect refusal_of(it => it.girders["G0"].ready = march(11))
+    == "G0 isn't ready until 2027-03-11, so it can't go on P0–P1 on 2027-03-10."
+}
+
+test "an erected girder stays as it was built" {
+  refusal = "G0 is erected on P0–P1, and that can't be changed."
+  expect refusal_of(it => it.spans[0].decision = :open) == refusal
+  expect refusal_of(it => it.spans[0].decision = :erected("G0", 100_051)) == refusal
+  expect refusal_of(it => it.spans[0].decision = :erected("G1", 100_050)) == refusal
+  expect refusal_of(it => it.spans[0].date = march(12)) == refusal
+  expect refusal_of(it => it.girders["G0"].length += 1) == refusal
+  expect refusal_of(it => it.piers[1].name = "P1a") == refusal
+}
+
+test "a pier under an erected girder can be surveyed again, but can't pass its neighbour" {
+  expect refusal_of(it => it.piers[1].chainage += 4) == ""
+  expect refusal_of(it => it.piers[1].chainage = it.piers[2].chainage)
+    == "P2 has to be further along the line than P1."
+}
+
+test "a saved project reads back, unless it has been made to break a rule" {
+  saved = json.encode(Project(with_first_erected()))
+  expect json.try_decode<Project>(saved)?.records == with_first_erected()
+  expect json.try_decode<Project>(saved.replace("2027-03-10", "2027-02-10")) is none
+}

@@ -1,0 +1,66 @@
+// What the engineer has entered. Every distance is a whole number of millimetres. "Back" is toward
+// the start of the line, and "ahead" is toward its end.
+import json { Json }
+import time { Date }
+
+// A distance from the railway's origin, up to DK9999+999.999.
+pub type Chainage = Int where 0 <= it <= 9_999_999_999
+
+// Where the end of a girder lies, which can be a little way outside the surveyed piers.
+pub type Position = Int where -1_000_000 <= it <= 10_001_000_000
+
+pub type Length = Int where 1000 <= it <= 200_000
+pub type Setback = Int where 0 <= it <= 5000
+pub type Limit = Int where 0 <= it <= 500
+
+// How far a girder lies ahead of the place where it would be centred between its seats.
+pub type Shift = Int where -500 <= it <= 500
+
+// `bearing` is how far a bearing may be from the centre of its seat, in either direction.
+pub data Tolerances { bearing: Limit, min_joint: Limit, max_joint: Limit }
+  where min_joint <= max_joint
+
+// A type of girder, as it's drawn. `inset` is the distance from each end to the bearing there.
+pub data Kind { name: Text, length: Length, inset: Setback }
+
+pub data Girder { mark: Text, kind: Kind, length: Length, ready: Date }
+
+// The two seats are measured from `chainage`, which is the pier's centre line. At either end of the
+// line it's the face of the abutment's wall instead, and only one of the seats is used.
+pub data Pier { name: Text, chainage: Chainage, back_seat: Setback, ahead_seat: Setback }
+
+// A pin follows its seats when the survey is corrected. An erected girder has a position of its
+// own, so that no correction can move it.
+pub type Decision = open | pinned(mark: Text, shift: Shift) | erected(mark: Text, start: Position)
+
+// `date` is the day of erection, whether planned or past. The `intended` girder may not be cast
+// yet.
+pub data Span { kind: Kind, date: Date, intended: Text? = none, decision: Decision = :open }
+
+// Span 0 lies between piers 0 and 1, and so on. Girders are kept under their marks.
+pub data Records {
+  title: Text,
+  tolerances: Tolerances,
+  kinds: List<Kind>,
+  piers: List<Pier> = [],
+  spans: List<Span> = [],
+  girders: Map<Text, Girder> = Map(),
+} where spans.size == max(piers.size - 1, 0)
+
+pub Records is Json
+
+pub fn Decision.mark(self) -> Text? {
+  match self {
+    :open => none
+    :pinned(mark, _) | :erected(mark, _) => mark
+  }
+}
+
+pub fn Girder.can_serve(self, span: Span) -> Bool { @kind == span.kind and @ready <= span.date }
+
+pub fn Records.span_name(self, span: Size) -> Text { "{@piers[span].name}–{@piers[span + 1].name}" }
+
+// The span that has this girder pinned or erected.
+pub fn Records.holder_of(self, mark: Str) -> Size? {
+  @spans.find_where(span => span.decision.mark() == mark)
+}

@@ -1,0 +1,99 @@
+// Measures girders against their seats and against each other.
+import ./range { Range, around, exactly }
+import ./records { Girder, Position, Records, Shift }
+
+// A girder, and the chainage of its back end.
+pub data Placement { girder: Girder, start: Position }
+
+// What lies on each span, if anything does.
+pub type Layout = List<Placement?>
+
+pub fn Placement.end(self) -> Int { @start + @girder.length }
+
+// Where a girder on this span starts, if its back bearing is on the centre of its seat.
+pub fn ideal_start(records: Records, span: Size) -> Int {
+  pier = records.piers[span]
+  pier.chainage + pier.ahead_seat - records.spans[span].kind.inset
+}
+
+// Where a girder on this span ends, if its ahead bearing is on the centre of its seat.
+pub fn ideal_end(records: Records, span: Size) -> Int {
+  pier = records.piers[span + 1]
+  pier.chainage - pier.back_seat + records.spans[span].kind.inset
+}
+
+// The length of a girder that would have both bearings on the centres of their seats.
+pub fn ideal_length(records: Records, span: Size) -> Int {
+  ideal_end(records, span) - ideal_start(records, span)
+}
+
+// Where a girder starts when its bearings share its error, to within a millimetre.
+pub fn centred_start(records: Records, span: Size, girder: Girder) -> Int {
+  (ideal_start(records, span) + ideal_end(records, span) - girder.length).floor_div(2)
+}
+
+pub fn place(records: Records, span: Size, girder: Girder, shift: Shift) -> Placement {
+  Placement { girder, start: Position(centred_start(records, span, girder) + shift) }
+}
+
+pub fn shift_of(records: Records, span: Size, placement: Placement) -> Int {
+  placement.start - centred_start(records, span, placement.girder)
+}
+
+// How far the back bearing and the ahead bearing lie ahead of the centres of their seats.
+pub fn bearing_offsets(records: Records, span: Size, placement: Placement) -> (Int, Int) {
+  (placement.start - ideal_start(records, span), placement.end() - ideal_end(records, span))
+}
+
+pub fn is_seated(records: Records, span: Size, placement: Placement) -> Bool {
+  (back, ahead) = bearing_offsets(records, span, placement)
+  max(back.abs(), ahead.abs()) <= records.tolerances.bearing
+}
+
+pub fn allowed_widths(records: Records) -> Range {
+  Range { low: records.tolerances.min_joint, high: records.tolerances.max_joint }
+}
+
+// Where the face on the back side of a pier's joint is. For an empty span, that's wherever a
+// girder could later end with its bearing in tolerance.
+pub fn face_behind(records: Records, layout: [Placement?], pier: Size) -> Range {
+  if pier == 0 { return exactly(records.piers[0].chainage) }
+  if layout[pier - 1] is some(placement) { return exactly(placement.end()) }
+  around(ideal_end(records, pier - 1), records.tolerances.bearing)
+}
+
+// The same, for the ahead side.
+pub fn face_ahead(records: Records, layout: [Placement?], pier: Size) -> Range {
+  if pier == layout.size { return exactly(records.piers[pier].chainage) }
+  if layout[pier] is some(placement) { return exactly(placement.start) }
+  around(ideal_start(records, pier), records.tolerances.bearing)
+}
+
+// A joint beside an empty span has no `width` yet. It's fine if a girder could still close it.
+pub data Joint { width: Int?, is_fine: Bool }
+
+pub fn joint_at(records: Records, layout: [Placement?], pier: Size) -> Joint {
+  widths = face_ahead(records, layout, pier).minus(face_behind(records, layout, pier))
+  is_open = (pier > 0 and layout[pier - 1] is none) or (pier < layout.size and layout[pier] is none)
+  Joint {
+    width: if is_open { none } else { widths.low },
+    is_fine: not widths.within(allowed_widths(records)).is_empty(),
+  }
+}
+
+// Whether the span has a girder, with both bearings and both joints in tolerance.
+pub fn fits(records: Records, layout: [Placement?], span: Size) -> Bool {
+  layout[span] is some(placement)
+    and is_seated(records, span, placement)
+    and joint_at(records, layout, span).is_fine
+    and joint_at(records, layout, span + 1).is_fine
+}
+
+// Where the span's girder lies, if it's pinned or erected.
+pub fn decided_placement(records: Records, span: Size) -> Placement? {
+  match records.spans[span].decision {
+    :open => none
+    :pinned(mark, shift) => place(records, span, try records.girders.get(mark), shift)
+    :erected(mark, start) => Placement { girder: try records.girders.get(mark), start }
+  }
+}

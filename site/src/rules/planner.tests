@@ -1,0 +1,81 @@
+import ./fixtures { girder, line, march, short_box }
+import ./records { Records }
+
+// Each span's girder and shift, or "-" if it has none.
+fn summary(records: Records) -> Text {
+  plan = suggest(Project(records) catch _ { panic("the records are sound") })
+  List
+    .filled_by(plan.layout.size, span => {
+      placement = plan.layout[span] else return "-"
+      shift = fit.shift_of(records, span, placement)
+      if shift == 0 { placement.girder.mark } else { "{placement.girder.mark}@{shift}" }
+    })
+    .join(" ")
+}
+
+// Moves a pier and its seats along the line.
+fn move_pier(edit records: Records, pier: Size, distance: Int) {
+  records.piers[pier].chainage += distance
+}
+
+test "girders that fit are left alone, and an empty line has an empty plan" {
+  expect summary(line([0, 8, -6])) == "G0 G1 G2"
+  expect summary(Records { ..line([]), piers: [] }) == ""
+}
+
+test "two long neighbours share the shift that opens their joint" {
+  expect summary(line([0, 16, 16, 0])) == "G0@-1 G1@-3 G2@3 G3@1"
+}
+
+test "an erected girder doesn't give way, so its neighbour makes the whole shift" {
+  var records = line([0, 16, 16, 0])
+  records.spans[1].decision = :erected("G1", 132_742)
+  expect summary(records) == "G0 G1 G2@6 G3@4"
+}
+
+test "a long girder is swapped onto a long span" {
+  var records = line([0, 36, 0, 8, 0])
+  move_pier(edit records, 4, 22)
+  move_pier(edit records, 5, 22)
+  expect summary(records) == "G0 G3 G2 G1 G4"
+}
+
+test "a late girder is swapped onto the nearest span that it's ready for" {
+  var records = line([0, 0, 0, 0])
+  records.girders["G0"].ready = march(12)
+  expect summary(records) == "G2 G1 G0 G3"
+}
+
+test "three girders rotate when no two can swap" {
+  var records = line([0, 0, 0])
+  records.girders["G0"].ready = march(12)
+  records.girders["G2"].ready = march(11)
+  expect summary(records) == "G1 G2 G0"
+}
+
+test "a spare is used only if it's of the right type" {
+  var records = line([0, 60, 0])
+  records.girders["S"] = girder("S", 2)
+  expect summary(records) == "G0 S G2"
+  records.girders["S"].kind = short_box
+  expect summary(records) == "G0 - G2"
+}
+
+test "a neighbour that fits is replaced to make room" {
+  var records = line([20, 22])
+  records.girders["S"] = girder("S", -10)
+  records.girders["S"].ready = march(11)
+  expect summary(records) == "G0 S"
+
+  // Now the spare is too short for the second span, and is ready for the first.
+  records = line([18, 38])
+  move_pier(edit records, 2, 14)
+  records.girders["S"] = girder("S", -18)
+  expect summary(records) == "S G1@-2"
+}
+
+test "a span isn't robbed to fill another" {
+  var records = line([0, 0])
+  records.girders["G0"].ready = march(20)
+  expect summary(records) == "- G1"
+}

@@ -64,3 +64,7 @@ pub fn Records.span_name(self, span: Size) -> Text { "{@piers[span].name}–{@pi
 pub fn Records.holder_of(self, mark: Str) -> Size? {
   @spans.find_where(span => span.decision.mark() == mark)
 }
+
+pub fn Records.span_intending(self, mark: Str) -> Size? {
+  @spans.find_where(span => span.intended == mark)
+}

@@ -1,0 +1,91 @@
+// Says what's wrong with a pairing.
+import time { Date }
+import ./fit { Layout, Placement }
+import ./records { Records }
+
+pub type Side = back | ahead
+
+pub type Fault =
+  | nothing_intended
+  | not_measured(mark: Text)
+  | wrong_kind(mark: Text, kind: Text)
+  | not_ready(mark: Text, ready: Date)
+  | needed_on(mark: Text, span: Size)
+  // No shift can seat both bearings. `excess` is how much longer the girder is than the ideal.
+  | wrong_length(excess: Int)
+  | off_seat(side: Side, offset: Int)
+  // With no width, the joint is beside an empty span, and no girder there could close it.
+  | bad_joint(pier: Size, width: Int?)
+
+// What's out of tolerance about the girder that lies on a span.
+pub fn of_placement(records: Records, layout: [Placement?], span: Size) -> List<Fault> {
+  claim if layout[span] is not none { result.is_empty() == fit.fits(records, layout, span) }
+
+  placement = layout[span] else return []
+  reach = records.tolerances.bearing
+  (back, ahead) = fit.bearing_offsets(records, span, placement)
+  var faults = List<Fault>()
+  if (ahead - back).abs() > 2 * reach {
+    faults.push(:wrong_length(ahead - back))
+  } else {
+    if back.abs() > reach { faults.push(:off_seat(:back, back)) }
+    if ahead.abs() > reach { faults.push(:off_seat(:ahead, ahead)) }
+  }
+
+  faults + of_joint(records, layout, span) + of_joint(records, layout, span + 1)
+}
+
+fn of_joint(records: Records, layout: [Placement?], pier: Size) -> List<Fault> {
+  joint = fit.joint_at(records, layout, pier)
+  if joint.is_fine { [] } else { [:bad_joint(pier, joint.width)] }
+}
+
+// The line as it would be with no swaps, shifts or pins, and the faults of each span in it.
+pub data Intended { layout: Layout, faults: List<List<Fault>> }
+
+pub fn check_intended(records: Records) -> Intended {
+  var layout = Layout(), obstacles = List<Fault?>()
+  var claimed = erected_spans_by_mark(records)
+  for at, span in records.spans {
+    if span.decision is :erected(_, _) {
+      layout.push(fit.decided_placement(records, at))
+      obstacles.push(none)
+      continue
+    }
+
+    placement = place_intended(records, at, claimed) catch obstacle {
+      layout.push(none)
+      obstacles.push(obstacle)
+      continue
+    }
+
+    claimed[placement.girder.mark] = at
+    layout.push(placement)
+    obstacles.push(none)
+  }
+
+  faults = List.filled_by(layout.size, span => {
+    if obstacles[span] is some(obstacle) { [obstacle] } else { of_placement(records, layout, span) }
+  })
+
+  Intended { layout, faults }
+}
+
+fn erected_spans_by_mark(records: Records) -> Map<Text, Size> {
+  var spans = Map<Text, Size>()
+  for at, span in records.spans {
+    if span.decision is :erected(mark, _) { spans[mark] = at }
+  }
+
+  spans
+}
+
+fn place_intended(records: Records, at: Size, claimed: Map<Text, Size>) -> Placement fails Fault {
+  span = records.spans[at]
+  mark = span.intended else fail Fault.nothing_intended
+  girder = records.girders.get(mark) else fail Fault.not_measured(mark)
+  if claimed.get(mark) is some(other) { fail Fault.needed_on(mark, other) }
+  if girder.kind != span.kind { fail Fault.wrong_kind(mark, girder.kind.name) }
+  if girder.ready > span.date { fail Fault.not_ready(mark, girder.ready) }
+  fit.place(records, at, girder, 0)
+}

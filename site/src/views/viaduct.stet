@@ -1,0 +1,135 @@
+// The line from the side. It's a diagram, so every span has the same width.
+import ../notation
+import ./elevation { Bay, Elevation, Support }
+
+const pitch = 100
+const margin = 44
+const height = 268
+
+// The drawing scrolls sideways when it would otherwise be smaller than this share of its size.
+const least_scale_percent = 84
+
+pub view Viaduct(elevation: Elevation, selected: Size?, on.select: Size) {
+  live width = elevation.bays.size * pitch + 2 * margin
+
+  task follow_selection {
+    restart on selected
+
+    span = selected else return
+    await next_draw()
+    middle = (margin + span * pitch + pitch / 2) * least_scale_percent / 100
+    Window.scroll("viaduct", max(0, middle - Window.size().0 / 2), 0)
+  }
+
+  <div id="viaduct" class="viaduct">
+    <svg
+      viewBox="0 0 {@width} {height}"
+      role="group"
+      aria-label="The viaduct"
+      style.min-width="{@width * least_scale_percent / 100}px"
+      style.max-width="{@width * 6 / 5}px"
+    >
+      <Landscape width={@width}/>
+      for at, support in elevation.supports key at {
+        <Pier support={support} at={at} last={elevation.bays.size}/>
+      }
+      for at, bay in elevation.bays key at {
+        <Span bay={bay} at={at} is_selected={selected == at} on.select={on.select(at)}/>
+      }
+      for at, bay in elevation.bays key at {
+        if bay.from is some(from) { <Move from={from} to={at}/> }
+      }
+    </svg>
+  </div>
+}
+
+view Landscape(width: Int) {
+  <defs>
+    <pattern id="hills" width="900" height={height} patternUnits="userSpaceOnUse">
+      <path
+        class="far-hills"
+        d="M0 190C40 190 55 150 90 150S130 185 170 185 215 140 255 140 300 196 360 196 430 165 480 165 530 190 580 190 630 146 675 146 720 182 770 182 850 190 900 190V240H0Z"
+      />
+      <path
+        class="near-hills"
+        d="M0 214C70 214 100 196 160 196S260 218 340 218 430 202 500 202 600 220 680 220 750 200 800 200 860 214 900 214V240H0Z"
+      />
+    </pattern>
+    <marker
+      id="arrowhead"
+      viewBox="0 0 8 8"
+      refX="6"
+      refY="4"
+      markerWidth="5"
+      markerHeight="5"
+      orient="auto"
+    >
+      <path d="M0 0 8 4 0 8Z"/>
+    </marker>
+  </defs>
+  <rect width={width} height={height} fill="url(#hills)"/>
+  <rect class="ground" y="236" width={width} height={height - 236}/>
+}
+
+view Pier(support: Support, at: Size, last: Size) {
+  <g class="pier" transform="translate({margin + at * pitch} 0)">
+    if at == 0 {
+      <path class="concrete" d="M-44 92H-2V121H16V236H-44Z"/>
+    } else if at == last {
+      <path class="concrete" d="M44 92H2V121H-16V236H44Z"/>
+    } else {
+      <path class="concrete" d="M-15 121H15V128Q7 134 7 146L8 236H-8L-7 146Q-7 134-15 128Z"/>
+    }
+    <g class="joint" class.bad={not support.joint.is_fine}>
+      <path d="M0 82V90"/>
+      <rect x="-19" y="64" width="38" height="18" rx="9"/>
+      <text y="77">{support.joint.width.map(it => notation.plain(it)) else "–"}</text>
+    </g>
+    <text class="pier-name" y="257">{support.name}</text>
+  </g>
+}
+
+view Span(bay: Bay, at: Size, is_selected: Bool, on.select) {
+  <g
+    class="bay tone-{bay.status.name}"
+    class.vacant={bay.mark is none}
+    class.faulty={bay.has_fault}
+    transform="translate({margin + at * pitch} 0)"
+    role="button"
+    tabindex="0"
+    aria-label="Span {bay.name}"
+    aria-description="{bay.mark else "No girder"}, {bay.caption}"
+    aria-pressed={is_selected}
+    on.click={on.select()}
+    on.keydown.enter={on.select()}
+    on.keydown.space.prevent={on.select()}
+  >
+    <rect class="highlight" y="86" width={pitch} height="150" rx="6"/>
+    <rect class="girder" x="2" y="92" width={pitch - 4} height="25" rx="2"/>
+    if bay.mark is some(mark) {
+      <path class="bearings" d="M6 119h7M87 119h7"/>
+      <text class="mark" class.long={mark.size > 10} x="50" y="109">{mark}</text>
+    }
+    <text class="caption" x="50" y="140">{bay.caption}</text>
+    if bay.shift != 0 {
+      <text class="nudge" x="50" y="157">
+        if bay.shift > 0 { "{bay.shift} mm →" } else { "← {-bay.shift} mm" }
+      </text>
+    }
+    <text class="kind" x="50" y="229">{bay.kind}</text>
+  </g>
+}
+
+// An arrow from the span that a girder was meant for to the one that it goes on.
+view Move(from: Size, to: Size) {
+  (start, end) = (margin + from * pitch + pitch / 2, margin + to * pitch + pitch / 2)
+  top = max(-16, 36 - 12 * (to - from).abs())
+
+  <path
+    class="move"
+    data-from={from}
+    data-to={to}
+    d="M{start} 88C{start} {top} {end} {top} {end} 88"
+    marker-end="url(#arrowhead)"
+  />
+}

@@ -33,3 +33,15 @@ body { background: var(--paper); }
   border: 1px solid var(--border);
   border-radius: 12px;
 }
+
+.panel > header {
+  display: flex;
+  flex-wrap: wrap;
+  align-items: center;
+  justify-content: space-between;
+  gap: 0.5rem 1rem;
+  padding: 0.75rem 1rem;
+}
+
+.panel > header h2 { margin: 0; font-size: 1.0625rem; }
+.panel > header p { margin: 0; color: var(--muted-foreground); }

@@ -1,29 +1,41 @@
 // The main screen, which has the whole line and then the span that's selected.
+import ../desk
 import ../store
+import ../words
 import ./elevation
+import ./findings { Findings }
 import ./viaduct { Viaduct }
 
 pub view PlanScreen() {
   var shows_intended = false
-  var selected: Size? = none
 
   live drawn = if @shows_intended {
     elevation.of_intended(store.records, store.intended)
   } else {
-    elevation.of_plan(store.plan)
+    elevation.of_plan(desk.plan)
   }
 
-  <section class="panel line">
-    <header>
-      <div class="segmented" role="group" aria-label="What to draw">
-        <button aria-pressed={@shows_intended} on.click={@shows_intended = true}>
-          "As intended"
-        </button>
-        <button aria-pressed={not @shows_intended} on.click={@shows_intended = false}>
-          "As planned"
-        </button>
-      </div>
-    </header>
-    <Viaduct elevation={@drawn} selected={@selected} on.select={@selected = value}/>
-  </section>
+  <div class="plan-screen">
+    <section class="panel line" aria-label="The line">
+      <header>
+        <hgroup>
+          <h2 class="summary">{words.summary(desk.plan, store.intended)}</h2>
+          <p>
+            "Choose a span to see it close up. The figure over each pier is its joint, which has to be "
+            "{store.records.tolerances.min_joint} to {store.records.tolerances.max_joint} mm."
+          </p>
+        </hgroup>
+        <div class="segmented" role="group" aria-label="What to draw">
+          <button aria-pressed={@shows_intended} on.click={@shows_intended = true}>
+            "As intended"
+          </button>
+          <button aria-pressed={not @shows_intended} on.click={@shows_intended = false}>
+            "As planned"
+          </button>
+        </div>
+      </header>
+      <Viaduct elevation={@drawn} selected={desk.selected} on.select={desk.select(value)}/>
+    </section>
+    <Findings/>
+  </div>
 }

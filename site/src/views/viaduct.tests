@@ -1,8 +1,7 @@
-import test_tabs { BrowserTab, css, open_tab }
+import test_tabs { css, open_tab }
+import ../page_helpers { joined }
 
 with test_tabs
-
-fn joined(tab: BrowserTab, selector: Literal) -> Text { tab.texts(css(selector)).join(" ") }
 
 test "the drawing has each span's girder, each joint's width, and an arrow for each move" {
   tab = open_tab("/")

@@ -1,0 +1,10 @@
+import test_tabs { BrowserTab, css, open_tab }
+import time { Date }
+
+// The text of all that a selector finds, with spaces between.
+pub fn joined(tab: BrowserTab, selector: Literal) -> Text { tab.texts(css(selector)).join(" ") }
+
+// The sample's dates are counted from the day on which it's opened.
+pub fn in_days(days: Int) -> Date {
+  time.date(Clock.now()).plus_days(days) else panic("that's within the calendar")
+}

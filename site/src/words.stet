@@ -6,34 +6,40 @@ import ./rules/fit
 import ./rules/plan { Plan }
 import ./rules/records { Records }
 
-pub fn fault(records: Records, found: Fault) -> Text {
+// `mark` is the girder that the fault is about.
+fn fault(records: Records, mark: Str, found: Fault) -> Text {
   limits = records.tolerances
   match found {
     :nothing_intended => "No girder is intended for it."
-    :not_measured(mark) => "{mark} hasn't been measured."
-    :wrong_kind(mark, kind) => "{mark} is of another type, {kind}."
-    :not_ready(mark, ready) => "{mark} isn't ready until {ready}."
-    :needed_on(mark, span) => "{mark} is taken by {records.span_name(span)}."
+    :not_measured => "{mark} hasn't been measured."
+    :wrong_kind(kind) => "{mark} is of another type, {kind}."
+    :not_ready(ready) => "{mark} isn't ready until {ready}."
+    :needed_on(span) => "{mark} is taken by {records.span_name(span)}."
     :wrong_length(excess) => {
       way = if excess > 0 { "longer" } else { "shorter" }
-      "The girder is {plain(excess.abs())} mm {way} than its seats call for, and they can take up {2 * limits.bearing}."
+      "{mark} is {plain(excess.abs())} mm {way} than the seats call for, and they can take up {2 * limits.bearing}."
     }
-    :off_seat(side, offset) => "The {side.name} bearing is {plain(offset.abs())} mm off its seat, and the limit is {limits.bearing}."
-    :bad_joint(pier, none) => "No girder could close the joint at {records.piers[pier].name}."
+    :off_seat(side, offset) => "{mark} has its {side.name} bearing {plain(offset.abs())} mm off centre, over the limit of {limits.bearing}."
+    :bad_joint(pier, none) =>
+      "{mark} leaves a joint at {records.piers[pier].name} that no girder could close."
     :bad_joint(pier, some(width)) => {
       limit = if width < limits.min_joint {
-        "least is {limits.min_joint}"
+        "under the limit of {limits.min_joint}"
       } else {
-        "most is {limits.max_joint}"
+        "over the limit of {limits.max_joint}"
       }
 
-      "The joint at {records.piers[pier].name} is {plain(width)} mm, and the {limit}."
+      "{mark} leaves a joint of {plain(width)} mm at {records.piers[pier].name}, {limit}."
     }
   }
 }
 
-pub fn faults_of(records: Records, found: [Fault]) -> Text {
-  found.map(it => fault(records, it)).join(" ")
+// All that's out of tolerance about the girder that the plan has on a span.
+pub fn out_of_tolerance(plan: Plan, span: Size) -> Text {
+  mark = plan.layout[span]?.girder.mark else return ""
+  faults.of_placement(plan.records, plan.layout, span)
+    .map(it => fault(plan.records, mark, it))
+    .join(" ")
 }
 
 // What the plan does with a span.
@@ -58,14 +64,11 @@ pub fn outcome(plan: Plan, span: Size) -> Text {
 // What's wrong with a span: with its girder as it lies, or else with the pairing that was intended.
 pub fn trouble(plan: Plan, intended: Intended, span: Size) -> Text {
   records = plan.records
-  if records.spans[span].decision is not :open {
-    return faults_of(records, faults.of_placement(records, plan.layout, span))
-  }
-
-  mark = records.spans[span].intended else return fault(records, :nothing_intended)
+  if records.spans[span].decision is not :open { return out_of_tolerance(plan, span) }
+  mark = records.spans[span].intended else ""
   if intended.faults[span].first() is some(first) {
-    is_about_place = first is :wrong_length(_) | :off_seat(_, _) | :bad_joint(_, _)
-    return "{if is_about_place { "With {mark} centred: " } else { "" }}{fault(records, first)}"
+    sentence = fault(records, mark, first)
+    return if first is :bad_joint(_, _) { "Centred, {sentence}" } else { sentence }
   }
 
   match plan.span_of(mark) {
@@ -101,5 +104,12 @@ pub fn summary(plan: Plan, intended: Intended) -> Text {
   }
 
   if to_erect == 0 { return "Every span is erected." }
-  "{to_erect.with_noun("span", "spans")} to erect: {misfits} out as intended, {unresolved} unresolved as planned."
+  checked = match misfits {
+    0 => "Every intended pairing fits"
+    1 => "1 doesn't fit as intended"
+    else => "{misfits} don't fit as intended"
+  }
+
+  left = if unresolved == 0 { "none" } else { "{unresolved}" }
+  "{to_erect.with_noun("span", "spans")} to erect. {checked}, and the plan leaves {left} unresolved."
 }

@@ -7,10 +7,10 @@ pub type Side = back | ahead
 
 pub type Fault =
   | nothing_intended
-  | not_measured(mark: Text)
-  | wrong_kind(mark: Text, kind: Text)
-  | not_ready(mark: Text, ready: Date)
-  | needed_on(mark: Text, span: Size)
+  | not_measured
+  | wrong_kind(kind: Text)
+  | not_ready(ready: Date)
+  | needed_on(span: Size)
   // No shift can seat both bearings. `excess` is how much longer the girder is than the ideal.
   | wrong_length(excess: Int)
   | off_seat(side: Side, offset: Int)
@@ -83,9 +83,9 @@ fn erected_spans_by_mark(records: Records) -> Map<Text, Size> {
 fn place_intended(records: Records, at: Size, claimed: Map<Text, Size>) -> Placement fails Fault {
   span = records.spans[at]
   mark = span.intended else fail Fault.nothing_intended
-  girder = records.girders.get(mark) else fail Fault.not_measured(mark)
-  if claimed.get(mark) is some(other) { fail Fault.needed_on(mark, other) }
-  if girder.kind != span.kind { fail Fault.wrong_kind(mark, girder.kind.name) }
-  if girder.ready > span.date { fail Fault.not_ready(mark, girder.ready) }
+  girder = records.girders.get(mark) else fail Fault.not_measured
+  if claimed.get(mark) is some(other) { fail Fault.needed_on(other) }
+  if girder.kind != span.kind { fail Fault.wrong_kind(girder.kind.name) }
+  if girder.ready > span.date { fail Fault.not_ready(girder.ready) }
   fit.place(records, at, girder, 0)
 }

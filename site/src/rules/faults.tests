@@ -11,11 +11,11 @@ test "an intended girder that can't serve its span is left out, with the reason"
   expect intended.layout.map(it => it?.girder.mark) == [none, none, none, none, "G4", none, "G6"]
   expect intended.faults == [
     [:nothing_intended],
-    [:not_measured("G9")],
-    [:wrong_kind("G2", "24 m")],
-    [:not_ready("G3", march(14))],
+    [:not_measured],
+    [:wrong_kind("24 m")],
+    [:not_ready(march(14))],
     [],
-    [:needed_on("G4", 4)],
+    [:needed_on(4)],
     [],
   ]
 }
@@ -31,7 +31,7 @@ test "an erected girder is checked where it stands, and is no longer free for it
   var records = line([0, 0, 0])
   records.spans[2].decision = :erected("G0", 165_450 - 16)
   expect check_intended(records).faults == [
-    [:needed_on("G0", 2)],
+    [:needed_on(2)],
     [:bad_joint(2, 84)],
     [:off_seat(:back, -16), :off_seat(:ahead, -16), :bad_joint(2, 84), :bad_joint(3, 116)],
   ]

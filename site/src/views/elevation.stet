@@ -80,10 +80,10 @@ fn supports(records: Records, layout: Layout) -> List<Support> {
 pub fn headline(fault: Fault) -> Str {
   match fault {
     :nothing_intended => "No girder"
-    :not_measured(_) => "Not measured"
-    :wrong_kind(_, _) => "Wrong type"
-    :not_ready(_, _) => "Not ready"
-    :needed_on(_, _) => "Taken"
+    :not_measured => "Not measured"
+    :wrong_kind(_) => "Wrong type"
+    :not_ready(_) => "Not ready"
+    :needed_on(_) => "Taken"
     :wrong_length(excess) => if excess > 0 { "Too long" } else { "Too short" }
     :off_seat(_, _) => "Off its seat"
     :bad_joint(_, _) => "Joint out"

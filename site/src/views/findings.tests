@@ -5,7 +5,8 @@ with test_tabs
 
 test "the list says what to do about each misfit and why, with the unresolved span first" {
   tab = open_tab("/")
-  expect joined(tab, ".summary") == "11 spans to erect: 8 out as intended, 1 unresolved as planned."
+  expect joined(tab, ".summary")
+    == "11 spans to erect. 8 don't fit as intended, and the plan leaves 1 unresolved."
   expect joined(tab, ".finding strong") == "P12–P13 P3–P4 P5–P6 P8–P9 P9–P10 P11–P12"
   expect tab.texts(css(".finding .outcome")) == [
     "No girder was found for it.",
@@ -16,12 +17,12 @@ test "the list says what to do about each misfit and why, with the unresolved sp
     "Use G110 from P9–P10, centred.",
   ]
   expect tab.texts(css(".finding .trouble")) == [
-    "With G113 centred: The girder is 41 mm shorter than its seats call for, and they can take up 30.",
-    "With G104 centred: The joint at P3 is 87 mm, and the least is 90.",
-    "With G106 centred: The girder is 36 mm longer than its seats call for, and they can take up 30.",
+    "G113 is 41 mm shorter than the seats call for, and they can take up 30.",
+    "Centred, G104 leaves a joint of 87 mm at P3, under the limit of 90.",
+    "G106 is 36 mm longer than the seats call for, and they can take up 30.",
     "G109 is needed on P5–P6.",
     "G110 isn't ready until {in_days(8)}.",
-    "With G112 centred: The joint at P12 is 119 mm, and the most is 110.",
+    "Centred, G112 leaves a joint of 119 mm at P12, over the limit of 110.",
   ]
 }
 

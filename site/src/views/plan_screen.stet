@@ -4,6 +4,7 @@ import ../store
 import ../words
 import ./elevation
 import ./findings { Findings }
+import ./inspector { Inspector }
 import ./viaduct { Viaduct }
 
 pub view PlanScreen() {
@@ -36,6 +37,7 @@ pub view PlanScreen() {
       </header>
       <Viaduct elevation={@drawn} selected={desk.selected} on.select={desk.select(value)}/>
     </section>
+    if desk.selected is some(span) { <Inspector at={span}/> }
     <Findings/>
   </div>
 }

@@ -24,21 +24,40 @@ pub type Pairing {
   tries_left: Int = 0,
 }
 
-// `fixed` has the girders that are pinned or erected.
+// `fixed` has the girders that are pinned or erected. The search is run from the intended pairings,
+// and again from those that were last planned, which are kept unless the first does better.
 pub fn pair_up(records: Records, fixed: [Placement?]) -> Pairing {
-  var pairing = Pairing(records, fixed)
-  pairing.restore_intended(records)
+  var fresh = Pairing(records, fixed)
+  var resumed = copy fresh
+  fresh.complete(records)
+  if records.spans.all(span => span.last_planned is none) { return fresh }
 
+  resumed.restore_last_planned(records)
+  resumed.complete(records)
+  if fresh.shortcomings(records) < resumed.shortcomings(records) { fresh } else { resumed }
+}
+
+fn Pairing.complete(edit self, records: Records) {
   // A repair can free a girder or make room, so the spans that are left get another look.
   loop {
+    @restore_intended(records)
     var has_changed = false
-    for span in 0..fixed.size {
-      if pairing.girder_on[span] is none and pairing.repair(span) { has_changed = true }
+    for span in 0..@girder_on.size {
+      if @girder_on[span] is none and @repair(span) { has_changed = true }
     }
 
-    if not has_changed { return pairing }
-    pairing.restore_intended(records)
+    if not has_changed { return }
   }
+}
+
+// How many spans are empty, and then how many have a girder that wasn't intended for them.
+fn Pairing.shortcomings(self, records: Records) -> (Int, Int) {
+  var changed = 0
+  for at, span in records.spans {
+    if @girder_on[at] is some(girder) and @stock[girder].mark != span.intended { changed += 1 }
+  }
+
+  (@girder_on.count(girder => girder is none), changed)
 }
 
 pub fn Pairing.girder(self, span: Size) -> Girder? { @stock[try @girder_on[span]] }
@@ -82,6 +101,13 @@ fn Pairing.restore_intended(edit self, records: Records) {
       @lift(span)
       @put(span, girder)
     }
+  }
+}
+
+fn Pairing.restore_last_planned(edit self, records: Records) {
+  for at, span in records.spans {
+    girder = @options[at].first_where(it => @stock[it].mark == span.last_planned) else continue
+    if @span_under[girder] is none and @has_room(at, girder) { @put(at, girder) }
   }
 }
 

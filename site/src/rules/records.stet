@@ -35,7 +35,14 @@ pub type Decision = open | pinned(mark: Text, shift: Shift) | erected(mark: Text
 
 // `date` is the day of erection, whether planned or past. The `intended` girder may not be cast
 // yet.
-pub data Span { kind: Kind, date: Date, intended: Text? = none, decision: Decision = :open }
+pub data Span {
+  kind: Kind,
+  date: Date,
+  intended: Text? = none,
+  decision: Decision = :open,
+  // The girder that the plan had here when the latest decision was made, on any span.
+  last_planned: Text? = none,
+}
 
 // Span 0 lies between piers 0 and 1, and so on. Girders are kept under their marks.
 pub data Records {

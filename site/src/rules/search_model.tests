@@ -1,6 +1,8 @@
 // Compares the search with trying everything, on lines small enough for that. The model knows
 // nothing of rooms or chains, and only asks fit.stet whether a finished layout is in tolerance.
 import random
+import ./advice
+import ./decisions
 import ./fit { Layout }
 import ./fixtures { girder, line, march }
 import ./pairing
@@ -135,4 +137,31 @@ test "a short line's span is left empty only if no arrangement fills it as well"
     wanted[span] = true
     expect not can_fill(records, wanted, edit chosen)
   }
+}
+
+fn empty_spans(records: Records) -> Int {
+  planner.suggest(Project(records)).layout.count(placed => placed is none)
+}
+
+fn expect_safe_to_accept(records: Records) {
+  plan = planner.suggest(Project(records))
+  var accepted = copy records
+  decisions.pin_suggestions(edit accepted, plan)
+  expect empty_spans(accepted) <= empty_spans(records)
+  for span, placed in plan.layout {
+    if placed is some(placement) and advice.status_of(plan, span).is_suggestion() {
+      var one = copy records
+      shift = Shift(fit.shift_of(records, span, placement))
+      decisions.pin(edit one, plan, span, placement.girder.mark, shift)
+      expect empty_spans(one) <= empty_spans(records)
+    }
+  }
+}
+
+test "accepting what's suggested never leaves more spans empty" (seed: u64) {
+  expect_safe_to_accept(rough_line(seed, 10))
+}
+
+test "a pin doesn't lose a repair that a fresh search would miss" {
+  expect_safe_to_accept(rough_line(126, 10))
 }

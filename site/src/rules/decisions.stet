@@ -1,0 +1,33 @@
+// The engineer's decisions about spans. These only propose records, which Project.revise may
+// refuse. Each is given the plan that she was looking at.
+import ./advice
+import ./fit
+import ./plan { Plan }
+import ./records { Records, Shift }
+
+pub fn pin(edit records: Records, plan: Plan, span: Size, mark: Str, shift: Shift) {
+  remember(edit records, plan)
+  records.spans[span].decision = :pinned(mark, shift)
+}
+
+pub fn unpin(edit records: Records, plan: Plan, span: Size) {
+  remember(edit records, plan)
+  records.spans[span].decision = :open
+}
+
+// Pins each swap, spare and shift just as the plan has it.
+pub fn pin_suggestions(edit records: Records, plan: Plan) {
+  remember(edit records, plan)
+  for span, placed in plan.layout {
+    if placed is some(placement) and advice.status_of(plan, span).is_suggestion() {
+      shift = Shift(fit.shift_of(plan.records, span, placement))
+      records.spans[span].decision = :pinned(placement.girder.mark, shift)
+    }
+  }
+}
+
+// The search isn't exhaustive, so a fresh one might not find the rest of a plan again once a part
+// of it is accepted. It's given these to go on from.
+fn remember(edit records: Records, plan: Plan) {
+  for span, placed in plan.layout { records.spans[span].last_planned = placed?.girder.mark }
+}

@@ -25,7 +25,9 @@
 .tone-swap, .tone-spare { --tone: var(--swap); }
 .tone-unresolved { --tone: var(--bad); }
 
-body { background: var(--paper); }
+html, body { background: var(--paper); }
+
+.app { max-width: 96rem; margin-inline: auto; padding: 0 clamp(0.5rem, 2vw, 1.5rem) 1.5rem; }
 
 .panel {
   min-width: 0;

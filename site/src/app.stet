@@ -1,12 +1,42 @@
 import site
+import widgets/shortcuts
+import widgets/toasts
+import widgets/tooltips
+import ./desk
 import ./store
 import ./views/plan_screen { PlanScreen }
+import ./views/top_bar { TopBar }
 
 const config = site.Config { base: "./" }
 
+type Command = undo | redo | cancel
+
+const commands: List<shortcuts.Command<Command>> = [
+  shortcuts.Command { id: :undo, label: "Undo", keys: "mod+z" },
+  shortcuts.Command { id: :redo, label: "Redo", keys: "mod+shift+z" },
+  shortcuts.Command { id: :cancel, label: "Cancel the trial", keys: "escape" },
+]
+
+fn run(command: Command) {
+  match command {
+    :undo => desk.report(() => store.undo())
+    :redo => desk.report(() => store.redo())
+    :cancel => desk.drop_trial()
+  }
+}
+
 view Page() {
-  <main>
-    <h1>{store.records.title}</h1>
-    <PlanScreen/>
-  </main>
+  var listener = shortcuts.Listener()
+
+  <div
+    class="app"
+    on.keydown={if @listener.press(event, commands) is some(command) { run(command) }}
+  >
+    <TopBar/>
+    <main>
+      <PlanScreen/>
+    </main>
+    <toasts.ToastList/>
+    <tooltips.Tooltips/>
+  </div>
 }

@@ -2,21 +2,62 @@
 import locale
 import storage
 import time { Date }
+import extra/undo
 import ./rules/faults
 import ./rules/planner
-import ./rules/project { Project }
+import ./rules/project { Project, Refusal }
+import ./rules/records { Records }
 import ./sample
 
 var first_project = sample_project(today())
+var history = undo.History<Records>.new(max_steps: 100)
 
-live slot = storage.slot("project", @first_project, area: :unsent)
+// This goes up at each change, so that anything half done can tell that it's out of date.
+pub var revision = 0
 
+live slot =
+  storage.slot("project", @first_project, area: :unsent, on.outside_change: forget_history())
+
+pub live project = @slot.value
 pub live records = @slot.value.records
 pub live plan = planner.suggest(@slot.value)
 pub live intended = faults.check_intended(@records)
+pub live can_undo = @history.can_undo()
+pub live can_redo = @history.can_redo()
+pub live is_unreadable = @slot.is_unreadable
 
 pub fn today() -> Date { locale.local_date(Clock.now()) else time.date(Clock.now()) }
 
 fn sample_project(day: Date) -> Project {
   Project(sample.viaduct(day)) catch _ { panic("the sample keeps the rules") }
+}
+
+// Every change to the records comes through here, including an undo.
+fn save(next: Records) fails Refusal {
+  @slot.change(saved => saved.revise(next))
+  @revision += 1
+}
+
+pub fn change(make_change: fn(edit Records) fails Refusal) fails Refusal {
+  before = copy @records
+  var next = copy before
+  make_change(edit next)
+  if next == before { return }
+  save(next)
+  @history.record(before)
+}
+
+pub fn undo() fails Refusal {
+  var earlier = copy @records
+  if @history.undo(edit earlier) { save(earlier) }
+}
+
+pub fn redo() fails Refusal {
+  var later = copy @records
+  if @history.redo(edit later) { save(later) }
+}
+
+fn forget_history() {
+  @history.clear()
+  @revision += 1
 }

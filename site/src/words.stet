@@ -43,10 +43,14 @@ pub fn out_of_tolerance(plan: Plan, span: Size) -> Text {
 }
 
 // What the plan does with a span.
-pub fn outcome(plan: Plan, span: Size) -> Text {
+pub fn outcome(plan: Plan, span: Size, is_trial: Bool) -> Text {
   placement = plan.layout[span] else return "No girder was found for it."
   (mark, shift) = (placement.girder.mark, fit.shift_of(plan.records, span, placement))
   lies = notation.shift(shift)
+  if is_trial {
+    return "{mark}, {lies}, would be {if plan.fits(span) { "in" } else { "out of" }} tolerance."
+  }
+
   match advice.status_of(plan, span) {
     :erected => "{mark} was erected on {plan.records.spans[span].date}, {lies}."
     :pinned => "{mark} is pinned, {lies}."
@@ -112,4 +116,35 @@ pub fn summary(plan: Plan, intended: Intended) -> Text {
 
   left = if unresolved == 0 { "none" } else { "{unresolved}" }
   "{to_erect.with_noun("span", "spans")} to erect. {checked}, and the plan leaves {left} unresolved."
+}
+
+// What a trial on one span would do to the others.
+pub fn consequences(saved: Plan, tried: Plan, span: Size) -> Text {
+  var lost = List<Text>(), gained = List<Text>(), changed = List<Text>()
+  for other in 0..saved.layout.size {
+    if other == span { continue }
+    name = saved.records.span_name(other)
+    match (saved.is_unresolved(other), tried.is_unresolved(other)) {
+      (false, true) => lost.push(name)
+      (true, false) => gained.push(name)
+      else => if saved.layout[other] != tried.layout[other] { changed.push(name) }
+    }
+  }
+
+  var sentences = List<Text>()
+  if not lost.is_empty() { sentences.push("It would leave {listed(lost)} unresolved.") }
+  if not gained.is_empty() { sentences.push("It would resolve {listed(gained)}.") }
+  if not changed.is_empty() {
+    sentences.push("It would change the suggestion for {listed(changed)}.")
+  }
+
+  if sentences.is_empty() { "No other span's plan would change." } else { sentences.join(" ") }
+}
+
+pub fn listed(names: [Text]) -> Text {
+  match names.size {
+    0 | 1 => names.join("")
+    2..=4 => "{names[..names.size - 1].join(", ")} and {names[names.size - 1]}"
+    else => "{names[..3].join(", ")} and {names.size - 3} more"
+  }
 }

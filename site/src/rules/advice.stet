@@ -68,3 +68,17 @@ pub fn remedy_for(plan: Plan, at: Size) -> Remedy {
 
   Remedy { lengths: room.lengths(), late: late.min_by(girder => girder.ready) }
 }
+
+// The girders that may be pinned on a span, with those nearest to its ideal length first.
+pub fn candidates_for(plan: Plan, at: Size) -> List<Girder> {
+  records = plan.records
+  var held = Set<Text>()
+  for other, span in records.spans {
+    if other != at and span.decision.mark() is some(mark) { held.add(mark) }
+  }
+
+  ideal = fit.ideal_length(records, at)
+  records.girders.values()
+    .filter(girder => girder.can_serve(records.spans[at]) and not held.has(girder.mark))
+    .sorted_by(girder => (girder.length - ideal).abs())
+}

@@ -21,7 +21,7 @@ pub data Support { name: Text, joint: Joint }
 
 pub data Elevation { bays: List<Bay>, supports: List<Support> }
 
-pub fn of_plan(plan: Plan) -> Elevation {
+pub fn of_plan(plan: Plan, tried_span: Size?) -> Elevation {
   records = plan.records
   bays = List.filled_by(records.spans.size, span => {
     (status, mark) = (advice.status_of(plan, span), plan.layout[span]?.girder.mark)
@@ -31,7 +31,7 @@ pub fn of_plan(plan: Plan) -> Elevation {
       kind: records.spans[span].kind.name,
       mark,
       status,
-      caption: status.label,
+      caption: if span == tried_span { "Trying" } else { status.label },
       shift: plan.layout[span].map(it => fit.shift_of(records, span, it)) else 0,
       from: if is_moved and mark is some(moved) { records.span_intending(moved) } else { none },
       has_fault: not plan.fits(span),

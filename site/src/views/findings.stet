@@ -9,10 +9,18 @@ pub view Findings() {
     .filled_by(desk.statuses.size, span => span)
     .filter(span => desk.statuses[span].is_suggestion() or not desk.plan.fits(span))
     .sorted_by(span => desk.statuses[span] is not :unresolved)
+  live has_suggestions = desk.statuses.any(status => status.is_suggestion())
 
   <section class="panel findings" aria-labelledby="findings-title">
     <header>
       <h2 id="findings-title">"To decide"</h2>
+      <button
+        class="small"
+        disabled={not @has_suggestions or desk.trial is not none}
+        on.click={desk.pin_suggestions()}
+      >
+        "Pin all suggestions"
+      </button>
     </header>
     if @spans.is_empty() {
       <p class="empty">"Nothing is left to decide. Every span has a girder in tolerance."</p>
@@ -28,6 +36,7 @@ pub view Findings() {
 view Finding(span: Size) {
   status = desk.statuses.get(span) else return
   name = desk.plan.records.span_name(span)
+  is_trial = desk.trial?.span == span
 
   <button
     class="plain finding tone-{status.name}"
@@ -35,10 +44,16 @@ view Finding(span: Size) {
     aria-current={desk.selected == span}
     on.click={desk.select(span)}
   >
-    <span class="heading"><strong>{name}</strong> <StatusTag status={status}/></span>
-    <span class="outcome">{words.outcome(desk.plan, span)}</span>
+    <span class="heading">
+      <strong>{name}</strong> <StatusTag status={status} is_trial={is_trial}/>
+    </span>
+    <span class="outcome">{words.outcome(desk.plan, span, is_trial)}</span>
     <small class="trouble">{words.trouble(desk.plan, store.intended, span)}</small>
   </button>
 }
 
-pub view StatusTag(status: Status) { <span class="tag tone-{status.name}">{status.label}</span> }
+pub view StatusTag(status: Status, is_trial: Bool = false) {
+  <span class="tag tone-{status.name}">
+    if is_trial { "Trying" } else { {status.label} }
+  </span>
+}

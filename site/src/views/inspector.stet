@@ -4,6 +4,7 @@ import ../desk
 import ../store
 import ../words
 import ./close_up { CloseUp }
+import ./controls { Controls, PinButton }
 import ./findings { StatusTag }
 import ./gauges { Gauges }
 
@@ -17,7 +18,7 @@ pub view Inspector(at: Size) {
       <hgroup>
         <div class="row">
           <h2 id="inspector-title">{plan.records.span_name(at)}</h2>
-          <StatusTag status={status}/>
+          <StatusTag status={status} is_trial={desk.trial is not none}/>
         </div>
         <p class="facts">
           "{span.kind.name} · {span.date} · intended girder: {span.intended else "none"}"
@@ -44,11 +45,26 @@ pub view Inspector(at: Size) {
     </header>
     <CloseUp plan={plan} span={at}/>
     <Gauges plan={plan} span={at}/>
-    <div class="verdict tone-{status.name}" aria-live="polite">
-      <strong class="outcome">{words.outcome(plan, at)}</strong>
-      " "
-      <span class="trouble">{words.trouble(plan, store.intended, at)}</span>
-      if status is :unresolved { <p class="remedy">{words.remedy(plan, at)}</p> }
-    </div>
+    if status is not :erected { <Controls span={at}/> }
+    <footer class="tone-{status.name}">
+      <Verdict span={at}/>
+      if desk.trial is not none { <button on.click={desk.drop_trial()}>"Cancel"</button> }
+      if status is not :erected { <PinButton span={at}/> }
+    </footer>
   </section>
+}
+
+view Verdict(span: Size) {
+  <div class="verdict" role="status">
+    <strong class="outcome">{words.outcome(desk.plan, span, desk.trial is not none)}</strong>
+    " "
+    <span class="trouble">{words.trouble(desk.plan, store.intended, span)}</span>
+    if desk.trial is not none {
+      <p class="consequences">
+        "Not pinned yet. {words.consequences(store.plan, desk.plan, span)}"
+      </p>
+    } else if desk.statuses[span] is :unresolved {
+      <p class="remedy">{words.remedy(desk.plan, span)}</p>
+    }
+  </div>
 }

@@ -10,10 +10,17 @@ import ./viaduct { Viaduct }
 pub view PlanScreen() {
   var shows_intended = false
 
+  // A trial can only be seen in the plan.
+  task show_trial {
+    restart on desk.trial
+
+    if desk.trial is not none { @shows_intended = false }
+  }
+
   live drawn = if @shows_intended {
     elevation.of_intended(store.records, store.intended)
   } else {
-    elevation.of_plan(desk.plan)
+    elevation.of_plan(desk.plan, desk.trial?.span)
   }
 
   <div class="plan-screen">

@@ -47,3 +47,6 @@ html, body { background: var(--paper); }
 
 .panel > header h2 { margin: 0; font-size: 1.0625rem; }
 .panel > header p { margin: 0; color: var(--muted-foreground); }
+
+/* Two fields side by side. */
+.pair { display: grid; grid-template-columns: repeat(auto-fit, minmax(9rem, 1fr)); align-items: start; gap: 1rem; }

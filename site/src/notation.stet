@@ -1,6 +1,6 @@
 // Figures as railway engineers write them.
 import time { Date }
-import ./rules/records { Chainage, Length }
+import ./rules/records { Chainage, Length, Shift }
 
 type Metres = Decimal(3)
 
@@ -34,7 +34,7 @@ fn read_metres(text: Str) -> Int? {
   Metres.read(text)?.units
 }
 
-pub fn read_signed(text: Str) -> Int? { text.replace("−", "-").to_int() }
+pub fn read_shift(text: Str) -> Shift? { Shift.of(try text.replace("−", "-").to_int()) }
 
 // Reads 2027-03-09, or 2027/3/9 as a Chinese spreadsheet writes it. The year has to come first,
 // since 9/3/2027 could be either of two days.

@@ -44,7 +44,13 @@ pub fn change(make_change: fn(edit Records) fails Refusal) fails Refusal {
   make_change(edit next)
   if next == before { return }
   save(next)
-  @history.record(before)
+
+  // The project would refuse to go back to a time before an erection, so that isn't offered.
+  if next.erected_count() > before.erected_count() {
+    @history.clear()
+  } else {
+    @history.record(before)
+  }
 }
 
 pub fn undo() fails Refusal {

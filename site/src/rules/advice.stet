@@ -3,7 +3,7 @@ import ./chain { Chain, Room }
 import ./fit
 import ./plan { Plan }
 import ./range { Range }
-import ./records { Girder }
+import ./records { Girder, Records }
 
 pub table Status | label: Str {
   erected        | "Erected"
@@ -69,9 +69,9 @@ pub fn remedy_for(plan: Plan, at: Size) -> Remedy {
   Remedy { lengths: room.lengths(), late: late.min_by(girder => girder.ready) }
 }
 
-// The girders that may be pinned on a span, with those nearest to its ideal length first.
-pub fn candidates_for(plan: Plan, at: Size) -> List<Girder> {
-  records = plan.records
+// The girders of a span's type that no other span has pinned or erected, with those nearest to its
+// ideal length first.
+pub fn free_girders(records: Records, at: Size) -> List<Girder> {
   var held = Set<Text>()
   for other, span in records.spans {
     if other != at and span.decision.mark() is some(mark) { held.add(mark) }
@@ -79,6 +79,6 @@ pub fn candidates_for(plan: Plan, at: Size) -> List<Girder> {
 
   ideal = fit.ideal_length(records, at)
   records.girders.values()
-    .filter(girder => girder.can_serve(records.spans[at]) and not held.has(girder.mark))
+    .filter(girder => girder.kind == records.spans[at].kind and not held.has(girder.mark))
     .sorted_by(girder => (girder.length - ideal).abs())
 }

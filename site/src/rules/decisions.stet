@@ -1,8 +1,10 @@
 // The engineer's decisions about spans. These only propose records, which Project.revise may
 // refuse. Each is given the plan that she was looking at.
+import time { Date }
 import ./advice
 import ./fit
 import ./plan { Plan }
+import ./project { Refusal }
 import ./records { Records, Shift }
 
 pub fn pin(edit records: Records, plan: Plan, span: Size, mark: Str, shift: Shift) {
@@ -26,8 +28,20 @@ pub fn pin_suggestions(edit records: Records, plan: Plan) {
   }
 }
 
+// `shift` is turned into a position here, from the survey as it now stands.
+pub fn erect(edit records: Records, span: Size, mark: Str, shift: Shift, date: Date, today: Date) {
+  if date > today {
+    fail Refusal { reason: "{date} hasn't come yet. To plan ahead, pin the girder." }
+  }
+
+  girder = records.girders.get(mark) else fail Refusal { reason: "There's no girder {mark}." }
+  start = fit.place(records, span, girder, shift).start
+  records.spans[span].decision = :erected(mark, start)
+  records.spans[span].date = date
+}
+
 // The search isn't exhaustive, so a fresh one might not find the rest of a plan again once a part
 // of it is accepted. It's given these to go on from.
-fn remember(edit records: Records, plan: Plan) {
+pub fn remember(edit records: Records, plan: Plan) {
   for span, placed in plan.layout { records.spans[span].last_planned = placed?.girder.mark }
 }

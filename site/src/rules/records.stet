@@ -75,3 +75,5 @@ pub fn Records.holder_of(self, mark: Str) -> Size? {
 pub fn Records.span_intending(self, mark: Str) -> Size? {
   @spans.find_where(span => span.intended == mark)
 }
+
+pub fn Records.erected_count(self) -> Int { @spans.count(span => span.decision is :erected(_, _)) }

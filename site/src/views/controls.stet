@@ -40,7 +40,8 @@ pub view PinButton(span: Size) {
 
 view GirderChoice(span: Size, mark: Str) {
   live room = advice.room_on(store.plan, span)
-  live candidates = advice.candidates_for(store.plan, span)
+  live candidates =
+    advice.free_girders(store.records, span).filter(it => it.can_serve(store.records.spans[span]))
 
   // It's tried at the smallest shift that fits, if any does.
   fn try_girder(chosen: Str) {

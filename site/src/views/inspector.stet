@@ -5,10 +5,19 @@ import ../store
 import ../words
 import ./close_up { CloseUp }
 import ./controls { Controls, PinButton }
+import ./erection_dialog { ErectionDialog }
 import ./findings { StatusTag }
 import ./gauges { Gauges }
 
 pub view Inspector(at: Size) {
+  // The dialog is about the project at one revision, and closes if another tab changes that.
+  var recording_at: Int? = none
+
+  fn start_recording() {
+    desk.select(at)
+    @recording_at = store.revision
+  }
+
   plan = desk.plan
   span = plan.records.spans.get(at) else return
   status = desk.statuses[at]
@@ -48,9 +57,16 @@ pub view Inspector(at: Size) {
     if status is not :erected { <Controls span={at}/> }
     <footer class="tone-{status.name}">
       <Verdict span={at}/>
-      if desk.trial is not none { <button on.click={desk.drop_trial()}>"Cancel"</button> }
+      if desk.trial is not none {
+        <button on.click={desk.drop_trial()}>"Cancel"</button>
+      } else if status is not :erected {
+        <button on.click={start_recording()}>"Record as erected…"</button>
+      }
       if status is not :erected { <PinButton span={at}/> }
     </footer>
+    if @recording_at == store.revision {
+      <ErectionDialog span={at} on.close={@recording_at = none}/>
+    }
   </section>
 }
 

@@ -1,0 +1,81 @@
+// Recording that a girder has gone up, which can't be taken back.
+import time { Date }
+import ../notation
+import ../rules/advice
+import ../rules/decisions
+import ../rules/fit
+import ../rules/plan { Plan }
+import ../rules/project { Project, Refusal }
+import ../rules/records { Records }
+import ../store
+import ../words
+import ./entry_dialog { EntryDialog }
+
+pub view ErectionDialog(span: Size, on.close) {
+  var mark: Text = store.plan.layout[span]?.girder.mark else ""
+  var shift = "{store.plan.layout[span].map(it => fit.shift_of(store.records, span, it)) else 0}"
+  var today = store.today()
+  var date: Date? = min(store.records.spans[span].date, @today)
+  var problem: Text? = none
+
+  live warning = warning_for(store.plan, span, @mark, @shift, @date, @today)
+
+  fn record() {
+    store.change(
+      it => it = proposal(store.plan, span, @mark, @shift, @date, store.today())
+    ) catch refusal {
+      @problem = refusal.reason
+      return
+    }
+
+    on.close()
+  }
+
+  <EntryDialog
+    title="Record {store.records.span_name(span)} as erected"
+    accept="Record for good"
+    problem={@problem}
+    on.accept={record()}
+    on.close={on.close()}
+  >
+    <p>"An erected girder is never moved or reassigned, so this can't be changed or undone."</p>
+    <label>
+      "Girder erected"
+      <select value={edit @mark}>
+        <option value="">"Choose a girder…"</option>
+        for girder in advice.free_girders(store.records, span) key girder.mark {
+          <option value={girder.mark}>"{girder.mark} · {notation.plain(girder.length)} mm"</option>
+        }
+      </select>
+    </label>
+    <div class="pair">
+      <label>"Erected on" <input type="date" value={edit @date}/></label>
+      <label>
+        "Shift as built, mm"
+        <input aria-label="Shift as built, mm" autocomplete="off" value={edit @shift}/>
+        <small>"From centred. Back is negative."</small>
+      </label>
+    </div>
+    if not @warning.is_empty() { <p class="alert warning">"Out of tolerance: {@warning}"</p> }
+  </EntryDialog>
+}
+
+fn proposal(plan: Plan, span: Size, mark: Str, shift: Str, date: Date?, today: Date) -> Records {
+  if mark.is_empty() {
+    fail Refusal { reason: "Choose the girder that was erected." }
+  }
+
+  day = date else fail Refusal { reason: "Give the day on which it was erected." }
+  built = notation.read_shift(shift.trim())
+    else fail Refusal { reason: "The shift has to be whole millimetres, from −500 to 500." }
+  var records = copy plan.records
+  decisions.remember(edit records, plan)
+  decisions.erect(edit records, span, mark, built, day, today)
+  records
+}
+
+// What would be out of tolerance beside the girders that are pinned or erected, if anything.
+fn warning_for(plan: Plan, span: Size, mark: Str, shift: Str, date: Date?, today: Date) -> Text {
+  built = Project(proposal(plan, span, mark, shift, date, today)) catch _ { return "" }
+  words.out_of_tolerance(Plan(built), span)
+}

@@ -4,6 +4,7 @@
 
 :root {
   --radius: 8px;
+  --background: var(--card);
   --paper: light-dark(#f4f2ed, #141615);
   --sky: light-dark(#dfecf1, #16252d);
   --far-hills: light-dark(#dde8e4, #1c2a2b);
@@ -50,3 +51,14 @@ html, body { background: var(--paper); }
 
 /* Two fields side by side. */
 .pair { display: grid; grid-template-columns: repeat(auto-fit, minmax(9rem, 1fr)); align-items: start; gap: 1rem; }
+
+.screens { margin-bottom: 0.75rem; }
+[role="tabpanel"] { padding: 0; }
+
+@media print {
+  @page { size: landscape; margin: 12mm; }
+
+  html, body { background: none; }
+  .app { padding: 0; }
+  .app > :not(main) { display: none; }
+}

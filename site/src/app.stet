@@ -1,9 +1,11 @@
 import site
 import widgets/shortcuts
+import widgets/tabs
 import widgets/toasts
 import widgets/tooltips
-import ./desk
+import ./desk { Screen }
 import ./store
+import ./views/order_screen { OrderScreen }
 import ./views/plan_screen { PlanScreen }
 import ./views/top_bar { TopBar }
 
@@ -33,8 +35,23 @@ view Page() {
     on.keydown={if @listener.press(event, commands) is some(command) { run(command) }}
   >
     <TopBar/>
+    <tabs.Tabs
+      id="screens"
+      class="screens"
+      aria-label="Screens"
+      items={Screen.all}
+      selected={desk.screen}
+      on.select={desk.show(value)}
+    >
+      view label(screen) { {screen.label} }
+    </tabs.Tabs>
     <main>
-      <PlanScreen/>
+      <tabs.Panel id="screens">
+        match desk.screen {
+          :plan => <PlanScreen/>
+          :order => <OrderScreen/>
+        }
+      </tabs.Panel>
     </main>
     <toasts.ToastList/>
     <tooltips.Tooltips/>

@@ -12,6 +12,12 @@ import ./store
 // A pin that's shown as if it had been made. It lapses if the project changes under it.
 pub data Trial { span: Size, mark: Text, shift: Shift, revision: Int }
 
+pub table Screen | label: Str {
+  plan           | "Plan"
+  order          | "Erection order"
+}
+
+pub var screen = Screen.plan
 var chosen: Size? = none
 var latest_trial: Trial? = none
 
@@ -37,6 +43,11 @@ fn plan_with(tried: Trial, saved: Plan) -> Plan {
   var records = copy saved.records
   decisions.pin(edit records, saved, tried.span, tried.mark, tried.shift)
   planner.suggest(Project(records) catch _ { panic("only girders that can serve are offered") })
+}
+
+pub fn show(next: Screen) {
+  if next != @screen { drop_trial() }
+  @screen = next
 }
 
 pub fn select(span: Size) {

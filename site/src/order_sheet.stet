@@ -1,0 +1,118 @@
+// The erection order in words and figures, as it's printed and downloaded.
+import csv
+import fields
+import time { Date }
+import ./notation
+import ./rules/advice
+import ./rules/fit
+import ./rules/order { Step }
+import ./rules/plan { Plan }
+
+pub data Figures {
+  length: Int,
+  shift: Int,
+  start: Int,
+  back_bearing: Int,
+  ahead_bearing: Int,
+  back_joint: Int?,
+  ahead_joint: Int?,
+}
+
+// A span that's on hold has no figures.
+pub data Line { number: Int, date: Date, span: Text, girder: Text, basis: Text, figures: Figures? }
+
+pub Line is fields.Fields
+
+pub table Column | label: Str {
+  number         | "No."
+  date           | "Date"
+  span           | "Span"
+  girder         | "Girder"
+  length         | "Length"
+  shift          | "Shift"
+  start          | "Back end at"
+  bearings       | "Bearings"
+  joints         | "Joints"
+  basis          | "Basis"
+}
+
+pub fn lines(plan: Plan) -> List<Line> {
+  steps = order.erection_order(plan)
+  List.filled_by(steps.size, at => line(plan, at + 1, steps[at]))
+}
+
+fn line(plan: Plan, number: Int, step: Step) -> Line {
+  (records, date, span) = (plan.records, step.date, plan.records.span_name(step.span))
+  placement = step.placement
+    else return Line { number, date, span, girder: "HOLD", basis: "Unresolved", figures: none }
+  (back_bearing, ahead_bearing) = fit.bearing_offsets(records, step.span, placement)
+  figures = Figures {
+    length: placement.girder.length,
+    shift: fit.shift_of(records, step.span, placement),
+    start: placement.start,
+    back_bearing,
+    ahead_bearing,
+    back_joint: fit.joint_at(records, plan.layout, step.span).width,
+    ahead_joint: fit.joint_at(records, plan.layout, step.span + 1).width,
+  }
+
+  status = advice.status_of(plan, step.span)
+  basis: Text = match status {
+    :fits => "As intended"
+    :pinned => "Pinned"
+    else => "Suggested {status.name}"
+  }
+
+  Line { number, date, span, girder: placement.girder.mark, basis, figures }
+}
+
+pub fn Line.cell(self, column: Column) -> Text {
+  match (column, @figures) {
+    (:number, _) => "{@number}"
+    (:date, _) => "{@date}"
+    (:span, _) => @span
+    (:girder, _) => @girder
+    (:basis, _) => @basis
+    (_, none) => ""
+    (:length, some(it)) => notation.plain(it.length)
+    (:shift, some(it)) => notation.shift(it.shift)
+    (:start, some(it)) => notation.chainage(it.start)
+    (:bearings, some(it)) =>
+      "{notation.signed(it.back_bearing)} / {notation.signed(it.ahead_bearing)}"
+    (:joints, some(it)) => "{joint(it.back_joint)} / {joint(it.ahead_joint)}"
+  }
+}
+
+fn joint(width: Int?) -> Text { width.map(it => "{it}") else "open" }
+
+const csv_headings: List<Text> = [
+  "No.", "Date", "Span", "Girder", "Basis", "Length", "Shift ahead", "Back end at", "Back bearing",
+  "Ahead bearing", "Back joint", "Ahead joint",
+]
+
+// Each figure has a cell of its own, so that a spreadsheet takes it as a number.
+pub fn to_csv(lines: [Line]) -> Text {
+  var out = csv.Writer.for_people(',')
+  out.write_row(csv_headings)
+  for it in lines {
+    out.write_row(
+      ["{it.number}", "{it.date}", it.span, it.girder, it.basis] + figure_cells(it.figures)
+    )
+  }
+
+  // Excel needs this mark to read the file as UTF-8.
+  "\u{feff}{out.take_text()}"
+}
+
+fn figure_cells(figures: Figures?) -> List<Text> {
+  it = figures else return List.filled(7, "")
+  [
+    "{it.length}",
+    "{it.shift}",
+    notation.chainage(it.start),
+    "{it.back_bearing}",
+    "{it.ahead_bearing}",
+    joint(it.back_joint),
+    joint(it.ahead_joint),
+  ]
+}

@@ -1,0 +1,23 @@
+.contents { display: grid; grid-template-columns: minmax(0, 1fr); gap: 1rem; padding: 0 1rem 1rem; }
+
+.notes { padding: 0.75rem 1rem; border: 1.5px solid var(--bad); border-radius: var(--radius); }
+.notes h3 { margin: 0 0 0.25rem; color: var(--bad); font-size: 0.9375rem; }
+.notes ul { margin: 0; padding-inline-start: 1.125rem; }
+
+.order { font-variant-numeric: tabular-nums; }
+.order :global(tr):has(.held) { --row-background: color-mix(in srgb, var(--bad) 8%, var(--card)); }
+.held { color: var(--bad); }
+.held, .girder { font-weight: 650; }
+.key { margin: 0; color: var(--muted-foreground); font-size: 0.8125rem; }
+.signatures { display: none; }
+
+@media print {
+  .sheet { border: 0; font-size: 9pt; }
+  .sheet > header { padding-inline: 0; }
+  .contents { display: block; padding: 0; }
+  .contents > * { margin-bottom: 4mm; }
+  .buttons { display: none; }
+  .order :global(:is(th, td)) { height: auto; padding: 1.5mm; font-size: 8.5pt; }
+  .signatures { display: flex; gap: 10mm; margin-top: 16mm; break-inside: avoid; }
+  .signatures span { flex: 1; padding-top: 1mm; border-top: 1px solid; }
+}

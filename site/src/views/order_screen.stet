@@ -1,0 +1,98 @@
+// The erection order, laid out as it will be printed. It's always of the saved plan, never a trial.
+import browser
+import icons { Icon }
+import extra/data_table
+import ../order_sheet { Column }
+import ../store
+import ../words
+
+pub view OrderScreen() {
+  live lines = order_sheet.lines(store.plan)
+  live columns = Column.all.map(it => data_table.column(it.name, it.label, has_data: false))
+
+  // One page holds every row, so that each is printed and no cell is cut short.
+  live table = data_table.table(@lines, line => "{line.number}", @columns, data_table.Query {
+    page_size: max(@lines.size, 1),
+  })
+
+  live held = @lines.count(line => line.figures is none)
+
+  limits = store.records.tolerances
+
+  <section class="panel sheet" aria-labelledby="sheet-title">
+    <header>
+      <hgroup>
+        <h2 id="sheet-title">"Erection order: {store.records.title}"</h2>
+        <p class="tally">
+          "{@lines.size - @held} to erect, {@held} on hold, {store.records.erected_count()} already erected"
+        </p>
+      </hgroup>
+      <div class="row buttons">
+        <button on.click={Files.download(File([order_sheet.to_csv(@lines)], "erection-order.csv"))}>
+          <Icon name={icons.download}/>
+          "Download CSV"
+        </button>
+        <button class="primary" on.click={Window.print()}>
+          <Icon name={icons.printer}/>"Print"
+        </button>
+      </div>
+    </header>
+    <div class="contents">
+      <Exceptions/>
+      <data_table.Table
+        table={@table}
+        label="Erection order"
+        empty="No span is left to erect."
+        cards={false}
+        class="order"
+      >
+        view cell(line, field) {
+          column = Column.from_name(field) else return
+          <span class.held={line.figures is none} class.girder={column is :girder}>
+            {line.cell(column)}
+          </span>
+        }
+      </data_table.Table>
+      <p class="key">
+        "Figures are in millimetres, for the back pier and then the pier ahead. A bearing may be "
+        "{limits.bearing} either side of its seat's centre, and + is toward rising chainage. "
+        "A joint has to be {limits.min_joint} to {limits.max_joint}, and is given as it will be once both its girders are up."
+      </p>
+      <div class="signatures">
+        <span>"Prepared by"</span><span>"Checked by"</span><span>"Date"</span>
+      </div>
+    </div>
+  </section>
+}
+
+// These come first, so that nobody starts on a long order without seeing them.
+view Exceptions() {
+  live faulty =
+    List.filled_by(store.plan.layout.size, span => span).filter(span => not store.plan.fits(span))
+
+  <Notes
+    title="Unresolved spans: do not erect"
+    spans={@faulty.filter(span => store.plan.is_unresolved(span))}
+  />
+  <Notes
+    title="Erected out of tolerance"
+    spans={@faulty.filter(span => not store.plan.is_unresolved(span))}
+  />
+}
+
+view Notes(title: Str, spans: [Int]) {
+  if spans.is_empty() { return }
+
+  <div class="notes">
+    <h3>{title}</h3>
+    <ul>
+      for span in spans key span {
+        <li>
+          <strong>"{store.records.span_name(span)}: "</strong>
+          {words.trouble(store.plan, store.intended, span)}
+          if store.plan.is_unresolved(span) { " {words.remedy(store.plan, span)}" }
+        </li>
+      }
+    </ul>
+  </div>
+}

@@ -75,7 +75,7 @@ pub fn viaduct(today: Date) -> Records {
 // Piers are drawn 100 mm further apart than their girders are long, and a wall takes a whole joint.
 fn piers() -> List<Pier> {
   var piers: List<Pier> = [
-    Pier { name: "A0", chainage: 128_450_200, back_seat: 650, ahead_seat: 650 },
+    Pier { name: "A0", chainage: 128_450_200, back_seat: 650, ahead_seat: 650, is_abutment: true },
   ]
   var centre = 128_450_250
   for at, entry in entries {
@@ -84,7 +84,13 @@ fn piers() -> List<Pier> {
       if at + 1 < entries.size {
         Pier { name: "P{at + 1}", chainage: centre, back_seat: 600, ahead_seat: 600 }
       } else {
-        Pier { name: "A{at + 1}", chainage: centre + 50, back_seat: 650, ahead_seat: 650 }
+        Pier {
+          name: "A{at + 1}",
+          chainage: centre + 50,
+          back_seat: 650,
+          ahead_seat: 650,
+          is_abutment: true,
+        }
       }
     )
   }

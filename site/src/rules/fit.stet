@@ -54,19 +54,24 @@ pub fn allowed_widths(records: Records) -> Range {
   Range { low: records.tolerances.min_joint, high: records.tolerances.max_joint }
 }
 
-// Where the face on the back side of a pier's joint is. For an empty span, that's wherever a
-// girder could later end with its bearing in tolerance.
-pub fn face_behind(records: Records, layout: [Placement?], pier: Size) -> Range {
-  if pier == 0 { return exactly(records.piers[0].chainage) }
-  if layout[pier - 1] is some(placement) { return exactly(placement.end()) }
-  around(ideal_end(records, pier - 1), records.tolerances.bearing)
+// Where the face on the back side of a pier's joint is. With no girder there, that's wherever one
+// could later end with its bearing in tolerance. If the survey stops at an ordinary pier, the span
+// beyond it is taken to be empty, and of the same type as the one beside it.
+pub fn face_behind(records: Records, layout: [Placement?], at: Size) -> Range {
+  pier = records.piers[at]
+  if at == 0 and pier.is_abutment { return exactly(pier.chainage) }
+  if at > 0 and layout[at - 1] is some(placement) { return exactly(placement.end()) }
+  inset = records.spans[max(at - 1, 0)].kind.inset
+  around(pier.chainage - pier.back_seat + inset, records.tolerances.bearing)
 }
 
 // The same, for the ahead side.
-pub fn face_ahead(records: Records, layout: [Placement?], pier: Size) -> Range {
-  if pier == layout.size { return exactly(records.piers[pier].chainage) }
-  if layout[pier] is some(placement) { return exactly(placement.start) }
-  around(ideal_start(records, pier), records.tolerances.bearing)
+pub fn face_ahead(records: Records, layout: [Placement?], at: Size) -> Range {
+  pier = records.piers[at]
+  if at == layout.size and pier.is_abutment { return exactly(pier.chainage) }
+  if at < layout.size and layout[at] is some(placement) { return exactly(placement.start) }
+  inset = records.spans[min(at, layout.size - 1)].kind.inset
+  around(pier.chainage + pier.ahead_seat - inset, records.tolerances.bearing)
 }
 
 // A joint beside an empty span has no `width` yet. It's fine if a girder could still close it.
@@ -74,9 +79,11 @@ pub data Joint { width: Int?, is_fine: Bool }
 
 pub fn joint_at(records: Records, layout: [Placement?], pier: Size) -> Joint {
   widths = face_ahead(records, layout, pier).minus(face_behind(records, layout, pier))
-  is_open = (pier > 0 and layout[pier - 1] is none) or (pier < layout.size and layout[pier] is none)
+  has_wall = records.piers[pier].is_abutment
+  has_back = if pier == 0 { has_wall } else { layout[pier - 1] is not none }
+  has_ahead = if pier == layout.size { has_wall } else { layout[pier] is not none }
   Joint {
-    width: if is_open { none } else { widths.low },
+    width: if has_back and has_ahead { widths.low } else { none },
     is_fine: not widths.within(allowed_widths(records)).is_empty(),
   }
 }

@@ -1,4 +1,5 @@
 import ./fixtures { line }
+import ./records { Pier }
 
 fn centred(records: Records) -> Layout {
   List.filled_by(
@@ -41,4 +42,14 @@ test "a joint beside an empty span is fine while some girder could close it" {
   expect joint_at(records, layout, 1) == Joint { width: none, is_fine: true }
   layout[0] = place(records, 0, records.girders["G0"], 16)
   expect joint_at(records, layout, 1) == Joint { width: none, is_fine: false }
+}
+
+test "where the survey stops at an ordinary pier, its joint is open" {
+  var records = line([0, 0])
+  records.piers[0] = Pier { name: "P0", chainage: 100_000, back_seat: 600, ahead_seat: 600 }
+  records.piers[2] = Pier { name: "P2", chainage: 165_400, back_seat: 600, ahead_seat: 626 }
+  expect widths(records, centred(records)) == [none, 100, none]
+  expect fits(records, centred(records), 0) and not fits(records, centred(records), 1)
+  records.piers[2].ahead_seat = 625
+  expect fits(records, centred(records), 1)
 }

@@ -39,5 +39,6 @@ fn pier(at: Int, last: Int) -> Pier {
     chainage: Chainage(100_000 + at * 32_700 + wall),
     back_seat: seat,
     ahead_seat: seat,
+    is_abutment: wall != 0,
   }
 }

@@ -42,7 +42,11 @@ pub spec fn is_in_tolerance(records: Records, layout: [Placement?], span: Size) 
   reach = records.tolerances.bearing
 
   (face_behind, slack_behind) = if span == 0 {
-    (back.chainage, 0)
+    if back.is_abutment {
+      (back.chainage, 0)
+    } else {
+      (back.chainage - back.back_seat + inset, reach)
+    }
   } else if layout[span - 1] is some(neighbour) {
     (neighbour.start + neighbour.girder.length, 0)
   } else {
@@ -50,7 +54,11 @@ pub spec fn is_in_tolerance(records: Records, layout: [Placement?], span: Size) 
   }
 
   (face_ahead, slack_ahead) = if span + 1 == layout.size {
-    (ahead.chainage, 0)
+    if ahead.is_abutment {
+      (ahead.chainage, 0)
+    } else {
+      (ahead.chainage + ahead.ahead_seat - inset, reach)
+    }
   } else if layout[span + 1] is some(neighbour) {
     (neighbour.start, 0)
   } else {

@@ -41,6 +41,7 @@ spec fn has_no_girder_twice(spans: [Span]) -> Bool {
 spec fn has_piers_in_order(records: Records) -> Bool {
   every span in 0..records.spans.size {
     records.piers[span].chainage < records.piers[span + 1].chainage
+      and (span == 0 or not records.piers[span].is_abutment)
   }
 }
 
@@ -96,6 +97,10 @@ fn check_piers(records: Records) {
     (back, ahead) = (records.piers[span], records.piers[span + 1])
     if back.chainage >= ahead.chainage {
       fail Refusal { reason: "{ahead.name} has to be further along the line than {back.name}." }
+    }
+
+    if span > 0 and back.is_abutment {
+      fail Refusal { reason: "{back.name} is an abutment, so it has to be at an end of the line." }
     }
   }
 }

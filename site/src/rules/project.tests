@@ -53,3 +53,6 @@ test "a saved project reads back, unless it has been made to break a rule" {
   expect json.try_decode<Project>(saved)?.records == with_first_erected()
   expect json.try_decode<Project>(saved.replace("2027-03-10", "2027-02-10")) is none
 }
+
+expect refusal_of(it => it.piers[2].is_abutment = true)
+  == "P2 is an abutment, so it has to be at an end of the line."

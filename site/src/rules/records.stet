@@ -25,9 +25,15 @@ pub data Kind { name: Text, length: Length, inset: Setback }
 
 pub data Girder { mark: Text, kind: Kind, length: Length, ready: Date }
 
-// The two seats are measured from `chainage`, which is the pier's centre line. At either end of the
-// line it's the face of the abutment's wall instead, and only one of the seats is used.
-pub data Pier { name: Text, chainage: Chainage, back_seat: Setback, ahead_seat: Setback }
+// The two seats are measured from `chainage`, which is the pier's centre line. For an abutment it's
+// the face of the wall that the line ends at, and only one of the seats is used.
+pub data Pier {
+  name: Text,
+  chainage: Chainage,
+  back_seat: Setback,
+  ahead_seat: Setback,
+  is_abutment: Bool = false,
+}
 
 // A pin follows its seats when the survey is corrected. An erected girder has a position of its
 // own, so that no correction can move it.

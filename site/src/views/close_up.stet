@@ -79,20 +79,20 @@ view Beam(plan: Plan, span: Size, from: Int, to: Int, label_x: Int) {
 }
 
 view Support(plan: Plan, pier: Size, x: Int) {
-  (is_first, is_last) = (pier == 0, pier == plan.layout.size)
   joint = fit.joint_at(plan.records, plan.layout, pier)
   surveyed = plan.records.piers[pier]
+  (starts_line, ends_line) = (surveyed.is_abutment and pier == 0, surveyed.is_abutment and pier > 0)
 
   <g class="support" transform="translate({x} 0)">
-    if is_first {
+    if starts_line {
       <path class="concrete" d="M-151 38H{-half_joint}V111H112V177H-151Z"/>
-    } else if is_last {
+    } else if ends_line {
       <path class="concrete" d="M151 38H{half_joint}V111H-112V177H151Z"/>
     } else {
       <path class="concrete" d="M-112 111H112V128Q76 140 76 177H-76Q-76 140-112 128Z"/>
     }
-    if not is_first { <Seat x={-half_joint - bearing_inset}/> }
-    if not is_last { <Seat x={half_joint + bearing_inset}/> }
+    if not starts_line { <Seat x={-half_joint - bearing_inset}/> }
+    if not ends_line { <Seat x={half_joint + bearing_inset}/> }
     <path class="centre-line" d="M0 28V111"/>
     <text class="joint" class.bad={not joint.is_fine} y="22">
       if joint.width is some(gap) { "{notation.plain(gap)} mm" } else { "open" }

@@ -17,7 +17,7 @@ pub data Bay {
   has_fault: Bool,
 }
 
-pub data Support { name: Text, joint: Joint }
+pub data Support { name: Text, is_abutment: Bool, joint: Joint }
 
 pub data Elevation { bays: List<Bay>, supports: List<Support> }
 
@@ -73,7 +73,11 @@ pub fn of_intended(records: Records, intended: Intended) -> Elevation {
 fn supports(records: Records, layout: Layout) -> List<Support> {
   if layout.is_empty() { return [] }
   List.filled_by(records.piers.size, pier => {
-    Support { name: records.piers[pier].name, joint: fit.joint_at(records, layout, pier) }
+    Support {
+      name: records.piers[pier].name,
+      is_abutment: records.piers[pier].is_abutment,
+      joint: fit.joint_at(records, layout, pier),
+    }
   })
 }
 

@@ -31,7 +31,7 @@ pub view Viaduct(elevation: Elevation, selected: Size?, on.select: Size) {
     >
       <Landscape width={@width}/>
       for at, support in elevation.supports key at {
-        <Pier support={support} at={at} last={elevation.bays.size}/>
+        <Pier support={support} at={at}/>
       }
       for at, bay in elevation.bays key at {
         <Span bay={bay} at={at} is_selected={selected == at} on.select={on.select(at)}/>
@@ -71,11 +71,11 @@ view Landscape(width: Int) {
   <rect class="ground" y="236" width={width} height={height - 236}/>
 }
 
-view Pier(support: Support, at: Size, last: Size) {
+view Pier(support: Support, at: Size) {
   <g class="pier" transform="translate({margin + at * pitch} 0)">
-    if at == 0 {
+    if support.is_abutment and at == 0 {
       <path class="concrete" d="M-44 92H-2V121H16V236H-44Z"/>
-    } else if at == last {
+    } else if support.is_abutment {
       <path class="concrete" d="M44 92H2V121H-16V236H44Z"/>
     } else {
       <path class="concrete" d="M-15 121H15V128Q7 134 7 146L8 236H-8L-7 146Q-7 134-15 128Z"/>

@@ -83,3 +83,9 @@ pub fn Records.span_intending(self, mark: Str) -> Size? {
 }
 
 pub fn Records.erected_count(self) -> Int { @spans.count(span => span.decision is :erected(_, _)) }
+
+pub fn Records.pier_named(self, name: Str) -> Size? { @piers.find_where(pier => pier.name == name) }
+
+pub fn Records.kind_named(self, name: Str) -> Kind? {
+  @kinds.first_where(kind => kind.name.equals_no_case_ascii(name))
+}

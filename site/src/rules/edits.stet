@@ -1,0 +1,124 @@
+// Changes to the survey, the yard's list and the girder types. These only propose records, which
+// Project.revise may refuse. Each `former` is the name of what's being changed, or none to add one.
+import time { Date }
+import ./project { Refusal }
+import ./records { Girder, Kind, Pier, Records, Span }
+
+pub fn put_girder(edit records: Records, former: Str?, girder: Girder) {
+  if girder.mark != former and records.girders.has(girder.mark) {
+    fail Refusal { reason: "There's already a girder {girder.mark}." }
+  }
+
+  if former is some(mark) and mark != girder.mark { rename_girder(edit records, mark, girder.mark) }
+  records.girders[girder.mark] = girder
+}
+
+fn rename_girder(edit records: Records, former: Str, mark: Str) {
+  remove_girder(edit records, former)
+  for edit span in records.spans {
+    if span.intended == former { span.intended = mark }
+    if span.decision is :pinned(pinned, shift) and pinned == former {
+      span.decision = :pinned(mark, shift)
+    }
+  }
+}
+
+pub fn remove_girder(edit records: Records, mark: Str) {
+  records.girders.retain((other, _) => other != mark)
+}
+
+pub fn put_kind(edit records: Records, former: Str?, kind: Kind) {
+  if records.kind_named(kind.name) is some(other) and other.name != former {
+    fail Refusal { reason: "There's already a type {other.name}." }
+  }
+
+  at = records.kinds.find_where(it => it.name == former) else return records.kinds.push(kind)
+  records.kinds[at] = kind
+  for edit span in records.spans {
+    if span.kind.name == former { span.kind = kind }
+  }
+
+  for _, edit girder in records.girders {
+    if girder.kind.name == former { girder.kind = kind }
+  }
+}
+
+pub fn remove_kind(edit records: Records, name: Str) {
+  if records.spans.any(it => it.kind.name == name)
+      or records.girders.any((_, it) => it.kind.name == name) {
+    fail Refusal { reason: "{name} is still the type of some spans or girders." }
+  }
+
+  records.kinds.retain(it => it.name != name)
+}
+
+pub fn put_pier(edit records: Records, former: Str?, pier: Pier, today: Date) {
+  if pier.name != former and records.pier_named(pier.name) is not none {
+    fail Refusal { reason: "There's already a pier {pier.name}." }
+  }
+
+  if former is some(name) and records.pier_named(name) is some(at) {
+    records.piers[at] = pier
+    return
+  }
+
+  // A new pier takes its place by chainage, and the span that it stands in gives way to two.
+  at = records.piers.count(it => it.chainage <= pier.chainage)
+  piers = records.piers[..at] + [pier] + records.piers[at..]
+  respan(
+    edit records,
+    piers,
+    kept_behind: max(at - 1, 0),
+    kept_ahead: max(records.spans.size - at, 0),
+    today: today,
+  )
+}
+
+// The spans on each side of it become one.
+pub fn remove_pier(edit records: Records, name: Str, today: Date) {
+  at = records.pier_named(name) else return
+  piers = records.piers[..at] + records.piers[at + 1..]
+  respan(
+    edit records,
+    piers,
+    kept_behind: max(at - 1, 0),
+    kept_ahead: max(records.spans.size - at - 1, 0),
+    today: today,
+  )
+}
+
+// Takes new piers, keeps some spans at each end of the line, and makes new ones in between.
+fn respan(
+  edit records: Records,
+  take piers: List<Pier>,
+  kept_behind: Size,
+  kept_ahead: Size,
+  today: Date,
+) {
+  var spans: List<Span> = records.spans[..kept_behind]
+  for at in kept_behind..piers.size - 1 - kept_ahead {
+    gap = piers[at + 1].chainage - piers[at].chainage
+    kind = records.kinds.min_by(it => (it.length - gap).abs())
+      else fail Refusal { reason: "Add a girder type first, so that the span can have one." }
+    spans.push(Span { kind, date: spans.last()?.date.plus_days(1) else today })
+  }
+
+  spans.extend(records.spans[records.spans.size - kept_ahead..])
+  records = Records { ..records, piers, spans }
+}
+
+// A late or missing girder is a fact, so its pin gives way. Returns the spans that were unpinned.
+pub fn release_broken_pins(edit records: Records) -> List<Text> {
+  var released = List<Text>()
+  for at in 0..records.spans.size {
+    :pinned(mark, _) = records.spans[at].decision else continue
+    if records.girders.get(mark) is some(girder) and girder.can_serve(records.spans[at]) {
+      continue
+    }
+
+    records.spans[at].decision = :open
+    released.push(records.span_name(at))
+  }
+
+  released
+}

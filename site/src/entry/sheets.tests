@@ -1,0 +1,50 @@
+import ../rules/fixtures { box, line, march }
+
+// Returns why the row is refused, or "" if it's taken.
+fn put(edit records: Records, sheet: Sheet, cells: [Text]) -> Text {
+  row = row_of(List.filled_by(cells.size, at => (sheet.fields()[at], cells[at])))
+  sheet.put(edit records, none, row, march(20)) catch refusal { return refusal.reason }
+  ""
+}
+
+test "putting a row back as it was read changes nothing" {
+  var records = line([3, -5, 0])
+  records.spans[0].decision = :erected("G0", 100_053)
+  records.spans[1].decision = :pinned("G2", 1)
+  before = copy records
+  sheet = each(Sheet.piers, Sheet.spans, Sheet.girders, Sheet.kinds)
+  for key, row in sheet.rows(before) { sheet.put(edit records, key, row, march(20)) }
+  expect records == before
+}
+
+test "a row is trimmed, its names are put in capitals, and blank seats are the usual ones" {
+  var records = line([0])
+  expect put(edit records, :girders, [" s-1　", "32 M", "32.604", "2027/3/2"]) == ""
+  expect records.girders["S-1"]
+    == Girder { mark: "S-1", kind: box, length: 32_604, ready: march(2) }
+  expect put(edit records, :girders, ["g0", "32 m", "32600", "2027-03-02"])
+    == "There's already a girder G0."
+  expect put(edit records, :piers, ["a2", "Abutment", "DK0+165.450", "", "0"]) == ""
+  expect records.piers[2]
+    == Pier { name: "A2", chainage: 165_450, back_seat: 650, ahead_seat: 0, is_abutment: true }
+}
+
+test "a bad cell is named, with what it should be" {
+  var records = line([0])
+  expect put(edit records, :girders, [" "]) == "Mark is missing."
+  expect put(edit records, :girders, ["S", "40 m"])
+    == "Type has to be one of the project's (32 m, 24 m), and not “40 m”."
+  expect put(edit records, :girders, ["S", "32 m", "32"])
+    == "Length has to be from 1 to 200 m, written as 32612 or 32.612, and not “32”."
+  expect put(edit records, :piers, ["X", "pier", "5", "0.6"])
+    == "Back seat has to be whole millimetres, from 0 to 5000, and not “0.6”."
+  expect put(edit records, :spans, ["P1"]) == "No span starts at P1. Enter its piers first."
+  expect put(edit records, :spans, ["P0", "32 m", "2027-03-10", "", "G0"])
+    == "Erected shift is missing."
+}
+
+test "a span's row can record its girder as erected" {
+  var records = line([4])
+  expect put(edit records, :spans, ["p0", "32 m", "2027-03-08", "", "g0", "-3"]) == ""
+  expect records.spans[0] == Span { kind: box, date: march(8), decision: :erected("G0", 100_045) }
+}

@@ -50,7 +50,7 @@ html, body { background: var(--paper); }
 .panel > header p { margin: 0; color: var(--muted-foreground); }
 
 /* Two fields side by side. */
-.pair { display: grid; grid-template-columns: repeat(auto-fit, minmax(9rem, 1fr)); align-items: start; gap: 1rem; }
+.pair { display: grid; grid-template-columns: repeat(auto-fit, minmax(12rem, 1fr)); align-items: start; gap: 1rem; }
 
 .screens { margin-bottom: 0.75rem; }
 [role="tabpanel"] { padding: 0; }

@@ -5,6 +5,9 @@ import widgets/toasts
 import widgets/tooltips
 import ./desk { Screen }
 import ./store
+import ./views/girders_screen { GirdersScreen }
+import ./views/open_dialog { OpenDialog }
+import ./views/piers_screen { PiersScreen }
 import ./views/order_screen { OrderScreen }
 import ./views/plan_screen { PlanScreen }
 import ./views/top_bar { TopBar }
@@ -49,10 +52,13 @@ view Page() {
       <tabs.Panel id="screens">
         match desk.screen {
           :plan => <PlanScreen/>
+          :piers => <PiersScreen/>
+          :girders => <GirdersScreen/>
           :order => <OrderScreen/>
         }
       </tabs.Panel>
     </main>
+    <OpenDialog/>
     <toasts.ToastList/>
     <tooltips.Tooltips/>
   </div>

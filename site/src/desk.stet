@@ -14,6 +14,8 @@ pub data Trial { span: Size, mark: Text, shift: Shift, revision: Int }
 
 pub table Screen | label: Str {
   plan           | "Plan"
+  piers          | "Piers"
+  girders        | "Girders"
   order          | "Erection order"
 }
 

@@ -8,3 +8,9 @@ pub fn joined(tab: BrowserTab, selector: Literal) -> Text { tab.texts(css(select
 pub fn in_days(days: Int) -> Date {
   time.date(Clock.now()).plus_days(days) else panic("that's within the calendar")
 }
+
+// The cells of the table's row that starts with this text, with bars between them.
+pub fn table_row(tab: BrowserTab, first: Str) -> Text {
+  rows = tab.texts(css("tbody td")).chunks(tab.count(css("thead th"))).map(cells => cells.join("|"))
+  rows.first_where(row => row.starts_with("{first}|")) else "no such row"
+}

@@ -15,8 +15,11 @@ var history = undo.History<Records>.new(max_steps: 100)
 // This goes up at each change, so that anything half done can tell that it's out of date.
 pub var revision = 0
 
+// This counts only the changes that another tab has made.
+pub var outside_changes = 0
+
 live slot =
-  storage.slot("project", @first_project, area: :unsent, on.outside_change: forget_history())
+  storage.slot("project", @first_project, area: :unsent, on.outside_change: take_outside_change())
 
 pub live project = @slot.value
 pub live records = @slot.value.records
@@ -63,7 +66,8 @@ pub fn redo() fails Refusal {
   if @history.redo(edit later) { save(later) }
 }
 
-fn forget_history() {
+fn take_outside_change() {
   @history.clear()
   @revision += 1
+  @outside_changes += 1
 }

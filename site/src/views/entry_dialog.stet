@@ -4,7 +4,8 @@ import widgets/dialog
 // `extra` is drawn at the start of the row of buttons.
 pub view EntryDialog(
   title: Str,
-  accept: Str = "Save",
+  accept: Str,
+  decline: Str = "Cancel",
   problem: Text?,
   children: view(),
   extra: view(),
@@ -19,7 +20,7 @@ pub view EntryDialog(
       if problem is some(reason) { <p class="alert danger" role="alert">{reason}</p> }
       <footer>
         <span class="extra">extra()</span>
-        <button type="button" on.click={on.close()}>"Cancel"</button>
+        <button type="button" on.click={on.close()}>{decline}</button>
         <button class="primary">{accept}</button>
       </footer>
     </form>

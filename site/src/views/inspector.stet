@@ -1,21 +1,18 @@
 // The selected span, close up.
 import icons { Icon }
 import ../desk
+import ../dialogs
 import ../store
 import ../words
 import ./close_up { CloseUp }
 import ./controls { Controls, PinButton }
-import ./erection_dialog { ErectionDialog }
 import ./findings { StatusTag }
 import ./gauges { Gauges }
 
 pub view Inspector(at: Size) {
-  // The dialog is about the project at one revision, and closes if another tab changes that.
-  var recording_at: Int? = none
-
   fn start_recording() {
     desk.select(at)
-    @recording_at = store.revision
+    dialogs.open(:recording(at))
   }
 
   plan = desk.plan
@@ -64,9 +61,6 @@ pub view Inspector(at: Size) {
       }
       if status is not :erected { <PinButton span={at}/> }
     </footer>
-    if @recording_at == store.revision {
-      <ErectionDialog span={at} on.close={@recording_at = none}/>
-    }
   </section>
 }
 

@@ -1,0 +1,41 @@
+// Which dialog is open, and the saving of what's entered in one.
+import widgets/toasts
+import ./desk
+import ./entry/sheets { Sheet }
+import ./rules/edits
+import ./rules/project { Refusal }
+import ./rules/records { Records }
+import ./store
+import ./words
+
+pub type Dialog = adding(Sheet) | editing(Sheet, key: Text) | recording(span: Size)
+
+var latest: Dialog? = none
+var opened_after = 0
+
+// A dialog closes if another tab changes the project, since what it shows may no longer be so.
+pub live current: Dialog? = if @opened_after == store.outside_changes { @latest } else { none }
+
+pub fn open(dialog: Dialog) {
+  desk.drop_trial()
+  (@latest, @opened_after) = (dialog, store.outside_changes)
+}
+
+pub fn close() { @latest = none }
+
+// Saves new facts, and says so if they cost any pins.
+pub fn enter(make_change: fn(edit Records) fails Refusal) fails Refusal {
+  var released = List<Text>()
+  store.change(records => {
+    make_change(edit records)
+    released = edits.release_broken_pins(edit records)
+  })
+
+  if not released.is_empty() {
+    toasts.show(
+      "Unpinned {words.listed(released)}, as the girder can no longer go there.",
+      kind: :warning,
+      duration: 12s,
+    )
+  }
+}

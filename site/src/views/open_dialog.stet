@@ -1,0 +1,12 @@
+import ../dialogs
+import ./erection_dialog { ErectionDialog }
+import ./row_dialog { RowDialog }
+
+pub view OpenDialog() {
+  match dialogs.current {
+    some(:adding(sheet)) => <RowDialog sheet={sheet} former={none}/>
+    some(:editing(sheet, key)) => <RowDialog sheet={sheet} former={key}/>
+    some(:recording(span)) => <ErectionDialog span={span} on.close={dialogs.close()}/>
+    none => {}
+  }
+}

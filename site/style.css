@@ -51,6 +51,7 @@ html, body { background: var(--paper); }
 
 /* Two fields side by side. */
 .pair { display: grid; grid-template-columns: repeat(auto-fit, minmax(12rem, 1fr)); align-items: start; gap: 1rem; }
+.pair > .whole-row { grid-column: 1 / -1; }
 
 .screens { margin-bottom: 0.75rem; }
 [role="tabpanel"] { padding: 0; }

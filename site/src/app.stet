@@ -8,6 +8,8 @@ import ./store
 import ./views/girders_screen { GirdersScreen }
 import ./views/open_dialog { OpenDialog }
 import ./views/piers_screen { PiersScreen }
+import ./views/spans_screen { SpansScreen }
+import ./views/tolerances_screen { TolerancesScreen }
 import ./views/order_screen { OrderScreen }
 import ./views/plan_screen { PlanScreen }
 import ./views/top_bar { TopBar }
@@ -54,6 +56,8 @@ view Page() {
           :plan => <PlanScreen/>
           :piers => <PiersScreen/>
           :girders => <GirdersScreen/>
+          :spans => <SpansScreen/>
+          :tolerances => <TolerancesScreen/>
           :order => <OrderScreen/>
         }
       </tabs.Panel>

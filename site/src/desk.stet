@@ -15,7 +15,9 @@ pub data Trial { span: Size, mark: Text, shift: Shift, revision: Int }
 pub table Screen | label: Str {
   plan           | "Plan"
   piers          | "Piers"
+  spans          | "Spans"
   girders        | "Girders"
+  tolerances     | "Tolerances"
   order          | "Erection order"
 }
 

@@ -10,6 +10,11 @@ import ./findings { StatusTag }
 import ./gauges { Gauges }
 
 pub view Inspector(at: Size) {
+  fn edit_span() {
+    desk.select(at)
+    dialogs.open(:editing(:spans, store.records.piers[at].name))
+  }
+
   fn start_recording() {
     desk.select(at)
     dialogs.open(:recording(at))
@@ -31,6 +36,7 @@ pub view Inspector(at: Size) {
         </p>
       </hgroup>
       <div class="row">
+        <button class="ghost" on.click={edit_span()}><Icon name={icons.pencil}/>"Edit span"</button>
         <button
           class="icon"
           aria-label="Previous span"

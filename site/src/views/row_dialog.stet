@@ -83,7 +83,7 @@ fn form_fields(sheet: Sheet) -> List<Field> {
 }
 
 pub view Input(field: Field, edit row: Row) {
-  <label>
+  <label class.whole-row={field is :chainage}>
     {field.label}
     if field is :kind | :support {
       <select

@@ -1,0 +1,93 @@
+// What comes from the drawings and the project's specification.
+import fields
+import extra/data_table { column }
+import ../dialogs
+import ../entry/row { Row }
+import ../entry/settings
+import ../notation
+import ../store
+import ./row_dialog { Input }
+import ./sheet_panel { EditButton, SheetPanel }
+
+data Line { name: Text, length: Int, inset: Int }
+Line is fields.Fields
+
+pub view TolerancesScreen() {
+  live saved = settings.as_row(store.records)
+  live lines =
+    store.records.kinds.map(it => Line { name: it.name, length: it.length, inset: it.inset })
+  live columns = [
+    column("name", "Type"),
+    column("length", "Drawn length, mm"),
+    column("inset", "Bearing inset, mm"),
+    data_table.actions_column("Edit"),
+  ]
+  live table = data_table.table(@lines, line => line.name, @columns, data_table.Query {
+    page_size: max(@lines.size, 1),
+  })
+
+  <div class="tolerances">
+    <SettingsForm saved={@saved}/>
+    <SheetPanel
+      sheet={:kinds}
+      title="Girder types"
+      about="A girder can serve only a span of its own type."
+    >
+      <data_table.Table
+        table={@table}
+        label="Girder types"
+        empty="Add a type before any piers or girders."
+      >
+        view cell(line, field) {
+          match field {
+            "length" => "{notation.plain(line.length)}"
+            "actions" => <EditButton sheet={:kinds} row_key={line.name} name={line.name}/>
+            else => "{@table.cell_text(line, field)}"
+          }
+        }
+      </data_table.Table>
+    </SheetPanel>
+  </div>
+}
+
+view SettingsForm(saved: Row) {
+  var draft = copy saved
+  var problem: Text? = none
+
+  // An undo or another tab can change what's saved while the form is showing.
+  task follow_saved {
+    restart on saved
+
+    (@draft, @problem) = (saved, none)
+  }
+
+  fn save() {
+    dialogs.enter(records => settings.put(edit records, @draft)) catch refusal {
+      @problem = refusal.reason
+      return
+    }
+
+    (@draft, @problem) = (settings.as_row(store.records), none)
+  }
+
+  <section class="panel" aria-label="Tolerances">
+    <header>
+      <hgroup>
+        <h2>"Tolerances"</h2>
+        <p>"A project starts with example figures. Use those in your own specification."</p>
+      </hgroup>
+    </header>
+    <form on.submit={save()}>
+      <div class="pair">
+        for field in settings.setting_fields { <Input field={field} row={edit @draft}/> }
+      </div>
+      if @problem is some(reason) { <p class="alert danger" role="alert">{reason}</p> }
+      <footer>
+        <span class="muted" role="status">
+          if @draft == saved { "These are in force." } else { "Not applied yet." }
+        </span>
+        <button class="primary" disabled={@draft == saved}>"Apply"</button>
+      </footer>
+    </form>
+  </section>
+}

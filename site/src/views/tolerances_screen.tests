@@ -1,0 +1,42 @@
+import test_tabs { css, open_tab, role }
+import ../page_helpers { joined, table_row }
+
+with test_tabs
+
+test "wider tolerances take effect once they're applied, and an undo puts the form back" {
+  tab = open_tab("/")
+  tab.click("Tolerances")
+  tab.type("Bearing limit", "25")
+  tab.type("Narrowest joint", "80")
+  tab.type("Widest joint", "120")
+  expect tab.is_visible("Not applied yet.")
+  tab.click("Apply")
+  tab.click("Plan")
+  expect joined(tab, ".summary")
+    == "11 spans to erect. 1 doesn't fit as intended, and the plan leaves none unresolved."
+  tab.click("Tolerances")
+  tab.click("Undo")
+  expect tab.value("Bearing limit") == "15" and tab.is_visible("These are in force.")
+}
+
+test "limits that cross are refused" {
+  tab = open_tab("/")
+  tab.click("Tolerances")
+  tab.type("Narrowest joint", "111")
+  tab.click("Apply")
+  expect tab.has_text(role(:alert), "The narrowest joint can't be wider than the widest.")
+  expect tab.is_disabled("Undo")
+}
+
+test "a type can be renamed everywhere, but not removed while it's in use" {
+  tab = open_tab("/")
+  tab.click("Tolerances")
+  tab.click("Edit 24 m box")
+  tab.click("Remove")
+  expect tab.has_text(role(:alert), "24 m box is still the type of some spans or girders.")
+  tab.type("Name", "24米箱梁")
+  tab.click("Save")
+  expect table_row(tab, "24米箱梁") == "24米箱梁|24,600|550|"
+  tab.click("Plan")
+  expect tab.count(css(".bay .kind"), showing: "24米箱梁") == 2
+}

@@ -8,7 +8,11 @@ import ./rules/records { Records }
 import ./store
 import ./words
 
-pub type Dialog = adding(Sheet) | editing(Sheet, key: Text) | recording(span: Size)
+pub type Dialog =
+  | adding(Sheet)
+  | editing(Sheet, key: Text)
+  | importing(Sheet)
+  | recording(span: Size)
 
 var latest: Dialog? = none
 var opened_after = 0

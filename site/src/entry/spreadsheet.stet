@@ -1,0 +1,117 @@
+// A whole list at once, to or from a spreadsheet.
+import csv
+import time { Date }
+import unicode
+import ../notation
+import ../rules/project { Refusal }
+import ../rules/records { Records }
+import ./row { Field, Row }
+import ./sheets { Sheet }
+
+pub fn write(sheet: Sheet, records: Records) -> Text {
+  var out = csv.Writer.for_people(',')
+  out.write_row(sheet.fields().map(field => "{field.label}"))
+  for _, row in sheet.rows(records) { out.write_row(sheet.fields().map(field => row.raw(field))) }
+
+  // Excel needs this mark to read the file as UTF-8.
+  "\u{feff}{out.take_text()}"
+}
+
+// `ignored` has the headings that aren't the sheet's.
+pub data Tally { added: Int = 0, changed: Int = 0, unchanged: Int = 0, ignored: List<Text> = [] }
+
+// Adds the rows that are new and updates the rest. A blank or missing cell keeps what's there.
+pub fn read(sheet: Sheet, edit records: Records, text: Str, today: Date) -> Tally fails Refusal {
+  lines = split_lines(text)
+  first = lines.first() else fail Refusal { reason: "There are no rows to import." }
+  headed = first.cells.map(heading => field_called(sheet, heading))
+
+  // The word "pier" is both a heading and a value, but a row of headings has no figures.
+  has_headings = headed.any(field => field is not none)
+    and first.cells.all(cell => notation.read_chainage(cell) is none)
+  columns = if has_headings { headed } else { sheet.fields().map(field => some(field)) }
+  check_columns(sheet, columns)
+
+  var tally = Tally {}, seen = Set<Text>()
+  for at, cell in first.cells {
+    if has_headings and headed[at] is none and not cell.is_blank() { tally.ignored.push(cell) }
+  }
+
+  existing = sheet.rows(records)
+  for line in lines[if has_headings { 1 } else { 0 }..] {
+    {
+      given = row_in(line, columns)
+      key = given.name(sheet.key())
+      if seen.has(key) { fail Refusal { reason: "{key} is listed twice." } }
+      seen.add(key)
+      former = existing.get(key)
+      sheet.put(edit records, former.map(_ => key), overlaid(former, given), today)
+    } catch refusal {
+      fail Refusal { reason: "Row {line.number}: {refusal.reason}" }
+    }
+  }
+
+  now = sheet.rows(records)
+  tally.added = now.size - existing.size
+  tally.changed = existing.count((key, row) => now.get(key) != row)
+  tally.unchanged = seen.size - tally.added - tally.changed
+  tally
+}
+
+// `number` is the one that a spreadsheet shows beside it.
+data Line { number: Int, cells: List<Text> }
+
+fn split_lines(text: Str) -> List<Line> fails Refusal {
+  // What's copied from a spreadsheet has tabs between its cells, and may have commas inside them.
+  separator = if text.has('\t') { '\t' } else { csv.guess_separator(text) }
+  repaired = csv.repair(text, separator)
+  var reader = csv.reader(repaired, separator), lines = List<Line>()
+  while (reader.next() catch e {
+    fail Refusal { reason: "Line {e.line}: {e.kind.message()}." }
+  }) {
+    cells = reader.row.map(cell => "{unicode.trim(csv.unescape_formula(cell))}")
+    if cells.any(cell => not cell.is_empty()) {
+      lines.push(Line { number: reader.row_number, cells })
+    }
+  }
+
+  lines
+}
+
+// A heading can be in any case, and can have a unit after it, as in "Length (mm)" or "Length, mm".
+fn field_called(sheet: Sheet, heading: Str) -> Field? {
+  name = heading.cut('(').0.cut(',').0.trim()
+  sheet.fields().first_where(field => field.label.equals_no_case_ascii(name))
+}
+
+fn check_columns(sheet: Sheet, columns: [Field?]) {
+  if not columns.has(sheet.key()) {
+    fail Refusal { reason: "There's no column headed {sheet.key().label}." }
+  }
+
+  for field in sheet.fields() {
+    if columns.count(it => it == field) > 1 {
+      fail Refusal { reason: "Two columns are headed {field.label}." }
+    }
+  }
+}
+
+fn row_in(line: Line, columns: [Field?]) -> Row {
+  var row = Row {}
+  for at, cell in line.cells {
+    if cell.is_empty() { continue }
+    if at >= columns.size {
+      fail Refusal { reason: "It has more cells than there are columns." }
+    }
+
+    if columns[at] is some(field) { row.cells[field] = cell }
+  }
+
+  row
+}
+
+fn overlaid(former: Row?, given: Row) -> Row {
+  var row = former else Row {}
+  for field, cell in given.cells { row.cells[field] = cell }
+  row
+}

@@ -1,0 +1,47 @@
+import ../rules/fixtures { line, march }
+
+fn refusal_of(sheet: Sheet, text: Str) -> Text {
+  var records = line([0, 0])
+  _ = read(sheet, edit records, text, march(20)) catch refusal { return refusal.reason }
+  ""
+}
+
+test "a project can be rebuilt from its exported lists" {
+  var built = line([3, -5, 0])
+  built.spans[0].decision = :erected("G0", 100_045)
+  var rebuilt = Records { ..built, piers: [], spans: [], girders: Map() }
+  for sheet in [Sheet.piers, Sheet.girders, Sheet.spans] {
+    _ = read(sheet, edit rebuilt, write(sheet, built), march(20))
+  }
+
+  expect rebuilt == built
+}
+
+test "pasted cells update what's there, in any order of columns, and blanks keep their values" {
+  var records = line([0, 0])
+  pasted = "Length (mm)\tBed\tmark\tReady date\tType\n32,611\t4\tg0\t\t\n\t\t\t\t\n32.6\t4\tG1\t\t\n24598\t5\tS\t2027/3/4\t24 m"
+  expect read(:girders, edit records, pasted, march(20))
+    == Tally { added: 1, changed: 1, unchanged: 1, ignored: ["Bed"] }
+  expect records.girders["G0"].length == 32_611 and records.girders["G0"].ready == march(1)
+  expect records.girders["S"].ready == march(4)
+}
+
+test "with no headings, the columns are in the usual order" {
+  var records = Records { ..line([]), piers: [] }
+  expect read(:piers, edit records, "2#,pier,K0+132.7\n1#,,100,598,603", march(20)).added == 2
+  expect records.piers.map(it => (it.name, it.chainage, it.ahead_seat))
+    == [("1#", 100_000, 603), ("2#", 132_700, 600)]
+}
+
+test "a mistake is reported with its row" {
+  expect refusal_of(:girders, " \n") == "There are no rows to import."
+  expect refusal_of(:girders, "Name,Length\nG0,32600") == "There's no column headed Mark."
+  expect refusal_of(:girders, "Mark,Length,Length") == "Two columns are headed Length."
+  expect refusal_of(:girders, "Mark,Length\nG0,32600\n\ng0,32601") == "Row 4: G0 is listed twice."
+  expect refusal_of(:girders, "Mark,Length\nS,32600") == "Row 2: Type is missing."
+  expect refusal_of(:girders, "Mark,Length\nG0,32,600")
+    == "Row 2: It has more cells than there are columns."
+  expect refusal_of(:girders, "Mark\n\"G0").starts_with("Line 2: ")
+}
+
+test "no text can make an import panic" (sheet: Sheet, text: Text) { _ = refusal_of(sheet, text) }

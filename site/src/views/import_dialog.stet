@@ -1,0 +1,111 @@
+// Pasting or opening a list. What it would do is shown before anything is changed.
+import time { Date }
+import uploads
+import ../dialogs
+import ../entry/sheets { Sheet }
+import ../entry/spreadsheet
+import ../rules/edits
+import ../rules/project { Project }
+import ../store
+import ../words
+import ./entry_dialog { EntryDialog }
+
+pub view ImportDialog(sheet: Sheet) {
+  var text = ""
+  var today = store.today()
+  var problem: Text? = none
+
+  live preview = preview_of(store.project, sheet, @text, @today)
+
+  action open_file(files: List<File>) {
+    restart if running
+
+    contents = await Files.read_text(files.first() else return)
+    @text = contents else ""
+    @problem = if contents is none {
+      "That file isn't UTF-8 text. Save it as “CSV UTF-8”, or paste its cells here."
+    } else {
+      none
+    }
+  }
+
+  fn accept() {
+    dialogs.enter(records => {
+      _ = spreadsheet.read(sheet, edit records, @text, @today)
+    }) catch refusal {
+      @problem = refusal.reason
+      return
+    }
+
+    dialogs.close()
+  }
+
+  <EntryDialog
+    title="Import {sheet.plural}"
+    accept="Import these"
+    problem={@problem else @preview.problem}
+    on.accept={accept()}
+    on.close={dialogs.close()}
+  >
+    <p>
+      "Paste cells from a spreadsheet, or drop a CSV file. The columns are "
+      <strong>{sheet.fields().map(field => field.label).join(", ")}</strong>
+      ". With a row of headings, they can be in any order. A blank cell keeps what's there."
+    </p>
+    <uploads.DropZone on.files={open_file(value)}>
+      <textarea
+        aria-label="Rows"
+        spellcheck="false"
+        wrap="off"
+        placeholder={example(sheet)}
+        value={edit @text}
+        on.input={@problem = none}
+      ></textarea>
+    </uploads.DropZone>
+    <p class="preview" role="status">{@preview.summary}</p>
+    if not @preview.warning.is_empty() { <p class="alert warning">{@preview.warning}</p> }
+    view extra() {
+      <uploads.FileButton accept=".csv,.tsv,.txt" multiple={false} on.files={open_file(value)}>
+        "Choose a file…"
+      </uploads.FileButton>
+    }
+  </EntryDialog>
+}
+
+table example(sheet: Sheet) -> Str {
+  :piers   => "A0, abutment, DK128+450.200\nP1, pier, DK128+482.952, 598, 603"
+  :spans   => "A0, 32 m box, 2027-03-09, G101, G101, -2\nP1, 32 m box, 2027-03-10, G102"
+  :girders => "G101, 32 m box, 32605, 2027-03-01\nG102, 32 m box, 32.594, 2027/3/2"
+  :kinds   => ""
+}
+
+data Preview { summary: Text = "", warning: Text = "", problem: Text? = none }
+
+fn preview_of(project: Project, sheet: Sheet, text: Str, today: Date) -> Preview {
+  if text.is_blank() { return Preview {} }
+  var next = copy project.records, tried = copy project
+  tally = spreadsheet.read(sheet, edit next, text, today) catch refusal {
+    return Preview { problem: refusal.reason }
+  }
+
+  released = edits.release_broken_pins(edit next)
+  erected = next.erected_count() - project.records.erected_count()
+  tried.revise(next) catch refusal { return Preview { problem: refusal.reason } }
+
+  var warnings = List<Text>()
+  if not tally.ignored.is_empty() {
+    warnings.push("These columns are left out: {tally.ignored.join(", ")}.")
+  }
+
+  if not released.is_empty() { warnings.push("This unpins {words.listed(released)}.") }
+  if erected > 0 {
+    warnings.push(
+      "This records {erected.with_noun("girder", "girders")} as erected, which can't be undone."
+    )
+  }
+
+  Preview {
+    summary: "{tally.added} new, {tally.changed} changed, {tally.unchanged} unchanged.",
+    warning: warnings.join(" "),
+  }
+}

@@ -1,10 +1,12 @@
 import site
+import widgets/dialog
 import widgets/shortcuts
 import widgets/tabs
 import widgets/toasts
 import widgets/tooltips
 import ./desk { Screen }
 import ./store
+import ./views/first_steps { FirstSteps }
 import ./views/girders_screen { GirdersScreen }
 import ./views/open_dialog { OpenDialog }
 import ./views/piers_screen { PiersScreen }
@@ -40,6 +42,16 @@ view Page() {
     on.keydown={if @listener.press(event, commands) is some(command) { run(command) }}
   >
     <TopBar/>
+    if store.is_unreadable {
+      <p class="alert warning" role="alert">
+        "The project that was saved in this browser can't be read, so this is the sample."
+      </p>
+    }
+    if store.has_save_failed {
+      <p class="alert danger" role="alert">
+        "This browser couldn't save your changes. Save the project to a file."
+      </p>
+    }
     <tabs.Tabs
       id="screens"
       class="screens"
@@ -53,7 +65,7 @@ view Page() {
     <main>
       <tabs.Panel id="screens">
         match desk.screen {
-          :plan => <PlanScreen/>
+          :plan => if store.records.spans.is_empty() { <FirstSteps/> } else { <PlanScreen/> }
           :piers => <PiersScreen/>
           :girders => <GirdersScreen/>
           :spans => <SpansScreen/>
@@ -63,6 +75,7 @@ view Page() {
       </tabs.Panel>
     </main>
     <OpenDialog/>
+    <dialog.ConfirmDialog/>
     <toasts.ToastList/>
     <tooltips.Tooltips/>
   </div>

@@ -54,6 +54,8 @@ pub fn show(next: Screen) {
   @screen = next
 }
 
+pub fn start_over() { (@screen, @chosen) = (:plan, none) }
+
 pub fn select(span: Size) {
   if @selected != span { drop_trial() }
   @chosen = span

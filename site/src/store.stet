@@ -18,8 +18,13 @@ pub var revision = 0
 // This counts only the changes that another tab has made.
 pub var outside_changes = 0
 
-live slot =
-  storage.slot("project", @first_project, area: :unsent, on.outside_change: take_outside_change())
+live slot = storage.slot(
+  "project",
+  @first_project,
+  area: :unsent,
+  shows_notice: false,
+  on.outside_change: take_outside_change(),
+)
 
 pub live project = @slot.value
 pub live records = @slot.value.records
@@ -28,6 +33,8 @@ pub live intended = faults.check_intended(@records)
 pub live can_undo = @history.can_undo()
 pub live can_redo = @history.can_redo()
 pub live is_unreadable = @slot.is_unreadable
+pub live has_save_failed = @slot.has_failed
+pub live has_saved_work = @slot.found is not none
 
 pub fn today() -> Date { locale.local_date(Clock.now()) else time.date(Clock.now()) }
 
@@ -64,6 +71,13 @@ pub fn undo() fails Refusal {
 pub fn redo() fails Refusal {
   var later = copy @records
   if @history.redo(edit later) { save(later) }
+}
+
+// Another project takes this one's place. It's the only way in which an erected girder goes.
+pub fn start_over(next: Project) {
+  @slot.set(next)
+  @history.clear()
+  @revision += 1
 }
 
 fn take_outside_change() {

@@ -1,5 +1,7 @@
 import icons { Icon }
+import uploads
 import ../desk
+import ../project_files
 import ../store
 
 pub view TopBar() {
@@ -30,5 +32,41 @@ pub view TopBar() {
     >
       <Icon name={icons.redo_2}/>
     </button>
+    <div class="files" role="group" aria-label="Project">
+      <button
+        class="ghost"
+        data-tip="Start an empty project"
+        on.click={project_files.start_empty()}
+      >
+        <Icon name={icons.file_plus}/>
+        "New"
+      </button>
+      <uploads.FileButton
+        class="ghost"
+        data-tip="Open a project file"
+        accept=".json"
+        multiple={false}
+        on.files={project_files.open(value)}
+      >
+        <Icon name={icons.folder_open}/>
+        "Open"
+      </uploads.FileButton>
+      <button
+        class="ghost"
+        data-tip="Download the project as a file"
+        on.click={project_files.download()}
+      >
+        <Icon name={icons.save}/>
+        "Save file"
+      </button>
+      <button
+        class="ghost"
+        data-tip="Load the sample viaduct"
+        on.click={project_files.start_sample()}
+      >
+        <Icon name={icons.train_front}/>
+        "Sample"
+      </button>
+    </div>
   </header>
 }

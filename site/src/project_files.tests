@@ -1,0 +1,70 @@
+import test_tabs { BrowserTab, css, open_tab, role, wait }
+import ./page_helpers { in_days, joined }
+
+with test_tabs
+
+fn open_file(tab: BrowserTab, text: Str) {
+  tab.add_file("line.json", "application/json", text.bytes)
+  tab.type("Open", "line.json")
+  wait(1s)
+}
+
+test "a viaduct is entered from nothing, and planned" {
+  tab = open_tab("/")
+  tab.click("New")
+  tab.click("Erection order")
+  expect tab.is_visible("No span is left to erect.")
+  tab.click("Plan")
+  tab.click("Go to Piers")
+  tab.click("Add piers")
+  for (name, chainage) in [("1#", "K5+000"), ("2#", "K5+032.700"), ("3#", "K5+065.400")] {
+    tab.type(css("#field-pier"), name)
+    tab.type(css("#field-chainage"), chainage)
+    tab.click("Add")
+  }
+
+  tab.click("Close")
+  tab.click("Plan")
+  expect joined(tab, ".bay .caption") == "Unresolved Unresolved"
+  tab.click("Girders")
+  tab.click("Import…")
+  tab.type("Rows", "A,32 m box,32616,{in_days(0)}\nB,32 m box,32616,{in_days(1)}")
+  tab.click("Import these")
+  tab.click("Plan")
+  expect joined(tab, ".bay .mark, .bay .nudge") == "A ← 3 mm B 3 mm →"
+  expect joined(tab, ".pier .joint") == "– 90 –"
+}
+
+test "a project is saved to a file and opened again, and replacing work is confirmed" {
+  tab = open_tab("/")
+  tab.click("Pin")
+  tab.click("Save file")
+  tab.click("New")
+  tab.click("Cancel")
+  expect joined(tab, ".bay.tone-pinned .mark") == "G104"
+  tab.click("New")
+  tab.click("Replace it")
+  expect joined(tab, "h1") == "New viaduct" and tab.is_disabled("Undo")
+  open_file(tab, tab.downloads()[0].text())
+  tab.click("Replace it")
+  expect joined(tab, ".bay.tone-pinned .mark") == "G104"
+}
+
+test "a file that uses a girder twice isn't opened" {
+  tab = open_tab("/")
+  tab.click("Save file")
+  open_file(tab, tab.downloads()[0].text().replace(`"erected":["G102"`, `"erected":["G101"`))
+  expect tab.is_visible("That isn't a project file, or it breaks one of the rules.")
+}
+
+test "the page says so if it can't save, or can't read what was saved" {
+  tab = open_tab("/")
+  tab.set_storage_full(true)
+  tab.click("Pin")
+  expect tab.has_text(role(:alert), "This browser couldn't save your changes.")
+  expect joined(tab, ".bay.tone-pinned .mark") == "G104"
+  tab.set_storage_full(false)
+  tab.store(:unsent, "project", "damaged")
+  tab.reload()
+  expect tab.has_text(role(:alert), "can't be read")
+}

@@ -11,12 +11,22 @@ const most_lifts = 3
 // The search for one span's repair gives up after this many tries, to keep a long line responsive.
 const most_tries = 20_000
 
+// `options` are the girders that could serve a span if its neighbours were no obstacle. `intended`
+// and `last_planned` are none unless they're among those.
+data Need {
+  options: List<Size> = [],
+  intended: Size? = none,
+  last_planned: Size? = none,
+  ideal_length: Int = 0,
+}
+
 // Girders are known here by their places in `stock`.
 pub type Pairing {
   pub readonly chain: Chain,
   stock: List<Girder>,
-  // For each span, the girders that could serve it if its neighbours were no obstacle, best first.
-  options: List<List<Size>>,
+  needs: List<Need>,
+  // The girders that are an option for at least one span.
+  usable: Set<Size>,
   girder_on: List<Size?>,
   span_under: List<Size?>,
   // The spans that the current repair has filled, which it mustn't empty again.
@@ -29,35 +39,12 @@ pub type Pairing {
 pub fn pair_up(records: Records, fixed: [Placement?]) -> Pairing {
   var fresh = Pairing(records, fixed)
   var resumed = copy fresh
-  fresh.complete(records)
-  if records.spans.all(span => span.last_planned is none) { return fresh }
+  fresh.complete()
+  if resumed.needs.all(need => need.last_planned is none) { return fresh }
 
-  resumed.restore_last_planned(records)
-  resumed.complete(records)
-  if fresh.shortcomings(records) < resumed.shortcomings(records) { fresh } else { resumed }
-}
-
-fn Pairing.complete(edit self, records: Records) {
-  // A repair can free a girder or make room, so the spans that are left get another look.
-  loop {
-    @restore_intended(records)
-    var has_changed = false
-    for span in 0..@girder_on.size {
-      if @girder_on[span] is none and @repair(span) { has_changed = true }
-    }
-
-    if not has_changed { return }
-  }
-}
-
-// How many spans are empty, and then how many have a girder that wasn't intended for them.
-fn Pairing.shortcomings(self, records: Records) -> (Int, Int) {
-  var changed = 0
-  for at, span in records.spans {
-    if @girder_on[at] is some(girder) and @stock[girder].mark != span.intended { changed += 1 }
-  }
-
-  (@girder_on.count(girder => girder is none), changed)
+  resumed.restore(need => need.last_planned)
+  resumed.complete()
+  if fresh.shortcomings() < resumed.shortcomings() { fresh } else { resumed }
 }
 
 pub fn Pairing.girder(self, span: Size) -> Girder? { @stock[try @girder_on[span]] }
@@ -66,52 +53,73 @@ fn Pairing.new(records: Records, fixed: [Placement?]) -> Pairing {
   chain = Chain(records, fixed)
   taken = Set.of(fixed.filter_map(placed => placed?.girder.mark))
   stock = records.girders.values().filter(girder => not taken.has(girder.mark))
-  options = List.filled_by(fixed.size, span => {
-    if fixed[span] is none { options_for(records, chain, stock, span) } else { [] }
+  needs = List.filled_by(fixed.size, span => {
+    if fixed[span] is none { need_of(records, chain, stock, span) } else { Need {} }
   })
 
   Pairing {
     chain,
     stock,
-    options,
+    needs,
+    usable: Set.of(needs.flat_map(need => need.options)),
     girder_on: fixed.map(_ => none),
     span_under: stock.map(_ => none),
   }
 }
 
-// The intended girder comes first, and then the others by how near they are to the ideal length.
-fn options_for(records: Records, chain: Chain, stock: [Girder], at: Size) -> List<Size> {
-  (span, room, ideal) = (records.spans[at], chain.bare_rooms[at], fit.ideal_length(records, at))
-  var options = List<Size>()
+fn need_of(records: Records, chain: Chain, stock: [Girder], at: Size) -> Need {
+  span = records.spans[at]
+  lengths = chain.bare_rooms[at].lengths() else return Need {}
+  var need = Need { ideal_length: fit.ideal_length(records, at) }
   for index, girder in stock {
-    if room.takes(girder.length) and girder.can_serve(span) { options.push(index) }
+    if not lengths.has(girder.length) or not girder.can_serve(span) { continue }
+    need.options.push(index)
+    if girder.mark == span.intended { need.intended = index }
+    if girder.mark == span.last_planned { need.last_planned = index }
   }
 
-  options.sort_by(it => (stock[it].mark != span.intended, (stock[it].length - ideal).abs()))
-  options
+  need
 }
 
-// Gives each span its intended girder, wherever that's spare and there's room for it.
-fn Pairing.restore_intended(edit self, records: Records) {
-  for span in 0..@options.size {
-    girder = @options[span].first() else continue
-    if @stock[girder].mark == records.spans[span].intended
-        and @span_under[girder] is none
-        and @has_room(span, girder) {
+fn Pairing.complete(edit self) {
+  // A repair can free a girder or make room, so the spans that are left get another look.
+  loop {
+    @restore(need => need.intended)
+    var has_changed = false
+    for span in 0..@needs.size {
+      if @girder_on[span] is none and @repair(span) { has_changed = true }
+    }
+
+    if not has_changed { return }
+  }
+}
+
+// How many spans are empty, and then how many have a girder that wasn't intended for them.
+fn Pairing.shortcomings(self) -> (Int, Int) {
+  var changed = 0
+  for span, girder in @girder_on {
+    if girder is not none and girder != @needs[span].intended { changed += 1 }
+  }
+
+  (@girder_on.count(girder => girder is none), changed)
+}
+
+// Gives each span the girder that's `wanted` for it, wherever that's spare and there's room.
+fn Pairing.restore(edit self, wanted: fn(Need) -> Size?) {
+  for span in 0..@needs.size {
+    girder = wanted(@needs[span]) else continue
+    if @span_under[girder] is none and @has_room(span, girder) {
       @lift(span)
       @put(span, girder)
     }
   }
 }
 
-fn Pairing.restore_last_planned(edit self, records: Records) {
-  for at, span in records.spans {
-    girder = @options[at].first_where(it => @stock[it].mark == span.last_planned) else continue
-    if @span_under[girder] is none and @has_room(at, girder) { @put(at, girder) }
-  }
-}
-
 fn Pairing.repair(edit self, span: Size) -> Bool {
+  // However the girders are moved about, filling one more span takes one more of its type.
+  kind = copy @stock[@needs[span].options.first() else return false].kind
+  if not @usable.any(it => @span_under[it] is none and @stock[it].kind == kind) { return false }
+
   @tries_left = most_tries
   for lifts in 0..=most_lifts {
     if @fill([span], lifts) { return true }
@@ -124,13 +132,20 @@ fn Pairing.repair(edit self, span: Size) -> Bool {
 // can't, it leaves the girders as they were.
 fn Pairing.fill(edit self, holes: [Size], lifts: Int) -> Bool {
   span = holes.first() else return true
-  if @options[span].is_empty() { return false }
-  for girder in copy @options[span] {
-    if @span_under[girder] is none and @fill_with(girder, holes, lifts) { return true }
+  for girder in @spares_for(span) {
+    if @fill_with(girder, holes, lifts) { return true }
   }
 
-  @tries_left -= @options[span].size
+  @tries_left -= @needs[span].options.size
   lifts > 0 and (@fill_by_swapping(holes, lifts) or @fill_by_making_room(holes, lifts))
+}
+
+// The intended girder comes first, and then the others by how near they are to the ideal length.
+fn Pairing.spares_for(self, span: Size) -> List<Size> {
+  need = @needs[span]
+  need.options
+    .filter(it => @span_under[it] is none)
+    .sorted_by(it => (it != need.intended, (@stock[it].length - need.ideal_length).abs()))
 }
 
 // Puts a spare girder on the first hole, and goes on to the others.
@@ -148,7 +163,7 @@ fn Pairing.fill_with(edit self, girder: Size, holes: [Size], lifts: Int) -> Bool
 // Nearby spans are tried first, since their girders are likely to be stacked together in the yard.
 fn Pairing.fill_by_swapping(edit self, holes: [Size], lifts: Int) -> Bool {
   span = holes[0]
-  donors = @options[span].filter_map(it => @span_under[it]).sorted_by(it => (it - span).abs())
+  donors = @needs[span].options.filter_map(it => @span_under[it]).sorted_by(it => (it - span).abs())
   for donor in donors {
     if @tries_left <= 0 { return false }
     if @repaired.has(donor) { continue }

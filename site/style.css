@@ -56,6 +56,11 @@ html, body { background: var(--paper); }
 .screens { margin-bottom: 0.75rem; }
 [role="tabpanel"] { padding: 0; }
 
+@media (width < 30rem) {
+  .screens { justify-content: space-between; gap: 0.5rem; }
+  .screens [role="tab"] { font-size: 0.8125rem; }
+}
+
 @media print {
   @page { size: landscape; margin: 12mm; }
 

@@ -1,6 +1,6 @@
 // A casting yard's whole section of line, entered as an engineer would.
 import random
-import test_tabs { BrowserTab, css, open_tab }
+import test_tabs { BrowserTab, css, open_tab, wait }
 import ./notation
 import ./page_helpers { in_days, joined }
 
@@ -45,4 +45,19 @@ test "600 spans are planned, pinned and put in order" with test_tabs {
   marks = tab.texts(css(".order .girder")).filter(mark => mark != "HOLD")
   expect Set.of(marks).size == marks.size
   expect joined(tab, ".tally") == "596 to erect, 4 on hold, 0 already erected"
+}
+
+test "the ribbon of a long line leads to any span, and the drawing scrolls there" with test_tabs {
+  tab = open_tab("/")
+  expect tab.count(css(".ribbon")) == 0
+  tab.click("New")
+  paste(tab, "Piers", List.filled_by(41, at => "P{at},,{notation.chainage(at * 32_700)}"))
+  tab.click("Plan")
+  expect tab.count(css(".ribbon rect.tone-unresolved")) == 40
+  tab.point_at(css(".ribbon svg"), 30.5, 5.0)
+  tab.pointer_down()
+  tab.pointer_up()
+  wait(1s)
+  expect joined(tab, "#inspector-title") == "P30–P31"
+  expect 0.0 < tab.bounding_box("Span P30–P31").x < tab.bounding_box(css("#viaduct")).width
 }

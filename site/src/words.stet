@@ -71,6 +71,10 @@ pub fn trouble(plan: Plan, intended: Intended, span: Size) -> Text {
   if records.spans[span].decision is not :open { return out_of_tolerance(plan, span) }
   mark = records.spans[span].intended else ""
   if intended.faults[span].first() is some(first) {
+    if first is :bad_joint(pier, _) and advice.status_of(plan, span) is :fits {
+      return "Its joint at {records.piers[pier].name} is out only if its neighbour goes up as intended."
+    }
+
     sentence = fault(records, mark, first)
     return if first is :bad_joint(_, _) { "Centred, {sentence}" } else { sentence }
   }

@@ -7,10 +7,10 @@
   border-top: 1px solid var(--border);
 }
 
-label { flex: 0 1 15.5rem; margin: 0; }
+label { flex: 1 1 14rem; max-width: 22rem; margin: 0; }
 select { width: 100%; }
 
-.shift { display: grid; flex: 1 1 17rem; grid-template-columns: auto 1fr auto; align-items: center; gap: 0.375rem; }
+.shift { display: grid; flex: 3 1 17rem; grid-template-columns: auto 1fr auto; align-items: center; gap: 0.375rem; }
 .caption { display: flex; grid-column: 1 / -1; align-items: baseline; justify-content: space-between; gap: 0.5rem; font-weight: 500; }
 .fitting { color: var(--muted-foreground); font-weight: 400; }
 

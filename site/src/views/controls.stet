@@ -31,7 +31,11 @@ pub view PinButton(span: Size) {
   <button
     class.primary={not is_pinned}
     disabled={desk.plan.layout[span] is none}
-    on.click={if is_pinned { desk.unpin(span) } else { desk.pin(span) }}
+    on.click={
+      // A double click would otherwise take off the pin that it had just made.
+      if event.click_count > 1 { return }
+      if is_pinned { desk.unpin(span) } else { desk.pin(span) }
+    }
   >
     <Icon name={if is_pinned { icons.pin_off } else { icons.pin }}/>
     if is_pinned { "Unpin" } else { "Pin" }

@@ -102,3 +102,17 @@ test "a pin in another tab shows here, and ends this tab's trial and its undo" {
   expect outcome(here) == "G105 fits, centred." and here.is_disabled("Undo")
   expect joined(here, ".bay.tone-pinned .mark") == "G104 G109"
 }
+
+test "a double click on Pin leaves the span pinned" {
+  tab = open_tab("/")
+  tab.double_click("Pin")
+  expect outcome(tab) == "G104 is pinned, 3 mm ahead."
+}
+
+test "another girder is tried at the smallest shift that fits" {
+  tab = open_tab("/")
+  tab.click("Span P4–P5")
+  tab.type("Girder", "G112")
+  expect outcome(tab) == "G112, 1 mm ahead, would be in tolerance."
+  expect readings(tab)[0] == "90 mm"
+}

@@ -33,6 +33,12 @@ pub view Findings() {
   </section>
 }
 
+// On a narrow screen the close-up is above the list, and may be out of sight.
+fn review(span: Size) {
+  desk.select(span)
+  Window.scroll_into_view("inspector-title")
+}
+
 view Finding(span: Size) {
   status = desk.statuses.get(span) else return
   name = desk.plan.records.span_name(span)
@@ -42,7 +48,7 @@ view Finding(span: Size) {
     class="plain finding tone-{status.name}"
     aria-label="Review {name}"
     aria-current={desk.selected == span}
-    on.click={desk.select(span)}
+    on.click={review(span)}
   >
     <span class="heading">
       <strong>{name}</strong> <StatusTag status={status} is_trial={is_trial}/>

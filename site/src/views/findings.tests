@@ -31,6 +31,8 @@ test "the list and the drawing select the same span" {
   expect joined(tab, ".bay[aria-pressed=true] .mark") == "G104"
   tab.click("Review P8–P9")
   expect joined(tab, ".bay[aria-pressed=true] .mark") == "G106"
-  tab.press_in("Span P5–P6", "enter")
+  tab.focus("Span P8–P9")
+  for key in ["left", "left", "left", "left", "right"] { tab.press(key) }
+  expect tab.is_focused("Span P5–P6")
   expect joined(tab, ".finding[aria-current=true] strong") == "P5–P6"
 }

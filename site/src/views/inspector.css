@@ -1,4 +1,4 @@
-.inspector { display: flex; flex-direction: column; overflow: hidden; scroll-margin: 1rem; }
+.inspector { display: flex; flex-direction: column; overflow: clip; scroll-margin: 1rem; }
 
 footer {
   display: flex;
@@ -10,7 +10,7 @@ footer {
   min-height: 4rem;
   padding: 0.625rem 1rem;
   border-top: 1px solid var(--border);
-  background: color-mix(in srgb, var(--tone) 7%, transparent);
+  background: color-mix(in srgb, var(--tone) 7%, var(--card));
 }
 
 .verdict { flex: 1 1 20rem; }

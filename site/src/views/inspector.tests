@@ -35,3 +35,10 @@ test "the arrows stop at the abutments" {
   tab.click("Next span")
   expect joined(tab, "#inspector-title") == "P13–A14" and tab.is_disabled("Next span")
 }
+
+test "a span that fits, but was out as intended, says that its neighbour was the cause" {
+  tab = open_tab("/")
+  tab.click("Span P4–P5")
+  expect joined(tab, ".verdict")
+    == "G105 fits, centred. Its joint at P5 is out only if its neighbour goes up as intended."
+}

@@ -5,7 +5,10 @@ import ../words
 import ./elevation
 import ./findings { Findings }
 import ./inspector { Inspector }
+import ./ribbon { Ribbon }
 import ./viaduct { Viaduct }
+
+const most_spans_in_view = 16
 
 pub view PlanScreen() {
   var shows_intended = false
@@ -42,6 +45,9 @@ pub view PlanScreen() {
           </button>
         </div>
       </header>
+      if @drawn.bays.size > most_spans_in_view {
+        <Ribbon bays={@drawn.bays} selected={desk.selected} on.select={desk.select(value)}/>
+      }
       <Viaduct elevation={@drawn} selected={desk.selected} on.select={desk.select(value)}/>
     </section>
     if desk.selected is some(span) { <Inspector at={span}/> }

@@ -3,12 +3,12 @@
   background: linear-gradient(var(--sky), var(--card) 85%);
 }
 
-svg { display: block; width: 100%; margin-inline: auto; }
+svg { display: block; width: 100%; max-height: 268px; }
 text { text-anchor: middle; font-size: 13px; fill: var(--foreground); }
 
 .far-hills { fill: var(--far-hills); }
 .near-hills { fill: var(--near-hills); }
-.ground { fill: var(--ground); }
+.ground, .bank { fill: var(--ground); }
 .concrete { fill: var(--concrete); stroke: var(--concrete-edge); }
 .pier-name { font-weight: 600; }
 

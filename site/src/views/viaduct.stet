@@ -6,6 +6,9 @@ const pitch = 100
 const margin = 44
 const height = 268
 
+// A short line is drawn in the middle, and the landscape goes on this far to each side of it.
+const beyond = 1000
+
 // The drawing scrolls sideways when it would otherwise be smaller than this share of its size.
 const least_scale_percent = 84
 
@@ -21,13 +24,25 @@ pub view Viaduct(elevation: Elevation, selected: Size?, on.select: Size) {
     Window.scroll("viaduct", max(0, middle - Window.size().0 / 2), 0)
   }
 
-  <div id="viaduct" class="viaduct">
+  // Tab stops only at the selected span, and the arrows go on from there.
+  fn step(way: Int) {
+    next = (selected else return) + way
+    if not (0 <= next < elevation.bays.size) { return }
+    on.select(next)
+    Window.focus("bay-{next}")
+  }
+
+  <div
+    id="viaduct"
+    class="viaduct"
+    on.keydown.left.prevent={step(-1)}
+    on.keydown.right.prevent={step(1)}
+  >
     <svg
       viewBox="0 0 {@width} {height}"
       role="group"
       aria-label="The viaduct"
       style.min-width="{@width * least_scale_percent / 100}px"
-      style.max-width="{@width * 6 / 5}px"
     >
       <Landscape width={@width}/>
       for at, support in elevation.supports key at {
@@ -67,16 +82,18 @@ view Landscape(width: Int) {
       <path d="M0 0 8 4 0 8Z"/>
     </marker>
   </defs>
-  <rect width={width} height={height} fill="url(#hills)"/>
-  <rect class="ground" y="236" width={width} height={height - 236}/>
+  <rect x={-beyond} width={width + 2 * beyond} height={height} fill="url(#hills)"/>
+  <rect class="ground" x={-beyond} y="236" width={width + 2 * beyond} height={height - 236}/>
 }
 
 view Pier(support: Support, at: Size) {
   <g class="pier" transform="translate({margin + at * pitch} 0)">
     if support.is_abutment and at == 0 {
-      <path class="concrete" d="M-44 92H-2V121H16V236H-44Z"/>
+      <rect class="bank" x={-beyond} y="92" width={beyond - 20} height="145"/>
+      <path class="concrete" d="M-22 92H-2V121H12V236H-22Z"/>
     } else if support.is_abutment {
-      <path class="concrete" d="M44 92H2V121H-16V236H44Z"/>
+      <rect class="bank" x="20" y="92" width={beyond} height="145"/>
+      <path class="concrete" d="M22 92H2V121H-12V236H22Z"/>
     } else {
       <path class="concrete" d="M-15 121H15V128Q7 134 7 146L8 236H-8L-7 146Q-7 134-15 128Z"/>
     }
@@ -96,13 +113,12 @@ view Span(bay: Bay, at: Size, is_selected: Bool, on.select) {
     class.faulty={bay.has_fault}
     transform="translate({margin + at * pitch} 0)"
     role="button"
-    tabindex="0"
+    id="bay-{at}"
+    tabindex={if is_selected { 0 } else { -1 }}
     aria-label="Span {bay.name}"
     aria-description="{bay.mark else "No girder"}, {bay.caption}"
     aria-pressed={is_selected}
     on.click={on.select()}
-    on.keydown.enter={on.select()}
-    on.keydown.space.prevent={on.select()}
   >
     <rect class="highlight" y="86" width={pitch} height="150" rx="6"/>
     <rect class="girder" x="2" y="92" width={pitch - 4} height="25" rx="2"/>
@@ -123,13 +139,16 @@ view Span(bay: Bay, at: Size, is_selected: Bool, on.select) {
 // An arrow from the span that a girder was meant for to the one that it goes on.
 view Move(from: Size, to: Size) {
   (start, end) = (margin + from * pitch + pitch / 2, margin + to * pitch + pitch / 2)
-  top = max(-16, 36 - 12 * (to - from).abs())
+  bend = ((end - start) / 2).clamp(-pitch, pitch)
+
+  // Longer moves arch higher. The longest are at several heights, so that they can be told apart.
+  top = max(56 - 9 * (to - from).abs(), 8 + min(from, to) % 4 * 5)
 
   <path
     class="move"
     data-from={from}
     data-to={to}
-    d="M{start} 88C{start} {top} {end} {top} {end} 88"
+    d="M{start} 88Q{start} {top} {start + bend} {top}H{end - bend}Q{end} {top} {end} 88"
     marker-end="url(#arrowhead)"
   />
 }

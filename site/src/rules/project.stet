@@ -45,26 +45,18 @@ spec fn has_piers_in_order(records: Records) -> Bool {
   }
 }
 
-// All that says which girder went up, where and when.
-data AsBuilt { mark: Text, length: Int?, start: Position, back: Text, ahead: Text, date: Date }
-
-fn as_built(records: Records, span: Size) -> AsBuilt? {
-  :erected(mark, start) = records.spans[span].decision else return none
-  AsBuilt {
-    mark,
-    length: records.girders.get(mark)?.length,
-    start,
-    back: records.piers[span].name,
-    ahead: records.piers[span + 1].name,
-    date: records.spans[span].date,
-  }
-}
-
-// Spans can be added before an erected one, so its number may change.
+// Each erected girder is still between the same piers, with the same position, length and date.
+// Spans can be added behind it, so its span's number may change.
 spec fn keeps_erected(before: Records, after: Records) -> Bool {
-  every span in 0..before.spans.size {
-    if as_built(before, span) is some(built) {
-      any kept in 0..after.spans.size { as_built(after, kept) == built }
+  every was in 0..before.spans.size {
+    if before.spans[was].decision is :erected(mark, _) {
+      any now in 0..after.spans.size {
+        after.spans[now].decision == before.spans[was].decision
+          and after.spans[now].date == before.spans[was].date
+          and after.piers[now].name == before.piers[was].name
+          and after.piers[now + 1].name == before.piers[was + 1].name
+          and after.girders.get(mark)?.length == before.girders.get(mark)?.length
+      }
     }
   }
 }
@@ -127,6 +119,21 @@ fn why_not(girder: Girder, span: Span, span_name: Str) -> Text {
     "{girder.mark} is of type {girder.kind.name}, and {span_name} needs {span.kind.name}."
   } else {
     "{girder.mark} isn't ready until {girder.ready}, so it can't go on {span_name} on {span.date}."
+  }
+}
+
+// All that says which girder went up, where and when.
+data AsBuilt { mark: Text, length: Int?, start: Position, back: Text, ahead: Text, date: Date }
+
+fn as_built(records: Records, span: Size) -> AsBuilt? {
+  :erected(mark, start) = records.spans[span].decision else return none
+  AsBuilt {
+    mark,
+    length: records.girders.get(mark)?.length,
+    start,
+    back: records.piers[span].name,
+    ahead: records.piers[span + 1].name,
+    date: records.spans[span].date,
   }
 }
 

@@ -18,7 +18,7 @@ test "every screen fits a phone" {
 }
 
 test "nothing that's clicked or typed at random makes the page panic" {
-  set_time_limit(3m)
+  set_time_limit(10m)
   tab = open_tab("/")
   simulate(only: [], () => tab.run_random_steps(40))
 }

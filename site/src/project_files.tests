@@ -68,3 +68,24 @@ test "the page says so if it can't save, or can't read what was saved" {
   tab.reload()
   expect tab.has_text(role(:alert), "can't be read")
 }
+
+test "undoing the only piers while their span is being tried goes back to the first steps" {
+  tab = open_tab("/")
+  tab.click("New")
+  for (screen, rows) in [
+    ("Girders", "A,32 m box,32600,{in_days(0)}"),
+    ("Piers", "P1,,0\nP2,,32.7"),
+  ] {
+    tab.click(screen)
+    tab.click("Import…")
+    tab.paste("Rows", rows)
+    tab.click("Import these")
+  }
+
+  tab.click("Plan")
+  tab.click("Shift 1 mm back")
+  tab.click("Undo")
+  expect tab.is_visible("There's no span to plan yet")
+  tab.click("Redo")
+  expect joined(tab, ".inspector .outcome") == "Use the spare A, centred."
+}

@@ -29,7 +29,7 @@ pub fn read(sheet: Sheet, edit records: Records, text: Str, today: Date) -> Tall
   // The word "pier" is both a heading and a value, but a row of headings has no figures.
   has_headings = headed.any(field => field is not none)
     and first.cells.all(cell => notation.read_chainage(cell) is none)
-  columns = if has_headings { headed } else { sheet.fields().map(field => some(field)) }
+  columns = if has_headings { copy headed } else { sheet.fields().map(field => some(field)) }
   check_columns(sheet, columns)
 
   var tally = Tally {}, seen = Set<Text>()
@@ -44,7 +44,7 @@ pub fn read(sheet: Sheet, edit records: Records, text: Str, today: Date) -> Tall
       key = given.name(sheet.key())
       if seen.has(key) { fail Refusal { reason: "{key} is listed twice." } }
       seen.add(key)
-      former = existing.get(key)
+      former: read Row? = existing.get(key)
       sheet.put(edit records, former.map(_ => key), overlaid(former, given), today)
     } catch refusal {
       fail Refusal { reason: "Row {line.number}: {refusal.reason}" }
@@ -110,7 +110,7 @@ fn row_in(line: Line, columns: [Field?]) -> Row {
   row
 }
 
-fn overlaid(former: Row?, given: Row) -> Row {
+fn overlaid(former: read Row?, given: Row) -> Row {
   var row = former else Row {}
   for field, cell in given.cells { row.cells[field] = cell }
   row

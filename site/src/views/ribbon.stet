@@ -8,7 +8,12 @@ pub view Ribbon(bays: [Bay], selected: Size?, on.select: Size) {
   }
 
   <div class="ribbon" aria-hidden="true">
-    <svg viewBox="0 0 {bays.size} 10" preserveAspectRatio="none" on.click={choose(event)}>
+    <svg
+      role="presentation"
+      viewBox="0 0 {bays.size} 10"
+      preserveAspectRatio="none"
+      on.click={choose(event)}
+    >
       for at, bay in bays key at {
         is_quiet = bay.status is :fits | :erected
         <rect

@@ -119,6 +119,8 @@ view Span(bay: Bay, at: Size, is_selected: Bool, on.select) {
     aria-description="{bay.mark else "No girder"}, {bay.caption}"
     aria-pressed={is_selected}
     on.click={on.select()}
+    on.keydown.enter={on.select()}
+    on.keydown.space.prevent={on.select()}
   >
     <rect class="highlight" y="86" width={pitch} height="150" rx="6"/>
     <rect class="girder" x="2" y="92" width={pitch - 4} height="25" rx="2"/>

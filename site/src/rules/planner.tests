@@ -79,3 +79,19 @@ test "a span isn't robbed to fill another" {
   records.girders["G0"].ready = march(20)
   expect summary(records) == "- G1"
 }
+
+test "of several spares, the one nearest to the ideal length is used" {
+  var records = line([60])
+  for (mark, excess) in [("A", 9), ("B", -3), ("C", -8)] {
+    records.girders[mark] = girder(mark, excess)
+  }
+
+  expect summary(records) == "B"
+}
+
+test "a swap that was last planned is dropped once it isn't needed" {
+  var records = line([0, 0])
+  records.spans[0].last_planned = "G1"
+  records.spans[1].last_planned = "G0"
+  expect summary(records) == "G0 G1"
+}

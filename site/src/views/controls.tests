@@ -116,3 +116,22 @@ test "another girder is tried at the smallest shift that fits" {
   expect outcome(tab) == "G112, 1 mm ahead, would be in tolerance."
   expect readings(tab)[0] == "90 mm"
 }
+
+test "the green band and the groups of girders show what fits" {
+  tab = open_tab("/")
+
+  // On a slider from −15 to 15, +3 is 60% of the way along and +8 is 76%.
+  expect tab.attribute(css(".band"), "style")?.replace(" ", "") == "left:60%;right:24%;"
+
+  // The erected G103 ends 5 mm long, so a girder here can be from 25 mm short to 20 mm long.
+  expect tab.texts(css("optgroup:first-of-type option")).map(it => it.first_bytes(4)).sorted()
+    == ["G104", "G105", "G108", "G109", "G111", "G112"]
+  expect tab.texts(css("optgroup:last-of-type option")).map(it => it.first_bytes(4)) == ["G106"]
+}
+
+test "starting a trial shows the plan" {
+  tab = open_tab("/")
+  tab.click("As intended")
+  tab.click("Shift 1 mm ahead")
+  expect joined(tab, ".bay[aria-pressed=true] .caption") == "Trying"
+}

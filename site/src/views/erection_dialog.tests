@@ -56,3 +56,12 @@ test "two tabs can't both record one span" {
   expect here.count(css("dialog")) == 0
   expect joined(here, ".bay.tone-erected .mark") == "G101 G102 G103 G104"
 }
+
+test "a span that goes up early is dated today, and its swap has no arrow any more" {
+  tab = open_tab("/")
+  tab.click("Span P5–P6")
+  tab.click("Record as erected…")
+  tab.click("Record for good")
+  expect joined(tab, ".inspector .outcome") == "G109 was erected on {in_days(0)}, centred."
+  expect tab.count(css(".move")) == 3 and tab.count(css(".move[data-to='5']")) == 0
+}

@@ -57,3 +57,12 @@ test "an exported file imports unchanged, and one that isn't UTF-8 is refused" {
   wait(1s)
   expect tab.has_text(role(:alert), "That file isn't UTF-8 text.") and joined(tab, ".preview") == ""
 }
+
+test "an import warns of the pins that it would cost" {
+  tab = open_tab("/")
+  tab.click("Pin")
+  tab.click("Girders")
+  tab.click("Import…")
+  tab.paste("Rows", "Mark,Ready date\nG104,{in_days(1)}")
+  expect joined(tab, "dialog .warning") == "This unpins P3–P4."
+}

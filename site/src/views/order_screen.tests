@@ -64,3 +64,10 @@ test "on paper there's only the order, and it fits across an A4 sheet" {
   expect tab.is_visible("Checked by") and not tab.is_visible("Print") and not tab.is_visible("Undo")
   expect not tab.overflows_horizontally(css(".order"))
 }
+
+test "the order tells a pin from a suggestion" {
+  tab = open_tab("/")
+  tab.click("Pin")
+  tab.click("Erection order")
+  expect [1, 2, 3].map(number => row(tab, number)[9]) == ["Pinned", "As intended", "Suggested swap"]
+}

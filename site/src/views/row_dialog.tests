@@ -102,3 +102,14 @@ test "removing the selected span's pier leaves the plan with a span to show" {
   tab.click("Redo")
   expect joined(tab, "#inspector-title") == "P3–P4"
 }
+
+test "after a girder is added, the form is ready for the next of its type" {
+  tab = open_screen("Girders")
+  tab.click("Add girders")
+  tab.type("Mark", "S1")
+  tab.type(css("dialog select"), "24 m box")
+  tab.type("Length", "24600")
+  tab.click("Add")
+  expect tab.is_visible("Added S1. Enter another, or close.") and tab.is_focused(css("#field-mark"))
+  expect tab.value("Length") == "" and tab.value(css("dialog select")) == "24 m box"
+}

@@ -69,25 +69,30 @@ pub fn outcome(plan: Plan, span: Size, is_trial: Bool) -> Text {
 pub fn trouble(plan: Plan, intended: Intended, span: Size) -> Text {
   records = plan.records
   if records.spans[span].decision is not :open { return out_of_tolerance(plan, span) }
+  status = advice.status_of(plan, span)
+  if status is :shift { return why_shifted(plan, span) }
+
   mark = records.spans[span].intended else ""
-  if intended.faults[span].first() is some(first) {
-    if first is :bad_joint(pier, _) and advice.status_of(plan, span) is :fits {
-      return "Its joint at {records.piers[pier].name} is out only if its neighbour goes up as intended."
+  match intended.faults[span].first() {
+    some(:bad_joint(pier, _)) if status is :fits =>
+      "Its joint at {records.piers[pier].name} is out only if its neighbour goes up as intended."
+    some(:bad_joint(pier, width)) => "As intended, {fault(records, mark, :bad_joint(pier, width))}"
+    some(first) => fault(records, mark, first)
+    none => match plan.span_of(mark) {
+      some(other) if other != span => "{mark} is needed on {records.span_name(other)}."
+      some(_) => ""
+      none => "{mark} doesn't fit beside the girders that are planned."
     }
-
-    sentence = fault(records, mark, first)
-    return if first is :bad_joint(_, _) { "Centred, {sentence}" } else { sentence }
   }
+}
 
-  match plan.span_of(mark) {
-    some(other) if other != span => "{mark} is needed on {records.span_name(other)}."
-    some(_) => if advice.status_of(plan, span) is :shift {
-      "It makes room for a neighbour."
-    } else {
-      ""
-    }
-    none => "{mark} doesn't fit beside the girders that are planned."
-  }
+// The cause is looked for beside the planned neighbours, which may not be the intended ones.
+fn why_shifted(plan: Plan, span: Size) -> Text {
+  girder = plan.layout[span]?.girder else return ""
+  var layout = copy plan.layout
+  layout[span] = fit.place(plan.records, span, girder, 0)
+  first = faults.of_placement(plan.records, layout, span).first() else return ""
+  "Centred, {fault(plan.records, girder.mark, first)}"
 }
 
 // What would resolve a span that's unresolved.

@@ -22,7 +22,7 @@ test "the list says what to do about each misfit and why, with the unresolved sp
     "G106 is 36 mm longer than the seats call for, and they can take up 30.",
     "G109 is needed on P5–P6.",
     "G110 isn't ready until {in_days(8)}.",
-    "Centred, G112 leaves a joint of 119 mm at P12, over the limit of 110.",
+    "As intended, G112 leaves a joint of 119 mm at P12, over the limit of 110.",
   ]
 }
 
@@ -35,4 +35,14 @@ test "the list and the drawing select the same span" {
   for key in ["left", "left", "left", "left", "right"] { tab.press(key) }
   expect tab.is_focused("Span P5–P6")
   expect joined(tab, ".finding[aria-current=true] strong") == "P5–P6"
+}
+
+test "a shift is explained by the neighbour that's planned, and not the one that was intended" {
+  tab = open_tab("/")
+  tab.click("Span P5–P6")
+  tab.type("Shift", "14")
+  tab.click("Pin")
+  tab.click("Review P4–P5")
+  expect joined(tab, ".verdict")
+    == "Shift G105 8 mm ahead. Centred, G105 leaves a joint of 118 mm at P5, over the limit of 110."
 }

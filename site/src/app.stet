@@ -5,6 +5,8 @@ import widgets/tabs
 import widgets/toasts
 import widgets/tooltips
 import ./desk { Screen }
+import ./project_files
+import ./rules/project { Project }
 import ./store
 import ./views/first_steps { FirstSteps }
 import ./views/girders_screen { GirdersScreen }
@@ -16,11 +18,28 @@ import ./views/order_screen { OrderScreen }
 import ./views/plan_screen { PlanScreen }
 import ./views/top_bar { TopBar }
 
+// These cover every handler on every screen. What's saved is written in just two ways: by a change
+// that Project.revise has passed, or by putting another project in its place.
+claim never uses Storage.set except [store.save, store.start_over]
+claim before Storage.set(_, _, _) { Project.revise returned _ or may_replace_project() }
+claim before Storage.set_if_unchanged(_, _, _, _) {
+  Project.revise returned _ or may_replace_project()
+}
+
+// Only New, Open and Sample replace the project, and only after a yes if there's work to lose.
+claim never uses store.start_over
+  except [project_files.start_empty, project_files.open, project_files.start_sample]
+claim before store.start_over(_) { may_replace_project() }
+
+spec fn may_replace_project() -> Bool {
+  store.has_work returned false or dialog.confirm returned true
+}
+
 const config = site.Config { base: "./" }
 
 type Command = undo | redo | cancel
 
-const commands: List<shortcuts.Command<Command>> = [
+live commands: List<shortcuts.Command<Command>> = [
   shortcuts.Command { id: :undo, label: "Undo", keys: "mod+z" },
   shortcuts.Command { id: :redo, label: "Redo", keys: "mod+shift+z" },
   shortcuts.Command { id: :cancel, label: "Cancel the trial", keys: "escape" },
@@ -39,7 +58,7 @@ view Page() {
 
   <div
     class="app"
-    on.keydown={if @listener.press(event, commands) is some(command) { run(command) }}
+    on.keydown={if @listener.press(event, @commands) is some(command) { run(command) }}
   >
     <TopBar/>
     if store.is_unreadable {

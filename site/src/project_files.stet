@@ -39,9 +39,13 @@ pub action start_sample() {
 
 fn replace_with(records: Records) {
   // There's nothing to lose until something has been saved.
-  if store.has_saved_work {
+  if store.has_work() {
     is_sure = await dialog.confirm(
-      "Replace “{store.records.title}”?",
+      if store.is_unreadable {
+        "Replace the project that can't be read?"
+      } else {
+        "Replace “{store.records.title}”?"
+      },
       detail: "This browser keeps one project. Unless you've saved this one to a file, it will be lost.",
       accept: "Replace it",
       is_destructive: true,

@@ -1,5 +1,7 @@
+import json
 import test_tabs { BrowserTab, css, open_tab, role, wait }
 import ./page_helpers { in_days, joined }
+import ./rules/fixtures { line }
 
 with test_tabs
 
@@ -48,6 +50,48 @@ test "a project is saved to a file and opened again, and replacing work is confi
   open_file(tab, tab.downloads()[0].text())
   tab.click("Replace it")
   expect joined(tab, ".bay.tone-pinned .mark") == "G104"
+}
+
+type Replacement = new | sample | open
+type Work = saved | in_another_tab | not_stored | unreadable
+
+fn ask_to_replace(tab: BrowserTab, replacement: Replacement) {
+  match replacement {
+    :new => tab.click("New")
+    :sample => tab.click("Sample")
+    :open => open_file(tab, json.encode(line([0, 0])))
+  }
+}
+
+test "New, Sample and Open ask before any work is lost, and a no keeps it" {
+  replacement = each(Replacement.new, Replacement.sample, Replacement.open)
+  tab = open_tab("/")
+  match each(Work.saved, Work.in_another_tab, Work.not_stored, Work.unreadable) {
+    :saved => tab.click("Pin")
+    :in_another_tab => open_tab("/").click("Pin")
+    :not_stored => {
+      tab.set_storage_full(true)
+      tab.click("Pin")
+    }
+    :unreadable => tab.store(:unsent, "project", "damaged")
+  }
+
+  wait(1s)
+  (stored, shown) = (tab.stored(:unsent, "project"), joined(tab, "h1, .bay .caption"))
+  ask_to_replace(tab, replacement)
+  tab.click("Cancel")
+  expect tab.stored(:unsent, "project") == stored and joined(tab, "h1, .bay .caption") == shown
+
+  tab.set_storage_full(false)
+  ask_to_replace(tab, replacement)
+  tab.click("Replace it")
+  tab.reload()
+  expect tab.count(css(".bay.tone-pinned, .alert")) == 0
+  expect joined(tab, "h1") == match replacement {
+    :new => "New viaduct"
+    :sample => "Qingshui River Viaduct (sample)"
+    :open => "Test line"
+  }
 }
 
 test "a file that uses a girder twice isn't opened" {

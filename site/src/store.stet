@@ -34,7 +34,11 @@ pub live can_undo = @history.can_undo()
 pub live can_redo = @history.can_redo()
 pub live is_unreadable = @slot.is_unreadable
 pub live has_save_failed = @slot.has_failed
-pub live has_saved_work = @slot.found is not none
+
+// A project that can't be read is still somebody's work.
+pub fn has_work() -> Bool {
+  @slot.found is not none or @slot.is_unreadable
+}
 
 pub fn today() -> Date { locale.local_date(Clock.now()) else time.date(Clock.now()) }
 
@@ -44,6 +48,10 @@ fn sample_project(day: Date) -> Project {
 
 // Every change to the records comes through here, including an undo.
 fn save(next: Records) fails Refusal {
+  // A project that was made afresh here would know nothing of what had been erected. The last two
+  // are how the slot reads what's saved, and its default.
+  claim never uses Project.new except [Project.revise, Project.from_stand_in, sample_project]
+
   @slot.change(saved => saved.revise(next))
   @revision += 1
 }
@@ -75,6 +83,12 @@ pub fn redo() fails Refusal {
 
 // Another project takes this one's place. It's the only way in which an erected girder goes.
 pub fn start_over(next: Project) {
+  // The slot doesn't write a value that it already shows, and it shows the sample in place of what
+  // it can't read. So that's cleared first, or Sample would leave it there.
+  if @slot.is_unreadable {
+    @slot.set(Project(sample.empty()) catch _ { panic("an empty project keeps the rules") })
+  }
+
   @slot.set(next)
   @history.clear()
   @revision += 1

@@ -22,13 +22,18 @@ import ./views/top_bar { TopBar }
 // that Project.revise has passed, or by putting another project in its place.
 claim never uses Storage.set except [store.save, store.start_over]
 claim before Storage.set(_, _, _) { Project.revise returned _ or may_replace_project() }
+
 claim before Storage.set_if_unchanged(_, _, _, _) {
   Project.revise returned _ or may_replace_project()
 }
 
 // Only New, Open and Sample replace the project, and only after a yes if there's work to lose.
-claim never uses store.start_over
-  except [project_files.start_empty, project_files.open, project_files.start_sample]
+claim never uses store.start_over except [
+  project_files.start_empty,
+  project_files.open,
+  project_files.start_sample,
+]
+
 claim before store.start_over(_) { may_replace_project() }
 
 spec fn may_replace_project() -> Bool {

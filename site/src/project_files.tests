@@ -101,6 +101,35 @@ test "a file that uses a girder twice isn't opened" {
   expect tab.is_visible("That isn't a project file, or it breaks one of the rules.")
 }
 
+test "a file with two piers of one name, or with a type that it doesn't list, isn't opened" {
+  (from, to) = each(
+    (`"name":"P6"`, `"name":"P5"`),
+    (`"name":"P6"`, `"name":"p5"`),
+    (`"kinds":[{"name":"32 m box"`, `"kinds":[{"name":"40 m box"`),
+  )
+  tab = open_tab("/")
+  tab.click("Save file")
+  open_file(tab, tab.downloads()[0].text().replace(from, to))
+  expect tab.is_visible("That isn't a project file, or it breaks one of the rules.")
+  expect tab.stored(:unsent, "project") is none
+}
+
+// This is as the first version of the page wrote it, both in the browser and in a file.
+const first_version: Str = embed "golden/first_version.json"
+
+test "a project that the first version saved is still read" {
+  tab = open_tab("/")
+  if each(true, false) {
+    tab.store(:unsent, "project", first_version)
+    tab.reload()
+  } else {
+    open_file(tab, first_version)
+  }
+
+  expect joined(tab, "h1, .bay .mark, .bay .caption") == "Test line G0 Erected G1 Pinned"
+  expect joined(tab, ".pier .joint") == "95 102 105"
+}
+
 test "the page says so if it can't save, or can't read what was saved" {
   tab = open_tab("/")
   tab.set_storage_full(true)

@@ -36,9 +36,7 @@ pub live is_unreadable = @slot.is_unreadable
 pub live has_save_failed = @slot.has_failed
 
 // A project that can't be read is still somebody's work.
-pub fn has_work() -> Bool {
-  @slot.found is not none or @slot.is_unreadable
-}
+pub fn has_work() -> Bool { @slot.found is not none or @slot.is_unreadable }
 
 pub fn today() -> Date { locale.local_date(Clock.now()) else time.date(Clock.now()) }
 

@@ -1,4 +1,5 @@
 import ../rules/fixtures { box, line, march }
+import ../rules/project { Project }
 
 // Returns why the row is refused, or "" if it's taken.
 fn put(edit records: Records, sheet: Sheet, cells: [Text]) -> Text {
@@ -47,4 +48,56 @@ test "a span's row can record its girder as erected" {
   var records = line([4])
   expect put(edit records, :spans, ["p0", "32 m", "2027-03-08", "", "g0", "-3"]) == ""
   expect records.spans[0] == Span { kind: box, date: march(8), decision: :erected("G0", 100_045) }
+}
+
+// With so few names, and some that differ only in case or spaces, the entries often collide.
+type Pick = Int where 0 <= it <= 4
+type Entry = add(Sheet, Pick, Pick) | change(Sheet, Pick, Pick, Pick) | remove(Sheet, Pick)
+
+fn typed_row(sheet: Sheet, name: Pick, detail: Pick) -> Row {
+  pier = ["P0", " p1", "P2\u{3000}", "x", "X"][name]
+  mark = ["G0", " g1", "G2\u{3000}", "s", "S"][name]
+  kinds = ["32 m", "32 M ", "24 m", "40 m", "40 M"]
+  cells: List<Text> = match sheet {
+    :piers => [pier, "", "{110 + 20 * detail}"]
+    :spans => [pier, kinds[detail], "2027-03-12"]
+    :girders => [mark, kinds[detail], "32600", "2027-03-01"]
+    :kinds => [kinds[name], "32600", "{550 + detail}"]
+  }
+
+  row_of(List.filled_by(cells.size, at => (sheet.fields()[at], cells[at])))
+}
+
+fn enter(edit records: Records, entry: Entry) fails Refusal {
+  (sheet, pick) = match entry {
+    :add(into, name, detail) => {
+      return into.put(edit records, none, typed_row(into, name, detail), march(20))
+    }
+    :change(into, which, _, _) | :remove(into, which) => (into, which)
+  }
+
+  keys = sheet.rows(records).keys()
+  key = keys.get(pick) else return
+  if entry is :change(_, _, name, detail) {
+    sheet.put(edit records, key, typed_row(sheet, name, detail), march(20))
+  } else {
+    sheet.remove(edit records, key, march(20))
+  }
+}
+
+test "nothing that the forms take gives a project an unclear name or an unlisted type" (
+  entries: List<Entry>,
+) {
+  var records = line([0, 0, 0])
+  for entry in entries {
+    var next = copy records
+    enter(edit next, entry) catch _ { continue }
+    _ = Project(next) catch refusal {
+      expect refusal.reason.contains("further along the line")
+        or refusal.reason.contains("is an abutment")
+      continue
+    }
+
+    records = next
+  }
 }

@@ -31,11 +31,11 @@ test "just the lengths that the remedy names would resolve the span" {
 
 test "a late girder is offered only if it would fit, and nothing is if the seats are too far out" {
   var records = line([0, 60, 0])
-  for (mark, excess, day) in [("long", 50, 13), ("later", 0, 15), ("late", 4, 14)] {
+  for (mark, excess, day) in [("LONG", 50, 13), ("LATER", 0, 15), ("LATE", 4, 14)] {
     records.girders[mark] = Girder { ..girder(mark, excess), ready: march(day) }
   }
 
-  expect remedy_for(suggest(Project(records)), 1).late?.mark == "late"
+  expect remedy_for(suggest(Project(records)), 1).late?.mark == "LATE"
   records.piers[1].ahead_seat += 41
   expect remedy_for(suggest(Project(records)), 1) == Remedy { lengths: none, late: none }
 }

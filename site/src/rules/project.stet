@@ -1,6 +1,7 @@
 // The one gate through which the records change. An edit proposes new records, and they're taken
 // only if they keep the rules.
 import time { Date }
+import unicode
 import ./records { Girder, Position, Records, Span }
 
 // Why a change was refused, as a sentence for the engineer.
@@ -15,7 +16,8 @@ pub spec fn is_sound(records: Records) -> Bool {
   has_fair_decisions(records)
     and has_no_girder_twice(records.spans)
     and has_piers_in_order(records)
-    and every mark, girder in records.girders { girder.mark == mark }
+    and has_clear_names(records)
+    and has_listed_kinds(records)
 }
 
 // A pinned or erected girder is in the yard's list, is of its span's type, and is ready in time.
@@ -45,6 +47,31 @@ spec fn has_piers_in_order(records: Records) -> Bool {
   }
 }
 
+// Spans are known by their piers' names, and girders by their marks, so no two may be alike.
+spec fn has_clear_names(records: Records) -> Bool {
+  (every mark, girder in records.girders { girder.mark == mark and is_tidy(mark) })
+    and (every pier in records.piers { is_tidy(pier.name) })
+    and every later in 0..records.piers.size {
+      every earlier in 0..later { records.piers[earlier].name != records.piers[later].name }
+    }
+}
+
+// Otherwise "G104", "g104" and "G104 " could pass for three girders.
+fn is_tidy(name: Str) -> Bool {
+  not name.is_empty() and unicode.trim(name) == name and not name.bytes.any(it => it is 'a'..='z')
+}
+
+// Each span and girder has one of the project's types, and no two of those share a name.
+spec fn has_listed_kinds(records: Records) -> Bool {
+  (every span in records.spans { records.kinds.has(span.kind) })
+    and (every _, girder in records.girders { records.kinds.has(girder.kind) })
+    and every later in 0..records.kinds.size {
+      every earlier in 0..later {
+        not records.kinds[earlier].name.equals_no_case_ascii(records.kinds[later].name)
+      }
+    }
+}
+
 // Each erected girder is still between the same piers, with the same position, length and date.
 // Spans can be added behind it, so its span's number may change.
 spec fn keeps_erected(before: Records, after: Records) -> Bool {
@@ -66,11 +93,9 @@ pub fn Project.new(take records: Records) -> Project {
   claim if succeeds { result.records == records }
 
   check_piers(records)
+  check_names(records)
+  check_kinds(records)
   check_decisions(records)
-  if records.girders.any((mark, girder) => girder.mark != mark) {
-    fail Refusal { reason: "A girder is filed under another's mark." }
-  }
-
   Project { records }
 }
 
@@ -94,6 +119,44 @@ fn check_piers(records: Records) {
     if span > 0 and back.is_abutment {
       fail Refusal { reason: "{back.name} is an abutment, so it has to be at an end of the line." }
     }
+  }
+}
+
+fn check_names(records: Records) {
+  claim succeeds == has_clear_names(records)
+
+  if records.girders.any((mark, girder) => girder.mark != mark) {
+    fail Refusal { reason: "A girder is filed under another's mark." }
+  }
+
+  if records.girders.any((mark, _) => not is_tidy(mark))
+      or records.piers.any(pier => not is_tidy(pier.name)) {
+    fail Refusal {
+      reason: "Marks and piers' names have to be in capitals, with no space round them.",
+    }
+  }
+
+  var seen = Set<Text>()
+  for at, pier in records.piers {
+    invariant every name in seen { any earlier in 0..at { records.piers[earlier].name == name } }
+
+    if seen.has(pier.name) { fail Refusal { reason: "Two piers are called {pier.name}." } }
+    seen.add(pier.name)
+  }
+}
+
+fn check_kinds(records: Records) {
+  claim succeeds == has_listed_kinds(records)
+
+  for at, kind in records.kinds {
+    if records.kinds[..at].any(other => other.name.equals_no_case_ascii(kind.name)) {
+      fail Refusal { reason: "Two types are called {kind.name}." }
+    }
+  }
+
+  if records.spans.any(span => not records.kinds.has(span.kind))
+      or records.girders.any((_, girder) => not records.kinds.has(girder.kind)) {
+    fail Refusal { reason: "Each span and girder has to have one of the project's types." }
   }
 }
 

@@ -1,5 +1,6 @@
 import json
-import ./fixtures { line, march, short_box }
+import ./fixtures { box, girder, line, march, short_box }
+import ./records { Kind }
 
 fn with_first_erected() -> Records {
   var records = line([0, 0, 0])
@@ -39,13 +40,35 @@ test "an erected girder stays as it was built" {
   expect refusal_of(it => it.spans[0].decision = :erected("G1", 100_050)) == refusal
   expect refusal_of(it => it.spans[0].date = march(12)) == refusal
   expect refusal_of(it => it.girders["G0"].length += 1) == refusal
-  expect refusal_of(it => it.piers[1].name = "P1a") == refusal
+  expect refusal_of(it => it.piers[1].name = "P1A") == refusal
 }
 
 test "a pier under an erected girder can be surveyed again, but can't pass its neighbour" {
   expect refusal_of(it => it.piers[1].chainage += 4) == ""
   expect refusal_of(it => it.piers[1].chainage = it.piers[2].chainage)
     == "P2 has to be further along the line than P1."
+}
+
+test "no two piers or girders can pass for one another" {
+  untidy = "Marks and piers' names have to be in capitals, with no space round them."
+  expect refusal_of(it => it.piers[3].name = "3号墩 A") == ""
+  expect refusal_of(it => it.piers[3].name = "P0") == "Two piers are called P0."
+  expect refusal_of(it => it.girders["S"] = girder("G1", 0))
+    == "A girder is filed under another's mark."
+  for name in ["p2", "P2 ", "\u{3000}P2", ""] {
+    expect refusal_of(it => it.piers[3].name = name) == untidy
+    expect refusal_of(it => it.girders[name] = girder(name, 0)) == untidy
+  }
+}
+
+test "each span and girder has one of the project's types, as it's listed" {
+  unlisted = "Each span and girder has to have one of the project's types."
+  expect refusal_of(it => it.kinds = [box]) == ""
+  expect refusal_of(it => it.kinds = [short_box]) == unlisted
+  expect refusal_of(it => it.spans[2].kind.name = "40 m") == unlisted
+  expect refusal_of(it => it.girders["G2"].kind.inset += 1) == unlisted
+  expect refusal_of(it => it.kinds.push(Kind { ..short_box, name: "32 M" }))
+    == "Two types are called 32 M."
 }
 
 test "a saved project reads back, unless it has been made to break a rule" {

@@ -2,7 +2,7 @@
 // only if they keep the rules.
 import time { Date }
 import unicode
-import ./records { Girder, Position, Records, Span }
+import ./records { Girder, Kind, Position, Records, Span }
 
 // Why a change was refused, as a sentence for the engineer.
 pub data Refusal { reason: Text }
@@ -72,8 +72,8 @@ spec fn has_listed_kinds(records: Records) -> Bool {
     }
 }
 
-// Each erected girder is still between the same piers, with the same position, length and date.
-// Spans can be added behind it, so its span's number may change.
+// Each erected girder is still between the same piers, with the same position, length, date and
+// type. Spans can be added behind it, so its span's number may change.
 spec fn keeps_erected(before: Records, after: Records) -> Bool {
   every was in 0..before.spans.size {
     if before.spans[was].decision is :erected(mark, _) {
@@ -83,9 +83,19 @@ spec fn keeps_erected(before: Records, after: Records) -> Bool {
           and after.piers[now].name == before.piers[was].name
           and after.piers[now + 1].name == before.piers[was + 1].name
           and after.girders.get(mark)?.length == before.girders.get(mark)?.length
+          and is_same_kind(before, before.spans[was].kind, after, after.spans[now].kind)
       }
     }
   }
+}
+
+// A type may be renamed, in which case its old name has gone and its new one wasn't in use. Its
+// inset says where an erected girder's bearings are, so to change that would move them.
+spec fn is_same_kind(before: Records, was: Kind, after: Records, now: Kind) -> Bool {
+  now.inset == was.inset
+    and (now.name == was.name
+      or ((every kind in after.kinds { kind.name != was.name })
+        and (every kind in before.kinds { kind.name != now.name })))
 }
 
 pub fn Project.new(take records: Records) -> Project {
@@ -138,7 +148,9 @@ fn check_names(records: Records) {
 
   var seen = Set<Text>()
   for at, pier in records.piers {
-    invariant every name in seen { any earlier in 0..at { records.piers[earlier].name == name } }
+    invariant every name in seen {
+      any earlier in 0..at { records.piers[earlier].name == name }
+    }
 
     if seen.has(pier.name) { fail Refusal { reason: "Two piers are called {pier.name}." } }
     seen.add(pier.name)
@@ -203,15 +215,25 @@ fn as_built(records: Records, span: Size) -> AsBuilt? {
 fn check_erected(before: Records, after: Records) {
   claim succeeds == keeps_erected(before, after)
 
-  standing = List.filled_by(after.spans.size, span => as_built(after, span))
+  standing =
+    List.filled_by(after.spans.size, span => (as_built(after, span), after.spans[span].kind))
   for span in 0..before.spans.size {
     built = as_built(before, span) else continue
-    if not standing.has(built) {
+    was = before.spans[span].kind
+    if not standing.any(((it, now)) => it == built and keeps_kind(before, was, after, now)) {
       fail Refusal {
         reason: "{built.mark} is erected on {before.span_name(span)}, and that can't be changed.",
       }
     }
   }
+}
+
+fn keeps_kind(before: Records, was: Kind, after: Records, now: Kind) -> Bool {
+  claim result == is_same_kind(before, was, after, now)
+
+  if now.inset != was.inset { return false }
+  if now.name == was.name { return true }
+  not after.kinds.any(it => it.name == was.name) and not before.kinds.any(it => it.name == now.name)
 }
 
 // A project is saved as its records, and those that break a rule aren't loaded.

@@ -1,4 +1,5 @@
 import json
+import ./edits
 import ./fixtures { box, girder, line, march, short_box }
 import ./records { Kind }
 
@@ -41,6 +42,25 @@ test "an erected girder stays as it was built" {
   expect refusal_of(it => it.spans[0].date = march(12)) == refusal
   expect refusal_of(it => it.girders["G0"].length += 1) == refusal
   expect refusal_of(it => it.piers[1].name = "P1A") == refusal
+}
+
+fn retype_first(edit records: Records, kind: Kind) {
+  if not records.kinds.has(kind) { records.kinds.push(kind) }
+  (records.spans[0].kind, records.girders["G0"].kind) = (kind, kind)
+}
+
+fn change_box(edit records: Records, kind: Kind) {
+  records.kinds.retain(it => it == box or it.name != kind.name)
+  edits.put_kind(edit records, box.name, kind) catch refusal { panic("{refusal.reason}") }
+}
+
+test "an erected girder keeps its type and its bearings, though the type can be renamed" {
+  refusal = "G0 is erected on P0–P1, and that can't be changed."
+  expect refusal_of(it => retype_first(edit it, short_box)) == refusal
+  expect refusal_of(it => retype_first(edit it, Kind { ..box, name: "New" })) == refusal
+  expect refusal_of(it => change_box(edit it, short_box)) == refusal
+  expect refusal_of(it => change_box(edit it, Kind { ..box, inset: 551 })) == refusal
+  expect refusal_of(it => change_box(edit it, Kind { ..box, name: "New", length: 32_000 })) == ""
 }
 
 test "a pier under an erected girder can be surveyed again, but can't pass its neighbour" {

@@ -40,3 +40,18 @@ test "a type can be renamed everywhere, but not removed while it's in use" {
   tab.click("Plan")
   expect tab.count(css(".bay .kind"), showing: "24米箱梁") == 2
 }
+
+test "once a girder of a type is erected, the type can be renamed but its bearings can't move" {
+  tab = open_tab("/")
+  tab.click("Tolerances")
+  tab.click("Edit 32 m box")
+  tab.type("Bearing inset", "600")
+  tab.click("Save")
+  expect tab.has_text(role(:alert), "G101 is erected on A0–P1, and that can't be changed.")
+  tab.type("Bearing inset", "550")
+  tab.type("Name", "32米箱梁")
+  tab.click("Save")
+  expect table_row(tab, "32米箱梁") == "32米箱梁|32,600|550|"
+  tab.click("Undo")
+  expect table_row(tab, "32 m box") == "32 m box|32,600|550|"
+}

@@ -16,6 +16,14 @@ test "a length is in millimetres, or in metres if it has a point" {
   expect read_length(each("", "32", "32,61", "32610.5", "32.6105", "-32610", "32 m")) is none
 }
 
+test "a shift is read as it's typed, with either minus sign" {
+  for shift in -500..=500 {
+    for typed in ["{shift}", signed(shift)] { expect read_shift(typed) == Shift(shift) }
+  }
+
+  expect read_shift(each("", "501", "-501", "2.5", "3 mm", "--3")) is none
+}
+
 test "a date starts with its year" {
   expect read_date(each("2027-03-09", "2027/3/9", "2027.3.9")) == Date.of(2027, 3, 9)
   expect read_date(each("9/3/2027", "27-03-09", "2027-02-30", "2027-03", "")) is none

@@ -6,6 +6,7 @@ import ../rules/edits
 import ../rules/fit
 import ../rules/project { Refusal }
 import ../rules/records { Girder, Kind, Pier, Records, Setback, Span }
+import ../rules/survey
 import ./row { Field, Row, row_of }
 
 pub table Sheet | singular: Str | plural: Str {
@@ -123,6 +124,18 @@ fn span_row(records: Records, at: Size) -> Row {
 }
 
 fn put_span(edit records: Records, row: Row, today: Date) {
+  // A row that records an erection does so on its own span, at the shift that it gives.
+  claim if succeeds {
+    records.spans.size == old records.spans.size and every at, span in records.spans {
+      if span.decision != old records.spans[at].decision {
+        records.piers[at].name == row.name(:from_pier)
+          and row.optional_name(:erected) is some(mark)
+          and survey.is_erected_at(records, at, mark, row.shift(:erected_shift))
+          and span.date == row.date(:date)
+      }
+    }
+  }
+
   from = row.name(:from_pier)
   at = records.pier_named(from) else records.spans.size
   if at >= records.spans.size {

@@ -5,7 +5,8 @@ import ./advice
 import ./fit
 import ./plan { Plan }
 import ./project { Refusal }
-import ./records { Records, Shift }
+import ./records { Records, Shift, Span }
+import ./survey
 
 pub fn pin(edit records: Records, plan: Plan, span: Size, mark: Str, shift: Shift) {
   remember(edit records, plan)
@@ -30,6 +31,15 @@ pub fn pin_suggestions(edit records: Records, plan: Plan) {
 
 // `shift` is turned into a position here, from the survey as it now stands.
 pub fn erect(edit records: Records, span: Size, mark: Str, shift: Shift, date: Date, today: Date) {
+  require span < records.spans.size
+  claim succeeds == (date <= today and records.girders.has(mark))
+  claim identical(records, Records { ..old records, spans: records.spans })
+  claim if succeeds {
+    survey.is_erected_at(records, span, mark, shift) and records.spans[span].date == date
+  }
+
+  claim every other, was in old records.spans { other == span or records.spans[other] == was }
+
   if date > today {
     fail Refusal { reason: "{date} hasn't come yet. To plan ahead, pin the girder." }
   }

@@ -1,6 +1,7 @@
 // Measures girders against their seats and against each other.
 import ./range { Range, around, exactly }
 import ./records { Girder, Position, Records, Shift }
+import ./survey
 
 // A girder, and the chainage of its back end.
 pub data Placement { girder: Girder, start: Position }
@@ -33,10 +34,16 @@ pub fn centred_start(records: Records, span: Size, girder: Girder) -> Int {
 }
 
 pub fn place(records: Records, span: Size, girder: Girder, shift: Shift) -> Placement {
+  require span < records.spans.size
+  claim result.girder == girder and survey.has_shift(records, span, result, shift)
+
   Placement { girder, start: Position(centred_start(records, span, girder) + shift) }
 }
 
 pub fn shift_of(records: Records, span: Size, placement: Placement) -> Int {
+  require span < records.spans.size
+  claim survey.has_shift(records, span, placement, result)
+
   placement.start - centred_start(records, span, placement.girder)
 }
 

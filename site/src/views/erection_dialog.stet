@@ -1,12 +1,11 @@
 // Recording that a girder has gone up, which can't be taken back.
 import time { Date }
+import ../entry/erection { proposal }
 import ../notation
 import ../rules/advice
-import ../rules/decisions
 import ../rules/fit
 import ../rules/plan { Plan }
-import ../rules/project { Project, Refusal }
-import ../rules/records { Records }
+import ../rules/project { Project }
 import ../store
 import ../words
 import ./entry_dialog { EntryDialog }
@@ -58,20 +57,6 @@ pub view ErectionDialog(span: Size, on.close) {
     </div>
     if not @warning.is_empty() { <p class="alert warning">"Out of tolerance: {@warning}"</p> }
   </EntryDialog>
-}
-
-fn proposal(plan: Plan, span: Size, mark: Str, shift: Str, date: Date?, today: Date) -> Records {
-  if mark.is_empty() {
-    fail Refusal { reason: "Choose the girder that was erected." }
-  }
-
-  day = date else fail Refusal { reason: "Give the day on which it was erected." }
-  built = notation.read_shift(shift.trim())
-    else fail Refusal { reason: "The shift has to be whole millimetres, from −500 to 500." }
-  var records = copy plan.records
-  decisions.remember(edit records, plan)
-  decisions.erect(edit records, span, mark, built, day, today)
-  records
 }
 
 // What would be out of tolerance beside the girders that are pinned or erected, if anything.

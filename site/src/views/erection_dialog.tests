@@ -65,3 +65,13 @@ test "a span that goes up early is dated today, and its swap has no arrow any mo
   expect joined(tab, ".inspector .outcome") == "G109 was erected on {in_days(0)}, centred."
   expect tab.count(css(".move")) == 3 and tab.count(css(".move[data-to='5']")) == 0
 }
+
+// G104 is 32,613 mm long, and the sample's order has it at DK128+548.398 when it's 3 mm ahead.
+test "what's saved is the position for the shift that was typed" {
+  (typed, start) = each(("−7", 128_548_388), (" +12 ", 128_548_407), ("0", 128_548_395))
+  tab = open_tab("/")
+  tab.click("Record as erected…")
+  tab.type("Shift as built, mm", typed)
+  tab.click("Record for good")
+  expect (tab.stored(:unsent, "project") else "").contains("\{\"erected\":[\"G104\",{start}]}")
+}

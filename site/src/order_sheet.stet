@@ -7,6 +7,8 @@ import ./rules/advice
 import ./rules/fit
 import ./rules/order { Step }
 import ./rules/plan { Plan }
+import ./rules/records { Tolerances }
+import ./rules/survey
 
 pub data Figures {
   length: Int,
@@ -37,8 +39,44 @@ pub table Column | label: Str {
 }
 
 pub fn lines(plan: Plan) -> List<Line> {
+  // There's a line for each step of the order, with that step's girder and its true figures.
+  claim result.size == order.erection_order(plan).size
+  claim every at, step in order.erection_order(plan) {
+    result[at].number == at + 1 and describes(result[at], plan, step)
+  }
+
+  // Nobody is handed a figure that's outside the limits at the foot of the sheet.
+  claim every it in result {
+    if it.figures is some(figures) { is_within(figures, plan.records.tolerances) }
+  }
+
   steps = order.erection_order(plan)
   List.filled_by(steps.size, at => line(plan, at + 1, steps[at]))
+}
+
+spec fn describes(line: Line, plan: Plan, step: Step) -> Bool {
+  (records, span) = (plan.records, step.span)
+  if span >= records.spans.size or line.date != step.date { return false }
+  if line.span != "{records.piers[span].name}–{records.piers[span + 1].name}" { return false }
+  placement = step.placement else return line.girder == "HOLD" and line.figures is none
+  figures = line.figures else return false
+  line.girder == placement.girder.mark
+    and figures.length == placement.girder.length
+    and figures.start == placement.start
+    and survey.has_shift(records, span, placement, figures.shift)
+    and figures.back_bearing == survey.back_bearing(records, span, placement)
+    and figures.ahead_bearing == survey.ahead_bearing(records, span, placement)
+    and figures.back_joint == survey.joint(records, plan.layout, span)
+    and figures.ahead_joint == survey.joint(records, plan.layout, span + 1)
+}
+
+spec fn is_within(figures: Figures, limits: Tolerances) -> Bool {
+  (every offset in [figures.shift, figures.back_bearing, figures.ahead_bearing] {
+    -limits.bearing <= offset <= limits.bearing
+  })
+    and every gap in [figures.back_joint, figures.ahead_joint] {
+      if gap is some(width) { limits.min_joint <= width <= limits.max_joint }
+    }
 }
 
 fn line(plan: Plan, number: Int, step: Step) -> Line {
@@ -105,6 +143,18 @@ pub fn to_csv(lines: [Line]) -> Text {
 }
 
 fn figure_cells(figures: Figures?) -> List<Text> {
+  claim result.size == 7
+  claim if figures is some(given) {
+    result[0].to_int() == given.length
+      and result[1].to_int() == given.shift
+      and result[3].to_int() == given.back_bearing
+      and result[4].to_int() == given.ahead_bearing
+      and result[5].to_int() == given.back_joint
+      and result[6].to_int() == given.ahead_joint
+  } else {
+    every cell in result { cell.is_empty() }
+  }
+
   it = figures else return List.filled(7, "")
   [
     "{it.length}",

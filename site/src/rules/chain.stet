@@ -34,9 +34,20 @@ pub type Chain {
   pub readonly bare_rooms: List<Room>,
   pub readonly rooms: List<Room>,
   pub readonly lengths: List<Int?>,
-}
+} where rooms.size == bare_rooms.size and lengths.size == bare_rooms.size
+  claim @widths.low <= @widths.high
+  // Each room is up to date with its neighbours, and no girder is ever left without room.
+  claim every span in 0..@rooms.size {
+    has_true_starts(@bare_rooms, @rooms, @lengths, @widths, span)
+  }
+  claim every span in 0..@rooms.size { has_true_ends(@bare_rooms, @rooms, @lengths, @widths, span) }
+  claim every span in 0..@rooms.size { @rooms[span].holds(@lengths[span]) }
 
 pub fn Chain.new(records: Records, fixed: [Placement?]) -> Chain {
+  require fixed.size == records.spans.size
+  claim result.is_on(records, fixed)
+  claim every length in result.lengths { length is none }
+
   bare_rooms = List.filled_by(fixed.size, span => room_among(records, fixed, span))
   Chain {
     widths: fit.allowed_widths(records),
@@ -49,32 +60,139 @@ pub fn Chain.new(records: Records, fixed: [Placement?]) -> Chain {
 // Puts a girder on a span that has room for it, or takes one off. Taking one off never leaves the
 // others short of room, since an empty span asks less of its neighbours than any girder does.
 pub fn Chain.set(edit self, span: Size, length: Int?) {
+  require span < @rooms.size
   require length is not some(given) or @rooms[span].takes(given)
+  claim @lengths == (old @lengths).with_item_at(span, length)
+  claim @bare_rooms == old @bare_rooms and @widths == old @widths
 
+  spec was = self
   @lengths[span] = length
   for ahead in span + 1..@rooms.size {
-    starts = @starts_of(ahead)
+    invariant @rooms.size == was.rooms.size
+    invariant every at in 0..@rooms.size {
+      @rooms[at].ends == was.rooms[at].ends
+        and (span < at < ahead or @rooms[at].starts == was.rooms[at].starts)
+    }
+
+    invariant every at in 0..@rooms.size {
+      at == ahead or has_true_starts(@bare_rooms, @rooms, @lengths, @widths, at)
+    }
+
+    invariant every at in 0..@rooms.size { @rooms[at].holds(@lengths[at]) }
+
+    starts = starts_of(@bare_rooms, @rooms, @lengths, @widths, ahead)
     if starts == @rooms[ahead].starts { break }
     @rooms[ahead].starts = starts
   }
 
+  spec midway = @rooms
   for back in reverse 0..span {
-    ends = @ends_of(back)
+    invariant @rooms.size == was.rooms.size
+    invariant every at in 0..@rooms.size {
+      @rooms[at].starts == midway[at].starts
+        and (back <= at < span or @rooms[at].ends == was.rooms[at].ends)
+    }
+
+    invariant every at in 0..@rooms.size {
+      at == back - 1 or has_true_ends(@bare_rooms, @rooms, @lengths, @widths, at)
+    }
+
+    invariant every at in 0..@rooms.size { @rooms[at].holds(@lengths[at]) }
+
+    ends = ends_of(@bare_rooms, @rooms, @lengths, @widths, back)
     if ends == @rooms[back].ends { break }
     @rooms[back].ends = ends
   }
 }
 
 // Where a span's girder may start, for the sake of all that's behind it.
-fn Chain.starts_of(self, span: Size) -> Range {
-  length = @lengths[span - 1] else return @bare_rooms[span].starts
-  ends_behind = @rooms[span - 1].starts.moved(length).within(@bare_rooms[span - 1].ends)
-  @bare_rooms[span].starts.within(ends_behind.plus(@widths))
+fn starts_of(bare: [Room], rooms: [Room], lengths: [Int?], widths: Range, span: Size) -> Range {
+  length = lengths[span - 1] else return bare[span].starts
+  ends_behind = rooms[span - 1].starts.moved(length).within(bare[span - 1].ends)
+  bare[span].starts.within(ends_behind.plus(widths))
 }
 
 // Where a span's girder may end, for the sake of all that's ahead of it.
-fn Chain.ends_of(self, span: Size) -> Range {
-  length = @lengths[span + 1] else return @bare_rooms[span].ends
-  starts_ahead = @rooms[span + 1].ends.moved(-length).within(@bare_rooms[span + 1].starts)
-  @bare_rooms[span].ends.within(starts_ahead.minus(@widths))
+fn ends_of(bare: [Room], rooms: [Room], lengths: [Int?], widths: Range, span: Size) -> Range {
+  length = lengths[span + 1] else return bare[span].ends
+  starts_ahead = rooms[span + 1].ends.moved(-length).within(bare[span + 1].starts)
+  bare[span].ends.within(starts_ahead.minus(widths))
+}
+
+// The chain is on these records, with the `fixed` girders staying where they are.
+pub spec fn Chain.is_on(self, records: Records, fixed: [Placement?]) -> Bool {
+  fixed.size == records.spans.size
+    and @rooms.size == fixed.size
+    and @widths == fit.allowed_widths(records)
+    and every span in 0..fixed.size { @bare_rooms[span] == room_among(records, fixed, span) }
+}
+
+// There's somewhere in the room for a girder of this length, if one is given.
+pub spec fn Room.holds(self, length: Int?) -> Bool {
+  given = length else return true
+  max(@starts.low, @ends.low - given) <= min(@starts.high, @ends.high - given)
+}
+
+pub spec fn Room.allows(self, start: Int, length: Int) -> Bool {
+  @starts.low <= start <= @starts.high and @ends.low <= start + length <= @ends.high
+}
+
+// Girders of these lengths, at these starts, are each in their bare room and have good joints.
+pub spec fn lie_well(bare: [Room], widths: Range, lengths: [Int?], starts: [Int?]) -> Bool {
+  lengths.size == bare.size
+    and starts.size == bare.size
+    and every span in 0..bare.size { lies_well(bare, widths, lengths, starts, span) }
+}
+
+pub spec fn lies_well(
+  bare: [Room],
+  widths: Range,
+  lengths: [Int?],
+  starts: [Int?],
+  span: Int,
+) -> Bool {
+  require 0 <= span < bare.size, lengths.size == bare.size, starts.size == bare.size
+
+  length = lengths[span] else return starts[span] is none
+  start = starts[span] else return false
+  bare[span].allows(start, length)
+    and if span + 1 < bare.size and starts[span + 1] is some(next) {
+      widths.low <= next - (start + length) <= widths.high
+    } else {
+      true
+    }
+}
+
+spec fn has_true_starts(
+  bare: [Room],
+  rooms: [Room],
+  lengths: [Int?],
+  widths: Range,
+  span: Int,
+) -> Bool {
+  require 0 <= span < bare.size, rooms.size == bare.size, lengths.size == bare.size
+
+  (starts, most) = (rooms[span].starts, bare[span].starts)
+  if span == 0 { return starts == most }
+  length = lengths[span - 1] else return starts == most
+  (behind, ends) = (rooms[span - 1].starts, bare[span - 1].ends)
+  starts.low == max(most.low, max(behind.low + length, ends.low) + widths.low)
+    and starts.high == min(most.high, min(behind.high + length, ends.high) + widths.high)
+}
+
+spec fn has_true_ends(
+  bare: [Room],
+  rooms: [Room],
+  lengths: [Int?],
+  widths: Range,
+  span: Int,
+) -> Bool {
+  require 0 <= span < bare.size, rooms.size == bare.size, lengths.size == bare.size
+
+  (ends, most) = (rooms[span].ends, bare[span].ends)
+  if span + 1 == bare.size { return ends == most }
+  length = lengths[span + 1] else return ends == most
+  (ahead, starts) = (rooms[span + 1].ends, bare[span + 1].starts)
+  ends.low == max(most.low, max(ahead.low - length, starts.low) - widths.high)
+    and ends.high == min(most.high, min(ahead.high - length, starts.high) - widths.low)
 }

@@ -13,12 +13,14 @@ const most_tries = 20_000
 
 // `options` are the girders that could serve a span if its neighbours were no obstacle. `intended`
 // and `last_planned` are none unless they're among those.
-data Need {
+type Need {
   options: List<Size> = [],
   intended: Size? = none,
   last_planned: Size? = none,
   ideal_length: Int = 0,
 }
+  claim if @intended is some(girder) { @options.has(girder) }
+  claim if @last_planned is some(girder) { @options.has(girder) }
 
 // Girders are known here by their places in `stock`.
 pub type Pairing {
@@ -33,16 +35,99 @@ pub type Pairing {
   repaired: List<Size> = [],
   tries_left: Int = 0,
 }
+  where needs.size == chain.rooms.size
+    and girder_on.size == needs.size
+    and span_under.size == stock.size
+  // The two lists and the chain agree on where each girder is, which is among its span's options.
+  claim every span, on in @girder_on {
+    if on is some(girder) {
+      girder < @stock.size
+        and @span_under[girder] == span
+        and @chain.lengths[span] == @stock[girder].length
+        and @needs[span].options.has(girder)
+    } else {
+      @chain.lengths[span] is none
+    }
+  }
+  claim every girder, under in @span_under {
+    if under is some(span) { span < @girder_on.size and @girder_on[span] == girder }
+  }
+  claim every method { has_same_task(old self, self) }
+
+spec fn has_same_task(was: Pairing, now: Pairing) -> Bool {
+  now.stock == was.stock
+    and now.needs == was.needs
+    and now.chain.bare_rooms == was.chain.bare_rooms
+    and now.chain.widths == was.chain.widths
+}
+
+spec fn has_same_girders(was: Pairing, now: Pairing) -> Bool {
+  now.girder_on == was.girder_on and now.span_under == was.span_under
+}
+
+// The girder is in the yard's list, could serve the span, and isn't pinned or erected.
+pub spec fn is_free_for(records: Records, fixed: [Placement?], girder: Girder, span: Size) -> Bool {
+  require span < records.spans.size
+
+  records.girders.get(girder.mark) == girder
+    and girder.kind == records.spans[span].kind
+    and girder.ready <= records.spans[span].date
+    and every placed in fixed { placed?.girder.mark != girder.mark }
+}
+
+// The search was set up from these records.
+spec fn Pairing.is_on(self, records: Records, fixed: [Placement?]) -> Bool {
+  @chain.is_on(records, fixed)
+    and (every later in 0..@stock.size {
+      every earlier in 0..later { @stock[earlier].mark != @stock[later].mark }
+    })
+    and every span, need in @needs {
+      every girder in need.options {
+        fixed[span] is none
+          and girder < @stock.size
+          and is_free_for(records, fixed, @stock[girder], span)
+      }
+    }
+}
+
+spec fn Pairing.are_empty(self, holes: [Size]) -> Bool {
+  every later, span in holes {
+    span < @girder_on.size
+      and @girder_on[span] is none
+      and every earlier in 0..later { holes[earlier] != span }
+  }
+}
 
 // `fixed` has the girders that are pinned or erected. The search is run from the intended pairings,
 // and again from those that were last planned, which are kept unless the first does better.
 pub fn pair_up(records: Records, fixed: [Placement?]) -> Pairing {
+  require fixed.size == records.spans.size
+  proved require every mark, girder in records.girders { girder.mark == mark }
+  claim result.chain.is_on(records, fixed)
+
+  // The chain has the girders that were chosen, each of which is free for its span.
+  claim every span in 0..fixed.size {
+    if result.girder(span) is some(girder) {
+      fixed[span] is none
+        and is_free_for(records, fixed, girder, span)
+        and result.chain.lengths[span] == girder.length
+    } else {
+      result.chain.lengths[span] is none
+    }
+  }
+
+  claim every later in 0..fixed.size {
+    every earlier in 0..later {
+      result.girder(later) is none or result.girder(earlier)?.mark != result.girder(later)?.mark
+    }
+  }
+
   var fresh = Pairing(records, fixed)
   var resumed = copy fresh
   fresh.complete()
   if resumed.needs.all(need => need.last_planned is none) { return fresh }
 
-  resumed.restore(need => need.last_planned)
+  resumed.restore(resumed.needs.map(need => need.last_planned))
   resumed.complete()
   if fresh.shortcomings() < resumed.shortcomings() { fresh } else { resumed }
 }
@@ -50,6 +135,10 @@ pub fn pair_up(records: Records, fixed: [Placement?]) -> Pairing {
 pub fn Pairing.girder(self, span: Size) -> Girder? { @stock[try @girder_on[span]] }
 
 fn Pairing.new(records: Records, fixed: [Placement?]) -> Pairing {
+  require fixed.size == records.spans.size
+  proved require every mark, girder in records.girders { girder.mark == mark }
+  claim result.is_on(records, fixed)
+
   chain = Chain(records, fixed)
   taken = Set.of(fixed.filter_map(placed => placed?.girder.mark))
   stock = records.girders.values().filter(girder => not taken.has(girder.mark))
@@ -68,6 +157,11 @@ fn Pairing.new(records: Records, fixed: [Placement?]) -> Pairing {
 }
 
 fn need_of(records: Records, chain: Chain, stock: [Girder], at: Size) -> Need {
+  require at < records.spans.size
+  claim every girder in result.options {
+    girder < stock.size and stock[girder].can_serve(records.spans[at])
+  }
+
   span = records.spans[at]
   lengths = chain.bare_rooms[at].lengths() else return Need {}
   var need = Need { ideal_length: fit.ideal_length(records, at) }
@@ -84,7 +178,7 @@ fn need_of(records: Records, chain: Chain, stock: [Girder], at: Size) -> Need {
 fn Pairing.complete(edit self) {
   // A repair can free a girder or make room, so the spans that are left get another look.
   loop {
-    @restore(need => need.intended)
+    @restore(@needs.map(need => need.intended))
     var has_changed = false
     for span in 0..@needs.size {
       if @girder_on[span] is none and @repair(span) { has_changed = true }
@@ -105,9 +199,14 @@ fn Pairing.shortcomings(self) -> (Int, Int) {
 }
 
 // Gives each span the girder that's `wanted` for it, wherever that's spare and there's room.
-fn Pairing.restore(edit self, wanted: fn(Need) -> Size?) {
+fn Pairing.restore(edit self, wanted: [Size?]) {
+  proved require wanted.size == @needs.size
+  proved require every span, it in wanted {
+    if it is some(girder) { @needs[span].options.has(girder) }
+  }
+
   for span in 0..@needs.size {
-    girder = wanted(@needs[span]) else continue
+    girder = wanted[span] else continue
     if @span_under[girder] is none and @has_room(span, girder) {
       @lift(span)
       @put(span, girder)
@@ -116,6 +215,9 @@ fn Pairing.restore(edit self, wanted: fn(Need) -> Size?) {
 }
 
 fn Pairing.repair(edit self, span: Size) -> Bool {
+  proved require @are_empty([span])
+  claim result or has_same_girders(old self, self)
+
   // However the girders are moved about, filling one more span takes one more of its type.
   kind = copy @stock[@needs[span].options.first() else return false].kind
   if not @usable.any(it => @span_under[it] is none and @stock[it].kind == kind) { return false }
@@ -131,6 +233,9 @@ fn Pairing.repair(edit self, span: Size) -> Bool {
 // Fills all of `holes`, taking girders off at most `lifts` other spans and filling those too. If it
 // can't, it leaves the girders as they were.
 fn Pairing.fill(edit self, holes: [Size], lifts: Int) -> Bool {
+  proved require @are_empty(holes)
+  claim result or has_same_girders(old self, self)
+
   span = holes.first() else return true
   for girder in @spares_for(span) {
     if @fill_with(girder, holes, lifts) { return true }
@@ -140,8 +245,18 @@ fn Pairing.fill(edit self, holes: [Size], lifts: Int) -> Bool {
   lifts > 0 and (@fill_by_swapping(holes, lifts) or @fill_by_making_room(holes, lifts))
 }
 
+spec fn Pairing.is_spare_for(self, girder: Size, span: Size) -> Bool {
+  span < @needs.size
+    and @needs[span].options.has(girder)
+    and girder < @stock.size
+    and @span_under[girder] is none
+}
+
 // The intended girder comes first, and then the others by how near they are to the ideal length.
 fn Pairing.spares_for(self, span: Size) -> List<Size> {
+  require span < @needs.size
+  claim every girder in result { @is_spare_for(girder, span) }
+
   need = @needs[span]
   need.options
     .filter(it => @span_under[it] is none)
@@ -150,6 +265,9 @@ fn Pairing.spares_for(self, span: Size) -> List<Size> {
 
 // Puts a spare girder on the first hole, and goes on to the others.
 fn Pairing.fill_with(edit self, girder: Size, holes: [Size], lifts: Int) -> Bool {
+  proved require holes.size > 0 and @are_empty(holes) and @is_spare_for(girder, holes[0])
+  claim result or has_same_girders(old self, self)
+
   span = holes[0]
   if not @has_room(span, girder) { return false }
   @put(span, girder)
@@ -162,6 +280,9 @@ fn Pairing.fill_with(edit self, girder: Size, holes: [Size], lifts: Int) -> Bool
 
 // Nearby spans are tried first, since their girders are likely to be stacked together in the yard.
 fn Pairing.fill_by_swapping(edit self, holes: [Size], lifts: Int) -> Bool {
+  proved require holes.size > 0 and @are_empty(holes)
+  claim result or has_same_girders(old self, self)
+
   span = holes[0]
   donors = @needs[span].options.filter_map(it => @span_under[it]).sorted_by(it => (it - span).abs())
   for donor in donors {
@@ -177,6 +298,9 @@ fn Pairing.fill_by_swapping(edit self, holes: [Size], lifts: Int) -> Bool {
 
 // A neighbour that's in tolerance itself may still be what leaves the first hole too little room.
 fn Pairing.fill_by_making_room(edit self, holes: [Size], lifts: Int) -> Bool {
+  proved require holes.size > 0 and @are_empty(holes)
+  claim result or has_same_girders(old self, self)
+
   for beside in [holes[0] - 1, holes[0] + 1] {
     if @tries_left <= 0 { return false }
     if not (0 <= beside < @girder_on.size) or @repaired.has(beside) { continue }
@@ -193,12 +317,26 @@ fn Pairing.has_room(self, span: Size, girder: Size) -> Bool {
 }
 
 fn Pairing.put(edit self, span: Size, girder: Size) {
+  proved require @is_spare_for(girder, span) and @girder_on[span] is none
+  claim @girder_on == (old @girder_on).with_item_at(span, some(girder))
+  claim @span_under == (old @span_under).with_item_at(girder, some(span))
+
   @girder_on[span] = girder
   @span_under[girder] = span
   @chain.set(span, @stock[girder].length)
 }
 
 fn Pairing.lift(edit self, span: Size) -> ignorable Size? {
+  require span < @girder_on.size
+  claim result == old @girder_on[span]
+  claim @girder_on == (old @girder_on).with_item_at(span, none)
+  claim @span_under
+    == if result is some(girder) {
+      (old @span_under).with_item_at(girder, none)
+    } else {
+      old @span_under
+    }
+
   girder = try @girder_on[span].take()
   @span_under[girder] = none
   @chain.set(span, none)

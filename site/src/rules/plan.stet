@@ -74,7 +74,7 @@ pub spec fn is_in_tolerance(records: Records, layout: [Placement?], span: Size) 
 
 // A plan with just the girders that are pinned or erected.
 pub fn Plan.new(project: Project) -> Plan {
-  claim result.records == project.records
+  claim identical(result.records, project.records)
 
   records = project.records
   Plan {
@@ -94,7 +94,7 @@ pub fn Plan.offer(edit self, span: Size, placement: Placement) -> Bool {
       and girder.can_serve(@records.spans[span])
       and (every other in old @layout { other?.girder.mark != girder.mark })
       and is_in_tolerance(@records, offered, span))
-  claim @records == old @records
+  claim identical(@records, old @records)
   claim @layout == if result { offered } else { old @layout }
 
   if @layout[span] is not none or @span_of(placement.girder.mark) is not none { return false }

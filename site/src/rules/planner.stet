@@ -9,6 +9,9 @@ import ./shifts
 pub fn suggest(project: Project) -> Plan {
   claim result.records == project.records
 
+  // The plan checks each placement, and never has to refuse one.
+  claim Plan.offer never returned false
+
   records = project.records
   var plan = Plan(project)
   pairs = pairing.pair_up(records, plan.layout)
@@ -16,9 +19,19 @@ pub fn suggest(project: Project) -> Plan {
     fit.centred_start(records, span, pairs.girder(span) else panic("the span is in the chain"))
   })
 
+  spec fixed = plan.layout
   for span, start in starts {
+    invariant identical(plan.records, records)
+    invariant Plan.offer never returned false
+    invariant every at in 0..fixed.size {
+      if at < span and pairs.girder(at) is some(girder) {
+        plan.layout[at]?.girder == girder and plan.layout[at]?.start == starts[at]
+      } else {
+        plan.layout[at] == fixed[at]
+      }
+    }
+
     if start is some(position) and pairs.girder(span) is some(girder) {
-      // An offer that's refused leaves its span unresolved, which is safe.
       _ = plan.offer(span, Placement { girder, start: Position(position) })
     }
   }

@@ -1,8 +1,11 @@
 // The joints tie the girders into a chain, so where one may lie depends on all those beside it.
 // This keeps track of how much room each span has, if the others shift as far as they can to help.
 import ./fit { Placement }
+import ./plan { is_in_tolerance }
 import ./range { Range, around }
 import ./records { Records }
+
+part proofs/chain
 
 // Where a span's girder may start, and where it may end.
 pub data Room { starts: Range, ends: Range }
@@ -125,6 +128,42 @@ pub spec fn Chain.is_on(self, records: Records, fixed: [Placement?]) -> Bool {
     and @rooms.size == fixed.size
     and @widths == fit.allowed_widths(records)
     and every span in 0..fixed.size { @bare_rooms[span] == room_among(records, fixed, span) }
+}
+
+// The `fixed` girders are where they were, and every other girder in the layout is in tolerance.
+pub spec fn is_arrangement(records: Records, fixed: [Placement?], layout: [Placement?]) -> Bool {
+  fixed.size == records.spans.size and layout.size == fixed.size and every span in 0..fixed.size {
+    if fixed[span] is none {
+      layout[span] is none or is_in_tolerance(records, layout, span)
+    } else {
+      layout[span] == fixed[span]
+    }
+  }
+}
+
+pub spec fn free_lengths(fixed: [Placement?], layout: [Placement?]) -> [Int?] {
+  require layout.size == fixed.size
+
+  range_list(0, fixed.size).map(span => if fixed[span] is none and layout[span] is some(it) {
+    some(Int(it.girder.length))
+  } else {
+    none
+  })
+}
+
+pub spec fn free_starts(fixed: [Placement?], layout: [Placement?]) -> [Int?] {
+  require layout.size == fixed.size
+
+  range_list(0, fixed.size).map(span => if fixed[span] is none and layout[span] is some(it) {
+    some(Int(it.start))
+  } else {
+    none
+  })
+}
+
+pub spec fn Chain.is_part_of(self, lengths: [Int?]) -> Bool {
+  lengths.size == @lengths.size
+    and every span, length in @lengths { length is none or length == lengths[span] }
 }
 
 // There's somewhere in the room for a girder of this length, if one is given.

@@ -1,7 +1,7 @@
 // Searches for a girder for each open span. Spans keep their intended girders if shifts are enough.
 // Each of the rest, from the start of the line, gets the repair that disturbs the fewest others. A
 // repair never leaves another span empty.
-import ./chain { Chain }
+import ./chain { Chain, rooms_follow_from_lengths }
 import ./fit { Placement }
 import ./records { Girder, Records }
 
@@ -52,6 +52,14 @@ pub type Pairing {
   claim every girder, under in @span_under {
     if under is some(span) { span < @girder_on.size and @girder_on[span] == girder }
   }
+  // A span's options are all usable, and of one type.
+  claim every need in @needs {
+    every girder in need.options {
+      girder < @stock.size and @usable.has(girder) and every other in need.options {
+        other < @stock.size and @stock[other].kind == @stock[girder].kind
+      }
+    }
+  }
   claim every method { has_same_task(old self, self) }
 
 spec fn has_same_task(was: Pairing, now: Pairing) -> Bool {
@@ -62,7 +70,9 @@ spec fn has_same_task(was: Pairing, now: Pairing) -> Bool {
 }
 
 spec fn has_same_girders(was: Pairing, now: Pairing) -> Bool {
-  now.girder_on == was.girder_on and now.span_under == was.span_under
+  now.girder_on == was.girder_on
+    and now.span_under == was.span_under
+    and now.chain.rooms == was.chain.rooms
 }
 
 // The girder is in the yard's list, could serve the span, and isn't pinned or erected.
@@ -88,6 +98,28 @@ spec fn Pairing.is_on(self, records: Records, fixed: [Placement?]) -> Bool {
           and is_free_for(records, fixed, @stock[girder], span)
       }
     }
+}
+
+spec fn Pairing.has_every_option(self, records: Records, fixed: [Placement?]) -> Bool {
+  require @is_on(records, fixed)
+
+  every span, need in @needs {
+    every _, girder in records.girders {
+      if fixed[span] is none
+          and is_free_for(records, fixed, girder, span)
+          and @chain.bare_rooms[span].holds(girder.length) {
+        any option in need.options { @stock[option] == girder }
+      }
+    }
+  }
+}
+
+spec fn Pairing.has_no_spare_for(self, span: Size) -> Bool {
+  require span < @needs.size
+
+  every girder in @needs[span].options {
+    not (@is_spare_for(girder, span) and @chain.rooms[span].holds(@stock[girder].length))
+  }
 }
 
 spec fn Pairing.are_empty(self, holes: [Size]) -> Bool {
@@ -122,6 +154,18 @@ pub fn pair_up(records: Records, fixed: [Placement?]) -> Pairing {
     }
   }
 
+  // No span is left empty that has room for a girder that's free and unused.
+  claim every span in 0..fixed.size {
+    every _, girder in records.girders {
+      if fixed[span] is none
+          and result.girder(span) is none
+          and is_free_for(records, fixed, girder, span)
+          and result.chain.rooms[span].holds(girder.length) {
+        any other in 0..fixed.size { result.girder(other) == girder }
+      }
+    }
+  }
+
   var fresh = Pairing(records, fixed)
   var resumed = copy fresh
   fresh.complete()
@@ -137,7 +181,7 @@ pub fn Pairing.girder(self, span: Size) -> Girder? { @stock[try @girder_on[span]
 fn Pairing.new(records: Records, fixed: [Placement?]) -> Pairing {
   require fixed.size == records.spans.size
   proved require every mark, girder in records.girders { girder.mark == mark }
-  claim result.is_on(records, fixed)
+  claim result.is_on(records, fixed) and result.has_every_option(records, fixed)
 
   chain = Chain(records, fixed)
   taken = Set.of(fixed.filter_map(placed => placed?.girder.mark))
@@ -157,9 +201,15 @@ fn Pairing.new(records: Records, fixed: [Placement?]) -> Pairing {
 }
 
 fn need_of(records: Records, chain: Chain, stock: [Girder], at: Size) -> Need {
-  require at < records.spans.size
+  require at < records.spans.size and at < chain.rooms.size
   claim every girder in result.options {
     girder < stock.size and stock[girder].can_serve(records.spans[at])
+  }
+
+  claim every index, girder in stock {
+    if girder.can_serve(records.spans[at]) and chain.bare_rooms[at].holds(girder.length) {
+      result.options.has(index)
+    }
   }
 
   span = records.spans[at]
@@ -176,11 +226,16 @@ fn need_of(records: Records, chain: Chain, stock: [Girder], at: Size) -> Need {
 }
 
 fn Pairing.complete(edit self) {
+  claim every span, girder in @girder_on { girder is not none or @has_no_spare_for(span) }
+
   // A repair can free a girder or make room, so the spans that are left get another look.
   loop {
     @restore(@needs.map(need => need.intended))
     var has_changed = false
     for span in 0..@needs.size {
+      invariant has_changed
+        or every at in 0..span { @girder_on[at] is not none or @has_no_spare_for(at) }
+
       if @girder_on[span] is none and @repair(span) { has_changed = true }
     }
 
@@ -216,7 +271,7 @@ fn Pairing.restore(edit self, wanted: [Size?]) {
 
 fn Pairing.repair(edit self, span: Size) -> Bool {
   proved require @are_empty([span])
-  claim result or has_same_girders(old self, self)
+  claim result or (has_same_girders(old self, self) and @has_no_spare_for(span))
 
   // However the girders are moved about, filling one more span takes one more of its type.
   kind = copy @stock[@needs[span].options.first() else return false].kind
@@ -235,6 +290,7 @@ fn Pairing.repair(edit self, span: Size) -> Bool {
 fn Pairing.fill(edit self, holes: [Size], lifts: Int) -> Bool {
   proved require @are_empty(holes)
   claim result or has_same_girders(old self, self)
+  claim result or holes.size > 1 or (holes.size == 1 and @has_no_spare_for(holes[0]))
 
   span = holes.first() else return true
   for girder in @spares_for(span) {
@@ -256,6 +312,9 @@ spec fn Pairing.is_spare_for(self, girder: Size, span: Size) -> Bool {
 fn Pairing.spares_for(self, span: Size) -> List<Size> {
   require span < @needs.size
   claim every girder in result { @is_spare_for(girder, span) }
+  claim every girder in @needs[span].options {
+    if @is_spare_for(girder, span) { result.has(girder) }
+  }
 
   need = @needs[span]
   need.options
@@ -267,6 +326,7 @@ fn Pairing.spares_for(self, span: Size) -> List<Size> {
 fn Pairing.fill_with(edit self, girder: Size, holes: [Size], lifts: Int) -> Bool {
   proved require holes.size > 0 and @are_empty(holes) and @is_spare_for(girder, holes[0])
   claim result or has_same_girders(old self, self)
+  claim result or holes.size > 1 or not @chain.rooms[holes[0]].holds(@stock[girder].length)
 
   span = holes[0]
   if not @has_room(span, girder) { return false }
@@ -274,7 +334,11 @@ fn Pairing.fill_with(edit self, girder: Size, holes: [Size], lifts: Int) -> Bool
   @repaired.push(span)
   is_filled = @fill(holes[1..], lifts)
   @repaired.pop()
-  if not is_filled { @lift(span) }
+  if not is_filled {
+    @lift(span)
+    proof rooms_follow_from_lengths(old @chain, @chain)
+  }
+
   is_filled
 }
 
@@ -291,6 +355,7 @@ fn Pairing.fill_by_swapping(edit self, holes: [Size], lifts: Int) -> Bool {
     girder = @lift(donor) else panic("a donor has a girder")
     if @fill_with(girder, holes + [donor], lifts - 1) { return true }
     @put(donor, girder)
+    proof rooms_follow_from_lengths(old @chain, @chain)
   }
 
   false
@@ -307,6 +372,7 @@ fn Pairing.fill_by_making_room(edit self, holes: [Size], lifts: Int) -> Bool {
     girder = @lift(beside) else continue
     if @fill(holes + [beside], lifts - 1) { return true }
     @put(beside, girder)
+    proof rooms_follow_from_lengths(old @chain, @chain)
   }
 
   false

@@ -1,4 +1,5 @@
 // Puts the search together: first which girder goes where, and then how far each is shifted.
+import ./chain
 import ./fit { Placement }
 import ./pairing
 import ./plan { Plan }
@@ -8,6 +9,14 @@ import ./shifts
 
 pub fn suggest(project: Project) -> Plan {
   claim result.records == project.records
+
+  // No plan that keeps the rules has all of this one's girders and another besides, however it
+  // shifts them.
+  claim every other: Plan {
+    if identical(other.records, project.records) and has_all_of(other, result) {
+      has_all_of(result, other)
+    }
+  }
 
   // The plan checks each placement, and never has to refuse one.
   claim Plan.offer never returned false
@@ -36,5 +45,26 @@ pub fn suggest(project: Project) -> Plan {
     }
   }
 
+  prove every other: Plan {
+    if identical(other.records, project.records) and has_all_of(other, plan) {
+      has_all_of(plan, other)
+    }
+  } by {
+    prove chain.is_arrangement(records, fixed, other.layout)
+    chain.arrangement_lies_well(pairs.chain, records, fixed, other.layout)
+    chain.rooms_allow(
+      pairs.chain,
+      chain.free_lengths(fixed, other.layout),
+      chain.free_starts(fixed, other.layout),
+    )
+  }
+
   plan
+}
+
+// The first plan has each of the second's girders, on the same span.
+spec fn has_all_of(plan: Plan, other: Plan) -> Bool {
+  plan.layout.size == other.layout.size and every span, placed in other.layout {
+    placed is none or plan.layout[span]?.girder == placed?.girder
+  }
 }

@@ -1,0 +1,81 @@
+// What the claims about the search and the lengths to cast rest on.
+part of chain
+
+// A chain's rooms depend only on the girders that are in it, and not on how they came there.
+pub proof fn rooms_follow_from_lengths(one: Chain, other: Chain) {
+  require one.bare_rooms == other.bare_rooms, one.widths == other.widths
+  require one.lengths == other.lengths
+  claim one.rooms == other.rooms
+
+  prove every span in 0..one.rooms.size { one.rooms[span] == other.rooms[span] } by {
+    have_same_starts(one, other, span)
+    have_same_ends(one, other, span)
+  }
+}
+
+proof fn have_same_starts(one: Chain, other: Chain, span: Int) {
+  require one.bare_rooms == other.bare_rooms, one.widths == other.widths
+  require one.lengths == other.lengths, 0 <= span < one.rooms.size
+  claim one.rooms[span].starts == other.rooms[span].starts
+
+  if span > 0 { have_same_starts(one, other, span - 1) }
+}
+
+proof fn have_same_ends(one: Chain, other: Chain, span: Int) {
+  require one.bare_rooms == other.bare_rooms, one.widths == other.widths
+  require one.lengths == other.lengths, 0 <= span < one.rooms.size
+  decreases one.rooms.size - span
+  claim one.rooms[span].ends == other.rooms[span].ends
+
+  if span + 1 < one.rooms.size { have_same_ends(one, other, span + 1) }
+}
+
+// A room is never too small: however the chain's girders and some more could lie, it allows that.
+pub proof fn rooms_allow(chain: Chain, lengths: [Int?], starts: [Int?]) {
+  require lie_well(chain.bare_rooms, chain.widths, lengths, starts), chain.is_part_of(lengths)
+  claim every span in 0..lengths.size {
+    if lengths[span] is some(length) and starts[span] is some(start) {
+      chain.rooms[span].allows(start, length)
+    }
+  } by {
+    allows_start(chain, lengths, starts, span)
+    allows_end(chain, lengths, starts, span)
+  }
+}
+
+proof fn allows_start(chain: Chain, lengths: [Int?], starts: [Int?], span: Int) {
+  require lie_well(chain.bare_rooms, chain.widths, lengths, starts), chain.is_part_of(lengths)
+  require 0 <= span < lengths.size
+  claim if starts[span] is some(start) {
+    chain.rooms[span].starts.low <= start <= chain.rooms[span].starts.high
+  }
+
+  if span > 0 { allows_start(chain, lengths, starts, span - 1) }
+}
+
+proof fn allows_end(chain: Chain, lengths: [Int?], starts: [Int?], span: Int) {
+  require lie_well(chain.bare_rooms, chain.widths, lengths, starts), chain.is_part_of(lengths)
+  require 0 <= span < lengths.size
+  decreases lengths.size - span
+  claim if starts[span] is some(start) and lengths[span] is some(length) {
+    chain.rooms[span].ends.low <= start + length <= chain.rooms[span].ends.high
+  }
+
+  if span + 1 < lengths.size { allows_end(chain, lengths, starts, span + 1) }
+}
+
+// The chain's idea of lying well is no stricter than the brief's.
+pub proof fn arrangement_lies_well(
+  chain: Chain,
+  records: Records,
+  fixed: [Placement?],
+  layout: [Placement?],
+) {
+  require chain.is_on(records, fixed), is_arrangement(records, fixed, layout)
+  claim lie_well(
+    chain.bare_rooms,
+    chain.widths,
+    free_lengths(fixed, layout),
+    free_starts(fixed, layout),
+  )
+}

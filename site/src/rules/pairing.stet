@@ -1,9 +1,14 @@
 // Searches for a girder for each open span. Spans keep their intended girders if shifts are enough.
 // Each of the rest, from the start of the line, gets the repair that disturbs the fewest others. A
 // repair never leaves another span empty.
-import ./chain { Chain, rooms_follow_from_lengths }
-import ./fit { Placement }
+import ./chain {
+  Chain, arrangement_lies_well, free_lengths, free_starts, is_arrangement, lie_well, rooms_allow,
+  rooms_follow_from_lengths,
+}
+import ./fit { Layout, Placement }
 import ./records { Girder, Records }
+
+part proofs/pairing
 
 // A repair may take girders off this many other spans. A plain swap takes one.
 const most_lifts = 3
@@ -60,20 +65,8 @@ pub type Pairing {
       }
     }
   }
+  // The methods only move girders about.
   claim every method { has_same_task(old self, self) }
-
-spec fn has_same_task(was: Pairing, now: Pairing) -> Bool {
-  now.stock == was.stock
-    and now.needs == was.needs
-    and now.chain.bare_rooms == was.chain.bare_rooms
-    and now.chain.widths == was.chain.widths
-}
-
-spec fn has_same_girders(was: Pairing, now: Pairing) -> Bool {
-  now.girder_on == was.girder_on
-    and now.span_under == was.span_under
-    and now.chain.rooms == was.chain.rooms
-}
 
 // The girder is in the yard's list, could serve the span, and isn't pinned or erected.
 pub spec fn is_free_for(records: Records, fixed: [Placement?], girder: Girder, span: Size) -> Bool {
@@ -85,48 +78,15 @@ pub spec fn is_free_for(records: Records, fixed: [Placement?], girder: Girder, s
     and every placed in fixed { placed?.girder.mark != girder.mark }
 }
 
-// The search was set up from these records.
-spec fn Pairing.is_on(self, records: Records, fixed: [Placement?]) -> Bool {
-  @chain.is_on(records, fixed)
-    and (every later in 0..@stock.size {
-      every earlier in 0..later { @stock[earlier].mark != @stock[later].mark }
-    })
-    and every span, need in @needs {
-      every girder in need.options {
-        fixed[span] is none
-          and girder < @stock.size
-          and is_free_for(records, fixed, @stock[girder], span)
-      }
+// The layout is in tolerance, with its intended girder on each span that isn't fixed.
+pub spec fn is_as_intended(records: Records, fixed: [Placement?], layout: [Placement?]) -> Bool {
+  is_arrangement(records, fixed, layout) and every span in 0..fixed.size {
+    if fixed[span] is none {
+      layout[span] is some(Placement { girder, .. })
+        and girder.mark == records.spans[span].intended
+        and is_free_for(records, fixed, girder, span)
+        and every earlier in 0..span { layout[earlier]?.girder.mark != girder.mark }
     }
-}
-
-spec fn Pairing.has_every_option(self, records: Records, fixed: [Placement?]) -> Bool {
-  require @is_on(records, fixed)
-
-  every span, need in @needs {
-    every _, girder in records.girders {
-      if fixed[span] is none
-          and is_free_for(records, fixed, girder, span)
-          and @chain.bare_rooms[span].holds(girder.length) {
-        any option in need.options { @stock[option] == girder }
-      }
-    }
-  }
-}
-
-spec fn Pairing.has_no_spare_for(self, span: Size) -> Bool {
-  require span < @needs.size
-
-  every girder in @needs[span].options {
-    not (@is_spare_for(girder, span) and @chain.rooms[span].holds(@stock[girder].length))
-  }
-}
-
-spec fn Pairing.are_empty(self, holes: [Size]) -> Bool {
-  every later, span in holes {
-    span < @girder_on.size
-      and @girder_on[span] is none
-      and every earlier in 0..later { holes[earlier] != span }
   }
 }
 
@@ -166,7 +126,24 @@ pub fn pair_up(records: Records, fixed: [Placement?]) -> Pairing {
     }
   }
 
+  // If the intended girders could all be in tolerance, they're the ones that are chosen.
+  claim every layout: Layout {
+    if is_as_intended(records, fixed, layout) {
+      every span in 0..fixed.size {
+        fixed[span] is not none or result.girder(span) == layout[span]?.girder
+      }
+    }
+  }
+
   var fresh = Pairing(records, fixed)
+  prove every layout: Layout {
+    if is_as_intended(records, fixed, layout) {
+      fresh.can_be_as_intended() and fresh.intends(fixed, layout)
+    }
+  } by {
+    intentions_can_be_met(fresh, records, fixed, layout)
+  }
+
   var resumed = copy fresh
   fresh.complete()
   if resumed.needs.all(need => need.last_planned is none) { return fresh }
@@ -182,6 +159,7 @@ fn Pairing.new(records: Records, fixed: [Placement?]) -> Pairing {
   require fixed.size == records.spans.size
   proved require every mark, girder in records.girders { girder.mark == mark }
   claim result.is_on(records, fixed) and result.has_every_option(records, fixed)
+  claim result.knows_intended(records) and every girder in result.girder_on { girder is none }
 
   chain = Chain(records, fixed)
   taken = Set.of(fixed.filter_map(placed => placed?.girder.mark))
@@ -206,6 +184,12 @@ fn need_of(records: Records, chain: Chain, stock: [Girder], at: Size) -> Need {
     girder < stock.size and stock[girder].can_serve(records.spans[at])
   }
 
+  claim every girder in result.options {
+    if stock[girder].mark == records.spans[at].intended {
+      result.intended is some(found) and stock[found].mark == stock[girder].mark
+    }
+  }
+
   claim every index, girder in stock {
     if girder.can_serve(records.spans[at]) and chain.bare_rooms[at].holds(girder.length) {
       result.options.has(index)
@@ -227,12 +211,16 @@ fn need_of(records: Records, chain: Chain, stock: [Girder], at: Size) -> Need {
 
 fn Pairing.complete(edit self) {
   claim every span, girder in @girder_on { girder is not none or @has_no_spare_for(span) }
+  claim if old @can_be_as_intended() { @girder_on == @intended() }
 
   // A repair can free a girder or make room, so the spans that are left get another look.
   loop {
+    invariant if old @can_be_as_intended() { @can_be_as_intended() }
+
     @restore(@needs.map(need => need.intended))
     var has_changed = false
     for span in 0..@needs.size {
+      invariant if old @can_be_as_intended() { @can_be_as_intended() and @girder_on == @intended() }
       invariant has_changed
         or every at in 0..span { @girder_on[at] is not none or @has_no_spare_for(at) }
 
@@ -245,12 +233,21 @@ fn Pairing.complete(edit self) {
 
 // How many spans are empty, and then how many have a girder that wasn't intended for them.
 fn Pairing.shortcomings(self) -> (Int, Int) {
-  var changed = 0
+  spec hopeless = @needs.count(need => need.options.is_empty())
+  claim result.0 >= hopeless and result.1 >= 0
+  claim (result == (hopeless, 0)) == every span in 0..@needs.size { @is_content(span) }
+
+  var empty = 0, changed = 0
   for span, girder in @girder_on {
-    if girder is not none and girder != @needs[span].intended { changed += 1 }
+    spec least = @needs[..span].count(need => need.options.is_empty())
+
+    invariant empty >= least and changed >= 0
+    invariant (empty == least and changed == 0) == every at in 0..span { @is_content(at) }
+
+    if girder is none { empty += 1 } else if girder != @needs[span].intended { changed += 1 }
   }
 
-  (@girder_on.count(girder => girder is none), changed)
+  (empty, changed)
 }
 
 // Gives each span the girder that's `wanted` for it, wherever that's spare and there's room.
@@ -260,7 +257,17 @@ fn Pairing.restore(edit self, wanted: [Size?]) {
     if it is some(girder) { @needs[span].options.has(girder) }
   }
 
+  claim if old @can_reach(wanted) { @girder_on == wanted }
+
   for span in 0..@needs.size {
+    invariant if old @can_reach(wanted) {
+      @can_reach(wanted) and every at in 0..span { @girder_on[at] == wanted[at] }
+    }
+
+    proof {
+      if @can_reach(wanted) { wanted_have_room(self, wanted) }
+    }
+
     girder = wanted[span] else continue
     if @span_under[girder] is none and @has_room(span, girder) {
       @lift(span)
@@ -272,6 +279,7 @@ fn Pairing.restore(edit self, wanted: [Size?]) {
 fn Pairing.repair(edit self, span: Size) -> Bool {
   proved require @are_empty([span])
   claim result or (has_same_girders(old self, self) and @has_no_spare_for(span))
+  claim if @needs[span].options.is_empty() { not result }
 
   // However the girders are moved about, filling one more span takes one more of its type.
   kind = copy @stock[@needs[span].options.first() else return false].kind
@@ -299,13 +307,6 @@ fn Pairing.fill(edit self, holes: [Size], lifts: Int) -> Bool {
 
   @tries_left -= @needs[span].options.size
   lifts > 0 and (@fill_by_swapping(holes, lifts) or @fill_by_making_room(holes, lifts))
-}
-
-spec fn Pairing.is_spare_for(self, girder: Size, span: Size) -> Bool {
-  span < @needs.size
-    and @needs[span].options.has(girder)
-    and girder < @stock.size
-    and @span_under[girder] is none
 }
 
 // The intended girder comes first, and then the others by how near they are to the ideal length.

@@ -10,6 +10,13 @@ import ./shifts
 pub fn suggest(project: Project) -> Plan {
   claim result.records == project.records
 
+  // If any plan that keeps the rules has every intended girder, so does this one.
+  claim every other: Plan {
+    if identical(other.records, project.records) and is_as_intended(other) {
+      is_as_intended(result)
+    }
+  }
+
   // No plan that keeps the rules has all of this one's girders and another besides, however it
   // shifts them.
   claim every other: Plan {
@@ -59,7 +66,22 @@ pub fn suggest(project: Project) -> Plan {
     )
   }
 
+  prove every other: Plan {
+    if identical(other.records, project.records) and is_as_intended(other) {
+      pairing.is_as_intended(records, fixed, other.layout)
+    }
+  }
+
   plan
+}
+
+// Each span that isn't pinned or erected has its intended girder.
+spec fn is_as_intended(plan: Plan) -> Bool {
+  every at, span in plan.records.spans {
+    if span.decision is :open {
+      plan.layout[at] is some(placement) and placement.girder.mark == span.intended
+    }
+  }
 }
 
 // The first plan has each of the second's girders, on the same span.

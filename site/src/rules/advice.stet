@@ -1,9 +1,14 @@
 // Reads a plan for the engineer: what it does with each span, and what else would work there.
-import ./chain { Chain, Room }
-import ./fit
-import ./plan { Plan }
+import ./chain {
+  Chain, Room, arrangement_lies_well, free_lengths, free_starts, is_arrangement, lies_well,
+  lying_well_is_arrangement, room_can_be_used, rooms_allow,
+}
+import ./fit { Layout, Placement }
+import ./plan { Plan, is_in_tolerance }
 import ./range { Range }
-import ./records { Girder, Records }
+import ./records { Girder, Position, Records }
+
+part proofs/advice
 
 pub table Status | label: Str {
   erected        | "Erected"
@@ -34,18 +39,43 @@ pub fn status_of(plan: Plan, at: Size) -> Status {
 
 // The room on a span once its own girder is taken off, if the other spans keep their girders and
 // those that aren't pinned or erected shift to help.
-pub fn room_on(plan: Plan, span: Size) -> Room {
+pub fn room_on(plan: Plan, span: Size) -> Room { chain_round(plan, span).rooms[span] }
+
+fn chain_round(plan: Plan, span: Size) -> Chain {
+  require span < plan.layout.size
+  claim if plan.layout[span] is none { is_chain_of(result, plan) }
+
   var fixed = List.filled_by(plan.layout.size, at => fit.decided_placement(plan.records, at))
   fixed[span] = none
   var chain = Chain(plan.records, fixed)
+  spec (lengths, starts) = (free_lengths(fixed, plan.layout), free_starts(fixed, plan.layout))
+  prove if plan.layout[span] is none { fixed == fixed_in(plan) }
+  proof {
+    if plan.layout[span] is none {
+      arrangement_lies_well(chain, plan.records, fixed, plan.layout)
+    }
+  }
+
+  spec bare = chain
   for other, placed in plan.layout {
+    invariant chain.bare_rooms == bare.bare_rooms and chain.widths == bare.widths
+    invariant if plan.layout[span] is none {
+      every at in 0..fixed.size {
+        chain.lengths[at] == if at < other { lengths[at] } else { none }
+      }
+    }
+
+    proof {
+      if plan.layout[span] is none { rooms_allow(chain, lengths, starts) }
+    }
+
     length = placed?.girder.length else continue
     if other != span and fixed[other] is none and chain.rooms[other].takes(length) {
       chain.set(other, length)
     }
   }
 
-  chain.rooms[span]
+  chain
 }
 
 // The shifts at which a girder would be in tolerance in that room.
@@ -58,7 +88,32 @@ pub fn shifts_that_fit(plan: Plan, span: Size, room: Room, girder: Girder) -> Ra
 pub data Remedy { lengths: Range?, late: Girder? }
 
 pub fn remedy_for(plan: Plan, at: Size) -> Remedy {
-  (span, room) = (plan.records.spans[at], room_on(plan, at))
+  require at < plan.layout.size and plan.layout[at] is none
+  spec wanted = plan.records.spans[at]
+
+  // Every length in the range would fit, and no other would.
+  claim every girder: Girder {
+    (result.lengths is some(range) and range.low <= girder.length <= range.high)
+      == would_fit(plan, at, girder)
+  }
+
+  // The range isn't empty, and has only lengths that a girder can have.
+  claim if result.lengths is some(range) { 1000 <= range.low <= range.high <= 200_000 }
+
+  claim if result.late is some(girder) {
+    plan.records.girders.values().has(girder)
+      and girder.kind == wanted.kind
+      and girder.ready > wanted.date
+      and would_fit(plan, at, girder)
+      and every placed in plan.layout { placed?.girder.mark != girder.mark }
+  }
+
+  chain = chain_round(plan, at)
+  (span, room) = (plan.records.spans[at], chain.rooms[at])
+  prove every girder: Girder { room.holds(girder.length) == would_fit(plan, at, girder) } by {
+    room_is_exact(chain, plan, at, girder)
+  }
+
   late = plan.records.girders.values().filter(girder => {
     girder.kind == span.kind
       and girder.ready > span.date
@@ -66,7 +121,30 @@ pub fn remedy_for(plan: Plan, at: Size) -> Remedy {
       and plan.span_of(girder.mark) is none
   })
 
-  Remedy { lengths: room.lengths(), late: late.min_by(girder => girder.ready) }
+  Remedy { lengths: castable(room), late: late.min_by(girder => girder.ready) }
+}
+
+// A mistyped chainage can leave room only for a girder that couldn't be entered, or even exist.
+fn castable(room: Room) -> Range? {
+  lengths = (try room.lengths()).within(Range { low: 1000, high: 200_000 })
+  if lengths.is_empty() { none } else { lengths }
+}
+
+spec fn would_fit(plan: Plan, at: Size, girder: Girder) -> Bool {
+  any layout: Layout { makes_way(plan, at, girder, layout) }
+}
+
+// The layout is the plan with this girder added. Nothing that's pinned or erected has moved, and
+// all the other girders are in tolerance, though they may have shifted.
+spec fn makes_way(plan: Plan, at: Size, girder: Girder, layout: [Placement?]) -> Bool {
+  layout.size == plan.layout.size and every span, placed in layout {
+    if plan.records.spans[span].decision is :open {
+      placed?.girder == (if span == at { some(girder) } else { plan.layout[span]?.girder })
+        and (placed is none or is_in_tolerance(plan.records, layout, span))
+    } else {
+      placed == plan.layout[span]
+    }
+  }
 }
 
 // The girders of a span's type that no other span has pinned or erected, with those nearest to its

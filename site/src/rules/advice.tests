@@ -1,6 +1,10 @@
+import ./decisions
 import ./fixtures { girder, line, march }
+import ./long_model { SpanCount }
 import ./planner { suggest }
 import ./project { Project }
+import ./records { Length, Shift }
+import ./rough_lines { troubled_line }
 
 test "each span's status says what the plan does with it" {
   var records = line([0, 0, 0, 0, 0, 60, 0, 0, 12, 12, 0, 60])
@@ -39,3 +43,49 @@ test "a late girder is offered only if it would fit, and nothing is if the seats
   records.piers[1].ahead_seat += 41
   expect remedy_for(suggest(Project(records)), 1) == Remedy { lengths: none, late: none }
 }
+
+test "no length is asked for that a girder couldn't have" {
+  // The middle span is as short as a mistyped chainage could make it, and then as long.
+  for (gap, lengths) in [
+    (60, none),
+    (1100, some(Range { low: 1000, high: 1020 })),
+    (1_032_700, none),
+  ] {
+    var records = line([0, 0, 0])
+    for pier in 2..=3 { records.piers[pier].chainage += gap - 32_700 }
+    records.spans[0].decision = :pinned("G0", 0)
+    records.spans[2].decision = :pinned("G2", 0)
+    expect remedy_for(suggest(Project(records)), 1).lengths == lengths
+  }
+}
+
+// The proof says that there's a way to fit it. This sees that the engineer can get that plan.
+test "a girder cast to either end of the range can be pinned, and costs no other span" (
+  seed: u64,
+  count: SpanCount,
+) {
+  plan = suggest(Project(troubled_line(seed, count)))
+  for at, placed in plan.layout {
+    if placed is not none { continue }
+    lengths = remedy_for(plan, at).lengths else continue
+    for length in [lengths.low, lengths.high] {
+      cast = Girder {
+        mark: "NEW",
+        kind: plan.records.spans[at].kind,
+        length: Length(length),
+        ready: march(1),
+      }
+
+      shifts = shifts_that_fit(plan, at, room_on(plan, at), cast)
+      for shift in [shifts.low, shifts.high] {
+        var records = copy plan.records
+        records.girders["NEW"] = cast
+        decisions.pin(edit records, plan, at, "NEW", Shift(shift))
+        pinned = suggest(Project(records))
+        expect pinned.fits(at) and empty_spans(pinned) < empty_spans(plan)
+      }
+    }
+  }
+}
+
+fn empty_spans(plan: Plan) -> Int { plan.layout.count(placed => placed is none) }

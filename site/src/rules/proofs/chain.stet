@@ -79,3 +79,71 @@ pub proof fn arrangement_lies_well(
     free_starts(fixed, layout),
   )
 }
+
+// The chain's idea of lying well is no looser than the brief's either.
+pub proof fn lying_well_is_arrangement(
+  chain: Chain,
+  records: Records,
+  fixed: [Placement?],
+  layout: [Placement?],
+) {
+  require chain.is_on(records, fixed), layout.size == fixed.size
+  require every span, placed in fixed { placed is none or layout[span] == placed }
+  require lie_well(
+    chain.bare_rooms,
+    chain.widths,
+    free_lengths(fixed, layout),
+    free_starts(fixed, layout),
+  )
+  claim is_arrangement(records, fixed, layout)
+}
+
+// Where each girder could start, if the empty span `at` were given one of this length. Each is put
+// in turn, going outward from there, as far back as it may lie.
+pub spec fn Chain.start_round(self, at: Size, length: Int, span: Int) -> Int {
+  require at < @rooms.size, 0 <= span < @rooms.size
+  decreases if span < at { at - span } else { span - at }
+
+  if span == at {
+    return max(@rooms[at].starts.low, @rooms[at].ends.low - length)
+  }
+
+  own = @lengths[span] else return 0
+  if span < at {
+    least = max(@rooms[span].starts.low, @bare_rooms[span].ends.low - own)
+    if span + 1 < at and @lengths[span + 1] is none { return least }
+    max(least, @start_round(at, length, span + 1) - own - @widths.high)
+  } else {
+    least = max(@bare_rooms[span].starts.low, @rooms[span].ends.low - own)
+    behind = (if span - 1 == at { some(length) } else { @lengths[span - 1] }) else return least
+    max(least, @start_round(at, length, span - 1) + behind + @widths.low)
+  }
+}
+
+// A room is never too large: any girder that it takes could lie well with all the others.
+pub proof fn room_can_be_used(chain: Chain, at: Size, length: Int, span: Int) {
+  require at < chain.rooms.size, 0 <= span < chain.rooms.size
+  require chain.lengths[at] is none, chain.rooms[at].holds(length)
+  decreases if span < at { at - span } else { span - at }
+
+  spec lengths = chain.lengths.with_item_at(at, some(length))
+  spec start = chain.start_round(at, length, span)
+  claim if lengths[span] is some(own) {
+    chain.bare_rooms[span].allows(start, own)
+      and (span > at or chain.rooms[span].starts.low <= start <= chain.rooms[span].starts.high)
+      and (span < at or chain.rooms[span].ends.low <= start + own <= chain.rooms[span].ends.high)
+  }
+
+  claim if span < at and lengths[span] is some(own) and lengths[span + 1] is not none {
+    chain.widths.low <= chain.start_round(at, length, span + 1) - (start + own) <= chain.widths.high
+  }
+
+  claim if span > at and lengths[span] is not none and lengths[span - 1] is some(behind) {
+    chain.widths.low
+      <= start - (chain.start_round(at, length, span - 1) + behind)
+      <= chain.widths.high
+  }
+
+  if span < at { room_can_be_used(chain, at, length, span + 1) }
+  if span > at { room_can_be_used(chain, at, length, span - 1) }
+}

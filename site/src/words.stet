@@ -102,7 +102,14 @@ pub fn remedy(plan: Plan, at: Size) -> Text {
   advised = advice.remedy_for(plan, at)
   lengths = advised.lengths
     else return "No length would fit. Check the survey of its seats, and where its neighbours lie."
-  needed = "It needs a {span.kind.name} of {plain(lengths.low)} to {plain(lengths.high)} mm, ready by {span.date}."
+  var needed = "It needs a {span.kind.name} of {plain(lengths.low)} to {plain(lengths.high)} mm, ready by {span.date}."
+  if not advised.rivals.is_empty() {
+    rivals = listed(advised.rivals.map(it => plan.records.span_name(it)))
+    needed.add(
+      " It shares its room with {rivals}, so enter one new girder before casting the next."
+    )
+  }
+
   late = advised.late else return needed
   "{needed} {late.mark} would fit, but isn't ready until {late.ready}."
 }

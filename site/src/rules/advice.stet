@@ -84,8 +84,9 @@ pub fn shifts_that_fit(plan: Plan, span: Size, room: Room, girder: Girder) -> Ra
 }
 
 // What would resolve a span. `lengths` are those that a new girder could have, and `late` is the
-// first girder to be ready of those that would fit and that no other span uses.
-pub data Remedy { lengths: Range?, late: Girder? }
+// first girder to be ready of those that would fit and that no other span uses. `rivals` are the
+// other empty spans that count on some of the same room, so their ranges can't all be used at once.
+pub data Remedy { lengths: Range?, late: Girder?, rivals: List<Size> = [] }
 
 pub fn remedy_for(plan: Plan, at: Size) -> Remedy {
   require at < plan.layout.size and plan.layout[at] is none
@@ -121,7 +122,29 @@ pub fn remedy_for(plan: Plan, at: Size) -> Remedy {
       and plan.span_of(girder.mark) is none
   })
 
-  Remedy { lengths: castable(room), late: late.min_by(girder => girder.ready) }
+  Remedy {
+    lengths: castable(room),
+    late: late.min_by(girder => girder.ready),
+    rivals: rivals_of(plan, chain, at),
+  }
+}
+
+// The longest girder and the shortest are those that ask the most of their neighbours.
+fn rivals_of(plan: Plan, chain: Chain, at: Size) -> List<Size> {
+  lengths = castable(chain.rooms[at]) else return []
+  var tried = copy chain, rivals = Set<Size>()
+  for length in [lengths.low, lengths.high] {
+    tried.set(at, length)
+    for other, room in tried.rooms {
+      if room != chain.rooms[other]
+          and plan.layout[other] is none
+          and castable(room) != castable(chain.rooms[other]) {
+        rivals.add(other)
+      }
+    }
+  }
+
+  rivals.keys().sorted()
 }
 
 // A mistyped chainage can leave room only for a girder that couldn't be entered, or even exist.

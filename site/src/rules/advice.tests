@@ -1,6 +1,6 @@
 import ./decisions
 import ./fixtures { girder, line, march }
-import ./long_model { SpanCount }
+import ./long_model { SpanCount, chosen_in, least_cost }
 import ./planner { suggest }
 import ./project { Project }
 import ./records { Length, Shift }
@@ -86,6 +86,38 @@ test "a girder cast to either end of the range can be pinned, and costs no other
       }
     }
   }
+}
+
+test "a new girder narrows the range of just the spans that are named as its rivals" (
+  seed: u64,
+  count: SpanCount,
+) {
+  plan = suggest(Project(troubled_line(seed, count)))
+  empty = List.filled_by(count, span => span).filter(span => plan.layout[span] is none)
+  for at in empty {
+    remedy = remedy_for(plan, at)
+    lengths = remedy.lengths else continue
+    narrowed = empty.filter(other => {
+      others = remedy_for(plan, other).lengths else return false
+      other != at and not can_cast_both(plan, at, lengths, other, others)
+    })
+
+    expect remedy.rivals == narrowed
+  }
+}
+
+// Whether the model finds room for every pair of lengths from the ends of two spans' ranges.
+fn can_cast_both(plan: Plan, one: Size, lengths: Range, other: Size, others: Range) -> Bool {
+  var girders = chosen_in(plan)
+  for first in [lengths.low, lengths.high] {
+    for second in [others.low, others.high] {
+      girders[one] = Girder { ..girder("A", 0), length: Length(first) }
+      girders[other] = Girder { ..girder("B", 0), length: Length(second) }
+      if least_cost(plan.records, girders) is none { return false }
+    }
+  }
+
+  true
 }
 
 fn empty_spans(plan: Plan) -> Int { plan.layout.count(placed => placed is none) }

@@ -20,6 +20,12 @@ pub fn unpin(edit records: Records, plan: Plan, span: Size) {
 
 // Pins each swap, spare and shift just as the plan has it.
 pub fn pin_suggestions(edit records: Records, plan: Plan) {
+  require records.spans.size == plan.layout.size
+  claim records.spans.size == plan.layout.size
+  claim every at, span in records.spans {
+    span.decision == old records.spans[at].decision or is_pinned_as_planned(span, plan, at)
+  }
+
   remember(edit records, plan)
   for span, placed in plan.layout {
     if placed is some(placement) and advice.status_of(plan, span).is_suggestion() {
@@ -27,6 +33,16 @@ pub fn pin_suggestions(edit records: Records, plan: Plan) {
       records.spans[span].decision = :pinned(placement.girder.mark, shift)
     }
   }
+}
+
+spec fn is_pinned_as_planned(span: Span, plan: Plan, at: Size) -> Bool {
+  require at < plan.layout.size
+
+  plan.records.spans[at].decision is :open
+    and span.decision is :pinned(mark, shift)
+    and plan.layout[at] is some(placement)
+    and placement.girder.mark == mark
+    and survey.has_shift(plan.records, at, placement, shift)
 }
 
 // `shift` is turned into a position here, from the survey as it now stands.

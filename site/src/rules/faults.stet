@@ -1,7 +1,9 @@
 // Says what's wrong with a pairing.
 import time { Date }
 import ./fit { Layout, Placement }
+import ./plan { is_in_tolerance }
 import ./records { Records }
+import ./survey
 
 pub type Side = back | ahead
 
@@ -19,7 +21,8 @@ pub type Fault =
 
 // What's out of tolerance about the girder that lies on a span.
 pub fn of_placement(records: Records, layout: [Placement?], span: Size) -> List<Fault> {
-  claim if layout[span] is not none { result.is_empty() == fit.fits(records, layout, span) }
+  require span < layout.size and layout.size == records.spans.size
+  claim if layout[span] is not none { result.is_empty() == is_in_tolerance(records, layout, span) }
 
   placement = layout[span] else return []
   reach = records.tolerances.bearing
@@ -44,9 +47,29 @@ fn of_joint(records: Records, layout: [Placement?], pier: Size) -> List<Fault> {
 pub data Intended { layout: Layout, faults: List<List<Fault>> }
 
 pub fn check_intended(records: Records) -> Intended {
+  claim result.layout.size == records.spans.size and result.faults.size == records.spans.size
+
+  // A pairing passes just when its girder is in place and in tolerance.
+  claim every at, span in records.spans {
+    span.decision is :erected(_, _)
+      or result.faults[at].is_empty() == is_in_tolerance(records, result.layout, at)
+  }
+
+  // What's in place is the intended girder, centred, if it's of the span's type and is ready.
+  claim every at, span in records.spans {
+    span.decision is :erected(_, _) or is_intended_or_none(records, at, result.layout[at])
+  }
+
   var layout = Layout(), obstacles = List<Fault?>()
   var claimed = erected_spans_by_mark(records)
   for at, span in records.spans {
+    invariant layout.size == at and obstacles.size == at
+    invariant every done in 0..at {
+      records.spans[done].decision is :erected(_, _)
+        or ((layout[done] is none) == (obstacles[done] is not none)
+          and is_intended_or_none(records, done, layout[done]))
+    }
+
     if span.decision is :erected(_, _) {
       layout.push(fit.decided_placement(records, at))
       obstacles.push(none)
@@ -69,6 +92,18 @@ pub fn check_intended(records: Records) -> Intended {
   })
 
   Intended { layout, faults }
+}
+
+spec fn is_intended_or_none(records: Records, at: Size, placed: Placement?) -> Bool {
+  require at < records.spans.size
+
+  placement = placed else return true
+  (span, girder) = (records.spans[at], placement.girder)
+  span.intended is some(mark)
+    and records.girders.get(mark) == girder
+    and girder.kind == span.kind
+    and girder.ready <= span.date
+    and survey.has_shift(records, at, placement, 0)
 }
 
 fn erected_spans_by_mark(records: Records) -> Map<Text, Size> {

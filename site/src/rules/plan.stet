@@ -120,5 +120,12 @@ pub fn Plan.fits(self, span: Size) -> Bool {
 
 // A span is unresolved if it has no girder, or if its pin is out of tolerance.
 pub fn Plan.is_unresolved(self, span: Size) -> Bool {
+  require span < @layout.size
+  claim result == match @records.spans[span].decision {
+    :open => @layout[span] is none
+    :pinned(_, _) => not is_in_tolerance(@records, @layout, span)
+    :erected(_, _) => false
+  }
+
   @records.spans[span].decision is not :erected(_, _) and not @fits(span)
 }

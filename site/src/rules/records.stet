@@ -63,13 +63,20 @@ pub data Records {
 pub Records is Json
 
 pub fn Decision.mark(self) -> Text? {
+  claim (result is none) == (self is :open)
+  claim if self is :pinned(mark, _) | :erected(mark, _) { result == mark }
+
   match self {
     :open => none
     :pinned(mark, _) | :erected(mark, _) => mark
   }
 }
 
-pub fn Girder.can_serve(self, span: Span) -> Bool { @kind == span.kind and @ready <= span.date }
+pub fn Girder.can_serve(self, span: Span) -> Bool {
+  claim result == (@kind == span.kind and not (span.date < @ready))
+
+  @kind == span.kind and @ready <= span.date
+}
 
 pub fn Records.span_name(self, span: Size) -> Text { "{@piers[span].name}–{@piers[span + 1].name}" }
 

@@ -20,6 +20,16 @@ var opened_after = 0
 // A dialog closes if another tab changes the project, since what it shows may no longer be so.
 pub live current: Dialog? = if @opened_after == store.outside_changes { @latest } else { none }
 
+// Otherwise a dialog that was closed in that way might seem to have saved what was in it.
+task tell_of_closing {
+  restart on store.outside_changes
+
+  if @latest is not none and @current is none {
+    @latest = none
+    toasts.show(store.overtaken, kind: :error)
+  }
+}
+
 pub fn open(dialog: Dialog) {
   desk.drop_trial()
   (@latest, @opened_after) = (dialog, store.outside_changes)

@@ -9,6 +9,9 @@ import ./rules/project { Project, Refusal }
 import ./rules/records { Records }
 import ./sample
 
+pub const overtaken =
+  "Another tab had changed the project, so that wasn't saved. Check it, and try again."
+
 var first_project = sample_project(today())
 var history = undo.History<Records>.new(max_steps: 100)
 
@@ -35,8 +38,12 @@ pub live can_redo = @history.can_redo()
 pub live is_unreadable = @slot.is_unreadable
 pub live has_save_failed = @slot.has_failed
 
-// A project that can't be read is still somebody's work.
-pub fn has_work() -> Bool { @slot.found is not none or @slot.is_unreadable }
+// It may have been saved by a tab that this one hasn't heard from, and it counts even if it can't
+// be read.
+pub fn has_work() -> Bool {
+  @slot.read_again()
+  @slot.found is not none or @slot.is_unreadable
+}
 
 pub fn today() -> Date { locale.local_date(Clock.now()) else time.date(Clock.now()) }
 
@@ -50,7 +57,13 @@ fn save(next: Records) fails Refusal {
   // are how the slot reads what's saved, and its default.
   claim never uses Project.new except [Project.revise, Project.from_stand_in, sample_project]
 
-  @slot.change(saved => saved.revise(next))
+  // A tab that was frozen may not have heard of another's change, and `next` would then undo it.
+  seen = copy @records
+  @slot.change(saved => {
+    if saved.records != seen { fail Refusal { reason: overtaken } }
+    saved.revise(next)
+  })
+
   @revision += 1
 }
 

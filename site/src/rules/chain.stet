@@ -71,16 +71,17 @@ pub fn Chain.set(edit self, span: Size, length: Int?) {
   spec was = self
   @lengths[span] = length
   for ahead in span + 1..@rooms.size {
-    invariant @rooms.size == was.rooms.size
     invariant every at in 0..@rooms.size {
       @rooms[at].ends == was.rooms[at].ends
         and (span < at < ahead or @rooms[at].starts == was.rooms[at].starts)
     }
 
+    // Only the next room can be out of date.
     invariant every at in 0..@rooms.size {
       at == ahead or has_true_starts(@bare_rooms, @rooms, @lengths, @widths, at)
     }
 
+    // The girder behind ends within its room, which already allows for this one.
     invariant every at in 0..@rooms.size { @rooms[at].holds(@lengths[at]) }
 
     starts = starts_of(@bare_rooms, @rooms, @lengths, @widths, ahead)
@@ -90,16 +91,17 @@ pub fn Chain.set(edit self, span: Size, length: Int?) {
 
   spec midway = @rooms
   for back in reverse 0..span {
-    invariant @rooms.size == was.rooms.size
     invariant every at in 0..@rooms.size {
       @rooms[at].starts == midway[at].starts
         and (back <= at < span or @rooms[at].ends == was.rooms[at].ends)
     }
 
+    // The same again, going back.
     invariant every at in 0..@rooms.size {
       at == back - 1 or has_true_ends(@bare_rooms, @rooms, @lengths, @widths, at)
     }
 
+    // The girder ahead starts within its room, which already allows for this one.
     invariant every at in 0..@rooms.size { @rooms[at].holds(@lengths[at]) }
 
     ends = ends_of(@bare_rooms, @rooms, @lengths, @widths, back)

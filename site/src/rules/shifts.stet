@@ -12,7 +12,6 @@ pub fn choose_starts(chain: Chain, centred: fn(Size) -> Int) -> List<Int?> {
 
   var costs = List<Costs?>()
   for span, length in chain.lengths {
-    invariant costs.size == span
     invariant every at in 0..span { are_for(costs[at], chain, at) }
 
     behind = if span == 0 { none } else { costs[span - 1] }
@@ -21,7 +20,6 @@ pub fn choose_starts(chain: Chain, centred: fn(Size) -> Int) -> List<Int?> {
 
   var starts: List<Int?> = costs.map(_ => none)
   for span in reverse 0..costs.size {
-    invariant starts.size == costs.size
     invariant every at in 0..span { starts[at] is none }
     invariant every at in span..costs.size {
       lies_well(chain.bare_rooms, chain.widths, chain.lengths, starts, at)
@@ -58,8 +56,6 @@ fn costs_of(chain: Chain, span: Size, length: Int, centred: Int, behind: Costs?)
   window = chain.rooms[span].window(length)
   var by_start = List<Int>(), best = 0
   for start in window.low..=window.high {
-    invariant 0 <= best <= window.high - window.low
-
     inherited = behind.map(it => it.at(it.best_start_behind(start, chain.widths))) else 0
     by_start.push((start - centred).pow(2) + inherited)
     if by_start[start - window.low] < by_start[best] { best = start - window.low }

@@ -20,7 +20,6 @@ proof fn room_is_exact(chain: Chain, plan: Plan, at: Size, girder: Girder) {
   prove every layout: Layout {
     if makes_way(plan, at, girder, layout) { chain.rooms[at].holds(girder.length) }
   } by {
-    prove is_arrangement(plan.records, fixed, layout)
     arrangement_lies_well(chain, plan.records, fixed, layout)
     rooms_allow(chain, free_lengths(fixed, layout), free_starts(fixed, layout))
   }

@@ -8,6 +8,7 @@ pub proof fn rooms_follow_from_lengths(one: Chain, other: Chain) {
   claim one.rooms == other.rooms
 
   prove every span in 0..one.rooms.size { one.rooms[span] == other.rooms[span] } by {
+    // The starts follow from the first span onward, and the ends from the last span back.
     have_same_starts(one, other, span)
     have_same_ends(one, other, span)
   }

@@ -150,12 +150,6 @@ proof fn intentions_can_be_met(
 
   prove pairing.intends(fixed, layout)
   prove pairing.lengths_of(pairing.intended()) == free_lengths(fixed, layout)
-  prove lie_well(
-    pairing.chain.bare_rooms,
-    pairing.chain.widths,
-    pairing.lengths_of(pairing.intended()),
-    free_starts(fixed, layout),
-  )
 }
 
 proof fn wanted_have_room(pairing: Pairing, wanted: [Size?]) {

@@ -23,7 +23,11 @@ pub fn pin_suggestions(edit records: Records, plan: Plan) {
   require records.spans.size == plan.layout.size
   claim records.spans.size == plan.layout.size
   claim every at, span in records.spans {
-    span.decision == old records.spans[at].decision or is_pinned_as_planned(span, plan, at)
+    if advice.status_of(plan, at).is_suggestion() {
+      is_pinned_as_planned(span, plan, at)
+    } else {
+      span.decision == old records.spans[at].decision
+    }
   }
 
   remember(edit records, plan)

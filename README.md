@@ -23,17 +23,26 @@ The project is kept in the browser. **Save file** downloads a copy.
 
 ## The rules, and what's proved
 
-These are proved for every input, in site/src/rules:
+These are proved for every input. Each says where its proof stops. The files are in site/src, and most are in its rules folder.
 
 - **A girder serves at most one span, of its own type, and never before its ready date.** That holds for pins, for erected girders and for suggestions (project.stet, plan.stet).
-- **Every suggested placement has both bearings and both joints in tolerance.** Beside an empty span there's no joint yet, so the girder has to leave one that a later girder could close with its own bearing in tolerance (plan.stet). The search only offers placements, and the plan checks each one. It's proved that the check takes just those that keep the rules.
-- **An erected girder is never moved or reassigned.** No change to a project, including an undo or an import, alters its piers, its position, its length or its date, and every plan has it where it stands. This is checked on every change, and it's proved that the check refuses just the changes that break a rule (project.stet). **New**, **Open** and **Sample** aren't changes, but replace the whole project, and ask first if anything has been saved.
+- **No two piers share a name, no two girders share a mark, and every type that's used is in the project's list.** This is checked on every change and on whatever is opened, and it's proved that the check takes just the projects that keep the rules (project.stet). That it knows a name in capitals, with no space round it, is only tested.
+- **Every suggested placement has both bearings and both joints in tolerance.** Beside an empty span there's no joint yet, so the girder has to leave one that a later girder could close with its own bearing in tolerance (plan.stet). The search only offers placements, and the plan checks each one. It's proved that the check takes just those that keep the rules, and that it never has to refuse one (planner.stet).
+- **If shifts are enough to put its intended girder on every open span, nothing is swapped. And a span is never left empty if an unused girder could serve it,** with the other suggestions shifting to make room (planner.stet). Both hold on a line of any length. The first says nothing once any one span can't have its intended girder, and the second says nothing of swaps.
+- **An intended pairing passes only if its girder is of the right type, is ready, and is in tolerance when centred** (faults.stet). That a fair pairing isn't reported as missing or taken, and which fault is named, are only tested.
+- **An erected girder is never moved or reassigned.** No change to a project, including an undo or an import, alters its piers, its position, its length, its date or its type, and every plan has it where it stands. Its type can be renamed, but keeps its bearing inset. This is checked on every change, and it's proved that the check refuses just the changes that break a rule (project.stet).
+- **The page writes the saved project only after that check has passed, or to replace it whole. Only New, Open and Sample replace it, and only after a yes if there's saved work** (app.stet). That covers every handler, and rests on Stet's experimental model of a page. That what's written is the project that was checked, and knowing whether there's saved work, are only tested.
+- **An erection is recorded with the girder, the shift and the day that were entered,** by its dialog or by a span's row (erection.stet, sheets.stet). Reading the shift from its text is only tested, for all 1,001 shifts, and so is that a row's erection isn't ignored.
 - **The erection order has each span that isn't erected exactly once, by date.** It names a girder just when that's in tolerance, and otherwise holds the span (order.stet).
+- **The order's length, shift, back end, bearings and joints are those that the survey gives,** and no shift, bearing or joint is beyond its limit (order_sheet.stet). The download's cells read back as those numbers, apart from the back end. Writing that as a chainage, wording the printed cells and putting each under its heading are only tested, on every row of twelve lines of 40 spans.
+- **A girder of any length in the range to cast would fit its span, and no other length would** (advice.stet). The other spans keep their girders, and those that aren't pinned or erected may shift. A late girder that's named would fit too. This is for one span at a time, with the other empty spans still empty. Where two count on the same room the page says so, which is only tested.
+
+No proof says that the page never panics, or that the search ends. The search checks at run time that each girder it puts down has room.
 
 The rest is only tested:
 
-- **That the search finds a good plan.** On lines of three to five spans it's compared with trying everything: the shifts are the smallest by their sum of squares, nothing is swapped if shifts are enough, and no span is left empty that could have been filled as well. On a longer line a repair disturbs at most three other spans and has a limited number of tries, so "unresolved" means that nothing was found, and not that nothing exists. The longest line tested has 600 spans.
-- The check of the intended pairings, the lengths to cast, and turning a shift into a position.
+- **That the search finds a good plan.** On lines of up to 40 spans, with mixed types and either kind of end, it's compared with trying every shift: the shifts are the smallest by their sum of squares, and no span is left empty that one swap and a spare could fill. On lines of four spans of one type, no span is left empty that any arrangement could have filled as well. A repair disturbs at most three other spans and has a limited number of tries, so on a longer line "unresolved" doesn't mean that no chain of swaps exists. The longest line tested has 600 spans.
+- That a tab which has missed another's change can't overwrite it. Two tabs that save within a few milliseconds of each other still can, since a browser has no lock on its storage.
 - Reading what's typed or imported, saving, and all that the page draws, says and prints.
 
 ## What was decided where the brief is silent
@@ -43,16 +52,20 @@ The rest is only tested:
 - **A line ends at an abutment's wall, or at an ordinary pier** if the survey goes no further. That pier's joint stays open.
 - **A pin may be out of tolerance,** but its span is then unresolved and on hold. If new facts make a pinned girder late, missing or of the wrong type, the pin is released and the page says so.
 - **An erected girder is recorded as it was built,** even out of tolerance. Its piers can be surveyed again, which doesn't move it.
-- **Marks and piers' names** are kept in capitals, so g104 is G104.
+- **Marks and piers' names** are kept in capitals, so g104 is G104. A project file that breaks this rule or any other isn't opened.
+- **A saved project that can't be read** is left where it is until the next save, and the sample is shown. New, Open and Sample ask before they replace it.
+- **A change made in a tab that's out of date** is refused, and the tab catches up.
+- **A length to cast** is from 1 to 200 m, like any girder's.
 
-Two questions for the owner:
+Three questions for the owner:
 
 - *Should a mistaken record of an erection be correctable?* Here it isn't, and recording one clears Undo. The way back is a file that was saved earlier.
+- *Should a type's bearing inset be correctable once a girder of that type is erected?* Here it isn't, since that would move the girder's bearings. The spans that are left can be given a new type.
 - *Should an early span take a later span's girder, if that leaves the later one empty?* It would keep a launching gantry moving. The search never does it, but the engineer can pin it. The order doesn't know how girders are carried, so it still lists the spans beyond a hold.
 
 ## The code
 
-site/src/rules has the rules and the search, and site/src/entry reads forms and spreadsheets. Neither has any state or views. store.stet has the saved project, desk.stet has what's being tried, and site/src/views draws them.
+site/src/rules has the rules and the search, and site/src/entry reads forms and spreadsheets. Neither has any state or views. store.stet has the saved project, desk.stet has what's being tried, and site/src/views draws them. The lemmas are in rules/proofs, and rules/survey.stet has the measurements that claims use, which must stay apart from the code that they check.
 
 The page uses Stet's look, data tables, dialogs, tabs, toasts, tooltips, shortcuts, uploads, icons and undo. These parts were left out:
 

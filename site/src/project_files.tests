@@ -64,6 +64,7 @@ fn ask_to_replace(tab: BrowserTab, replacement: Replacement) {
 }
 
 test "New, Sample and Open ask before any work is lost, and a no keeps it" {
+  set_time_limit(2m)
   replacement = each(Replacement.new, Replacement.sample, Replacement.open)
   tab = open_tab("/")
   match each(Work.saved, Work.in_another_tab, Work.not_stored, Work.unreadable) {

@@ -11,3 +11,14 @@ test "the order goes by date and then along the line, and holds what's unresolve
   expect steps.map(step => (step.span, step.date.day, step.placement?.girder.mark))
     == [(2, 12, none), (3, 13, "G3"), (1, 14, "G1"), (4, 14, "G4"), (5, 15, none)]
 }
+
+// The seats on P2 are 16 mm too far apart, and G2 starts 11 mm ahead of its own. G1 closes that
+// joint only by lying 22 mm off its seat, and a girder in tolerance would leave at least 112 mm.
+test "a girder isn't sent up if only a girder on hold could close its joint" {
+  var records = line([0, 28, -30, 0])
+  records.piers[2].back_seat += 8
+  records.piers[2].ahead_seat += 8
+  records.spans[1].decision = :pinned("G1", 4)
+  steps = erection_order(suggest(Project(records)))
+  expect steps.map(step => step.placement?.girder.mark) == ["G0", none, none, "G3"]
+}

@@ -71,3 +71,12 @@ test "the order tells a pin from a suggestion" {
   tab.click("Erection order")
   expect [1, 2, 3].map(number => row(tab, number)[9]) == ["Pinned", "As intended", "Suggested swap"]
 }
+
+test "a pin that's on hold gives no joint, and doesn't put an erected girder out of tolerance" {
+  tab = open_tab("/")
+  tab.type("Shift", "2")
+  tab.click("Pin")
+  tab.click("Erection order")
+  expect joined(tab, ".notes h3") == "Unresolved spans: do not erect"
+  expect row(tab, 2)[8] == "open / 104"
+}

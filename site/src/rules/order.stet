@@ -1,10 +1,38 @@
 // The erection order: what the crew does on each span that has no girder yet.
 import time { Date }
-import ./fit { Placement }
+import ./fit { Layout, Placement }
 import ./plan { Plan, is_in_tolerance }
+import ./records { Records }
 
 // With no placement, the span is on hold.
 pub data Step { span: Size, date: Date, placement: Placement? }
+
+// The line as it will stand once the crew has done all that the order says.
+pub fn as_ordered(plan: Plan) -> Layout {
+  spec spans = plan.records.spans
+  claim result.size == spans.size
+
+  // Each girder that goes up is the plan's. It's in tolerance there, and also among just the
+  // girders that will be standing, so it never counts on one that's on hold.
+  claim every span in 0..spans.size {
+    if spans[span].decision is :erected(_, _) {
+      result[span] == plan.layout[span]
+    } else if result[span] is not none {
+      result[span] == plan.layout[span]
+        and is_in_tolerance(plan.records, plan.layout, span)
+        and is_in_tolerance(plan.records, result, span)
+    }
+  }
+
+  without_misfits(plan.records, plan.layout)
+}
+
+fn without_misfits(records: Records, layout: [Placement?]) -> Layout {
+  List.filled_by(layout.size, span => {
+    stays = records.spans[span].decision is :erected(_, _) or fit.fits(records, layout, span)
+    if stays { layout[span] } else { none }
+  })
+}
 
 pub fn erection_order(plan: Plan) -> List<Step> {
   spec spans = plan.records.spans
@@ -34,6 +62,7 @@ pub fn erection_order(plan: Plan) -> List<Step> {
 
   claim every at in 1..result.size { result[at - 1].date <= result[at].date }
 
+  ordered = as_ordered(plan)
   var steps = List<Step>()
   for at, span in plan.records.spans {
     invariant every other in 0..spans.size {
@@ -42,11 +71,7 @@ pub fn erection_order(plan: Plan) -> List<Step> {
     }
 
     if span.decision is :erected(_, _) { continue }
-    steps.push(Step {
-      span: at,
-      date: span.date,
-      placement: if plan.fits(at) { plan.layout[at] } else { none },
-    })
+    steps.push(Step { span: at, date: span.date, placement: ordered[at] })
   }
 
   // The sort is stable, so the spans of one day stay in order along the line.

@@ -4,7 +4,7 @@ import fields
 import time { Date }
 import ./notation
 import ./rules/advice
-import ./rules/fit
+import ./rules/fit { Layout }
 import ./rules/order { Step }
 import ./rules/plan { Plan }
 import ./rules/records { Tolerances }
@@ -50,8 +50,8 @@ pub fn lines(plan: Plan) -> List<Line> {
     if it.figures is some(figures) { is_within(figures, plan.records.tolerances) }
   }
 
-  steps = order.erection_order(plan)
-  List.filled_by(steps.size, at => line(plan, at + 1, steps[at]))
+  (steps, ordered) = (order.erection_order(plan), order.as_ordered(plan))
+  List.filled_by(steps.size, at => line(plan, ordered, at + 1, steps[at]))
 }
 
 spec fn describes(line: Line, plan: Plan, step: Step) -> Bool {
@@ -66,8 +66,8 @@ spec fn describes(line: Line, plan: Plan, step: Step) -> Bool {
     and survey.has_shift(records, span, placement, figures.shift)
     and figures.back_bearing == survey.back_bearing(records, span, placement)
     and figures.ahead_bearing == survey.ahead_bearing(records, span, placement)
-    and figures.back_joint == survey.joint(records, plan.layout, span)
-    and figures.ahead_joint == survey.joint(records, plan.layout, span + 1)
+    and figures.back_joint == survey.joint(records, order.as_ordered(plan), span)
+    and figures.ahead_joint == survey.joint(records, order.as_ordered(plan), span + 1)
 }
 
 spec fn is_within(figures: Figures, limits: Tolerances) -> Bool {
@@ -79,7 +79,7 @@ spec fn is_within(figures: Figures, limits: Tolerances) -> Bool {
     }
 }
 
-fn line(plan: Plan, number: Int, step: Step) -> Line {
+fn line(plan: Plan, ordered: Layout, number: Int, step: Step) -> Line {
   (records, date, span) = (plan.records, step.date, plan.records.span_name(step.span))
   placement = step.placement
     else return Line { number, date, span, girder: "HOLD", basis: "Unresolved", figures: none }
@@ -90,8 +90,8 @@ fn line(plan: Plan, number: Int, step: Step) -> Line {
     start: placement.start,
     back_bearing,
     ahead_bearing,
-    back_joint: fit.joint_at(records, plan.layout, step.span).width,
-    ahead_joint: fit.joint_at(records, plan.layout, step.span + 1).width,
+    back_joint: fit.joint_at(records, ordered, step.span).width,
+    ahead_joint: fit.joint_at(records, ordered, step.span + 1).width,
   }
 
   status = advice.status_of(plan, step.span)

@@ -17,7 +17,7 @@ fn span_called(records: Records, name: Str) -> Size {
   records.piers.find_where(pier => name.starts_with("{pier.name}–")) else panic("no such span")
 }
 
-// Pinned and erected girders count even if they have no figures in the order.
+// An erected girder counts though it has no row, and a pinned one counts unless it's on hold.
 fn set_down(records: Records, rows: [List<Text>]) -> List<Ends?> {
   var ends = List<Ends?>()
   for at, span in records.spans {
@@ -39,6 +39,8 @@ fn set_down(records: Records, rows: [List<Text>]) -> List<Ends?> {
     expect ends[at] is none or ends[at] == printed
     ends[at] = printed
   }
+
+  for row in rows.filter(it => it[3] == "HOLD") { ends[span_called(records, row[2])] = none }
 
   ends
 }

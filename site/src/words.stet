@@ -2,7 +2,7 @@
 import ./notation { plain }
 import ./rules/advice
 import ./rules/faults { Fault, Intended }
-import ./rules/fit
+import ./rules/fit { Placement }
 import ./rules/plan { Plan }
 import ./rules/records { Records }
 
@@ -34,12 +34,10 @@ fn fault(records: Records, mark: Str, found: Fault) -> Text {
   }
 }
 
-// All that's out of tolerance about the girder that the plan has on a span.
-pub fn out_of_tolerance(plan: Plan, span: Size) -> Text {
-  mark = plan.layout[span]?.girder.mark else return ""
-  faults.of_placement(plan.records, plan.layout, span)
-    .map(it => fault(plan.records, mark, it))
-    .join(" ")
+// All that's out of tolerance about the girder that lies on a span.
+pub fn out_of_tolerance(records: Records, layout: [Placement?], span: Size) -> Text {
+  mark = layout[span]?.girder.mark else return ""
+  faults.of_placement(records, layout, span).map(it => fault(records, mark, it)).join(" ")
 }
 
 // What the plan does with a span.
@@ -68,7 +66,10 @@ pub fn outcome(plan: Plan, span: Size, is_trial: Bool) -> Text {
 // What's wrong with a span: with its girder as it lies, or else with the pairing that was intended.
 pub fn trouble(plan: Plan, intended: Intended, span: Size) -> Text {
   records = plan.records
-  if records.spans[span].decision is not :open { return out_of_tolerance(plan, span) }
+  if records.spans[span].decision is not :open {
+    return out_of_tolerance(records, plan.layout, span)
+  }
+
   status = advice.status_of(plan, span)
   if status is :shift { return why_shifted(plan, span) }
 
@@ -112,6 +113,15 @@ pub fn remedy(plan: Plan, at: Size) -> Text {
 
   late = advised.late else return needed
   "{needed} {late.mark} would fit, but isn't ready until {late.ready}."
+}
+
+// Why the erection order holds a span, and what would release it.
+pub fn hold(plan: Plan, intended: Intended, span: Size) -> Text {
+  if plan.is_unresolved(span) {
+    return "{trouble(plan, intended, span)} {remedy(plan, span)}"
+  }
+
+  "Its girder fits only beside a pin that's on hold. Change that pin, or unpin it."
 }
 
 pub fn summary(plan: Plan, intended: Intended) -> Text {

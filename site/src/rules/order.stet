@@ -24,10 +24,30 @@ pub fn as_ordered(plan: Plan) -> Layout {
     }
   }
 
-  without_misfits(plan.records, plan.layout)
+  // No girder is held that's in tolerance once the pins that aren't have been taken away.
+  claim every span in 0..spans.size {
+    if is_in_tolerance(plan.records, without_misfits(plan.records, plan.layout), span) {
+      result[span] == plan.layout[span]
+    }
+  }
+
+  // First the bad pins go, and then the girders whose joints only they could close. Those are on
+  // their seats, so a later girder could do all that they did, and no more have to go.
+  without_misfits(plan.records, without_misfits(plan.records, plan.layout))
 }
 
 fn without_misfits(records: Records, layout: [Placement?]) -> Layout {
+  require layout.size == records.spans.size
+  claim result.size == layout.size
+  claim every at, span in records.spans {
+    result[at]
+      == if span.decision is :erected(_, _) or is_in_tolerance(records, layout, at) {
+        layout[at]
+      } else {
+        none
+      }
+  }
+
   List.filled_by(layout.size, span => {
     stays = records.spans[span].decision is :erected(_, _) or fit.fits(records, layout, span)
     if stays { layout[span] } else { none }
@@ -43,16 +63,11 @@ pub fn erection_order(plan: Plan) -> List<Step> {
       == if spans[span].decision is :erected(_, _) { 0 } else { 1 }
   }
 
-  // A step has its span's date, and has the plan's girder just when that's in tolerance.
+  // A step has its span's date, and the girder that's to go up there, if any.
   claim every step in result {
     step.span < spans.size
       and step.date == spans[step.span].date
-      and step.placement
-        == if is_in_tolerance(plan.records, plan.layout, step.span) {
-          plan.layout[step.span]
-        } else {
-          none
-        }
+      and step.placement == as_ordered(plan)[step.span]
   }
 
   // The crew is never sent for a girder that isn't ready.

@@ -1,3 +1,5 @@
+import ../words
+import ./faults
 import ./fixtures { line, march }
 import ./planner { suggest }
 import ./project { Project }
@@ -19,6 +21,8 @@ test "a girder isn't sent up if only a girder on hold could close its joint" {
   records.piers[2].back_seat += 8
   records.piers[2].ahead_seat += 8
   records.spans[1].decision = :pinned("G1", 4)
-  steps = erection_order(suggest(Project(records)))
-  expect steps.map(step => step.placement?.girder.mark) == ["G0", none, none, "G3"]
+  plan = suggest(Project(records))
+  expect erection_order(plan).map(step => step.placement?.girder.mark) == ["G0", none, none, "G3"]
+  expect words.hold(plan, faults.check_intended(records), 2)
+    == "Its girder fits only beside a pin that's on hold. Change that pin, or unpin it."
 }

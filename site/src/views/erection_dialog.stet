@@ -62,5 +62,5 @@ pub view ErectionDialog(span: Size, on.close) {
 // What would be out of tolerance beside the girders that are pinned or erected, if anything.
 fn warning_for(plan: Plan, span: Size, mark: Str, shift: Str, date: Date?, today: Date) -> Text {
   built = Project(proposal(plan, span, mark, shift, date, today)) catch _ { return "" }
-  words.out_of_tolerance(Plan(built), span)
+  words.out_of_tolerance(built.records, Plan(built).layout, span)
 }

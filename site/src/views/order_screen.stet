@@ -3,6 +3,9 @@ import browser
 import icons { Icon }
 import extra/data_table
 import ../order_sheet { Column }
+import ../rules/faults { Intended }
+import ../rules/order
+import ../rules/plan { Plan }
 import ../store
 import ../words
 
@@ -67,32 +70,40 @@ pub view OrderScreen() {
 
 // These come first, so that nobody starts on a long order without seeing them.
 view Exceptions() {
-  live faulty =
-    List.filled_by(store.plan.layout.size, span => span).filter(span => not store.plan.fits(span))
+  live notes = notes_on(store.plan, store.intended)
 
-  <Notes
-    title="Unresolved spans: do not erect"
-    spans={@faulty.filter(span => store.plan.is_unresolved(span))}
-  />
-  <Notes
-    title="Erected out of tolerance"
-    spans={@faulty.filter(span => not store.plan.is_unresolved(span))}
-  />
+  <Notes title="Unresolved spans: do not erect" notes={@notes.filter(note => note.is_held)}/>
+  <Notes title="Erected out of tolerance" notes={@notes.filter(note => not note.is_held)}/>
 }
 
-view Notes(title: Str, spans: [Int]) {
-  if spans.is_empty() { return }
+data Note { key span: Text, text: Text, is_held: Bool }
+
+fn notes_on(plan: Plan, intended: Intended) -> List<Note> {
+  ordered = order.as_ordered(plan)
+  var notes = List<Note>()
+  for at, placed in ordered {
+    is_held = placed is none
+    text = if is_held {
+      words.hold(plan, intended, at)
+    } else {
+      words.out_of_tolerance(plan.records, ordered, at)
+    }
+
+    if not text.is_empty() {
+      notes.push(Note { span: plan.records.span_name(at), text, is_held })
+    }
+  }
+
+  notes
+}
+
+view Notes(title: Str, notes: [Note]) {
+  if notes.is_empty() { return }
 
   <div class="notes">
     <h3>{title}</h3>
     <ul>
-      for span in spans key span {
-        <li>
-          <strong>"{store.records.span_name(span)}: "</strong>
-          {words.trouble(store.plan, store.intended, span)}
-          if store.plan.is_unresolved(span) { " {words.remedy(store.plan, span)}" }
-        </li>
-      }
+      for note in notes { <li><strong>"{note.span}: "</strong>{note.text}</li> }
     </ul>
   </div>
 }

@@ -5,7 +5,10 @@ import ./records { Chainage, Girder, Kind, Length, Pier, Records, Span, Toleranc
 pub const box = Kind { name: "32 m", length: 32_600, inset: 550 }
 pub const short_box = Kind { name: "24 m", length: 24_600, inset: 550 }
 
-pub fn march(day: Int) -> Date { Date.of(2027, 3, day) else panic("March has no such day") }
+// The days run on past the end of the month, for long lines.
+pub fn march(day: Int) -> Date {
+  Date.of(2027, 3, 1)?.plus_days(day - 1) else panic("that's within the calendar")
+}
 
 // A line that's built exactly as drawn, with a span for each of `excesses`. Span 0 is erected on
 // March 10 and is meant to get G0, which is longer than drawn by the first excess, and so on. With

@@ -95,3 +95,9 @@ test "a swap that was last planned is dropped once it isn't needed" {
   records.spans[1].last_planned = "G0"
   expect summary(records) == "G0 G1"
 }
+
+test "a long girder is swapped onto a long span that's 150 spans away" {
+  var records = line(List.filled_by(200, span => if span == 0 { 36 } else { 0 }))
+  for pier in 151..=200 { move_pier(edit records, pier, 20) }
+  expect summary(records).starts_with("G150 G1 G2 ")
+}

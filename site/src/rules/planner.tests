@@ -101,3 +101,30 @@ test "a long girder is swapped onto a long span that's 150 spans away" {
   for pier in 151..=200 { move_pier(edit records, pier, 20) }
   expect summary(records).starts_with("G150 G1 G2 ")
 }
+
+type LongLineSpan = Int where 0 <= it < 600
+type Misfit = long | short | late
+
+test "if one swap would fill a line of 600 spans, it's filled, wherever the two spans are" (
+  one: LongLineSpan,
+  other: LongLineSpan,
+  misfit: Misfit,
+) {
+  set_time_limit(2m)
+  var records = line(List.filled(600, 0))
+  (troubled, partner) = if misfit is :late {
+    (min(one, other), max(one, other))
+  } else {
+    (one, other)
+  }
+
+  if misfit is :late {
+    records.girders["G{troubled}"].ready = records.spans[partner].date
+  } else {
+    way = if misfit is :long { 1 } else { -1 }
+    records.girders["G{troubled}"].length += 36 * way
+    for pier in partner + 1..=600 { move_pier(edit records, pier, 20 * way) }
+  }
+
+  expect suggest(Project(records)).layout.count(placed => placed is none) == 0
+}

@@ -44,7 +44,7 @@ test "600 spans are planned, pinned and put in order" with test_tabs {
   tab.click("Erection order")
   marks = tab.texts(css(".order .girder")).filter(mark => mark != "HOLD")
   expect Set.of(marks).size == marks.size
-  expect joined(tab, ".tally") == "596 to erect, 4 on hold, 0 already erected"
+  expect joined(tab, ".tally") == "597 to erect, 3 on hold, 0 already erected"
 }
 
 test "the ribbon of a long line leads to any span, and the drawing scrolls there" with test_tabs {

@@ -13,7 +13,8 @@ part proofs/pairing
 // A repair may take girders off this many other spans. A plain swap takes one.
 const most_lifts = 3
 
-// The search for one span's repair gives up after this many tries, to keep a long line responsive.
+// Every repair that disturbs one other span is tried. The search for a longer one gives up after
+// this many tries, to keep a long line responsive.
 const most_tries = 20_000
 
 // `options` are the girders that could serve a span if its neighbours were no obstacle. `intended`
@@ -285,8 +286,9 @@ fn Pairing.repair(edit self, span: Size) -> Bool {
   kind = copy @stock[@needs[span].options.first() else return false].kind
   if not @usable.any(it => @span_under[it] is none and @stock[it].kind == kind) { return false }
 
-  @tries_left = most_tries
+  @tries_left = Int.max_value()
   for lifts in 0..=most_lifts {
+    if lifts == 2 { @tries_left = most_tries }
     if @fill([span], lifts) { return true }
   }
 

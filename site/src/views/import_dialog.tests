@@ -66,3 +66,9 @@ test "an import warns of the pins that it would cost" {
   tab.paste("Rows", "Mark,Ready date\nG104,{in_days(1)}")
   expect joined(tab, "dialog .warning") == "This unpins P3–P4."
 }
+
+test "an erected girder that's listed again in full-width letters doesn't become a spare" {
+  tab = open_import("Girders")
+  tab.type("Rows", "{each("Ｇ１０１", "G101\u{200b}")},32 m box,32605,{in_days(-12)}")
+  expect joined(tab, ".preview") == "0 new, 0 changed, 1 unchanged."
+}

@@ -1,4 +1,5 @@
-import ../rules/fixtures { line, march }
+import ../rules/fixtures { girder, line, march }
+import ./row { row_of }
 
 fn refusal_of(sheet: Sheet, text: Str) -> Text {
   var records = line([0, 0])
@@ -45,3 +46,46 @@ test "a mistake is reported with its row" {
 }
 
 test "no text can make an import panic" (sheet: Sheet, text: Text) { _ = refusal_of(sheet, text) }
+
+type Style = plain | lower | wide | wide_lower | with_invisible
+type Spelling = (Style, Style, Style, Style)
+
+// The name "Z (1", with each character typed in its own way.
+fn spelled(spelling: Spelling) -> Text {
+  ["Z", "z", "Ｚ", "ｚ", "\u{2060} Z"][Int(spelling.0)]
+    + [" ", " ", "\u{3000}", "\u{a0}", " \u{200b}"][Int(spelling.1)]
+    + ["(", "(", "（", "（", "(\u{ad}"][Int(spelling.2)]
+    + ["1", "1", "１", "１", "1\u{200e}"][Int(spelling.3)]
+}
+
+test "a name means the same pier or girder in every list, however it's typed each time" (
+  first: Spelling,
+  second: Spelling,
+  third: Spelling,
+) {
+  var records = line([0])
+  records.piers[0].is_abutment = false
+  for (sheet, text) in [
+    (Sheet.piers, "{spelled(first)},,67.2"),
+    (Sheet.piers, "{spelled(second)},,67.3"),
+    (Sheet.spans, "{spelled(third)},,,{spelled(first)}"),
+    (Sheet.girders, "{spelled(second)},32 m,32601,2027-03-01"),
+    (Sheet.girders, "{spelled(third)},,32602"),
+    (Sheet.spans, "{spelled(second)},,,,{spelled(first)},0"),
+  ] {
+    _ = read(sheet, edit records, text, march(20))
+  }
+
+  expect records.piers.map(pier => pier.chainage) == [67_300, 99_950, 132_750]
+  expect records.girders.values().map(it => it.length) == [32_600, 32_602]
+  mark = records.girders.keys()[1]
+  expect records.spans[0].intended == mark and records.spans[0].decision.mark() == mark
+
+  // Nor can a form add it again, or give its name to another.
+  for (sheet, other) in [(Sheet.piers, "P0"), (Sheet.girders, "G0")] {
+    var row = copy sheet.rows(records)[other]
+    row.cells[sheet.key()] = spelled(third)
+    expect sheet.put(edit records, none, row, march(20)) fails Refusal { .. }
+    expect sheet.put(edit records, other, row, march(20)) fails Refusal { .. }
+  }
+}

@@ -2,6 +2,7 @@
 import time { Date }
 import unicode
 import ../notation
+import ../rules/names
 import ../rules/project { Refusal }
 import ../rules/records { Chainage, Kind, Length, Limit, Records, Setback, Shift }
 
@@ -48,6 +49,18 @@ pub fn Row.name(self, field: Field) -> Text { @required(field).upper_ascii() }
 
 pub fn Row.optional_name(self, field: Field) -> Text? {
   if @text(field).is_empty() { none } else { @text(field).upper_ascii() }
+}
+
+// Where one of these fields means a pier or a girder of the project's, it's given that spelling.
+pub fn Row.respelled(self, fields: [Field], records: Records) -> Row {
+  var row = copy self
+  for field in fields {
+    typed = @optional_name(field) else continue
+    known = if field is :pier | :from_pier { records.pier_names() } else { records.girders.keys() }
+    if names.find_alike(typed, known) is some(name) { row.cells[field] = name }
+  }
+
+  row
 }
 
 pub fn Row.chainage(self, field: Field) -> Chainage {

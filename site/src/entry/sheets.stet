@@ -43,7 +43,10 @@ pub fn Sheet.rows(self, records: Records) -> Map<Text, Row> {
 pub fn Sheet.put(self, edit records: Records, former: Str?, row: Row, today: Date) fails Refusal {
   match self {
     :piers => edits.put_pier(edit records, former, read_pier(row), today)
-    :spans => put_span(edit records, row, today)
+    :spans => {
+      known = row.respelled([:from_pier, :intended, :erected], records)
+      put_span(edit records, known, today)
+    }
     :girders => edits.put_girder(edit records, former, read_girder(row, records))
     :kinds => edits.put_kind(edit records, former, read_kind(row))
   }

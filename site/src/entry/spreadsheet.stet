@@ -40,7 +40,7 @@ pub fn read(sheet: Sheet, edit records: Records, text: Str, today: Date) -> Tall
   existing = sheet.rows(records)
   for line in lines[if has_headings { 1 } else { 0 }..] {
     {
-      given = row_in(line, columns)
+      given = row_in(line, columns).respelled([sheet.key()], records)
       key = given.name(sheet.key())
       if seen.has(key) { fail Refusal { reason: "{key} is listed twice." } }
       seen.add(key)

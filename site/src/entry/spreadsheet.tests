@@ -1,5 +1,4 @@
 import ../rules/fixtures { girder, line, march }
-import ./row { row_of }
 
 fn refusal_of(sheet: Sheet, text: Str) -> Text {
   var records = line([0, 0])

@@ -1,16 +1,30 @@
 // Changes to the survey, the yard's list and the girder types. These only propose records, which
 // Project.revise may refuse. Each `former` is the name of what's being changed, or none to add one.
 import time { Date }
+import ./names
 import ./project { Refusal }
 import ./records { Girder, Kind, Pier, Records, Span }
 
 pub fn put_girder(edit records: Records, former: Str?, girder: Girder) {
-  if girder.mark != former and records.girders.has(girder.mark) {
-    fail Refusal { reason: "There's already a girder {girder.mark}." }
+  if girder.mark != former {
+    if names.find_alike(girder.mark, records.girders.keys().filter(it => it != former))
+        is some(other) {
+      fail Refusal { reason: "There's already a girder {other}." }
+    }
+
+    if former is some(mark) { rename_girder(edit records, mark, girder.mark) }
+    respell_intended(edit records, girder.mark)
   }
 
-  if former is some(mark) and mark != girder.mark { rename_girder(edit records, mark, girder.mark) }
   records.girders[girder.mark] = girder
+}
+
+// A span can name its girder before that's cast, and may have spelled it another way.
+fn respell_intended(edit records: Records, mark: Str) {
+  form = names.plain_form(mark)
+  for edit span in records.spans {
+    if span.intended.map(it => names.plain_form(it)) == form { span.intended = mark }
+  }
 }
 
 fn rename_girder(edit records: Records, former: Str, mark: Str) {
@@ -53,8 +67,10 @@ pub fn remove_kind(edit records: Records, name: Str) {
 }
 
 pub fn put_pier(edit records: Records, former: Str?, pier: Pier, today: Date) {
-  if pier.name != former and records.pier_named(pier.name) is not none {
-    fail Refusal { reason: "There's already a pier {pier.name}." }
+  if pier.name != former
+      and names.find_alike(pier.name, records.pier_names().filter(it => it != former))
+        is some(other) {
+    fail Refusal { reason: "There's already a pier {other}." }
   }
 
   if former is some(name) and records.pier_named(name) is some(at) {

@@ -91,6 +91,8 @@ pub fn Records.span_intending(self, mark: Str) -> Size? {
 
 pub fn Records.erected_count(self) -> Int { @spans.count(span => span.decision is :erected(_, _)) }
 
+pub fn Records.pier_names(self) -> List<Text> { @piers.map(pier => pier.name) }
+
 pub fn Records.pier_named(self, name: Str) -> Size? { @piers.find_where(pier => pier.name == name) }
 
 pub fn Records.kind_named(self, name: Str) -> Kind? {

@@ -1,5 +1,15 @@
+import json
 import test_tabs { BrowserTab, css, open_tab }
 import time { Date }
+import ./rules/records { Records }
+
+// A tab in a browser that has this project saved.
+pub fn open_project(records: Records, browser: Str = "tab") -> BrowserTab {
+  tab = open_tab("/", browser: browser)
+  tab.store(:unsent, "project", json.encode(records))
+  tab.reload()
+  tab
+}
 
 // The text of all that a selector finds, with spaces between.
 pub fn joined(tab: BrowserTab, selector: Literal) -> Text { tab.texts(css(selector)).join(" ") }

@@ -35,3 +35,30 @@ test "an import warns before it records a girder out of tolerance" {
   expect joined(tab, "dialog .warning")
     .ends_with("Out of tolerance: G104 leaves a joint of 84 mm at P3, under the limit of 90.")
 }
+
+test "the dialog and an import give the same warning, and save the same project" {
+  set_time_limit(2m)
+  wait_until_due()
+  seed = each(0..10)
+  records = troubled_line(u64(seed), 20)
+  plan = suggest(Project(records))
+  suggested = List
+    .filled_by(20, at => at)
+    .filter(at => records.spans[at].decision is :open and plan.layout[at] is not none)
+  span = suggested[seed % suggested.size]
+  (mark, shift) = (plan.layout[span]?.girder.mark else "", seed - 5)
+
+  typed = open_project(records, browser: "typed")
+  typed.click("Span {records.span_name(span)}")
+  typed.click("Record as erected…")
+  typed.type("Shift as built, mm", "{shift}")
+  pasted = open_project(records, browser: "pasted")
+  paste_erection(pasted, span, mark, shift)
+  expect joined(pasted, "dialog .warning").cut_text("can't be undone.").1?.trim()
+    == joined(typed, "dialog .warning")
+
+  typed.click("Record for good")
+  pasted.click("Import these")
+  expect typed.count(css(".bay.tone-erected")) == records.erected_count() + 1
+  expect pasted.stored(:unsent, "project") == typed.stored(:unsent, "project")
+}

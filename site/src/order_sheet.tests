@@ -1,7 +1,7 @@
 // Reads the order as the crew would, on paper and as a download. Each girder is set down where its
 // row says, and the other figures are then measured from the survey without any of the page's sums.
-import json
-import test_tabs { css, open_tab }
+import test_tabs { css }
+import ./page_helpers { open_project }
 import ./rules/records { Records }
 import ./rules/rough_lines { troubled_line }
 
@@ -95,9 +95,7 @@ fn expect_true_row(records: Records, ends: [Ends?], downloaded: [Text], printed:
 test "every row that's printed or downloaded is true to the survey" with test_tabs {
   set_time_limit(2m)
   records = troubled_line(u64(each(0..12)), 40)
-  tab = open_tab("/")
-  tab.store(:unsent, "project", json.encode(records))
-  tab.reload()
+  tab = open_project(records)
   tab.click("Erection order")
   tab.click("Download CSV")
   sheet = csv.rows(tab.downloads()[0].text(), ',')

@@ -3,6 +3,7 @@ import locale
 import storage
 import time { Date }
 import extra/undo
+import ./rules/decisions
 import ./rules/faults
 import ./rules/planner
 import ./rules/project { Project, Refusal }
@@ -72,14 +73,14 @@ pub fn change(make_change: fn(edit Records) fails Refusal) fails Refusal {
   var next = copy before
   make_change(edit next)
   if next == before { return }
+
+  // However an erection is entered, the rest of the line goes on from the plan that it was part of.
+  erects = next.erected_count() > before.erected_count()
+  if erects { decisions.remember(edit next, @plan) }
   save(next)
 
   // The project would refuse to go back to a time before an erection, so that isn't offered.
-  if next.erected_count() > before.erected_count() {
-    @history.clear()
-  } else {
-    @history.record(before)
-  }
+  if erects { @history.clear() } else { @history.record(before) }
 }
 
 pub fn undo() fails Refusal {

@@ -4,6 +4,7 @@ import ./rules/advice
 import ./rules/faults { Fault, Intended }
 import ./rules/fit { Placement }
 import ./rules/plan { Plan }
+import ./rules/project { Project }
 import ./rules/records { Records }
 
 // `mark` is the girder that the fault is about.
@@ -38,6 +39,21 @@ fn fault(records: Records, mark: Str, found: Fault) -> Text {
 pub fn out_of_tolerance(records: Records, layout: [Placement?], span: Size) -> Text {
   mark = layout[span]?.girder.mark else return ""
   faults.of_placement(records, layout, span).map(it => fault(records, mark, it)).join(" ")
+}
+
+// What's out of tolerance about the erections that a change records, beside the girders that are
+// pinned or erected. It's empty if nothing is.
+pub fn erection_warning(before: Records, after: Project) -> Text {
+  (stood, layout) = (faults.erected_spans_by_mark(before), Plan(after).layout)
+  var found = List<Text>()
+  for at, span in after.records.spans {
+    :erected(mark, _) = span.decision else continue
+    if not stood.has(mark) and not fit.fits(after.records, layout, at) {
+      found.push(out_of_tolerance(after.records, layout, at))
+    }
+  }
+
+  if found.is_empty() { "" } else { "Out of tolerance: {found.join(" ")}" }
 }
 
 // What the plan does with a span.

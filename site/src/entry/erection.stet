@@ -39,7 +39,6 @@ pub fn proposal(
   built = notation.read_shift(shift.trim())
     else fail Refusal { reason: "The shift has to be whole millimetres, from −500 to 500." }
   var records = copy plan.records
-  decisions.remember(edit records, plan)
   decisions.erect(edit records, span, mark, built, day, today)
   records
 }

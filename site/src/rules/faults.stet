@@ -106,7 +106,7 @@ spec fn is_intended_or_none(records: Records, at: Size, placed: Placement?) -> B
     and survey.has_shift(records, at, placement, 0)
 }
 
-fn erected_spans_by_mark(records: Records) -> Map<Text, Size> {
+pub fn erected_spans_by_mark(records: Records) -> Map<Text, Size> {
   var spans = Map<Text, Size>()
   for at, span in records.spans {
     if span.decision is :erected(mark, _) { spans[mark] = at }

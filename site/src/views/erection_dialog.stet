@@ -55,12 +55,12 @@ pub view ErectionDialog(span: Size, on.close) {
         <small>"From centred. Back is negative."</small>
       </label>
     </div>
-    if not @warning.is_empty() { <p class="alert warning">"Out of tolerance: {@warning}"</p> }
+    if not @warning.is_empty() { <p class="alert warning">{@warning}</p> }
   </EntryDialog>
 }
 
-// What would be out of tolerance beside the girders that are pinned or erected, if anything.
+// There's nothing to warn of while what's entered would be refused.
 fn warning_for(plan: Plan, span: Size, mark: Str, shift: Str, date: Date?, today: Date) -> Text {
   built = Project(proposal(plan, span, mark, shift, date, today)) catch _ { return "" }
-  words.out_of_tolerance(built.records, Plan(built).layout, span)
+  words.erection_warning(plan.records, built)
 }

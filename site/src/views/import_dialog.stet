@@ -104,6 +104,9 @@ fn preview_of(project: Project, sheet: Sheet, text: Str, today: Date) -> Preview
     )
   }
 
+  misfits = words.erection_warning(project.records, tried)
+  if not misfits.is_empty() { warnings.push(misfits) }
+
   Preview {
     summary: "{tally.added} new, {tally.changed} changed, {tally.unchanged} unchanged.",
     warning: warnings.join(" "),

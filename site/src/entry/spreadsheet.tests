@@ -88,3 +88,12 @@ test "a name means the same pier or girder in every list, however it's typed eac
     expect sheet.put(edit records, other, row, march(20)) fails Refusal { .. }
   }
 }
+
+test "a shift in centimetres isn't recorded as millimetres" {
+  expect refusal_of(:spans, "From pier,Erected girder,Erected shift (cm)\nP0,G0,1")
+    == "Erected shift has to be in mm, and its heading says “cm”."
+}
+
+test "an erected shift with no girder isn't passed over" {
+  expect refusal_of(:spans, "From pier,Erected shift\nP0,4") == "Row 2: Erected girder is missing."
+}

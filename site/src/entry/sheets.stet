@@ -139,6 +139,15 @@ fn put_span(edit records: Records, row: Row, today: Date) {
     }
   }
 
+  // A row that says anything of an erection is refused, or leaves its girder erected on its span.
+  claim if succeeds and not (row.text(:erected).is_empty() and row.text(:erected_shift).is_empty()) {
+    any at, span in records.spans {
+      records.piers[at].name == row.name(:from_pier)
+        and span.decision is :erected(mark, _)
+        and mark == row.optional_name(:erected)
+    }
+  }
+
   from = row.name(:from_pier)
   at = records.pier_named(from) else records.spans.size
   if at >= records.spans.size {

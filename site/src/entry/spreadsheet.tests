@@ -97,3 +97,28 @@ test "a shift in centimetres isn't recorded as millimetres" {
 test "an erected shift with no girder isn't passed over" {
   expect refusal_of(:spans, "From pier,Erected shift\nP0,4") == "Row 2: Erected girder is missing."
 }
+
+test "a figure is read in the unit that its heading gives, or else is refused" {
+  (sheet, keys, row, field, distance) = each(
+    (Sheet.piers, "Pier", "P1", Field.chainage, 132_710),
+    (Sheet.piers, "Pier", "P1", Field.back_seat, 1000),
+    (Sheet.piers, "Pier", "P1", Field.ahead_seat, 1000),
+    (Sheet.girders, "Mark", "G1", Field.length, 32_610),
+    (Sheet.spans, "From pier\tErected girder", "P1\tG1", Field.erected_shift, 10),
+  )
+  (unit, size) = each(("mm", 1), ("MM", 1), ("毫米", 1), ("cm", 10), ("m", 1000), ("km", 1_000_000))
+  heading = each("{field.label} ({unit})", "{field.label}, {unit}")
+  var records = line([0, 0])
+  _ = read(
+    sheet,
+    edit records,
+    "{keys}\t{heading}\n{row}\t{F64(distance) / F64(size)}",
+    march(20),
+  ) catch _ {
+    expect size != if field is :chainage { 1000 } else { 1 }
+    return
+  }
+
+  saved = sheet.rows(records)[row.cut('\t').0].raw(field)
+  expect saved == if field is :chainage { notation.chainage(distance) } else { "{distance}" }
+}

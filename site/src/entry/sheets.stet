@@ -140,7 +140,8 @@ fn put_span(edit records: Records, row: Row, today: Date) {
   }
 
   // A row that says anything of an erection is refused, or leaves its girder erected on its span.
-  claim if succeeds and not (row.text(:erected).is_empty() and row.text(:erected_shift).is_empty()) {
+  claim if succeeds
+      and not (row.text(:erected).is_empty() and row.text(:erected_shift).is_empty()) {
     any at, span in records.spans {
       records.piers[at].name == row.name(:from_pier)
         and span.decision is :erected(mark, _)
@@ -163,8 +164,10 @@ fn put_span(edit records: Records, row: Row, today: Date) {
     intended: row.optional_name(:intended),
   }
 
-  mark = row.optional_name(:erected) else return
-  if mark != saved.text(:erected) or row.text(:erected_shift) != saved.text(:erected_shift) {
+  if row.text(:erected).is_empty() and row.text(:erected_shift).is_empty() { return }
+  mark = row.name(:erected)
+  is_standing = records.spans[at].decision is :erected(standing, _) and standing == mark
+  if not is_standing or row.text(:erected_shift) != saved.text(:erected_shift) {
     decisions.erect(edit records, at, mark, row.shift(:erected_shift), date, today)
   }
 }

@@ -8,6 +8,8 @@ import ../rules/records { Records }
 import ./row { Field, Row }
 import ./sheets { Sheet }
 
+const around_unit = ascii_set(" ,()")
+
 pub fn write(sheet: Sheet, records: Records) -> Text {
   var out = csv.Writer.for_people(',')
   out.write_row(sheet.fields().map(field => "{field.label}"))
@@ -34,7 +36,8 @@ pub fn read(sheet: Sheet, edit records: Records, text: Str, today: Date) -> Tall
 
   var tally = Tally {}, seen = Set<Text>()
   for at, cell in first.cells {
-    if has_headings and headed[at] is none and not cell.is_blank() { tally.ignored.push(cell) }
+    if not has_headings or cell.is_blank() { continue }
+    if headed[at] is some(field) { check_unit(field, cell) } else { tally.ignored.push(cell) }
   }
 
   existing = sheet.rows(records)
@@ -82,6 +85,21 @@ fn split_lines(text: Str) -> List<Line> fails Refusal {
 fn field_called(sheet: Sheet, heading: Str) -> Field? {
   name = heading.cut('(').0.cut(',').0.trim()
   sheet.fields().first_where(field => field.label.equals_no_case_ascii(name))
+}
+
+// The units in which a field's figures are read. One that has no figures has none.
+table units_of(field: Field) -> List<Text> {
+  :chainage                => ["m", "米"]
+  :length or :drawn_length => ["mm", "毫米", "m", "米"]
+  :back_seat or :ahead_seat or :erected_shift or :inset => ["mm", "毫米"]
+  else                     => []
+}
+
+fn check_unit(field: Field, heading: Str) {
+  unit = heading[field.label.size..].trim_chars(around_unit)
+  units = units_of(field)
+  if units.is_empty() or unit.is_empty() or units.has(unit.lower_ascii()) { return }
+  fail Refusal { reason: "{field.label} has to be in {units[0]}, and its heading says “{unit}”." }
 }
 
 fn check_columns(sheet: Sheet, columns: [Field?]) {

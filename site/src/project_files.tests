@@ -163,3 +163,14 @@ test "undoing the only piers while their span is being tried goes back to the fi
   tab.click("Redo")
   expect joined(tab, ".inspector .outcome") == "Use the spare A, centred."
 }
+
+test "a pin on the sample doesn't replace a saved project that can't be read" {
+  tab = open_tab("/")
+  tab.store(:unsent, "project", "damaged")
+  tab.reload()
+  tab.click("Pin")
+  expect tab.stored(:unsent, "project") == "damaged"
+  expect tab.screen().contains("That would replace the project that can't be read.")
+  tab.click("Save file")
+  expect tab.downloads()[0].text() == "damaged"
+}

@@ -19,13 +19,12 @@ import ./views/plan_screen { PlanScreen }
 import ./views/top_bar { TopBar }
 
 // These cover every handler on every screen. What's saved is written in just two ways: by a change
-// that Project.revise has passed, or by putting another project in its place.
+// that Project.revise has passed, to a project that can be read, or by putting another in its
+// place.
 claim never uses Storage.set except [store.save, store.start_over]
-claim before Storage.set(_, _, _) { Project.revise returned _ or may_replace_project() }
+claim before Storage.set(_, _, _) { may_change_project() or may_replace_project() }
 
-claim before Storage.set_if_unchanged(_, _, _, _) {
-  Project.revise returned _ or may_replace_project()
-}
+claim before Storage.set_if_unchanged(_, _, _, _) { may_change_project() or may_replace_project() }
 
 // Only New, Open and Sample replace the project, and only after a yes if there's work to lose.
 claim never uses store.start_over except [
@@ -35,6 +34,10 @@ claim never uses store.start_over except [
 ]
 
 claim before store.start_over(_) { may_replace_project() }
+
+spec fn may_change_project() -> Bool {
+  store.finds_unreadable returned false and Project.revise returned _
+}
 
 spec fn may_replace_project() -> Bool {
   store.has_work returned false or dialog.confirm returned true

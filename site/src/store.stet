@@ -41,9 +41,12 @@ pub live has_save_failed = @slot.has_failed
 
 // It may have been saved by a tab that this one hasn't heard from, and it counts even if it can't
 // be read.
-pub fn has_work() -> Bool {
+pub fn has_work() -> Bool { finds_unreadable() or @slot.found is not none }
+
+// Looks again at what's saved.
+pub fn finds_unreadable() -> Bool {
   @slot.read_again()
-  @slot.found is not none or @slot.is_unreadable
+  @slot.is_unreadable
 }
 
 pub fn today() -> Date { locale.local_date(Clock.now()) else time.date(Clock.now()) }

@@ -55,3 +55,17 @@ test "a tab that's behind still asks before it replaces what another has saved" 
   tab.click("Cancel")
   expect tab.count(css(".bay.tone-erected")) == 4
 }
+
+test "no change overwrites what can't be read, whether or not the tab has heard of it" {
+  tab = open_tab("/")
+  tab.store(:unsent, "project", "damaged", is_heard: each(true, false))
+  wait(1s)
+  match each(0..4) {
+    0 => tab.click("Pin")
+    1 => tab.click("Pin all suggestions")
+    2 => record_erection(tab)
+    else => survey_again(tab)
+  }
+
+  expect tab.stored(:unsent, "project") == "damaged"
+}

@@ -71,7 +71,8 @@ view Page() {
     <TopBar/>
     if store.is_unreadable {
       <p class="alert warning" role="alert">
-        "The project that was saved in this browser can't be read, so this is the sample."
+        "The project that was saved in this browser can't be read, so this is the sample. "
+        "Save file downloads what was saved, and New, Open or Sample replaces it."
       </p>
     }
     if store.has_save_failed {

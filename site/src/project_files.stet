@@ -10,6 +10,11 @@ import ./sample
 import ./store
 
 pub fn download() {
+  // It's her own project that she needs a copy of, and not the sample that stands in for it.
+  if store.unreadable_text() is some(text) {
+    return Files.download(File([text], "Unreadable project.json"))
+  }
+
   Files.download(File([json.encode(store.project)], "{store.records.title}.json"))
 }
 

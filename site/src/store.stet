@@ -13,6 +13,8 @@ import ./sample
 pub const overtaken =
   "Another tab had changed the project, so that wasn't saved. Check it, and try again."
 
+const storage_key = "project"
+
 var first_project = sample_project(today())
 var history = undo.History<Records>.new(max_steps: 100)
 
@@ -23,7 +25,7 @@ pub var revision = 0
 pub var outside_changes = 0
 
 live slot = storage.slot(
-  "project",
+  storage_key,
   @first_project,
   area: :unsent,
   shows_notice: false,
@@ -49,6 +51,11 @@ pub fn finds_unreadable() -> Bool {
   @slot.is_unreadable
 }
 
+// What's saved, if it can't be read as a project.
+pub fn unreadable_text() -> Text? {
+  if finds_unreadable() { Storage.get(:unsent, storage_key) } else { none }
+}
+
 pub fn today() -> Date { locale.local_date(Clock.now()) else time.date(Clock.now()) }
 
 fn sample_project(day: Date) -> Project {
@@ -63,6 +70,12 @@ fn save(next: Records) fails Refusal {
 
   // A tab that was frozen may not have heard of another's change, and `next` would then undo it.
   seen = copy @records
+  if finds_unreadable() {
+    fail Refusal {
+      reason: "That would replace the project that can't be read. Press New, Open or Sample first.",
+    }
+  }
+
   @slot.change(saved => {
     if saved.records != seen { fail Refusal { reason: overtaken } }
     saved.revise(next)

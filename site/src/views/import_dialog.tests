@@ -72,3 +72,10 @@ test "an erected girder that's listed again in full-width letters doesn't become
   tab.type("Rows", "{each("Ｇ１０１", "G101\u{200b}")},32 m box,32605,{in_days(-12)}")
   expect joined(tab, ".preview") == "0 new, 0 changed, 1 unchanged."
 }
+
+test "an import warns that a misspelled pier would split a span" {
+  tab = open_import("Piers")
+  tab.paste("Rows", "P03,,DK128+548.360")
+  expect joined(tab, "dialog .warning")
+    == "This removes P3–P4, with any date, intended girder and pin."
+}

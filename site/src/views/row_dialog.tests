@@ -113,3 +113,24 @@ test "after a girder is added, the form is ready for the next of its type" {
   expect tab.is_visible("Added S1. Enter another, or close.") and tab.is_focused(css("#field-mark"))
   expect tab.value("Length") == "" and tab.value(css("dialog select")) == "24 m box"
 }
+
+test "whatever is done to a pier, the page names just the spans that it costs" {
+  (button, name, chainage, accept, lost) = each(
+    ("Add piers", "X", "DK128+560", "Add", "P3–P4"),
+    ("Edit P5", "P5", "DK128+613.754", "Remove", "P4–P5 and P5–P6"),
+    ("Edit A14", "A14", "DK128+892.110", "Remove", "P13–A14"),
+    ("Edit P5", "X", "DK128+613.754", "Save", ""),
+    ("Edit P5", "P5", "DK128+613.760", "Save", ""),
+  )
+  tab = open_screen("Piers")
+  tab.click(button)
+  tab.type(css("#field-pier"), name)
+  tab.type(css("#field-chainage"), chainage)
+  tab.click(accept)
+  expect tab.stored(:unsent, "project") is not none
+  if lost.is_empty() {
+    expect not tab.screen().contains("Removed")
+  } else {
+    expect tab.screen().contains("Removed {lost}, with any date, intended girder and pin.")
+  }
+}

@@ -37,19 +37,23 @@ pub fn open(dialog: Dialog) {
 
 pub fn close() { @latest = none }
 
-// Saves new facts, and says so if they cost any pins.
+// Saves new facts, and says so if they cost any spans or pins.
 pub fn enter(make_change: fn(edit Records) fails Refusal) fails Refusal {
+  before = copy store.records
   var released = List<Text>()
   store.change(records => {
     make_change(edit records)
     released = edits.release_broken_pins(edit records)
   })
 
+  lost = edits.lost_spans(before, store.records)
+  if not lost.is_empty() {
+    warn("Removed {words.listed(lost)}, with any date, intended girder and pin.")
+  }
+
   if not released.is_empty() {
-    toasts.show(
-      "Unpinned {words.listed(released)}, as the girder can no longer go there.",
-      kind: :warning,
-      duration: 12s,
-    )
+    warn("Unpinned {words.listed(released)}, as the girder can no longer go there.")
   }
 }
+
+fn warn(message: Str) { toasts.show(message, kind: :warning, duration: 12s) }

@@ -123,6 +123,13 @@ fn respan(
   records = Records { ..records, piers, spans }
 }
 
+// The spans that went when piers were added or removed. A pier that's renamed keeps its spans.
+pub fn lost_spans(before: Records, after: Records) -> List<Text> {
+  if after.piers.size == before.piers.size { return [] }
+  kept = Set.of(List.filled_by(after.spans.size, span => after.span_name(span)))
+  List.filled_by(before.spans.size, span => before.span_name(span)).filter(it => not kept.has(it))
+}
+
 // A late or missing girder is a fact, so its pin gives way. Returns the spans that were unpinned.
 pub fn release_broken_pins(edit records: Records) -> List<Text> {
   var released = List<Text>()

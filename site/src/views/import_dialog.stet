@@ -97,6 +97,11 @@ fn preview_of(project: Project, sheet: Sheet, text: Str, today: Date) -> Preview
     warnings.push("These columns are left out: {tally.ignored.join(", ")}.")
   }
 
+  lost = edits.lost_spans(project.records, tried.records)
+  if not lost.is_empty() {
+    warnings.push("This removes {words.listed(lost)}, with any date, intended girder and pin.")
+  }
+
   if not released.is_empty() { warnings.push("This unpins {words.listed(released)}.") }
   if erected > 0 {
     warnings.push(

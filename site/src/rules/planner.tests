@@ -1,3 +1,4 @@
+import ./edits
 import ./fixtures { girder, line, march, short_box }
 import ./records { Records }
 
@@ -127,4 +128,12 @@ test "if one swap would fill a line of 600 spans, it's filled, wherever the two 
   }
 
   expect suggest(Project(records)).layout.count(placed => placed is none) == 0
+}
+
+test "correcting a spare's mark doesn't send it to another span" {
+  var records = line([60, 0, 60])
+  for mark in ["A", "B"] { records.girders[mark] = girder(mark, 0) }
+  expect summary(records) == "A G1 B"
+  edits.put_girder(edit records, "A", girder("A1", 0))
+  expect summary(records) == "A1 G1 B"
 }

@@ -1,6 +1,8 @@
 // Compares the search with a model that tries every shift of every girder, a span at a time. That
 // suits lines of any length, with mixed types and either kind of end. The model knows nothing of
 // rooms or chains, and only asks fit.stet whether a girder is in tolerance where it lies.
+import ./decisions
+import ./edits
 import ./fit
 import ./pairing
 import ./plan { Plan }
@@ -128,4 +130,25 @@ test "a span isn't left empty if another's girder would fit it, and a spare coul
       }
     }
   }
+}
+
+test "renaming a girder changes nothing in the plan but its mark" (
+  seed: u64,
+  count: SpanCount,
+  is_remembered: Bool,
+) {
+  var records = troubled_line(seed, count)
+  if is_remembered {
+    decisions.remember(edit records, planner.suggest(Project(records)))
+  }
+
+  layout = planner.suggest(Project(records)).layout
+  span = Size(seed % u64(count))
+  if records.spans[span].decision is :erected(_, _) { return }
+  placement = layout[span] else return
+  renamed = Girder { ..placement.girder, mark: "NEW" }
+  edits.put_girder(edit records, placement.girder.mark, renamed)
+  var expected = copy layout
+  expected[span] = fit.Placement { ..placement, girder: renamed }
+  expect planner.suggest(Project(records)).layout == expected
 }

@@ -28,9 +28,14 @@ fn respell_intended(edit records: Records, mark: Str) {
 }
 
 fn rename_girder(edit records: Records, former: Str, mark: Str) {
-  remove_girder(edit records, former)
+  // It keeps its place in the list, which is how the search chooses between equal girders.
+  records.girders = Map.of(records.girders.values(), it => {
+    if it.mark == former { ("{mark}", Girder { ..it, mark }) } else { (it.mark, it) }
+  })
+
   for edit span in records.spans {
     if span.intended == former { span.intended = mark }
+    if span.last_planned == former { span.last_planned = mark }
     if span.decision is :pinned(pinned, shift) and pinned == former {
       span.decision = :pinned(mark, shift)
     }

@@ -57,7 +57,7 @@ test "a renamed girder keeps its pin and its span" {
   var records = line([0, 0])
   records.spans[1].decision = :pinned("G0", 2)
   put_girder(edit records, "G0", girder("H", 0))
-  expect records.girders.keys() == ["G1", "H"] and records.spans[0].intended == "H"
+  expect records.girders.keys() == ["H", "G1"] and records.spans[0].intended == "H"
   expect records.spans[1].decision == :pinned("H", 2)
   expect put_girder(edit records, none, girder("G1", 0)) fails Refusal { .. }
 }

@@ -55,3 +55,12 @@ test "once a girder of a type is erected, the type can be renamed but its bearin
   tab.click("Undo")
   expect table_row(tab, "32 m box") == "32 m box|32,600|550|"
 }
+
+test "a limit that isn't applied yet is still there after a look at the plan" {
+  tab = open_tab("/")
+  tab.click("Tolerances")
+  tab.type("Bearing limit", "5")
+  tab.click("Plan")
+  tab.click("Tolerances")
+  expect tab.value("Bearing limit") == "5" and tab.is_visible("Not applied yet.")
+}

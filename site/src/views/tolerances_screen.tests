@@ -1,4 +1,5 @@
 import test_tabs { css, open_tab, role }
+import ../desk { Screen }
 import ../page_helpers { joined, table_row }
 
 with test_tabs
@@ -63,4 +64,23 @@ test "a limit that isn't applied yet is still there after a look at the plan" {
   tab.click("Plan")
   tab.click("Tolerances")
   expect tab.value("Bearing limit") == "5" and tab.is_visible("Not applied yet.")
+}
+
+test "every other screen says that a setting is waiting, until it's applied" {
+  set_time_limit(2m)
+  field = settings.setting_fields[each(0..4)]
+  screen = Screen.all.filter(it => it is not :tolerances)[each(0..5)]
+  waiting = "What you typed under Tolerances isn't applied yet."
+  tab = open_tab("/")
+  tab.click("Tolerances")
+  tab.type(field.label, "100")
+  tab.click(screen.label)
+  expect tab.is_visible(waiting)
+  tab.click("Tolerances")
+  expect tab.value(field.label) == "100"
+  tab.click("Apply")
+  tab.click(screen.label)
+  expect not tab.is_visible(waiting)
+  tab.click("Undo")
+  expect not tab.is_visible(waiting)
 }

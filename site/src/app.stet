@@ -80,6 +80,11 @@ view Page() {
         "This browser couldn't save your changes. Save the project to a file."
       </p>
     }
+    if tolerances_screen.is_waiting and desk.screen is not :tolerances {
+      <p class="alert warning" role="status">
+        "What you typed under Tolerances isn't applied yet."
+      </p>
+    }
     <tabs.Tabs
       id="screens"
       class="screens"

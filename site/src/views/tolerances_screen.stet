@@ -2,7 +2,6 @@
 import fields
 import extra/data_table { column }
 import ../dialogs
-import ../entry/row { Row }
 import ../entry/settings
 import ../notation
 import ../store
@@ -12,8 +11,21 @@ import ./sheet_panel { EditButton, SheetPanel }
 data Line { name: Text, length: Int, inset: Int }
 Line is fields.Fields
 
+live saved = settings.as_row(store.records)
+
+// What's typed is kept outside the form, so that it outlasts a look at another screen.
+var draft = copy @saved
+var problem: Text? = none
+pub live is_waiting = @draft != @saved
+
+// An undo, another tab or another project can change what's saved.
+task follow_saved {
+  restart on @saved
+
+  (@draft, @problem) = (@saved, none)
+}
+
 pub view TolerancesScreen() {
-  live saved = settings.as_row(store.records)
   live lines =
     store.records.kinds.map(it => Line { name: it.name, length: it.length, inset: it.inset })
   live columns = [
@@ -27,7 +39,7 @@ pub view TolerancesScreen() {
   })
 
   <div class="tolerances">
-    <SettingsForm saved={@saved}/>
+    <SettingsForm/>
     <SheetPanel
       sheet={:kinds}
       title="Girder types"
@@ -50,17 +62,7 @@ pub view TolerancesScreen() {
   </div>
 }
 
-view SettingsForm(saved: Row) {
-  var draft = copy saved
-  var problem: Text? = none
-
-  // An undo or another tab can change what's saved while the form is showing.
-  task follow_saved {
-    restart on saved
-
-    (@draft, @problem) = (saved, none)
-  }
-
+view SettingsForm() {
   fn save() {
     dialogs.enter(records => settings.put(edit records, @draft)) catch refusal {
       @problem = refusal.reason
@@ -84,9 +86,9 @@ view SettingsForm(saved: Row) {
       if @problem is some(reason) { <p class="alert danger" role="alert">{reason}</p> }
       <footer>
         <span class="muted" role="status">
-          if @draft == saved { "These are in force." } else { "Not applied yet." }
+          if @is_waiting { "Not applied yet." } else { "These are in force." }
         </span>
-        <button class="primary" disabled={@draft == saved}>"Apply"</button>
+        <button class="primary" disabled={not @is_waiting}>"Apply"</button>
       </footer>
     </form>
   </section>

@@ -79,3 +79,19 @@ test "an import warns that a misspelled pier would split a span" {
   expect joined(tab, "dialog .warning")
     == "This removes P3–P4, with any date, intended girder and pin."
 }
+
+test "a mark that a spreadsheet would turn into a number or a date is downloaded as text" {
+  mark = each("007", "3-4", "12E3")
+  tab = open_import("Girders")
+  tab.paste("Rows", "{mark},24 m box,24604,{in_days(0)}")
+  tab.click("Import these")
+  tab.click("Export")
+  tab.click("Erection order")
+  tab.click("Download CSV")
+  expect tab.downloads().map(file => file.text().contains("'{mark}")) == [true, true]
+
+  tab.click("Girders")
+  tab.click("Import…")
+  tab.paste("Rows", tab.downloads()[0].text())
+  expect joined(tab, ".preview") == "0 new, 0 changed, 16 unchanged."
+}

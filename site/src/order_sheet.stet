@@ -130,7 +130,7 @@ const csv_headings: List<Text> = [
 
 // Each figure has a cell of its own, so that a spreadsheet takes it as a number.
 pub fn to_csv(lines: [Line]) -> Text {
-  var out = csv.Writer.for_people(',')
+  var out = csv.Writer.for_people(',', columns: [:general, :general, :words, :words])
   out.write_row(csv_headings)
   for it in lines {
     out.write_row(

@@ -11,12 +11,17 @@ import ./sheets { Sheet }
 const around_unit = ascii_set(" ,()")
 
 pub fn write(sheet: Sheet, records: Records) -> Text {
-  var out = csv.Writer.for_people(',')
+  var out = csv.Writer.for_people(',', columns: sheet.fields().map(format_of))
   out.write_row(sheet.fields().map(field => "{field.label}"))
   for _, row in sheet.rows(records) { out.write_row(sheet.fields().map(field => row.raw(field))) }
 
   // Excel needs this mark to read the file as UTF-8.
   "\u{feff}{out.take_text()}"
+}
+
+// A spreadsheet would otherwise make a number of a name such as 007, and a date of 3-4.
+fn format_of(field: Field) -> csv.ColumnFormat {
+  if field is :pier | :from_pier | :mark | :intended | :erected | :kind { :words } else { :general }
 }
 
 // `ignored` has the headings that aren't the sheet's.

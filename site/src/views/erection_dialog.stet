@@ -4,8 +4,8 @@ import ../entry/erection { proposal }
 import ../notation
 import ../rules/advice
 import ../rules/fit
-import ../rules/plan { Plan }
 import ../rules/project { Project }
+import ../rules/records { Records }
 import ../store
 import ../words
 import ./entry_dialog { EntryDialog }
@@ -17,11 +17,11 @@ pub view ErectionDialog(span: Size, on.close) {
   var date: Date? = min(store.records.spans[span].date, @today)
   var problem: Text? = none
 
-  live warning = warning_for(store.plan, span, @mark, @shift, @date, @today)
+  live warning = warning_for(store.records, span, @mark, @shift, @date, @today)
 
   fn record() {
     store.change(
-      it => it = proposal(store.plan, span, @mark, @shift, @date, store.today())
+      it => it = proposal(store.records, span, @mark, @shift, @date, store.today())
     ) catch refusal {
       @problem = refusal.reason
       return
@@ -60,7 +60,14 @@ pub view ErectionDialog(span: Size, on.close) {
 }
 
 // There's nothing to warn of while what's entered would be refused.
-fn warning_for(plan: Plan, span: Size, mark: Str, shift: Str, date: Date?, today: Date) -> Text {
-  built = Project(proposal(plan, span, mark, shift, date, today)) catch _ { return "" }
-  words.erection_warning(plan.records, built)
+fn warning_for(
+  records: Records,
+  span: Size,
+  mark: Str,
+  shift: Str,
+  date: Date?,
+  today: Date,
+) -> Text {
+  built = Project(proposal(records, span, mark, shift, date, today)) catch _ { return "" }
+  words.erection_warning(records, built)
 }

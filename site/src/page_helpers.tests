@@ -1,7 +1,8 @@
 import json
 import test_tabs { BrowserTab, css, open_tab }
 import time { Date }
-import ./rules/records { Records }
+import ./rules/records { Chainage, Girder, Length, Pier, Records, Span }
+import ./sample
 
 // A tab in a browser that has this project saved.
 pub fn open_project(records: Records, browser: Str = "tab") -> BrowserTab {
@@ -23,4 +24,37 @@ pub fn in_days(days: Int) -> Date {
 pub fn table_row(tab: BrowserTab, first: Str) -> Text {
   rows = tab.texts(css("tbody td")).chunks(tab.count(css("thead th"))).map(cells => cells.join("|"))
   rows.first_where(row => row.starts_with("{first}|")) else "no such row"
+}
+
+// A line of 32 m boxes on ordinary piers, which stand just as drawn. Each span is due in so many
+// `days`. The first is meant to get G1, which has the first of the `lengths`, and so on.
+pub fn plain_line(lengths: [Length], days: [Int]) -> Records {
+  var records = Records {
+    ..sample.empty(),
+    piers: List.filled_by(days.size + 1, at => {
+      Pier {
+        name: "P{at}",
+        chainage: Chainage(1_000_000 + at * 32_700),
+        back_seat: 600,
+        ahead_seat: 600,
+      }
+    }),
+    spans: List.filled_by(days.size, at => {
+      Span { kind: sample.empty().kinds[0], date: in_days(days[at]), intended: "G{at + 1}" }
+    }),
+  }
+
+  for at, length in lengths { add_girder(edit records, "G{at + 1}", length) }
+  records
+}
+
+// It has been ready for a month.
+pub fn add_girder(edit records: Records, mark: Str, length: Length) {
+  records.girders[mark] = Girder { mark, kind: records.kinds[0], length, ready: in_days(-30) }
+}
+
+// Goes to the erection order, and reads each row's span, girder and shift.
+pub fn read_order(tab: BrowserTab) -> List<Text> {
+  tab.click("Erection order")
+  tab.texts(css(".order td")).chunks(10).map(cells => "{cells[2]} {cells[3]} {cells[5]}".trim())
 }

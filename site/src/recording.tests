@@ -1,9 +1,10 @@
 // An erection can be recorded by its dialog, or by importing its span's row.
 import test_tabs { BrowserTab, css, open_tab, wait }
-import ./page_helpers { joined, open_project }
+import ./page_helpers { joined, open_project, plain_line, read_order }
 import ./rules/fit
 import ./rules/planner { suggest }
 import ./rules/project { Project }
+import ./rules/records { Records }
 import ./rules/rough_lines { troubled_line }
 
 with test_tabs
@@ -61,4 +62,42 @@ test "the dialog and an import give the same warning, and save the same project"
   pasted.click("Import these")
   expect typed.count(css(".bay.tone-erected")) == records.erected_count() + 1
   expect pasted.stored(:unsent, "project") == typed.stored(:unsent, "project")
+}
+
+type Way = dialog | pasted
+
+fn record_centred(tab: BrowserTab, way: Way, span: Size, mark: Str) {
+  if way is :pasted {
+    paste_erection(tab, span, mark, 0)
+    return tab.click("Import these")
+  }
+
+  tab.click("Plan")
+  tab.click("Span P{span}–P{span + 1}")
+  tab.click("Record as erected…")
+  tab.type("Girder erected", mark)
+  tab.type("Shift as built, mm", "0")
+  tab.click("Record for good")
+}
+
+// G1 fits nowhere. Once two girders are up, G4 could serve either of the spans that are left.
+fn line_short_of_a_girder() -> Records {
+  var records = plain_line([32_515, 32_600, 32_570, 32_600], [-4, -3, -2, -1])
+  records.piers[2].chainage = 1_065_355
+  records.piers[3].chainage = 1_098_055
+  records.piers[4].chainage = 1_130_785
+  records
+}
+
+test "the next span keeps its girder while the crew erects just as ordered" {
+  way = each(Way.dialog, Way.pasted)
+  tab = open_project(line_short_of_a_girder())
+  order: List<Text> = ["P0–P1 G2 centred", "P1–P2 G3 centred", "P2–P3 G4 centred", "P3–P4 HOLD"]
+  expect read_order(tab) == order
+  record_centred(tab, way, 0, "G2")
+  expect read_order(tab) == order[1..]
+  record_centred(tab, way, 1, "G3")
+  expect read_order(tab) == order[2..]
+  tab.reload()
+  expect read_order(tab) == order[2..]
 }

@@ -46,6 +46,7 @@ pub live selected: Size? = if @chosen is some(span) and span < @statuses.size {
 fn plan_with(tried: Trial, saved: Plan) -> Plan {
   var records = copy saved.records
   decisions.pin(edit records, saved, tried.span, tried.mark, tried.shift)
+  decisions.go_on_from(edit records, saved)
   planner.suggest(Project(records) catch _ { panic("only girders that can serve are offered") })
 }
 

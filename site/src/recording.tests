@@ -1,6 +1,6 @@
 // An erection can be recorded by its dialog, or by importing its span's row.
 import test_tabs { BrowserTab, css, open_tab, wait }
-import ./page_helpers { joined, open_project, plain_line, read_order }
+import ./page_helpers { in_days, joined, open_project, plain_line, read_order }
 import ./rules/fit
 import ./rules/planner { suggest }
 import ./rules/project { Project }
@@ -100,4 +100,15 @@ test "the next span keeps its girder while the crew erects just as ordered" {
   expect read_order(tab) == order[2..]
   tab.reload()
   expect read_order(tab) == order[2..]
+}
+
+test "the next span still keeps its girder when the yard enters another that's no use" {
+  tab = open_project(line_short_of_a_girder())
+  record_centred(tab, :dialog, 0, "G2")
+  record_centred(tab, :dialog, 1, "G3")
+  tab.click("Girders")
+  tab.click("Import…")
+  tab.paste("Rows", "S1,24 m box,24600,{in_days(0)}")
+  tab.click("Import these")
+  expect read_order(tab) == ["P2–P3 G4 centred", "P3–P4 HOLD"]
 }

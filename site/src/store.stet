@@ -92,7 +92,7 @@ pub fn change(make_change: fn(edit Records) fails Refusal) fails Refusal {
 
   // However an erection is entered, the rest of the line goes on from the plan that it was part of.
   erects = next.erected_count() > before.erected_count()
-  if erects { decisions.remember(edit next, @plan) }
+  if erects or before.is_on_plan { decisions.go_on_from(edit next, @plan) }
   save(next)
 
   // The project would refuse to go back to a time before an erection, so that isn't offered.

@@ -3,9 +3,10 @@
 import time { Date }
 import ./advice
 import ./fit
+import ./order
 import ./plan { Plan }
 import ./project { Refusal }
-import ./records { Records, Shift, Span }
+import ./records { Pier, Records, Shift, Span }
 import ./survey
 
 pub fn pin(edit records: Records, plan: Plan, span: Size, mark: Str, shift: Shift) {
@@ -74,4 +75,53 @@ pub fn erect(edit records: Records, span: Size, mark: Str, shift: Shift, date: D
 // of it is accepted. It's given these to go on from.
 pub fn remember(edit records: Records, plan: Plan) {
   for span, placed in plan.layout { records.spans[span].last_planned = placed?.girder.mark }
+}
+
+// Notes what the search will need to know of the plan that a change was made to. `records` has the
+// change, which may be of any kind.
+pub fn go_on_from(edit records: Records, plan: Plan) {
+  erects = records.erected_count() > plan.records.erected_count()
+  if erects {
+    remember(edit records, plan)
+    for span, placed in order.as_ordered(plan) {
+      records.spans[span].was_released = placed is not none
+    }
+  }
+
+  records.is_on_plan = (erects or plan.records.is_on_plan) and follows(records, plan)
+}
+
+// Whether a change does no more than pin or erect girders where the plan has them, or correct
+// names. A girder is known here by its place in the yard's list, which a new mark doesn't change.
+fn follows(after: Records, plan: Plan) -> Bool {
+  before = plan.records
+  if not has_same_figures(before, after) { return false }
+  for at, span in after.spans {
+    was = before.spans[at]
+    is_same = if fit.decided_placement(after, at) is some(placement) {
+      placement.start == plan.layout[at]?.start
+        and listed_at(after, placement.girder.mark)
+          == listed_at(before, plan.layout[at]?.girder.mark)
+    } else {
+      was.decision is :open
+        and span.date == was.date
+        and listed_at(after, span.intended) == listed_at(before, was.intended)
+    }
+
+    if not is_same { return false }
+  }
+
+  true
+}
+
+fn listed_at(records: Records, mark: Text?) -> Int? { records.girders.position(try mark) }
+
+fn has_same_figures(one: Records, other: Records) -> Bool {
+  one.tolerances == other.tolerances
+    and one.piers.map(it => Pier { ..it, name: "" })
+      == other.piers.map(it => Pier { ..it, name: "" })
+    and one.spans.map(it => (one.kinds.find(it.kind), it.kind.inset))
+      == other.spans.map(it => (other.kinds.find(it.kind), it.kind.inset))
+    and one.girders.map((_, it) => (one.kinds.find(it.kind), it.length, it.ready))
+      == other.girders.map((_, it) => (other.kinds.find(it.kind), it.length, it.ready))
 }

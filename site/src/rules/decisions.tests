@@ -1,19 +1,27 @@
 import random
-import ./fixtures { march }
+import ./edits
+import ./fixtures { line, march }
 import ./long_model { SpanCount }
 import ./order
 import ./planner { suggest }
 import ./project { Project }
+import ./records { Girder, Kind }
 import ./rough_lines { troubled_line }
 
-// The plan once a span's girder has been recorded just as it's planned, as the page would do it.
+// The plan that follows a change, as the page would make it.
+fn after(plan: Plan, make_change: fn(edit Records) fails Refusal) -> Plan {
+  var records = copy plan.records
+  make_change(edit records)
+  go_on_from(edit records, plan)
+  suggest(Project(records))
+}
+
+// The span's girder is recorded just as it's planned.
 fn after_erecting(plan: Plan, span: Size) -> Plan {
   placement = plan.layout[span] else panic("the span has a girder")
   shift = Shift(fit.shift_of(plan.records, span, placement))
-  var records = copy plan.records
-  erect(edit records, span, placement.girder.mark, shift, records.spans[span].date, march(99))
-  remember(edit records, plan)
-  suggest(Project(records))
+  date = plan.records.spans[span].date
+  after(plan, records => erect(edit records, span, placement.girder.mark, shift, date, march(99)))
 }
 
 // Erects all that the order releases, in any sequence, and holds each order to the one before.
@@ -44,4 +52,35 @@ test "erecting as ordered holds no span, and moves no girder unless that does so
 ) {
   set_time_limit(2m)
   expect_steady_order(troubled_line(seed, count), seed)
+}
+
+test "a plan that the crew is working to outlasts a corrected name, and pins that agree with it" {
+  plan = after_erecting(suggest(Project(troubled_line(99, 8))), 0)
+
+  // Left to itself, the search would now change this plan for one with fewer swaps.
+  expect suggest(Project(Records { ..plan.records, is_on_plan: false })).layout != plan.layout
+
+  (change, span) = (each(0..5), each(1..8))
+  placement = plan.layout[span] else return
+  if plan.records.spans[span].decision is not :open { return }
+  (mark, kind) = (placement.girder.mark, placement.girder.kind)
+  next = after(plan, records => match change {
+    0 => records.title = "Renamed"
+    1 => records.piers[span].name = "NEW"
+    2 => edits.put_girder(edit records, mark, Girder { ..placement.girder, mark: "NEW" })
+    3 => edits.put_kind(edit records, kind.name, Kind { ..kind, name: "New" })
+    else => pin(edit records, plan, span, mark, Shift(fit.shift_of(records, span, placement)))
+  })
+
+  expect next.layout.map(it => (it?.start, it?.girder.length))
+    == plan.layout.map(it => (it?.start, it?.girder.length))
+}
+
+test "new facts still end a swap that isn't needed, after a girder has gone up as ordered" {
+  var records = line([0, 0, 0, 60])
+  records.girders["G1"].ready = march(12)
+  plan = after_erecting(suggest(Project(records)), 0)
+  expect plan.layout.map(it => it?.girder.mark) == ["G0", "G2", "G1", none]
+  next = after(plan, it => it.girders["G1"].ready = march(1))
+  expect next.layout.map(it => it?.girder.mark) == ["G0", "G1", "G2", none]
 }

@@ -10,6 +10,7 @@ pub data Step { span: Size, date: Date, placement: Placement? }
 // The line as it will stand once the crew has done all that the order says.
 pub fn as_ordered(plan: Plan) -> Layout {
   spec spans = plan.records.spans
+  claim never panics
   claim result.size == spans.size
 
   // Each girder that goes up is the plan's. It's in tolerance there, and also among just the

@@ -91,9 +91,43 @@ pub spec fn is_as_intended(records: Records, fixed: [Placement?], layout: [Place
   }
 }
 
+// The layout is in tolerance, and each span that isn't fixed has what was last planned for it.
+pub spec fn is_as_last_planned(
+  records: Records,
+  fixed: [Placement?],
+  layout: [Placement?],
+) -> Bool {
+  is_arrangement(records, fixed, layout) and every span in 0..fixed.size {
+    if fixed[span] is none {
+      layout[span]?.girder.mark == records.spans[span].last_planned
+        and if layout[span] is some(Placement { girder, .. }) {
+          is_free_for(records, fixed, girder, span)
+            and every earlier in 0..span { layout[earlier]?.girder.mark != girder.mark }
+        }
+    }
+  }
+}
+
+// No span is left empty that has room for a girder that's free and unused.
+pub spec fn Pairing.leaves_no_room(self, records: Records, fixed: [Placement?]) -> Bool {
+  require @chain.is_on(records, fixed)
+
+  every span in 0..fixed.size {
+    every _, girder in records.girders {
+      if fixed[span] is none
+          and @girder(span) is none
+          and is_free_for(records, fixed, girder, span)
+          and @chain.rooms[span].holds(girder.length) {
+        any other in 0..fixed.size { @girder(other) == girder }
+      }
+    }
+  }
+}
+
 // `fixed` has the girders that are pinned or erected. The search is run from the intended pairings,
-// and again from those that were last planned, which are kept unless the first does better.
-pub fn pair_up(records: Records, fixed: [Placement?]) -> Pairing {
+// and again from those that were last planned, which are kept unless the first does better. With
+// `keeps_last`, no span gives up the girder that was last planned for it.
+pub fn pair_up(records: Records, fixed: [Placement?], keeps_last: Bool = false) -> Pairing {
   require fixed.size == records.spans.size
   proved require every mark, girder in records.girders { girder.mark == mark }
   claim result.chain.is_on(records, fixed)
@@ -115,23 +149,21 @@ pub fn pair_up(records: Records, fixed: [Placement?]) -> Pairing {
     }
   }
 
-  // No span is left empty that has room for a girder that's free and unused.
-  claim every span in 0..fixed.size {
-    every _, girder in records.girders {
-      if fixed[span] is none
-          and result.girder(span) is none
-          and is_free_for(records, fixed, girder, span)
-          and result.chain.rooms[span].holds(girder.length) {
-        any other in 0..fixed.size { result.girder(other) == girder }
+  claim result.leaves_no_room(records, fixed)
+
+  // If the intended girders could all be in tolerance, they're the ones that are chosen.
+  claim every layout: Layout {
+    if not keeps_last and is_as_intended(records, fixed, layout) {
+      every span in 0..fixed.size {
+        fixed[span] is not none or result.girder(span) == layout[span]?.girder
       }
     }
   }
 
-  // If the intended girders could all be in tolerance, they're the ones that are chosen.
   claim every layout: Layout {
-    if is_as_intended(records, fixed, layout) {
+    if keeps_last and is_as_last_planned(records, fixed, layout) {
       every span in 0..fixed.size {
-        fixed[span] is not none or result.girder(span) == layout[span]?.girder
+        if fixed[span] is none and layout[span] is some(kept) { result.girder(span) == kept.girder }
       }
     }
   }
@@ -145,13 +177,40 @@ pub fn pair_up(records: Records, fixed: [Placement?]) -> Pairing {
     intentions_can_be_met(fresh, records, fixed, layout)
   }
 
+  prove every layout: Layout {
+    if is_as_last_planned(records, fixed, layout) {
+      fresh.can_reach(fresh.last_planned()) and fresh.remembers(fixed, layout)
+    }
+  } by {
+    last_plan_can_be_kept(fresh, records, fixed, layout)
+  }
+
   var resumed = copy fresh
+  resumed.restore(resumed.needs.map(need => need.last_planned))
+  if keeps_last {
+    resumed.use_spares()
+    return resumed
+  }
+
   fresh.complete()
   if resumed.needs.all(need => need.last_planned is none) { return fresh }
 
-  resumed.restore(resumed.needs.map(need => need.last_planned))
   resumed.complete()
-  if fresh.shortcomings() < resumed.shortcomings() { fresh } else { resumed }
+  if fresh.is_better_than(resumed, records) { fresh } else { resumed }
+}
+
+fn Pairing.is_better_than(self, other: Pairing, records: Records) -> Bool {
+  proved require other.needs == @needs and records.spans.size == @needs.size
+  claim if @is_all_content() { result or other.is_all_content() }
+
+  // The crew may be counting on a span that was released, so it isn't traded for another.
+  for span, girder in @girder_on {
+    if records.spans[span].was_released and girder is none and other.girder_on[span] is not none {
+      return false
+    }
+  }
+
+  @shortcomings() < other.shortcomings()
 }
 
 pub fn Pairing.girder(self, span: Size) -> Girder? { @stock[try @girder_on[span]] }
@@ -160,6 +219,7 @@ fn Pairing.new(records: Records, fixed: [Placement?]) -> Pairing {
   require fixed.size == records.spans.size
   proved require every mark, girder in records.girders { girder.mark == mark }
   claim result.is_on(records, fixed) and result.has_every_option(records, fixed)
+  claim result.knows_last_planned(records)
   claim result.knows_intended(records) and every girder in result.girder_on { girder is none }
 
   chain = Chain(records, fixed)
@@ -189,6 +249,14 @@ fn need_of(records: Records, chain: Chain, stock: [Girder], at: Size) -> Need {
     if stock[girder].mark == records.spans[at].intended {
       result.intended is some(found) and stock[found].mark == stock[girder].mark
     }
+  }
+
+  claim every girder in result.options {
+    if stock[girder].mark == records.spans[at].last_planned { result.last_planned is not none }
+  }
+
+  claim if result.last_planned is some(found) {
+    stock[found].mark == records.spans[at].last_planned
   }
 
   claim every index, girder in stock {
@@ -232,11 +300,31 @@ fn Pairing.complete(edit self) {
   }
 }
 
+// Fills what it can without moving any girder.
+fn Pairing.use_spares(edit self) {
+  claim every span, girder in @girder_on { girder is not none or @has_no_spare_for(span) }
+  claim every span, girder in old @girder_on { girder is none or @girder_on[span] == girder }
+
+  loop {
+    var has_changed = false
+    for span in 0..@needs.size {
+      invariant has_changed
+        or every at in 0..span { @girder_on[at] is not none or @has_no_spare_for(at) }
+
+      if @girder_on[span] is not none { continue }
+      @put(span, @spares_for(span).first_where(it => @has_room(span, it)) else continue)
+      has_changed = true
+    }
+
+    if not has_changed { return }
+  }
+}
+
 // How many spans are empty, and then how many have a girder that wasn't intended for them.
 fn Pairing.shortcomings(self) -> (Int, Int) {
   spec hopeless = @needs.count(need => need.options.is_empty())
   claim result.0 >= hopeless and result.1 >= 0
-  claim (result == (hopeless, 0)) == every span in 0..@needs.size { @is_content(span) }
+  claim (result == (hopeless, 0)) == @is_all_content()
 
   var empty = 0, changed = 0
   for span, girder in @girder_on {

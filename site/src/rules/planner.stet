@@ -1,19 +1,25 @@
 // Puts the search together: first which girder goes where, and then how far each is shifted.
 import ./chain
 import ./fit { Placement }
+import ./order
 import ./pairing
-import ./plan { Plan }
+import ./plan { Plan, is_in_tolerance }
 import ./project { Project }
 import ./records { Position }
 import ./shifts
 
+part proofs/planner
+
 pub fn suggest(project: Project) -> Plan {
   claim result.records == project.records
 
-  // If any plan that keeps the rules has every intended girder, so does this one.
+  // If any plan that keeps the rules has every intended girder, so does this one, unless the crew
+  // is working to a plan and the intended girders would put one of its spans on hold.
   claim every other: Plan {
     if identical(other.records, project.records) and is_as_intended(other) {
       is_as_intended(result)
+        or (project.records.is_on_plan
+          and releases_more(result, search(project, keeps_last: false)))
     }
   }
 
@@ -25,12 +31,110 @@ pub fn suggest(project: Project) -> Plan {
     }
   }
 
+  // While the crew is working to a plan, a span that it released stays released. Beside a pin
+  // that's out of tolerance that also depends on the shifts, which this doesn't cover.
+  claim every last: Plan {
+    if project.records.is_on_plan
+        and identical(last.records, project.records)
+        and is_as_last_planned(last) {
+      every span, placed in last.layout {
+        if placed is not none and not is_near_bad_pin(last, span) {
+          order.as_ordered(result)[span] is not none
+        }
+      }
+    }
+  }
+
+  // Nor does any span lose its girder, unless that releases another or brings the intended ones
+  // back.
+  claim every last: Plan {
+    if project.records.is_on_plan
+        and identical(last.records, project.records)
+        and is_as_last_planned(last) {
+      has_all_of(result, last)
+        or is_as_intended(result)
+        or releases_more(result, search(project, keeps_last: true))
+    }
+  }
+
+  found = search(project, keeps_last: false)
+  proof girders_keep_spans_released(found)
+  if not project.records.is_on_plan or has_last_girders(found) { return found }
+
+  // The crew is working to the last plan, so it stands unless there's a reason to change it.
+  kept = search(project, keeps_last: true)
+  proof girders_keep_spans_released(kept)
+  if releases_more(kept, found) { return kept }
+  if releases_more(found, kept) or has_intended_girders(found) { found } else { kept }
+}
+
+fn has_last_girders(plan: Plan) -> Bool {
+  claim if result { is_as_last_planned(plan) }
+
+  plan.layout.map(placed => placed?.girder.mark)
+    == plan.records.spans.map(span => span.last_planned)
+}
+
+// The first plan's order releases a span that the second's holds.
+fn releases_more(plan: Plan, other: Plan) -> Bool {
+  require plan.layout.size == other.layout.size
+  claim result == any span, placed in order.as_ordered(plan) {
+    placed is not none and order.as_ordered(other)[span] is none
+  }
+
+  (ordered, others) = (order.as_ordered(plan), order.as_ordered(other))
+  for span, placed in ordered {
+    if placed is not none and others[span] is none { return true }
+  }
+
+  false
+}
+
+fn has_intended_girders(plan: Plan) -> Bool {
+  claim result == is_as_intended(plan)
+
+  for at, span in plan.records.spans {
+    if span.decision is not :open { continue }
+    placement = plan.layout[at] else return false
+    if placement.girder.mark != span.intended { return false }
+  }
+
+  true
+}
+
+fn search(project: Project, keeps_last: Bool) -> Plan {
+  claim identical(result.records, project.records)
+
+  claim every other: Plan {
+    if not keeps_last and identical(other.records, project.records) and is_as_intended(other) {
+      is_as_intended(result)
+    }
+  }
+
+  claim every other: Plan {
+    if identical(other.records, project.records) and has_all_of(other, result) {
+      has_all_of(result, other)
+    }
+  }
+
+  claim every last: Plan {
+    if keeps_last and identical(last.records, project.records) and is_as_last_planned(last) {
+      has_all_of(result, last)
+    }
+  }
+
   // The plan checks each placement, and never has to refuse one.
   claim Plan.offer never returned false
 
   records = project.records
   var plan = Plan(project)
-  pairs = pairing.pair_up(records, plan.layout)
+  prove every other: Plan {
+    if identical(other.records, records) { is_known_to_search(other, plan.layout) }
+  } by {
+    plan_is_known_to_search(other, plan)
+  }
+
+  pairs = pairing.pair_up(records, plan.layout, keeps_last: keeps_last)
   starts = shifts.choose_starts(pairs.chain, span => {
     fit.centred_start(records, span, pairs.girder(span) else panic("the span is in the chain"))
   })
@@ -52,26 +156,8 @@ pub fn suggest(project: Project) -> Plan {
     }
   }
 
-  prove every other: Plan {
-    if identical(other.records, project.records) and has_all_of(other, plan) {
-      has_all_of(plan, other)
-    }
-  } by {
-    prove chain.is_arrangement(records, fixed, other.layout)
-    chain.arrangement_lies_well(pairs.chain, records, fixed, other.layout)
-    chain.rooms_allow(
-      pairs.chain,
-      chain.free_lengths(fixed, other.layout),
-      chain.free_starts(fixed, other.layout),
-    )
-  }
-
-  prove every other: Plan {
-    if identical(other.records, project.records) and is_as_intended(other) {
-      pairing.is_as_intended(records, fixed, other.layout)
-    }
-  }
-
+  prove has_chosen(plan, pairs, fixed)
+  proof nothing_more_fits(plan, pairs, fixed)
   plan
 }
 
@@ -81,6 +167,21 @@ spec fn is_as_intended(plan: Plan) -> Bool {
     if span.decision is :open {
       plan.layout[at] is some(placement) and placement.girder.mark == span.intended
     }
+  }
+}
+
+spec fn is_as_last_planned(plan: Plan) -> Bool {
+  every at, span in plan.records.spans {
+    if span.decision is :open { plan.layout[at]?.girder.mark == span.last_planned }
+  }
+}
+
+// The span, or one beside it, has a pin that's out of tolerance.
+spec fn is_near_bad_pin(plan: Plan, span: Size) -> Bool {
+  any at, other in plan.records.spans {
+    span - 1 <= at <= span + 1
+      and other.decision is :pinned(_, _)
+      and not is_in_tolerance(plan.records, plan.layout, at)
   }
 }
 

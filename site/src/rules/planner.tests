@@ -137,3 +137,15 @@ test "correcting a spare's mark doesn't send it to another span" {
   edits.put_girder(edit records, "A", girder("A1", 0))
   expect summary(records) == "A1 G1 B"
 }
+
+// G1 is pinned off its seat, and the short G0 could close their joint only with it lying there.
+test "intended girders don't come back if that would hold a span that the crew has been given" {
+  var records = line([-40, 0])
+  records.piers[1].back_seat += 20
+  records.spans[1].decision = :pinned("G1", -20)
+  records.girders["S"] = girder("S", -10)
+  (records.spans[0].last_planned, records.spans[1].last_planned) = ("S", "G1")
+  expect summary(records).starts_with("G0")
+  records.is_on_plan = true
+  expect summary(records).starts_with("S")
+}

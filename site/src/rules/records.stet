@@ -48,6 +48,8 @@ pub data Span {
   decision: Decision = :open,
   // The girder that the plan had here when the latest decision was made, on any span.
   last_planned: Text? = none,
+  // Whether the order released this span when the latest erection was recorded.
+  was_released: Bool = false,
 }
 
 // Span 0 lies between piers 0 and 1, and so on. Girders are kept under their marks.
@@ -58,6 +60,9 @@ pub data Records {
   piers: List<Pier> = [],
   spans: List<Span> = [],
   girders: Map<Text, Girder> = Map(),
+  // A girder has gone up just as it was last planned, and nothing since has departed from that
+  // plan.
+  is_on_plan: Bool = false,
 } where spans.size == max(piers.size - 1, 0)
 
 pub Records is Json

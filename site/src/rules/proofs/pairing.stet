@@ -57,6 +57,19 @@ spec fn Pairing.knows_intended(self, records: Records) -> Bool {
   }
 }
 
+// The same for the girder that was last planned, and no other was taken for it.
+spec fn Pairing.knows_last_planned(self, records: Records) -> Bool {
+  @needs.size == records.spans.size and every span, need in @needs {
+    if need.last_planned is some(found) {
+      found < @stock.size and @stock[found].mark == records.spans[span].last_planned
+    } else {
+      every girder in need.options {
+        girder < @stock.size and @stock[girder].mark != records.spans[span].last_planned
+      }
+    }
+  }
+}
+
 // These spans are empty, and none is listed twice.
 spec fn Pairing.are_empty(self, holes: [Size]) -> Bool {
   every later, span in holes {
@@ -82,6 +95,8 @@ spec fn Pairing.has_no_spare_for(self, span: Size) -> Bool {
 }
 
 spec fn Pairing.intended(self) -> [Size?] { @needs.map(need => need.intended) }
+
+spec fn Pairing.last_planned(self) -> [Size?] { @needs.map(need => need.last_planned) }
 
 spec fn Pairing.lengths_of(self, girders: [Size?]) -> [Int?] {
   girders.map(it => if it is some(girder) and girder < @stock.size {
@@ -114,6 +129,10 @@ spec fn Pairing.is_content(self, span: Size) -> Bool {
 
   need = @needs[span]
   need.options.is_empty() or (need.intended is not none and @girder_on[span] == need.intended)
+}
+
+spec fn Pairing.is_all_content(self) -> Bool {
+  every span in 0..@needs.size { @is_content(span) }
 }
 
 // The layout's girders are the intended ones.
@@ -150,6 +169,44 @@ proof fn intentions_can_be_met(
 
   prove pairing.intends(fixed, layout)
   prove pairing.lengths_of(pairing.intended()) == free_lengths(fixed, layout)
+}
+
+// The layout's girders are those that were last planned.
+spec fn Pairing.remembers(self, fixed: [Placement?], layout: [Placement?]) -> Bool {
+  @needs.size == fixed.size and layout.size == fixed.size and every span, need in @needs {
+    if fixed[span] is none and layout[span] is some(placement) {
+      need.last_planned is some(girder)
+        and girder < @stock.size
+        and @stock[girder] == placement.girder
+    } else {
+      need.last_planned is none
+    }
+  }
+}
+
+proof fn last_plan_can_be_kept(
+  pairing: Pairing,
+  records: Records,
+  fixed: [Placement?],
+  layout: [Placement?],
+) {
+  require pairing.is_on(records, fixed),
+    pairing.has_every_option(records, fixed),
+    pairing.knows_last_planned(records)
+  require every girder in pairing.girder_on { girder is none }
+  require is_as_last_planned(records, fixed, layout)
+  claim pairing.remembers(fixed, layout)
+  claim pairing.can_reach(pairing.last_planned())
+
+  arrangement_lies_well(pairing.chain, records, fixed, layout)
+  prove every span in 0..fixed.size {
+    if fixed[span] is none and layout[span] is some(placement) {
+      pairing.chain.bare_rooms[span].holds(placement.girder.length)
+    }
+  }
+
+  prove pairing.remembers(fixed, layout)
+  prove pairing.lengths_of(pairing.last_planned()) == free_lengths(fixed, layout)
 }
 
 proof fn wanted_have_room(pairing: Pairing, wanted: [Size?]) {

@@ -1,0 +1,102 @@
+// What the plan's claims rest on.
+part of planner
+
+// What's said here of a plan, in the words of the search's own claims.
+spec fn is_known_to_search(plan: Plan, fixed: [Placement?]) -> Bool {
+  chain.is_arrangement(plan.records, fixed, plan.layout)
+    and (not is_as_intended(plan) or pairing.is_as_intended(plan.records, fixed, plan.layout))
+    and (not is_as_last_planned(plan)
+      or pairing.is_as_last_planned(plan.records, fixed, plan.layout))
+}
+
+// `bare` has just the girders that are pinned or erected.
+proof fn plan_is_known_to_search(plan: Plan, bare: Plan) {
+  require identical(plan.records, bare.records)
+  require every at, span in bare.records.spans {
+    span.decision is not :open or bare.layout[at] is none
+  }
+
+  claim is_known_to_search(plan, bare.layout)
+
+  prove every span, placed in bare.layout { placed is none or plan.layout[span] == placed }
+  prove chain.is_arrangement(plan.records, bare.layout, plan.layout)
+  prove every span, placed in plan.layout {
+    if bare.layout[span] is none and placed is some(placement) {
+      pairing.is_free_for(plan.records, bare.layout, placement.girder, span)
+    }
+  }
+}
+
+// The plan has the girders that the search chose, between those that are fixed.
+spec fn has_chosen(plan: Plan, pairs: pairing.Pairing, fixed: [Placement?]) -> Bool {
+  pairs.chain.is_on(plan.records, fixed) and every span, placed in plan.layout {
+    if fixed[span] is none {
+      placed?.girder == pairs.girder(span) and pairs.chain.lengths[span] == placed?.girder.length
+    } else {
+      placed == fixed[span] and pairs.chain.lengths[span] is none and pairs.girder(span) is none
+    }
+  }
+}
+
+proof fn nothing_more_fits(plan: Plan, pairs: pairing.Pairing, fixed: [Placement?]) {
+  require has_chosen(plan, pairs, fixed), pairs.leaves_no_room(plan.records, fixed)
+  require every other: Plan {
+    if identical(other.records, plan.records) { is_known_to_search(other, fixed) }
+  }
+
+  claim every other: Plan {
+    if identical(other.records, plan.records) and has_all_of(other, plan) {
+      has_all_of(plan, other)
+    }
+  } by {
+    chain.arrangement_lies_well(pairs.chain, plan.records, fixed, other.layout)
+    chain.rooms_allow(
+      pairs.chain,
+      chain.free_lengths(fixed, other.layout),
+      chain.free_starts(fixed, other.layout),
+    )
+    prove every span, placed in other.layout {
+      if fixed[span] is none and placed is some(Placement { girder, .. }) {
+        pairs.chain.rooms[span].holds(girder.length)
+          and pairing.is_free_for(plan.records, fixed, girder, span)
+      }
+    }
+  }
+}
+
+// Away from pins that are out of tolerance, a span with a girder is released however it's shifted.
+proof fn girders_keep_spans_released(plan: Plan) {
+  claim every last: Plan {
+    if identical(last.records, plan.records) and has_all_of(plan, last) {
+      every span, placed in last.layout {
+        if placed is not none and not is_near_bad_pin(last, span) {
+          order.as_ordered(plan)[span] is not none
+        }
+      }
+    }
+  } by {
+    prove every span, placed in last.layout {
+      if placed is not none and not is_near_bad_pin(last, span) {
+        order.as_ordered(plan)[span] is not none
+      }
+    } by {
+      stays_released(last, plan, span)
+    }
+  }
+}
+
+proof fn stays_released(last: Plan, plan: Plan, span: Size) {
+  require identical(last.records, plan.records), has_all_of(plan, last)
+  require span < last.layout.size, last.layout[span] is not none, not is_near_bad_pin(last, span)
+  claim order.as_ordered(plan)[span] is not none
+
+  prove every at, it in plan.records.spans {
+    it.decision is :open or plan.layout[at] == last.layout[at]
+  }
+
+  prove every at, it in plan.records.spans {
+    if span - 1 <= at <= span + 1 and plan.layout[at] is not none {
+      it.decision is :erected(_, _) or is_in_tolerance(plan.records, plan.layout, at)
+    }
+  }
+}

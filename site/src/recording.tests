@@ -80,6 +80,9 @@ fn record_centred(tab: BrowserTab, way: Way, span: Size, mark: Str) {
   tab.click("Record for good")
 }
 
+// What the page warns of, without the button that dismisses it.
+fn notice(tab: BrowserTab) -> Text { joined(tab, "[data-kind=warning]").replace(" ×", "") }
+
 // G1 fits nowhere. Once two girders are up, G4 could serve either of the spans that are left.
 fn line_short_of_a_girder() -> Records {
   var records = plain_line([32_515, 32_600, 32_570, 32_600], [-4, -3, -2, -1])
@@ -97,7 +100,7 @@ test "the next span keeps its girder while the crew erects just as ordered" {
   record_centred(tab, way, 0, "G2")
   expect read_order(tab) == order[1..]
   record_centred(tab, way, 1, "G3")
-  expect read_order(tab) == order[2..]
+  expect read_order(tab) == order[2..] and notice(tab) == ""
   tab.reload()
   expect read_order(tab) == order[2..]
 }
@@ -111,4 +114,26 @@ test "the next span still keeps its girder when the yard enters another that's n
   tab.paste("Rows", "S1,24 m box,24600,{in_days(0)}")
   tab.click("Import these")
   expect read_order(tab) == ["P2–P3 G4 centred", "P3–P4 HOLD"]
+}
+
+test "a recording names the other spans whose girder changed" {
+  tab = open_project(plain_line([32_600, 32_600, 32_600], [-3, -2, -1]))
+  record_centred(tab, each(Way.dialog, Way.pasted), 0, "G2")
+  expect notice(tab) == "The girder or hold changed for P1–P2. Print the order again."
+  expect read_order(tab) == ["P1–P2 G1 centred", "P2–P3 G3 centred"]
+}
+
+// G1 goes up 11 mm back, which leaves a joint of 111 mm unless G2 shifts too.
+test "a recording names a span that it holds, and not one that only has to shift" {
+  var records = plain_line([32_600, 32_600, 32_600], [-3, -2, -1])
+  is_pinned = each(true, false)
+  if is_pinned { records.spans[1].decision = :pinned("G2", 0) }
+  tab = open_project(records)
+  paste_erection(tab, 0, "G1", -11)
+  tab.click("Import these")
+  if is_pinned {
+    expect notice(tab).starts_with("The girder or hold changed for P1–P2.")
+  } else {
+    expect notice(tab) == "" and read_order(tab)[0] == "P1–P2 G2 1 mm back"
+  }
 }

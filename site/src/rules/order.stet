@@ -55,6 +55,26 @@ fn without_misfits(records: Records, layout: [Placement?]) -> Layout {
   })
 }
 
+// The spans left to erect whose girder or hold isn't what it was. A shift alone doesn't count.
+pub fn changed_spans(before: Plan, after: Plan) -> List<Size> {
+  require before.layout.size == after.layout.size
+  claim every at, span in after.records.spans {
+    result.has(at) == (span.decision is not :erected(_, _)
+      and (before.layout[at]?.girder.mark != after.layout[at]?.girder.mark
+        or (as_ordered(before)[at] is none) != (as_ordered(after)[at] is none)))
+  }
+
+  (was, now) = (as_ordered(before), as_ordered(after))
+  var changed = List<Size>()
+  for at, span in after.records.spans {
+    if span.decision is :erected(_, _) { continue }
+    has_other_girder = before.layout[at]?.girder.mark != after.layout[at]?.girder.mark
+    if has_other_girder or (was[at] is none) != (now[at] is none) { changed.push(at) }
+  }
+
+  changed
+}
+
 pub fn erection_order(plan: Plan) -> List<Step> {
   spec spans = plan.records.spans
 

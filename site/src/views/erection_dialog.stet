@@ -1,5 +1,6 @@
 // Recording that a girder has gone up, which can't be taken back.
 import time { Date }
+import ../dialogs
 import ../entry/erection { proposal }
 import ../notation
 import ../rules/advice
@@ -20,7 +21,7 @@ pub view ErectionDialog(span: Size, on.close) {
   live warning = warning_for(store.records, span, @mark, @shift, @date, @today)
 
   fn record() {
-    store.change(
+    dialogs.enter(
       it => it = proposal(store.records, span, @mark, @shift, @date, store.today())
     ) catch refusal {
       @problem = refusal.reason

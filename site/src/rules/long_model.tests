@@ -4,6 +4,7 @@
 import ./decisions
 import ./edits
 import ./fit
+import ./fixtures { march }
 import ./pairing
 import ./plan { Plan }
 import ./planner
@@ -151,4 +152,38 @@ test "renaming a girder changes nothing in the plan but its mark" (
   var expected = copy layout
   expected[span] = fit.Placement { ..placement, girder: renamed }
   expect planner.suggest(Project(records)).layout == expected
+}
+
+// No girder lies on a span that it wasn't intended for, if it could serve an earlier one that's
+// empty.
+pub fn expect_spares_by_date(plan: Plan) {
+  spans = plan.records.spans
+  for empty, placed in plan.layout {
+    if placed is not none { continue }
+    for other, chosen in chosen_in(plan) {
+      spare = chosen else continue
+      if spare.mark == spans[other].intended or not spare.can_serve(spans[empty]) { continue }
+      if (spans[other].date, other) < (spans[empty].date, empty) { continue }
+      var girders = chosen_in(plan)
+      (girders[empty], girders[other]) = (spare, none)
+      expect least_cost(plan.records, girders) is none
+    }
+  }
+}
+
+test "a spare goes to the earliest span that it could serve, also once the dates have changed" (
+  seed: u64,
+  count: SpanCount,
+) {
+  var records = troubled_line(seed, count)
+  plan = planner.suggest(Project(records))
+  expect_spares_by_date(plan)
+
+  decisions.remember(edit records, plan)
+  for at, edit span in records.spans {
+    span.was_released = plan.layout[at] is not none and seed % 2 == 0
+    if span.decision is :open { span.date = march(24 - span.date.day) }
+  }
+
+  expect_spares_by_date(planner.suggest(Project(records)))
 }

@@ -1,6 +1,6 @@
 import random
 import ./edits
-import ./fixtures { line, march }
+import ./fixtures { girder, line, march }
 import ./long_model { SpanCount }
 import ./order
 import ./planner { suggest }
@@ -83,4 +83,12 @@ test "new facts still end a swap that isn't needed, after a girder has gone up a
   expect plan.layout.map(it => it?.girder.mark) == ["G0", "G2", "G1", none]
   next = after(plan, it => it.girders["G1"].ready = march(1))
   expect next.layout.map(it => it?.girder.mark) == ["G0", "G1", "G2", none]
+}
+
+test "a spare follows a change of date, after a girder has gone up as ordered" {
+  var records = line([0, 60, 0, 60])
+  records.girders["S"] = girder("S", 0)
+  plan = after_erecting(suggest(Project(records)), 0)
+  expect plan.span_of("S") == 1
+  expect after(plan, it => it.spans[1].date = march(20)).span_of("S") == 3
 }

@@ -59,9 +59,10 @@ fn without_misfits(records: Records, layout: [Placement?]) -> Layout {
 pub fn changed_spans(before: Plan, after: Plan) -> List<Size> {
   require before.layout.size == after.layout.size
   claim every at, span in after.records.spans {
-    result.has(at) == (span.decision is not :erected(_, _)
-      and (before.layout[at]?.girder.mark != after.layout[at]?.girder.mark
-        or (as_ordered(before)[at] is none) != (as_ordered(after)[at] is none)))
+    result.has(at)
+      == (span.decision is not :erected(_, _)
+        and (before.layout[at]?.girder.mark != after.layout[at]?.girder.mark
+          or (as_ordered(before)[at] is none) != (as_ordered(after)[at] is none)))
   }
 
   (was, now) = (as_ordered(before), as_ordered(after))

@@ -1,6 +1,6 @@
 // Searches for a girder for each open span. Spans keep their intended girders if shifts are enough.
-// Each of the rest, from the start of the line, gets the repair that disturbs the fewest others. A
-// repair never leaves another span empty.
+// Each of the rest, from the earliest date, gets the repair that disturbs the fewest others. A
+// repair never leaves another span empty, but a span gives up a spare to one that's due before it.
 import ./chain {
   Chain, arrangement_lies_well, free_lengths, free_starts, is_arrangement, lie_well, rooms_allow,
   rooms_follow_from_lengths,
@@ -33,6 +33,8 @@ pub type Pairing {
   pub readonly chain: Chain,
   stock: List<Girder>,
   needs: List<Need>,
+  // The spans by date, and on one date by chainage.
+  turns: List<Size>,
   // The girders that are an option for at least one span.
   usable: Set<Size>,
   girder_on: List<Size?>,
@@ -44,6 +46,9 @@ pub type Pairing {
   where needs.size == chain.rooms.size
     and girder_on.size == needs.size
     and span_under.size == stock.size
+  // Each span has a turn.
+  claim every span in @turns { span < @needs.size }
+  claim every span in 0..@needs.size { @turns.has(span) }
   // The two lists and the chain agree on where each girder is, which is among its span's options.
   claim every span, on in @girder_on {
     if on is some(girder) {
@@ -203,14 +208,24 @@ fn Pairing.is_better_than(self, other: Pairing, records: Records) -> Bool {
   proved require other.needs == @needs and records.spans.size == @needs.size
   claim if @is_all_content() { result or other.is_all_content() }
 
-  // The crew may be counting on a span that was released, so it isn't traded for another.
-  for span, girder in @girder_on {
-    if records.spans[span].was_released and girder is none and other.girder_on[span] is not none {
-      return false
-    }
+  (ours, theirs) = (@shortcomings(), other.shortcomings())
+  given_up = @turns.filter(span => @girder_on[span] is none and other.girder_on[span] is not none)
+
+  // The other's spares may have been handed out before the dates were changed.
+  if ours.0 <= theirs.0
+      and @serves_earlier_than(other)
+      and given_up.all(span => other.girder_on[span] != @needs[span].intended) {
+    return true
   }
 
-  @shortcomings() < other.shortcomings()
+  // The crew may be counting on a span that was released, so it isn't traded for fewer swaps.
+  ours < theirs and not given_up.any(span => records.spans[span].was_released)
+}
+
+// Of the spans that just one of the two fills, this one has the earliest.
+fn Pairing.serves_earlier_than(self, other: Pairing) -> Bool {
+  first = @turns.first_where(span => (@girder_on[span] is none) != (other.girder_on[span] is none))
+  first is some(span) and @girder_on[span] is not none
 }
 
 pub fn Pairing.girder(self, span: Size) -> Girder? { @stock[try @girder_on[span]] }
@@ -233,6 +248,9 @@ fn Pairing.new(records: Records, fixed: [Placement?]) -> Pairing {
     chain,
     stock,
     needs,
+    turns: List
+      .filled_by(fixed.size, span => Size(span))
+      .sorted_by(span => records.spans[span].date),
     usable: Set.of(needs.flat_map(need => need.options)),
     girder_on: fixed.map(_ => none),
     span_under: stock.map(_ => none),
@@ -282,18 +300,22 @@ fn Pairing.complete(edit self) {
   claim every span, girder in @girder_on { girder is not none or @has_no_spare_for(span) }
   claim if old @can_be_as_intended() { @girder_on == @intended() }
 
+  turns = copy @turns
+
   // A repair can free a girder or make room, so the spans that are left get another look.
   loop {
     invariant if old @can_be_as_intended() { @can_be_as_intended() }
 
     @restore(@needs.map(need => need.intended))
     var has_changed = false
-    for span in 0..@needs.size {
+    for turn, span in turns {
       invariant if old @can_be_as_intended() { @can_be_as_intended() and @girder_on == @intended() }
       invariant has_changed
-        or every at in 0..span { @girder_on[at] is not none or @has_no_spare_for(at) }
+        or every at in turns[..turn] { @girder_on[at] is not none or @has_no_spare_for(at) }
 
-      if @girder_on[span] is none and @repair(span) { has_changed = true }
+      if @girder_on[span] is none and (@repair(span) or @take_spare(span, turns[turn + 1..])) {
+        has_changed = true
+      }
     }
 
     if not has_changed { return }
@@ -378,6 +400,29 @@ fn Pairing.repair(edit self, span: Size) -> Bool {
   for lifts in 0..=most_lifts {
     if lifts == 2 { @tries_left = most_tries }
     if @fill([span], lifts) { return true }
+  }
+
+  false
+}
+
+// Moves a girder here from one of the `later` spans, the last first, if it wasn't intended for
+// that.
+fn Pairing.take_spare(edit self, span: Size, later: [Size]) -> Bool {
+  proved require @are_empty([span]) and every donor in later { donor < @needs.size }
+  claim result or has_same_girders(old self, self)
+  claim if @needs[span].options.is_empty() { not result }
+
+  for donor in reverse later {
+    girder = @girder_on[donor] else continue
+    if girder == @needs[donor].intended or not @needs[span].options.has(girder) { continue }
+    @lift(donor)
+    if @has_room(span, girder) {
+      @put(span, girder)
+      return true
+    }
+
+    @put(donor, girder)
+    proof rooms_follow_from_lengths(old @chain, @chain)
   }
 
   false

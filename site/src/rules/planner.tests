@@ -1,6 +1,6 @@
 import ./edits
 import ./fixtures { girder, line, march, short_box }
-import ./records { Records }
+import ./records { Girder, Records }
 
 // Each span's girder and shift, or "-" if it has none.
 fn summary(records: Records) -> Text {
@@ -148,4 +148,22 @@ test "intended girders don't come back if that would hold a span that the crew h
   expect summary(records).starts_with("G0")
   records.is_on_plan = true
   expect summary(records).starts_with("S")
+}
+
+// The spare isn't ready for the first span, but could free G1 for it.
+test "a spare that was remembered on a later span is used to fill an earlier one by a swap" {
+  var records = line([60, 0, 60])
+  records.girders["S"] = Girder { ..girder("S", 0), ready: march(11) }
+  (records.spans[1].last_planned, records.spans[2].last_planned) = ("G1", "S")
+  records.spans[2].was_released = each(false, true)
+  expect summary(records) == "G1 S -"
+}
+
+test "a spare stays with the plan that the crew is on, whatever the dates" {
+  var records = line([60, 0, 60])
+  records.girders["S"] = girder("S", 0)
+  (records.spans[1].last_planned, records.spans[2].last_planned) = ("G1", "S")
+  expect summary(records) == "S G1 -"
+  records.is_on_plan = true
+  expect summary(records) == "- G1 S"
 }

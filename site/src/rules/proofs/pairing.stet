@@ -4,6 +4,7 @@ part of pairing
 spec fn has_same_task(was: Pairing, now: Pairing) -> Bool {
   now.stock == was.stock
     and now.needs == was.needs
+    and now.turns == was.turns
     and now.chain.bare_rooms == was.chain.bare_rooms
     and now.chain.widths == was.chain.widths
 }

@@ -17,6 +17,9 @@ pub fn pin(edit records: Records, plan: Plan, span: Size, mark: Str, shift: Shif
 pub fn unpin(edit records: Records, plan: Plan, span: Size) {
   remember(edit records, plan)
   records.spans[span].decision = :open
+
+  // It may have been released only by taking another span's girder, which can now go back.
+  records.spans[span].was_released = false
 }
 
 // Pins each swap, spare and shift just as the plan has it.

@@ -92,3 +92,9 @@ test "a spare follows a change of date, after a girder has gone up as ordered" {
   expect plan.span_of("S") == 1
   expect after(plan, it => it.spans[1].date = march(20)).span_of("S") == 3
 }
+
+test "a girder that was pinned on an earlier span goes back to its own when it's unpinned" {
+  first = suggest(Project(line([0, 60, 0])))
+  plan = after_erecting(after(first, records => pin(edit records, first, 1, "G2", 0)), 0)
+  expect after(plan, records => unpin(edit records, plan, 1)).span_of("G2") == 2
+}

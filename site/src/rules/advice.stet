@@ -4,6 +4,7 @@ import ./chain {
   lying_well_is_arrangement, room_can_be_used, rooms_allow,
 }
 import ./fit { Layout, Placement }
+import ./order
 import ./plan { Plan, is_in_tolerance }
 import ./range { Range }
 import ./records { Girder, Position, Records }
@@ -23,6 +24,8 @@ pub table Status | label: Str {
 pub fn Status.is_suggestion(self) -> Bool { self is :shift | :swap | :spare }
 
 pub fn status_of(plan: Plan, at: Size) -> Status {
+  // Plan and the erection order agree on which spans are unresolved.
+  claim (result is :unresolved) == (order.as_ordered(plan)[at] is none)
   claim (result is :unresolved) == plan.is_unresolved(at)
 
   span = plan.records.spans[at]

@@ -64,3 +64,35 @@ test "a length to cast says that it counts on a held pin, until that's taken off
   expect reason(tab, "P0–P1")
     == "G1 hasn't been measured. It needs a 32 m box of 32,570 to 32,630 mm, ready by {in_days(1)}."
 }
+
+test "a trial says which spans pinning it would hold" {
+  // The slider stops at the bearings' limit, so it's G2's length that takes it off its seat.
+  var records = line_with_short_girder()
+  records.girders["G2"].length = 32_610
+  tab = open_project(records)
+  tab.click("Span P1–P2")
+  tab.type("Shift", "-15")
+  expect joined(tab, ".consequences").contains("It would leave P0–P1 unresolved.")
+  expect joined(tab, ".summary").ends_with("leaves 2 unresolved.")
+  tab.click("Pin")
+  expect read_order(tab)[..2] == ["P0–P1 HOLD", "P1–P2 HOLD"]
+
+  tab.click("Plan")
+  tab.click("Span P0–P1")
+  expect joined(tab, ".inspector .outcome") == "G1, centred, is on hold."
+  tab.type("Shift", "4")
+  expect joined(tab, ".inspector .outcome") == "G1, 4 mm ahead, would be on hold."
+  tab.type("Shift", "5")
+  expect joined(tab, ".inspector .outcome") == "G1, 5 mm ahead, would be in tolerance."
+}
+
+test "Pin all suggestions passes over a span that's held" {
+  var records = line_with_short_girder()
+  records.spans[0].intended = none
+  records.spans[1].decision = :pinned("G2", -20)
+  tab = open_project(records)
+  tab.click("Pin all suggestions")
+  expect joined(tab, ".bay .caption") == "Unresolved Unresolved Pinned"
+  tab.click("Span P0–P1")
+  expect tab.is_visible("Pin") and tab.is_disabled("Pin all suggestions")
+}

@@ -62,12 +62,14 @@ pub fn outcome(plan: Plan, span: Size, is_trial: Bool) -> Text {
   (mark, shift) = (placement.girder.mark, fit.shift_of(plan.records, span, placement))
   lies = notation.shift(shift)
   if is_trial {
-    return "{mark}, {lies}, would be {if plan.fits(span) { "in" } else { "out of" }} tolerance."
+    if not plan.fits(span) { return "{mark}, {lies}, would be out of tolerance." }
+    return "{mark}, {lies}, would be {if plan.is_unresolved(span) { "on hold" } else { "in tolerance" }}."
   }
 
   match advice.status_of(plan, span) {
     :erected => "{mark} was erected on {plan.records.spans[span].date}, {lies}."
     :pinned => "{mark} is pinned, {lies}."
+    :unresolved if plan.fits(span) => "{mark}, {lies}, is on hold."
     :unresolved => "{mark} is pinned, {lies}, but is out of tolerance."
     :fits => "{mark} fits, centred."
     :shift => "Shift {mark} {lies}."
@@ -79,9 +81,33 @@ pub fn outcome(plan: Plan, span: Size, is_trial: Bool) -> Text {
   }
 }
 
-// What's wrong with a span: with its girder as it lies, or else with the pairing that was intended.
+// What's wrong with a span, and any held pin that may be to blame if it's unresolved.
 pub fn trouble(plan: Plan, intended: Intended, span: Size) -> Text {
+  own = own_trouble(plan, intended, span)
+  is_bad_pin = plan.layout[span] is not none and not plan.fits(span)
+  if is_bad_pin or not plan.is_unresolved(span) { return own }
+  pins = plan.held_pins_beside(span)
+  if pins.is_empty() { own } else { "{own} It's beside the held {pins_on(plan, pins)}." }
+}
+
+fn pins_on(plan: Plan, spans: [Size]) -> Text {
+  names = listed(spans.map(it => plan.records.span_name(it)))
+  if spans.size == 1 { "pin on {names}" } else { "pins on {names}" }
+}
+
+// The held pins without which the span's girder would have a joint that couldn't be closed.
+fn leaned_on(plan: Plan, span: Size) -> List<Size> {
+  plan.held_pins_beside(span).filter(pin => plan.leans_on(span, pin))
+}
+
+// What's wrong with its girder as it lies, or else with the pairing that was intended.
+fn own_trouble(plan: Plan, intended: Intended, span: Size) -> Text {
   records = plan.records
+  if plan.is_unresolved(span) and plan.fits(span) and plan.layout[span] is some(placement) {
+    piers = listed(leaned_on(plan, span).map(pin => records.piers[max(pin, span)].name))
+    return "{placement.girder.mark} leaves a joint at {piers} that no girder in tolerance could close."
+  }
+
   if records.spans[span].decision is not :open {
     return out_of_tolerance(records, plan.layout, span)
   }
@@ -115,11 +141,24 @@ fn why_shifted(plan: Plan, span: Size) -> Text {
 // What would resolve a span that's unresolved.
 pub fn remedy(plan: Plan, at: Size) -> Text {
   span = plan.records.spans[at]
+  if plan.fits(at) {
+    return "Change or remove the {pins_on(plan, leaned_on(plan, at))}."
+  }
+
   if span.decision is :pinned(_, _) { return "Change the pin, or unpin it to get a suggestion." }
-  advised = advice.remedy_for(plan, at)
+  (advised, pins) = (advice.remedy_for(plan, at), plan.held_pins_beside(at))
   lengths = advised.lengths
-    else return "No length would fit. Check the survey of its seats, and where its neighbours lie."
+    else return if pins.is_empty() {
+      "No length would fit. Check the survey of its seats, and where its neighbours lie."
+    } else {
+      "No length would fit. Change or remove the {pins_on(plan, pins)} first."
+    }
+
   var needed = "It needs a {span.kind.name} of {plain(lengths.low)} to {plain(lengths.high)} mm, ready by {span.date}."
+  if not pins.is_empty() {
+    needed.add(" That length counts on the {pins_on(plan, pins)}.")
+  }
+
   if not advised.rivals.is_empty() {
     rivals = listed(advised.rivals.map(it => plan.records.span_name(it)))
     needed.add(
@@ -133,11 +172,7 @@ pub fn remedy(plan: Plan, at: Size) -> Text {
 
 // Why the erection order holds a span, and what would release it.
 pub fn hold(plan: Plan, intended: Intended, span: Size) -> Text {
-  if plan.is_unresolved(span) {
-    return "{trouble(plan, intended, span)} {remedy(plan, span)}"
-  }
-
-  "Its girder fits only beside a pin that's on hold. Change that pin, or unpin it."
+  "{trouble(plan, intended, span)} {remedy(plan, span)}"
 }
 
 pub fn summary(plan: Plan, intended: Intended) -> Text {

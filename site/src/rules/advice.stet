@@ -26,12 +26,11 @@ pub fn Status.is_suggestion(self) -> Bool { self is :shift | :swap | :spare }
 pub fn status_of(plan: Plan, at: Size) -> Status {
   // Plan and the erection order agree on which spans are unresolved.
   claim (result is :unresolved) == (order.as_ordered(plan)[at] is none)
-  claim (result is :unresolved) == plan.is_unresolved(at)
 
   span = plan.records.spans[at]
   if span.decision is :erected(_, _) { return :erected }
   placement = plan.layout[at] else return :unresolved
-  if not plan.fits(at) { return :unresolved }
+  if plan.is_unresolved(at) { return :unresolved }
   if span.decision is :pinned(_, _) { return :pinned }
   if placement.girder.mark != span.intended {
     return if plan.records.span_intending(placement.girder.mark) is none { :spare } else { :swap }

@@ -34,6 +34,11 @@ pub fn pin_suggestions(edit records: Records, plan: Plan) {
     }
   }
 
+  // A span that's on hold is passed over.
+  claim every at, span in records.spans {
+    order.as_ordered(plan)[at] is not none or span.decision == old records.spans[at].decision
+  }
+
   remember(edit records, plan)
   for span, placed in plan.layout {
     if placed is some(placement) and advice.status_of(plan, span).is_suggestion() {

@@ -68,7 +68,11 @@ pub fn face_behind(records: Records, layout: [Placement?], at: Size) -> Range {
   pier = records.piers[at]
   if at == 0 and pier.is_abutment { return exactly(pier.chainage) }
   if at > 0 and layout[at - 1] is some(placement) { return exactly(placement.end()) }
-  inset = records.spans[max(at - 1, 0)].kind.inset
+  open_face_behind(records, at)
+}
+
+fn open_face_behind(records: Records, at: Size) -> Range {
+  (pier, inset) = (records.piers[at], records.spans[max(at - 1, 0)].kind.inset)
   around(pier.chainage - pier.back_seat + inset, records.tolerances.bearing)
 }
 
@@ -77,7 +81,11 @@ pub fn face_ahead(records: Records, layout: [Placement?], at: Size) -> Range {
   pier = records.piers[at]
   if at == layout.size and pier.is_abutment { return exactly(pier.chainage) }
   if at < layout.size and layout[at] is some(placement) { return exactly(placement.start) }
-  inset = records.spans[min(at, layout.size - 1)].kind.inset
+  open_face_ahead(records, at)
+}
+
+fn open_face_ahead(records: Records, at: Size) -> Range {
+  (pier, inset) = (records.piers[at], records.spans[min(at, records.spans.size - 1)].kind.inset)
   around(pier.chainage + pier.ahead_seat - inset, records.tolerances.bearing)
 }
 
@@ -93,6 +101,17 @@ pub fn joint_at(records: Records, layout: [Placement?], pier: Size) -> Joint {
     width: if has_back and has_ahead { widths.low } else { none },
     is_fine: not widths.within(allowed_widths(records)).is_empty(),
   }
+}
+
+// Whether this girder's joint with the span `beside` it would be fine, if that span were empty.
+pub fn is_closable(records: Records, span: Size, placement: Placement, beside: Size) -> Bool {
+  widths = if beside < span {
+    exactly(placement.start).minus(open_face_behind(records, span))
+  } else {
+    open_face_ahead(records, beside).minus(exactly(placement.end()))
+  }
+
+  not widths.within(allowed_widths(records)).is_empty()
 }
 
 // Whether the span has a girder, with both bearings and both joints in tolerance.

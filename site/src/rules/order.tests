@@ -24,5 +24,5 @@ test "a girder isn't sent up if only a girder on hold could close its joint" {
   plan = suggest(Project(records))
   expect erection_order(plan).map(step => step.placement?.girder.mark) == ["G0", none, none, "G3"]
   expect words.hold(plan, faults.check_intended(records), 2)
-    == "Its girder fits only beside a pin that's on hold. Change that pin, or unpin it."
+    == "G2 leaves a joint at P2 that no girder in tolerance could close. It's beside the held pin on P1–P2. Change or remove the pin on P1–P2."
 }

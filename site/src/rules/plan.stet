@@ -1,6 +1,7 @@
 // A plan says which girder lies where on each span. The search only offers placements to it, so the
 // rules below hold whatever the search does.
 import ./fit { Layout, Placement }
+import ./order
 import ./project { Project }
 import ./records { Records }
 
@@ -118,14 +119,33 @@ pub fn Plan.fits(self, span: Size) -> Bool {
   fit.fits(@records, @layout, span)
 }
 
-// A span is unresolved if it has no girder, or if its pin is out of tolerance.
+// A span is unresolved if it has no girder, if its pin is out of tolerance, or if it has a joint
+// that only such a pin could close. Those are just the spans that the erection order holds.
 pub fn Plan.is_unresolved(self, span: Size) -> Bool {
   require span < @layout.size
-  claim result == match @records.spans[span].decision {
-    :open => @layout[span] is none
-    :pinned(_, _) => not is_in_tolerance(@records, @layout, span)
-    :erected(_, _) => false
+  claim result == (order.as_ordered(self)[span] is none)
+
+  if @records.spans[span].decision is :erected(_, _) { return false }
+  not @fits(span) or @leans_on(span, span - 1) or @leans_on(span, span + 1)
+}
+
+// The span `beside` this one has a pin that's out of tolerance, and no girder in tolerance there
+// could close their joint.
+pub fn Plan.leans_on(self, span: Size, beside: Int) -> Bool {
+  @records.spans.get(beside)?.decision is some(:pinned(_, _))
+    and not @fits(beside)
+    and @layout[span] is some(placement)
+    and not fit.is_closable(@records, span, placement, beside)
+}
+
+// The spans next to this one that are pinned and on hold.
+pub fn Plan.held_pins_beside(self, span: Size) -> List<Size> {
+  var held = List<Size>()
+  for beside in [span - 1, span + 1] {
+    if @records.spans.get(beside)?.decision is some(:pinned(_, _)) and @is_unresolved(beside) {
+      held.push(beside)
+    }
   }
 
-  @records.spans[span].decision is not :erected(_, _) and not @fits(span)
+  held
 }

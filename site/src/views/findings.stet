@@ -7,7 +7,11 @@ import ../words
 pub view Findings() {
   live spans = List
     .filled_by(desk.statuses.size, span => span)
-    .filter(span => desk.statuses[span].is_suggestion() or not desk.plan.fits(span))
+    .filter(
+      span => desk.statuses[span].is_suggestion()
+        or desk.statuses[span] is :unresolved
+        or not desk.plan.fits(span)
+    )
     .sorted_by(span => desk.statuses[span] is not :unresolved)
   live has_suggestions = desk.statuses.any(status => status.is_suggestion())
 

@@ -3,8 +3,7 @@ import ./rules/long_model { SpanCount }
 import ./rules/order
 import ./rules/planner { suggest }
 import ./rules/project { Project }
-import ./rules/records { Shift }
-import ./rules/rough_lines { troubled_line }
+import ./rules/rough_lines { badly_pinned_line }
 
 expect listed(["A"]) == "A" and listed(["A", "B", "C"]) == "A, B and C"
 expect listed(["A", "B", "C", "D", "E"]) == "A, B, C and 2 more"
@@ -30,16 +29,7 @@ test "the plan counts the order's holds, and one beside a held pin is told of th
   seed: u64,
   count: SpanCount,
 ) {
-  var records = troubled_line(seed, count)
-  for at, edit span in records.spans {
-    if at % 2 == 1
-        and span.decision is :open
-        and records.girders.get("G{at}") is some(girder)
-        and girder.can_serve(span) {
-      span.decision = :pinned(girder.mark, Shift((Int(seed % 13) + at) % 13 - 6))
-    }
-  }
-
+  records = badly_pinned_line(seed, count)
   (plan, intended) = (suggest(Project(records)), faults.check_intended(records))
   held = order.erection_order(plan).filter(step => step.placement is none).map(step => step.span)
   expect held.is_empty() or summary(plan, intended).ends_with("leaves {held.size} unresolved.")

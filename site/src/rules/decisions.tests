@@ -6,7 +6,7 @@ import ./order
 import ./planner { suggest }
 import ./project { Project }
 import ./records { Girder, Kind }
-import ./rough_lines { troubled_line }
+import ./rough_lines { badly_pinned_line, troubled_line }
 
 // The plan that follows a change, as the page would make it.
 fn after(plan: Plan, make_change: fn(edit Records) fails Refusal) -> Plan {
@@ -52,6 +52,7 @@ test "erecting as ordered holds no span, and moves no girder unless that does so
 ) {
   set_time_limit(2m)
   expect_steady_order(troubled_line(seed, count), seed)
+  expect_steady_order(badly_pinned_line(seed, count), seed)
 }
 
 test "a plan that the crew is working to outlasts a corrected name, and pins that agree with it" {

@@ -72,6 +72,19 @@ pub fn troubled_line(seed: u64, count: Size) -> Records {
   records
 }
 
+// The same with a pin on most of the odd spans, at any shift, so that many are out of tolerance.
+pub fn badly_pinned_line(seed: u64, count: Size) -> Records {
+  var records = troubled_line(seed, count)
+  for at, edit span in records.spans {
+    girder = records.girders.get("G{at}") else continue
+    if at % 2 == 1 and span.decision is :open and girder.can_serve(span) {
+      span.decision = :pinned(girder.mark, Shift((Int(seed % 13) + at) % 13 - 6))
+    }
+  }
+
+  records
+}
+
 fn cast(mark: Str, kind: Kind, excess: Int) -> Girder {
   Girder { mark, kind, length: Length(kind.length + excess), ready: march(1) }
 }

@@ -17,7 +17,7 @@ It opens on a made-up sample. Press **New** for a viaduct of your own.
 2. On **Plan**, compare the line *as intended* with the line *as planned*, and choose a span to see it close up.
 3. Try another girder or shift. The joints move as you do, and the page says which other spans would change. **Pin** what you decide, and the rest is planned round it.
 4. An unresolved span says what length to cast, and names an unused girder that would fit if the span waited for it.
-5. Print the **Erection order**, and record each girder as it goes up.
+5. Print the **Erection order**, and record each girder as it goes up. If that changes another span's girder or hold, the page names the span, so that you can print again.
 
 The project is kept in the browser. **Save file** downloads a copy.
 
@@ -26,9 +26,12 @@ The project is kept in the browser. **Save file** downloads a copy.
 These are proved for every input. Each says where its proof stops. The files are in site/src, and most are in its rules folder.
 
 - **A girder serves at most one span, of its own type, and never before its ready date.** That holds for pins, for erected girders and for suggestions (project.stet, plan.stet).
-- **No two piers share a name, no two girders share a mark, and every type that's used is in the project's list.** This is checked on every change and on whatever is opened, and it's proved that the check takes just the projects that keep the rules (project.stet). The proof compares names byte for byte. That it knows a name in capitals, with no space round it, is only tested, and so is that the forms and imports take Ｇ１０４ for G104. A project file isn't checked for such look-alikes.
+- **No two piers share a name, no two girders share a mark, and every type that's used is in the project's list.** This is checked on every change and on whatever is opened, and it's proved that the check takes just the projects that keep the rules (project.stet). The proof compares names byte for byte. That it knows a name in capitals, with no space round it, is only tested, and so is that the forms and imports take Ｇ１０４ for G104. A project file isn't checked for such look-alikes, which the owner accepts.
 - **Every suggested placement has both bearings and both joints in tolerance.** Beside an empty span there's no joint yet, so the girder has to leave one that a later girder could close with its own bearing in tolerance (plan.stet). The search only offers placements, and the plan checks each one. It's proved that the check takes just those that keep the rules, and that it never has to refuse one (planner.stet).
-- **If shifts are enough to put its intended girder on every open span, nothing is swapped. And a span is never left empty if an unused girder could serve it,** with the other suggestions shifting to make room (planner.stet). Both hold on a line of any length. The first says nothing once any one span can't have its intended girder, and the second says nothing of swaps.
+- **If shifts are enough to put its intended girder on every open span, nothing is swapped. And a span is never left empty if an unused girder could serve it,** with the other suggestions shifting to make room (planner.stet). Both hold on a line of any length. The first says nothing once any one span can't have its intended girder, and it gives way to the next rule. The second says nothing of swaps.
+- **Erecting a girder just as ordered never puts a released span on hold. Nor does another span lose its girder, unless that releases a held span or gives every open span its intended girder** (planner.stet). It's proved that the plan keeps to this while the project is marked as on plan. That a recording marks it so, and remembers the plan, is only tested. So are the spans beside a pin that's out of tolerance, whose holds depend on their shifts.
+- **Plan and the erection order always agree on which spans are unresolved, and Pin all suggestions passes over those** (plan.stet, advice.stet, decisions.stet). Drawing, listing and counting them, and the reasons that are given, are only tested.
+- **The spans that are named after a recording are just those left to erect whose girder or hold changed** (order.stet). Showing their names is only tested.
 - **An intended pairing passes only if its girder is of the right type, is ready, and is in tolerance when centred** (faults.stet). That a fair pairing isn't reported as missing or taken, and which fault is named, are only tested.
 - **An erected girder is never moved or reassigned.** No change to a project, including an undo or an import, alters its piers, its position, its length, its date or its type, and every plan has it where it stands. Its type can be renamed, but keeps its bearing inset. This is checked on every change, and it's proved that the check refuses just the changes that break a rule (project.stet).
 - **The page writes the saved project only after that check has passed and it has found what's saved readable, or to replace it whole. Only New, Open and Sample replace it, and only after a yes if there's saved work** (app.stet). That covers every handler, and rests on Stet's experimental model of a page. That what's written is the project that was checked, and knowing whether there's saved work and whether it can be read, are only tested.
@@ -42,7 +45,8 @@ No proof says that the page never panics, or that the search ends. The search ch
 The rest is only tested:
 
 - **That the search finds a good plan.** On lines of up to 40 spans, with mixed types and either kind of end, it's compared with trying every shift: the shifts are the smallest by their sum of squares, and no span is left empty that one swap and a spare could fill. On lines of four spans of one type, no span is left empty that any arrangement could have filled as well. On lines of 600 spans, the longest tested, one misfit that a plain swap would mend is mended, however far apart the two spans are. A repair disturbs at most three other spans, and one that disturbs two or three has a limited number of tries, so "unresolved" doesn't mean that no chain of swaps exists.
-- That a tab which has missed another's change can't overwrite it. Two tabs that save within a few milliseconds of each other still can, since a browser has no lock on its storage.
+- **Where a spare could serve either of two spans that have no other girder, the earlier date gets it, and on one date the lower chainage.** That's compared with trying every shift, before and after the dates are changed. A spare here is any girder that isn't on its intended span. Pins come first, and so does the plan that the crew is on.
+- That a tab which has missed another's change can't overwrite it. Two tabs that save within a few milliseconds of each other still can, since a browser has no lock on its storage. The owner accepts that.
 - Reading what's typed or imported, saving, and all that the page draws, says and prints.
 
 ## What was decided where the brief is silent
@@ -50,7 +54,9 @@ The rest is only tested:
 - **The geometry is one line, in whole millimetres.** A girder's bearings are a fixed inset from its ends, which its type gives. Curves, skew, levels, temperature and breaks in chainage aren't allowed for. The starting tolerances are examples, and aren't from any standard.
 - **A shift** is measured from where the girder is centred between its seats. Ahead is toward rising chainage.
 - **A line ends at an abutment's wall, or at an ordinary pier** if the survey goes no further. That pier's joint stays open.
-- **A pin may be out of tolerance,** but its span is then unresolved and on hold. Its neighbours are planned round it, and the order also holds any whose joint only that pin could close. If new facts make a pinned girder late, missing or of the wrong type, the pin is released and the page says so.
+- **A pin may be out of tolerance,** but its span is then unresolved and on hold. So is any neighbour whose joint only that pin could close. An unresolved span beside a held pin names it, and any length to cast there says that it counts on the pin. If no length would fit, it asks for the pin to be changed or removed first. If new facts make a pinned girder late, missing or of the wrong type, the pin is released and the page says so.
+- **The crew is on plan** from when a girder is recorded just as it was planned, until any change but another such recording, a pin that agrees with the plan or a corrected name. An import that also changes other spans is such a change. After that the search is free again, but it doesn't trade a span that was released at the last recording for a plan with fewer swaps or holds.
+- **A recording that only shifts other girders** names no span, though the order's figures for them change.
 - **An erected girder is recorded as it was built,** even out of tolerance. Its piers can be surveyed again, which doesn't move it.
 - **Marks and piers' names** are kept in capitals, so g104 is G104. A project file that breaks this rule or any other isn't opened. Full-width letters and invisible characters don't make a new name, and a name keeps its first spelling. In a download, one such as 007 has a ' before it, so that a spreadsheet leaves it alone.
 - **A figure's heading in an import** can be followed only by its unit: m for a chainage, mm or m for a length, and mm for the rest. An imported erection with no date takes its span's planned date.
@@ -59,15 +65,14 @@ The rest is only tested:
 - **A change made in a tab that's out of date** is refused, and the tab catches up.
 - **A length to cast** is from 1 to 200 m, like any girder's.
 
-Questions for the owner:
+## What the owner has decided
 
-- *Should a mistaken record of an erection be correctable?* Here it isn't, and recording one clears Undo. The way back is a file that was saved earlier.
-- *Should a type's bearing inset be correctable once a girder of that type is erected?* Here it isn't, since that would move the girder's bearings. The spans that are left can be given a new type.
-- *Should an early span take a later span's girder, if that leaves the later one empty?* It would keep a launching gantry moving. The search never does it, but the engineer can pin it. The order doesn't know how girders are carried, so it still lists the spans beyond a hold.
-- *Is a line ever erected toward falling chainage?* Spares go to spans in order along the line, and not by date, and one day's spans are listed that way too. Working backward, the only spare can go to a span that's weeks off while tomorrow's is held. The alternative is to serve the earliest date first.
-- *Should an order that has been printed stay put?* Only pins do. After any change, even recording a girder just as ordered, the search takes a plan with fewer holds or swaps if it finds one, and that can hold a span that the last order released. The alternative is to pin every row when it's printed.
-- *Should two nearby empty spans get lengths that can both be cast at once?* Each gets its whole range, with a warning to enter one girder before casting the next, and one late girder may be named for both. The alternative is to split the room, which gives the yard narrower ranges.
-- *Should a span that's on hold for a bad pin be planned as empty?* Here its neighbours shift, swap or go unresolved to suit the pin, and their lengths to cast allow for it. That suits a pin that will be accepted as it is, and not one that will be changed.
+- **Lines are erected in either direction.** Spares go by date, and one day's spans are listed by rising chainage.
+- **Printing pins nothing.**
+- **Neighbours are planned round a held pin,** since she may be asking the designer to accept it.
+- **Nearby empty spans keep their whole ranges to cast,** with a warning to enter one girder before casting the next. One late girder may be named for both.
+- **The search needn't empty a later span to fill an earlier one.** She can pin that. The order doesn't know how girders are carried, so it still lists the spans beyond a hold.
+- **A recorded erection can't be corrected, nor can its type's bearing inset.** Recording one clears Undo, and the way back is a file that was saved earlier.
 
 ## The code
 

@@ -1,5 +1,6 @@
 // Chooses the smallest shifts that keep a chain of girders in tolerance. "Smallest" is by the sum
-// of their squares, so two girders move 3 mm each in preference to one moving 6 mm.
+// of their squares, so two girders move 3 mm each in preference to one moving 6 mm. Of
+// equal choices it takes the furthest back, so fixing one girder where it lies moves no other.
 import ./chain { Chain, lie_well, lies_well }
 import ./range { Range }
 

@@ -200,11 +200,6 @@ proof fn last_plan_can_be_kept(
   claim pairing.can_reach(pairing.last_planned())
 
   arrangement_lies_well(pairing.chain, records, fixed, layout)
-  prove every span in 0..fixed.size {
-    if fixed[span] is none and layout[span] is some(placement) {
-      pairing.chain.bare_rooms[span].holds(placement.girder.length)
-    }
-  }
 
   prove pairing.remembers(fixed, layout)
   prove pairing.lengths_of(pairing.last_planned()) == free_lengths(fixed, layout)

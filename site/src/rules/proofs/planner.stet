@@ -17,14 +17,6 @@ proof fn plan_is_known_to_search(plan: Plan, bare: Plan) {
   }
 
   claim is_known_to_search(plan, bare.layout)
-
-  prove every span, placed in bare.layout { placed is none or plan.layout[span] == placed }
-  prove chain.is_arrangement(plan.records, bare.layout, plan.layout)
-  prove every span, placed in plan.layout {
-    if bare.layout[span] is none and placed is some(placement) {
-      pairing.is_free_for(plan.records, bare.layout, placement.girder, span)
-    }
-  }
 }
 
 // The plan has the girders that the search chose, between those that are fixed.
@@ -92,11 +84,5 @@ proof fn stays_released(last: Plan, plan: Plan, span: Size) {
 
   prove every at, it in plan.records.spans {
     it.decision is :open or plan.layout[at] == last.layout[at]
-  }
-
-  prove every at, it in plan.records.spans {
-    if span - 1 <= at <= span + 1 and plan.layout[at] is not none {
-      it.decision is :erected(_, _) or is_in_tolerance(plan.records, plan.layout, at)
-    }
   }
 }

@@ -17,7 +17,8 @@ It opens on a made-up sample. Press **New** for a viaduct of your own.
 2. On **Plan**, compare the line *as intended* with the line *as planned*, and choose a span to see it close up.
 3. Try another girder or shift. The joints move as you do, and the page says which other spans would change. **Pin** what you decide, and the rest is planned round it.
 4. An unresolved span says what length to cast, and names an unused girder that would fit if the span waited for it.
-5. Print the **Erection order**, and record each girder as it goes up. If that changes another span's girder or hold, the page names the span, so that you can print again.
+5. Under **Runs**, say which spans each launching gantry erects, and in which direction. Plan says where each gantry stops, and the spans from there on wait. **Delay** a span, and the later dates in its run follow.
+6. Print the **Erection order**, for the whole line or for one run, and record each girder as it goes up. If that changes another span's girder, ordered shift, hold or wait, the page names the span, so that you can print again.
 
 The project is kept in the browser. **Save file** downloads a copy.
 
@@ -55,8 +56,12 @@ The rest is only tested:
 - **A shift** is measured from where the girder is centred between its seats. Ahead is toward rising chainage.
 - **A line ends at an abutment's wall, or at an ordinary pier** if the survey goes no further. That pier's joint stays open.
 - **A pin may be out of tolerance,** but its span is then unresolved and on hold. So is any neighbour whose joint only that pin could close. An unresolved span beside a held pin names it, and any length to cast there says that it counts on the pin. If no length would fit, it asks for the pin to be changed or removed first. If new facts make a pinned girder late, missing or of the wrong type, the pin is released and the page says so.
-- **The crew is on plan** from when a girder is recorded just as it was planned, until any change but another such recording, a pin that agrees with the plan or a corrected name. An import that also changes other spans is such a change. After that the search is free again, but it doesn't trade a span that was released at the last recording for a plan with fewer swaps or holds.
-- **A recording that only shifts other girders** names no span, though the order's figures for them change.
+- **The crew is on plan** from when a girder is recorded just as it was planned, until any change but another such recording, a pin that agrees with the plan or a corrected name. A run's daily number doesn't count either. An import that also changes other spans is such a change. After that the search is free again, but it doesn't trade a span that was released at the last recording for a plan with fewer swaps or holds.
+- **A run's name** keeps its capitals as typed, but two can't differ only in case or width. A pier that's added or removed inside a run leaves the run between the same two piers.
+- **A waiting span's suggestion** is pinned by Pin all suggestions, like any other. Plan shows its joints as planned, and the order leaves them open.
+- **A gantry that needs a later span's girder takes the nearest that fits,** after any unused one. So one missing girder can bring all the rest of its run forward by a span. A spare goes by date first, even away from a run, but no girder is taken from a span that a gantry reaches to fill a gap that this leaves, or once it has been brought forward.
+- **The date that's offered for a delay** is that of the late girder that would fit the span, or else of its intended girder, if that's late. The delayed span takes the date that's chosen even if that day is full.
+- **One run's order** keeps its rows' numbers from the whole line's. In a project with runs, the download has two more columns at its end, for the run and the notes.
 - **An erected girder is recorded as it was built,** even out of tolerance. Its piers can be surveyed again, which doesn't move it.
 - **Marks and piers' names** are kept in capitals, so g104 is G104. A project file that breaks this rule or any other isn't opened. Full-width letters and invisible characters don't make a new name, and a name keeps its first spelling. In a download, one such as 007 has a ' before it, so that a spreadsheet leaves it alone.
 - **A figure's heading in an import** can be followed only by its unit: m for a chainage, mm or m for a length, and mm for the rest. An imported erection with no date takes its span's planned date.
@@ -67,11 +72,15 @@ The rest is only tested:
 
 ## What the owner has decided
 
-- **Lines are erected in either direction.** Spares go by date, and one day's spans are listed by rising chainage.
+- **Lines are erected in either direction.** Spares go by date, and one day's spans are listed by rising chainage, except that a run's go in its direction.
+- **A gantry can't pass a gap.** It stops at the first span left in its run that's unresolved, or is dated earlier than the span left before it. From there on, each span that isn't erected or unresolved waits, with its planned girder. One can still be recorded, after a warning, since a crane may have done it.
+- **Keeping a gantry moving outranks fewer holds, fewer swaps and spares by date.** Only pins and the rule on erecting as ordered come first.
+- **A run's daily number is used only for delays.**
 - **Printing pins nothing.**
 - **Neighbours are planned round a held pin,** since she may be asking the designer to accept it.
 - **Nearby empty spans keep their whole ranges to cast,** with a warning to enter one girder before casting the next. One late girder may be named for both.
-- **The search needn't empty a later span to fill an earlier one.** She can pin that. The order doesn't know how girders are carried, so it still lists the spans beyond a hold.
+- **The search needn't empty a later span to fill an earlier one, except where a gantry stops.** She can pin that. Spans in no run are still released beyond a hold.
+- **The search needn't look for a shift that frees a span beside a held pin.** A trial shows whether one would.
 - **A recorded erection can't be corrected, nor can its type's bearing inset.** Recording one clears Undo, and the way back is a file that was saved earlier.
 
 ## The code

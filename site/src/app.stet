@@ -12,6 +12,7 @@ import ./views/first_steps { FirstSteps }
 import ./views/girders_screen { GirdersScreen }
 import ./views/open_dialog { OpenDialog }
 import ./views/piers_screen { PiersScreen }
+import ./views/runs_screen { RunsScreen }
 import ./views/spans_screen { SpansScreen }
 import ./views/tolerances_screen { TolerancesScreen }
 import ./views/order_screen { OrderScreen }
@@ -102,6 +103,7 @@ view Page() {
           :piers => <PiersScreen/>
           :girders => <GirdersScreen/>
           :spans => <SpansScreen/>
+          :runs => <RunsScreen/>
           :tolerances => <TolerancesScreen/>
           :order => <OrderScreen/>
         }

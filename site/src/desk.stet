@@ -17,6 +17,7 @@ pub table Screen | label: Str {
   piers          | "Piers"
   spans          | "Spans"
   girders        | "Girders"
+  runs           | "Runs"
   tolerances     | "Tolerances"
   order          | "Erection order"
 }

@@ -2,6 +2,7 @@ import json
 import test_tabs { BrowserTab, css, open_tab }
 import time { Date }
 import ./rules/records { Chainage, Girder, Length, Pier, Records, Span }
+import ./rules/run { Run }
 import ./sample
 
 // A tab in a browser that has this project saved.
@@ -46,6 +47,14 @@ pub fn plain_line(lengths: [Length], days: [Int]) -> Records {
 
   for at, length in lengths { add_girder(edit records, "G{at + 1}", length) }
   records
+}
+
+// A plain line of girders that are all as drawn, which the run East erects from P0 to its end.
+pub fn gantry_line(days: [Int] = [1, 2, 3, 4, 5]) -> Records {
+  Records {
+    ..plain_line(List.filled(days.size, 32_600), days),
+    runs: [Run { name: "East", first: 0, last: days.size, per_day: 2 }],
+  }
 }
 
 // It has been ready for a month.

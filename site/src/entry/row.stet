@@ -5,6 +5,7 @@ import ../notation
 import ../rules/names
 import ../rules/project { Refusal }
 import ../rules/records { Chainage, Kind, Length, Limit, Records, Setback, Shift }
+import ../rules/run { DailyNumber }
 
 pub table Field | label: Str        | hint: Str {
   pier          | "Pier"            | ""
@@ -24,6 +25,10 @@ pub table Field | label: Str        | hint: Str {
   kind_name     | "Name"            | ""
   drawn_length  | "Drawn length"    | "Such as 32600 mm or 32.6 m"
   inset         | "Bearing inset"   | "mm from each end of the girder to its bearing"
+  run_name      | "Name"            | ""
+  per_day       | "Girders a day"   | "From 1 to 10. It's used only when you delay a span"
+  first_pier    | "First pier"      | "Where the gantry starts"
+  last_pier     | "Last pier"       | "Either ahead of the first, or behind it"
   title         | "Project name"    | ""
   bearing       | "Bearing limit"   | "mm either side of a seat's centre"
   min_joint     | "Narrowest joint" | "mm between the ends of two girders"
@@ -91,6 +96,15 @@ pub fn Row.limit(self, field: Field) -> Limit {
 pub fn Row.shift(self, field: Field) -> Shift {
   notation.read_shift(@required(field))
     else fail @unreadable(field, "whole millimetres, from −500 to 500")
+}
+
+pub fn Row.daily_number(self, field: Field) -> DailyNumber {
+  DailyNumber.of(@required(field).to_int() else -1)
+    else fail @unreadable(field, "a whole number from 1 to 10")
+}
+
+pub fn Row.pier(self, field: Field, records: Records) -> Size {
+  records.pier_named(@name(field)) else fail @unreadable(field, "one of the project's piers")
 }
 
 pub fn Row.kind(self, field: Field, records: Records) -> Kind {

@@ -1,4 +1,4 @@
-// The four lists that the engineer fills in, as rows of text. A row's first field is its key.
+// The five lists that the engineer fills in, as rows of text. A row's first field is its key.
 import time { Date }
 import ../notation
 import ../rules/decisions
@@ -6,6 +6,7 @@ import ../rules/edits
 import ../rules/fit
 import ../rules/project { Refusal }
 import ../rules/records { Girder, Kind, Pier, Records, Setback, Span }
+import ../rules/run { Run }
 import ../rules/survey
 import ./row { Field, Row, row_of }
 
@@ -14,6 +15,7 @@ pub table Sheet | singular: Str | plural: Str {
   spans         | "span"        | "spans"
   girders       | "girder"      | "girders"
   kinds         | "type"        | "types"
+  runs          | "run"         | "runs"
 }
 
 pub fn Sheet.fields(self) -> List<Field> {
@@ -22,6 +24,7 @@ pub fn Sheet.fields(self) -> List<Field> {
     :spans => [:from_pier, :kind, :date, :intended, :erected, :erected_shift]
     :girders => [:mark, :kind, :length, :ready]
     :kinds => [:kind_name, :drawn_length, :inset]
+    :runs => [:run_name, :per_day, :first_pier, :last_pier]
   }
 }
 
@@ -34,6 +37,7 @@ pub fn Sheet.rows(self, records: Records) -> Map<Text, Row> {
     :spans => List.filled_by(records.spans.size, span => span_row(records, span))
     :girders => records.girders.values().map(girder_row)
     :kinds => records.kinds.map(kind_row)
+    :runs => records.runs.map(run => run_row(records, run))
   }
 
   Map.of(rows, row => (row.raw(@key()), row))
@@ -49,6 +53,7 @@ pub fn Sheet.put(self, edit records: Records, former: Str?, row: Row, today: Dat
     }
     :girders => edits.put_girder(edit records, former, read_girder(row, records))
     :kinds => edits.put_kind(edit records, former, read_kind(row))
+    :runs => edits.put_run(edit records, former, read_run(row, records))
   }
 }
 
@@ -58,6 +63,7 @@ pub fn Sheet.remove(self, edit records: Records, key: Str, today: Date) fails Re
     :spans => fail Refusal { reason: "A span goes only when one of its piers does." }
     :girders => edits.remove_girder(edit records, key)
     :kinds => edits.remove_kind(edit records, key)
+    :runs => edits.remove_run(edit records, key)
   }
 }
 
@@ -110,6 +116,24 @@ fn read_kind(row: Row) -> Kind {
     name: row.required(:kind_name),
     length: row.length(:drawn_length),
     inset: row.setback(:inset),
+  }
+}
+
+fn run_row(records: Records, run: Run) -> Row {
+  row_of([
+    (:run_name, run.name),
+    (:per_day, "{run.per_day}"),
+    (:first_pier, records.piers[run.first].name),
+    (:last_pier, records.piers[run.last].name),
+  ])
+}
+
+fn read_run(row: Row, records: Records) -> Run {
+  Run {
+    name: row.required(:run_name),
+    per_day: row.daily_number(:per_day),
+    first: row.pier(:first_pier, records),
+    last: row.pier(:last_pier, records),
   }
 }
 

@@ -12,8 +12,9 @@ test "putting a row back as it was read changes nothing" {
   var records = line([3, -5, 0])
   records.spans[0].decision = :erected("G0", 100_053)
   records.spans[1].decision = :pinned("G2", 1)
+  records.runs = [Run { name: "West", first: 3, last: 1, per_day: 4 }]
   before = copy records
-  sheet = each(Sheet.piers, Sheet.spans, Sheet.girders, Sheet.kinds)
+  sheet = each(Sheet.piers, Sheet.spans, Sheet.girders, Sheet.kinds, Sheet.runs)
   for key, row in sheet.rows(before) { sheet.put(edit records, key, row, march(20)) }
   expect records == before
 }
@@ -63,6 +64,7 @@ fn typed_row(sheet: Sheet, name: Pick, detail: Pick) -> Row {
     :spans => [pier, kinds[detail], "2027-03-12"]
     :girders => [mark, kinds[detail], "32600", "2027-03-01"]
     :kinds => [kinds[name], "32600", "{550 + detail}"]
+    :runs => [mark, "2", pier, "P{detail}"]
   }
 
   row_of(List.filled_by(cells.size, at => (sheet.fields()[at], cells[at])))
@@ -95,6 +97,9 @@ test "nothing that the forms take gives a project an unclear name or an unlisted
     _ = Project(next) catch refusal {
       expect refusal.reason.contains("further along the line")
         or refusal.reason.contains("is an abutment")
+        or (entry is :add(:runs, _, _) | :change(:runs, _, _, _)
+          and (refusal.reason.contains("can't both have")
+            or refusal.reason.contains("one pier to")))
       continue
     }
 

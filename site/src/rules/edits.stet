@@ -1,9 +1,11 @@
-// Changes to the survey, the yard's list and the girder types. These only propose records, which
-// Project.revise may refuse. Each `former` is the name of what's being changed, or none to add one.
+// Changes to the survey, the yard's list, the girder types and the runs. These only propose
+// records, which Project.revise may refuse. Each `former` is the name of what's being changed, or
+// none to add one.
 import time { Date }
 import ./names
 import ./project { Refusal }
 import ./records { Girder, Kind, Pier, Records, Span }
+import ./run { Run }
 
 pub fn put_girder(edit records: Records, former: Str?, girder: Girder) {
   if girder.mark != former {
@@ -71,6 +73,18 @@ pub fn remove_kind(edit records: Records, name: Str) {
   records.kinds.retain(it => it.name != name)
 }
 
+pub fn put_run(edit records: Records, former: Str?, run: Run) {
+  others = records.runs.map(it => it.name).filter(it => it != former)
+  if run.name != former and names.find_alike(run.name, others) is some(other) {
+    fail Refusal { reason: "There's already a run {other}." }
+  }
+
+  at = records.runs.find_where(it => it.name == former) else return records.runs.push(run)
+  records.runs[at] = run
+}
+
+pub fn remove_run(edit records: Records, name: Str) { records.runs.retain(it => it.name != name) }
+
 pub fn put_pier(edit records: Records, former: Str?, pier: Pier, today: Date) {
   if pier.name != former
       and names.find_alike(pier.name, records.pier_names().filter(it => it != former))
@@ -93,11 +107,17 @@ pub fn put_pier(edit records: Records, former: Str?, pier: Pier, today: Date) {
     kept_ahead: max(records.spans.size - at, 0),
     today: today,
   )
+  renumber_runs(edit records, at, 1)
 }
 
 // The spans on each side of it become one.
 pub fn remove_pier(edit records: Records, name: Str, today: Date) {
   at = records.pier_named(name) else return
+  if records.runs.first_where(it => it.first == at or it.last == at) is some(run) {
+    verb = if run.first == at { "starts" } else { "ends" }
+    fail Refusal { reason: "{run.name} {verb} at {name}. Change or remove that run first." }
+  }
+
   piers = records.piers[..at] + records.piers[at + 1..]
   respan(
     edit records,
@@ -106,6 +126,15 @@ pub fn remove_pier(edit records: Records, name: Str, today: Date) {
     kept_ahead: max(records.spans.size - at - 1, 0),
     today: today,
   )
+  renumber_runs(edit records, at, -1)
+}
+
+// Keeps each run between its own piers, when those from `from` on have moved by so many `places`.
+fn renumber_runs(edit records: Records, from: Size, places: Int) {
+  for edit run in records.runs {
+    if run.first >= from { run.first += places }
+    if run.last >= from { run.last += places }
+  }
 }
 
 // Takes new piers, keeps some spans at each end of the line, and makes new ones in between.

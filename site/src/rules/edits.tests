@@ -82,3 +82,20 @@ test "a pin is released when its girder is late or gone" {
   expect release_broken_pins(edit records) == ["P0–P1", "P2–P3"]
   expect records.spans.map(it => it.decision.mark()) == [none, "G1", none]
 }
+
+test "a run keeps its two piers, wherever another is added or removed" {
+  var records = line([0, 0, 0, 0, 0])
+  (first, last) = each((1, 4), (4, 1))
+  records.runs = [Run { name: "R", first, last, per_day: 1 }]
+  at = each(0..=5)
+  if each(true, false) {
+    put_pier(edit records, none, pier("X", Chainage(90_000 + at * 32_700)), march(5))
+  } else if at == first or at == last {
+    expect remove_pier(edit records, "P{at}", march(5)) fails Refusal { .. }
+  } else {
+    remove_pier(edit records, "P{at}", march(5))
+  }
+
+  run = records.runs[0]
+  expect (records.piers[run.first].name, records.piers[run.last].name) == ("P{first}", "P{last}")
+}

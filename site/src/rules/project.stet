@@ -18,6 +18,8 @@ pub spec fn is_sound(records: Records) -> Bool {
     and has_piers_in_order(records)
     and has_clear_names(records)
     and has_listed_kinds(records)
+    and has_runs_apart(records)
+    and has_clear_run_names(records)
 }
 
 // A pinned or erected girder is in the yard's list, is of its span's type, and is ready in time.
@@ -72,6 +74,28 @@ spec fn has_listed_kinds(records: Records) -> Bool {
     }
 }
 
+// Each run goes from one of the piers to another, and no span is in two runs.
+pub spec fn has_runs_apart(records: Records) -> Bool {
+  every later, run in records.runs {
+    run.first != run.last
+      and run.first < records.piers.size
+      and run.last < records.piers.size
+      and every earlier in 0..later {
+        every span in 0..records.spans.size {
+          not (run.has(span) and records.runs[earlier].has(span))
+        }
+      }
+  }
+}
+
+spec fn has_clear_run_names(records: Records) -> Bool {
+  every later, run in records.runs {
+    not run.name.is_empty() and every earlier in 0..later {
+      not records.runs[earlier].name.equals_no_case_ascii(run.name)
+    }
+  }
+}
+
 // Each erected girder is still between the same piers, with the same position, length, date and
 // type. Spans can be added behind it, so its span's number may change.
 spec fn keeps_erected(before: Records, after: Records) -> Bool {
@@ -106,6 +130,8 @@ pub fn Project.new(take records: Records) -> Project {
   check_names(records)
   check_kinds(records)
   check_decisions(records)
+  check_runs(records)
+  check_run_names(records)
   Project { records }
 }
 
@@ -185,6 +211,35 @@ fn check_decisions(records: Records) {
     if records.holder_of(mark) is some(first) and first != at {
       both = "{records.span_name(first)} and {records.span_name(at)}"
       fail Refusal { reason: "{mark} can't serve both {both}." }
+    }
+  }
+}
+
+fn check_runs(records: Records) {
+  claim succeeds == has_runs_apart(records)
+
+  for at, run in records.runs {
+    if run.first == run.last or max(run.first, run.last) >= records.piers.size {
+      fail Refusal { reason: "{run.name} has to go from one pier to another." }
+    }
+
+    for span in 0..records.spans.size {
+      if run.has(span) and records.runs[..at].first_where(it => it.has(span)) is some(other) {
+        fail Refusal {
+          reason: "{other.name} and {run.name} can't both have {records.span_name(span)}.",
+        }
+      }
+    }
+  }
+}
+
+fn check_run_names(records: Records) {
+  claim succeeds == has_clear_run_names(records)
+
+  for at, run in records.runs {
+    if run.name.is_empty()
+        or records.runs[..at].any(other => other.name.equals_no_case_ascii(run.name)) {
+      fail Refusal { reason: "Each run has to have a name of its own." }
     }
   }
 }

@@ -2,6 +2,7 @@ import json
 import ./edits
 import ./fixtures { box, girder, line, march, short_box }
 import ./records { Kind }
+import ./run { Run }
 
 fn with_first_erected() -> Records {
   var records = line([0, 0, 0])
@@ -89,6 +90,15 @@ test "each span and girder has one of the project's types, as it's listed" {
   expect refusal_of(it => it.girders["G2"].kind.inset += 1) == unlisted
   expect refusal_of(it => it.kinds.push(Kind { ..short_box, name: "32 M" }))
     == "Two types are called 32 M."
+}
+
+test "a run has to be on the line, with a name of its own" {
+  east = Run { name: "East", first: 0, last: 2, per_day: 1 }
+  expect refusal_of(it => it.runs = [east, Run { ..east, name: "West", first: 3 }]) == ""
+  expect refusal_of(it => it.runs = [Run { ..east, last: 4 }])
+    == "East has to go from one pier to another."
+  expect refusal_of(it => it.runs = [east, Run { ..east, name: each("EAST", ""), first: 3 }])
+    == "Each run has to have a name of its own."
 }
 
 test "a saved project reads back, unless it has been made to break a rule" {

@@ -2,6 +2,7 @@
 // the start of the line, and "ahead" is toward its end.
 import json { Json }
 import time { Date }
+import ./run { Run }
 
 // A distance from the railway's origin, up to DK9999+999.999.
 pub type Chainage = Int where 0 <= it <= 9_999_999_999
@@ -63,6 +64,7 @@ pub data Records {
   // A girder has gone up just as it was last planned, and nothing since has departed from that
   // plan.
   is_on_plan: Bool = false,
+  runs: List<Run> = [],
 } where spans.size == max(piers.size - 1, 0)
 
 pub Records is Json
@@ -99,6 +101,8 @@ pub fn Records.erected_count(self) -> Int { @spans.count(span => span.decision i
 pub fn Records.pier_names(self) -> List<Text> { @piers.map(pier => pier.name) }
 
 pub fn Records.pier_named(self, name: Str) -> Size? { @piers.find_where(pier => pier.name == name) }
+
+pub fn Records.run_of(self, span: Size) -> Run? { @runs.first_where(run => run.has(span)) }
 
 pub fn Records.kind_named(self, name: Str) -> Kind? {
   @kinds.first_where(kind => kind.name.equals_no_case_ascii(name))

@@ -73,10 +73,10 @@ pub view ImportDialog(sheet: Sheet) {
 }
 
 table example(sheet: Sheet) -> Str {
-  :piers   => "A0, abutment, DK128+450.200\nP1, pier, DK128+482.952, 598, 603"
-  :spans   => "A0, 32 m box, 2027-03-09, G101, G101, -2\nP1, 32 m box, 2027-03-10, G102"
-  :girders => "G101, 32 m box, 32605, 2027-03-01\nG102, 32 m box, 32.594, 2027/3/2"
-  :kinds   => ""
+  :piers          => "A0, abutment, DK128+450.200\nP1, pier, DK128+482.952, 598, 603"
+  :spans          => "A0, 32 m box, 2027-03-09, G101, G101, -2\nP1, 32 m box, 2027-03-10, G102"
+  :girders        => "G101, 32 m box, 32605, 2027-03-01\nG102, 32 m box, 32.594, 2027/3/2"
+  :kinds or :runs => ""
 }
 
 data Preview { summary: Text = "", warning: Text = "", problem: Text? = none }

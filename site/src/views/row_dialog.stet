@@ -85,7 +85,7 @@ fn form_fields(sheet: Sheet) -> List<Field> {
 pub view Input(field: Field, edit row: Row) {
   <label class.whole-row={field is :chainage}>
     {field.label}
-    if field is :kind | :support {
+    if field is :kind | :support | :first_pier | :last_pier {
       <select
         aria-label={field.label}
         value={@row.raw(field)}
@@ -108,5 +108,9 @@ pub view Input(field: Field, edit row: Row) {
 }
 
 fn choices(field: Field) -> List<Text> {
-  if field is :kind { store.records.kinds.map(kind => kind.name) } else { ["pier", "abutment"] }
+  match field {
+    :kind => store.records.kinds.map(kind => kind.name)
+    :support => ["pier", "abutment"]
+    else => [""] + store.records.pier_names()
+  }
 }

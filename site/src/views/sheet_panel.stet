@@ -11,7 +11,7 @@ pub view SheetPanel(sheet: Sheet, title: Str, about: Str, children: view()) {
     <header>
       <hgroup><h2>{title}</h2><p>{about}</p></hgroup>
       <div class="row">
-        if sheet is not :kinds {
+        if sheet is not :kinds | :runs {
           <button on.click={download(sheet)}><Icon name={icons.download}/>"Export"</button>
           <button on.click={dialogs.open(:importing(sheet))}>
             <Icon name={icons.upload}/>"Import…"

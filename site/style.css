@@ -15,6 +15,7 @@
   --good: light-dark(#2f7350, #72c79a);
   --bad: light-dark(#c0302b, #ff8a80);
   --swap: light-dark(#7046b5, #bda1f2);
+  --waiting: light-dark(#0b7285, #6cc9d9);
   --on-tone: light-dark(#fff, #151515);
 }
 

@@ -20,8 +20,16 @@ pub data Figures {
   ahead_joint: Int?,
 }
 
-// A span that's on hold has no figures.
-pub data Line { number: Int, date: Date, span: Text, girder: Text, basis: Text, figures: Figures? }
+// A span that waits or is on hold has no figures.
+pub data Line {
+  number: Int,
+  date: Date,
+  span: Text,
+  girder: Text,
+  basis: Text,
+  figures: Figures?,
+  is_waiting: Bool = false,
+}
 
 pub Line is fields.Fields
 
@@ -58,7 +66,10 @@ spec fn describes(line: Line, plan: Plan, step: Step) -> Bool {
   (records, span) = (plan.records, step.span)
   if span >= records.spans.size or line.date != step.date { return false }
   if line.span != "{records.piers[span].name}–{records.piers[span + 1].name}" { return false }
-  placement = step.placement else return line.girder == "HOLD" and line.figures is none
+  if line.is_waiting != step.is_waiting { return false }
+  placement = step.placement
+    else return line.figures is none
+      and line.girder == if step.is_waiting { "WAIT" } else { "HOLD" }
   figures = line.figures else return false
   line.girder == placement.girder.mark
     and figures.length == placement.girder.length
@@ -81,6 +92,18 @@ spec fn is_within(figures: Figures, limits: Tolerances) -> Bool {
 
 fn line(plan: Plan, ordered: Layout, number: Int, step: Step) -> Line {
   (records, date, span) = (plan.records, step.date, plan.records.span_name(step.span))
+  if step.is_waiting {
+    return Line {
+      number,
+      date,
+      span,
+      girder: "WAIT",
+      basis: "Waiting",
+      figures: none,
+      is_waiting: true,
+    }
+  }
+
   placement = step.placement
     else return Line { number, date, span, girder: "HOLD", basis: "Unresolved", figures: none }
   (back_bearing, ahead_bearing) = fit.bearing_offsets(records, step.span, placement)
@@ -103,6 +126,8 @@ fn line(plan: Plan, ordered: Layout, number: Int, step: Step) -> Line {
 
   Line { number, date, span, girder: placement.girder.mark, basis, figures }
 }
+
+pub fn Line.is_held(self) -> Bool { @figures is none and not @is_waiting }
 
 pub fn Line.cell(self, column: Column) -> Text {
   match (column, @figures) {

@@ -57,6 +57,13 @@ pub fn gantry_line(days: [Int] = [1, 2, 3, 4, 5]) -> Records {
   }
 }
 
+// P2–P3 is 60 mm too long for any of its girders.
+pub fn line_with_long_span(days: [Int] = [1, 2, 3, 4, 5]) -> Records {
+  var records = gantry_line(days: days)
+  for pier in 3..=5 { records.piers[pier].chainage += 60 }
+  records
+}
+
 // It has been ready for a month.
 pub fn add_girder(edit records: Records, mark: Str, length: Length) {
   records.girders[mark] = Girder { mark, kind: records.kinds[0], length, ready: in_days(-30) }
@@ -65,5 +72,9 @@ pub fn add_girder(edit records: Records, mark: Str, length: Length) {
 // Goes to the erection order, and reads each row's span, girder and shift.
 pub fn read_order(tab: BrowserTab) -> List<Text> {
   tab.click("Erection order")
-  tab.texts(css(".order td")).chunks(10).map(cells => "{cells[2]} {cells[3]} {cells[5]}".trim())
+  order_rows(tab).map(cells => "{cells[2]} {cells[3]} {cells[5]}".trim())
+}
+
+pub fn order_rows(tab: BrowserTab) -> List<List<Text>> {
+  tab.texts(css(".order td")).chunks(tab.count(css(".order thead th"))).map(cells => cells.list())
 }

@@ -25,7 +25,7 @@ pub fn Status.is_suggestion(self) -> Bool { self is :shift | :swap | :spare }
 
 pub fn status_of(plan: Plan, at: Size) -> Status {
   // Plan and the erection order agree on which spans are unresolved.
-  claim (result is :unresolved) == (order.as_ordered(plan)[at] is none)
+  claim (result is :unresolved) == (order.without_holds(plan)[at] is none)
 
   span = plan.records.spans[at]
   if span.decision is :erected(_, _) { return :erected }

@@ -36,7 +36,7 @@ pub fn pin_suggestions(edit records: Records, plan: Plan) {
 
   // A span that's on hold is passed over.
   claim every at, span in records.spans {
-    order.as_ordered(plan)[at] is not none or span.decision == old records.spans[at].decision
+    order.without_holds(plan)[at] is not none or span.decision == old records.spans[at].decision
   }
 
   remember(edit records, plan)

@@ -1,14 +1,21 @@
 // The erection order: what the crew does on each span that has no girder yet.
 import time { Date }
 import ./fit { Layout, Placement }
+import ./gantry
 import ./plan { Plan, is_in_tolerance }
 import ./records { Records }
 
-// With no placement, the span is on hold.
-pub data Step { span: Size, date: Date, placement: Placement? }
+// With no placement, the span either waits or is on hold.
+pub data Step { span: Size, date: Date, placement: Placement?, is_waiting: Bool }
 
 // The line as it will stand once the crew has done all that the order says.
 pub fn as_ordered(plan: Plan) -> Layout {
+  (resolved, waiting) = (without_holds(plan), gantry.waiting(plan))
+  List.filled_by(resolved.size, span => if waiting[span] { none } else { resolved[span] })
+}
+
+// The line as it would stand if no span had to wait for a gantry.
+pub fn without_holds(plan: Plan) -> Layout {
   spec spans = plan.records.spans
   claim never panics
   claim result.size == spans.size
@@ -62,10 +69,10 @@ pub fn changed_spans(before: Plan, after: Plan) -> List<Size> {
     result.has(at)
       == (span.decision is not :erected(_, _)
         and (before.layout[at]?.girder.mark != after.layout[at]?.girder.mark
-          or (as_ordered(before)[at] is none) != (as_ordered(after)[at] is none)))
+          or (without_holds(before)[at] is none) != (without_holds(after)[at] is none)))
   }
 
-  (was, now) = (as_ordered(before), as_ordered(after))
+  (was, now) = (without_holds(before), without_holds(after))
   var changed = List<Size>()
   for at, span in after.records.spans {
     if span.decision is :erected(_, _) { continue }
@@ -99,7 +106,7 @@ pub fn erection_order(plan: Plan) -> List<Step> {
 
   claim every at in 1..result.size { result[at - 1].date <= result[at].date }
 
-  ordered = as_ordered(plan)
+  (ordered, waiting) = (as_ordered(plan), gantry.waiting(plan))
   var steps = List<Step>()
   for at, span in plan.records.spans {
     invariant every other in 0..spans.size {
@@ -108,10 +115,15 @@ pub fn erection_order(plan: Plan) -> List<Step> {
     }
 
     if span.decision is :erected(_, _) { continue }
-    steps.push(Step { span: at, date: span.date, placement: ordered[at] })
+    steps.push(Step { span: at, date: span.date, placement: ordered[at], is_waiting: waiting[at] })
   }
 
-  // The sort is stable, so the spans of one day stay in order along the line.
-  steps.sort_by(step => step.date)
+  steps.sort_by(step => (step.date, place_in_day(plan.records, step.span)))
   steps
+}
+
+// A day's spans go by rising chainage, but those of a run that goes back trade places end for end.
+fn place_in_day(records: Records, span: Size) -> Int {
+  run = records.run_of(span) else return span
+  if run.is_rising() { span } else { run.first + run.last - 1 - span }
 }

@@ -2,11 +2,12 @@
 // rules below hold whatever the search does.
 import ./fit { Layout, Placement }
 import ./order
-import ./project { Project }
+import ./project { Project, has_runs_apart }
 import ./records { Records }
 
 pub type Plan { pub readonly records: Records, pub readonly layout: Layout }
   where layout.size == records.spans.size
+  claim has_runs_apart(@records)
   // Each girder is from the yard's list, is of its span's type, and is ready by the span's date.
   claim every span in 0..@layout.size {
     if @layout[span] is some(Placement { girder, .. }) {
@@ -123,7 +124,7 @@ pub fn Plan.fits(self, span: Size) -> Bool {
 // that only such a pin could close. Those are just the spans that the erection order holds.
 pub fn Plan.is_unresolved(self, span: Size) -> Bool {
   require span < @layout.size
-  claim result == (order.as_ordered(self)[span] is none)
+  claim result == (order.without_holds(self)[span] is none)
 
   if @records.spans[span].decision is :erected(_, _) { return false }
   not @fits(span) or @leans_on(span, span - 1) or @leans_on(span, span + 1)

@@ -5,6 +5,7 @@ import ./fixtures { march }
 import ./records {
   Chainage, Girder, Kind, Length, Limit, Pier, Position, Records, Setback, Shift, Span, Tolerances,
 }
+import ./run { DailyNumber, Run }
 
 // Two types have one length, so only the rule keeps them apart. No two have the same inset.
 const kinds: List<Kind> = [
@@ -79,6 +80,29 @@ pub fn badly_pinned_line(seed: u64, count: Size) -> Records {
     girder = records.girders.get("G{at}") else continue
     if at % 2 == 1 and span.decision is :open and girder.can_serve(span) {
       span.decision = :pinned(girder.mark, Shift((Int(seed % 13) + at) % 13 - 6))
+    }
+  }
+
+  records
+}
+
+// The line is cut into stretches, and most become runs, in either direction. Their dates are put in
+// order, apart from a few.
+pub fn with_runs(take line: Records, seed: u64) -> Records {
+  var records = line, rng = random.new(seed ^ 0x5eed), from = 0
+  while from < records.spans.size {
+    to = min(from + 1 + rng.below(12), records.spans.size)
+    (first, last) = if rng.below(2) == 0 { (from, to) } else { (to, from) }
+    from = to
+    if rng.below(5) == 0 { continue }
+    run = Run { name: "R{to}", first, last, per_day: DailyNumber(1 + rng.below(3)) }
+    records.runs.push(run)
+    dates = run.spans().map(span => records.spans[span].date).sorted()
+    for turn, span in run.spans() {
+      if rng.below(12) > 0 { records.spans[span].date = dates[turn] }
+
+      // A project can't have a pin on a girder that's late.
+      if records.spans[span].decision.mark() is some(mark) { records.girders[mark].ready = march(1) }
     }
   }
 

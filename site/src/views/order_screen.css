@@ -7,6 +7,8 @@
 .order { font-variant-numeric: tabular-nums; }
 .order :global(tr):has(.held) { --row-background: color-mix(in srgb, var(--bad) 8%, var(--card)); }
 .held { color: var(--bad); }
+.order :global(tr):has(.waiting) { --row-background: color-mix(in srgb, var(--waiting) 8%, var(--card)); }
+.waiting { color: var(--waiting); font-style: italic; }
 .held, .girder { font-weight: 650; }
 .key { margin: 0; color: var(--muted-foreground); font-size: 0.8125rem; }
 .signatures { display: none; }

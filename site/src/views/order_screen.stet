@@ -2,7 +2,7 @@
 import browser
 import icons { Icon }
 import extra/data_table
-import ../order_sheet { Column }
+import ../order_sheet { Column, Line }
 import ../rules/faults { Intended }
 import ../rules/order
 import ../rules/plan { Plan }
@@ -18,17 +18,13 @@ pub view OrderScreen() {
     page_size: max(@lines.size, 1),
   })
 
-  live held = @lines.count(line => line.figures is none)
-
   limits = store.records.tolerances
 
   <section class="panel sheet" aria-labelledby="sheet-title">
     <header>
       <hgroup>
         <h2 id="sheet-title">"Erection order: {store.records.title}"</h2>
-        <p class="tally">
-          "{@lines.size - @held} to erect, {@held} on hold, {store.records.erected_count()} already erected"
-        </p>
+        <p class="tally">{tally(@lines, store.records.erected_count())}</p>
       </hgroup>
       <div class="row buttons">
         <button on.click={Files.download(File([order_sheet.to_csv(@lines)], "erection-order.csv"))}>
@@ -51,7 +47,7 @@ pub view OrderScreen() {
       >
         view cell(line, field) {
           column = Column.from_name(field) else return
-          <span class.held={line.figures is none} class.girder={column is :girder}>
+          <span class.held={line.is_held()} class.waiting={line.is_waiting} class.girder={column is :girder}>
             {line.cell(column)}
           </span>
         }
@@ -68,6 +64,12 @@ pub view OrderScreen() {
   </section>
 }
 
+fn tally(lines: [Line], erected: Int) -> Text {
+  (held, waiting) = (lines.count(line => line.is_held()), lines.count(line => line.is_waiting))
+  waits = if waiting == 0 { "" } else { " {waiting} waiting," }
+  "{lines.size - held - waiting} to erect, {held} on hold,{waits} {erected} already erected"
+}
+
 // These come first, so that nobody starts on a long order without seeing them.
 view Exceptions() {
   live notes = notes_on(store.plan, store.intended)
@@ -81,8 +83,8 @@ data Note { key span: Text, text: Text, is_held: Bool }
 fn notes_on(plan: Plan, intended: Intended) -> List<Note> {
   ordered = order.as_ordered(plan)
   var notes = List<Note>()
-  for at, placed in ordered {
-    is_held = placed is none
+  for at in 0..ordered.size {
+    is_held = plan.is_unresolved(at)
     text = if is_held {
       words.hold(plan, intended, at)
     } else {

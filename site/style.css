@@ -25,6 +25,7 @@
 .tone-fits { --tone: var(--good); }
 .tone-shift { --tone: light-dark(#a05c00, #f0b65a); }
 .tone-swap, .tone-spare { --tone: var(--swap); }
+.tone-waiting { --tone: var(--waiting); }
 .tone-unresolved { --tone: var(--bad); }
 
 html, body { background: var(--paper); }
@@ -58,8 +59,8 @@ html, body { background: var(--paper); }
 [role="tabpanel"] { padding: 0; }
 
 @media (width < 30rem) {
-  .screens { justify-content: space-between; gap: 0.5rem; }
-  .screens [role="tab"] { font-size: 0.8125rem; }
+  .screens { justify-content: space-between; gap: 0.375rem; }
+  .screens [role="tab"] { font-size: 0.75rem; }
 }
 
 @media print {

@@ -3,6 +3,7 @@ import widgets/toasts
 import ./rules/advice
 import ./rules/decisions
 import ./rules/fit
+import ./rules/gantry
 import ./rules/plan { Plan }
 import ./rules/planner
 import ./rules/project { Project, Refusal }
@@ -33,7 +34,8 @@ pub live trial: Trial? = if @latest_trial?.revision == store.revision {
 }
 
 pub live plan = if @trial is some(tried) { plan_with(tried, store.plan) } else { store.plan }
-pub live statuses = List.filled_by(@plan.layout.size, span => advice.status_of(@plan, span))
+pub live statuses = advice.statuses(@plan)
+pub live stops = @plan.records.runs.filter_map(run => gantry.stop_of(@plan, run)?.span)
 
 // Until a span is chosen, it's the first that calls for a decision.
 pub live selected: Size? = if @chosen is some(span) and span < @statuses.size {
@@ -41,7 +43,12 @@ pub live selected: Size? = if @chosen is some(span) and span < @statuses.size {
 } else if @statuses.is_empty() {
   none
 } else {
-  @statuses.find_where(status => status.is_suggestion() or status is :unresolved) else 0
+  List.filled_by(@statuses.size, span => Size(span)).first_where(span => calls_for_decision(span)) else 0
+}
+
+pub fn calls_for_decision(span: Size) -> Bool {
+  status = advice.status_of(@plan, span)
+  status.is_suggestion() or status is :unresolved or @stops.has(span)
 }
 
 fn plan_with(tried: Trial, saved: Plan) -> Plan {

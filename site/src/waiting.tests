@@ -1,6 +1,6 @@
 // Where a gantry stops, and what the page says of the spans that wait for it.
 import csv
-import test_tabs { css }
+import test_tabs { css, role }
 import ./page_helpers {
   add_girder, gantry_line, in_days, joined, line_with_long_span, open_project, order_rows,
   read_order,
@@ -44,4 +44,65 @@ test "a gantry stops at a span that's dated earlier than the one before it" {
     == ["P0–P1 G1 centred", "P1–P2 G2 centred", "P3–P4 WAIT", "P2–P3 G3 centred", "P4–P5 WAIT"]
   expect order_rows(tab)[3][8] == "100 / open"
   expect joined(tab, ".tally") == "3 to erect, 0 on hold, 2 waiting, 0 already erected"
+}
+
+test "Plan marks and counts waiting spans apart from unresolved ones, and they can be pinned" {
+  tab = open_project(line_with_long_span())
+  expect joined(tab, ".bay .caption") == "Fits Fits Unresolved Waiting Waiting"
+  expect joined(tab, ".bay .mark") == "G1 G2 G4 G5"
+  expect joined(tab, ".summary").ends_with("leaves 1 unresolved and 2 waiting.")
+  expect joined(tab, ".stops li") == "East stops at P2–P3, which is unresolved."
+  tab.click("Span P4–P5")
+  tab.click("Pin")
+  expect joined(tab, ".inspector .tag, .verdict")
+    == "Waiting G5 is pinned, centred. East stops at P2–P3, which is unresolved."
+  expect joined(tab, ".bay .basis") == "Fits Pinned"
+  tab.click("Spans")
+  expect joined(tab, "tbody .tag") == "Fits Fits Unresolved Waiting Waiting"
+}
+
+test "Plan lists a span that stops a gantry only by its date" {
+  tab = open_project(gantry_line(days: [1, 2, 4, 3, 5]))
+  expect joined(tab, ".summary").ends_with("leaves none unresolved and 2 waiting.")
+  expect joined(tab, "#inspector-title, .finding strong") == "P3–P4 P3–P4"
+  expect joined(tab, ".finding .gantry")
+    == "East stops at P3–P4, which is dated earlier than P2–P3."
+  expect joined(open_project(line_with_long_span(days: [1, 3, 2, 4, 5])), ".stops li")
+    == "East stops at P2–P3, which is unresolved and is dated earlier than P1–P2."
+}
+
+test "Plan draws each run in its direction, and breaks it from where its gantry stops" {
+  var records = line_with_long_span(days: [4, 3, 2, 1, 1])
+  records.runs = [
+    Run { name: "West", first: 4, last: 0, per_day: 2 },
+    Run { name: "East", first: 4, last: 5, per_day: 2 },
+  ]
+  tab = open_project(records)
+  expect tab.is_visible(role(:img, "West, from P4 to P0"))
+    and joined(tab, ".run text") == "West East"
+  expect tab.count(css(".way[transform='scale(-1 1)']")) == 4 and tab.count(css(".way")) == 5
+  expect tab.count(css(".unreached")) == 3 and tab.count(css(".way .stop")) == 1
+  expect tab.texts(css(".stops li"))
+    == ["West stops at P2–P3, which is unresolved.", "East has nothing to stop it before P5."]
+}
+
+test "a trial says which spans it would make wait" {
+  var records = gantry_line()
+  records.girders["G3"].length = 32_610
+  tab = open_project(records)
+  tab.click("Span P2–P3")
+  tab.type("Shift", "12")
+  expect joined(tab, ".consequences").contains("It would make P3–P4 and P4–P5 wait.")
+  tab.click("Pin")
+  tab.type("Shift", "0")
+  expect joined(tab, ".consequences").contains("It would end the wait for P3–P4 and P4–P5.")
+}
+
+test "Pin all suggestions pins those that wait too" {
+  var records = line_with_long_span()
+  records.spans[4].intended = none
+  tab = open_project(records)
+  expect joined(tab, ".finding .tag") == "Unresolved Waiting"
+  tab.click("Pin all suggestions")
+  expect joined(tab, ".bay .basis") == "Fits Pinned"
 }

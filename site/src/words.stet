@@ -3,9 +3,11 @@ import ./notation { plain }
 import ./rules/advice
 import ./rules/faults { Fault, Intended }
 import ./rules/fit { Placement }
+import ./rules/gantry
 import ./rules/plan { Plan }
 import ./rules/project { Project }
 import ./rules/records { Records }
+import ./rules/run { Run }
 
 // `mark` is the girder that the fault is about.
 fn fault(records: Records, mark: Str, found: Fault) -> Text {
@@ -69,6 +71,7 @@ pub fn outcome(plan: Plan, span: Size, is_trial: Bool) -> Text {
   match advice.status_of(plan, span) {
     :erected => "{mark} was erected on {plan.records.spans[span].date}, {lies}."
     :pinned => "{mark} is pinned, {lies}."
+    :waiting => panic("a girder's own status is never that")
     :unresolved if plan.fits(span) => "{mark}, {lies}, is on hold."
     :unresolved => "{mark} is pinned, {lies}, but is out of tolerance."
     :fits => "{mark} fits, centred."
@@ -175,6 +178,25 @@ pub fn hold(plan: Plan, intended: Intended, span: Size) -> Text {
   "{trouble(plan, intended, span)} {remedy(plan, span)}"
 }
 
+// Where a run's gantry stops, and why.
+pub fn stop(plan: Plan, run: Run) -> Text {
+  records = plan.records
+  found = gantry.stop_of(plan, run)
+    else return "{run.name} has nothing to stop it before {records.piers[run.last].name}."
+  var reasons = List<Text>()
+  if found.is_unresolved { reasons.push("is unresolved") }
+  if found.dated_before is some(previous) {
+    reasons.push("is dated earlier than {records.span_name(previous)}")
+  }
+
+  "{run.name} stops at {records.span_name(found.span)}, which {listed(reasons)}."
+}
+
+// The same, for the gantry that erects this span, if one does.
+pub fn gantry_on(plan: Plan, span: Size) -> Text {
+  plan.records.run_of(span).map(run => stop(plan, run)) else ""
+}
+
 pub fn summary(plan: Plan, intended: Intended) -> Text {
   var to_erect = 0, misfits = 0, unresolved = 0
   for at, span in plan.records.spans {
@@ -192,15 +214,21 @@ pub fn summary(plan: Plan, intended: Intended) -> Text {
   }
 
   left = if unresolved == 0 { "none" } else { "{unresolved}" }
-  "{to_erect.with_noun("span", "spans")} to erect. {checked}, and the plan leaves {left} unresolved."
+  waiting = gantry.waiting(plan).count(waits => waits)
+  also = if waiting == 0 { "" } else { " and {waiting} waiting" }
+  "{to_erect.with_noun("span", "spans")} to erect. {checked}, and the plan leaves {left} unresolved{also}."
 }
 
 // What a trial on one span would do to the others.
 pub fn consequences(saved: Plan, tried: Plan, span: Size) -> Text {
   var lost = List<Text>(), gained = List<Text>(), changed = List<Text>()
+  var stopped = List<Text>(), freed = List<Text>()
+  (waited, waits) = (gantry.waiting(saved), gantry.waiting(tried))
   for other in 0..saved.layout.size {
     if other == span { continue }
     name = saved.records.span_name(other)
+    if waits[other] and not waited[other] { stopped.push(name) }
+    if waited[other] and not waits[other] and not tried.is_unresolved(other) { freed.push(name) }
     match (saved.is_unresolved(other), tried.is_unresolved(other)) {
       (false, true) => lost.push(name)
       (true, false) => gained.push(name)
@@ -211,6 +239,8 @@ pub fn consequences(saved: Plan, tried: Plan, span: Size) -> Text {
   var sentences = List<Text>()
   if not lost.is_empty() { sentences.push("It would leave {listed(lost)} unresolved.") }
   if not gained.is_empty() { sentences.push("It would resolve {listed(gained)}.") }
+  if not stopped.is_empty() { sentences.push("It would make {listed(stopped)} wait.") }
+  if not freed.is_empty() { sentences.push("It would end the wait for {listed(freed)}.") }
   if not changed.is_empty() {
     sentences.push("It would change the suggestion for {listed(changed)}.")
   }

@@ -4,6 +4,7 @@ import ./chain {
   lying_well_is_arrangement, room_can_be_used, rooms_allow,
 }
 import ./fit { Layout, Placement }
+import ./gantry
 import ./order
 import ./plan { Plan, is_in_tolerance }
 import ./range { Range }
@@ -18,10 +19,17 @@ pub table Status | label: Str {
   shift          | "Shift"
   swap           | "Swap"
   spare          | "Spare"
+  waiting        | "Waiting"
   unresolved     | "Unresolved"
 }
 
 pub fn Status.is_suggestion(self) -> Bool { self is :shift | :swap | :spare }
+
+// How each span is marked. One that waits still has a girder, whose own status is `status_of`.
+pub fn statuses(plan: Plan) -> List<Status> {
+  waiting = gantry.waiting(plan)
+  List.filled_by(waiting.size, at => if waiting[at] { Status.waiting } else { status_of(plan, at) })
+}
 
 pub fn status_of(plan: Plan, at: Size) -> Status {
   // Plan and the erection order agree on which spans are unresolved.

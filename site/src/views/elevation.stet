@@ -2,10 +2,13 @@
 import ../rules/advice { Status }
 import ../rules/faults { Fault, Intended }
 import ../rules/fit { Joint, Layout }
+import ../rules/gantry
 import ../rules/plan { Plan }
 import ../rules/records { Records }
+import ../rules/run { Run }
 
-// `from` is the span that the girder was meant for, if that's another one.
+// `from` is the span that the girder was meant for, if that's another one. A span that waits
+// has its girder's own status as its `basis`.
 pub data Bay {
   name: Text,
   kind: Text,
@@ -15,16 +18,20 @@ pub data Bay {
   shift: Int = 0,
   from: Size? = none,
   has_fault: Bool,
+  basis: Text? = none,
 }
 
 pub data Support { name: Text, is_abutment: Bool, joint: Joint }
 
-pub data Elevation { bays: List<Bay>, supports: List<Support> }
+// `stop` is the span at which the run's gantry stops.
+pub data Route { run: Run, stop: Size? = none }
+
+pub data Elevation { bays: List<Bay>, supports: List<Support>, routes: List<Route> }
 
 pub fn of_plan(plan: Plan, tried_span: Size?) -> Elevation {
-  records = plan.records
+  (records, statuses) = (plan.records, advice.statuses(plan))
   bays = List.filled_by(records.spans.size, span => {
-    (status, mark) = (advice.status_of(plan, span), plan.layout[span]?.girder.mark)
+    (status, mark) = (statuses[span], plan.layout[span]?.girder.mark)
     is_moved = status is not :erected and mark != records.spans[span].intended
     Bay {
       name: records.span_name(span),
@@ -35,10 +42,12 @@ pub fn of_plan(plan: Plan, tried_span: Size?) -> Elevation {
       shift: plan.layout[span].map(it => fit.shift_of(records, span, it)) else 0,
       from: if is_moved and mark is some(moved) { records.span_intending(moved) } else { none },
       has_fault: not plan.fits(span),
+      basis: if status is :waiting { advice.status_of(plan, span).label } else { none },
     }
   })
 
-  Elevation { bays, supports: supports(records, plan.layout) }
+  routes = records.runs.map(run => Route { run, stop: gantry.stop_of(plan, run)?.span })
+  Elevation { bays, supports: supports(records, plan.layout), routes }
 }
 
 pub fn of_intended(records: Records, intended: Intended) -> Elevation {
@@ -67,7 +76,8 @@ pub fn of_intended(records: Records, intended: Intended) -> Elevation {
     }
   })
 
-  Elevation { bays, supports: supports(records, intended.layout) }
+  routes = records.runs.map(run => Route { run })
+  Elevation { bays, supports: supports(records, intended.layout), routes }
 }
 
 fn supports(records: Records, layout: Layout) -> List<Support> {

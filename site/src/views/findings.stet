@@ -1,4 +1,4 @@
-// The spans that call for a decision, with the unresolved ones first.
+// The spans that call for a decision, first those that are unresolved or stop a gantry.
 import ../desk
 import ../rules/advice { Status }
 import ../store
@@ -7,13 +7,9 @@ import ../words
 pub view Findings() {
   live spans = List
     .filled_by(desk.statuses.size, span => span)
-    .filter(
-      span => desk.statuses[span].is_suggestion()
-        or desk.statuses[span] is :unresolved
-        or not desk.plan.fits(span)
-    )
-    .sorted_by(span => desk.statuses[span] is not :unresolved)
-  live has_suggestions = desk.statuses.any(status => status.is_suggestion())
+    .filter(span => desk.calls_for_decision(span) or not desk.plan.fits(span))
+    .sorted_by(span => desk.statuses[span] is not :unresolved and not desk.stops.has(span))
+  live has_suggestions = @spans.any(span => advice.status_of(desk.plan, span).is_suggestion())
 
   <section class="panel findings" aria-labelledby="findings-title">
     <header>
@@ -59,6 +55,9 @@ view Finding(span: Size) {
     </span>
     <span class="outcome">{words.outcome(desk.plan, span, is_trial)}</span>
     <small class="trouble">{words.trouble(desk.plan, store.intended, span)}</small>
+    if desk.stops.has(span) {
+      <small class="gantry">{words.gantry_on(desk.plan, span)}</small>
+    }
   </button>
 }
 

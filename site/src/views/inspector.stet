@@ -82,5 +82,8 @@ view Verdict(span: Size) {
     } else if desk.statuses[span] is :unresolved {
       <p class="remedy">{words.remedy(desk.plan, span)}</p>
     }
+    if desk.statuses[span] is :waiting or desk.stops.has(span) {
+      <p class="gantry">{words.gantry_on(desk.plan, span)}</p>
+    }
   </div>
 }

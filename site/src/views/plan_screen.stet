@@ -49,6 +49,11 @@ pub view PlanScreen() {
         <Ribbon bays={@drawn.bays} selected={desk.selected} on.select={desk.select(value)}/>
       }
       <Viaduct elevation={@drawn} selected={desk.selected} on.select={desk.select(value)}/>
+      if not desk.plan.records.runs.is_empty() {
+        <ul class="stops" aria-label="Where each gantry stops">
+          for run in desk.plan.records.runs key run.name { <li>{words.stop(desk.plan, run)}</li> }
+        </ul>
+      }
     </section>
     if desk.selected is some(span) { <Inspector at={span}/> }
     <Findings/>

@@ -31,6 +31,7 @@ Line is fields.Fields
 fn lines(plan: Plan, intended: Intended) -> List<Line> {
   records = plan.records
   checks = elevation.of_intended(records, intended).bays
+  statuses = advice.statuses(plan)
   List.filled_by(records.spans.size, at => {
     Line {
       at,
@@ -43,12 +44,13 @@ fn lines(plan: Plan, intended: Intended) -> List<Line> {
       is_misfit: checks[at].status is :unresolved,
       planned: plan.layout[at]?.girder.mark else "",
       shift: plan.layout[at].map(it => fit.shift_of(records, at, it)),
-      status: advice.status_of(plan, at).label,
+      status: statuses[at].label,
     }
   })
 }
 
 pub view SpansScreen() {
+  live statuses = advice.statuses(store.plan)
   live columns = [
     column("name", "Span", sortable: false),
     column("kind", "Type", filter: true),
@@ -79,7 +81,7 @@ pub view SpansScreen() {
           "ideal" => "{notation.plain(line.ideal)}"
           "check" => <span class.danger={line.is_misfit}>{line.check}</span>
           "shift" => "{line.shift.map(it => notation.signed(it)) else ""}"
-          "status" => <StatusTag status={advice.status_of(store.plan, line.at)}/>
+          "status" => <StatusTag status={@statuses[line.at]}/>
           "actions" => <EditButton
             sheet={:spans}
             row_key={store.records.piers[line.at].name}

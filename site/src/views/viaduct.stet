@@ -1,10 +1,16 @@
 // The line from the side. It's a diagram, so every span has the same width.
 import ../notation
-import ./elevation { Bay, Elevation, Support }
+import ./elevation { Bay, Elevation, Route, Support }
 
 const pitch = 100
 const margin = 44
 const height = 268
+
+// The runs are drawn in a strip of this height below the piers' names.
+const strip = 36
+
+// A run is named once in so many spans, so that it's known wherever the drawing is scrolled to.
+const spans_per_name = 4
 
 // A short line is drawn in the middle, and the landscape goes on this far to each side of it.
 const beyond = 1000
@@ -14,6 +20,7 @@ const least_scale_percent = 84
 
 pub view Viaduct(elevation: Elevation, selected: Size?, on.select: Size) {
   live width = elevation.bays.size * pitch + 2 * margin
+  live full_height = if elevation.routes.is_empty() { height } else { height + strip }
 
   task follow_selection {
     restart on selected
@@ -39,10 +46,11 @@ pub view Viaduct(elevation: Elevation, selected: Size?, on.select: Size) {
     on.keydown.right.prevent={step(1)}
   >
     <svg
-      viewBox="0 0 {@width} {height}"
+      viewBox="0 0 {@width} {@full_height}"
       role="group"
       aria-label="The viaduct"
       style.min-width="{@width * least_scale_percent / 100}px"
+      style.max-height="{@full_height}px"
     >
       <Landscape width={@width}/>
       for at, support in elevation.supports key at {
@@ -53,6 +61,9 @@ pub view Viaduct(elevation: Elevation, selected: Size?, on.select: Size) {
       }
       for at, bay in elevation.bays key at {
         if bay.from is some(from) { <Move from={from} to={at}/> }
+      }
+      for route in elevation.routes key route.run.name {
+        <Gantry route={route} supports={elevation.supports}/>
       }
     </svg>
   </div>
@@ -83,7 +94,13 @@ view Landscape(width: Int) {
     </marker>
   </defs>
   <rect x={-beyond} width={width + 2 * beyond} height={height} fill="url(#hills)"/>
-  <rect class="ground" x={-beyond} y="236" width={width + 2 * beyond} height={height - 236}/>
+  <rect
+    class="ground"
+    x={-beyond}
+    y="236"
+    width={width + 2 * beyond}
+    height={height + strip - 236}
+  />
 }
 
 view Pier(support: Support, at: Size) {
@@ -134,7 +151,31 @@ view Span(bay: Bay, at: Size, is_selected: Bool, on.select) {
         if bay.shift > 0 { "{bay.shift} mm →" } else { "← {-bay.shift} mm" }
       </text>
     }
+    if bay.basis is some(basis) { <text class="basis" x="50" y="212">{basis}</text> }
     <text class="kind" x="50" y="229">{bay.kind}</text>
+  </g>
+}
+
+// A run is an arrow along each of its spans. They're broken from where its gantry stops.
+view Gantry(route: Route, supports: [Support]) {
+  run = route.run
+  (first, last) = (supports.get(run.first) else return, supports.get(run.last) else return)
+
+  <g class="run" role="img" aria-label="{run.name}, from {first.name} to {last.name}">
+    for turn, span in run.spans() key span {
+      <g
+        class.unreached={route.stop is some(stop) and (span == stop or run.is_before(stop, span))}
+        transform="translate({margin + span * pitch + pitch / 2} {height + 22})"
+      >
+        <g class="way" transform="scale({if run.is_rising() { 1 } else { -1 }} 1)">
+          <path class="track" d="M-46 0H44"/>
+          <path d="M37 -5 45 0 37 5"/>
+          if turn == 0 { <circle cx="-44" r="3"/> }
+          if span == route.stop { <path class="stop" d="M-48 -8V8"/> }
+        </g>
+        if turn % spans_per_name == 0 { <text y="-7">{run.name}</text> }
+      </g>
+    }
   </g>
 }
 

@@ -4,11 +4,14 @@ import fields
 import time { Date }
 import ./notation
 import ./rules/advice
+import ./rules/faults { Intended }
 import ./rules/fit { Layout }
+import ./rules/gantry
 import ./rules/order { Step }
 import ./rules/plan { Plan }
 import ./rules/records { Tolerances }
 import ./rules/survey
+import ./words
 
 pub data Figures {
   length: Int,
@@ -25,10 +28,11 @@ pub data Line {
   number: Int,
   date: Date,
   span: Text,
+  run: Text?,
   girder: Text,
   basis: Text,
   figures: Figures?,
-  is_waiting: Bool = false,
+  is_waiting: Bool,
 }
 
 pub Line is fields.Fields
@@ -44,7 +48,16 @@ pub table Column | label: Str {
   bearings       | "Bearings"
   joints         | "Joints"
   basis          | "Basis"
+  run            | "Run"
 }
+
+pub table Topic | title: Str {
+  hold          | "Unresolved spans: do not erect"
+  stop          | "Where a gantry stops: the spans from there on wait"
+  erected       | "Erected out of tolerance"
+}
+
+pub data Note { topic: Topic, span: Text, run: Text?, text: Text }
 
 pub fn lines(plan: Plan) -> List<Line> {
   // There's a line for each step of the order, with that step's girder and its true figures.
@@ -67,6 +80,7 @@ spec fn describes(line: Line, plan: Plan, step: Step) -> Bool {
   if span >= records.spans.size or line.date != step.date { return false }
   if line.span != "{records.piers[span].name}–{records.piers[span + 1].name}" { return false }
   if line.is_waiting != step.is_waiting { return false }
+  if line.run != records.run_of(span)?.name { return false }
   placement = step.placement
     else return line.figures is none
       and line.girder == if step.is_waiting { "WAIT" } else { "HOLD" }
@@ -91,21 +105,19 @@ spec fn is_within(figures: Figures, limits: Tolerances) -> Bool {
 }
 
 fn line(plan: Plan, ordered: Layout, number: Int, step: Step) -> Line {
-  (records, date, span) = (plan.records, step.date, plan.records.span_name(step.span))
-  if step.is_waiting {
-    return Line {
-      number,
-      date,
-      span,
-      girder: "WAIT",
-      basis: "Waiting",
-      figures: none,
-      is_waiting: true,
-    }
+  records = plan.records
+  blank = Line {
+    number,
+    date: step.date,
+    span: records.span_name(step.span),
+    run: records.run_of(step.span)?.name,
+    girder: if step.is_waiting { "WAIT" } else { "HOLD" },
+    basis: if step.is_waiting { "Waiting" } else { "Unresolved" },
+    figures: none,
+    is_waiting: step.is_waiting,
   }
 
-  placement = step.placement
-    else return Line { number, date, span, girder: "HOLD", basis: "Unresolved", figures: none }
+  placement = step.placement else return blank
   (back_bearing, ahead_bearing) = fit.bearing_offsets(records, step.span, placement)
   figures = Figures {
     length: placement.girder.length,
@@ -124,7 +136,30 @@ fn line(plan: Plan, ordered: Layout, number: Int, step: Step) -> Line {
     else => "Suggested {status.name}"
   }
 
-  Line { number, date, span, girder: placement.girder.mark, basis, figures }
+  Line { ..blank, girder: placement.girder.mark, basis, figures }
+}
+
+pub fn notes(plan: Plan, intended: Intended) -> List<Note> {
+  (records, ordered) = (plan.records, order.as_ordered(plan))
+  var found = List<(Topic, Size, Text)>()
+  for at in 0..ordered.size {
+    if plan.is_unresolved(at) {
+      found.push((:hold, at, words.hold(plan, intended, at)))
+    } else {
+      text = words.out_of_tolerance(records, ordered, at)
+      if not text.is_empty() { found.push((:erected, at, text)) }
+    }
+  }
+
+  for run in records.runs {
+    if gantry.stop_of(plan, run) is some(stop) {
+      found.push((:stop, stop.span, words.stop(plan, run)))
+    }
+  }
+
+  found.map(((topic, at, text)) => {
+    Note { topic, span: records.span_name(at), run: records.run_of(at)?.name, text }
+  })
 }
 
 pub fn Line.is_held(self) -> Bool { @figures is none and not @is_waiting }
@@ -136,6 +171,7 @@ pub fn Line.cell(self, column: Column) -> Text {
     (:span, _) => @span
     (:girder, _) => @girder
     (:basis, _) => @basis
+    (:run, _) => @run else ""
     (_, none) => ""
     (:length, some(it)) => notation.plain(it.length)
     (:shift, some(it)) => notation.shift(it.shift)
@@ -150,17 +186,28 @@ fn joint(width: Int?) -> Text { width.map(it => "{it}") else "open" }
 
 const csv_headings: List<Text> = [
   "No.", "Date", "Span", "Girder", "Basis", "Length", "Shift ahead", "Back end at", "Back bearing",
-  "Ahead bearing", "Back joint", "Ahead joint",
+  "Ahead bearing", "Back joint", "Ahead joint", "Run", "Notes",
 ]
 
-// Each figure has a cell of its own, so that a spreadsheet takes it as a number.
-pub fn to_csv(lines: [Line]) -> Text {
-  var out = csv.Writer.for_people(',', columns: [:general, :general, :words, :words])
-  out.write_row(csv_headings)
+// Each figure has a cell of its own, so that a spreadsheet takes it as a number. A project with
+// runs has two more columns, and a note on an erected span then gets a row to itself, at the end.
+pub fn to_csv(lines: [Line], all_notes: [Note], has_runs: Bool) -> Text {
+  width = csv_headings.size - if has_runs { 0 } else { 2 }
+  var out = csv.Writer.for_people(',', columns: csv_headings.map(heading => {
+    if heading is "Span" | "Girder" | "Run" { csv.ColumnFormat.words } else { :general }
+  }))
+
+  out.write_row(csv_headings[..width])
   for it in lines {
-    out.write_row(
-      ["{it.number}", "{it.date}", it.span, it.girder, it.basis] + figure_cells(it.figures)
-    )
+    said = all_notes.filter(note => note.span == it.span).map(note => note.text).join(" ")
+    cells: List<Text> = ["{it.number}", "{it.date}", it.span, it.girder, it.basis]
+      + figure_cells(it.figures)
+      + [it.run else "", said]
+    out.write_row(cells[..width])
+  }
+
+  for it in all_notes.filter(note => has_runs and note.topic is :erected) {
+    out.write_row(["", "", it.span, "", "Erected"] + figure_cells(none) + [it.run else "", it.text])
   }
 
   // Excel needs this mark to read the file as UTF-8.

@@ -27,8 +27,9 @@ test "the spans beyond a hold wait, until a spare fills it" {
   expect joined(tab, ".notes li").contains("It needs a 32 m box of 32,630 to 32,690 mm")
   expect order_rows(tab)[3][3..10].join("|") == "WAIT||||||Waiting"
   tab.click("Download CSV")
-  expect csv.rows(tab.downloads()[0].text(), ',')[4][..12].join("|")
-    == "4|{in_days(4)}|P3–P4|WAIT|Waiting|||||||"
+  expect csv.rows(tab.downloads()[0].text(), ',')[4].join("|")
+    == "4|{in_days(4)}|P3–P4|WAIT|Waiting||||||||East|"
+  expect joined(tab, ".topic-stop li") == "East stops at P2–P3, which is unresolved."
 
   add_girder(edit records, "S1", 32_660)
   records.girders["S1"].ready = in_days(0)
@@ -43,6 +44,7 @@ test "a gantry stops at a span that's dated earlier than the one before it" {
   expect read_order(tab)
     == ["P0–P1 G1 centred", "P1–P2 G2 centred", "P3–P4 WAIT", "P2–P3 G3 centred", "P4–P5 WAIT"]
   expect order_rows(tab)[3][8] == "100 / open"
+  expect joined(tab, ".notes li") == "East stops at P3–P4, which is dated earlier than P2–P3."
   expect joined(tab, ".tally") == "3 to erect, 0 on hold, 2 waiting, 0 already erected"
 }
 

@@ -2,32 +2,55 @@
 import browser
 import icons { Icon }
 import extra/data_table
-import ../order_sheet { Column, Line }
-import ../rules/faults { Intended }
-import ../rules/order
-import ../rules/plan { Plan }
+import ../order_sheet { Column, Line, Note, Topic }
+import ../rules/records { Records }
+import ../rules/run { Run }
 import ../store
-import ../words
 
 pub view OrderScreen() {
-  live lines = order_sheet.lines(store.plan)
-  live columns = Column.all.map(it => data_table.column(it.name, it.label, has_data: false))
+  var chosen = ""
+
+  // With none, the whole line is shown.
+  live run = store.records.runs.first_where(it => it.name == @chosen)
+  live has_runs = not store.records.runs.is_empty()
+  live lines = order_sheet.lines(store.plan).filter(line => @run is none or line.run == @chosen)
+  live notes = order_sheet.notes(store.plan, store.intended)
+    .filter(note => @run is none or note.run == @chosen)
+  live columns = Column.all
+    .filter(it => @has_runs or it is not :run)
+    .map(it => data_table.column(it.name, it.label, has_data: false))
 
   // One page holds every row, so that each is printed and no cell is cut short.
   live table = data_table.table(@lines, line => "{line.number}", @columns, data_table.Query {
     page_size: max(@lines.size, 1),
   })
 
+  fn download() {
+    name = if @run is none { "erection-order.csv" } else { "erection-order-{@chosen}.csv" }
+    Files.download(File([order_sheet.to_csv(@lines, @notes, has_runs: @has_runs)], name))
+  }
+
   limits = store.records.tolerances
 
   <section class="panel sheet" aria-labelledby="sheet-title">
     <header>
       <hgroup>
-        <h2 id="sheet-title">"Erection order: {store.records.title}"</h2>
-        <p class="tally">{tally(@lines, store.records.erected_count())}</p>
+        <h2 id="sheet-title">
+          "Erection order: {store.records.title}"
+          if @run is some(run) { ", run {run.name}" }
+        </h2>
+        <p class="tally">{tally(@lines, store.records, @run)}</p>
       </hgroup>
       <div class="row buttons">
-        <button on.click={Files.download(File([order_sheet.to_csv(@lines)], "erection-order.csv"))}>
+        if @has_runs {
+          <select aria-label="Spans to show" value={@run?.name else ""} on.change={@chosen = value}>
+            <option value="">"The whole line"</option>
+            for run in store.records.runs key run.name {
+              <option value={run.name}>"{run.name} alone"</option>
+            }
+          </select>
+        }
+        <button on.click={download()}>
           <Icon name={icons.download}/>
           "Download CSV"
         </button>
@@ -37,7 +60,7 @@ pub view OrderScreen() {
       </div>
     </header>
     <div class="contents">
-      <Exceptions/>
+      for topic in Topic.all { <Notes topic={topic} notes={@notes}/> }
       <data_table.Table
         table={@table}
         label="Erection order"
@@ -47,7 +70,11 @@ pub view OrderScreen() {
       >
         view cell(line, field) {
           column = Column.from_name(field) else return
-          <span class.held={line.is_held()} class.waiting={line.is_waiting} class.girder={column is :girder}>
+          <span
+            class.held={line.is_held()}
+            class.waiting={line.is_waiting}
+            class.girder={column is :girder}
+          >
             {line.cell(column)}
           </span>
         }
@@ -64,48 +91,29 @@ pub view OrderScreen() {
   </section>
 }
 
-fn tally(lines: [Line], erected: Int) -> Text {
+fn tally(lines: [Line], records: Records, run: Run?) -> Text {
+  erected = run.map(it => it.spans().count(span => records.spans[span].decision is :erected(_, _)))
+    else records.erected_count()
   (held, waiting) = (lines.count(line => line.is_held()), lines.count(line => line.is_waiting))
   waits = if waiting == 0 { "" } else { " {waiting} waiting," }
   "{lines.size - held - waiting} to erect, {held} on hold,{waits} {erected} already erected"
 }
 
 // These come first, so that nobody starts on a long order without seeing them.
-view Exceptions() {
-  live notes = notes_on(store.plan, store.intended)
+view Notes(topic: Topic, notes: [Note]) {
+  live listed = notes.filter(note => note.topic == topic)
 
-  <Notes title="Unresolved spans: do not erect" notes={@notes.filter(note => note.is_held)}/>
-  <Notes title="Erected out of tolerance" notes={@notes.filter(note => not note.is_held)}/>
-}
+  if @listed.is_empty() { return }
 
-data Note { key span: Text, text: Text, is_held: Bool }
-
-fn notes_on(plan: Plan, intended: Intended) -> List<Note> {
-  ordered = order.as_ordered(plan)
-  var notes = List<Note>()
-  for at in 0..ordered.size {
-    is_held = plan.is_unresolved(at)
-    text = if is_held {
-      words.hold(plan, intended, at)
-    } else {
-      words.out_of_tolerance(plan.records, ordered, at)
-    }
-
-    if not text.is_empty() {
-      notes.push(Note { span: plan.records.span_name(at), text, is_held })
-    }
-  }
-
-  notes
-}
-
-view Notes(title: Str, notes: [Note]) {
-  if notes.is_empty() { return }
-
-  <div class="notes">
-    <h3>{title}</h3>
+  <div class="notes topic-{topic.name}">
+    <h3>{topic.title}</h3>
     <ul>
-      for note in notes { <li><strong>"{note.span}: "</strong>{note.text}</li> }
+      for note in @listed key note.span {
+        <li>
+          if topic is not :stop { <strong>"{note.span}: "</strong> }
+          {note.text}
+        </li>
+      }
     </ul>
   </div>
 }

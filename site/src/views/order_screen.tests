@@ -1,6 +1,7 @@
 import csv
 import test_tabs { BrowserTab, css, open_tab }
-import ../page_helpers { in_days, joined }
+import ../page_helpers { gantry_line, in_days, joined, open_project, order_rows }
+import ../rules/run { Run }
 
 with test_tabs
 
@@ -79,4 +80,57 @@ test "a pin that's on hold gives no joint, and doesn't put an erected girder out
   tab.click("Erection order")
   expect joined(tab, ".notes h3") == "Unresolved spans: do not erect"
   expect row(tab, 2)[8] == "open / 104"
+}
+
+test "one run's rows can be shown, printed and downloaded alone, with the same figures" {
+  var records = gantry_line(days: [1, 1, 1, 1, 1])
+  records.runs = [Run { name: "West", first: 4, last: 0, per_day: 2 }]
+  tab = open_project(records)
+  tab.click("Erection order")
+  whole = order_rows(tab)
+  expect whole.map(cells => cells[10]) == ["West", "West", "West", "West", ""]
+  tab.click("Download CSV")
+  tab.type("Spans to show", "West alone")
+  expect order_rows(tab) == whole[..4] and (whole[0][2], whole[0][8]) == ("P3–P4", "100 / 100")
+  tab.click("Download CSV")
+  sheets = tab.downloads().map(file => csv.rows(file.text(), ','))
+  expect sheets[0].size == 6 and sheets[1] == sheets[0][..5]
+
+  tab.set_printing(true)
+  expect joined(tab, "#sheet-title") == "Erection order: New viaduct, run West"
+  expect order_rows(tab).size == 4 and not tab.is_visible("Spans to show")
+}
+
+// Each run has a span that's 60 mm too long, and West's first girder went up off its seats.
+test "one run's notes and tally are its own, in the download too" {
+  var records = gantry_line(days: [1, 2, 2, 1, -1])
+  records.runs = [
+    Run { name: "East", first: 0, last: 2, per_day: 2 },
+    Run { name: "West", first: 5, last: 2, per_day: 2 },
+  ]
+  for pier in 1..=5 {
+    records.piers[pier].chainage += if pier < 4 { 60 } else { 120 }
+  }
+
+  records.spans[4].decision = :erected("G5", 1_130_986)
+  tab = open_project(records)
+  tab.click("Erection order")
+  notes = tab.texts(css(".notes li"))
+  expect notes.size == 5
+
+  tab.type("Spans to show", "East alone")
+  expect tab.texts(css(".notes li")) == [notes[0], "East stops at P0–P1, which is unresolved."]
+  expect joined(tab, ".tally") == "0 to erect, 1 on hold, 1 waiting, 0 already erected"
+
+  tab.type("Spans to show", "West alone")
+  expect tab.texts(css(".notes li")) == [notes[1], notes[3], notes[4]]
+  expect joined(tab, ".tally") == "0 to erect, 1 on hold, 1 waiting, 1 already erected"
+  tab.click("Download CSV")
+  rows = csv.rows(tab.downloads()[0].text(), ',')
+  expect rows.map(it => "{it[0]} {it[3]} {it[12]} {it[2]}: {it[13]}") == [
+    "No. Girder Run Span: Notes",
+    "2 HOLD West {notes[1]} West stops at P3–P4, which is unresolved.",
+    "4 WAIT West P2–P3: ",
+    "  West {notes[4]}",
+  ]
 }

@@ -116,7 +116,9 @@ fn follows(after: Records, plan: Plan) -> Bool {
         and listed_at(after, span.intended) == listed_at(before, was.intended)
     }
 
-    if not is_same { return false }
+    // Even a pinned span's date can stop a gantry.
+    is_redated = span.decision is :pinned(_, _) and span.date != was.date
+    if not is_same or (is_redated and after.run_of(at) is not none) { return false }
   }
 
   true
@@ -126,6 +128,7 @@ fn listed_at(records: Records, mark: Text?) -> Int? { records.girders.position(t
 
 fn has_same_figures(one: Records, other: Records) -> Bool {
   one.tolerances == other.tolerances
+    and one.runs.map(it => (it.first, it.last)) == other.runs.map(it => (it.first, it.last))
     and one.piers.map(it => Pier { ..it, name: "" })
       == other.piers.map(it => Pier { ..it, name: "" })
     and one.spans.map(it => (one.kinds.find(it.kind), it.kind.inset))

@@ -1,12 +1,14 @@
 import random
 import ./edits
 import ./fixtures { girder, line, march }
+import ./gantry
 import ./long_model { SpanCount }
 import ./order
 import ./planner { suggest }
 import ./project { Project }
 import ./records { Girder, Kind }
-import ./rough_lines { badly_pinned_line, troubled_line }
+import ./rough_lines { badly_pinned_line, troubled_line, with_runs }
+import ./run { Run }
 
 // The plan that follows a change, as the page would make it.
 fn after(plan: Plan, make_change: fn(edit Records) fails Refusal) -> Plan {
@@ -24,6 +26,18 @@ fn after_erecting(plan: Plan, span: Size) -> Plan {
   after(plan, records => erect(edit records, span, placement.girder.mark, shift, date, march(99)))
 }
 
+// While the crew is on plan, girders move only to release a span. Filling a stop wouldn't do that
+// if it's also dated too early, and might not if there's a held pin.
+fn expect_gantries_moving(plan: Plan) {
+  for at, span in plan.records.spans {
+    if span.decision is :pinned(_, _) and plan.is_unresolved(at) { return }
+  }
+
+  for run in plan.records.runs {
+    if gantry.stop_of(plan, run)?.dated_before is none { gantry.expect_no_needless_stop(plan, run) }
+  }
+}
+
 // Erects all that the order releases, in any sequence, and holds each order to the one before.
 fn expect_steady_order(records: Records, seed: u64) {
   var plan = suggest(Project(records)), rng = random.new(seed)
@@ -35,13 +49,14 @@ fn expect_steady_order(records: Records, seed: u64) {
     (was, now) = (order.as_ordered(plan), order.as_ordered(next))
     expect spans.filter(span => was[span] is not none and now[span] is none) == []
 
-    releases_more = spans.any(span => was[span] is none and now[span] is not none)
+    releases_more = spans.any(span => plan.is_unresolved(span) and now[span] is not none)
     is_as_intended = spans.all(span => {
       next.records.spans[span].decision is not :open
         or (next.layout[span] is some(it) and it.girder.mark == records.spans[span].intended)
     })
 
     expect releases_more or is_as_intended or next.layout == plan.layout
+    expect_gantries_moving(next)
     plan = next
   }
 }
@@ -53,6 +68,48 @@ test "erecting as ordered holds no span, and moves no girder unless that does so
   set_time_limit(2m)
   expect_steady_order(troubled_line(seed, count), seed)
   expect_steady_order(badly_pinned_line(seed, count), seed)
+}
+
+test "erecting as ordered makes no released span wait, and keeps the gantries moving" (
+  seed: u64,
+  count: SpanCount,
+) {
+  set_time_limit(2m)
+  expect_steady_order(with_runs(troubled_line(seed, count), seed), seed)
+  expect_steady_order(with_runs(badly_pinned_line(seed, count), seed), seed)
+}
+
+// The run's second span is dated before its first, and its third has no girder. The spare on the
+// last span could serve the one before it, which is due sooner, but the crew has been given it.
+test "a gantry that an erection lets go on takes a waiting girder, and no released one" {
+  var records = line([0, 0, 60, 0, 60, 60])
+  records.runs = [Run { name: "East", first: 0, last: 4, per_day: 1 }]
+  records.spans[0].date = march(12)
+  records.girders["S"] = Girder { ..girder("S", 0), ready: march(14) }
+  records.spans[5].last_planned = "S"
+  for span in [0, 1, 3] { records.spans[span].last_planned = "G{span}" }
+  records.is_on_plan = true
+  plan = suggest(Project(records))
+  expect plan.layout.map(it => it?.girder.mark) == ["G0", "G1", none, "G3", none, "S"]
+  expect after_erecting(plan, 0).layout.map(it => it?.girder.mark)
+    == ["G0", "G1", "G3", none, none, "S"]
+}
+
+test "a change to a run's piers or dates takes the crew off plan, and its name or pace doesn't" {
+  var records = line([0, 0, 0])
+  records.runs = [Run { name: "East", first: 0, last: 3, per_day: 1 }]
+  records.spans[2].decision = :pinned("G2", 0)
+  plan = after_erecting(suggest(Project(records)), 0)
+  change = each(0..5)
+  next = after(plan, it => match change {
+    0 => it.runs[0].name = "Renamed"
+    1 => it.runs[0].per_day = 10
+    2 => it.runs[0].last = 2
+    3 => it.runs = []
+    else => it.spans[2].date = march(20)
+  })
+
+  expect next.records.is_on_plan == (change < 2)
 }
 
 test "a plan that the crew is working to outlasts a corrected name, and pins that agree with it" {

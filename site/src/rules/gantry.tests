@@ -1,5 +1,6 @@
 // Compares the order with a model that walks each gantry along its run, as the ticket words it.
-import ./long_model { SpanCount }
+import ./decisions
+import ./long_model { SpanCount, chosen_in, least_cost }
 import ./order
 import ./planner { suggest }
 import ./project { Project }
@@ -45,4 +46,38 @@ test "a span waits just if its gantry stops short of it, and is released only af
 ) {
   expect_reachable_order(suggest(Project(with_runs(troubled_line(seed, count), seed))))
   expect_reachable_order(suggest(Project(with_runs(badly_pinned_line(seed, count), seed))))
+}
+
+// Tries every girder at every shift, wherever a gantry stops at an empty span.
+pub fn expect_no_needless_stop(plan: Plan, run: Run) {
+  records = plan.records
+  stop = stop_of(plan, run)?.span else return
+  if plan.layout[stop] is not none { return }
+  later = run.spans()[(run.spans().find(stop) else panic("it stops in its run")) + 1..].list()
+  var girders = chosen_in(plan)
+  for span in later { girders[span] = none }
+  for mark, girder in records.girders {
+    is_taken = records.holder_of(mark) is not none or girders.has(girder)
+    if is_taken or girder.kind != records.spans[stop].kind { continue }
+    if girder.ready > records.spans[stop].date { continue }
+    var tried = copy girders
+    tried[stop] = girder
+    expect least_cost(records, tried) is none
+  }
+}
+
+test "a gantry stops at an empty span only if no girder could go there, whatever was last planned" (
+  seed: u64,
+  count: SpanCount,
+  has_bad_pins: Bool,
+) {
+  line = if has_bad_pins { badly_pinned_line(seed, count) } else { troubled_line(seed, count) }
+  var records = with_runs(line, seed)
+  plan = suggest(Project(records))
+  for run in records.runs { expect_no_needless_stop(plan, run) }
+
+  decisions.remember(edit records, suggest(Project(line)))
+  for edit span in records.spans { span.was_released = true }
+  resumed = suggest(Project(records))
+  for run in records.runs { expect_no_needless_stop(resumed, run) }
 }

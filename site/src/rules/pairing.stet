@@ -1,12 +1,15 @@
 // Searches for a girder for each open span. Spans keep their intended girders if shifts are enough.
 // Each of the rest, from the earliest date, gets the repair that disturbs the fewest others. A
 // repair never leaves another span empty, but a span gives up a spare to one that's due before it.
+// Last, a gantry that would stop at an empty span takes a girder from further along its run.
 import ./chain {
   Chain, arrangement_lies_well, free_lengths, free_starts, is_arrangement, lie_well, rooms_allow,
   rooms_follow_from_lengths,
 }
 import ./fit { Layout, Placement }
+import ./gantry { Way }
 import ./records { Girder, Records }
+import ./run { Run }
 
 part proofs/pairing
 
@@ -131,8 +134,14 @@ pub spec fn Pairing.leaves_no_room(self, records: Records, fixed: [Placement?]) 
 
 // `fixed` has the girders that are pinned or erected. The search is run from the intended pairings,
 // and again from those that were last planned, which are kept unless the first does better. With
-// `keeps_last`, no span gives up the girder that was last planned for it.
-pub fn pair_up(records: Records, fixed: [Placement?], keeps_last: Bool = false) -> Pairing {
+// `keeps_last`, no span gives up the girder that was last planned for it, except to keep a gantry
+// moving on one of the `ways`.
+pub fn pair_up(
+  records: Records,
+  fixed: [Placement?],
+  ways: [Way] = [],
+  keeps_last: Bool = false,
+) -> Pairing {
   require fixed.size == records.spans.size
   proved require every mark, girder in records.girders { girder.mark == mark }
   claim result.chain.is_on(records, fixed)
@@ -166,7 +175,7 @@ pub fn pair_up(records: Records, fixed: [Placement?], keeps_last: Bool = false) 
   }
 
   claim every layout: Layout {
-    if keeps_last and is_as_last_planned(records, fixed, layout) {
+    if keeps_last and ways.is_empty() and is_as_last_planned(records, fixed, layout) {
       every span in 0..fixed.size {
         if fixed[span] is none and layout[span] is some(kept) { result.girder(span) == kept.girder }
       }
@@ -194,17 +203,21 @@ pub fn pair_up(records: Records, fixed: [Placement?], keeps_last: Bool = false) 
   resumed.restore(resumed.needs.map(need => need.last_planned))
   if keeps_last {
     resumed.use_spares()
+    while resumed.advance_gantries(ways) { resumed.use_spares() }
     return resumed
   }
 
-  fresh.complete()
+  // At first the spares go just by date, as if there were no gantries.
+  fresh.fill_gaps([])
+  fresh.keep_moving(ways)
   if resumed.needs.all(need => need.last_planned is none) { return fresh }
 
-  resumed.complete()
-  if fresh.is_better_than(resumed, records) { fresh } else { resumed }
+  resumed.fill_gaps(ways)
+  resumed.keep_moving(ways)
+  if fresh.is_better_than(resumed, records, ways) { fresh } else { resumed }
 }
 
-fn Pairing.is_better_than(self, other: Pairing, records: Records) -> Bool {
+fn Pairing.is_better_than(self, other: Pairing, records: Records, ways: [Way]) -> Bool {
   proved require other.needs == @needs and records.spans.size == @needs.size
   claim if @is_all_content() { result or other.is_all_content() }
 
@@ -218,8 +231,16 @@ fn Pairing.is_better_than(self, other: Pairing, records: Records) -> Bool {
     return true
   }
 
+  if other.passes_a_stop_of(self, ways) { return false }
+
   // The crew may be counting on a span that was released, so it isn't traded for fewer swaps.
-  ours < theirs and not given_up.any(span => records.spans[span].was_released)
+  (ours < theirs or @passes_a_stop_of(other, ways))
+    and not given_up.any(span => records.spans[span].was_released)
+}
+
+fn Pairing.passes_a_stop_of(self, other: Pairing, ways: [Way]) -> Bool {
+  reached = @reached(ways)
+  ways.any(way => other.gap_on(way) is some(gap) and reached.has(gap))
 }
 
 // Of the spans that just one of the two fills, this one has the earliest.
@@ -296,7 +317,8 @@ fn need_of(records: Records, chain: Chain, stock: [Girder], at: Size) -> Need {
   need
 }
 
-fn Pairing.complete(edit self) {
+// A span that a gantry reaches on one of the `ways` doesn't give up its spare.
+fn Pairing.fill_gaps(edit self, ways: [Way]) {
   claim every span, girder in @girder_on { girder is not none or @has_no_spare_for(span) }
   claim if old @can_be_as_intended() { @girder_on == @intended() }
 
@@ -313,13 +335,87 @@ fn Pairing.complete(edit self) {
       invariant has_changed
         or every at in turns[..turn] { @girder_on[at] is not none or @has_no_spare_for(at) }
 
-      if @girder_on[span] is none and (@repair(span) or @take_spare(span, turns[turn + 1..])) {
+      if @girder_on[span] is none
+          and (@repair(span) or @take_spare(span, turns[turn + 1..], @reached(ways))) {
         has_changed = true
       }
     }
 
     if not has_changed { return }
   }
+}
+
+// Each round takes a gantry further and sets none back, so this ends.
+fn Pairing.keep_moving(edit self, ways: [Way]) {
+  while @advance_gantries(ways) { @fill_gaps(ways) }
+}
+
+fn Pairing.advance_gantries(edit self, ways: [Way]) -> Bool {
+  var has_moved = false
+  for way in ways {
+    if @gap_on(way) is some(gap) and @could_fill(gap, way.run) {
+      @advance(way, gap)
+      has_moved = true
+    }
+  }
+
+  has_moved
+}
+
+// The first empty span that the gantry comes to.
+fn Pairing.gap_on(self, way: Way) -> Size? { way.spans.first_where(span => @girder_on[span] is none) }
+
+// The spans whose suggested girders the gantries can put up.
+fn Pairing.reached(self, ways: [Way]) -> Set<Size> {
+  var spans = Set<Size>()
+  for way in ways {
+    for span in way.spans {
+      if @girder_on[span] is none { break }
+      spans.add(span)
+    }
+  }
+
+  spans
+}
+
+// Whether any girder could go on the gap, if the spans after it in the run gave theirs up.
+fn Pairing.could_fill(self, gap: Size, run: Run) -> Bool {
+  var cleared = copy @chain
+  for span in 0..@needs.size {
+    if run.is_before(gap, span) { cleared.set(span, none) }
+  }
+
+  @needs[gap].options.any(girder => {
+    cleared.rooms[gap].takes(@stock[girder].length)
+      and (@span_under[girder] is not some(donor) or run.is_before(gap, donor))
+  })
+}
+
+// Clears the run beyond the gap, and fills it again in turn for as far as that goes. Each span has
+// its own girder back if it can, or else its intended one, an unused one, or that of the nearest span.
+fn Pairing.advance(edit self, way: Way, gap: Size) {
+  (had, was_under) = (copy @girder_on, copy @span_under)
+  for span in 0..@needs.size {
+    if way.run.is_before(gap, span) { @lift(span) }
+  }
+
+  for span in way.spans {
+    if @girder_on[span] is not none { continue }
+    need = @needs[span]
+    best = need.options.filter(it => @span_under[it] is none and @has_room(span, it)).min_by(it => {
+      distance = if was_under[it] is some(donor) and way.run.is_before(span, donor) {
+        (donor - span).abs()
+      } else {
+        0
+      }
+
+      (it != had[span], it != need.intended, distance, (@stock[it].length - need.ideal_length).abs())
+    })
+
+    @put(span, best else break)
+  }
+
+  @restore(had)
 }
 
 // Fills what it can without moving any girder.
@@ -406,8 +502,8 @@ fn Pairing.repair(edit self, span: Size) -> Bool {
 }
 
 // Moves a girder here from one of the `later` spans, the last first, if it wasn't intended for
-// that.
-fn Pairing.take_spare(edit self, span: Size, later: [Size]) -> Bool {
+// that and no gantry has `reached` it.
+fn Pairing.take_spare(edit self, span: Size, later: [Size], reached: Set<Size>) -> Bool {
   proved require @are_empty([span]) and every donor in later { donor < @needs.size }
   claim result or has_same_girders(old self, self)
   claim if @needs[span].options.is_empty() { not result }
@@ -415,6 +511,7 @@ fn Pairing.take_spare(edit self, span: Size, later: [Size]) -> Bool {
   for donor in reverse later {
     girder = @girder_on[donor] else continue
     if girder == @needs[donor].intended or not @needs[span].options.has(girder) { continue }
+    if reached.has(donor) { continue }
     @lift(donor)
     if @has_room(span, girder) {
       @put(span, girder)

@@ -1,6 +1,7 @@
 // Puts the search together: first which girder goes where, and then how far each is shifted.
 import ./chain
 import ./fit { Placement }
+import ./gantry
 import ./order
 import ./pairing
 import ./plan { Plan, is_in_tolerance }
@@ -10,6 +11,10 @@ import ./shifts
 
 part proofs/planner
 
+// The best plan that can be found, or else the one that was last planned. That's either as it was,
+// or changed only to keep the gantries moving.
+type Aim = best | last | last_moving
+
 pub fn suggest(project: Project) -> Plan {
   claim result.records == project.records
 
@@ -18,8 +23,7 @@ pub fn suggest(project: Project) -> Plan {
   claim every other: Plan {
     if identical(other.records, project.records) and is_as_intended(other) {
       is_as_intended(result)
-        or (project.records.is_on_plan
-          and releases_more(result, search(project, keeps_last: false)))
+        or (project.records.is_on_plan and releases_more(result, search(project, :best)))
     }
   }
 
@@ -53,19 +57,29 @@ pub fn suggest(project: Project) -> Plan {
         and is_as_last_planned(last) {
       has_all_of(result, last)
         or is_as_intended(result)
-        or releases_more(result, search(project, keeps_last: true))
+        or releases_more(result, search(project, :last))
     }
   }
 
-  found = search(project, keeps_last: false)
+  found = search(project, :best)
   proof girders_keep_spans_released(found)
   if not project.records.is_on_plan or has_last_girders(found) { return found }
 
   // The crew is working to the last plan, so it stands unless there's a reason to change it.
-  kept = search(project, keeps_last: true)
+  kept = search(project, :last)
   proof girders_keep_spans_released(kept)
-  if releases_more(kept, found) { return kept }
-  if releases_more(found, kept) or has_intended_girders(found) { found } else { kept }
+  if may_replace(found, kept) { return found }
+  if project.records.runs.is_empty() { return kept }
+
+  // An erection can let a gantry go on to an empty span, which only waiting spans need pay for.
+  moving = search(project, :last_moving)
+  if may_replace(moving, kept) { moving } else { kept }
+}
+
+fn may_replace(plan: Plan, kept: Plan) -> Bool {
+  require plan.layout.size == kept.layout.size
+
+  not releases_more(kept, plan) and (releases_more(plan, kept) or has_intended_girders(plan))
 }
 
 fn has_last_girders(plan: Plan) -> Bool {
@@ -75,7 +89,7 @@ fn has_last_girders(plan: Plan) -> Bool {
     == plan.records.spans.map(span => span.last_planned)
 }
 
-// The first plan's order releases a span that the second's holds.
+// The first plan's order releases a span that the second's doesn't.
 fn releases_more(plan: Plan, other: Plan) -> Bool {
   require plan.layout.size == other.layout.size
   claim result == any span, placed in order.as_ordered(plan) {
@@ -102,11 +116,11 @@ fn has_intended_girders(plan: Plan) -> Bool {
   true
 }
 
-fn search(project: Project, keeps_last: Bool) -> Plan {
+fn search(project: Project, aim: Aim) -> Plan {
   claim identical(result.records, project.records)
 
   claim every other: Plan {
-    if not keeps_last and identical(other.records, project.records) and is_as_intended(other) {
+    if aim is :best and identical(other.records, project.records) and is_as_intended(other) {
       is_as_intended(result)
     }
   }
@@ -118,7 +132,7 @@ fn search(project: Project, keeps_last: Bool) -> Plan {
   }
 
   claim every last: Plan {
-    if keeps_last and identical(last.records, project.records) and is_as_last_planned(last) {
+    if aim is :last and identical(last.records, project.records) and is_as_last_planned(last) {
       has_all_of(result, last)
     }
   }
@@ -134,7 +148,8 @@ fn search(project: Project, keeps_last: Bool) -> Plan {
     plan_is_known_to_search(other, plan)
   }
 
-  pairs = pairing.pair_up(records, plan.layout, keeps_last: keeps_last)
+  ways = records.runs.filter(_ => aim is not :last).map(run => gantry.way_of(plan, run))
+  pairs = pairing.pair_up(records, plan.layout, ways: ways, keeps_last: aim is not :best)
   starts = shifts.choose_starts(pairs.chain, span => {
     fit.centred_start(records, span, pairs.girder(span) else panic("the span is in the chain"))
   })

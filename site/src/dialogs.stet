@@ -15,6 +15,7 @@ pub type Dialog =
   | editing(Sheet, key: Text)
   | importing(Sheet)
   | recording(span: Size)
+  | delaying(span: Size)
 
 var latest: Dialog? = none
 var opened_after = 0

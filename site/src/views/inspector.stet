@@ -20,6 +20,11 @@ pub view Inspector(at: Size) {
     dialogs.open(:recording(at))
   }
 
+  fn start_delaying() {
+    desk.select(at)
+    dialogs.open(:delaying(at))
+  }
+
   plan = desk.plan
   span = plan.records.spans.get(at) else return
   status = desk.statuses[at]
@@ -63,6 +68,9 @@ pub view Inspector(at: Size) {
       if desk.trial is not none {
         <button on.click={desk.drop_trial()}>"Cancel"</button>
       } else if status is not :erected {
+        if plan.records.run_of(at) is not none {
+          <button on.click={start_delaying()}>"Delay…"</button>
+        }
         <button on.click={start_recording()}>"Record as erected…"</button>
       }
       if status is not :erected { <PinButton span={at}/> }

@@ -1,4 +1,5 @@
 import ../dialogs
+import ./delay_dialog { DelayDialog }
 import ./erection_dialog { ErectionDialog }
 import ./import_dialog { ImportDialog }
 import ./row_dialog { RowDialog }
@@ -9,6 +10,7 @@ pub view OpenDialog() {
     some(:editing(sheet, key)) => <RowDialog sheet={sheet} former={key}/>
     some(:importing(sheet)) => <ImportDialog sheet={sheet}/>
     some(:recording(span)) => <ErectionDialog span={span} on.close={dialogs.close()}/>
+    some(:delaying(span)) => <DelayDialog span={span}/>
     none => {}
   }
 }

@@ -1,6 +1,9 @@
 // An erection can be recorded by its dialog, or by importing its span's row.
 import test_tabs { BrowserTab, css, open_tab, wait }
-import ./page_helpers { in_days, joined, open_project, plain_line, read_order }
+import ./page_helpers {
+  gantry_line, in_days, joined, line_with_long_span, open_project, order_rows, plain_line,
+  read_order,
+}
 import ./rules/fit
 import ./rules/planner { suggest }
 import ./rules/project { Project }
@@ -67,21 +70,34 @@ test "the dialog and an import give the same warning, and save the same project"
 type Way = dialog | pasted
 
 fn record_centred(tab: BrowserTab, way: Way, span: Size, mark: Str) {
+  _ = record(tab, way, span, mark, 0)
+}
+
+// Returns what the page warned of first, apart from its being for good.
+fn record(tab: BrowserTab, way: Way, span: Size, mark: Str, shift: Int) -> Text {
   if way is :pasted {
-    paste_erection(tab, span, mark, 0)
-    return tab.click("Import these")
+    paste_erection(tab, span, mark, shift)
+    warning = joined(tab, "dialog .warning").cut_text("can't be undone.").1?.trim() else ""
+    tab.click("Import these")
+    return warning
   }
 
   tab.click("Plan")
   tab.click("Span P{span}–P{span + 1}")
   tab.click("Record as erected…")
   tab.type("Girder erected", mark)
-  tab.type("Shift as built, mm", "0")
+  tab.type("Shift as built, mm", "{shift}")
+  warning = joined(tab, "dialog .warning")
   tab.click("Record for good")
+  warning
 }
 
 // What the page warns of, without the button that dismisses it.
 fn notice(tab: BrowserTab) -> Text { joined(tab, "[data-kind=warning]").replace(" ×", "") }
+
+fn changed(spans: Str) -> Text {
+  "The girder, shift, hold or wait changed for {spans}. Print the order again."
+}
 
 // G1 fits nowhere. Once two girders are up, G4 could serve either of the spans that are left.
 fn line_short_of_a_girder() -> Records {
@@ -119,12 +135,12 @@ test "the next span still keeps its girder when the yard enters another that's n
 test "a recording names the other spans whose girder changed" {
   tab = open_project(plain_line([32_600, 32_600, 32_600], [-3, -2, -1]))
   record_centred(tab, each(Way.dialog, Way.pasted), 0, "G2")
-  expect notice(tab) == "The girder or hold changed for P1–P2. Print the order again."
+  expect notice(tab) == changed("P1–P2")
   expect read_order(tab) == ["P1–P2 G1 centred", "P2–P3 G3 centred"]
 }
 
 // G1 goes up 11 mm back, which leaves a joint of 111 mm unless G2 shifts too.
-test "a recording names a span that it holds, and not one that only has to shift" {
+test "a recording names a span that it holds, or that has to shift" {
   var records = plain_line([32_600, 32_600, 32_600], [-3, -2, -1])
   is_pinned = each(true, false)
   if is_pinned { records.spans[1].decision = :pinned("G2", 0) }
@@ -132,8 +148,42 @@ test "a recording names a span that it holds, and not one that only has to shift
   paste_erection(tab, 0, "G1", -11)
   tab.click("Import these")
   if is_pinned {
-    expect notice(tab).starts_with("The girder or hold changed for P1–P2.")
+    expect notice(tab).starts_with("The girder, shift, hold or wait changed for P1–P2.")
   } else {
-    expect notice(tab) == "" and read_order(tab)[0] == "P1–P2 G2 1 mm back"
+    expect notice(tab) == changed("P1–P2") and read_order(tab)[0] == "P1–P2 G2 1 mm back"
   }
+}
+
+const last_five_days: List<Int> = [-5, -4, -3, -2, -1]
+
+test "a waiting span is recorded after a warning, and the gantry still stops where it did" {
+  way = each(Way.dialog, Way.pasted)
+  tab = open_project(line_with_long_span(days: last_five_days))
+  expect record(tab, way, 0, "G1", 0) == "" and notice(tab) == ""
+  expect record(tab, way, 3, "G4", 0)
+    == "P3–P4 is waiting for a gantry, so the order hasn't released it."
+  expect notice(tab) == "" and read_order(tab) == ["P1–P2 G2 centred", "P2–P3 HOLD", "P4–P5 WAIT"]
+  expect joined(tab, ".topic-stop li") == "East stops at P2–P3, which is unresolved."
+}
+
+test "a recording names the one span whose ordered shift changed, in a run or not" {
+  var records = gantry_line(days: last_five_days)
+  if each(true, false) { records.runs = [] }
+  tab = open_project(records)
+  _ = record(tab, each(Way.dialog, Way.pasted), 0, "G1", 15)
+  expect notice(tab) == changed("P1–P2")
+  expect read_order(tab)[0] == "P1–P2 G2 5 mm ahead" and order_rows(tab)[0][8] == "90 / 95"
+}
+
+test "a recording names the spans whose wait it ends" {
+  tab = open_project(gantry_line(days: [-5, -4, -2, -3, -1]))
+  record_centred(tab, each(Way.dialog, Way.pasted), 2, "G3")
+  expect notice(tab) == changed("P3–P4 and P4–P5")
+}
+
+test "a waiting span has no ordered shift, so it isn't named for a new one" {
+  tab = open_project(line_with_long_span(days: last_five_days))
+  _ = record(tab, :dialog, 3, "G4", 15)
+  tab.click("Span P4–P5")
+  expect joined(tab, ".inspector .outcome") == "Shift G5 5 mm ahead." and notice(tab) == ""
 }

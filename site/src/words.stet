@@ -58,6 +58,15 @@ pub fn erection_warning(before: Records, after: Project) -> Text {
   if found.is_empty() { "" } else { "Out of tolerance: {found.join(" ")}" }
 }
 
+// A warning about recording these spans, which is empty unless some of them wait.
+pub fn waiting_warning(plan: Plan, spans: [Size]) -> Text {
+  waiting = gantry.waiting(plan)
+  names = spans.filter(span => waiting[span]).map(span => plan.records.span_name(span))
+  if names.is_empty() { return "" }
+  (verb, them) = if names.size == 1 { ("is", "it") } else { ("are", "them") }
+  "{listed(names)} {verb} waiting for a gantry, so the order hasn't released {them}."
+}
+
 // What the plan does with a span.
 pub fn outcome(plan: Plan, span: Size, is_trial: Bool) -> Text {
   placement = plan.layout[span] else return "No girder was found for it."

@@ -62,22 +62,28 @@ fn without_misfits(records: Records, layout: [Placement?]) -> Layout {
   })
 }
 
-// The spans left to erect whose girder or hold isn't what it was. A shift alone doesn't count.
+// The spans left to erect whose girder, hold, wait or ordered shift isn't what it was. A recording
+// doesn't change the survey, so a girder has another shift just if it starts somewhere else.
 pub fn changed_spans(before: Plan, after: Plan) -> List<Size> {
   require before.layout.size == after.layout.size
   claim every at, span in after.records.spans {
     result.has(at)
       == (span.decision is not :erected(_, _)
         and (before.layout[at]?.girder.mark != after.layout[at]?.girder.mark
-          or (without_holds(before)[at] is none) != (without_holds(after)[at] is none)))
+          or (without_holds(before)[at] is none) != (without_holds(after)[at] is none)
+          or gantry.waiting(before)[at] != gantry.waiting(after)[at]
+          or as_ordered(before)[at]?.start != as_ordered(after)[at]?.start))
   }
 
-  (was, now) = (without_holds(before), without_holds(after))
+  (was, now) = (as_ordered(before), as_ordered(after))
+  (waited, waits) = (gantry.waiting(before), gantry.waiting(after))
   var changed = List<Size>()
   for at, span in after.records.spans {
     if span.decision is :erected(_, _) { continue }
     has_other_girder = before.layout[at]?.girder.mark != after.layout[at]?.girder.mark
-    if has_other_girder or (was[at] is none) != (now[at] is none) { changed.push(at) }
+    if has_other_girder or was[at]?.start != now[at]?.start or waited[at] != waits[at] {
+      changed.push(at)
+    }
   }
 
   changed

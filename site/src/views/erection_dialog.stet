@@ -19,6 +19,7 @@ pub view ErectionDialog(span: Size, on.close) {
   var problem: Text? = none
 
   live warning = warning_for(store.records, span, @mark, @shift, @date, @today)
+  live waiting = words.waiting_warning(store.plan, [span])
 
   fn record() {
     dialogs.enter(
@@ -56,6 +57,7 @@ pub view ErectionDialog(span: Size, on.close) {
         <small>"From centred. Back is negative."</small>
       </label>
     </div>
+    if not @waiting.is_empty() { <p class="alert warning">{@waiting}</p> }
     if not @warning.is_empty() { <p class="alert warning">{@warning}</p> }
   </EntryDialog>
 }

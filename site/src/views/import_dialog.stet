@@ -5,6 +5,7 @@ import ../dialogs
 import ../entry/sheets { Sheet }
 import ../entry/spreadsheet
 import ../rules/edits
+import ../rules/plan { Plan }
 import ../rules/project { Project }
 import ../store
 import ../words
@@ -15,7 +16,7 @@ pub view ImportDialog(sheet: Sheet) {
   var today = store.today()
   var problem: Text? = none
 
-  live preview = preview_of(store.project, sheet, @text, @today)
+  live preview = preview_of(store.project, store.plan, sheet, @text, @today)
 
   action open_file(files: List<File>) {
     restart if running
@@ -81,7 +82,7 @@ table example(sheet: Sheet) -> Str {
 
 data Preview { summary: Text = "", warning: Text = "", problem: Text? = none }
 
-fn preview_of(project: Project, sheet: Sheet, text: Str, today: Date) -> Preview {
+fn preview_of(project: Project, plan: Plan, sheet: Sheet, text: Str, today: Date) -> Preview {
   if text.is_blank() { return Preview {} }
   var next = copy project.records, tried = copy project
   tally = spreadsheet.read(sheet, edit next, text, today) catch refusal {
@@ -107,6 +108,13 @@ fn preview_of(project: Project, sheet: Sheet, text: Str, today: Date) -> Preview
     warnings.push(
       "This records {erected.with_noun("girder", "girders")} as erected, which can't be undone."
     )
+
+    // Only the list of spans records erections, and it can't add or remove a span.
+    recorded = List
+      .filled_by(tried.records.spans.size, at => Size(at))
+      .filter(at => tried.records.spans[at].decision is :erected(_, _))
+    waiting = words.waiting_warning(plan, recorded)
+    if not waiting.is_empty() { warnings.push(waiting) }
   }
 
   misfits = words.erection_warning(project.records, tried)

@@ -43,7 +43,8 @@ pub live selected: Size? = if @chosen is some(span) and span < @statuses.size {
 } else if @statuses.is_empty() {
   none
 } else {
-  List.filled_by(@statuses.size, span => Size(span)).first_where(span => calls_for_decision(span)) else 0
+  List.filled_by(@statuses.size, span => Size(span)).first_where(span => calls_for_decision(span))
+    else 0
 }
 
 pub fn calls_for_decision(span: Size) -> Bool {

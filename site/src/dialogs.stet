@@ -63,7 +63,9 @@ pub fn enter(make_change: fn(edit Records) fails Refusal) fails Refusal {
   earlier = erected_from else return
   changed = order.changed_spans(earlier, store.plan).map(span => store.records.span_name(span))
   if not changed.is_empty() {
-    warn("The girder, shift, hold or wait changed for {words.listed(changed)}. Print the order again.")
+    warn(
+      "The girder, shift, hold or wait changed for {words.listed(changed)}. Print the order again."
+    )
   }
 }
 

@@ -13,6 +13,11 @@ pub fn open_project(records: Records, browser: Str = "tab") -> BrowserTab {
   tab
 }
 
+// The sample, with every span left to a crane.
+pub fn open_sample_without_run() -> BrowserTab {
+  open_project(Records { ..sample.viaduct(in_days(0)), runs: [] })
+}
+
 // The text of all that a selector finds, with spaces between.
 pub fn joined(tab: BrowserTab, selector: Literal) -> Text { tab.texts(css(selector)).join(" ") }
 

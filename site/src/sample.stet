@@ -2,6 +2,7 @@
 import time { Date }
 import ./rules/fit
 import ./rules/records { Girder, Kind, Length, Pier, Records, Setback, Shift, Span, Tolerances }
+import ./rules/run { Run }
 
 const long_box = Kind { name: "32 m box", length: 32_600, inset: 550 }
 const short_box = Kind { name: "24 m box", length: 24_600, inset: 550 }
@@ -44,6 +45,7 @@ pub fn viaduct(today: Date) -> Records {
     spans: List.filled_by(entries.size, at => {
       Span { kind: entries[at].kind, date: day(today, at - 3), intended: "G{101 + at}" }
     }),
+    runs: [Run { name: "East", first: 0, last: entries.size, per_day: 2 }],
   }
 
   for at, entry in entries {

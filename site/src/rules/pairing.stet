@@ -363,7 +363,9 @@ fn Pairing.advance_gantries(edit self, ways: [Way]) -> Bool {
 }
 
 // The first empty span that the gantry comes to.
-fn Pairing.gap_on(self, way: Way) -> Size? { way.spans.first_where(span => @girder_on[span] is none) }
+fn Pairing.gap_on(self, way: Way) -> Size? {
+  way.spans.first_where(span => @girder_on[span] is none)
+}
 
 // The spans whose suggested girders the gantries can put up.
 fn Pairing.reached(self, ways: [Way]) -> Set<Size> {
@@ -392,7 +394,8 @@ fn Pairing.could_fill(self, gap: Size, run: Run) -> Bool {
 }
 
 // Clears the run beyond the gap, and fills it again in turn for as far as that goes. Each span has
-// its own girder back if it can, or else its intended one, an unused one, or that of the nearest span.
+// its own girder back if it can, or else its intended one, an unused one, or that of the nearest
+// span.
 fn Pairing.advance(edit self, way: Way, gap: Size) {
   (had, was_under) = (copy @girder_on, copy @span_under)
   for span in 0..@needs.size {
@@ -409,7 +412,12 @@ fn Pairing.advance(edit self, way: Way, gap: Size) {
         0
       }
 
-      (it != had[span], it != need.intended, distance, (@stock[it].length - need.ideal_length).abs())
+      (
+        it != had[span],
+        it != need.intended,
+        distance,
+        (@stock[it].length - need.ideal_length).abs(),
+      )
     })
 
     @put(span, best else break)

@@ -102,7 +102,9 @@ pub fn with_runs(take line: Records, seed: u64) -> Records {
       if rng.below(12) > 0 { records.spans[span].date = dates[turn] }
 
       // A project can't have a pin on a girder that's late.
-      if records.spans[span].decision.mark() is some(mark) { records.girders[mark].ready = march(1) }
+      if records.spans[span].decision.mark() is some(mark) {
+        records.girders[mark].ready = march(1)
+      }
     }
   }
 

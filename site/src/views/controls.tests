@@ -62,7 +62,7 @@ test "a pin that's out of tolerance is kept, but is unresolved" {
   tab.click("Pin")
   expect readings(tab) == ["89 mm out", "−6 mm", "+9 mm", "97 mm"]
   expect joined(tab, ".joint.bad") == "89 89 mm"
-  expect joined(tab, ".summary").ends_with("leaves 2 unresolved.")
+  expect joined(tab, ".summary").ends_with("leaves 2 unresolved and 9 waiting.")
 }
 
 test "only girders of the span's type that are ready and free are offered" {

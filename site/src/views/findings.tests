@@ -6,7 +6,7 @@ with test_tabs
 test "the list says what to do about each misfit and why, with the unresolved span first" {
   tab = open_tab("/")
   expect joined(tab, ".summary")
-    == "11 spans to erect. 8 don't fit as intended, and the plan leaves 1 unresolved."
+    == "11 spans to erect. 8 don't fit as intended, and the plan leaves 1 unresolved and 1 waiting."
   expect joined(tab, ".finding strong") == "P12–P13 P3–P4 P5–P6 P8–P9 P9–P10 P11–P12"
   expect tab.texts(css(".finding .outcome")) == [
     "No girder was found for it.",

@@ -1,16 +1,16 @@
 import csv
 import test_tabs { BrowserTab, css, open_tab }
-import ../page_helpers { gantry_line, in_days, joined, open_project, order_rows }
+import ../page_helpers {
+  gantry_line, in_days, joined, open_project, open_sample_without_run, order_rows,
+}
 import ../rules/run { Run }
 
 with test_tabs
 
-fn row(tab: BrowserTab, number: Int) -> List<Text> {
-  tab.texts(css(".order td span"))[(number - 1) * 10..number * 10]
-}
+fn row(tab: BrowserTab, number: Int) -> List<Text> { order_rows(tab)[number - 1] }
 
 test "the order gives the crew each girder's place, and holds the unresolved span" {
-  tab = open_tab("/")
+  tab = open_sample_without_run()
   tab.click("Erection order")
   expect joined(tab, ".tally") == "10 to erect, 1 on hold, 3 already erected"
   expect joined(tab, ".order .girder") == "G104 G105 G109 G107 G108 G106 G112 G111 G110 HOLD G114"
@@ -32,8 +32,16 @@ test "the order gives the crew each girder's place, and holds the unresolved spa
   expect joined(tab, ".notes li").contains("It needs a 24 m box of 24,574 to 24,634 mm")
 }
 
-test "a trial isn't in the order, and a pin that's out of tolerance is on hold" {
+test "the sample's gantry stops at its unresolved span, and the last span waits" {
   tab = open_tab("/")
+  tab.click("Erection order")
+  expect joined(tab, ".tally") == "9 to erect, 1 on hold, 1 waiting, 3 already erected"
+  expect joined(tab, ".order .girder") == "G104 G105 G109 G107 G108 G106 G112 G111 G110 HOLD WAIT"
+  expect joined(tab, ".topic-stop li") == "East stops at P12–P13, which is unresolved."
+}
+
+test "a trial isn't in the order, and a pin that's out of tolerance is on hold" {
+  tab = open_sample_without_run()
   tab.type("Shift", "2")
   tab.click("Erection order")
   expect row(tab, 1)[5] == "3 mm ahead"
@@ -46,7 +54,7 @@ test "a trial isn't in the order, and a pin that's out of tolerance is on hold" 
 }
 
 test "the download has the rows that are shown" {
-  tab = open_tab("/")
+  tab = open_sample_without_run()
   tab.click("Erection order")
   tab.click("Download CSV")
   rows = csv.rows(tab.downloads()[0].text(), ',')
@@ -74,7 +82,7 @@ test "the order tells a pin from a suggestion" {
 }
 
 test "a pin that's on hold gives no joint, and doesn't put an erected girder out of tolerance" {
-  tab = open_tab("/")
+  tab = open_sample_without_run()
   tab.type("Shift", "2")
   tab.click("Pin")
   tab.click("Erection order")

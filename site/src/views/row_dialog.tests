@@ -1,5 +1,5 @@
 import test_tabs { BrowserTab, css, open_tab, role }
-import ../page_helpers { in_days, joined, table_row }
+import ../page_helpers { in_days, joined, open_sample_without_run, table_row }
 
 with test_tabs
 
@@ -75,7 +75,8 @@ test "an erected girder can't be measured again, renamed or removed" {
 }
 
 test "a new survey of a pier leaves the erected girders where they stand" {
-  tab = open_screen("Piers")
+  tab = open_sample_without_run()
+  tab.click("Piers")
   tab.click("Edit P2")
   tab.type("Chainage", "DK128+515.669")
   tab.click("Save")
@@ -90,7 +91,7 @@ test "a new survey of a pier leaves the erected girders where they stand" {
 }
 
 test "removing the selected span's pier leaves the plan with a span to show" {
-  tab = open_tab("/")
+  tab = open_sample_without_run()
   tab.click("Span P13–A14")
   tab.click("Piers")
   tab.click("Edit A14")
@@ -122,12 +123,13 @@ test "whatever is done to a pier, the page names just the spans that it costs" {
     ("Edit P5", "X", "DK128+613.754", "Save", ""),
     ("Edit P5", "P5", "DK128+613.760", "Save", ""),
   )
-  tab = open_screen("Piers")
+  tab = open_sample_without_run()
+  tab.click("Piers")
   tab.click(button)
   tab.type(css("#field-pier"), name)
   tab.type(css("#field-chainage"), chainage)
   tab.click(accept)
-  expect tab.stored(:unsent, "project") is not none
+  expect not tab.is_disabled("Undo")
   if lost.is_empty() {
     expect not tab.screen().contains("Removed")
   } else {

@@ -1,5 +1,5 @@
 import test_tabs { css, open_tab, role }
-import ../page_helpers { in_days, joined, table_row }
+import ../page_helpers { in_days, joined, open_sample_without_run, table_row }
 
 with test_tabs
 
@@ -17,7 +17,7 @@ test "each span's check is beside its plan, and leads to its close-up" {
 }
 
 test "waiting for the late girder, as the remedy says, resolves the span and puts it last" {
-  tab = open_tab("/")
+  tab = open_sample_without_run()
   tab.click("Span P12–P13")
   tab.click("Edit span")
   tab.type("Erection date", "{in_days(16)}")

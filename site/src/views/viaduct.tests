@@ -9,7 +9,7 @@ test "the drawing has each span's girder, each joint's width, and an arrow for e
   expect joined(tab, ".bay .mark")
     == "G101 G102 G103 G104 G105 G109 G107 G108 G106 G112 G111 G110 G114"
   expect joined(tab, ".bay .caption")
-    == "Erected Erected Erected Shift Fits Swap Fits Fits Swap Swap Fits Swap Unresolved Fits"
+    == "Erected Erected Erected Shift Fits Swap Fits Fits Swap Swap Fits Swap Unresolved Waiting"
   expect joined(tab, ".bay .nudge") == "← 2 mm 3 mm → 3 mm →"
   expect joined(tab, ".pier .joint") == "98 98 104 90 96 104 102 102 94 92 99 102 – – 98"
   expect tab.count(css(".joint.bad")) == 0

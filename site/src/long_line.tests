@@ -2,7 +2,8 @@
 import random
 import test_tabs { BrowserTab, css, open_tab, wait }
 import ./notation
-import ./page_helpers { in_days, joined }
+import ./page_helpers { gantry_line, in_days, joined, open_project, order_rows }
+import ./rules/run { Run }
 
 const span_count = 600
 
@@ -45,6 +46,48 @@ test "600 spans are planned, pinned and put in order" with test_tabs {
   marks = tab.texts(css(".order .girder")).filter(mark => mark != "HOLD")
   expect Set.of(marks).size == marks.size
   expect joined(tab, ".tally") == "597 to erect, 3 on hold, 0 already erected"
+}
+
+test "a gantry along 600 spans gets past their holds, and its first span is delayed"
+    with test_tabs {
+  set_time_limit(2m)
+  tab = open_tab("/")
+  enter_long_line(tab)
+  tab.click("Runs")
+  tab.click("Add runs")
+  for (field, text) in [
+    ("Name", "East"), ("Girders a day", "1"), ("First pier", "0#"), ("Last pier", "600#"),
+  ] {
+    tab.type(field, text)
+  }
+
+  tab.click("Add")
+  tab.click("Close")
+  tab.click("Plan")
+  expect joined(tab, ".stops li") == "East stops at 597#–598#, which is unresolved."
+  tab.click("Span 0#–1#")
+  tab.click("Shift 1 mm ahead")
+  tab.click("Cancel")
+  tab.click("Delay…")
+  expect tab.count(css(".new-dates li")) == 600
+  tab.click("Delay")
+  tab.click("Erection order")
+  expect order_rows(tab)[599][1] == "{in_days(600)}"
+}
+
+test "one bad girder brings the other 599 of its run forward, in either direction" with test_tabs {
+  set_time_limit(2m)
+  var records = gantry_line(days: List.filled(600, -1))
+  (first, last, bad, start) = each((0, 600, "G1", "P0–P1"), (600, 0, "G600", "P599–P600"))
+  records.runs = [Run { name: "Long", first, last, per_day: 10 }]
+  records.girders[bad].length = 32_550
+  tab = open_project(records)
+  tab.click("Span {start}")
+  tab.click("Record as erected…")
+  tab.click("Record for good")
+  expect tab.count(css("[data-kind=warning]")) == 0
+  tab.click("Erection order")
+  expect joined(tab, ".tally") == "598 to erect, 1 on hold, 1 already erected"
 }
 
 test "the ribbon of a long line leads to any span, and the drawing scrolls there" with test_tabs {

@@ -1,9 +1,9 @@
 // Reads the order as the crew would, on paper and as a download. Each girder is set down where its
 // row says, and the other figures are then measured from the survey without any of the page's sums.
 import test_tabs { css }
-import ./page_helpers { open_project }
+import ./page_helpers { open_project, order_rows }
 import ./rules/records { Records }
-import ./rules/rough_lines { troubled_line }
+import ./rules/rough_lines { troubled_line, with_runs }
 
 // Where a girder's two ends are.
 data Ends { back: Int, ahead: Int }
@@ -17,7 +17,8 @@ fn span_called(records: Records, name: Str) -> Size {
   records.piers.find_where(pier => name.starts_with("{pier.name}–")) else panic("no such span")
 }
 
-// An erected girder counts though it has no row, and a pinned one counts unless it's on hold.
+// An erected girder counts though it has no row, and a pinned one counts unless it waits or is
+// held.
 fn set_down(records: Records, rows: [List<Text>]) -> List<Ends?> {
   var ends = List<Ends?>()
   for at, span in records.spans {
@@ -33,14 +34,16 @@ fn set_down(records: Records, rows: [List<Text>]) -> List<Ends?> {
     })
   }
 
-  for row in rows.filter(it => it[3] != "HOLD") {
+  for row in rows.filter(it => it[3] is not "HOLD" | "WAIT") {
     (at, start) = (span_called(records, row[2]), read_position(row[7]))
     printed = Ends { back: start, ahead: start + records.girders[row[3]].length }
     expect ends[at] is none or ends[at] == printed
     ends[at] = printed
   }
 
-  for row in rows.filter(it => it[3] == "HOLD") { ends[span_called(records, row[2])] = none }
+  for row in rows.filter(it => it[3] is "HOLD" | "WAIT") {
+    ends[span_called(records, row[2])] = none
+  }
 
   ends
 }
@@ -63,8 +66,9 @@ fn expect_true_row(records: Records, ends: [Ends?], downloaded: [Text], printed:
   (span, behind, beyond) = (records.spans[at], records.piers[at], records.piers[at + 1])
   expect downloaded[1..3] == ["{span.date}", "{behind.name}–{beyond.name}"]
   expect printed[..4] == downloaded[..4] and printed[9] == downloaded[4]
-  if downloaded[3] == "HOLD" {
-    expect downloaded[4..].join("") == "Unresolved" and printed[4..].join("") == "Unresolved"
+  if downloaded[3] is "HOLD" | "WAIT" {
+    basis = if downloaded[3] == "HOLD" { "Unresolved" } else { "Waiting" }
+    expect downloaded[4..].join("") == basis and printed[4..].join("") == basis
     return
   }
 
@@ -118,5 +122,25 @@ test "every row that's printed or downloaded is true to the survey" with test_ta
   expect tab.is_visible("Unresolved spans: do not erect") == not held.is_empty()
   if not held.is_empty() {
     expect tab.texts(css(".notes:first-child li strong")).sorted() == held.sorted()
+  }
+}
+
+test "so is every row of a line with runs, where no joint counts on a span that waits"
+    with test_tabs {
+  set_time_limit(2m)
+  seed = u64(each(0..6))
+  records = with_runs(troubled_line(seed, 40), seed)
+  tab = open_project(records)
+  tab.click("Erection order")
+  tab.click("Download CSV")
+  (sheet, printed) = (csv.rows(tab.downloads()[0].text(), ','), order_rows(tab))
+  (rows, rest) = (sheet[1..=printed.size], sheet[printed.size + 1..])
+  expect rest.map(row => "{row[2]}: {row[13]}") == tab.texts(css(".topic-erected li"))
+  expect rows.any(row => row[3] == "WAIT")
+  ends = set_down(records, rows)
+  for at, row in rows {
+    expect_true_row(records, ends, row[..12], printed[at][..10])
+    run = records.run_of(span_called(records, row[2]))?.name else ""
+    expect row[12] == run and printed[at][10] == run
   }
 }

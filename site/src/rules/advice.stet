@@ -27,6 +27,13 @@ pub fn Status.is_suggestion(self) -> Bool { self is :shift | :swap | :spare }
 
 // How each span is marked. One that waits still has a girder, whose own status is `status_of`.
 pub fn statuses(plan: Plan) -> List<Status> {
+  // Plan and the erection order agree on which spans wait, and on which are unresolved.
+  claim result.size == plan.layout.size
+  claim every step in order.erection_order(plan) {
+    (result[step.span] is :waiting) == step.is_waiting
+      and (result[step.span] is :unresolved) == (step.placement is none and not step.is_waiting)
+  }
+
   waiting = gantry.waiting(plan)
   List.filled_by(waiting.size, at => if waiting[at] { Status.waiting } else { status_of(plan, at) })
 }
@@ -34,6 +41,7 @@ pub fn statuses(plan: Plan) -> List<Status> {
 pub fn status_of(plan: Plan, at: Size) -> Status {
   // Plan and the erection order agree on which spans are unresolved.
   claim (result is :unresolved) == (order.without_holds(plan)[at] is none)
+  claim result is not :waiting
 
   span = plan.records.spans[at]
   if span.decision is :erected(_, _) { return :erected }

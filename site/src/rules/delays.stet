@@ -9,6 +9,26 @@ import ./records { Girder, Records, Span }
 import ./run { Run }
 
 pub fn delayed(before: Records, span: Size, date: Date) -> Records {
+  claim if succeeds {
+    identical(result, Records { ..before, spans: result.spans })
+      and result.spans.size == before.spans.size
+      and result.spans[span].date == date
+  }
+
+  // Only dates change. None comes forward, and none changes but those of the span and of the spans
+  // left after it in its run.
+  claim if succeeds {
+    every at, was in before.spans {
+      result.spans[at] == Span { ..was, date: result.spans[at].date }
+        and (result.spans[at].date == was.date
+          or (result.spans[at].date > was.date
+            and was.decision is not :erected(_, _)
+            and any run in before.runs {
+              run.has(span) and (at == span or run.is_before(span, at))
+            }))
+    }
+  }
+
   run = before.run_of(span) else fail Refusal { reason: "Only a span in a run can be delayed." }
   (name, was) = (before.span_name(span), before.spans[span])
   if was.decision is :erected(_, _) { fail Refusal { reason: "{name} is already erected." } }
@@ -19,6 +39,17 @@ pub fn delayed(before: Records, span: Size, date: Date) -> Records {
   var spans = copy before.spans, latest = date
   spans[span].date = date
   for at in run.spans() {
+    invariant spans.size == before.spans.size and every other, it in before.spans {
+      spans[other] == Span { ..it, date: spans[other].date }
+        and if other == span {
+          spans[other].date == date
+        } else if run.is_before(span, other) and it.decision is not :erected(_, _) {
+          spans[other].date >= it.date
+        } else {
+          spans[other].date == it.date
+        }
+    }
+
     if not run.is_before(span, at) or spans[at].decision is :erected(_, _) { continue }
     latest = first_free_day(spans, run, at, max(spans[at].date, latest))
     spans[at].date = latest
@@ -28,6 +59,8 @@ pub fn delayed(before: Records, span: Size, date: Date) -> Records {
 }
 
 fn first_free_day(spans: [Span], run: Run, at: Size, from: Date) -> Date {
+  claim if succeeds { result >= from }
+
   var day = from
   while run.spans().count(it => run.is_before(it, at) and spans[it].date == day) >= run.per_day {
     day = day.plus_days(1) else fail Refusal { reason: "That runs past the end of the calendar." }

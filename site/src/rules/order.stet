@@ -4,12 +4,34 @@ import ./fit { Layout, Placement }
 import ./gantry
 import ./plan { Plan, is_in_tolerance }
 import ./records { Records }
+import ./run { Run }
+
+part proofs/order
 
 // With no placement, the span either waits or is on hold.
 pub data Step { span: Size, date: Date, placement: Placement?, is_waiting: Bool }
 
 // The line as it will stand once the crew has done all that the order says.
 pub fn as_ordered(plan: Plan) -> Layout {
+  spec spans = plan.records.spans
+  claim never panics
+  claim result.size == spans.size
+  claim every span in 0..spans.size {
+    result[span] == if gantry.waits(plan, span) { none } else { without_holds(plan)[span] }
+  }
+
+  // Each girder that goes up is the plan's. It's in tolerance there, and also among just the
+  // girders that will be standing, so it never counts on one that waits or is on hold.
+  claim every span in 0..spans.size {
+    if spans[span].decision is :erected(_, _) {
+      result[span] == plan.layout[span]
+    } else if result[span] is not none {
+      result[span] == plan.layout[span]
+        and is_in_tolerance(plan.records, plan.layout, span)
+        and is_in_tolerance(plan.records, result, span)
+    }
+  }
+
   (resolved, waiting) = (without_holds(plan), gantry.waiting(plan))
   List.filled_by(resolved.size, span => if waiting[span] { none } else { resolved[span] })
 }
@@ -20,8 +42,7 @@ pub fn without_holds(plan: Plan) -> Layout {
   claim never panics
   claim result.size == spans.size
 
-  // Each girder that goes up is the plan's. It's in tolerance there, and also among just the
-  // girders that will be standing, so it never counts on one that's on hold.
+  // Each girder that's left is the plan's, and never counts on one that's on hold.
   claim every span in 0..spans.size {
     if spans[span].decision is :erected(_, _) {
       result[span] == plan.layout[span]
@@ -71,7 +92,7 @@ pub fn changed_spans(before: Plan, after: Plan) -> List<Size> {
       == (span.decision is not :erected(_, _)
         and (before.layout[at]?.girder.mark != after.layout[at]?.girder.mark
           or (without_holds(before)[at] is none) != (without_holds(after)[at] is none)
-          or gantry.waiting(before)[at] != gantry.waiting(after)[at]
+          or gantry.waits(before, at) != gantry.waits(after, at)
           or as_ordered(before)[at]?.start != as_ordered(after)[at]?.start))
   }
 
@@ -103,6 +124,7 @@ pub fn erection_order(plan: Plan) -> List<Step> {
     step.span < spans.size
       and step.date == spans[step.span].date
       and step.placement == as_ordered(plan)[step.span]
+      and step.is_waiting == gantry.waits(plan, step.span)
   }
 
   // The crew is never sent for a girder that isn't ready.
@@ -111,6 +133,26 @@ pub fn erection_order(plan: Plan) -> List<Step> {
   }
 
   claim every at in 1..result.size { result[at - 1].date <= result[at].date }
+
+  // One day's spans go by rising chainage, except that a run's go in its direction.
+  claim every later, step in result {
+    every earlier in 0..later {
+      result[earlier].date < step.date or comes_first(plan.records, result[earlier].span, step.span)
+    }
+  }
+
+  // A gantry is never sent to a span before all those that it has to cross are up.
+  claim every row, step in result {
+    every run in plan.records.runs {
+      every span in 0..spans.size {
+        if step.placement is not none and run.is_before(span, step.span) {
+          spans[span].decision is :erected(_, _) or any above in 0..row {
+            result[above].span == span and result[above].placement is not none
+          }
+        }
+      }
+    }
+  }
 
   (ordered, waiting) = (as_ordered(plan), gantry.waiting(plan))
   var steps = List<Step>()
@@ -125,7 +167,22 @@ pub fn erection_order(plan: Plan) -> List<Step> {
   }
 
   steps.sort_by(step => (step.date, place_in_day(plan.records, step.span)))
+  prove every later, step in steps {
+    every earlier in 0..later {
+      steps[earlier].date < step.date or comes_first(plan.records, steps[earlier].span, step.span)
+    }
+  } by {
+    prove steps[earlier].span != step.span
+    places_are_in_turn(plan, steps[earlier].span, step.span)
+  }
+
+  proof rows_can_be_reached(plan, steps)
   steps
+}
+
+spec fn comes_first(records: Records, one: Int, other: Int) -> Bool {
+  (any run in records.runs { run.is_before(one, other) })
+    or (one < other and every run in records.runs { not run.is_before(other, one) })
 }
 
 // A day's spans go by rising chainage, but those of a run that goes back trade places end for end.

@@ -132,6 +132,48 @@ pub spec fn Pairing.leaves_no_room(self, records: Records, fixed: [Placement?]) 
   }
 }
 
+// If the gantry comes to an empty span, no girder could go there, even with the spans after it in
+// the run giving up theirs.
+pub spec fn Pairing.is_stuck_on(self, way: Way, records: Records, fixed: [Placement?]) -> Bool {
+  every layout: Layout {
+    every gap in 0..fixed.size {
+      if @is_first_gap(way, gap) and @could_give_way(way.run, gap, records, fixed, layout) {
+        layout[gap] is none or fixed[gap] is not none
+      }
+    }
+  }
+}
+
+pub spec fn Pairing.is_first_gap(self, way: Way, gap: Size) -> Bool {
+  way.spans.has(gap) and every span in way.spans {
+    span < @girder_on.size
+      and (span != gap or @girder_on[span] is none)
+      and (not way.run.is_before(span, gap) or @girder_on[span] is not none)
+  }
+}
+
+// The layout is in tolerance, and has these girders on all but the spans after the gap. Any that it
+// has on the gap is free, and isn't one of those.
+pub spec fn Pairing.could_give_way(
+  self,
+  run: Run,
+  gap: Size,
+  records: Records,
+  fixed: [Placement?],
+  layout: [Placement?],
+) -> Bool {
+  is_arrangement(records, fixed, layout)
+    and @girder_on.size == fixed.size
+    and gap < fixed.size
+    and (layout[gap] is not some(Placement { girder, .. })
+      or is_free_for(records, fixed, girder, gap))
+    and every span in 0..fixed.size {
+      if @girder(span) is some(kept) and not run.is_before(gap, span) {
+        layout[span]?.girder == kept and layout[gap]?.girder != kept
+      }
+    }
+}
+
 // `fixed` has the girders that are pinned or erected. The search is run from the intended pairings,
 // and again from those that were last planned, which are kept unless the first does better. With
 // `keeps_last`, no span gives up the girder that was last planned for it, except to keep a gantry
@@ -144,6 +186,7 @@ pub fn pair_up(
 ) -> Pairing {
   require fixed.size == records.spans.size
   proved require every mark, girder in records.girders { girder.mark == mark }
+  proved require every way in ways { way.is_in_turn(fixed.size) }
   claim result.chain.is_on(records, fixed)
 
   // The chain has the girders that were chosen, each of which is free for its span.
@@ -164,6 +207,7 @@ pub fn pair_up(
   }
 
   claim result.leaves_no_room(records, fixed)
+  claim every way in ways { result.is_stuck_on(way, records, fixed) }
 
   // If the intended girders could all be in tolerance, they're the ones that are chosen.
   claim every layout: Layout {
@@ -203,17 +247,20 @@ pub fn pair_up(
   resumed.restore(resumed.needs.map(need => need.last_planned))
   if keeps_last {
     resumed.use_spares()
-    while resumed.advance_gantries(ways) { resumed.use_spares() }
+    resumed.keep_moving(ways, only_spares: true)
+    proof stuck_is_stuck(resumed, ways, records, fixed)
     return resumed
   }
 
   // At first the spares go just by date, as if there were no gantries.
   fresh.fill_gaps([])
   fresh.keep_moving(ways)
+  proof stuck_is_stuck(fresh, ways, records, fixed)
   if resumed.needs.all(need => need.last_planned is none) { return fresh }
 
   resumed.fill_gaps(ways)
   resumed.keep_moving(ways)
+  proof stuck_is_stuck(resumed, ways, records, fixed)
   if fresh.is_better_than(resumed, records, ways) { fresh } else { resumed }
 }
 
@@ -239,6 +286,9 @@ fn Pairing.is_better_than(self, other: Pairing, records: Records, ways: [Way]) -
 }
 
 fn Pairing.passes_a_stop_of(self, other: Pairing, ways: [Way]) -> Bool {
+  proved require other.needs == @needs
+  claim if other.is_all_content() { not result }
+
   reached = @reached(ways)
   ways.any(way => other.gap_on(way) is some(gap) and reached.has(gap))
 }
@@ -345,12 +395,25 @@ fn Pairing.fill_gaps(edit self, ways: [Way]) {
   }
 }
 
-// Each round takes a gantry further and sets none back, so this ends.
-fn Pairing.keep_moving(edit self, ways: [Way]) {
-  while @advance_gantries(ways) { @fill_gaps(ways) }
+// Each round takes a gantry further and sets none back, so this ends. With `only_spares`, the gaps
+// that it leaves are filled only if no other girder has to move.
+fn Pairing.keep_moving(edit self, ways: [Way], only_spares: Bool = false) {
+  proved require every way in ways { way.is_in_turn(@needs.size) }
+  proved require every span, girder in @girder_on { girder is not none or @has_no_spare_for(span) }
+  claim every span, girder in @girder_on { girder is not none or @has_no_spare_for(span) }
+  claim every way in ways { @is_stuck(way) }
+  claim if ways.is_empty() or old @is_all_content() { @girder_on == old @girder_on }
+
+  while @advance_gantries(ways) {
+    if only_spares { @use_spares() } else { @fill_gaps(ways) }
+  }
 }
 
 fn Pairing.advance_gantries(edit self, ways: [Way]) -> Bool {
+  proved require every way in ways { way.is_in_turn(@needs.size) }
+  claim result or (identical(self, old self) and every way in ways { @is_stuck(way) })
+  claim if ways.is_empty() or old @is_all_content() { not result }
+
   var has_moved = false
   for way in ways {
     if @gap_on(way) is some(gap) and @could_fill(gap, way.run) {
@@ -369,6 +432,8 @@ fn Pairing.gap_on(self, way: Way) -> Size? {
 
 // The spans whose suggested girders the gantries can put up.
 fn Pairing.reached(self, ways: [Way]) -> Set<Size> {
+  claim every span in result { span < @girder_on.size and @girder_on[span] is not none }
+
   var spans = Set<Size>()
   for way in ways {
     for span in way.spans {
@@ -382,9 +447,30 @@ fn Pairing.reached(self, ways: [Way]) -> Set<Size> {
 
 // Whether any girder could go on the gap, if the spans after it in the run gave theirs up.
 fn Pairing.could_fill(self, gap: Size, run: Run) -> Bool {
+  require gap < @needs.size
+  claim result or @has_nothing_for(gap, run)
+  claim if @needs[gap].options.is_empty() { not result }
+
   var cleared = copy @chain
   for span in 0..@needs.size {
+    invariant cleared.bare_rooms == @chain.bare_rooms and cleared.widths == @chain.widths
+    invariant every at in 0..@needs.size {
+      cleared.lengths[at]
+        == if at < span and run.is_before(gap, at) { none } else { @chain.lengths[at] }
+    }
+
     if run.is_before(gap, span) { cleared.set(span, none) }
+  }
+
+  prove every lengths: List<Int?> {
+    every starts: List<Int?> {
+      if lie_well(@chain.bare_rooms, @chain.widths, lengths, starts)
+          and @is_kept_by(lengths, gap, run) {
+        cleared.rooms[gap].holds(lengths[gap])
+      }
+    }
+  } by {
+    rooms_allow(cleared, lengths, starts)
   }
 
   @needs[gap].options.any(girder => {

@@ -7,6 +7,7 @@ import ./pairing
 import ./plan { Plan, is_in_tolerance }
 import ./project { Project }
 import ./records { Position }
+import ./run { Run }
 import ./shifts
 
 part proofs/planner
@@ -35,17 +36,20 @@ pub fn suggest(project: Project) -> Plan {
     }
   }
 
-  // While the crew is working to a plan, a span that it released stays released. Beside a pin
-  // that's out of tolerance that also depends on the shifts, which this doesn't cover.
+  // No gantry stops at an empty span that a girder could fill, unless the crew is working to a
+  // plan, and moving girders for it would release no span or would take one back.
+  claim keeps_gantries_moving(result)
+    or (project.records.is_on_plan
+      and (releases_more(result, search(project, :last_moving))
+        or not releases_more(search(project, :last_moving), result)))
+
+  // While the crew is working to a plan, a span that it released neither waits nor is held. Beside
+  // a pin that's out of tolerance that also depends on the shifts, which this doesn't cover.
   claim every last: Plan {
     if project.records.is_on_plan
         and identical(last.records, project.records)
         and is_as_last_planned(last) {
-      every span, placed in last.layout {
-        if placed is not none and not is_near_bad_pin(last, span) {
-          order.as_ordered(result)[span] is not none
-        }
-      }
+      keeps_released(result, last)
     }
   }
 
@@ -137,6 +141,8 @@ fn search(project: Project, aim: Aim) -> Plan {
     }
   }
 
+  claim aim is :last or keeps_gantries_moving(result)
+
   // The plan checks each placement, and never has to refuse one.
   claim Plan.offer never returned false
 
@@ -154,7 +160,7 @@ fn search(project: Project, aim: Aim) -> Plan {
     fit.centred_start(records, span, pairs.girder(span) else panic("the span is in the chain"))
   })
 
-  spec fixed = plan.layout
+  spec (bare, fixed) = (plan, plan.layout)
   for span, start in starts {
     invariant identical(plan.records, records)
     invariant Plan.offer never returned false
@@ -173,6 +179,10 @@ fn search(project: Project, aim: Aim) -> Plan {
 
   prove has_chosen(plan, pairs, fixed)
   proof nothing_more_fits(plan, pairs, fixed)
+  proof {
+    if aim is not :last { gantries_are_stuck(plan, bare, pairs, ways) }
+  }
+
   plan
 }
 
@@ -188,6 +198,46 @@ spec fn is_as_intended(plan: Plan) -> Bool {
 spec fn is_as_last_planned(plan: Plan) -> Bool {
   every at, span in plan.records.spans {
     if span.decision is :open { plan.layout[at]?.girder.mark == span.last_planned }
+  }
+}
+
+// Wherever a gantry stops at an empty span, no plan has a girder there and keeps those of all the
+// spans that aren't after it in the run.
+spec fn keeps_gantries_moving(plan: Plan) -> Bool {
+  every other: Plan {
+    every run in plan.records.runs {
+      every stop in 0..plan.layout.size {
+        if identical(other.records, plan.records)
+            and plan.layout[stop] is none
+            and gantry.stops_at(plan, run, stop)
+            and differs_only_from(other, plan, run, stop) {
+          other.layout[stop] is none
+        }
+      }
+    }
+  }
+}
+
+spec fn differs_only_from(other: Plan, plan: Plan, run: Run, stop: Int) -> Bool {
+  other.layout.size == plan.layout.size and every span, placed in plan.layout {
+    placed is none or run.is_before(stop, span) or other.layout[span]?.girder == placed?.girder
+  }
+}
+
+spec fn keeps_released(plan: Plan, last: Plan) -> Bool {
+  plan.layout.size == last.layout.size and every span in 0..last.layout.size {
+    if order.as_ordered(last)[span] is not none and is_clear_of_bad_pins(last, span) {
+      order.as_ordered(plan)[span] is not none
+    }
+  }
+}
+
+// Neither the span nor any that's left before it in a run is near a bad pin.
+spec fn is_clear_of_bad_pins(plan: Plan, span: Size) -> Bool {
+  not is_near_bad_pin(plan, span) and every run in plan.records.runs {
+    every at in 0..plan.layout.size {
+      not (run.is_before(at, span) and gantry.is_left(plan, at) and is_near_bad_pin(plan, at))
+    }
   }
 }
 

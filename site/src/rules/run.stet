@@ -11,11 +11,27 @@ pub fn Run.has(self, span: Int) -> Bool { min(@first, @last) <= span < max(@firs
 
 // Both spans are in the run, and the gantry comes to `one` first.
 pub fn Run.is_before(self, one: Int, other: Int) -> Bool {
+  claim result == (@has(one) and @has(other) and (one - @first).abs() < (other - @first).abs())
+
   @first <= one < other < @last or @last <= other < one < @first
+}
+
+// How many of its spans come before this one.
+pub spec fn Run.turn_of(self, span: Int) -> Int {
+  if @first < @last { span - @first } else { @first - 1 - span }
 }
 
 // Its spans, as the gantry comes to them.
 pub fn Run.spans(self) -> List<Size> {
+  claim every span in result { @has(span) }
+  claim every span: Size {
+    not @has(span) or (@turn_of(span) < result.size and result[@turn_of(span)] == span)
+  }
+
+  claim every later in 0..result.size {
+    every earlier in 0..later { @is_before(result[earlier], result[later]) }
+  }
+
   List.filled_by((@last - @first).abs(), turn => {
     Size(if @is_rising() { @first + turn } else { @first - 1 - turn })
   })

@@ -222,3 +222,71 @@ proof fn wanted_have_room(pairing: Pairing, wanted: [Size?]) {
     rooms_allow(pairing.chain, lengths, starts)
   }
 }
+
+// These lengths have the chain's, on all but the spans after the gap.
+spec fn Pairing.is_kept_by(self, lengths: [Int?], gap: Size, run: Run) -> Bool {
+  lengths.size == @needs.size and every span, length in @chain.lengths {
+    length is none or run.is_before(gap, span) or length == lengths[span]
+  }
+}
+
+// However the girders lie, none that's unused or is after the gap could lie on it.
+spec fn Pairing.has_nothing_for(self, gap: Size, run: Run) -> Bool {
+  require gap < @needs.size
+
+  every lengths: List<Int?> {
+    every starts: List<Int?> {
+      every girder in @needs[gap].options {
+        if lie_well(@chain.bare_rooms, @chain.widths, lengths, starts)
+            and @is_kept_by(lengths, gap, run)
+            and lengths[gap] == @stock[girder].length {
+          @span_under[girder] is some(donor) and not run.is_before(gap, donor)
+        }
+      }
+    }
+  }
+}
+
+spec fn Pairing.is_stuck(self, way: Way) -> Bool {
+  every gap in 0..@needs.size {
+    not @is_first_gap(way, gap) or @has_nothing_for(gap, way.run)
+  }
+}
+
+proof fn stuck_is_stuck(pairing: Pairing, ways: [Way], records: Records, fixed: [Placement?]) {
+  require pairing.is_on(records, fixed), pairing.has_every_option(records, fixed)
+  require every way in ways { pairing.is_stuck(way) }
+  claim every way in ways { pairing.is_stuck_on(way, records, fixed) } by {
+    prove every layout: Layout {
+      every gap in 0..fixed.size {
+        if pairing.is_first_gap(way, gap)
+            and pairing.could_give_way(way.run, gap, records, fixed, layout) {
+          layout[gap] is none or fixed[gap] is not none
+        }
+      }
+    } by {
+      gap_stays_empty(pairing, way.run, gap, records, fixed, layout)
+    }
+  }
+}
+
+proof fn gap_stays_empty(
+  pairing: Pairing,
+  run: Run,
+  gap: Size,
+  records: Records,
+  fixed: [Placement?],
+  layout: [Placement?],
+) {
+  require pairing.is_on(records, fixed), pairing.has_every_option(records, fixed)
+  require pairing.could_give_way(run, gap, records, fixed, layout),
+    pairing.has_nothing_for(gap, run)
+  claim layout[gap] is none or fixed[gap] is not none
+
+  arrangement_lies_well(pairing.chain, records, fixed, layout)
+  prove pairing.is_kept_by(free_lengths(fixed, layout), gap, run)
+  if fixed[gap] is none and layout[gap] is some(placement) {
+    prove pairing.chain.bare_rooms[gap].holds(placement.girder.length)
+    prove any option in pairing.needs[gap].options { pairing.stock[option] == placement.girder }
+  }
+}

@@ -56,31 +56,87 @@ proof fn nothing_more_fits(plan: Plan, pairs: pairing.Pairing, fixed: [Placement
   }
 }
 
-// Away from pins that are out of tolerance, a span with a girder is released however it's shifted.
-proof fn girders_keep_spans_released(plan: Plan) {
-  claim every last: Plan {
-    if identical(last.records, plan.records) and has_all_of(plan, last) {
-      every span, placed in last.layout {
-        if placed is not none and not is_near_bad_pin(last, span) {
-          order.as_ordered(plan)[span] is not none
+// `bare` has just the girders that are pinned or erected.
+proof fn gantries_are_stuck(plan: Plan, bare: Plan, pairs: pairing.Pairing, ways: [gantry.Way]) {
+  require identical(plan.records, bare.records), has_chosen(plan, pairs, bare.layout)
+  require every at, span in bare.records.spans {
+    span.decision is not :open or bare.layout[at] is none
+  }
+
+  require every run in plan.records.runs {
+    any way in ways { gantry.is_way_of(way, bare, run) }
+  }
+
+  require every way in ways { pairs.is_stuck_on(way, plan.records, bare.layout) }
+  claim keeps_gantries_moving(plan)
+
+  prove every other: Plan {
+    every way in ways {
+      every stop in 0..plan.layout.size {
+        if identical(other.records, plan.records)
+            and gantry.is_way_of(way, bare, way.run)
+            and plan.layout[stop] is none
+            and gantry.stops_at(plan, way.run, stop)
+            and differs_only_from(other, plan, way.run, stop) {
+          other.layout[stop] is none
         }
       }
     }
   } by {
-    prove every span, placed in last.layout {
-      if placed is not none and not is_near_bad_pin(last, span) {
-        order.as_ordered(plan)[span] is not none
-      }
-    } by {
-      stays_released(last, plan, span)
+    stop_is_first_gap(plan, bare, pairs, way, stop)
+    plan_is_known_to_search(other, bare)
+    prove pairs.could_give_way(way.run, stop, plan.records, bare.layout, other.layout)
+  }
+}
+
+proof fn stop_is_first_gap(
+  plan: Plan,
+  bare: Plan,
+  pairs: pairing.Pairing,
+  way: gantry.Way,
+  stop: Size,
+) {
+  require identical(plan.records, bare.records), has_chosen(plan, pairs, bare.layout)
+  require every at, span in bare.records.spans {
+    span.decision is not :open or bare.layout[at] is none
+  }
+
+  require gantry.is_way_of(way, bare, way.run)
+  require stop < plan.layout.size, plan.layout[stop] is none, gantry.stops_at(plan, way.run, stop)
+  claim pairs.is_first_gap(way, stop)
+
+  prove every at, span in plan.records.spans {
+    span.decision is :open or plan.layout[at] == bare.layout[at]
+  }
+
+  prove every at, span in plan.records.spans {
+    if span.decision is :pinned(_, _) and order.without_holds(plan)[at] is not none {
+      order.without_holds(bare)[at] is not none
     }
   }
 }
 
-proof fn stays_released(last: Plan, plan: Plan, span: Size) {
+// Away from pins that are out of tolerance, a span with a girder is released however it's shifted.
+proof fn girders_keep_spans_released(plan: Plan) {
+  claim every last: Plan {
+    if identical(last.records, plan.records) and has_all_of(plan, last) {
+      keeps_released(plan, last)
+    }
+  } by {
+    prove every span, placed in last.layout {
+      if placed is not none and not is_near_bad_pin(last, span) {
+        order.without_holds(plan)[span] is not none
+      }
+    } by {
+      stays_resolved(last, plan, span)
+    }
+  }
+}
+
+proof fn stays_resolved(last: Plan, plan: Plan, span: Size) {
   require identical(last.records, plan.records), has_all_of(plan, last)
   require span < last.layout.size, last.layout[span] is not none, not is_near_bad_pin(last, span)
-  claim order.as_ordered(plan)[span] is not none
+  claim order.without_holds(plan)[span] is not none
 
   prove every at, it in plan.records.spans {
     it.decision is :open or plan.layout[at] == last.layout[at]

@@ -43,11 +43,11 @@ test "later suggestions are cleared to make room where the gantry starts" {
 }
 
 test "on one date, a spare goes where the gantry comes first, and not to the lower chainage" {
-  var records = gantry_line(days: [1, 1])
-  records.runs = [Run { name: "West", first: 2, last: 0, per_day: 2 }]
-  for mark in ["G1", "G2"] { records.girders[mark].length = 32_550 }
+  var records = gantry_line(days: [1, 1, 1])
+  records.runs = [Run { name: "West", first: 3, last: 0, per_day: 2 }]
+  for mark in ["G1", "G3"] { records.girders[mark].length = 32_550 }
   add_girder(edit records, "S1", 32_600)
-  expect read_order(open_project(records)) == ["P1–P2 S1 centred", "P0–P1 HOLD"]
+  expect read_order(open_project(records)) == ["P2–P3 S1 centred", "P1–P2 G2 centred", "P0–P1 HOLD"]
 }
 
 // P0–P1 is in no run, is due first, and has no girder either.
@@ -69,6 +69,24 @@ test "an earlier span in no run gets a spare, but not a girder that has come for
   tab.click("Span P1–P2")
   tab.click("Pin")
   expect read_order(tab) == order
+}
+
+test "a spare that a gantry had goes to a span in no run, once that's due first" {
+  var records = gantry_line(days: [9, 2, 3])
+  records.runs[0].first = 1
+  for mark in ["G1", "G2"] { records.girders[mark].length = 32_550 }
+  add_girder(edit records, "S1", 32_600)
+  tab = open_project(records)
+  expect read_order(tab) == ["P1–P2 S1 centred", "P2–P3 G3 centred", "P0–P1 HOLD"]
+  tab.click("Plan")
+  tab.click("Span P2–P3")
+  tab.click("Pin")
+  tab.click("Unpin")
+  tab.click("Span P0–P1")
+  tab.click("Edit span")
+  tab.type("Erection date", "{in_days(1)}")
+  tab.click("Save")
+  expect read_order(tab) == ["P0–P1 S1 centred", "P1–P2 G3 centred", "P2–P3 HOLD"]
 }
 
 test "no girder comes forward to a span that the gantry can't reach anyway" {

@@ -64,7 +64,7 @@ test "a gantry along 600 spans gets past their holds, and its first span is dela
   tab.click("Add")
   tab.click("Close")
   tab.click("Plan")
-  expect joined(tab, ".stops li") == "East stops at 597#–598#, which is unresolved."
+  expect joined(tab, ".stops li") == "East stops at 598#–599#, which is unresolved."
   tab.click("Span 0#–1#")
   tab.click("Shift 1 mm ahead")
   tab.click("Cancel")

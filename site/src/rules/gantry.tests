@@ -1,6 +1,6 @@
 // Compares the order with a model that walks each gantry along its run, as the ticket words it.
 import ./decisions
-import ./long_model { SpanCount, chosen_in, least_cost }
+import ./long_model { SpanCount, chosen_in, expect_spares_by_date, least_cost }
 import ./order
 import ./planner { suggest }
 import ./project { Project }
@@ -80,4 +80,17 @@ test "a gantry stops at an empty span only if no girder could go there, whatever
   for edit span in records.spans { span.was_released = true }
   resumed = suggest(Project(records))
   for run in records.runs { expect_no_needless_stop(resumed, run) }
+}
+
+test "with runs, spares still go by date, apart from those on spans that a gantry reaches" (
+  seed: u64,
+  count: SpanCount,
+) {
+  plan = suggest(Project(with_runs(troubled_line(seed, count), seed)))
+  reached = plan.records.runs.flat_map(run => {
+    spans = run.spans()
+    spans[..spans.find_where(span => plan.layout[span] is none) else spans.size].list()
+  })
+
+  expect_spares_by_date(plan, reached: reached)
 }

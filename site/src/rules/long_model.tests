@@ -155,13 +155,14 @@ test "renaming a girder changes nothing in the plan but its mark" (
 }
 
 // No girder lies on a span that it wasn't intended for, if it could serve an earlier one that's
-// empty.
-pub fn expect_spares_by_date(plan: Plan) {
+// empty. The spans that a gantry has `reached` may keep theirs.
+pub fn expect_spares_by_date(plan: Plan, reached: [Size] = []) {
   spans = plan.records.spans
   for empty, placed in plan.layout {
     if placed is not none { continue }
     for other, chosen in chosen_in(plan) {
       spare = chosen else continue
+      if reached.has(other) { continue }
       if spare.mark == spans[other].intended or not spare.can_serve(spans[empty]) { continue }
       if (spans[other].date, other) < (spans[empty].date, empty) { continue }
       var girders = chosen_in(plan)

@@ -253,12 +253,12 @@ pub fn pair_up(
   }
 
   // At first the spares go just by date, as if there were no gantries.
-  fresh.fill_gaps([])
+  fresh.fill_gaps(Set())
   fresh.keep_moving(ways)
   proof stuck_is_stuck(fresh, ways, records, fixed)
   if resumed.needs.all(need => need.last_planned is none) { return fresh }
 
-  resumed.fill_gaps(ways)
+  resumed.fill_gaps(resumed.brought_forward(ways))
   resumed.keep_moving(ways)
   proof stuck_is_stuck(resumed, ways, records, fixed)
   if fresh.is_better_than(resumed, records, ways) { fresh } else { resumed }
@@ -268,6 +268,7 @@ fn Pairing.is_better_than(self, other: Pairing, records: Records, ways: [Way]) -
   proved require other.needs == @needs and records.spans.size == @needs.size
   claim if @is_all_content() { result or other.is_all_content() }
 
+  if other.passes_a_stop_of(self, ways) { return false }
   (ours, theirs) = (@shortcomings(), other.shortcomings())
   given_up = @turns.filter(span => @girder_on[span] is none and other.girder_on[span] is not none)
 
@@ -277,8 +278,6 @@ fn Pairing.is_better_than(self, other: Pairing, records: Records, ways: [Way]) -
       and given_up.all(span => other.girder_on[span] != @needs[span].intended) {
     return true
   }
-
-  if other.passes_a_stop_of(self, ways) { return false }
 
   // The crew may be counting on a span that was released, so it isn't traded for fewer swaps.
   (ours < theirs or @passes_a_stop_of(other, ways))
@@ -367,8 +366,8 @@ fn need_of(records: Records, chain: Chain, stock: [Girder], at: Size) -> Need {
   need
 }
 
-// A span that a gantry reaches on one of the `ways` doesn't give up its spare.
-fn Pairing.fill_gaps(edit self, ways: [Way]) {
+// The `guarded` spans don't give up their spares.
+fn Pairing.fill_gaps(edit self, guarded: Set<Size>) {
   claim every span, girder in @girder_on { girder is not none or @has_no_spare_for(span) }
   claim if old @can_be_as_intended() { @girder_on == @intended() }
 
@@ -386,7 +385,7 @@ fn Pairing.fill_gaps(edit self, ways: [Way]) {
         or every at in turns[..turn] { @girder_on[at] is not none or @has_no_spare_for(at) }
 
       if @girder_on[span] is none
-          and (@repair(span) or @take_spare(span, turns[turn + 1..], @reached(ways))) {
+          and (@repair(span) or @take_spare(span, turns[turn + 1..], guarded)) {
         has_changed = true
       }
     }
@@ -405,7 +404,7 @@ fn Pairing.keep_moving(edit self, ways: [Way], only_spares: Bool = false) {
   claim if ways.is_empty() or old @is_all_content() { @girder_on == old @girder_on }
 
   while @advance_gantries(ways) {
-    if only_spares { @use_spares() } else { @fill_gaps(ways) }
+    if only_spares { @use_spares() } else { @fill_gaps(@reached(ways)) }
   }
 }
 
@@ -445,6 +444,16 @@ fn Pairing.reached(self, ways: [Way]) -> Set<Size> {
   spans
 }
 
+// Of those, the spans whose girders were intended for their own run, and so aren't spares to
+// others.
+fn Pairing.brought_forward(self, ways: [Way]) -> Set<Size> {
+  reached = @reached(ways)
+  Set.of(ways.flat_map(way => {
+    own = Set.of(way.run.spans().map(span => @needs[span].intended))
+    way.spans.filter(span => reached.has(span) and own.has(@girder_on[span]))
+  }))
+}
+
 // Whether any girder could go on the gap, if the spans after it in the run gave theirs up.
 fn Pairing.could_fill(self, gap: Size, run: Run) -> Bool {
   require gap < @needs.size
@@ -480,8 +489,8 @@ fn Pairing.could_fill(self, gap: Size, run: Run) -> Bool {
 }
 
 // Clears the run beyond the gap, and fills it again in turn for as far as that goes. Each span has
-// its own girder back if it can, or else its intended one, an unused one, or that of the nearest
-// span.
+// its own girder back if it can, or else its intended one, an unused one, the nearest spare on a
+// later span, or the nearest girder of all.
 fn Pairing.advance(edit self, way: Way, gap: Size) {
   (had, was_under) = (copy @girder_on, copy @span_under)
   for span in 0..@needs.size {
@@ -492,18 +501,13 @@ fn Pairing.advance(edit self, way: Way, gap: Size) {
     if @girder_on[span] is not none { continue }
     need = @needs[span]
     best = need.options.filter(it => @span_under[it] is none and @has_room(span, it)).min_by(it => {
-      distance = if was_under[it] is some(donor) and way.run.is_before(span, donor) {
-        (donor - span).abs()
+      loss = if was_under[it] is some(donor) and way.run.is_before(span, donor) {
+        (it == @needs[donor].intended, (donor - span).abs())
       } else {
-        0
+        (false, 0)
       }
 
-      (
-        it != had[span],
-        it != need.intended,
-        distance,
-        (@stock[it].length - need.ideal_length).abs(),
-      )
+      (it != had[span], it != need.intended, loss, (@stock[it].length - need.ideal_length).abs())
     })
 
     @put(span, best else break)
@@ -596,8 +600,8 @@ fn Pairing.repair(edit self, span: Size) -> Bool {
 }
 
 // Moves a girder here from one of the `later` spans, the last first, if it wasn't intended for
-// that and no gantry has `reached` it.
-fn Pairing.take_spare(edit self, span: Size, later: [Size], reached: Set<Size>) -> Bool {
+// that and it isn't `guarded`.
+fn Pairing.take_spare(edit self, span: Size, later: [Size], guarded: Set<Size>) -> Bool {
   proved require @are_empty([span]) and every donor in later { donor < @needs.size }
   claim result or has_same_girders(old self, self)
   claim if @needs[span].options.is_empty() { not result }
@@ -605,7 +609,7 @@ fn Pairing.take_spare(edit self, span: Size, later: [Size], reached: Set<Size>) 
   for donor in reverse later {
     girder = @girder_on[donor] else continue
     if girder == @needs[donor].intended or not @needs[span].options.has(girder) { continue }
-    if reached.has(donor) { continue }
+    if guarded.has(donor) { continue }
     @lift(donor)
     if @has_room(span, girder) {
       @put(span, girder)

@@ -248,19 +248,19 @@ pub fn pair_up(
   if keeps_last {
     resumed.use_spares()
     resumed.keep_moving(ways, only_spares: true)
-    proof stuck_is_stuck(resumed, ways, records, fixed)
+    proof search_is_spent(resumed, ways, records, fixed)
     return resumed
   }
 
   // At first the spares go just by date, as if there were no gantries.
   fresh.fill_gaps(Set())
   fresh.keep_moving(ways)
-  proof stuck_is_stuck(fresh, ways, records, fixed)
+  proof search_is_spent(fresh, ways, records, fixed)
   if resumed.needs.all(need => need.last_planned is none) { return fresh }
 
   resumed.fill_gaps(resumed.brought_forward(ways))
   resumed.keep_moving(ways)
-  proof stuck_is_stuck(resumed, ways, records, fixed)
+  proof search_is_spent(resumed, ways, records, fixed)
   if fresh.is_better_than(resumed, records, ways) { fresh } else { resumed }
 }
 
@@ -462,7 +462,6 @@ fn Pairing.could_fill(self, gap: Size, run: Run) -> Bool {
 
   var cleared = copy @chain
   for span in 0..@needs.size {
-    invariant cleared.bare_rooms == @chain.bare_rooms and cleared.widths == @chain.widths
     invariant every at in 0..@needs.size {
       cleared.lengths[at]
         == if at < span and run.is_before(gap, at) { none } else { @chain.lengths[at] }

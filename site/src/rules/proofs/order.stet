@@ -21,7 +21,6 @@ proof fn way_is_released(plan: Plan, run: Run, span: Size, released: Size) {
   claim plan.records.spans[span].date <= plan.records.spans[released].date
   claim not comes_first(plan.records, released, span)
 
-  prove not gantry.is_cut_off(plan, run, released)
   prove every other in plan.records.runs { not other.has(span) or other == run }
 }
 

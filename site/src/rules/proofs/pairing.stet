@@ -253,9 +253,15 @@ spec fn Pairing.is_stuck(self, way: Way) -> Bool {
   }
 }
 
-proof fn stuck_is_stuck(pairing: Pairing, ways: [Way], records: Records, fixed: [Placement?]) {
+// What's known of the search's own lists holds of the yard's girders too.
+proof fn search_is_spent(pairing: Pairing, ways: [Way], records: Records, fixed: [Placement?]) {
   require pairing.is_on(records, fixed), pairing.has_every_option(records, fixed)
+  require every span, girder in pairing.girder_on {
+    girder is not none or pairing.has_no_spare_for(span)
+  }
+
   require every way in ways { pairing.is_stuck(way) }
+  claim pairing.leaves_no_room(records, fixed)
   claim every way in ways { pairing.is_stuck_on(way, records, fixed) } by {
     prove every layout: Layout {
       every gap in 0..fixed.size {

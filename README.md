@@ -11,7 +11,7 @@ It's written in Stet, whose pages are experimental, and has been tried only in C
 
 ## Using it
 
-It opens on a made-up sample. Press **New** for a viaduct of your own.
+It opens on a made-up sample, with one gantry run. Press **New** for a viaduct of your own.
 
 1. Fill in **Tolerances**, **Piers**, **Girders** and **Spans**. The last three can be pasted from a spreadsheet, and their **Export** gives a template.
 2. On **Plan**, compare the line *as intended* with the line *as planned*, and choose a span to see it close up.
@@ -27,26 +27,30 @@ The project is kept in the browser. **Save file** downloads a copy.
 These are proved for every input. Each says where its proof stops. The files are in site/src, and most are in its rules folder.
 
 - **A girder serves at most one span, of its own type, and never before its ready date.** That holds for pins, for erected girders and for suggestions (project.stet, plan.stet).
-- **No two piers share a name, no two girders share a mark, and every type that's used is in the project's list.** This is checked on every change and on whatever is opened, and it's proved that the check takes just the projects that keep the rules (project.stet). The proof compares names byte for byte. That it knows a name in capitals, with no space round it, is only tested, and so is that the forms and imports take Ｇ１０４ for G104. A project file isn't checked for such look-alikes, which the owner accepts.
+- **No two piers or runs share a name, no two girders share a mark, no span is in two runs, and every type that's used is in the project's list.** This is checked on every change and on whatever is opened, and it's proved that the check takes just the projects that keep the rules (project.stet). The proof compares names byte for byte. That it knows a name in capitals, with no space round it, is only tested, and so is that the forms and imports take Ｇ１０４ for G104. A project file isn't checked for such look-alikes, which the owner accepts. That a run keeps its piers as others are added, removed or renamed is only tested.
 - **Every suggested placement has both bearings and both joints in tolerance.** Beside an empty span there's no joint yet, so the girder has to leave one that a later girder could close with its own bearing in tolerance (plan.stet). The search only offers placements, and the plan checks each one. It's proved that the check takes just those that keep the rules, and that it never has to refuse one (planner.stet).
 - **If shifts are enough to put its intended girder on every open span, nothing is swapped. And a span is never left empty if an unused girder could serve it,** with the other suggestions shifting to make room (planner.stet). Both hold on a line of any length. The first says nothing once any one span can't have its intended girder, and it gives way to the next rule. The second says nothing of swaps.
-- **Erecting a girder just as ordered never puts a released span on hold. Nor does another span lose its girder, unless that releases a held span or gives every open span its intended girder** (planner.stet). It's proved that the plan keeps to this while the project is marked as on plan. That a recording marks it so, and remembers the plan, is only tested. So are the spans beside a pin that's out of tolerance, whose holds depend on their shifts.
-- **Plan and the erection order always agree on which spans are unresolved, and Pin all suggestions passes over those** (plan.stet, advice.stet, decisions.stet). Drawing, listing and counting them, and the reasons that are given, are only tested.
-- **The spans that are named after a recording are just those left to erect whose girder or hold changed** (order.stet). Showing their names is only tested.
+- **Erecting a girder just as ordered never puts a released span on hold, or makes it wait. Nor does another span lose its girder, unless that releases one more span or gives every open span its intended girder** (planner.stet). It's proved that the plan keeps to this while the project is marked as on plan. That a recording marks it so, and remembers the plan, is only tested. So are the spans beside a pin that's out of tolerance, whose holds depend on their shifts, and the spans after those in a run.
+- **A gantry stops at the first span left in its run that's unresolved, or is dated earlier than one left before it. The spans that wait are just those from there on that aren't erected or unresolved** (gantry.stet). The sentence that says where and why is only tested.
+- **The order never releases a span of a run unless every span before it in that run is erected, or is released higher up the order** (order.stet). Picking out one run's rows and notes is only tested.
+- **A gantry stops at an empty span only if no girder could go there,** even with every later suggestion in its run cleared and the other suggestions shifting (planner.stet). While the crew is on plan, the girders that the search would move for this stay put if that would release no span, or would take one back. That's decided for all the runs together. That a gantry is still kept moving then, if there's no held pin and its stop isn't also dated too early, is only tested.
+- **A delay never brings a date forward, and changes nothing but the dates of its span and of those left after it in that run** (delays.stet). Which day each one takes, which delays are refused, the date that's offered and the preview are only tested.
+- **Plan and the erection order always agree on which spans are unresolved and which wait, and Pin all suggestions passes over the unresolved ones** (plan.stet, advice.stet, decisions.stet). Drawing, listing and counting them, and the reasons that are given, are only tested.
+- **The spans that are named after a recording are just those left to erect whose girder, hold, wait or ordered shift changed** (order.stet). Showing their names is only tested, and so is the warning before a waiting span is recorded.
 - **An intended pairing passes only if its girder is of the right type, is ready, and is in tolerance when centred** (faults.stet). That a fair pairing isn't reported as missing or taken, and which fault is named, are only tested.
 - **An erected girder is never moved or reassigned.** No change to a project, including an undo or an import, alters its piers, its position, its length, its date or its type, and every plan has it where it stands. Its type can be renamed, but keeps its bearing inset. This is checked on every change, and it's proved that the check refuses just the changes that break a rule (project.stet).
 - **The page writes the saved project only after that check has passed and it has found what's saved readable, or to replace it whole. Only New, Open and Sample replace it, and only after a yes if there's saved work** (app.stet). That covers every handler, and rests on Stet's experimental model of a page. That what's written is the project that was checked, and knowing whether there's saved work and whether it can be read, are only tested.
 - **An erection is recorded with the girder, the shift and the day that were entered,** by its dialog or by a span's row (erection.stet, sheets.stet). A row that gives an erected girder or shift is either refused or leaves that girder erected on its span. Reading the shift from its text is only tested, for all 1,001 shifts, and so are splitting an import into rows and knowing a name in another spelling.
-- **The erection order has each span that isn't erected exactly once, by date.** Each girder that it names is the plan's, and is in tolerance among just those that are erected or in the order, so none counts on a girder that's on hold. It holds no girder that's in tolerance both in the plan and with the out-of-tolerance pins taken away (order.stet). The notes above its table are only tested.
-- **The order's length, shift, back end, bearings and joints are those that the survey gives,** and no shift, bearing or joint is beyond its limit (order_sheet.stet). A joint beside a hold is open. The download's cells read back as those numbers, apart from the back end. Writing that as a chainage, wording the printed cells and putting each under its heading are only tested, on every row of twelve lines of 40 spans.
+- **The erection order has each span that isn't erected exactly once, by date,** and on one date by rising chainage or in its run's direction. Each girder that it names is the plan's, and is in tolerance among just those that are erected or in the order, so none counts on a girder that waits or is on hold. It marks as held no girder that's in tolerance both in the plan and with the out-of-tolerance pins taken away (order.stet). The notes above its table are only tested.
+- **The order's length, shift, back end, bearings and joints are those that the survey gives,** and no shift, bearing or joint is beyond its limit (order_sheet.stet). A row that waits or is held has no girder or figures, and a joint beside it is open. The download's cells read back as those numbers, apart from the back end. Writing that as a chainage, wording the printed cells and putting each under its heading are only tested, on every row of eighteen lines of 40 spans.
 - **A girder of any length in the range to cast would fit its span, and no other length would** (advice.stet). The other spans keep their girders, and those that aren't pinned or erected may shift. A late girder that's named would fit too. This is for one span at a time, with the other empty spans still empty. Where two count on the same room the page says so, which is only tested.
 
 No proof says that the page never panics, or that the search ends. The search checks at run time that each girder it puts down has room.
 
 The rest is only tested:
 
-- **That the search finds a good plan.** On lines of up to 40 spans, with mixed types and either kind of end, it's compared with trying every shift: the shifts are the smallest by their sum of squares, and no span is left empty that one swap and a spare could fill. On lines of four spans of one type, no span is left empty that any arrangement could have filled as well. On lines of 600 spans, the longest tested, one misfit that a plain swap would mend is mended, however far apart the two spans are. A repair disturbs at most three other spans, and one that disturbs two or three has a limited number of tries, so "unresolved" doesn't mean that no chain of swaps exists.
-- **Where a spare could serve either of two spans that have no other girder, the earlier date gets it, and on one date the lower chainage.** That's compared with trying every shift, before and after the dates are changed. A spare here is any girder that isn't on its intended span. Pins come first, and so does the plan that the crew is on.
+- **That the search finds a good plan.** These tests have no runs. On lines of up to 40 spans, with mixed types and either kind of end, it's compared with trying every shift: the shifts are the smallest by their sum of squares, and no span is left empty that one swap and a spare could fill. On lines of four spans of one type, no span is left empty that any arrangement could have filled as well. On lines of 600 spans, the longest tested, one misfit that a plain swap would mend is mended, however far apart the two spans are. A repair disturbs at most three other spans, and one that disturbs two or three has a limited number of tries, so "unresolved" doesn't mean that no chain of swaps exists.
+- **Where a spare could serve either of two spans that have no other girder, the earlier date gets it, and on one date the lower chainage.** That's compared with trying every shift, before and after the dates are changed. A spare here is any girder that isn't on its intended span. Pins come first, and so does the plan that the crew is on. A span that a gantry reaches may keep its girder too, as the decisions below say.
 - That a tab which has missed another's change can't overwrite it. Two tabs that save within a few milliseconds of each other still can, since a browser has no lock on its storage. The owner accepts that.
 - Reading what's typed or imported, saving, and all that the page draws, says and prints.
 
@@ -59,7 +63,8 @@ The rest is only tested:
 - **The crew is on plan** from when a girder is recorded just as it was planned, until any change but another such recording, a pin that agrees with the plan or a corrected name. A run's daily number doesn't count either. An import that also changes other spans is such a change. After that the search is free again, but it doesn't trade a span that was released at the last recording for a plan with fewer swaps or holds.
 - **A run's name** keeps its capitals as typed, but two can't differ only in case or width. A pier that's added or removed inside a run leaves the run between the same two piers.
 - **A waiting span's suggestion** is pinned by Pin all suggestions, like any other. Plan shows its joints as planned, and the order leaves them open.
-- **A gantry that needs a later span's girder takes the nearest that fits,** after any unused one. So one missing girder can bring all the rest of its run forward by a span. A spare goes by date first, even away from a run, but no girder is taken from a span that a gantry reaches to fill a gap that this leaves, or once it has been brought forward.
+- **A gantry that would stop takes an unused girder, then a later span's spare, and then the nearest later girder that fits.** So one missing girder can bring all the rest of its run forward by a span.
+- **Spares go by date first, even away from a run,** and the gantries are then kept moving with what's left. A span that a gantry reaches doesn't give up its girder to fill a gap that this leaves. The search goes through both steps again after each change, so until the crew is on plan, even pinning a suggestion can now and then move a spare and stop a gantry sooner.
 - **The date that's offered for a delay** is that of the late girder that would fit the span, or else of its intended girder, if that's late. The delayed span takes the date that's chosen even if that day is full.
 - **One run's order** keeps its rows' numbers from the whole line's. In a project with runs, the download has two more columns at its end, for the run and the notes.
 - **An erected girder is recorded as it was built,** even out of tolerance. Its piers can be surveyed again, which doesn't move it.

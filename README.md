@@ -62,10 +62,8 @@ The rest is only tested:
 - **A pin may be out of tolerance,** but its span is then unresolved and on hold. So is any neighbour whose joint only that pin could close. An unresolved span beside a held pin names it, and any length to cast there says that it counts on the pin. If no length would fit, it asks for the pin to be changed or removed first. If new facts make a pinned girder late, missing or of the wrong type, the pin is released and the page says so.
 - **The crew is on plan** from when a girder is recorded just as it was planned, until any change but another such recording, a pin that agrees with the plan or a corrected name. A run's daily number doesn't count either. An import that also changes other spans is such a change. After that the search is free again, but it doesn't trade a span that was released at the last recording for a plan with fewer swaps or holds.
 - **A run's name** keeps its capitals as typed, but two can't differ only in case or width. A pier that's added or removed inside a run leaves the run between the same two piers.
-- **A waiting span's suggestion** is pinned by Pin all suggestions, like any other. Plan shows its joints as planned, and the order leaves them open.
-- **A gantry that would stop takes an unused girder, then a later span's spare, and then the nearest later girder that fits.** So one missing girder can bring all the rest of its run forward by a span.
-- **Spares go by date first, even away from a run,** and the gantries are then kept moving with what's left. A span that a gantry reaches doesn't give up its girder to fill a gap that this leaves. The search goes through both steps again after each change, so until the crew is on plan, even pinning a suggestion can now and then move a spare and stop a gantry sooner.
-- **The date that's offered for a delay** is that of the late girder that would fit the span, or else of its intended girder, if that's late. The delayed span takes the date that's chosen even if that day is full.
+- **A waiting span's joints** are shown on Plan as planned, and the order leaves them open.
+- **A delayed span** takes the date that's chosen even if that day is full.
 - **One run's order** keeps its rows' numbers from the whole line's. In a project with runs, the download has two more columns at its end, for the run and the notes.
 - **An erected girder is recorded as it was built,** even out of tolerance. Its piers can be surveyed again, which doesn't move it.
 - **Marks and piers' names** are kept in capitals, so g104 is G104. A project file that breaks this rule or any other isn't opened. Full-width letters and invisible characters don't make a new name, and a name keeps its first spelling. In a download, one such as 007 has a ' before it, so that a spreadsheet leaves it alone.
@@ -80,6 +78,10 @@ The rest is only tested:
 - **Lines are erected in either direction.** Spares go by date, and one day's spans are listed by rising chainage, except that a run's go in its direction.
 - **A gantry can't pass a gap.** It stops at the first span left in its run that's unresolved, or is dated earlier than the span left before it. From there on, each span that isn't erected or unresolved waits, with its planned girder. One can still be recorded, after a warning, since a crane may have done it.
 - **Keeping a gantry moving outranks fewer holds, fewer swaps and spares by date.** Only pins and the rule on erecting as ordered come first.
+- **A gantry that would stop takes an unused girder, then a later span's spare, and then the nearest later girder that fits.** So one missing girder can bring all the rest of its run forward by a span.
+- **Spares go by date first, even away from a run,** and the gantries are then kept moving with what's left. A span that a gantry reaches doesn't give up its girder to fill a gap that this leaves. The search goes through both steps again after each change, so until the crew is on plan, even pinning a suggestion can now and then move a spare and stop a gantry sooner.
+- **A waiting span's suggestion** is pinned by Pin all suggestions, like any other.
+- **The date that's offered for a delay** is that of the late girder that would fit the span, or else of its intended girder, if that's late.
 - **A run's daily number is used only for delays.**
 - **Printing pins nothing.**
 - **Neighbours are planned round a held pin,** since she may be asking the designer to accept it.

@@ -18,7 +18,7 @@ It opens on a made-up sample, with one gantry run. Press **New** for a viaduct o
 3. Try another girder or shift. The joints move as you do, and the page says which other spans would change. **Pin** what you decide, and the rest is planned round it.
 4. An unresolved span says what length to cast, and names an unused girder that would fit if the span waited for it.
 5. Under **Runs**, say which spans each launching gantry erects, and in which direction. Plan says where each gantry stops, and the spans from there on wait. **Delay** a span, and the later dates in its run follow.
-6. Print the **Erection order**, for the whole line or for one run, and record each girder as it goes up. If that changes another span's girder, ordered shift, hold or wait, the page names the span, so that you can print again.
+6. Print the **Erection order**, for the whole line or for one run. Give a **First day**, a **Last day** or both for a sheet of just those days' work. Record each girder as it goes up. If that changes another span's girder, ordered shift, hold or wait, the page names the span, so that you can print again.
 
 The project is kept in the browser. **Save file** downloads a copy.
 
@@ -65,6 +65,8 @@ The rest is only tested:
 - **A waiting span's joints** are shown on Plan as planned, and the order leaves them open.
 - **A delayed span** takes the date that's chosen even if that day is full.
 - **One run's order** keeps its rows' numbers from the whole line's. In a project with runs, the download has two more columns at its end, for the run and the notes.
+- **The chosen days** are blank again once she leaves Erection order, as the chosen run is. A download has them in its name. If the span where a gantry stops has no row in it, the stop is in the notes of that run's first waiting row.
+- **A sheet with a first day** says nothing of spans left that were due before it, though its rows count on those going up as ordered. Leave the first day blank to take them in.
 - **An erected girder is recorded as it was built,** even out of tolerance. Its piers can be surveyed again, which doesn't move it.
 - **Marks and piers' names** are kept in capitals, so g104 is G104. A project file that breaks this rule or any other isn't opened. Full-width letters and invisible characters don't make a new name, and a name keeps its first spelling. In a download, one such as 007 has a ' before it, so that a spreadsheet leaves it alone.
 - **A figure's heading in an import** can be followed only by its unit: m for a chainage, mm or m for a length, and mm for the rest. An imported erection with no date takes its span's planned date.
@@ -84,6 +86,8 @@ The rest is only tested:
 - **The date that's offered for a delay** is that of the late girder that would fit the span, or else of its intended girder, if that's late.
 - **A run's daily number is used only for delays.**
 - **Printing pins nothing.**
+- **Days are only a way of looking at the order.** Both are included, and a blank one sets no limit. They never change the project or the plan, they aren't saved, and Undo passes over them. Each span left that's due on them has its row, with the number, girder and figures that it has in the whole order. If the last day is before the first, there are no rows, and nothing to print or download.
+- **A sheet for some days** names them, and its counts and notes are of its own rows, apart from the count already erected. If a row waits, it also says where that gantry stops, and why. Notes on erected girders appear only while both days are blank.
 - **Neighbours are planned round a held pin,** since she may be asking the designer to accept it.
 - **Nearby empty spans keep their whole ranges to cast,** with a warning to enter one girder before casting the next. One late girder may be named for both.
 - **The search needn't empty a later span to fill an earlier one, except where a gantry stops.** She can pin that. Spans in no run are still released beyond a hold.

@@ -1,5 +1,6 @@
 // Figures as railway engineers write them.
 import time { Date }
+import ./rules/days { Days }
 import ./rules/records { Chainage, Length, Shift }
 
 type Metres = Decimal(3)
@@ -43,6 +44,16 @@ pub fn read_date(text: Str) -> Date? {
   [year, month, day] = dashed.split('-').list() else return none
   if year.size != 4 { return none }
   Date.of(try year.parse_digits(10), try month.parse_digits(10), try day.parse_digits(10))
+}
+
+// Such as "2027-03-09 to 2027-03-15". It's none if both days are blank.
+pub fn period(days: Days) -> Text? {
+  match (days.first, days.last) {
+    (none, none) => none
+    (some(first), none) => "from {first}"
+    (none, some(last)) => "up to {last}"
+    (some(first), some(last)) => if first == last { "{first}" } else { "{first} to {last}" }
+  }
 }
 
 pub fn signed(number: Int) -> Text {

@@ -4,6 +4,7 @@ import fields
 import time { Date }
 import ./notation
 import ./rules/advice
+import ./rules/days { Days }
 import ./rules/faults { Intended }
 import ./rules/fit { Layout }
 import ./rules/gantry
@@ -73,6 +74,12 @@ pub fn lines(plan: Plan) -> List<Line> {
 
   (steps, ordered) = (order.erection_order(plan), order.as_ordered(plan))
   List.filled_by(steps.size, at => line(plan, ordered, at + 1, steps[at]))
+}
+
+// The rows for these days, on the whole line or in the run that's named. They're picked from the
+// whole order, so that no number or joint depends on what else is on the sheet.
+pub fn lines_for(plan: Plan, run: Text?, days: Days) -> List<Line> {
+  lines(plan).filter(it => (run is none or it.run == run) and days.has(it.date))
 }
 
 spec fn describes(line: Line, plan: Plan, step: Step) -> Bool {

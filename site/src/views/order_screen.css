@@ -1,5 +1,9 @@
 .contents { display: grid; grid-template-columns: minmax(0, 1fr); gap: 1rem; padding: 0 1rem 1rem; }
 
+.days { flex-basis: 100%; }
+.days label { display: flex; align-items: center; gap: 0.5rem; white-space: nowrap; }
+.days input { width: auto; }
+
 .notes { padding: 0.75rem 1rem; border: 1.5px solid var(--bad); border-radius: var(--radius); }
 .notes h3 { margin: 0 0 0.25rem; color: var(--bad); font-size: 0.9375rem; }
 .topic-stop { border-color: var(--waiting); }
@@ -21,7 +25,7 @@
   .sheet > header { padding-inline: 0; }
   .contents { display: block; padding: 0; }
   .contents > * { margin-bottom: 4mm; }
-  .buttons { display: none; }
+  .buttons, .days { display: none; }
   .order :global(:is(th, td)) { height: auto; padding: 1.5mm; font-size: 8.5pt; }
   .signatures { display: flex; gap: 10mm; margin-top: 16mm; break-inside: avoid; }
   .signatures span { flex: 1; padding-top: 1mm; border-top: 1px solid; }

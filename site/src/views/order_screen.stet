@@ -2,18 +2,21 @@
 import browser
 import icons { Icon }
 import extra/data_table
+import ../notation
 import ../order_sheet { Column, Line, Note, Topic }
+import ../rules/days { Days }
 import ../rules/records { Records }
 import ../rules/run { Run }
 import ../store
 
 pub view OrderScreen() {
   var chosen = ""
+  var days = Days {}
 
   // With none, the whole line is shown.
   live run = store.records.runs.first_where(it => it.name == @chosen)
   live has_runs = not store.records.runs.is_empty()
-  live lines = order_sheet.lines(store.plan).filter(line => @run is none or line.run == @chosen)
+  live lines = order_sheet.lines_for(store.plan, @run?.name, @days)
   live notes = order_sheet.notes(store.plan, store.intended)
     .filter(note => @run is none or note.run == @chosen)
   live columns = Column.all
@@ -26,8 +29,10 @@ pub view OrderScreen() {
   })
 
   fn download() {
-    name = if @run is none { "erection-order.csv" } else { "erection-order-{@chosen}.csv" }
-    Files.download(File([order_sheet.to_csv(@lines, @notes, has_runs: @has_runs)], name))
+    var name = "erection-order"
+    if @run is some(run) { name.add("-{run.name}") }
+    if notation.period(@days) is some(period) { name.add("-{period.replace(" ", "-")}") }
+    Files.download(File([order_sheet.to_csv(@lines, @notes, has_runs: @has_runs)], "{name}.csv"))
   }
 
   limits = store.records.tolerances
@@ -38,6 +43,7 @@ pub view OrderScreen() {
         <h2 id="sheet-title">
           "Erection order: {store.records.title}"
           if @run is some(run) { ", run {run.name}" }
+          if notation.period(@days) is some(period) { ", {period}" }
         </h2>
         <p class="tally">{tally(@lines, store.records, @run)}</p>
       </hgroup>
@@ -57,6 +63,10 @@ pub view OrderScreen() {
         <button class="primary" on.click={Window.print()}>
           <Icon name={icons.printer}/>"Print"
         </button>
+      </div>
+      <div class="row days">
+        <label>"First day" <input type="date" value={edit @days.first}/></label>
+        <label>"Last day" <input type="date" value={edit @days.last}/></label>
       </div>
     </header>
     <div class="contents">

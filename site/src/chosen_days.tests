@@ -1,0 +1,125 @@
+// The erection order for just some of its days.
+import csv
+import test_tabs { BrowserTab, css }
+import ./page_helpers { gantry_line, in_days, joined, open_project, order_rows, plain_line }
+import ./rules/records { Records }
+import ./rules/run { Run }
+
+with test_tabs
+
+fn line_without_run() -> Records { plain_line(List.filled(5, 32_600), [1, 2, 3, 4, 5]) }
+
+fn open_order(records: Records) -> BrowserTab {
+  tab = open_project(records)
+  tab.click("Erection order")
+  tab
+}
+
+// Today is day 0, and none leaves the field blank.
+fn choose_days(tab: BrowserTab, first: Int?, last: Int?) {
+  tab.type("First day", first.map(day => "{in_days(day)}") else "")
+  tab.type("Last day", last.map(day => "{in_days(day)}") else "")
+}
+
+// Each row's number, span and girder.
+fn listed(tab: BrowserTab) -> List<Text> {
+  order_rows(tab).map(cells => "{cells[0]} {cells[2]} {cells[3]}")
+}
+
+fn download(tab: BrowserTab) -> List<List<Text>> {
+  tab.click("Download CSV")
+  csv.rows((tab.downloads().last() else panic("nothing was downloaded")).text(), ',')
+}
+
+test "two days give their two rows, as the whole order has them, and a blank day is no limit" {
+  tab = open_order(line_without_run())
+  (whole, whole_file) = (order_rows(tab), download(tab))
+  expect (tab.value("First day"), tab.value("Last day")) == ("", "") and whole.size == 5
+
+  choose_days(tab, 2, 3)
+  expect listed(tab) == ["2 P1–P2 G2", "3 P2–P3 G3"] and order_rows(tab) == whole[1..3]
+  expect order_rows(tab).all(cells => cells[5] == "centred" and cells[8] == "100 / 100")
+  expect joined(tab, "#sheet-title") == "Erection order: New viaduct, {in_days(2)} to {in_days(3)}"
+  expect joined(tab, ".tally") == "2 to erect, 0 on hold, 0 already erected"
+  expect download(tab) == [whole_file[0], whole_file[2], whole_file[3]]
+
+  tab.type("Last day", "")
+  expect order_rows(tab) == whole[1..]
+  expect joined(tab, "#sheet-title") == "Erection order: New viaduct, from {in_days(2)}"
+  tab.type("First day", "")
+  expect order_rows(tab) == whole and joined(tab, "#sheet-title") == "Erection order: New viaduct"
+  expect tab.downloads().map(file => file.name)
+    == ["erection-order.csv", "erection-order-{in_days(2)}-to-{in_days(3)}.csv"]
+}
+
+test "a joint with a girder that goes up after the last day is still given" {
+  tab = open_order(gantry_line())
+  choose_days(tab, none, 2)
+  expect listed(tab) == ["1 P0–P1 G1", "2 P1–P2 G2"] and order_rows(tab)[1][8] == "100 / 100"
+  choose_days(tab, 1, 1)
+  expect listed(tab) == ["1 P0–P1 G1"] and order_rows(tab)[0][8] == "open / 100"
+  expect joined(tab, "#sheet-title") == "Erection order: New viaduct, {in_days(1)}"
+}
+
+test "the count already erected takes no notice of the days" {
+  var records = gantry_line(days: [-2, -1, 0, 1, 2])
+  records.spans[0].decision = :erected("G1", 1_000_050)
+  records.spans[1].decision = :erected("G2", 1_032_750)
+  tab = open_order(records)
+  choose_days(tab, 0, 1)
+  expect listed(tab) == ["1 P2–P3 G3", "2 P3–P4 G4"]
+  expect joined(tab, ".tally") == "2 to erect, 0 on hold, 2 already erected"
+}
+
+test "days and a run can be chosen together, and the heading names both, on paper too" {
+  var records = gantry_line(days: [1, 2, 3, 2, 1])
+  records.runs = [
+    Run { name: "Left", first: 0, last: 2, per_day: 2 },
+    Run { name: "Right", first: 5, last: 2, per_day: 2 },
+  ]
+  tab = open_order(records)
+  whole = order_rows(tab)
+  choose_days(tab, none, 2)
+  expect listed(tab) == ["1 P0–P1 G1", "2 P4–P5 G5", "3 P1–P2 G2", "4 P3–P4 G4"]
+  tab.type("Spans to show", "Right alone")
+  expect listed(tab) == ["2 P4–P5 G5", "4 P3–P4 G4"]
+  expect download(tab).map(cells => cells[0]) == ["No.", "2", "4"]
+  expect tab.downloads()[0].name == "erection-order-Right-up-to-{in_days(2)}.csv"
+
+  expect tab.is_visible("Last day")
+  tab.set_printing(true)
+  expect joined(tab, "#sheet-title") == "Erection order: New viaduct, run Right, up to {in_days(2)}"
+  expect order_rows(tab) == [whole[1], whole[3]] and not tab.is_visible("Last day")
+}
+
+test "choosing days changes nothing that's saved or planned, and a reload forgets them" {
+  tab = open_order(line_without_run())
+  stored = tab.stored(:unsent, "project")
+  tab.click("Save file")
+  choose_days(tab, 2, 3)
+  tab.click("Save file")
+  expect tab.downloads()[0].text() == tab.downloads()[1].text()
+  expect tab.stored(:unsent, "project") == stored and tab.is_disabled("Undo")
+  tab.click("Plan")
+  expect joined(tab, ".bay .mark") == "G1 G2 G3 G4 G5"
+
+  tab.click("Erection order")
+  expect listed(tab).size == 5
+  choose_days(tab, 2, 3)
+  tab.reload()
+  tab.click("Erection order")
+  expect (tab.value("First day"), tab.value("Last day")) == ("", "") and listed(tab).size == 5
+}
+
+test "Undo and Redo pass over the days" {
+  tab = open_project(line_without_run())
+  tab.click("Pin")
+  tab.click("Erection order")
+  choose_days(tab, 1, 1)
+  expect order_rows(tab).map(cells => cells[9]) == ["Pinned"]
+  tab.click("Undo")
+  expect order_rows(tab).map(cells => cells[9]) == ["As intended"]
+  choose_days(tab, 1, 2)
+  tab.click("Redo")
+  expect order_rows(tab).map(cells => cells[9]) == ["Pinned", "As intended"]
+}

@@ -1,0 +1,9 @@
+// The days that a sheet of the erection order is for.
+import time { Date }
+
+// Both days are included. One that's blank sets no limit on its side.
+pub data Days { first: Date? = none, last: Date? = none }
+
+pub fn Days.has(self, date: Date) -> Bool {
+  (@first else date) <= date <= (@last else date)
+}

@@ -1,7 +1,9 @@
 // The erection order for just some of its days.
 import csv
 import test_tabs { BrowserTab, css }
-import ./page_helpers { gantry_line, in_days, joined, open_project, order_rows, plain_line }
+import ./page_helpers {
+  gantry_line, in_days, joined, line_with_long_span, open_project, order_rows, plain_line,
+}
 import ./rules/records { Records }
 import ./rules/run { Run }
 
@@ -90,6 +92,68 @@ test "days and a run can be chosen together, and the heading names both, on pape
   tab.set_printing(true)
   expect joined(tab, "#sheet-title") == "Erection order: New viaduct, run Right, up to {in_days(2)}"
   expect order_rows(tab) == [whole[1], whole[3]] and not tab.is_visible("Last day")
+}
+
+test "the notes are for the sheet's own spans" {
+  tab = open_order(line_with_long_span())
+  (notes, whole_file) = (tab.texts(css(".notes li")), download(tab))
+  choose_days(tab, none, 2)
+  expect listed(tab) == ["1 P0–P1 G1", "2 P1–P2 G2"] and order_rows(tab)[1][8] == "100 / open"
+  expect tab.count(css(".notes")) == 0 and download(tab) == whole_file[..3]
+
+  choose_days(tab, none, 4)
+  expect joined(tab, ".tally") == "2 to erect, 1 on hold, 1 waiting, 0 already erected"
+  expect tab.texts(css(".notes li")) == notes and download(tab) == whole_file[..5]
+  expect notes[0].starts_with("P2–P3: ") and notes[0].contains("32 m box of 32,630 to 32,690 mm")
+  expect notes[1..] == ["East stops at P2–P3, which is unresolved."]
+
+  // No row waits now, but the gantry stops at one of the sheet's own spans.
+  choose_days(tab, 3, 3)
+  expect listed(tab) == ["3 P2–P3 HOLD"] and tab.texts(css(".notes li")) == notes
+}
+
+test "a waiting row is explained though its gantry stops on another day, in the download too" {
+  tab = open_order(line_with_long_span())
+  stop = "East stops at P2–P3, which is unresolved."
+  choose_days(tab, 5, 5)
+  expect listed(tab) == ["5 P4–P5 WAIT"] and tab.texts(css(".notes li")) == [stop]
+  expect download(tab)[1..].map(cells => cells.join("|"))
+    == ["5|{in_days(5)}|P4–P5|WAIT|Waiting||||||||East|{stop}"]
+  choose_days(tab, 4, 5)
+  expect download(tab)[1..].map(cells => cells[13]) == [stop, ""]
+}
+
+test "only the gantries with a waiting row on the sheet say where they stop" {
+  var records = gantry_line(days: [3, 1, 4, 2, 3, 1, 5, 5])
+  records.runs = [
+    Run { name: "Left", first: 0, last: 3, per_day: 2 },
+    Run { name: "Right", first: 4, last: 7, per_day: 2 },
+  ]
+  tab = open_order(records)
+  left = "Left stops at P1–P2, which is dated earlier than P0–P1."
+  right = "Right stops at P5–P6, which is dated earlier than P4–P5."
+  choose_days(tab, 2, 3)
+  expect listed(tab) == ["3 P3–P4 G4", "4 P0–P1 G1", "5 P4–P5 G5"]
+  expect tab.count(css(".notes")) == 0
+  choose_days(tab, 2, 4)
+  expect tab.texts(css(".notes li")) == [left]
+  choose_days(tab, 4, 5)
+  expect tab.texts(css(".notes li")) == [left, right]
+  expect download(tab)[1..].map(cells => cells[13]) == [left, right, ""]
+  tab.type("Spans to show", "Right alone")
+  expect tab.texts(css(".notes li")) == [right]
+}
+
+test "a note on an erected girder goes once either day is given, even its own day" {
+  var records = gantry_line(days: [-1, 2, 3, 4, 5])
+  records.spans[0].decision = :erected("G1", 1_000_034)
+  tab = open_order(records)
+  expect tab.texts(css(".topic-erected li strong")) == ["P0–P1:"] and download(tab).size == 6
+  (first, last) = each((some(-1), none), (none, some(5)), (some(-1), some(5)))
+  choose_days(tab, first, last)
+  expect tab.count(css(".notes")) == 0 and listed(tab).size == 4 and download(tab).size == 5
+  choose_days(tab, none, none)
+  expect tab.texts(css(".topic-erected li strong")) == ["P0–P1:"]
 }
 
 test "choosing days changes nothing that's saved or planned, and a reload forgets them" {

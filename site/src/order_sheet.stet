@@ -169,6 +169,22 @@ pub fn notes(plan: Plan, intended: Intended) -> List<Note> {
   })
 }
 
+// The notes that go with `rows`, which are those for this run and these days. If a gantry stops at
+// a span that has no row, the note moves to its first waiting row, so that a download has it too.
+pub fn notes_for(all_notes: [Note], rows: [Line], run: Text?, days: Days) -> List<Note> {
+  all_notes.filter_map(note => {
+    has_row = rows.any(row => row.span == note.span)
+    match note.topic {
+      :erected => if days.is_blank() and (run is none or note.run == run) { note } else { none }
+      :hold | :stop if has_row => note
+      :hold => none
+      :stop => rows
+        .first_where(row => row.is_waiting and row.run == note.run)
+        .map(row => Note { ..note, span: row.span })
+    }
+  })
+}
+
 pub fn Line.is_held(self) -> Bool { @figures is none and not @is_waiting }
 
 pub fn Line.cell(self, column: Column) -> Text {

@@ -4,6 +4,8 @@ import time { Date }
 // Both days are included. One that's blank sets no limit on its side.
 pub data Days { first: Date? = none, last: Date? = none }
 
+pub fn Days.is_blank(self) -> Bool { @first is none and @last is none }
+
 pub fn Days.has(self, date: Date) -> Bool {
   (@first else date) <= date <= (@last else date)
 }

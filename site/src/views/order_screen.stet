@@ -17,8 +17,8 @@ pub view OrderScreen() {
   live run = store.records.runs.first_where(it => it.name == @chosen)
   live has_runs = not store.records.runs.is_empty()
   live lines = order_sheet.lines_for(store.plan, @run?.name, @days)
-  live notes = order_sheet.notes(store.plan, store.intended)
-    .filter(note => @run is none or note.run == @chosen)
+  live all_notes = order_sheet.notes(store.plan, store.intended)
+  live notes = order_sheet.notes_for(@all_notes, @lines, @run?.name, @days)
   live columns = Column.all
     .filter(it => @has_runs or it is not :run)
     .map(it => data_table.column(it.name, it.label, has_data: false))

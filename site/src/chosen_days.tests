@@ -156,6 +156,34 @@ test "a note on an erected girder goes once either day is given, even its own da
   expect tab.texts(css(".topic-erected li strong")) == ["P0–P1:"]
 }
 
+test "a sheet with no rows says that nothing is due, and not that no span is left" {
+  tab = open_order(line_with_long_span())
+  choose_days(tab, 6, 9)
+  expect joined(tab, ".order").ends_with("Nothing is due on those days.")
+  expect tab.count(css(".order .girder, .notes")) == 0 and download(tab).size == 1
+  expect joined(tab, ".tally") == "0 to erect, 0 on hold, 0 already erected"
+  tab.set_printing(true)
+  expect tab.is_visible("Nothing is due on those days.")
+}
+
+test "a last day before the first gives no sheet, until it's put right" {
+  tab = open_order(line_without_run())
+  choose_days(tab, 3, 2)
+  expect tab.is_visible("The last day is before the first.")
+  expect tab.count(css(".order .girder")) == 0
+    and not tab.is_visible("Nothing is due on those days.")
+  expect tab.is_disabled("Print") and tab.is_disabled("Download CSV")
+
+  // The browser's own command still prints, and that mustn't give a sheet to sign.
+  tab.set_printing(true)
+  expect tab.is_visible("The last day is before the first.") and not tab.is_visible("Checked by")
+  tab.set_printing(false)
+
+  choose_days(tab, 3, 3)
+  expect listed(tab) == ["3 P2–P3 G3"] and not tab.is_visible("The last day is before the first.")
+  expect tab.is_enabled("Print") and tab.is_enabled("Download CSV")
+}
+
 test "choosing days changes nothing that's saved or planned, and a reload forgets them" {
   tab = open_order(line_without_run())
   stored = tab.stored(:unsent, "project")

@@ -6,6 +6,10 @@ pub data Days { first: Date? = none, last: Date? = none }
 
 pub fn Days.is_blank(self) -> Bool { @first is none and @last is none }
 
+pub fn Days.is_backward(self) -> Bool {
+  @first is some(first) and @last is some(last) and last < first
+}
+
 pub fn Days.has(self, date: Date) -> Bool {
   (@first else date) <= date <= (@last else date)
 }

@@ -3,6 +3,7 @@
 .days { flex-basis: 100%; }
 .days label { display: flex; align-items: center; gap: 0.5rem; white-space: nowrap; }
 .days input { width: auto; }
+.backward { margin: 0 1rem 1rem; }
 
 .notes { padding: 0.75rem 1rem; border: 1.5px solid var(--bad); border-radius: var(--radius); }
 .notes h3 { margin: 0 0 0.25rem; color: var(--bad); font-size: 0.9375rem; }

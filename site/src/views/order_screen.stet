@@ -56,11 +56,11 @@ pub view OrderScreen() {
             }
           </select>
         }
-        <button on.click={download()}>
+        <button disabled={@days.is_backward()} on.click={download()}>
           <Icon name={icons.download}/>
           "Download CSV"
         </button>
-        <button class="primary" on.click={Window.print()}>
+        <button class="primary" disabled={@days.is_backward()} on.click={Window.print()}>
           <Icon name={icons.printer}/>"Print"
         </button>
       </div>
@@ -69,35 +69,45 @@ pub view OrderScreen() {
         <label>"Last day" <input type="date" value={edit @days.last}/></label>
       </div>
     </header>
-    <div class="contents">
-      for topic in Topic.all { <Notes topic={topic} notes={@notes}/> }
-      <data_table.Table
-        table={@table}
-        label="Erection order"
-        empty="No span is left to erect."
-        cards={false}
-        class="order"
-      >
-        view cell(line, field) {
-          column = Column.from_name(field) else return
-          <span
-            class.held={line.is_held()}
-            class.waiting={line.is_waiting}
-            class.girder={column is :girder}
-          >
-            {line.cell(column)}
-          </span>
-        }
-      </data_table.Table>
-      <p class="key">
-        "Figures are in millimetres, for the back pier and then the pier ahead. A bearing may be "
-        "{limits.bearing} either side of its seat's centre, and + is toward rising chainage. "
-        "A joint has to be {limits.min_joint} to {limits.max_joint}, and is given as it will be once both its girders are up."
-      </p>
-      <div class="signatures">
-        <span>"Prepared by"</span><span>"Checked by"</span><span>"Date"</span>
+    if @days.is_backward() {
+      <p class="alert danger backward" role="alert">"The last day is before the first."</p>
+    } else {
+      <div class="contents">
+        for topic in Topic.all { <Notes topic={topic} notes={@notes}/> }
+        <data_table.Table
+          table={@table}
+          label="Erection order"
+          empty={
+            if @days.is_blank() {
+              "No span is left to erect."
+            } else {
+              "Nothing is due on those days."
+            }
+          }
+          cards={false}
+          class="order"
+        >
+          view cell(line, field) {
+            column = Column.from_name(field) else return
+            <span
+              class.held={line.is_held()}
+              class.waiting={line.is_waiting}
+              class.girder={column is :girder}
+            >
+              {line.cell(column)}
+            </span>
+          }
+        </data_table.Table>
+        <p class="key">
+          "Figures are in millimetres, for the back pier and then the pier ahead. A bearing may be "
+          "{limits.bearing} either side of its seat's centre, and + is toward rising chainage. "
+          "A joint has to be {limits.min_joint} to {limits.max_joint}, and is given as it will be once both its girders are up."
+        </p>
+        <div class="signatures">
+          <span>"Prepared by"</span><span>"Checked by"</span><span>"Date"</span>
+        </div>
       </div>
-    </div>
+    }
   </section>
 }
 

@@ -4,7 +4,9 @@ import test_tabs { BrowserTab, css }
 import ./page_helpers {
   gantry_line, in_days, joined, line_with_long_span, open_project, order_rows, plain_line,
 }
+import ./rules/fixtures { march }
 import ./rules/records { Records }
+import ./rules/rough_lines { troubled_line, with_runs }
 import ./rules/run { Run }
 
 with test_tabs
@@ -214,4 +216,40 @@ test "Undo and Redo pass over the days" {
   choose_days(tab, 1, 2)
   tab.click("Redo")
   expect order_rows(tab).map(cells => cells[9]) == ["Pinned", "As intended"]
+}
+
+// These lines' spans are due from March 10 to 14. A date's text sorts as the date does, so the
+// sheet can be picked out of the whole order as she would by hand.
+test "on rough lines, every sheet is what she'd pick out of the whole order" {
+  set_time_limit(2m)
+  seed = u64(each(0..6))
+  records = with_runs(troubled_line(seed, 40), seed)
+  tab = open_order(records)
+  (whole, whole_file) = (order_rows(tab), download(tab))
+  (holds, stops) = (tab.texts(css(".topic-hold li")), tab.texts(css(".topic-stop li")))
+  waiting = whole.first_where(row => row[3] == "WAIT") else panic("these lines have a wait")
+  for run in ["", waiting[10][..]] {
+    tab.type("Spans to show", if run.is_empty() { "The whole line" } else { "{run} alone" })
+    for (first, last) in [(9, 10), (11, 13), (12, 12), (14, 20)] {
+      (from, to) = ("{march(first)}", "{march(last)}")
+      tab.type("First day", from)
+      tab.type("Last day", to)
+      rows = whole.filter(row => from <= row[1] <= to and (run.is_empty() or row[10] == run))
+      expect tab.texts(css(".order td span")) == rows.flat_map(row => row)
+      expect tab.texts(css(".topic-hold li"))
+        == holds.filter(note => rows.any(row => note.starts_with("{row[2]}: ")))
+      said = stops.filter(note => rows.any(row => {
+        note.contains(" stops at {row[2]},")
+          or (row[3] == "WAIT" and note.starts_with("{row[10]} "))
+      }))
+
+      expect tab.texts(css(".topic-stop li")) == said and tab.count(css(".topic-erected")) == 0
+      file = download(tab)[1..]
+      expect file.map(row => row[..13].list())
+        == whole_file.filter(row => rows.any(it => it[0] == row[0])).map(row => row[..13].list())
+      expect stops.all(
+        note => file.count(row => row[13].contains(note)) == said.count(it => it == note)
+      )
+    }
+  }
 }

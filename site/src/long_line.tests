@@ -90,6 +90,23 @@ test "one bad girder brings the other 599 of its run forward, in either directio
   expect joined(tab, ".tally") == "598 to erect, 1 on hold, 1 already erected"
 }
 
+test "a week is picked out of 600 spans, far beyond where their gantry stops" with test_tabs {
+  set_time_limit(2m)
+  var records = gantry_line(days: List.filled_by(span_count, at => at / 2))
+  for pier in 3..=span_count { records.piers[pier].chainage += 60 }
+  tab = open_project(records)
+  tab.click("Erection order")
+  whole = order_rows(tab)
+  tab.type("Last day", "{in_days(286)}")
+  tab.type("First day", "{in_days(280)}")
+  expect order_rows(tab) == whole[560..574]
+  expect joined(tab, ".tally") == "0 to erect, 0 on hold, 14 waiting, 0 already erected"
+  expect joined(tab, ".notes li") == "East stops at P2–P3, which is unresolved."
+  tab.type("First day", "")
+  tab.type("Last day", "")
+  expect order_rows(tab) == whole and whole.size == span_count
+}
+
 test "the ribbon of a long line leads to any span, and the drawing scrolls there" with test_tabs {
   tab = open_tab("/")
   expect tab.count(css(".ribbon")) == 0

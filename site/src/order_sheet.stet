@@ -79,7 +79,41 @@ pub fn lines(plan: Plan) -> List<Line> {
 // The rows for these days, on the whole line or in the run that's named. They're picked from the
 // whole order, so that no number or joint depends on what else is on the sheet.
 pub fn lines_for(plan: Plan, run: Text?, days: Days) -> List<Line> {
-  lines(plan).filter(it => (run is none or it.run == run) and days.has(it.date))
+  // Each row is the whole order's row of that number, and they come in the same sequence.
+  claim every it in result {
+    lines(plan).get(it.number - 1) == it and days.has(it.date) and (run is none or it.run == run)
+  }
+
+  claim every at in 1..result.size { result[at - 1].number < result[at].number }
+
+  // The crew never misses a span that's due, unless it's outside the run that was chosen.
+  claim every at, span in plan.records.spans {
+    if span.decision is not :erected(_, _)
+        and days.has(span.date)
+        and (run is none or any it in plan.records.runs { it.name == run and it.has(at) }) {
+      any it in result {
+        it.span == plan.records.span_name(at) and it.date == span.date
+      }
+    }
+  }
+
+  whole = lines(plan)
+  prove every at, span in plan.records.spans {
+    span.decision is :erected(_, _) or any it in whole {
+      it.span == plan.records.span_name(at)
+        and it.date == span.date
+        and it.run == plan.records.run_of(at)?.name
+    }
+  } by {
+    prove span.decision is :erected(_, _)
+      or any step in order.erection_order(plan) { step.span == at }
+  }
+
+  prove every it in plan.records.runs {
+    every at in 0..plan.layout.size { not it.has(at) or plan.records.run_of(at) == it }
+  }
+
+  whole.filter(it => (run is none or it.run == run) and days.has(it.date))
 }
 
 spec fn describes(line: Line, plan: Plan, step: Step) -> Bool {

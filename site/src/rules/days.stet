@@ -11,5 +11,8 @@ pub fn Days.is_backward(self) -> Bool {
 }
 
 pub fn Days.has(self, date: Date) -> Bool {
+  claim result
+    == not ((@first is some(first) and date < first) or (@last is some(last) and last < date))
+
   (@first else date) <= date <= (@last else date)
 }

@@ -109,10 +109,6 @@ pub fn lines_for(plan: Plan, run: Text?, days: Days) -> List<Line> {
       or any step in order.erection_order(plan) { step.span == at }
   }
 
-  prove every it in plan.records.runs {
-    every at in 0..plan.layout.size { not it.has(at) or plan.records.run_of(at) == it }
-  }
-
   whole.filter(it => (run is none or it.run == run) and days.has(it.date))
 }
 

@@ -32,7 +32,8 @@ These are proved for every input. Each says where its proof stops. The files are
 - **If shifts are enough to put its intended girder on every open span, nothing is swapped. And a span is never left empty if an unused girder could serve it,** with the other suggestions shifting to make room (planner.stet). Both hold on a line of any length. The first says nothing once any one span can't have its intended girder, and it gives way to the next rule. The second says nothing of swaps.
 - **Erecting a girder just as ordered never puts a released span on hold, or makes it wait. Nor does another span lose its girder, unless that releases one more span or gives every open span its intended girder** (planner.stet). It's proved that the plan keeps to this while the project is marked as on plan. That a recording marks it so, and remembers the plan, is only tested. So are the spans beside a pin that's out of tolerance, whose holds depend on their shifts, and the spans after those in a run.
 - **A gantry stops at the first span left in its run that's unresolved, or is dated earlier than one left before it. The spans that wait are just those from there on that aren't erected or unresolved** (gantry.stet). The sentence that says where and why is only tested.
-- **The order never releases a span of a run unless every span before it in that run is erected, or is released higher up the order** (order.stet). Picking out one run's rows and notes is only tested.
+- **The order never releases a span of a run unless every span before it in that run is erected, or is released higher up the order** (order.stet). That's the whole order, so the row higher up may be on an earlier day's sheet.
+- **A sheet has a row for each span left that's due on the chosen days, unless the span is outside the chosen run, and has no others. Each is the whole order's row, with the same number, girder and figures, and they're in the same sequence** (order_sheet.stet, days.stet). Reading the days from their fields, and drawing, printing and downloading those rows, are only tested. So are the sheet's heading, counts and notes, what it says when it has no rows, and that choosing days changes nothing that's saved or planned.
 - **A gantry stops at an empty span only if no girder could go there,** even with every later suggestion in its run cleared and the other suggestions shifting (planner.stet). While the crew is on plan, the girders that the search would move for this stay put if that would release no span, or would take one back. That's decided for all the runs together. That a gantry is still kept moving then, if there's no held pin and its stop isn't also dated too early, is only tested.
 - **A delay never brings a date forward, and changes nothing but the dates of its span and of those left after it in that run** (delays.stet). Which day each one takes, which delays are refused, the date that's offered and the preview are only tested.
 - **Plan and the erection order always agree on which spans are unresolved and which wait, and Pin all suggestions passes over the unresolved ones** (plan.stet, advice.stet, decisions.stet). Drawing, listing and counting them, and the reasons that are given, are only tested.

@@ -24,27 +24,44 @@ The project is kept in the browser. **Save file** downloads a copy.
 
 ## The rules, and what's proved
 
-These are proved for every input. Each says where its proof stops. The files are in site/src, and most are in its rules folder.
+An **open** span is one that's neither pinned nor erected. A span is **released** if the erection order gives it a girder to put up. The crew is **on plan** after a girder is recorded just as it was planned, until almost any other change (the decisions below say which).
+
+The rules in bold are proved for every input. Their files are in site/src, and most are in its rules folder. They share two gaps:
+
+- **What's typed and what's shown are only tested.** That's reading fields and splitting an import into rows, and all that the page draws, words, counts, prints and downloads.
+- **The plan is worked out again after every change, and no proof says that it stays the same or gets no worse.** The one exception is the rule on erecting as ordered. Entering a girder, pinning or delaying can give a released span another girder, or put it on hold, and the page says so only after a recording. REVIEWS.md has cases.
+
+### The project
 
 - **A girder serves at most one span, of its own type, and never before its ready date.** That holds for pins, for erected girders and for suggestions (project.stet, plan.stet).
-- **No two piers or runs share a name, no two girders share a mark, no span is in two runs, and every type that's used is in the project's list.** This is checked on every change and on whatever is opened, and it's proved that the check takes just the projects that keep the rules (project.stet). The proof compares names byte for byte. That it knows a name in capitals, with no space round it, is only tested, and so is that the forms and imports take Ｇ１０４ for G104. A project file isn't checked for such look-alikes, which the owner accepts. That a run keeps its piers as others are added, removed or renamed is only tested.
-- **Every suggested placement has both bearings and both joints in tolerance.** Beside an empty span there's no joint yet, so the girder has to leave one that a later girder could close with its own bearing in tolerance (plan.stet). The search only offers placements, and the plan checks each one. It's proved that the check takes just those that keep the rules, and that it never has to refuse one (planner.stet).
-- **If shifts are enough to put its intended girder on every open span, nothing is swapped. And a span is never left empty if an unused girder could serve it,** with the other suggestions shifting to make room (planner.stet). Both hold on a line of any length. The first says nothing once any one span can't have its intended girder, and it gives way to the next rule. The second says nothing of swaps.
-- **Erecting a girder just as ordered never puts a released span on hold, or makes it wait. Nor does another span lose its girder, unless that releases one more span or gives every open span its intended girder** (planner.stet). It's proved that the plan keeps to this while the project is marked as on plan. That a recording marks it so, and remembers the plan, is only tested. So are the spans beside a pin that's out of tolerance, whose holds depend on their shifts, and the spans after those in a run.
-- **A gantry stops at the first span left in its run that's unresolved, or is dated earlier than one left before it. The spans that wait are just those from there on that aren't erected or unresolved** (gantry.stet). The sentence that says where and why is only tested.
-- **The order never releases a span of a run unless every span before it in that run is erected, or is released higher up the order** (order.stet). That's the whole order, so the row higher up may be on an earlier day's sheet.
-- **A sheet has a row for each span left that's due on the chosen days, unless the span is outside the chosen run, and has no others. Each is the whole order's row, with the same number, girder and figures, and they're in the same sequence** (order_sheet.stet, days.stet). Reading the days from their fields, and drawing, printing and downloading those rows, are only tested. So are the sheet's heading, counts and notes, what it says when it has no rows, and that choosing days changes nothing that's saved or planned.
-- **A gantry stops at an empty span only if no girder could go there,** even with every later suggestion in its run cleared and the other suggestions shifting (planner.stet). While the crew is on plan, the girders that the search would move for this stay put if that would release no span, or would take one back. That's decided for all the runs together. That a gantry is still kept moving then, if there's no held pin and its stop isn't also dated too early, is only tested.
-- **A delay never brings a date forward, and changes nothing but the dates of its span and of those left after it in that run** (delays.stet). Which day each one takes, which delays are refused, the date that's offered and the preview are only tested.
-- **Plan and the erection order always agree on which spans are unresolved and which wait, and Pin all suggestions passes over the unresolved ones** (plan.stet, advice.stet, decisions.stet). Drawing, listing and counting them, and the reasons that are given, are only tested.
-- **The spans that are named after a recording are just those left to erect whose girder, hold, wait or ordered shift changed** (order.stet). Showing their names is only tested, and so is the warning before a waiting span is recorded.
+- **An erected girder is never moved or reassigned.** No change to a project, including an undo or an import, alters which piers it's on, its position, its length, its date or its type, and every plan has it where it stands. Its type can be renamed, but keeps its bearing inset. This is checked on every change, and it's proved that the check refuses just the changes that break a rule (project.stet).
+- **No two piers or runs share a name, no two girders share a mark, no span is in two runs, and every type that's used is in the project's list.** The same check covers this, and also whatever is opened (project.stet). The proof compares names byte for byte. Knowing a name in another spelling, such as g104 or Ｇ１０４ for G104, is only tested, and a project file isn't checked for full-width look-alikes, which the owner accepts. That a run keeps its piers as others are added, removed or renamed is only tested.
+- **A change is saved only if that check has passed, and never over a saved project that can't be read. Only New, Open and Sample replace a whole project, and only after a yes if there's saved work** (app.stet). This rests on Stet's experimental model of a page. That what's written is the project that was checked, and knowing whether there's saved work and whether it can be read, are only tested.
+- **An erection is recorded with the girder, the shift and the day that were entered,** in its dialog or in an import (erection.stet, sheets.stet). An imported row that gives an erected girder or shift is never passed over: it's refused, or that girder ends up erected on its span.
+- **A delay never brings a date forward, and changes no entry but the dates of its span and of those left after it in that run** (delays.stet). Which day each later span takes, which delays are refused and the date that's offered are only tested.
+
+### The plan
+
 - **An intended pairing passes only if its girder is of the right type, is ready, and is in tolerance when centred** (faults.stet). That a fair pairing isn't reported as missing or taken, and which fault is named, are only tested.
-- **An erected girder is never moved or reassigned.** No change to a project, including an undo or an import, alters its piers, its position, its length, its date or its type, and every plan has it where it stands. Its type can be renamed, but keeps its bearing inset. This is checked on every change, and it's proved that the check refuses just the changes that break a rule (project.stet).
-- **The page writes the saved project only after that check has passed and it has found what's saved readable, or to replace it whole. Only New, Open and Sample replace it, and only after a yes if there's saved work** (app.stet). That covers every handler, and rests on Stet's experimental model of a page. That what's written is the project that was checked, and knowing whether there's saved work and whether it can be read, are only tested.
-- **An erection is recorded with the girder, the shift and the day that were entered,** by its dialog or by a span's row (erection.stet, sheets.stet). A row that gives an erected girder or shift is either refused or leaves that girder erected on its span. Reading the shift from its text is only tested, for all 1,001 shifts, and so are splitting an import into rows and knowing a name in another spelling.
-- **The erection order has each span that isn't erected exactly once, by date,** and on one date by rising chainage or in its run's direction. Each girder that it names is the plan's, and is in tolerance among just those that are erected or in the order, so none counts on a girder that waits or is on hold. It marks as held no girder that's in tolerance both in the plan and with the out-of-tolerance pins taken away (order.stet). The notes above its table are only tested.
-- **The order's length, shift, back end, bearings and joints are those that the survey gives,** and no shift, bearing or joint is beyond its limit (order_sheet.stet). A row that waits or is held has no girder or figures, and a joint beside it is open. The download's cells read back as those numbers, apart from the back end. Writing that as a chainage, wording the printed cells and putting each under its heading are only tested, on every row of eighteen lines of 40 spans.
-- **A girder of any length in the range to cast would fit its span, and no other length would** (advice.stet). The other spans keep their girders, and those that aren't pinned or erected may shift. A late girder that's named would fit too. This is for one span at a time, with the other empty spans still empty. Where two count on the same room the page says so, which is only tested.
+- **Every suggested placement has both bearings and both joints in tolerance.** Beside an empty span there's no joint yet, so the girder has to leave one that a later girder could close with its own bearing in tolerance (plan.stet). The plan checks each placement that the search offers, and it's proved that it never has to refuse one (planner.stet).
+- **If shifts are enough to put its intended girder on every open span, nothing is swapped,** unless that would take back a released span while the crew is on plan (planner.stet). This says nothing once any one span can't have its intended girder.
+- **A span is never left empty if an unused girder could serve it,** with the other suggestions shifting to make room (planner.stet). This says nothing of swaps.
+- **Erecting a girder just as ordered never puts a released span on hold, or makes it wait. Nor does another span lose its girder, unless that releases one more span or gives every open span its intended girder** (planner.stet). Shifts may still change. It's proved that the plan keeps to this while the crew is on plan. That a recording puts the crew on plan, and remembers that plan, is only tested. So are the spans beside a pin that's out of tolerance, and those after them in a run.
+- **A gantry stops at the first span left in its run that's unresolved, or is dated earlier than one left before it. The spans that wait are just those from there on that aren't erected or unresolved** (gantry.stet).
+- **A gantry stops at an empty span only if no girder could go there, even one that's suggested for a later span of its run** (planner.stet). The spans before the stop, and those outside the run, may shift for this but keep their girders, so swapping those might take the gantry further. While the crew is on plan, girders are moved for a gantry only if that releases a span and takes none back, judged for all the runs together. That a gantry is still kept moving then, if there's no held pin and its stop isn't also dated too early, is only tested.
+- **A girder of any length in the range to cast would fit its span as the plan now stands, and no other length would. A late girder that's named would fit too** (advice.stet). The other spans keep their girders for this, the open ones may shift, and the empty ones stay empty. So the range can narrow when a neighbour is pinned or erected, even just as ordered. Nor is it proved that the next plan uses the girder there, once it's entered or the span is delayed. The warning that two spans count on the same room is only tested.
+- **Plan and the erection order always agree on which spans are unresolved and which wait, and Pin all suggestions passes over the unresolved ones** (plan.stet, advice.stet, decisions.stet).
+
+### The erection order
+
+- **The order has each span that isn't erected exactly once, by date,** and on one date by rising chainage or in its run's direction (order.stet).
+- **Each girder that it releases is the plan's, and is in tolerance without counting on one that waits or is on hold.** A girder is held only if it's out of tolerance, or would be once the pins that are out of tolerance were taken away (order.stet).
+- **It never releases a span of a run unless every span before it in that run is erected, or is released higher up the whole order** (order.stet). That row may be on an earlier day's sheet, and may not have gone up yet.
+- **A row's length, shift, back end, bearings and joints are those that the survey gives, and no shift, bearing or joint is beyond its limit** (order_sheet.stet). A row that waits or is held has no girder or figures, and a joint beside it is given as "open". The download's cells read back as those numbers, apart from the back end. Writing that as a chainage, and putting each cell under its heading, are only tested.
+- **A sheet has a row for each span left that's due on the chosen days, unless the span is outside the chosen run, and has no others. Each is the whole order's row, with the same number, girder and figures, and they're in the same sequence** (order_sheet.stet, days.stet). Which notes go with a sheet, and that choosing days changes nothing that's saved or planned, are only tested.
+- **After a recording, the page finds just the spans left whose girder, hold, wait or ordered shift changed** (order.stet). It names up to four, or else three and how many more. A change in a length to cast isn't among these. The warning before a waiting span is recorded is only tested.
+
+### What isn't proved
 
 No proof says that the page never panics, or that the search ends. The search checks at run time that each girder it puts down has room.
 
@@ -53,7 +70,7 @@ The rest is only tested:
 - **That the search finds a good plan.** These tests have no runs. On lines of up to 40 spans, with mixed types and either kind of end, it's compared with trying every shift: the shifts are the smallest by their sum of squares, and no span is left empty that one swap and a spare could fill. On lines of four spans of one type, no span is left empty that any arrangement could have filled as well. On lines of 600 spans, the longest tested, one misfit that a plain swap would mend is mended, however far apart the two spans are. A repair disturbs at most three other spans, and one that disturbs two or three has a limited number of tries, so "unresolved" doesn't mean that no chain of swaps exists.
 - **Where a spare could serve either of two spans that have no other girder, the earlier date gets it, and on one date the lower chainage.** That's compared with trying every shift, before and after the dates are changed. A spare here is any girder that isn't on its intended span. Pins come first, and so does the plan that the crew is on. A span that a gantry reaches may keep its girder too, as the decisions below say.
 - That a tab which has missed another's change can't overwrite it. Two tabs that save within a few milliseconds of each other still can, since a browser has no lock on its storage. The owner accepts that.
-- Reading what's typed or imported, saving, and all that the page draws, says and prints.
+- Saving the project in the browser or to a file, and reading it back.
 
 ## What was decided where the brief is silent
 

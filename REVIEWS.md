@@ -47,3 +47,40 @@ These are gaps that README.md or a claim names, or that could be deliberate.
 5. **Should a recording name every span that it changed?** With more than four, it says "P1–P2, P2–P3, P3–P4 and 5 more". It does say to print again.
 6. **Should a paste refuse a cell that runs over several rows?** Paste girders with tabs and a Remarks column, where two rows in a row have a ditto mark (") there. The second is read as part of the first's remark, so its new length of 32,680 is dropped, and the order releases it at its old 32,600. The only sign is that the preview counts one row fewer.
 7. **Should a download have the notes when there are no runs?** It has HOLD, but not the reason or the length to cast, and nothing on a girder that was erected out of tolerance.
+
+## 2027-01-09, at d6755b1
+
+A second look at the same code, where the review above didn't go. Two more bugs, one in correcting a girder's mark and one at the end of a line. Neither puts a girder out of tolerance. I didn't try the three above again.
+
+### What I tried
+
+All of it was on the built page, in Chromium.
+
+- **About 8,500 random steps on 626 lines** of 3 to 9 spans, with three types, uneven seats, abutments, four sets of tolerances and runs in either direction. The steps were trials, pins, Pin all suggestions, Unpin, recordings, delays, new measurements, renamed and removed girders, added and removed piers, and reloads, with some undone and redone. After each, I worked out the order's bearings and joints again from the saved survey. All were in tolerance, no erected girder moved, and nothing panicked. Each pin gave the plan that its trial had shown.
+- **56 hard lines of 600 spans:** half cast, cast 14 or 20 mm long, tight tolerances, many late girders, or none intended. The slowest opened in about four seconds.
+- **Paper,** as an A4 PDF of 60 spans with long names, printed from dark mode. Nothing was cut off on the pages that I looked at, and the headings repeat.
+- **Entry:** two dozen odd pastes, dates typed a key at a time in each dialog, two-figure years, Enter pressed three times on New and on Record as erected, one file opened twice, a searched list exported, and another time zone.
+
+The cases use the line that's described above.
+
+### Bugs
+
+**1. Correcting a mistyped mark overwrites a span's intended girder.**
+
+- Input: three spans due on days 1 to 3, with no run. G1 is 32,600, and G2 and G3 aren't measured yet. G3 comes from the yard at 32,604, and is entered as G2 by a slip. Edit that girder, and change its mark to G3. Later, add the real G2, at 32,598.
+- Right: the spans still intend G1, G2 and G3, and each is released with its own girder, since all three fit. She changed no span. A span names its girder "whether or not it's cast yet", and G3 was already another span's.
+- Seen: the spans now intend G1, G3 and G3, with no message, and nothing records that P1–P2 was meant to have G2. The order sends G3 to P1–P2 "As intended", and holds P2–P3 because "G3 is taken by P1–P2". Once the real G2 is entered, it goes to P2–P3 as a "Suggested spare". So the two go up on each other's spans, and neither row says that it's a swap.
+- Changing the mark back gives G1, G2 and G2. Only Undo, or entering the span's intended girder again, mends it.
+
+**2. A girder that fits exactly is held if the line ends at a pier where the type changes.**
+
+- Input: three spans due on days 1 to 3, with East, and G1 to G3 of 32,600. The project also has the type 40 m box (40,600, inset 650). The survey stops at P0, whose back seat is 700 mm, for the 40 m box beyond it.
+- Right: all three are released, centred, and P0's joint is open. README.md says that a line may end at an ordinary pier, and "that pier's joint stays open". G1 has both bearings on their seats' centres, and a 40 m box on its own seat would close the joint at 100 mm. Add a pier at DK0+959.300 with seats of 700, and no girder for that span, and the page itself releases all three.
+- Seen: nothing is released. P0–P1 is on hold because "G1 leaves a joint at P0 that no girder could close. No length would fit", and the other two wait. Pinning G1 doesn't release it.
+- With a back seat of 626 to 640, G1 is instead ordered 1 to 15 mm back, for that same joint. If the owner is content for the span beyond the end to count as the same type, README.md and the hold's note need to say so.
+
+### For the owner to decide
+
+1. **Should a gantry that stops try a swap with a span before the stop?** README.md names this gap, but the owner has decided that keeping a gantry moving outranks fewer swaps. Take three spans due on days 1 to 3, with East, and P2 and P3 each 25 mm ahead. G1 is 32,620 and G3 is 32,590. One span is released, and P1–P2 asks for a girder to be cast. Pin G3 on P0–P1, and G1 goes to P1–P2, so two are released.
+2. **Should the sheet say which way "ahead" is for a shift?** Its key says only that a bearing's + is toward rising chainage. Take three spans due on days 2, 1 and 0, with a run from P3 to P0, G2 of 32,624, and the others 32,600. Row 1 says "2 mm ahead", which is backward for that gantry. A crew that goes by its own direction gets a joint of 86 mm, and not 90.
+3. **Should a paste warn of a column that has figures but no heading?** It does for a heading that it doesn't know. Paste the headings Mark, Length and a blank, as a merged cell gives, over G1, 32600 and 32680. The 32680 is dropped, and the preview says only "1 unchanged".

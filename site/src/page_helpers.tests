@@ -83,3 +83,22 @@ pub fn read_order(tab: BrowserTab) -> List<Text> {
 pub fn order_rows(tab: BrowserTab) -> List<List<Text>> {
   tab.texts(css(".order td")).chunks(tab.count(css(".order thead th"))).map(cells => cells.list())
 }
+
+// Enters a 32 m box that's ready in so many days.
+pub fn enter_girder(tab: BrowserTab, mark: Str, length: Length, ready: Int = -30) {
+  tab.click("Girders")
+  tab.click("Add girders")
+  tab.type("Mark", mark)
+  tab.type("Length", "{length}")
+  tab.type("Ready date", "{in_days(ready)}")
+  tab.click("Add")
+  tab.click("Close")
+}
+
+// Changes one field of a row, in the list on that screen.
+pub fn edit_row(tab: BrowserTab, screen: Str, row: Str, field: Str, text: Str) {
+  tab.click(screen)
+  tab.click("Edit {row}")
+  tab.type(field, text)
+  tab.click("Save")
+}

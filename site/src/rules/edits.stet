@@ -8,6 +8,11 @@ import ./records { Girder, Kind, Pier, Records, Span }
 import ./run { Run }
 
 pub fn put_girder(edit records: Records, former: Str?, girder: Girder) {
+  // If a span already intends the mark, in any spelling, each span intends the girder that it did.
+  claim if old intended_forms(records).has(names.plain_form(girder.mark)) {
+    intended_forms(records) == old intended_forms(records)
+  }
+
   if girder.mark != former {
     if names.find_alike(girder.mark, records.girders.keys().filter(it => it != former))
         is some(other) {
@@ -19,6 +24,10 @@ pub fn put_girder(edit records: Records, former: Str?, girder: Girder) {
   }
 
   records.girders[girder.mark] = girder
+}
+
+spec fn intended_forms(records: Records) -> [Text?] {
+  records.spans.map(span => span.intended.map(it => names.plain_form(it)))
 }
 
 // A span can name its girder before that's cast, and may have spelled it another way.

@@ -38,6 +38,7 @@ The rules in bold are proved for every input. Their files are in site/src, and m
 - **No two piers or runs share a name, no two girders share a mark, no span is in two runs, and every type that's used is in the project's list.** The same check covers this, and also whatever is opened (project.stet). The proof compares names byte for byte. Knowing a name in another spelling, such as g104 or Ｇ１０４ for G104, is only tested, and a project file isn't checked for full-width look-alikes, which the owner accepts. That a run keeps its piers as others are added, removed or renamed is only tested.
 - **A change is saved only if that check has passed, and never over a saved project that can't be read. Only New, Open and Sample replace a whole project, and only after a yes if there's saved work** (app.stet). This rests on Stet's experimental model of a page. That what's written is the project that was checked, and knowing whether there's saved work and whether it can be read, are only tested.
 - **An erection is recorded with the girder, the shift and the day that were entered,** in its dialog or in an import (erection.stet, sheets.stet). An imported row that gives an erected girder or shift is never passed over: it's refused, or that girder ends up erected on its span.
+- **If a span already intends a girder's new mark, in any spelling, changing the mark leaves every span's intended girder alone** (edits.stet). Otherwise the spans that intended the old mark follow it, which is only tested.
 - **A delay never brings a date forward, and changes no entry but the dates of its span and of those left after it in that run** (delays.stet). Which day each later span takes, which delays are refused and the date that's offered are only tested.
 
 ### The plan

@@ -9,8 +9,8 @@ import ./run { Run }
 
 pub fn put_girder(edit records: Records, former: Str?, girder: Girder) {
   // If a span already intends the mark, in any spelling, each span intends the girder that it did.
-  claim if old intended_forms(records).has(names.plain_form(girder.mark)) {
-    intended_forms(records) == old intended_forms(records)
+  claim if (any span in old records.spans { intends(span, names.plain_form(girder.mark)) }) {
+    intends_the_same(old records.spans, records.spans)
   }
 
   if girder.mark != former {
@@ -26,26 +26,45 @@ pub fn put_girder(edit records: Records, former: Str?, girder: Girder) {
   records.girders[girder.mark] = girder
 }
 
-spec fn intended_forms(records: Records) -> [Text?] {
-  records.spans.map(span => span.intended.map(it => names.plain_form(it)))
+spec fn intends_the_same(before: [Span], after: [Span]) -> Bool {
+  after.size == before.size and every at, span in before {
+    if span.intended is some(was) {
+      after[at].intended is some(now) and names.plain_form(now) == names.plain_form(was)
+    } else {
+      after[at].intended is none
+    }
+  }
 }
 
 // A span can name its girder before that's cast, and may have spelled it another way.
 fn respell_intended(edit records: Records, mark: Str) {
+  claim intends_the_same(old records.spans, records.spans)
+
   form = names.plain_form(mark)
   for edit span in records.spans {
-    if span.intended.map(it => names.plain_form(it)) == form { span.intended = mark }
+    if intends(span, form) { span.intended = mark }
   }
 }
 
+fn intends(span: Span, form: Str) -> Bool {
+  span.intended is some(mark) and names.plain_form(mark) == form
+}
+
 fn rename_girder(edit records: Records, former: Str, mark: Str) {
+  claim if (any span in old records.spans { intends(span, names.plain_form(mark)) }) {
+    intends_the_same(old records.spans, records.spans)
+  }
+
   // It keeps its place in the list, which is how the search chooses between equal girders.
   records.girders = Map.of(records.girders.values(), it => {
     if it.mark == former { ("{mark}", Girder { ..it, mark }) } else { (it.mark, it) }
   })
 
+  // If a span already intends the new mark, this is that span's girder, entered under another's.
+  form = names.plain_form(mark)
+  is_awaited = records.spans.any(span => intends(span, form))
   for edit span in records.spans {
-    if span.intended == former { span.intended = mark }
+    if span.intended == former and not is_awaited { span.intended = mark }
     if span.last_planned == former { span.last_planned = mark }
     if span.decision is :pinned(pinned, shift) and pinned == former {
       span.decision = :pinned(mark, shift)

@@ -62,6 +62,22 @@ test "a renamed girder keeps its pin and its span" {
   expect put_girder(edit records, none, girder("G1", 0)) fails Refusal { .. }
 }
 
+test "a girder that's given a mark which a span intends keeps its pin, however that's spelled" {
+  var records = line([0, 0, 0])
+  remove_girder(edit records, "G2")
+  records.spans[2].intended = each("G2", "Ｇ２")
+  (records.spans[0].decision, records.spans[0].last_planned) = (:pinned("G1", 2), "G1")
+  put_girder(edit records, "G1", girder("G2", 0))
+  expect records.spans.map(it => it.intended) == ["G0", "G1", "G2"]
+  expect records.spans[0].decision == :pinned("G2", 2) and records.spans[0].last_planned == "G2"
+}
+
+test "a girder whose mark is only spelled another way keeps its span" {
+  var records = line([0, 0])
+  put_girder(edit records, "G1", girder("Ｇ１", 0))
+  expect records.spans.map(it => it.intended) == ["G0", "Ｇ１"]
+}
+
 test "a changed type reaches its spans and girders, and one in use can't be removed" {
   var records = line([0])
   changed = Kind { ..box, name: "32 m curved", inset: 560 }

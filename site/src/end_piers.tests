@@ -1,0 +1,41 @@
+// A line whose survey stops at an ordinary pier, with a seat for another type beyond it.
+import test_tabs
+import ./page_helpers { gantry_line, joined, open_project, order_rows, read_order }
+
+with test_tabs
+
+const all_centred: List<Text> = ["P0–P1 G1 centred", "P1–P2 G2 centred", "P2–P3 G3 centred"]
+
+test "a girder that fits exactly is released, centred, whatever the seat beyond the end" {
+  var records = gantry_line(days: [1, 2, 3])
+  match each(0..3) {
+    0 => records.piers[0].back_seat = 700
+    1 => records.piers[0].back_seat = 635
+    else => records.piers[3].ahead_seat = 700
+  }
+
+  tab = open_project(records)
+  expect read_order(tab) == all_centred
+  expect order_rows(tab).map(cells => cells[8]) == ["open / 100", "100 / 100", "100 / open"]
+}
+
+test "only the bearings limit the length to cast between two end piers" {
+  var records = gantry_line(days: [1])
+  (records.piers[0].back_seat, records.piers[1].ahead_seat) = (700, 565)
+  records.girders["G1"].length = 32_631
+  tab = open_project(records)
+  expect read_order(tab) == ["P0–P1 HOLD"]
+  expect joined(tab, ".topic-hold li").contains("It needs a 32 m box of 32,570 to 32,630 mm")
+}
+
+test "adding the next pier gets the joint checked" {
+  var records = gantry_line(days: [1, 2, 3])
+  records.piers[0].back_seat = 635
+  tab = open_project(records)
+  expect read_order(tab) == all_centred
+  tab.click("Piers")
+  tab.click("Import…")
+  tab.paste("Rows", "Q,,DK0+967.300")
+  tab.click("Import these")
+  expect read_order(tab).has("P0–P1 G1 10 mm back")
+}

@@ -35,7 +35,8 @@ pub type Plan { pub readonly records: Records, pub readonly layout: Layout }
 
 // The brief's rule, worked out from the survey's own figures and without the help of fit.stet.
 // Beside an empty span, a joint is taken against the end of a girder that's centred on its seat,
-// and may be out by as much as that girder's bearing could make up.
+// and may be out by as much as that girder's bearing could make up. Nothing is known of what goes
+// beyond an ordinary pier at the end of the line, so its joint has no limit.
 pub spec fn is_in_tolerance(records: Records, layout: [Placement?], span: Size) -> Bool {
   placement = layout[span] else return false
   (back, ahead) = (records.piers[span], records.piers[span + 1])
@@ -44,11 +45,7 @@ pub spec fn is_in_tolerance(records: Records, layout: [Placement?], span: Size) 
   reach = records.tolerances.bearing
 
   (face_behind, slack_behind) = if span == 0 {
-    if back.is_abutment {
-      (back.chainage, 0)
-    } else {
-      (back.chainage - back.back_seat + inset, reach)
-    }
+    (back.chainage, 0)
   } else if layout[span - 1] is some(neighbour) {
     (neighbour.start + neighbour.girder.length, 0)
   } else {
@@ -56,22 +53,20 @@ pub spec fn is_in_tolerance(records: Records, layout: [Placement?], span: Size) 
   }
 
   (face_ahead, slack_ahead) = if span + 1 == layout.size {
-    if ahead.is_abutment {
-      (ahead.chainage, 0)
-    } else {
-      (ahead.chainage + ahead.ahead_seat - inset, reach)
-    }
+    (ahead.chainage, 0)
   } else if layout[span + 1] is some(neighbour) {
     (neighbour.start, 0)
   } else {
     (ahead.chainage + ahead.ahead_seat - records.spans[span + 1].kind.inset, reach)
   }
 
+  is_open_behind = span == 0 and not back.is_abutment
+  is_open_ahead = span + 1 == layout.size and not ahead.is_abutment
   (least, most) = (records.tolerances.min_joint, records.tolerances.max_joint)
   -reach <= (start + inset) - (back.chainage + back.ahead_seat) <= reach
     and -reach <= (end - inset) - (ahead.chainage - ahead.back_seat) <= reach
-    and least - slack_behind <= start - face_behind <= most + slack_behind
-    and least - slack_ahead <= face_ahead - end <= most + slack_ahead
+    and (is_open_behind or least - slack_behind <= start - face_behind <= most + slack_behind)
+    and (is_open_ahead or least - slack_ahead <= face_ahead - end <= most + slack_ahead)
 }
 
 // A plan with just the girders that are pinned or erected.

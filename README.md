@@ -44,7 +44,7 @@ The rules in bold are proved for every input. Their files are in site/src, and m
 ### The plan
 
 - **An intended pairing passes only if its girder is of the right type, is ready, and is in tolerance when centred** (faults.stet). That a fair pairing isn't reported as missing or taken, and which fault is named, are only tested.
-- **Every suggested placement has both bearings and both joints in tolerance.** Beside an empty span there's no joint yet, so the girder has to leave one that a later girder could close with its own bearing in tolerance (plan.stet). The plan checks each placement that the search offers, and it's proved that it never has to refuse one (planner.stet).
+- **Every suggested placement has both bearings and both joints in tolerance.** Beside an empty span there's no joint yet, so the girder has to leave one that a later girder could close with its own bearing in tolerance. An ordinary pier at the end of the line has no limit on its joint (plan.stet). The plan checks each placement that the search offers, and it's proved that it never has to refuse one (planner.stet).
 - **If shifts are enough to put its intended girder on every open span, nothing is swapped,** unless that would take back a released span while the crew is on plan (planner.stet). This says nothing once any one span can't have its intended girder.
 - **A span is never left empty if an unused girder could serve it,** with the other suggestions shifting to make room (planner.stet). This says nothing of swaps.
 - **Erecting a girder just as ordered never puts a released span on hold, or makes it wait. Nor does another span lose its girder, unless that releases one more span or gives every open span its intended girder** (planner.stet). Shifts may still change. It's proved that the plan keeps to this while the crew is on plan. That a recording puts the crew on plan, and remembers that plan, is only tested. So are the spans beside a pin that's out of tolerance, and those after them in a run.
@@ -77,7 +77,7 @@ The rest is only tested:
 
 - **The geometry is one line, in whole millimetres.** A girder's bearings are a fixed inset from its ends, which its type gives. Curves, skew, levels, temperature and breaks in chainage aren't allowed for. The starting tolerances are examples, and aren't from any standard.
 - **A shift** is measured from where the girder is centred between its seats. Ahead is toward rising chainage.
-- **A line ends at an abutment's wall, or at an ordinary pier** if the survey goes no further. That pier's joint stays open.
+- **A line ends at an abutment's wall, or at an ordinary pier** if the survey goes no further. Nothing is known of what goes beyond that pier, so its joint stays open and sets no limit, on a placement or on a length to cast. The bearing's limit stands. Adding the next pier gets that joint checked.
 - **A pin may be out of tolerance,** but its span is then unresolved and on hold. So is any neighbour whose joint only that pin could close. An unresolved span beside a held pin names it, and any length to cast there says that it counts on the pin. If no length would fit, it asks for the pin to be changed or removed first. If new facts make a pinned girder late, missing or of the wrong type, the pin is released and the page says so.
 - **The crew is on plan** from when a girder is recorded just as it was planned, until any change but another such recording, a pin that agrees with the plan or a corrected name. A run's daily number doesn't count either. An import that also changes other spans is such a change. After that the search is free again, but it doesn't trade a span that was released at the last recording for a plan with fewer swaps or holds.
 - **A run's name** keeps its capitals as typed, but two can't differ only in case or width. A pier that's added or removed inside a run leaves the run between the same two piers.

@@ -22,12 +22,17 @@ pub fn Room.lengths(self) -> Range? {
 // The room on a span, if the girders in `layout` stay where they are.
 pub fn room_among(records: Records, layout: [Placement?], span: Size) -> Room {
   (reach, widths) = (records.tolerances.bearing, fit.allowed_widths(records))
-  Room {
-    starts: around(fit.ideal_start(records, span), reach)
-      .within(fit.face_behind(records, layout, span).plus(widths)),
-    ends: around(fit.ideal_end(records, span), reach)
-      .within(fit.face_ahead(records, layout, span + 1).minus(widths)),
+  var starts = around(fit.ideal_start(records, span), reach)
+  var ends = around(fit.ideal_end(records, span), reach)
+  if fit.face_behind(records, layout, span) is some(face) {
+    starts = starts.within(face.plus(widths))
   }
+
+  if fit.face_ahead(records, layout, span + 1) is some(face) {
+    ends = ends.within(face.minus(widths))
+  }
+
+  Room { starts, ends }
 }
 
 // `lengths` has the girders that are free to shift. Those that aren't are allowed for in

@@ -1,6 +1,6 @@
 // Measures girders against their seats and against each other.
 import ./range { Range, around, exactly }
-import ./records { Girder, Position, Records, Shift }
+import ./records { Girder, Pier, Position, Records, Shift }
 import ./survey
 
 // A girder, and the chainage of its back end.
@@ -62,41 +62,44 @@ pub fn allowed_widths(records: Records) -> Range {
 }
 
 // Where the face on the back side of a pier's joint is. With no girder there, that's wherever one
-// could later end with its bearing in tolerance. If the survey stops at an ordinary pier, the span
-// beyond it is taken to be empty, and of the same type as the one beside it.
-pub fn face_behind(records: Records, layout: [Placement?], at: Size) -> Range {
-  pier = records.piers[at]
-  if at == 0 and pier.is_abutment { return exactly(pier.chainage) }
-  if at > 0 and layout[at - 1] is some(placement) { return exactly(placement.end()) }
+// could later end with its bearing in tolerance. If the survey stops at an ordinary pier, there's
+// none, since nothing is known of the span beyond it.
+pub fn face_behind(records: Records, layout: [Placement?], at: Size) -> Range? {
+  if at == 0 { return wall_of(records.piers[at]) }
+  if layout[at - 1] is some(placement) { return exactly(placement.end()) }
   open_face_behind(records, at)
 }
 
 fn open_face_behind(records: Records, at: Size) -> Range {
-  (pier, inset) = (records.piers[at], records.spans[max(at - 1, 0)].kind.inset)
+  (pier, inset) = (records.piers[at], records.spans[at - 1].kind.inset)
   around(pier.chainage - pier.back_seat + inset, records.tolerances.bearing)
 }
 
 // The same, for the ahead side.
-pub fn face_ahead(records: Records, layout: [Placement?], at: Size) -> Range {
-  pier = records.piers[at]
-  if at == layout.size and pier.is_abutment { return exactly(pier.chainage) }
-  if at < layout.size and layout[at] is some(placement) { return exactly(placement.start) }
+pub fn face_ahead(records: Records, layout: [Placement?], at: Size) -> Range? {
+  if at == layout.size { return wall_of(records.piers[at]) }
+  if layout[at] is some(placement) { return exactly(placement.start) }
   open_face_ahead(records, at)
 }
 
 fn open_face_ahead(records: Records, at: Size) -> Range {
-  (pier, inset) = (records.piers[at], records.spans[min(at, records.spans.size - 1)].kind.inset)
+  (pier, inset) = (records.piers[at], records.spans[at].kind.inset)
   around(pier.chainage + pier.ahead_seat - inset, records.tolerances.bearing)
+}
+
+fn wall_of(pier: Pier) -> Range? {
+  if pier.is_abutment { exactly(pier.chainage) } else { none }
 }
 
 // A joint beside an empty span has no `width` yet. It's fine if a girder could still close it.
 pub data Joint { width: Int?, is_fine: Bool }
 
 pub fn joint_at(records: Records, layout: [Placement?], pier: Size) -> Joint {
-  widths = face_ahead(records, layout, pier).minus(face_behind(records, layout, pier))
-  has_wall = records.piers[pier].is_abutment
-  has_back = if pier == 0 { has_wall } else { layout[pier - 1] is not none }
-  has_ahead = if pier == layout.size { has_wall } else { layout[pier] is not none }
+  faces = (face_behind(records, layout, pier), face_ahead(records, layout, pier))
+  (some(behind), some(ahead)) = faces else return Joint { width: none, is_fine: true }
+  widths = ahead.minus(behind)
+  has_back = pier == 0 or layout[pier - 1] is not none
+  has_ahead = pier == layout.size or layout[pier] is not none
   Joint {
     width: if has_back and has_ahead { widths.low } else { none },
     is_fine: not widths.within(allowed_widths(records)).is_empty(),

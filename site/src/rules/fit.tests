@@ -49,7 +49,11 @@ test "where the survey stops at an ordinary pier, its joint is open" {
   records.piers[0] = Pier { name: "P0", chainage: 100_000, back_seat: 600, ahead_seat: 600 }
   records.piers[2] = Pier { name: "P2", chainage: 165_400, back_seat: 600, ahead_seat: 626 }
   expect widths(records, centred(records)) == [none, 100, none]
-  expect fits(records, centred(records), 0) and not fits(records, centred(records), 1)
-  records.piers[2].ahead_seat = 625
-  expect fits(records, centred(records), 1)
+  expect fits(records, centred(records), 0) and fits(records, centred(records), 1)
+
+  // This girder starts where it should, so all of its excess is at the end pier's bearing.
+  excess = each(15, 16)
+  records.girders["G1"].length += excess
+  layout: Layout = [centred(records)[0], place(records, 1, records.girders["G1"], 8)]
+  expect fits(records, layout, 1) == (excess == 15)
 }

@@ -146,6 +146,46 @@ test "only the gantries with a waiting row on the sheet say where they stop" {
   expect tab.texts(css(".notes li")) == [right]
 }
 
+test "a sheet says which of a run's spans have to go up first, on paper and in the download too" {
+  tab = open_order(gantry_line(days: [-2, -1, 0, 1, 2]))
+  note = "East's 2 spans from P0–P1 to P1–P2 have to go up first."
+  choose_days(tab, 0, 1)
+  expect listed(tab) == ["3 P2–P3 G3", "4 P3–P4 G4"]
+  expect joined(tab, ".tally") == "2 to erect, 0 on hold, 0 already erected"
+  expect tab.texts(css(".notes li")) == [note]
+  expect download(tab)[1..].map(cells => cells[13]) == [note, ""]
+  tab.set_printing(true)
+  expect tab.is_visible(note)
+}
+
+test "an erected span doesn't have to go up first" {
+  var records = gantry_line(days: [-2, -1, 0, 1, 2])
+  records.spans[0].decision = :erected("G1", 1_000_050)
+  is_second_up = each(false, true)
+  if is_second_up { records.spans[1].decision = :erected("G2", 1_032_750) }
+  tab = open_order(records)
+  choose_days(tab, 0, 1)
+  expect joined(tab, ".notes li")
+    == if is_second_up { "" } else { "East's 1 span, P1–P2, has to go up first." }
+}
+
+test "nothing has to go up first with the first day blank, or with no run" {
+  var records = gantry_line(days: [-2, -1, 0, 1, 2])
+  first = each(none, some(0))
+  if first is not none { records.runs = [] }
+  tab = open_order(records)
+  choose_days(tab, first, 1)
+  expect tab.count(css(".notes")) == 0
+}
+
+test "the spans that have to go up first are named in their gantry's direction" {
+  var records = gantry_line(days: [2, 1, 0, -1, -2])
+  records.runs = [Run { name: "West", first: 5, last: 0, per_day: 2 }]
+  tab = open_order(records)
+  choose_days(tab, 1, 2)
+  expect joined(tab, ".notes li") == "West's 3 spans from P4–P5 to P2–P3 have to go up first."
+}
+
 test "a note on an erected girder goes once either day is given, even its own day" {
   var records = gantry_line(days: [-1, 2, 3, 4, 5])
   records.spans[0].decision = :erected("G1", 1_000_034)

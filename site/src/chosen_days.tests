@@ -258,6 +258,30 @@ test "Undo and Redo pass over the days" {
   expect order_rows(tab).map(cells => cells[9]) == ["Pinned", "As intended"]
 }
 
+// Walks each gantry through the sheet, and notes the spans left that it has to cross but wasn't
+// given. Each note comes with the span of the row that needs it.
+fn crossings(records: Records, rows: [List<Text>]) -> List<(Text, Text)> {
+  var found = List<(Text, Text)>()
+  for run in records.runs {
+    var left = run.spans()
+      .filter(span => records.spans[span].decision is not :erected(_, _))
+      .map(span => records.span_name(span))
+    for row in rows.filter(it => it[10] == run.name and it[3] is not "HOLD" | "WAIT") {
+      count = left.find(row[2]) else panic("a gantry never goes back")
+      if count == 1 {
+        found.push((row[2], "{run.name}'s 1 span, {left[0]}, has to go up first."))
+      } else if count > 1 {
+        spans = "{count} spans from {left[0]} to {left[count - 1]}"
+        found.push((row[2], "{run.name}'s {spans} have to go up first."))
+      }
+
+      left.remove_range(0, count + 1)
+    }
+  }
+
+  found
+}
+
 // These lines' spans are due from March 10 to 14. A date's text sorts as the date does, so the
 // sheet can be picked out of the whole order as she would by hand.
 test "on rough lines, every sheet is what she'd pick out of the whole order" {
@@ -287,6 +311,10 @@ test "on rough lines, every sheet is what she'd pick out of the whole order" {
       file = download(tab)[1..]
       expect file.map(row => row[..13].list())
         == whole_file.filter(row => rows.any(it => it[0] == row[0])).map(row => row[..13].list())
+      crossed = crossings(records, rows)
+      expect tab.texts(css(".topic-backlog li")) == crossed.map(it => it.1)
+      expect file.filter(row => row[13].contains("go up")).map(row => (row[2], row[13])).sorted()
+        == crossed.sorted()
       expect stops.all(
         note => file.count(row => row[13].contains(note)) == said.count(it => it == note)
       )

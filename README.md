@@ -57,7 +57,8 @@ The rules in bold are proved for every input. Their files are in site/src, and m
 
 - **The order has each span that isn't erected exactly once, by date,** and on one date by rising chainage or in its run's direction (order.stet).
 - **Each girder that it releases is the plan's, and is in tolerance without counting on one that waits or is on hold.** A girder is held only if it's out of tolerance, or would be once the pins that are out of tolerance were taken away (order.stet).
-- **It never releases a span of a run unless every span before it in that run is erected, or is released higher up the whole order** (order.stet). That row may be on an earlier day's sheet, and may not have gone up yet.
+- **It never releases a span of a run unless every span before it in that run is erected, or is released higher up the whole order** (order.stet).
+- **Nor does a sheet for some days, unless every span before it is erected, is released on that sheet, or is among those that have to go up first. Those are just the earlier spans of the run that are neither erected nor due on its days** (order.stet). The note that gives how many, and the first and last in the gantry's direction, is only tested, on the screen, on paper and in the download.
 - **A row's length, shift, back end, bearings and joints are those that the survey gives, and no shift, bearing or joint is beyond its limit** (order_sheet.stet). A row that waits or is held has no girder or figures, and a joint beside it is given as "open". The download's cells read back as those numbers, apart from the back end. Writing that as a chainage, and putting each cell under its heading, are only tested.
 - **A sheet has a row for each span left that's due on the chosen days, unless the span is outside the chosen run, and has no others. Each is the whole order's row, with the same number, girder and figures, and they're in the same sequence** (order_sheet.stet, days.stet). Which notes go with a sheet, and that choosing days changes nothing that's saved or planned, are only tested.
 - **After a recording, the page finds just the spans left whose girder, hold, wait or ordered shift changed** (order.stet). It names up to four, or else three and how many more. A change in a length to cast isn't among these. The warning before a waiting span is recorded is only tested.
@@ -85,7 +86,7 @@ The rest is only tested:
 - **A delayed span** takes the date that's chosen even if that day is full.
 - **One run's order** keeps its rows' numbers from the whole line's. In a project with runs, the download has two more columns at its end, for the run and the notes.
 - **The chosen days** are blank again once she leaves Erection order, as the chosen run is. A download has them in its name. If the span where a gantry stops has no row in it, the stop is in the notes of that run's first waiting row.
-- **A sheet with a first day** says nothing of spans left that were due before it, though its rows count on those going up as ordered. Leave the first day blank to take them in.
+- **The note on spans that have to go up first** is on its run's first row in a download. A sheet says nothing of earlier spans that are in no run, though its joints count on those going up as ordered. Leave the first day blank to take them in.
 - **An erected girder is recorded as it was built,** even out of tolerance. Its piers can be surveyed again, which doesn't move it.
 - **Marks and piers' names** are kept in capitals, so g104 is G104. A project file that breaks this rule or any other isn't opened. Full-width letters and invisible characters don't make a new name, and a name keeps its first spelling. In a download, one such as 007 has a ' before it, so that a spreadsheet leaves it alone.
 - **A figure's heading in an import** can be followed only by its unit: m for a chainage, mm or m for a length, and mm for the rest. An imported erection with no date takes its span's planned date.

@@ -53,6 +53,7 @@ pub table Column | label: Str {
 }
 
 pub table Topic | title: Str {
+  backlog       | "Earlier spans that aren't up yet"
   hold          | "Unresolved spans: do not erect"
   stop          | "Where a gantry stops: the spans from there on wait"
   erected       | "Erected out of tolerance"
@@ -199,6 +200,19 @@ pub fn notes(plan: Plan, intended: Intended) -> List<Note> {
   })
 }
 
+// What has to go up before each gantry can start on these days. It's noted on its first row.
+pub fn backlog_notes(plan: Plan, days: Days) -> List<Note> {
+  plan.records.runs.filter_map(run => {
+    backlog = try order.backlog_of(plan, run, days)
+    Note {
+      topic: :backlog,
+      span: plan.records.span_name(backlog.next),
+      run: run.name,
+      text: try words.backlog(plan.records, run, backlog.spans),
+    }
+  })
+}
+
 // The notes that go with `rows`, which are those for this run and these days. If a gantry stops at
 // a span that has no row, the note moves to its first waiting row, so that a download has it too.
 pub fn notes_for(all_notes: [Note], rows: [Line], run: Text?, days: Days) -> List<Note> {
@@ -206,8 +220,8 @@ pub fn notes_for(all_notes: [Note], rows: [Line], run: Text?, days: Days) -> Lis
     has_row = rows.any(row => row.span == note.span)
     match note.topic {
       :erected => if days.is_blank() and (run is none or note.run == run) { note } else { none }
-      :hold | :stop if has_row => note
-      :hold => none
+      :backlog | :hold | :stop if has_row => note
+      :backlog | :hold => none
       :stop => rows
         .first_where(row => row.is_waiting and row.run == note.run)
         .map(row => Note { ..note, span: row.span })

@@ -206,6 +206,13 @@ pub fn gantry_on(plan: Plan, span: Size) -> Text {
   plan.records.run_of(span).map(run => stop(plan, run)) else ""
 }
 
+// That these spans of the run have to go up first, if there are any.
+pub fn backlog(records: Records, run: Run, spans: [Size]) -> Text? {
+  (first, last) = (records.span_name(try spans.first()), records.span_name(try spans.last()))
+  if spans.size == 1 { return "{run.name}'s 1 span, {first}, has to go up first." }
+  "{run.name}'s {spans.size} spans from {first} to {last} have to go up first."
+}
+
 pub fn summary(plan: Plan, intended: Intended) -> Text {
   var to_erect = 0, misfits = 0, unresolved = 0
   for at, span in plan.records.spans {

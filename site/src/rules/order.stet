@@ -1,5 +1,6 @@
 // The erection order: what the crew does on each span that has no girder yet.
 import time { Date }
+import ./days { Days }
 import ./fit { Layout, Placement }
 import ./gantry
 import ./plan { Plan, is_in_tolerance }
@@ -178,6 +179,73 @@ pub fn erection_order(plan: Plan) -> List<Step> {
 
   proof rows_can_be_reached(plan, steps)
   steps
+}
+
+// `next` is the first span of a run that a sheet releases, and `spans` are those left before it.
+pub data Backlog { next: Size, spans: List<Size> }
+
+// What has to go up before a run's gantry can start on the sheet for these days. There's none if
+// that sheet releases nothing in the run.
+pub fn backlog_of(plan: Plan, run: Run, days: Days) -> Backlog? {
+  proved require plan.records.runs.has(run)
+  spec spans = plan.records.spans
+
+  // A sheet never sends a gantry across a span that isn't up, released on it or in the backlog.
+  claim every later in 0..spans.size {
+    every span in 0..spans.size {
+      if is_released_on(plan, days, later) and run.is_before(span, later) {
+        not gantry.is_left(plan, span)
+          or is_released_on(plan, days, span)
+          or (result is some(backlog) and backlog.spans.has(span))
+      }
+    }
+  }
+
+  // The backlog has no other spans, and has them as the gantry comes to them.
+  claim if result is some(backlog) {
+    is_released_on(plan, days, backlog.next) and every turn, span in backlog.spans {
+      gantry.is_left(plan, span)
+        and not days.has(spans[span].date)
+        and run.is_before(span, backlog.next)
+        and (turn == 0 or run.is_before(backlog.spans[turn - 1], span))
+    }
+  }
+
+  stop = gantry.stop_of(plan, run)?.span
+  prove every other in plan.records.runs {
+    every span in 0..spans.size { not (run.has(span) and other.has(span)) or other == run }
+  }
+
+  var passed = List<Size>()
+  for turn, span in run.spans() {
+    invariant stop is not some(at) or run.turn_of(at) >= turn
+    invariant every at in 0..spans.size {
+      if run.has(at) and run.turn_of(at) < turn and gantry.is_left(plan, at) { passed.has(at) }
+    }
+
+    invariant every place, at in passed {
+      run.has(at)
+        and run.turn_of(at) < turn
+        and gantry.is_left(plan, at)
+        and not days.has(spans[at].date)
+        and (place == 0 or run.is_before(passed[place - 1], at))
+    }
+
+    if span == stop { return none }
+    if plan.records.spans[span].decision is :erected(_, _) { continue }
+    if days.has(plan.records.spans[span].date) { return Backlog { next: span, spans: passed } }
+    passed.push(span)
+  }
+
+  none
+}
+
+spec fn is_released_on(plan: Plan, days: Days, span: Int) -> Bool {
+  is_released(plan, span) and days.has(plan.records.spans[span].date)
+}
+
+pub spec fn is_released(plan: Plan, span: Int) -> Bool {
+  gantry.is_left(plan, span) and as_ordered(plan)[span] is not none
 }
 
 spec fn comes_first(records: Records, one: Int, other: Int) -> Bool {

@@ -7,8 +7,8 @@
 
 .notes { padding: 0.75rem 1rem; border: 1.5px solid var(--bad); border-radius: var(--radius); }
 .notes h3 { margin: 0 0 0.25rem; color: var(--bad); font-size: 0.9375rem; }
-.topic-stop { border-color: var(--waiting); }
-.topic-stop h3 { color: var(--waiting); }
+.topic-stop, .topic-backlog { border-color: var(--waiting); }
+.topic-stop h3, .topic-backlog h3 { color: var(--waiting); }
 .buttons select { width: auto; max-width: 14rem; }
 .notes ul { margin: 0; padding-inline-start: 1.125rem; }
 

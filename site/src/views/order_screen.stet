@@ -18,7 +18,8 @@ pub view OrderScreen() {
   live has_runs = not store.records.runs.is_empty()
   live lines = order_sheet.lines_for(store.plan, @run?.name, @days)
   live all_notes = order_sheet.notes(store.plan, store.intended)
-  live notes = order_sheet.notes_for(@all_notes, @lines, @run?.name, @days)
+  live backlogs = order_sheet.backlog_notes(store.plan, @days)
+  live notes = order_sheet.notes_for(@backlogs + @all_notes, @lines, @run?.name, @days)
   live columns = Column.all
     .filter(it => @has_runs or it is not :run)
     .map(it => data_table.column(it.name, it.label, has_data: false))
@@ -130,7 +131,7 @@ view Notes(topic: Topic, notes: [Note]) {
     <ul>
       for note in @listed key note.span {
         <li>
-          if topic is not :stop { <strong>"{note.span}: "</strong> }
+          if topic is :hold | :erected { <strong>"{note.span}: "</strong> }
           {note.text}
         </li>
       }

@@ -102,3 +102,10 @@ pub fn edit_row(tab: BrowserTab, screen: Str, row: Str, field: Str, text: Str) {
   tab.type(field, text)
   tab.click("Save")
 }
+
+// What the page warns of, without the button that dismisses it.
+pub fn notice(tab: BrowserTab) -> Text { joined(tab, "[data-kind=warning]").replace(" ×", "") }
+
+pub fn changed(spans: Str) -> Text {
+  "The girder, shift, hold or wait changed for {spans}. Print the order again."
+}

@@ -1,7 +1,7 @@
 // An erection can be recorded by its dialog, or by importing its span's row.
 import test_tabs { BrowserTab, css, open_tab, wait }
 import ./page_helpers {
-  gantry_line, in_days, joined, line_with_long_span, open_project, order_rows, plain_line,
+  changed, gantry_line, in_days, joined, line_with_long_span, notice, open_project, order_rows, plain_line,
   read_order,
 }
 import ./rules/fit
@@ -90,13 +90,6 @@ fn record(tab: BrowserTab, way: Way, span: Size, mark: Str, shift: Int) -> Text 
   warning = joined(tab, "dialog .warning")
   tab.click("Record for good")
   warning
-}
-
-// What the page warns of, without the button that dismisses it.
-fn notice(tab: BrowserTab) -> Text { joined(tab, "[data-kind=warning]").replace(" ×", "") }
-
-fn changed(spans: Str) -> Text {
-  "The girder, shift, hold or wait changed for {spans}. Print the order again."
 }
 
 // G1 fits nowhere. Once two girders are up, G4 could serve either of the spans that are left.

@@ -2,17 +2,10 @@
 import random
 import test_tabs { BrowserTab, css, open_tab, wait }
 import ./notation
-import ./page_helpers { gantry_line, in_days, joined, open_project, order_rows }
+import ./page_helpers { gantry_line, in_days, joined, open_project, order_rows, paste }
 import ./rules/run { Run }
 
 const span_count = 600
-
-fn paste(tab: BrowserTab, screen: Str, rows: [Text]) {
-  tab.click(screen)
-  tab.click("Import…")
-  tab.paste("Rows", rows.join("\n"))
-  tab.click("Import these")
-}
 
 // Two spans go up each day. One girder in twenty is badly out, and one in twenty is late.
 fn enter_long_line(tab: BrowserTab) {

@@ -109,3 +109,10 @@ pub fn notice(tab: BrowserTab) -> Text { joined(tab, "[data-kind=warning]").repl
 pub fn changed(spans: Str) -> Text {
   "The girder, shift, hold or wait changed for {spans}. Print the order again."
 }
+
+pub fn paste(tab: BrowserTab, screen: Str, rows: [Text]) {
+  tab.click(screen)
+  tab.click("Import…")
+  tab.paste("Rows", rows.join("\n"))
+  tab.click("Import these")
+}

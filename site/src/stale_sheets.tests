@@ -1,9 +1,12 @@
 // Any change that makes the crew's sheet wrong says to print it again.
-import test_tabs { BrowserTab, wait }
+import random
+import test_tabs { BrowserTab, css, wait }
 import ./page_helpers {
-  changed, edit_row, enter_girder, gantry_line, notice, open_project, plain_line, read_order,
+  changed, edit_row, enter_girder, gantry_line, notice, open_project, paste, plain_line, read_order,
 }
 import ./rules/records { Records }
+import ./rules/fixtures { march }
+import ./rules/rough_lines { undecided_line, with_runs }
 import ./words
 
 with test_tabs
@@ -14,6 +17,14 @@ fn take_notice(tab: BrowserTab) -> Text {
   wait(15s)
   expect notice(tab) == ""
   said
+}
+
+// What she'd find by laying the two sheets side by side. These spans' names sort along the line.
+fn notice_for(before: [Text], after: [Text]) -> Text {
+  stale = before
+    .filter(row => not (row.ends_with("HOLD") or row.ends_with("WAIT") or after.has(row)))
+    .map(row => "{row.cut(' ').0}")
+  if stale.is_empty() { "" } else { changed(words.listed(stale.sorted())) }
 }
 
 fn three_spans() -> Records { plain_line([32_600, 32_600, 32_600], [1, 2, 3]) }
@@ -30,9 +41,7 @@ test "a girder that fits nowhere changes no released row without a word" {
   expect before.map(row => "{row.words().list()[1]}") == ["G3", "G2", "G1"]
 
   enter_girder(tab, "N1", 24_600)
-  after = read_order(tab)
-  stale = before.filter(row => not after.has(row)).map(row => "{row.cut(' ').0}")
-  expect notice(tab) == if stale.is_empty() { "" } else { changed(words.listed(stale)) }
+  expect notice(tab) == notice_for(before, read_order(tab))
 }
 
 test "a new length names the spans that it shifts, and so do Undo and Redo" {
@@ -40,10 +49,7 @@ test "a new length names the spans that it shifts, and so do Undo and Redo" {
   if each(true, false) {
     edit_row(tab, "Girders", "G2", "Length", "32624")
   } else {
-    tab.click("Girders")
-    tab.click("Import…")
-    tab.paste("Rows", "G2,,32624")
-    tab.click("Import these")
+    paste(tab, "Girders", ["G2,,32624"])
   }
 
   expect read_order(tab) == ["P0–P1 G1 2 mm back", "P1–P2 G2 centred", "P2–P3 G3 2 mm ahead"]
@@ -56,4 +62,53 @@ test "a new length names the spans that it shifts, and so do Undo and Redo" {
   enter_girder(tab, "N1", 32_600)
   expect read_order(tab) == ["P0–P1 G1 centred", "P1–P2 G2 centred", "P2–P3 G3 centred"]
   expect notice(tab) == ""
+}
+
+type Change = measure | add | survey | redate | intend | tighten | pin | pin_all | undo | redo
+
+fn click_if_enabled(tab: BrowserTab, button: Str) {
+  if tab.is_visible(button) and tab.is_enabled(button) { tab.click(button) }
+}
+
+fn make(tab: BrowserTab, change: Change, at: Int, amount: Int) {
+  match change {
+    :measure => paste(tab, "Girders", ["G{at},,{32_596 + 2 * amount}"])
+    :add => paste(tab, "Girders", ["N{at},32 m,{32_598 + amount},{march(1)}"])
+    :survey => paste(tab, "Piers", ["P{at},,,,{598 + amount}"])
+    :redate => paste(tab, "Spans", ["P{at},,{march(10 + amount)}"])
+    :intend => paste(tab, "Spans", ["P{at},,,G{amount}"])
+    :tighten => {
+      tab.click("Tolerances")
+      tab.type(css("#field-bearing"), "{1 + amount}")
+      click_if_enabled(tab, "Apply")
+    }
+    :pin => {
+      tab.click("Plan")
+      tab.click("Span P{at}–P{at + 1}")
+      for button in ["Unpin", "Shift 1 mm ahead", "Pin"] {
+        if notice(tab) == "" { click_if_enabled(tab, button) }
+      }
+    }
+    :pin_all => {
+      tab.click("Plan")
+      click_if_enabled(tab, "Pin all suggestions")
+    }
+    :undo => click_if_enabled(tab, "Undo")
+    :redo => click_if_enabled(tab, "Redo")
+  }
+}
+
+test "on rough lines, each change names just the released rows that it alters" {
+  set_time_limit(2m)
+  seed = u64(each(0..8))
+  tab = open_project(with_runs(undecided_line(seed, 7, 4), seed))
+  var rng = random.new(seed), before = read_order(tab)
+  for turn in 0..2 * Change.all.size {
+    make(tab, Change.all[turn % Change.all.size], rng.below(7), rng.below(5))
+    after = read_order(tab)
+    said = tab.texts(css("[data-kind=warning]")).filter(it => not it.starts_with("Unpinned"))
+    expect said.join(" ").replace(" ×", "") == notice_for(before, after)
+    _ = take_notice(tab)
+    before = after
+  }
 }

@@ -18,7 +18,7 @@ It opens on a made-up sample, with one gantry run. Press **New** for a viaduct o
 3. Try another girder or shift. The joints move as you do, and the page says which other spans would change. **Pin** what you decide, and the rest is planned round it.
 4. An unresolved span says what length to cast, and names an unused girder that would fit if the span waited for it.
 5. Under **Runs**, say which spans each launching gantry erects, and in which direction. Plan says where each gantry stops, and the spans from there on wait. **Delay** a span, and the later dates in its run follow.
-6. Print the **Erection order**, for the whole line or for one run. Give a **First day**, a **Last day** or both for a sheet of just those days' work. Record each girder as it goes up. If that changes another span's girder, ordered shift, hold or wait, the page names the span, so that you can print again.
+6. Print the **Erection order**, for the whole line or for one run. Give a **First day**, a **Last day** or both for a sheet of just those days' work. Record each girder as it goes up. If that changes another span's girder, ordered shift, hold or wait, the page names the span, so that you can print again. Any other change does the same for the spans that were released.
 
 The project is kept in the browser. **Save file** downloads a copy.
 
@@ -29,7 +29,7 @@ An **open** span is one that's neither pinned nor erected. A span is **released*
 The rules in bold are proved for every input. Their files are in site/src, and most are in its rules folder. They share two gaps:
 
 - **What's typed and what's shown are only tested.** That's reading fields and splitting an import into rows, and all that the page draws, words, counts, prints and downloads.
-- **The plan is worked out again after every change, and no proof says that it stays the same or gets no worse.** The one exception is the rule on erecting as ordered. Entering a girder, pinning or delaying can give a released span another girder, or put it on hold, and the page says so only after a recording. REVIEWS.md has cases.
+- **The plan is worked out again after every change, and no proof says that it stays the same or gets no worse.** The one exception is the rule on erecting as ordered. Entering a girder, pinning or delaying can give a released span another girder, or put it on hold, and the page then says so.
 
 ### The project
 
@@ -62,6 +62,7 @@ The rules in bold are proved for every input. Their files are in site/src, and m
 - **A row's length, shift, back end, bearings and joints are those that the survey gives, and no shift, bearing or joint is beyond its limit** (order_sheet.stet). A row that waits or is held has no girder or figures, and a joint beside it is given as "open". The download's cells read back as those numbers, apart from the back end. Writing that as a chainage, and putting each cell under its heading, are only tested.
 - **A sheet has a row for each span left that's due on the chosen days, unless the span is outside the chosen run, and has no others. Each is the whole order's row, with the same number, girder and figures, and they're in the same sequence** (order_sheet.stet, days.stet). Which notes go with a sheet, and that choosing days changes nothing that's saved or planned, are only tested.
 - **After a recording, the page finds just the spans left whose girder, hold, wait or ordered shift changed** (order.stet). It names up to four, or else three and how many more. A change in a length to cast isn't among these. The warning before a waiting span is recorded is only tested.
+- **After any other change, it finds just the spans that were released and now have another girder or shift, wait, are on hold or have gone** (order.stet). Knowing a span again once piers are added or removed is only tested. So is showing the notice, which every change does, including an import, Undo and Redo. A trial, New, Open and Sample don't.
 
 ### What isn't proved
 
@@ -81,6 +82,7 @@ The rest is only tested:
 - **A line ends at an abutment's wall, or at an ordinary pier** if the survey goes no further. Nothing is known of what goes beyond that pier, so its joint stays open and sets no limit, on a placement or on a length to cast. The bearing's limit stands. Adding the next pier gets that joint checked.
 - **A pin may be out of tolerance,** but its span is then unresolved and on hold. So is any neighbour whose joint only that pin could close. An unresolved span beside a held pin names it, and any length to cast there says that it counts on the pin. If no length would fit, it asks for the pin to be changed or removed first. If new facts make a pinned girder late, missing or of the wrong type, the pin is released and the page says so.
 - **The crew is on plan** from when a girder is recorded just as it was planned, until any change but another such recording, a pin that agrees with the plan or a corrected name. A run's daily number doesn't count either. An import that also changes other spans is such a change. After that the search is free again, but it doesn't trade a span that was released at the last recording for a plan with fewer swaps or holds.
+- **The notice to print again** goes by what the crew's sheet says. It has a span's name from before the change, and a corrected mark counts as another girder. A span isn't named for a new name, date, length or back end alone. Only the tab that made the change shows it.
 - **A run's name** keeps its capitals as typed, but two can't differ only in case or width. A pier that's added or removed inside a run leaves the run between the same two piers.
 - **A waiting span's joints** are shown on Plan as planned, and the order leaves them open.
 - **A delayed span** takes the date that's chosen even if that day is full.

@@ -2,9 +2,8 @@
 import widgets/toasts
 import ./desk
 import ./entry/sheets { Sheet }
+import ./notices { warn }
 import ./rules/edits
-import ./rules/order
-import ./rules/plan { Plan }
 import ./rules/project { Refusal }
 import ./rules/records { Records }
 import ./store
@@ -40,15 +39,13 @@ pub fn open(dialog: Dialog) {
 
 pub fn close() { @latest = none }
 
-// Saves new facts, and says so if they cost any spans or pins, or if an erection changes the order.
+// Saves new facts, and says so if they cost any spans or pins.
 pub fn enter(make_change: fn(edit Records) fails Refusal) fails Refusal {
   before = copy store.records
   var released = List<Text>()
-  var erected_from: Plan? = none
   store.change(records => {
     make_change(edit records)
     released = edits.release_broken_pins(edit records)
-    if records.erected_count() > before.erected_count() { erected_from = store.plan }
   })
 
   lost = edits.lost_spans(before, store.records)
@@ -59,14 +56,4 @@ pub fn enter(make_change: fn(edit Records) fails Refusal) fails Refusal {
   if not released.is_empty() {
     warn("Unpinned {words.listed(released)}, as the girder can no longer go there.")
   }
-
-  earlier = erected_from else return
-  changed = order.changed_spans(earlier, store.plan).map(span => store.records.span_name(span))
-  if not changed.is_empty() {
-    warn(
-      "The girder, shift, hold or wait changed for {words.listed(changed)}. Print the order again."
-    )
-  }
 }
-
-fn warn(message: Str) { toasts.show(message, kind: :warning, duration: 12s) }

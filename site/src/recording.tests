@@ -1,8 +1,8 @@
 // An erection can be recorded by its dialog, or by importing its span's row.
 import test_tabs { BrowserTab, css, open_tab, wait }
 import ./page_helpers {
-  changed, gantry_line, in_days, joined, line_with_long_span, notice, open_project, order_rows, plain_line,
-  read_order,
+  changed, gantry_line, in_days, joined, line_with_long_span, notice, open_project, order_rows,
+  plain_line, read_order,
 }
 import ./rules/fit
 import ./rules/planner { suggest }

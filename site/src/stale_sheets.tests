@@ -1,4 +1,5 @@
 // Any change that makes the crew's sheet wrong says to print it again.
+import json
 import random
 import test_tabs { BrowserTab, css, wait }
 import ./page_helpers {
@@ -62,6 +63,56 @@ test "a new length names the spans that it shifts, and so do Undo and Redo" {
   enter_girder(tab, "N1", 32_600)
   expect read_order(tab) == ["P0–P1 G1 centred", "P1–P2 G2 centred", "P2–P3 G3 centred"]
   expect notice(tab) == ""
+}
+
+test "a span that goes on hold is named with those that now wait, and none is when they're released" {
+  tab = open_project(gantry_line(days: [1, 2, 3]))
+  edit_row(tab, "Spans", "P1–P2", "Type", "24 m box")
+  expect read_order(tab) == ["P0–P1 G1 centred", "P1–P2 HOLD", "P2–P3 WAIT"]
+  expect take_notice(tab) == changed("P1–P2 and P2–P3")
+  tab.click("Undo")
+  expect notice(tab) == ""
+}
+
+test "a span is known by its piers when others come and go, and is named if it goes itself" {
+  tab = open_project(three_spans())
+  paste(tab, "Piers", ["Q,,DK0+967.300"])
+  edit_row(tab, "Piers", "P1", "Pier", "P1A")
+  expect notice(tab) == ""
+
+  tab.click("Edit P3")
+  tab.click("Remove")
+  expect take_notice(tab).contains(changed("P2–P3"))
+
+  // That freed G3 for the new span, which has to give it back.
+  tab.click("Undo")
+  expect take_notice(tab) == changed("Q–P0")
+  for _ in 0..2 { tab.click("Undo") }
+  expect notice(tab) == "" and tab.is_disabled("Undo")
+}
+
+test "a corrected mark names its span, since the sheet has the old one" {
+  tab = open_project(three_spans())
+  edit_row(tab, "Girders", "G2", "Mark", "G2A")
+  expect notice(tab) == changed("P1–P2")
+}
+
+test "a trial, New, Open and Sample give no notice" {
+  tab = open_project(three_spans())
+  tab.click("Shift 1 mm ahead")
+  expect notice(tab) == ""
+  button = each("New", "Open", "Sample")
+  if button == "Open" {
+    other = json.encode(plain_line([32_600], [1, 2, 3]))
+    tab.add_file("line.json", "application/json", other.bytes)
+    tab.type("Open", "line.json")
+    wait(1s)
+  } else {
+    tab.click(button)
+  }
+
+  tab.click("Replace it")
+  expect notice(tab) == "" and not tab.texts(css(".bay .mark")).has("G2")
 }
 
 type Change = measure | add | survey | redate | intend | tighten | pin | pin_all | undo | redo

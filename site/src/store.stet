@@ -3,6 +3,7 @@ import locale
 import storage
 import time { Date }
 import extra/undo
+import ./notices
 import ./rules/decisions
 import ./rules/faults
 import ./rules/planner
@@ -69,7 +70,7 @@ fn save(next: Records) fails Refusal {
   claim never uses Project.new except [Project.revise, Project.from_stand_in, sample_project]
 
   // A tab that was frozen may not have heard of another's change, and `next` would then undo it.
-  seen = copy @records
+  seen = copy @plan
   if finds_unreadable() {
     fail Refusal {
       reason: "That would replace the project that can't be read. Press New, Open or Sample first.",
@@ -77,11 +78,12 @@ fn save(next: Records) fails Refusal {
   }
 
   @slot.change(saved => {
-    if saved.records != seen { fail Refusal { reason: overtaken } }
+    if saved.records != seen.records { fail Refusal { reason: overtaken } }
     saved.revise(next)
   })
 
   @revision += 1
+  notices.warn_of_stale_order(seen, @plan)
 }
 
 pub fn change(make_change: fn(edit Records) fails Refusal) fails Refusal {

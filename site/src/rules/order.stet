@@ -6,6 +6,7 @@ import ./gantry
 import ./plan { Plan, is_in_tolerance }
 import ./records { Records }
 import ./run { Run }
+import ./survey
 
 part proofs/order
 
@@ -109,6 +110,41 @@ pub fn changed_spans(before: Plan, after: Plan) -> List<Size> {
   }
 
   changed
+}
+
+// The spans that were released, and that now have another girder or shift, wait, are on hold or
+// have gone. They're numbered as they were. A new survey can move a girder and keep its shift.
+pub fn stale_spans(before: Plan, after: Plan) -> List<Size> {
+  claim every at in 0..before.layout.size {
+    result.has(at)
+      == (is_released(before, at)
+        and not (before.records.span_after(at, after.records) is some(now)
+          and has_same_order(before, at, after, now)))
+  }
+
+  (was, ordered) = (as_ordered(before), as_ordered(after))
+  var stale = List<Size>()
+  for at, span in before.records.spans {
+    if span.decision is :erected(_, _) { continue }
+    given = was[at] else continue
+    stands = before.records.span_after(at, after.records) is some(now)
+      and ordered[now] is some(placement)
+      and placement.girder.mark == given.girder.mark
+      and fit.shift_of(after.records, now, placement) == fit.shift_of(before.records, at, given)
+    if not stands { stale.push(at) }
+  }
+
+  stale
+}
+
+spec fn has_same_order(before: Plan, was: Size, after: Plan, now: Size) -> Bool {
+  as_ordered(before).get(was) is some(some(one))
+    and as_ordered(after).get(now) is some(some(other))
+    and one.girder.mark == other.girder.mark
+    and any shift: Int {
+      survey.has_shift(before.records, was, one, shift)
+        and survey.has_shift(after.records, now, other, shift)
+    }
 }
 
 pub fn erection_order(plan: Plan) -> List<Step> {

@@ -102,6 +102,17 @@ pub fn Records.pier_names(self) -> List<Text> { @piers.map(pier => pier.name) }
 
 pub fn Records.pier_named(self, name: Str) -> Size? { @piers.find_where(pier => pier.name == name) }
 
+// Which span this one is after a change, if it's still there. A change that renames a pier neither
+// adds nor removes one.
+pub fn Records.span_after(self, span: Size, after: Records) -> Size? {
+  require span < @spans.size
+  claim if result is some(found) { found < after.spans.size }
+
+  if after.piers.size == @piers.size { return span }
+  back = try after.pier_named(@piers[span].name)
+  if after.piers.get(back + 1)?.name == @piers[span + 1].name { back } else { none }
+}
+
 pub fn Records.run_of(self, span: Size) -> Run? { @runs.first_where(run => run.has(span)) }
 
 pub fn Records.kind_named(self, name: Str) -> Kind? {

@@ -1,0 +1,85 @@
+// Adding a girder, or pinning a suggestion as it stands, never takes back a release.
+import test_tabs { BrowserTab }
+import ./page_helpers {
+  add_girder, changed, enter_girder, gantry_line, in_days, joined, notice, open_project, plain_line,
+  read_order,
+}
+import ./rules/records { Records }
+
+with test_tabs
+
+fn expect_lasting_order(tab: BrowserTab, order: [Text]) {
+  expect read_order(tab) == order
+  tab.reload()
+  expect read_order(tab) == order
+}
+
+fn pin(tab: BrowserTab, span: Str) {
+  tab.click("Plan")
+  tab.click("Span {span}")
+  tab.click("Pin")
+}
+
+fn girders_in(order: [Text]) -> Text { order.map(row => "{row.words().list()[1]}").join(" ") }
+
+test "the girder that the page asks for takes the gantry one span further" {
+  var records = Records { ..gantry_line(), girders: Map() }
+  records.piers[3].chainage -= 10
+  add_girder(edit records, "G1", 32_570)
+  add_girder(edit records, "G4", 32_605)
+  add_girder(edit records, "G5", 32_575)
+  records.girders["G1"].ready = in_days(2)
+  tab = open_project(records)
+  expect girders_in(read_order(tab)) == "G5 G4 G1 HOLD HOLD"
+  expect joined(tab, ".topic-hold li:first-child").contains("32,590 to 32,640")
+
+  enter_girder(tab, "N1", 32_615, ready: 4)
+  order = read_order(tab)
+  expect girders_in(order) == "G5 G4 G1 N1 HOLD"
+  expect_lasting_order(tab, order)
+}
+
+fn line_with_two_holds() -> Records {
+  var records = plain_line([32_600], [0, 1, 2, 3])
+  add_girder(edit records, "G4", 32_600)
+  records
+}
+
+const one_hold: List<Text> = [
+  "P0–P1 G1 centred", "P1–P2 HOLD", "P2–P3 N1 centred", "P3–P4 G4 centred",
+]
+
+test "a new girder for one hold doesn't send a released span's girder to another" {
+  tab = open_project(line_with_two_holds())
+  erected = each(1, 0)
+  if erected == 1 {
+    tab.click("Span P0–P1")
+    tab.click("Record as erected…")
+    tab.click("Record for good")
+  }
+
+  expect read_order(tab).last() == "P3–P4 G4 centred"
+  enter_girder(tab, "N1", 32_600, ready: 2)
+  expect notice(tab) == ""
+  expect_lasting_order(tab, one_hold[erected..])
+}
+
+test "pinning a suggestion as it stands moves no spare off a released span" {
+  var records = plain_line([32_600], [1, 2, 3])
+  records.girders["G1"].ready = in_days(2)
+  add_girder(edit records, "G3", 32_600)
+  tab = open_project(records)
+  order = read_order(tab)
+  expect girders_in(order) == "G3 G1 HOLD"
+  pin(tab, "P1–P2")
+  expect_lasting_order(tab, order)
+}
+
+test "a new girder still takes its intended span, and the page says so" {
+  var records = gantry_line(days: [1, 2, 3, 4])
+  records.girders.retain((mark, _) => mark is "G1" | "G3")
+  tab = open_project(records)
+  expect girders_in(read_order(tab)) == "G1 G3 HOLD HOLD"
+  enter_girder(tab, "G2", 32_600)
+  expect girders_in(read_order(tab)) == "G1 G2 G3 HOLD" and notice(tab) == changed("P1–P2")
+}

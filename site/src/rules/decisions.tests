@@ -6,7 +6,7 @@ import ./long_model { SpanCount }
 import ./order
 import ./planner { suggest }
 import ./project { Project }
-import ./records { Girder, Kind }
+import ./records { Girder, Kind, Length }
 import ./rough_lines { badly_pinned_line, troubled_line, with_runs }
 import ./run { Run }
 
@@ -77,6 +77,66 @@ test "erecting as ordered makes no released span wait, and keeps the gantries mo
   set_time_limit(2m)
   expect_steady_order(with_runs(troubled_line(seed, count), seed), seed)
   expect_steady_order(with_runs(badly_pinned_line(seed, count), seed), seed)
+}
+
+// Adds girders and pins suggestions at random, and holds each order to the one before. A corrected
+// name in between has to change nothing.
+fn expect_releases_kept(records: Records, seed: u64) {
+  var plan = suggest(Project(records)), rng = random.new(seed)
+  for turn in 0..10 {
+    at = rng.below(records.spans.size)
+    span = records.spans[at]
+    next = match rng.below(10) {
+      0 => after(plan, it => pin_suggestions(edit it, plan))
+      1..=4 => {
+        placement = plan.layout[at] else continue
+        if span.decision is :erected(_, _) { continue }
+        shift = Shift(fit.shift_of(records, at, placement))
+        after(plan, it => pin(edit it, plan, at, placement.girder.mark, shift))
+      }
+      else => {
+        cast = Girder {
+          mark: if plan.records.girders.has("G{at}") { "N{turn}" } else { "G{at}" },
+          kind: span.kind,
+          length: Length(span.kind.length + rng.below(13) - 6),
+          ready: march(9 + rng.below(6)),
+        }
+
+        after(plan, it => edits.put_girder(edit it, none, cast))
+      }
+    }
+
+    ordered = order.as_ordered(next)
+    for other, placed in order.as_ordered(plan) {
+      expect placed is none or ordered[other] is not none
+    }
+
+    plan = after(next, it => it.title = "Title {turn}")
+    expect plan.layout == next.layout
+  }
+}
+
+test "adding a girder, or pinning a suggestion as it stands, never takes back a release" (
+  seed: u64,
+  count: SpanCount,
+  has_bad_pins: Bool,
+  is_half_cast: Bool,
+) {
+  set_time_limit(2m)
+  var records = if has_bad_pins {
+    badly_pinned_line(seed, count)
+  } else {
+    troubled_line(seed, count)
+  }
+
+  for at in 0..count by 2 {
+    if is_half_cast and records.holder_of("G{at}") is none {
+      edits.remove_girder(edit records, "G{at}")
+    }
+  }
+
+  expect_releases_kept(records, seed)
+  expect_releases_kept(with_runs(records, seed), seed)
 }
 
 // The run's second span is dated before its first, and its third has no girder. The spare on the

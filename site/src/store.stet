@@ -92,9 +92,9 @@ pub fn change(make_change: fn(edit Records) fails Refusal) fails Refusal {
   make_change(edit next)
   if next == before { return }
 
-  // However an erection is entered, the rest of the line goes on from the plan that it was part of.
+  // However a change is entered, the rest of the line goes on from the plan that it was made to.
   erects = next.erected_count() > before.erected_count()
-  if erects or before.is_on_plan { decisions.go_on_from(edit next, @plan) }
+  decisions.go_on_from(edit next, @plan)
   save(next)
 
   // The project would refuse to go back to a time before an erection, so that isn't offered.

@@ -88,6 +88,7 @@ pub fn remember(edit records: Records, plan: Plan) {
 // Notes what the search will need to know of the plan that a change was made to. `records` has the
 // change, which may be of any kind.
 pub fn go_on_from(edit records: Records, plan: Plan) {
+  is_following = follows(records, plan)
   erects = records.erected_count() > plan.records.erected_count()
   if erects {
     remember(edit records, plan)
@@ -96,7 +97,41 @@ pub fn go_on_from(edit records: Records, plan: Plan) {
     }
   }
 
-  records.is_on_plan = (erects or plan.records.is_on_plan) and follows(records, plan)
+  records.is_on_plan = (erects or plan.records.is_on_plan) and is_following
+  if only_adds_or_pins(records, plan) {
+    remember(edit records, plan)
+    for span, placed in order.as_ordered(plan) {
+      records.spans[span].stays_released = placed is not none
+    }
+  } else if not is_following {
+    for edit span in records.spans { span.stays_released = false }
+  }
+}
+
+// Whether a change does no more than add girders, or pin them where the plan has them.
+fn only_adds_or_pins(after: Records, plan: Plan) -> Bool {
+  before = plan.records
+  if after.title != before.title
+      or after.tolerances != before.tolerances
+      or after.kinds != before.kinds
+      or after.piers != before.piers
+      or after.runs != before.runs
+      or before.girders.any((mark, girder) => after.girders.get(mark) != girder) {
+    return false
+  }
+
+  for at, span in after.spans {
+    was = before.spans[at]
+    if span.kind != was.kind or span.date != was.date { return false }
+
+    // A span takes the spelling of a new girder that it was waiting for.
+    if span.intended != was.intended and after.girders.size == before.girders.size { return false }
+    if span.decision == was.decision { continue }
+    is_new_pin = was.decision is :open and span.decision is :pinned(_, _)
+    if not is_new_pin or fit.decided_placement(after, at) != plan.layout[at] { return false }
+  }
+
+  true
 }
 
 // Whether a change does no more than pin or erect girders where the plan has them, or correct

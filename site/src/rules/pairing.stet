@@ -177,7 +177,7 @@ pub spec fn Pairing.could_give_way(
 // `fixed` has the girders that are pinned or erected. The search is run from the intended pairings,
 // and again from those that were last planned, which are kept unless the first does better. With
 // `keeps_last`, no span gives up the girder that was last planned for it, except to keep a gantry
-// moving on one of the `ways`.
+// moving on one of the `ways`. In either case, a span that stays released isn't left empty.
 pub fn pair_up(
   records: Records,
   fixed: [Placement?],
@@ -258,11 +258,28 @@ pub fn pair_up(
   proof search_is_spent(fresh, ways, records, fixed)
   if resumed.needs.all(need => need.last_planned is none) { return fresh }
 
+  last = copy resumed
+  released = List
+    .filled_by(fixed.size, span => Size(span))
+    .filter(span => records.spans[span].stays_released and last.girder_on[span] is not none)
   resumed.fill_gaps(resumed.brought_forward(ways))
   resumed.keep_moving(ways)
+
+  // If that took back a release, the unused girders get the first turn, and the released spans
+  // give up none of theirs.
+  if not resumed.fills(released) {
+    resumed = last
+    resumed.restore(resumed.needs.map(need => need.intended))
+    resumed.use_spares()
+    resumed.fill_gaps(resumed.brought_forward(ways), released: released)
+    resumed.keep_moving(ways, released: released)
+  }
+
   proof search_is_spent(resumed, ways, records, fixed)
-  if fresh.is_better_than(resumed, records, ways) { fresh } else { resumed }
+  if fresh.fills(released) and fresh.is_better_than(resumed, records, ways) { fresh } else { resumed }
 }
+
+fn Pairing.fills(self, spans: [Size]) -> Bool { spans.all(span => @girder_on.get(span) is some(some(_))) }
 
 fn Pairing.is_better_than(self, other: Pairing, records: Records, ways: [Way]) -> Bool {
   proved require other.needs == @needs and records.spans.size == @needs.size
@@ -366,12 +383,13 @@ fn need_of(records: Records, chain: Chain, stock: [Girder], at: Size) -> Need {
   need
 }
 
-// The `guarded` spans don't give up their spares.
-fn Pairing.fill_gaps(edit self, guarded: Set<Size>) {
+// Neither the `guarded` spans nor the `released` ones give up their spares.
+fn Pairing.fill_gaps(edit self, guarded: Set<Size>, released: [Size] = []) {
   claim every span, girder in @girder_on { girder is not none or @has_no_spare_for(span) }
   claim if old @can_be_as_intended() { @girder_on == @intended() }
 
   turns = copy @turns
+  keepers = guarded.union(Set.of(released))
 
   // A repair can free a girder or make room, so the spans that are left get another look.
   loop {
@@ -385,7 +403,7 @@ fn Pairing.fill_gaps(edit self, guarded: Set<Size>) {
         or every at in turns[..turn] { @girder_on[at] is not none or @has_no_spare_for(at) }
 
       if @girder_on[span] is none
-          and (@repair(span) or @take_spare(span, turns[turn + 1..], guarded)) {
+          and (@repair(span) or @take_spare(span, turns[turn + 1..], keepers)) {
         has_changed = true
       }
     }
@@ -396,7 +414,7 @@ fn Pairing.fill_gaps(edit self, guarded: Set<Size>) {
 
 // Each round takes a gantry further and sets none back, so this ends. With `only_spares`, the gaps
 // that it leaves are filled only if no other girder has to move.
-fn Pairing.keep_moving(edit self, ways: [Way], only_spares: Bool = false) {
+fn Pairing.keep_moving(edit self, ways: [Way], only_spares: Bool = false, released: [Size] = []) {
   proved require every way in ways { way.is_in_turn(@needs.size) }
   proved require every span, girder in @girder_on { girder is not none or @has_no_spare_for(span) }
   claim every span, girder in @girder_on { girder is not none or @has_no_spare_for(span) }
@@ -404,7 +422,7 @@ fn Pairing.keep_moving(edit self, ways: [Way], only_spares: Bool = false) {
   claim if ways.is_empty() or old @is_all_content() { @girder_on == old @girder_on }
 
   while @advance_gantries(ways) {
-    if only_spares { @use_spares() } else { @fill_gaps(@reached(ways)) }
+    if only_spares { @use_spares() } else { @fill_gaps(@reached(ways), released: released) }
   }
 }
 

@@ -47,10 +47,13 @@ pub data Span {
   date: Date,
   intended: Text? = none,
   decision: Decision = :open,
-  // The girder that the plan had here when the latest decision was made, on any span.
+  // The girder that the plan had here at the latest decision, on any span, or new girder.
   last_planned: Text? = none,
   // Whether the order released this span when the latest erection was recorded.
   was_released: Bool = false,
+  // The order released this span before a girder was added or a suggestion pinned, and nothing
+  // since has departed from the plan. So it has to have a girder, though not the same one.
+  stays_released: Bool = false,
 }
 
 // Span 0 lies between piers 0 and 1, and so on. Girders are kept under their marks.

@@ -4,7 +4,7 @@ import ./page_helpers {
   add_girder, changed, enter_girder, gantry_line, in_days, joined, notice, open_project, plain_line,
   read_order,
 }
-import ./rules/records { Records }
+import ./rules/records { Length, Records }
 
 with test_tabs
 
@@ -82,4 +82,31 @@ test "a new girder still takes its intended span, and the page says so" {
   expect girders_in(read_order(tab)) == "G1 G3 HOLD HOLD"
   enter_girder(tab, "G2", 32_600)
   expect girders_in(read_order(tab)) == "G1 G2 G3 HOLD" and notice(tab) == changed("P1–P2")
+}
+
+// G3 is pinned off its seat. P1–P2 is released only if its girder ends within 75 mm of P2, since
+// only that pin could close a wider joint.
+fn line_with_held_pin() -> Records {
+  var records = plain_line([], [1, 2, 3])
+  records.piers[2].back_seat = 620
+  add_girder(edit records, "S", 32_570)
+  add_girder(edit records, "G3", 32_600)
+  records.girders["S"].ready = in_days(2)
+  records.spans[2].decision = :pinned("G3", -20)
+  records
+}
+
+test "a new girder doesn't leave a released span counting on a held pin" {
+  tab = open_project(line_with_held_pin())
+  expect read_order(tab) == ["P0–P1 HOLD", "P1–P2 S centred", "P2–P3 HOLD"]
+
+  // The first would share its shift with S, and the second fits only if S shifts. The third is the
+  // intended girder of P1–P2, and is too short to do without the pin.
+  (mark, length, ready, first_row) = each(
+    ("G1", 32_586, 1, "P0–P1 G1 2 mm ahead"),
+    ("G1", 32_576, 1, "P0–P1 HOLD"),
+    ("G2", 32_556, 2, "P0–P1 HOLD"),
+  )
+  enter_girder(tab, mark, Length(length), ready: ready)
+  expect_lasting_order(tab, [first_row, "P1–P2 S centred", "P2–P3 HOLD"])
 }

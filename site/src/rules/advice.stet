@@ -6,7 +6,7 @@ import ./chain {
 import ./fit { Layout, Placement }
 import ./gantry
 import ./order
-import ./plan { Plan, is_in_tolerance }
+import ./plan { Plan, may_be_suggested }
 import ./range { Range }
 import ./records { Girder, Position, Records }
 
@@ -176,12 +176,12 @@ spec fn would_fit(plan: Plan, at: Size, girder: Girder) -> Bool {
 }
 
 // The layout is the plan with this girder added. Nothing that's pinned or erected has moved, and
-// all the other girders are in tolerance, though they may have shifted.
+// all the other girders may be suggested where they lie, though they may have shifted.
 spec fn makes_way(plan: Plan, at: Size, girder: Girder, layout: [Placement?]) -> Bool {
   layout.size == plan.layout.size and every span, placed in layout {
     if plan.records.spans[span].decision is :open {
       placed?.girder == (if span == at { some(girder) } else { plan.layout[span]?.girder })
-        and (placed is none or is_in_tolerance(plan.records, layout, span))
+        and (placed is none or may_be_suggested(plan.records, layout, span))
     } else {
       placed == plan.layout[span]
     }

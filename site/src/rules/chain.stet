@@ -1,7 +1,7 @@
 // The joints tie the girders into a chain, so where one may lie depends on all those beside it.
 // This keeps track of how much room each span has, if the others shift as far as they can to help.
 import ./fit { Placement }
-import ./plan { is_in_tolerance }
+import ./plan { may_be_suggested }
 import ./range { Range, around }
 import ./records { Records }
 
@@ -30,6 +30,14 @@ pub fn room_among(records: Records, layout: [Placement?], span: Size) -> Room {
 
   if fit.face_ahead(records, layout, span + 1) is some(face) {
     ends = ends.within(face.minus(widths))
+  }
+
+  if records.does_without_pin(span, span - 1) {
+    starts = starts.within(fit.open_face_behind(records, span).plus(widths))
+  }
+
+  if records.does_without_pin(span, span + 1) {
+    ends = ends.within(fit.open_face_ahead(records, span + 1).minus(widths))
   }
 
   Room { starts, ends }
@@ -137,11 +145,11 @@ pub spec fn Chain.is_on(self, records: Records, fixed: [Placement?]) -> Bool {
     and every span in 0..fixed.size { @bare_rooms[span] == room_among(records, fixed, span) }
 }
 
-// The `fixed` girders are where they were, and every other girder in the layout is in tolerance.
+// The `fixed` girders are where they were, and every other girder in the layout may be suggested.
 pub spec fn is_arrangement(records: Records, fixed: [Placement?], layout: [Placement?]) -> Bool {
   fixed.size == records.spans.size and layout.size == fixed.size and every span in 0..fixed.size {
     if fixed[span] is none {
-      layout[span] is none or is_in_tolerance(records, layout, span)
+      layout[span] is none or may_be_suggested(records, layout, span)
     } else {
       layout[span] == fixed[span]
     }

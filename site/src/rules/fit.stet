@@ -70,7 +70,7 @@ pub fn face_behind(records: Records, layout: [Placement?], at: Size) -> Range? {
   open_face_behind(records, at)
 }
 
-fn open_face_behind(records: Records, at: Size) -> Range {
+pub fn open_face_behind(records: Records, at: Size) -> Range {
   (pier, inset) = (records.piers[at], records.spans[at - 1].kind.inset)
   around(pier.chainage - pier.back_seat + inset, records.tolerances.bearing)
 }
@@ -82,7 +82,7 @@ pub fn face_ahead(records: Records, layout: [Placement?], at: Size) -> Range? {
   open_face_ahead(records, at)
 }
 
-fn open_face_ahead(records: Records, at: Size) -> Range {
+pub fn open_face_ahead(records: Records, at: Size) -> Range {
   (pier, inset) = (records.piers[at], records.spans[at].kind.inset)
   around(pier.chainage + pier.ahead_seat - inset, records.tolerances.bearing)
 }
@@ -115,6 +115,13 @@ pub fn is_closable(records: Records, span: Size, placement: Placement, beside: S
   }
 
   not widths.within(allowed_widths(records)).is_empty()
+}
+
+// Whether this would hold a span that stays released, by leaving a joint that only a pin out of
+// tolerance could close.
+pub fn loses_release(records: Records, span: Size, placement: Placement) -> Bool {
+  (records.does_without_pin(span, span - 1) and not is_closable(records, span, placement, span - 1))
+    or (records.does_without_pin(span, span + 1) and not is_closable(records, span, placement, span + 1))
 }
 
 // Whether the span has a girder, with both bearings and both joints in tolerance.

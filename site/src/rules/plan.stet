@@ -22,16 +22,23 @@ pub type Plan { pub readonly records: Records, pub readonly layout: Layout }
       @layout[later] is none or @layout[earlier]?.girder.mark != @layout[later]?.girder.mark
     }
   }
-  // Erected and pinned girders lie where they were put, and every other girder is in tolerance.
+  // Erected and pinned girders lie where they were put, and every other girder is in tolerance and
+  // loses no release.
   claim every span in 0..@layout.size {
     match @records.spans[span].decision {
       :erected(mark, start) => @layout[span]?.girder.mark == mark and @layout[span]?.start == start
       :pinned(mark, shift) => @layout[span] is some(placement)
         and placement.girder.mark == mark
         and fit.shift_of(@records, span, placement) == shift
-      :open => @layout[span] is none or is_in_tolerance(@records, @layout, span)
+      :open => @layout[span] is none or may_be_suggested(@records, @layout, span)
     }
   }
+
+pub spec fn may_be_suggested(records: Records, layout: [Placement?], span: Size) -> Bool {
+  is_in_tolerance(records, layout, span)
+    and layout[span] is some(placement)
+    and not fit.loses_release(records, span, placement)
+}
 
 // The brief's rule, worked out from the survey's own figures and without the help of fit.stet.
 // Beside an empty span, a joint is taken against the end of a girder that's centred on its seat,
@@ -90,13 +97,14 @@ pub fn Plan.offer(edit self, span: Size, placement: Placement) -> Bool {
       and @records.girders.get(girder.mark) == girder
       and girder.can_serve(@records.spans[span])
       and (every other in old @layout { other?.girder.mark != girder.mark })
-      and is_in_tolerance(@records, offered, span))
+      and may_be_suggested(@records, offered, span))
   claim identical(@records, old @records)
   claim @layout == if result { offered } else { old @layout }
 
   if @layout[span] is not none or @span_of(placement.girder.mark) is not none { return false }
   if @records.girders.get(placement.girder.mark) != placement.girder { return false }
   if not placement.girder.can_serve(@records.spans[span]) { return false }
+  if fit.loses_release(@records, span, placement) { return false }
 
   @layout[span] = placement
   if fit.fits(@records, @layout, span) { return true }

@@ -99,6 +99,11 @@ pub fn Records.span_intending(self, mark: Str) -> Size? {
   @spans.find_where(span => span.intended == mark)
 }
 
+// The span stays released, so it can't count on the pin that's `beside` it, which may be on hold.
+pub fn Records.does_without_pin(self, span: Size, beside: Int) -> Bool {
+  @spans[span].stays_released and @spans.get(beside)?.decision is some(:pinned(_, _))
+}
+
 pub fn Records.erected_count(self) -> Int { @spans.count(span => span.decision is :erected(_, _)) }
 
 pub fn Records.pier_names(self) -> List<Text> { @piers.map(pier => pier.name) }

@@ -88,6 +88,10 @@ pub fn remember(edit records: Records, plan: Plan) {
 // Notes what the search will need to know of the plan that a change was made to. `records` has the
 // change, which may be of any kind.
 pub fn go_on_from(edit records: Records, plan: Plan) {
+  claim if adds_or_pins(old records, plan) {
+    adds_or_pins(records, plan) and has_releases_of(records, plan)
+  }
+
   is_following = follows(records, plan)
   erects = records.erected_count() > plan.records.erected_count()
   if erects {
@@ -101,15 +105,43 @@ pub fn go_on_from(edit records: Records, plan: Plan) {
   if only_adds_or_pins(records, plan) {
     remember(edit records, plan)
     for span, placed in order.as_ordered(plan) {
-      records.spans[span].stays_released = placed is not none
+      records.spans[span].stays_released =
+        placed is not none and records.spans[span].decision is not :erected(_, _)
     }
   } else if not is_following {
     for edit span in records.spans { span.stays_released = false }
   }
 }
 
-// Whether a change does no more than add girders, or pin them where the plan has them.
+// The records have the plan's girders and releases, for the search to go on from.
+pub spec fn has_releases_of(records: Records, plan: Plan) -> Bool {
+  records.spans.size == plan.layout.size and every at, span in records.spans {
+    span.last_planned == plan.layout[at]?.girder.mark
+      and span.stays_released == order.is_released(plan, at)
+  }
+}
+
+// All that she had entered is as it was, apart from new girders, and new pins that are just as the
+// plan has them.
+pub spec fn adds_or_pins(after: Records, plan: Plan) -> Bool {
+  before = plan.records
+  after.title == before.title
+    and after.tolerances == before.tolerances
+    and after.kinds == before.kinds
+    and after.piers == before.piers
+    and after.runs == before.runs
+    and (every mark, girder in before.girders { after.girders.get(mark) == girder })
+    and every at, span in after.spans {
+      span.kind == before.spans[at].kind
+        and span.date == before.spans[at].date
+        and (span.intended == before.spans[at].intended or after.girders.size > before.girders.size)
+        and (span.decision == before.spans[at].decision or is_pinned_as_planned(span, plan, at))
+    }
+}
+
 fn only_adds_or_pins(after: Records, plan: Plan) -> Bool {
+  claim result == adds_or_pins(after, plan)
+
   before = plan.records
   if after.title != before.title
       or after.tolerances != before.tolerances
@@ -125,7 +157,7 @@ fn only_adds_or_pins(after: Records, plan: Plan) -> Bool {
     if span.kind != was.kind or span.date != was.date { return false }
 
     // A span takes the spelling of a new girder that it was waiting for.
-    if span.intended != was.intended and after.girders.size == before.girders.size { return false }
+    if span.intended != was.intended and after.girders.size <= before.girders.size { return false }
     if span.decision == was.decision { continue }
     is_new_pin = was.decision is :open and span.decision is :pinned(_, _)
     if not is_new_pin or fit.decided_placement(after, at) != plan.layout[at] { return false }

@@ -121,7 +121,8 @@ pub fn is_closable(records: Records, span: Size, placement: Placement, beside: S
 // tolerance could close.
 pub fn loses_release(records: Records, span: Size, placement: Placement) -> Bool {
   (records.does_without_pin(span, span - 1) and not is_closable(records, span, placement, span - 1))
-    or (records.does_without_pin(span, span + 1) and not is_closable(records, span, placement, span + 1))
+    or (records.does_without_pin(span, span + 1)
+      and not is_closable(records, span, placement, span + 1))
 }
 
 // Whether the span has a girder, with both bearings and both joints in tolerance.

@@ -116,6 +116,48 @@ pub spec fn is_as_last_planned(
   }
 }
 
+// The layout has a girder on each span that stays released, and a gantry comes to those first.
+pub spec fn has_releases(
+  records: Records,
+  fixed: [Placement?],
+  ways: [Way],
+  layout: [Placement?],
+) -> Bool {
+  fixed.size == records.spans.size
+    and layout.size == fixed.size
+    and every at, span in records.spans {
+      if span.stays_released {
+        layout[at] is not none and every way in ways {
+          every earlier in way.spans {
+            if way.run.is_before(earlier, at) {
+              earlier < fixed.size
+                and fixed[earlier] is none
+                and records.spans[earlier].stays_released
+            }
+          }
+        }
+      }
+    }
+}
+
+// If the last plan had a girder for each span that stays released, so does this.
+pub spec fn Pairing.serves_releases(
+  self,
+  records: Records,
+  fixed: [Placement?],
+  ways: [Way],
+) -> Bool {
+  require @chain.is_on(records, fixed)
+
+  every layout: Layout {
+    if is_as_last_planned(records, fixed, layout) and has_releases(records, fixed, ways, layout) {
+      every span in 0..fixed.size {
+        if fixed[span] is none and records.spans[span].stays_released { @girder(span) is not none }
+      }
+    }
+  }
+}
+
 // No span is left empty that has room for a girder that's free and unused.
 pub spec fn Pairing.leaves_no_room(self, records: Records, fixed: [Placement?]) -> Bool {
   require @chain.is_on(records, fixed)
@@ -207,6 +249,7 @@ pub fn pair_up(
   }
 
   claim result.leaves_no_room(records, fixed)
+  claim result.serves_releases(records, fixed, ways)
   claim every way in ways { result.is_stuck_on(way, records, fixed) }
 
   // If the intended girders could all be in tolerance, they're the ones that are chosen.
@@ -245,9 +288,18 @@ pub fn pair_up(
 
   var resumed = copy fresh
   resumed.restore(resumed.needs.map(need => need.last_planned))
+  released = fresh.released(records)
+  prove every layout: Layout {
+    if is_as_last_planned(records, fixed, layout) and has_releases(records, fixed, ways, layout) {
+      resumed.fills(released) and come_first(released, ways) and every span in 0..fixed.size {
+        if fixed[span] is none and records.spans[span].stays_released { released.has(span) }
+      }
+    }
+  }
+
   if keeps_last {
     resumed.use_spares()
-    resumed.keep_moving(ways, only_spares: true)
+    resumed.keep_moving(ways, only_spares: true, released: released)
     proof search_is_spent(resumed, ways, records, fixed)
     return resumed
   }
@@ -258,28 +310,54 @@ pub fn pair_up(
   proof search_is_spent(fresh, ways, records, fixed)
   if resumed.needs.all(need => need.last_planned is none) { return fresh }
 
-  last = copy resumed
-  released = List
-    .filled_by(fixed.size, span => Size(span))
-    .filter(span => records.spans[span].stays_released and last.girder_on[span] is not none)
-  resumed.fill_gaps(resumed.brought_forward(ways))
-  resumed.keep_moving(ways)
-
-  // If that took back a release, the unused girders get the first turn, and the released spans
-  // give up none of theirs.
-  if not resumed.fills(released) {
-    resumed = last
-    resumed.restore(resumed.needs.map(need => need.intended))
-    resumed.use_spares()
-    resumed.fill_gaps(resumed.brought_forward(ways), released: released)
-    resumed.keep_moving(ways, released: released)
-  }
-
+  resumed.go_on(ways, released)
   proof search_is_spent(resumed, ways, records, fixed)
-  if fresh.fills(released) and fresh.is_better_than(resumed, records, ways) { fresh } else { resumed }
+  if fresh.fills(released) and fresh.is_better_than(resumed, records, ways) {
+    fresh
+  } else {
+    resumed
+  }
 }
 
-fn Pairing.fills(self, spans: [Size]) -> Bool { spans.all(span => @girder_on.get(span) is some(some(_))) }
+// The open spans that stay released.
+fn Pairing.released(self, records: Records) -> List<Size> {
+  proved require records.spans.size == @needs.size
+  claim every span in result { span < @needs.size }
+  claim every span, need in @needs {
+    result.has(span) == (records.spans[span].stays_released and need.last_planned is not none)
+  }
+
+  var spans = List<Size>()
+  for span, need in @needs {
+    if records.spans[span].stays_released and need.last_planned is not none { spans.push(span) }
+  }
+
+  spans
+}
+
+fn Pairing.fills(self, spans: [Size]) -> Bool {
+  spans.all(span => span < @girder_on.size and @girder_on[span] is not none)
+}
+
+// Goes on from the last plan. If that would empty one of the `released` spans, it starts again, and
+// gives the unused girders the first turn.
+fn Pairing.go_on(edit self, ways: [Way], released: [Size]) {
+  proved require every way in ways { way.is_in_turn(@needs.size) }
+  claim every span, girder in @girder_on { girder is not none or @has_no_spare_for(span) }
+  claim every way in ways { @is_stuck(way) }
+  claim if old @fills(released) and come_first(released, ways) { @fills(released) }
+
+  last = copy self
+  @fill_gaps(@brought_forward(ways))
+  @keep_moving(ways)
+  if @fills(released) { return }
+
+  self = last
+  @restore(@needs.map(need => need.intended))
+  @use_spares()
+  @fill_gaps(@brought_forward(ways), released: released)
+  @keep_moving(ways, released: released)
+}
 
 fn Pairing.is_better_than(self, other: Pairing, records: Records, ways: [Way]) -> Bool {
   proved require other.needs == @needs and records.spans.size == @needs.size
@@ -387,6 +465,7 @@ fn need_of(records: Records, chain: Chain, stock: [Girder], at: Size) -> Need {
 fn Pairing.fill_gaps(edit self, guarded: Set<Size>, released: [Size] = []) {
   claim every span, girder in @girder_on { girder is not none or @has_no_spare_for(span) }
   claim if old @can_be_as_intended() { @girder_on == @intended() }
+  claim if old @fills(released) { @fills(released) }
 
   turns = copy @turns
   keepers = guarded.union(Set.of(released))
@@ -394,11 +473,13 @@ fn Pairing.fill_gaps(edit self, guarded: Set<Size>, released: [Size] = []) {
   // A repair can free a girder or make room, so the spans that are left get another look.
   loop {
     invariant if old @can_be_as_intended() { @can_be_as_intended() }
+    invariant if old @fills(released) { @fills(released) }
 
     @restore(@needs.map(need => need.intended))
     var has_changed = false
     for turn, span in turns {
       invariant if old @can_be_as_intended() { @can_be_as_intended() and @girder_on == @intended() }
+      invariant if old @fills(released) { @fills(released) }
       invariant has_changed
         or every at in turns[..turn] { @girder_on[at] is not none or @has_no_spare_for(at) }
 
@@ -420,8 +501,11 @@ fn Pairing.keep_moving(edit self, ways: [Way], only_spares: Bool = false, releas
   claim every span, girder in @girder_on { girder is not none or @has_no_spare_for(span) }
   claim every way in ways { @is_stuck(way) }
   claim if ways.is_empty() or old @is_all_content() { @girder_on == old @girder_on }
+  claim if old @fills(released) and come_first(released, ways) { @fills(released) }
 
   while @advance_gantries(ways) {
+    invariant if old @fills(released) and come_first(released, ways) { @fills(released) }
+
     if only_spares { @use_spares() } else { @fill_gaps(@reached(ways), released: released) }
   }
 }
@@ -430,9 +514,16 @@ fn Pairing.advance_gantries(edit self, ways: [Way]) -> Bool {
   proved require every way in ways { way.is_in_turn(@needs.size) }
   claim result or (identical(self, old self) and every way in ways { @is_stuck(way) })
   claim if ways.is_empty() or old @is_all_content() { not result }
+  claim every released: List<Size> {
+    if old @fills(released) and come_first(released, ways) { @fills(released) }
+  }
 
   var has_moved = false
   for way in ways {
+    invariant every released: List<Size> {
+      if old @fills(released) and come_first(released, ways) { @fills(released) }
+    }
+
     if @gap_on(way) is some(gap) and @could_fill(gap, way.run) {
       @advance(way, gap)
       has_moved = true
@@ -509,6 +600,10 @@ fn Pairing.could_fill(self, gap: Size, run: Run) -> Bool {
 // its own girder back if it can, or else its intended one, an unused one, the nearest spare on a
 // later span, or the nearest girder of all.
 fn Pairing.advance(edit self, way: Way, gap: Size) {
+  claim every span, girder in old @girder_on {
+    girder is none or way.run.is_before(gap, span) or @girder_on[span] is not none
+  }
+
   (had, was_under) = (copy @girder_on, copy @span_under)
   for span in 0..@needs.size {
     if way.run.is_before(gap, span) { @lift(span) }
@@ -580,6 +675,7 @@ fn Pairing.restore(edit self, wanted: [Size?]) {
   }
 
   claim if old @can_reach(wanted) { @girder_on == wanted }
+  claim empties_none(old self, self)
 
   for span in 0..@needs.size {
     invariant if old @can_reach(wanted) {
@@ -601,6 +697,7 @@ fn Pairing.restore(edit self, wanted: [Size?]) {
 fn Pairing.repair(edit self, span: Size) -> Bool {
   proved require @are_empty([span])
   claim result or (has_same_girders(old self, self) and @has_no_spare_for(span))
+  claim empties_none(old self, self)
   claim if @needs[span].options.is_empty() { not result }
 
   // However the girders are moved about, filling one more span takes one more of its type.
@@ -622,6 +719,9 @@ fn Pairing.take_spare(edit self, span: Size, later: [Size], guarded: Set<Size>) 
   proved require @are_empty([span]) and every donor in later { donor < @needs.size }
   claim result or has_same_girders(old self, self)
   claim if @needs[span].options.is_empty() { not result }
+  claim every at, girder in old @girder_on {
+    girder is none or not guarded.has(at) or @girder_on[at] is not none
+  }
 
   for donor in reverse later {
     girder = @girder_on[donor] else continue
@@ -646,6 +746,7 @@ fn Pairing.fill(edit self, holes: [Size], lifts: Int) -> Bool {
   proved require @are_empty(holes)
   claim result or has_same_girders(old self, self)
   claim result or holes.size > 1 or (holes.size == 1 and @has_no_spare_for(holes[0]))
+  claim if result { empties_none(old self, self) and @fills(holes) }
 
   span = holes.first() else return true
   for girder in @spares_for(span) {
@@ -675,6 +776,7 @@ fn Pairing.fill_with(edit self, girder: Size, holes: [Size], lifts: Int) -> Bool
   proved require holes.size > 0 and @are_empty(holes) and @is_spare_for(girder, holes[0])
   claim result or has_same_girders(old self, self)
   claim result or holes.size > 1 or not @chain.rooms[holes[0]].holds(@stock[girder].length)
+  claim if result { empties_none(old self, self) and @fills(holes) }
 
   span = holes[0]
   if not @has_room(span, girder) { return false }
@@ -694,6 +796,7 @@ fn Pairing.fill_with(edit self, girder: Size, holes: [Size], lifts: Int) -> Bool
 fn Pairing.fill_by_swapping(edit self, holes: [Size], lifts: Int) -> Bool {
   proved require holes.size > 0 and @are_empty(holes)
   claim result or has_same_girders(old self, self)
+  claim if result { empties_none(old self, self) and @fills(holes) }
 
   span = holes[0]
   donors = @needs[span].options.filter_map(it => @span_under[it]).sorted_by(it => (it - span).abs())
@@ -713,6 +816,7 @@ fn Pairing.fill_by_swapping(edit self, holes: [Size], lifts: Int) -> Bool {
 fn Pairing.fill_by_making_room(edit self, holes: [Size], lifts: Int) -> Bool {
   proved require holes.size > 0 and @are_empty(holes)
   claim result or has_same_girders(old self, self)
+  claim if result { empties_none(old self, self) and @fills(holes) }
 
   for beside in [holes[0] - 1, holes[0] + 1] {
     if @tries_left <= 0 { return false }

@@ -1,12 +1,13 @@
 // Puts the search together: first which girder goes where, and then how far each is shifted.
 import ./chain
+import ./decisions
 import ./fit { Placement }
 import ./gantry
 import ./order
 import ./pairing
 import ./plan { Plan, is_in_tolerance }
 import ./project { Project }
-import ./records { Position }
+import ./records { Position, Records }
 import ./run { Run }
 import ./shifts
 
@@ -63,6 +64,11 @@ pub fn suggest(project: Project) -> Plan {
         or is_as_intended(result)
         or releases_more(result, search(project, :last))
     }
+  }
+
+  // Adding girders, or pinning suggestions as they stand, never takes back a release.
+  claim every before: Plan {
+    if goes_on_from(project.records, before) { releases_all_of(result, before) }
   }
 
   found = search(project, :best)
@@ -142,6 +148,9 @@ fn search(project: Project, aim: Aim) -> Plan {
   }
 
   claim aim is :last or keeps_gantries_moving(result)
+  claim every before: Plan {
+    if goes_on_from(project.records, before) { releases_all_of(result, before) }
+  }
 
   // The plan checks each placement, and never has to refuse one.
   claim Plan.offer never returned false
@@ -183,7 +192,18 @@ fn search(project: Project, aim: Aim) -> Plan {
     if aim is not :last { gantries_are_stuck(plan, bare, pairs, ways) }
   }
 
+  proof releases_are_kept(plan, bare, pairs, ways)
   plan
+}
+
+spec fn goes_on_from(records: Records, before: Plan) -> Bool {
+  decisions.adds_or_pins(records, before) and decisions.has_releases_of(records, before)
+}
+
+spec fn releases_all_of(plan: Plan, before: Plan) -> Bool {
+  every span in 0..before.layout.size {
+    if order.is_released(before, span) { order.is_released(plan, span) }
+  }
 }
 
 // Each span that isn't pinned or erected has its intended girder.

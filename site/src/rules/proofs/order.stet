@@ -13,7 +13,7 @@ proof fn places_are_in_turn(plan: Plan, one: Size, other: Size) {
 }
 
 // A span that's left before a released one is released too, and comes before it in the order.
-proof fn way_is_released(plan: Plan, run: Run, span: Size, released: Size) {
+pub proof fn way_is_released(plan: Plan, run: Run, span: Size, released: Size) {
   require plan.records.runs.has(run), run.is_before(span, released)
   require gantry.is_left(plan, span), gantry.is_left(plan, released)
   require as_ordered(plan)[released] is not none

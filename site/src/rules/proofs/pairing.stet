@@ -15,6 +15,21 @@ spec fn has_same_girders(was: Pairing, now: Pairing) -> Bool {
     and now.chain.rooms == was.chain.rooms
 }
 
+// Each span that had a girder still has one.
+spec fn empties_none(was: Pairing, now: Pairing) -> Bool {
+  now.girder_on.size == was.girder_on.size
+    and every span, girder in was.girder_on { girder is none or now.girder_on[span] is not none }
+}
+
+// Each gantry comes to these spans before any other that's open.
+spec fn come_first(spans: [Size], ways: [Way]) -> Bool {
+  every way in ways {
+    every earlier in way.spans {
+      every span in spans { not way.run.is_before(earlier, span) or spans.has(earlier) }
+    }
+  }
+}
+
 // The search was set up from these records.
 spec fn Pairing.is_on(self, records: Records, fixed: [Placement?]) -> Bool {
   @chain.is_on(records, fixed)

@@ -142,3 +142,111 @@ proof fn stays_resolved(last: Plan, plan: Plan, span: Size) {
     it.decision is :open or plan.layout[at] == last.layout[at]
   }
 }
+
+// `bare` has just the girders that are pinned or erected.
+proof fn releases_are_kept(plan: Plan, bare: Plan, pairs: pairing.Pairing, ways: [gantry.Way]) {
+  require identical(plan.records, bare.records), has_chosen(plan, pairs, bare.layout)
+  require every at, span in bare.records.spans {
+    span.decision is not :open or bare.layout[at] is none
+  }
+
+  require every way in ways {
+    bare.records.runs.has(way.run) and gantry.is_way_of(way, bare, way.run)
+  }
+
+  require pairs.serves_releases(plan.records, bare.layout, ways)
+  claim every before: Plan {
+    if goes_on_from(plan.records, before) { releases_all_of(plan, before) }
+  } by {
+    plan_still_stands(before, bare)
+    releases_come_first(before, bare, ways)
+    girders_keep_releases(before, plan)
+  }
+}
+
+// The plan from before the change is still one that the search could choose.
+proof fn plan_still_stands(before: Plan, bare: Plan) {
+  require goes_on_from(bare.records, before)
+  require every at, span in bare.records.spans {
+    span.decision is not :open or bare.layout[at] is none
+  }
+
+  claim pairing.is_as_last_planned(bare.records, bare.layout, before.layout)
+
+  decided_girders_stay(before, bare)
+  prove chain.is_arrangement(bare.records, bare.layout, before.layout)
+}
+
+proof fn decided_girders_stay(before: Plan, plan: Plan) {
+  require goes_on_from(plan.records, before)
+  claim every at, span in plan.records.spans {
+    span.decision is :open or plan.layout[at] == before.layout[at]
+  }
+}
+
+proof fn releases_come_first(before: Plan, bare: Plan, ways: [gantry.Way]) {
+  require goes_on_from(bare.records, before)
+  require every at, span in bare.records.spans {
+    span.decision is not :open or bare.layout[at] is none
+  }
+
+  require every way in ways {
+    bare.records.runs.has(way.run) and gantry.is_way_of(way, bare, way.run)
+  }
+
+  claim pairing.has_releases(bare.records, bare.layout, ways, before.layout)
+
+  released_spans_are_reached(before, bare.records)
+}
+
+// A gantry comes to a span that stays released only over others that do, and in order of date.
+proof fn released_spans_are_reached(before: Plan, records: Records) {
+  require goes_on_from(records, before)
+  claim every run in records.runs {
+    every later, span in records.spans {
+      every earlier, crossed in records.spans {
+        if span.stays_released
+            and run.is_before(earlier, later)
+            and crossed.decision is not :erected(_, _) {
+          crossed.stays_released and crossed.date <= span.date
+        }
+      }
+    }
+  } by {
+    order.way_is_released(before, run, earlier, later)
+  }
+}
+
+proof fn girders_keep_releases(before: Plan, plan: Plan) {
+  require goes_on_from(plan.records, before)
+  require every at, span in plan.records.spans {
+    not span.stays_released or plan.layout[at] is not none
+  }
+
+  claim releases_all_of(plan, before)
+
+  prove every at, span in plan.records.spans {
+    if span.stays_released { order.without_holds(plan)[at] is not none }
+  } by {
+    girder_keeps_span_resolved(before, plan, at)
+  }
+
+  released_spans_are_reached(before, plan.records)
+  prove every run in plan.records.runs {
+    every at, span in plan.records.spans {
+      not (span.stays_released and gantry.is_obstacle(plan, run, at))
+    }
+  }
+
+  prove every at, span in plan.records.spans {
+    not (span.stays_released and gantry.waits(plan, at))
+  }
+}
+
+proof fn girder_keeps_span_resolved(before: Plan, plan: Plan, span: Size) {
+  require goes_on_from(plan.records, before), span < plan.layout.size
+  require plan.records.spans[span].stays_released, plan.layout[span] is not none
+  claim order.without_holds(plan)[span] is not none
+
+  decided_girders_stay(before, plan)
+}

@@ -159,8 +159,9 @@ fn only_adds_or_pins(after: Records, plan: Plan) -> Bool {
     // A span takes the spelling of a new girder that it was waiting for.
     if span.intended != was.intended and after.girders.size <= before.girders.size { return false }
     if span.decision == was.decision { continue }
+    suggested = plan.layout[at] else return false
     is_new_pin = was.decision is :open and span.decision is :pinned(_, _)
-    if not is_new_pin or fit.decided_placement(after, at) != plan.layout[at] { return false }
+    if not is_new_pin or fit.decided_placement(after, at) != suggested { return false }
   }
 
   true

@@ -29,7 +29,7 @@ An **open** span is one that's neither pinned nor erected. A span is **released*
 The rules in bold are proved for every input. Their files are in site/src, and most are in its rules folder. They share two gaps:
 
 - **What's typed and what's shown are only tested.** That's reading fields and splitting an import into rows, and all that the page draws, words, counts, prints and downloads.
-- **The plan is worked out again after every change, and no proof says that it stays the same or gets no worse.** The one exception is the rule on erecting as ordered. Entering a girder, pinning or delaying can give a released span another girder, or put it on hold, and the page then says so.
+- **The plan is worked out again after every change, and no proof says that it stays the same or gets no worse.** The exceptions are the rules on erecting as ordered, and on adding a girder or pinning a suggestion. Any change can give a released span another girder or shift, and one such as a delay or a new measurement can put it on hold. The page then says so.
 
 ### The project
 
@@ -45,6 +45,7 @@ The rules in bold are proved for every input. Their files are in site/src, and m
 
 - **An intended pairing passes only if its girder is of the right type, is ready, and is in tolerance when centred** (faults.stet). That a fair pairing isn't reported as missing or taken, and which fault is named, are only tested.
 - **Every suggested placement has both bearings and both joints in tolerance.** Beside an empty span there's no joint yet, so the girder has to leave one that a later girder could close with its own bearing in tolerance. An ordinary pier at the end of the line has no limit on its joint (plan.stet). The plan checks each placement that the search offers, and it's proved that it never has to refuse one (planner.stet).
+- **Adding girders, or pinning suggestions as they stand, never takes back a release,** though girders may change spans (decisions.stet, planner.stet). It's proved that such a change notes the releases in the project, and that the plan keeps them. That the page's forms, imports and buttons change nothing else, and that a reload keeps the releases, are only tested. This rule comes before those below: none of them counts a placement that would leave such a span with a joint that only a held pin could close.
 - **If shifts are enough to put its intended girder on every open span, nothing is swapped,** unless that would take back a released span while the crew is on plan (planner.stet). This says nothing once any one span can't have its intended girder.
 - **A span is never left empty if an unused girder could serve it,** with the other suggestions shifting to make room (planner.stet). This says nothing of swaps.
 - **Erecting a girder just as ordered never puts a released span on hold, or makes it wait. Nor does another span lose its girder, unless that releases one more span or gives every open span its intended girder** (planner.stet). Shifts may still change. It's proved that the plan keeps to this while the crew is on plan. That a recording puts the crew on plan, and remembers that plan, is only tested. So are the spans beside a pin that's out of tolerance, and those after them in a run.
@@ -71,7 +72,7 @@ No proof says that the page never panics, or that the search ends. The search ch
 The rest is only tested:
 
 - **That the search finds a good plan.** These tests have no runs. On lines of up to 40 spans, with mixed types and either kind of end, it's compared with trying every shift: the shifts are the smallest by their sum of squares, and no span is left empty that one swap and a spare could fill. On lines of four spans of one type, no span is left empty that any arrangement could have filled as well. On lines of 600 spans, the longest tested, one misfit that a plain swap would mend is mended, however far apart the two spans are. A repair disturbs at most three other spans, and one that disturbs two or three has a limited number of tries, so "unresolved" doesn't mean that no chain of swaps exists.
-- **Where a spare could serve either of two spans that have no other girder, the earlier date gets it, and on one date the lower chainage.** That's compared with trying every shift, before and after the dates are changed. A spare here is any girder that isn't on its intended span. Pins come first, and so does the plan that the crew is on. A span that a gantry reaches may keep its girder too, as the decisions below say.
+- **Where a spare could serve either of two spans that have no other girder, the earlier date gets it, and on one date the lower chainage.** That's compared with trying every shift, before and after the dates are changed. A spare here is any girder that isn't on its intended span. Pins come first, and so do the plan that the crew is on and the releases that a new girder or a pinned suggestion has to keep. A span that a gantry reaches may keep its girder too, as the decisions below say.
 - That a tab which has missed another's change can't overwrite it. Two tabs that save within a few milliseconds of each other still can, since a browser has no lock on its storage. The owner accepts that.
 - Saving the project in the browser or to a file, and reading it back.
 
@@ -82,6 +83,8 @@ The rest is only tested:
 - **A line ends at an abutment's wall, or at an ordinary pier** if the survey goes no further. Nothing is known of what goes beyond that pier, so its joint stays open and sets no limit, on a placement or on a length to cast. The bearing's limit stands. Adding the next pier gets that joint checked.
 - **A pin may be out of tolerance,** but its span is then unresolved and on hold. So is any neighbour whose joint only that pin could close. An unresolved span beside a held pin names it, and any length to cast there says that it counts on the pin. If no length would fit, it asks for the pin to be changed or removed first. If new facts make a pinned girder late, missing or of the wrong type, the pin is released and the page says so.
 - **The crew is on plan** from when a girder is recorded just as it was planned, until any change but another such recording, a pin that agrees with the plan or a corrected name. A run's daily number doesn't count either. An import that also changes other spans is such a change. After that the search is free again, but it doesn't trade a span that was released at the last recording for a plan with fewer swaps or holds.
+- **The releases that a new girder or a pinned suggestion has to keep** last through the same changes as the crew's being on plan. Any other change frees the search again, and so does an import that also changes a girder that was there. Undo and Redo bring back just the plan that there was. Of two plans that are equally good, the one from before the new girder stays.
+- **A new girder is left unused if it fits only by making a released span count on a held pin,** even if it's in the range that was given to cast. She can still pin it.
 - **The notice to print again** goes by what the crew's sheet says. It has a span's name from before the change, and a corrected mark counts as another girder. A span isn't named for a new name, date, length or back end alone. Only the tab that made the change shows it.
 - **A run's name** keeps its capitals as typed, but two can't differ only in case or width. A pier that's added or removed inside a run leaves the run between the same two piers.
 - **A waiting span's joints** are shown on Plan as planned, and the order leaves them open.
@@ -101,9 +104,10 @@ The rest is only tested:
 
 - **Lines are erected in either direction.** Spares go by date, and one day's spans are listed by rising chainage, except that a run's go in its direction.
 - **A gantry can't pass a gap.** It stops at the first span left in its run that's unresolved, or is dated earlier than the span left before it. From there on, each span that isn't erected or unresolved waits, with its planned girder. One can still be recorded, after a warning, since a crane may have done it.
-- **Keeping a gantry moving outranks fewer holds, fewer swaps and spares by date.** Only pins and the rule on erecting as ordered come first.
+- **Keeping a gantry moving outranks fewer holds, fewer swaps and spares by date.** Only pins, the rule on erecting as ordered and the next decision come first.
+- **Adding a girder, or pinning a suggestion as it stands, keeps every release.** That comes before spares by date, and before moving another gantry.
 - **A gantry that would stop takes an unused girder, then a later span's spare, and then the nearest later girder that fits.** So one missing girder can bring all the rest of its run forward by a span.
-- **Spares go by date first, even away from a run,** and the gantries are then kept moving with what's left. A span that a gantry reaches doesn't give up its girder to fill a gap that this leaves. The search goes through both steps again after each change, so until the crew is on plan, even pinning a suggestion can now and then move a spare and stop a gantry sooner.
+- **Spares go by date first, even away from a run,** and the gantries are then kept moving with what's left. A span that a gantry reaches doesn't give up its girder to fill a gap that this leaves.
 - **A waiting span's suggestion** is pinned by Pin all suggestions, like any other.
 - **The date that's offered for a delay** is that of the late girder that would fit the span, or else of its intended girder, if that's late.
 - **A run's daily number is used only for delays.**

@@ -1,8 +1,8 @@
 // Adding a girder, or pinning a suggestion as it stands, never takes back a release.
 import test_tabs { BrowserTab }
 import ./page_helpers {
-  add_girder, changed, enter_girder, gantry_line, in_days, joined, notice, open_project, plain_line,
-  read_order,
+  add_girder, changed, edit_row, enter_girder, gantry_line, in_days, joined, notice, open_project,
+  paste, plain_line, read_order,
 }
 import ./rules/records { Length, Records }
 
@@ -109,4 +109,42 @@ test "a new girder doesn't leave a released span counting on a held pin" {
   )
   enter_girder(tab, mark, Length(length), ready: ready)
   expect_lasting_order(tab, [first_row, "P1–P2 S centred", "P2–P3 HOLD"])
+}
+
+test "the releases outlast an import, a trial, a corrected name, Undo and Redo" {
+  tab = open_project(line_with_two_holds())
+  paste(tab, "Girders", [
+    "G4,,32600",
+    "N1,32 m box,32600,{in_days(2)}",
+    "N2,24 m box,24600,{in_days(0)}",
+  ])
+  expect read_order(tab) == one_hold
+  tab.click("Undo")
+  tab.click("Redo")
+  expect read_order(tab) == one_hold
+
+  tab.click("Plan")
+  tab.click("Span P2–P3")
+  tab.click("Shift 1 mm ahead")
+  tab.click("Shift 1 mm back")
+  expect joined(tab, ".consequences").ends_with("No other span's plan would change.")
+  edit_row(tab, "Girders", "G4", "Mark", "G4A")
+  expect girders_in(read_order(tab)) == "G1 HOLD N1 G4A"
+}
+
+test "a girder that a span had spelled another way keeps the releases too" {
+  var records = line_with_two_holds()
+  records.spans[1].intended = "Ｎ１"
+  tab = open_project(records)
+  enter_girder(tab, "N1", 32_600, ready: 2)
+  expect read_order(tab) == one_hold
+}
+
+test "a new girder that's a spare still follows a change of date, and the page says so" {
+  tab = open_project(line_with_two_holds())
+  enter_girder(tab, "N1", 32_600)
+  enter_girder(tab, "N2", 24_600)
+  expect read_order(tab)[1] == "P1–P2 N1 centred"
+  edit_row(tab, "Spans", "P1–P2", "Erection date", "{in_days(9)}")
+  expect read_order(tab)[1] == "P2–P3 N1 centred" and notice(tab) == changed("P1–P2")
 }

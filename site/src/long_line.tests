@@ -2,7 +2,9 @@
 import random
 import test_tabs { BrowserTab, css, open_tab, wait }
 import ./notation
-import ./page_helpers { gantry_line, in_days, joined, open_project, order_rows, paste }
+import ./page_helpers {
+  changed, enter_girder, gantry_line, in_days, joined, notice, open_project, order_rows, paste,
+}
 import ./rules/run { Run }
 
 const span_count = 600
@@ -81,6 +83,20 @@ test "one bad girder brings the other 599 of its run forward, in either directio
   expect tab.count(css("[data-kind=warning]")) == 0
   tab.click("Erection order")
   expect joined(tab, ".tally") == "598 to erect, 1 on hold, 1 already erected"
+}
+
+test "a recast girder sends 599 others back to their spans, and a late sheet counts those before it"
+    with test_tabs {
+  set_time_limit(2m)
+  var records = gantry_line(days: List.filled_by(span_count, at => at / 2))
+  records.girders.retain((mark, _) => mark != "G1")
+  tab = open_project(records)
+  enter_girder(tab, "G1", 32_600)
+  expect notice(tab) == changed("P0–P1, P1–P2, P2–P3 and 596 more")
+  tab.click("Erection order")
+  tab.type("First day", "{in_days(299)}")
+  expect order_rows(tab).map(cells => cells[3]) == ["G599", "G600"]
+  expect joined(tab, ".notes li") == "East's 598 spans from P0–P1 to P597–P598 have to go up first."
 }
 
 test "a week is picked out of 600 spans, far beyond where their gantry stops" with test_tabs {

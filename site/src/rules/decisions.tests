@@ -79,13 +79,13 @@ test "erecting as ordered makes no released span wait, and keeps the gantries mo
   expect_steady_order(with_runs(badly_pinned_line(seed, count), seed), seed)
 }
 
-// Adds girders and pins suggestions at random, and holds each order to the one before. A corrected
-// name in between has to change nothing.
+// Adds girders, pins suggestions and erects as ordered, at random, and holds each order to the one
+// before. A corrected name in between has to change nothing.
 fn expect_releases_kept(records: Records, seed: u64) {
   var plan = suggest(Project(records)), rng = random.new(seed)
   for turn in 0..10 {
     at = rng.below(records.spans.size)
-    span = records.spans[at]
+    span = copy plan.records.spans[at]
     next = match rng.below(10) {
       0 => after(plan, it => pin_suggestions(edit it, plan))
       1..=4 => {
@@ -93,6 +93,10 @@ fn expect_releases_kept(records: Records, seed: u64) {
         if span.decision is :erected(_, _) { continue }
         shift = Shift(fit.shift_of(records, at, placement))
         after(plan, it => pin(edit it, plan, at, placement.girder.mark, shift))
+      }
+      5 => {
+        if span.decision is :erected(_, _) or order.as_ordered(plan)[at] is none { continue }
+        after_erecting(plan, at)
       }
       else => {
         cast = Girder {

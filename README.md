@@ -79,7 +79,7 @@ The rest is only tested:
 ## What was decided where the brief is silent
 
 - **The geometry is one line, in whole millimetres.** A girder's bearings are a fixed inset from its ends, which its type gives. Curves, skew, levels, temperature and breaks in chainage aren't allowed for. The starting tolerances are examples, and aren't from any standard.
-- **A shift** is measured from where the girder is centred between its seats. Ahead is toward rising chainage.
+- **A shift** is measured from where the girder is centred between its seats.
 - **A line ends at an abutment's wall, or at an ordinary pier** if the survey goes no further. Nothing is known of what goes beyond that pier, so its joint stays open and sets no limit, on a placement or on a length to cast. The bearing's limit stands. Adding the next pier gets that joint checked.
 - **A pin may be out of tolerance,** but its span is then unresolved and on hold. So is any neighbour whose joint only that pin could close. An unresolved span beside a held pin names it, and any length to cast there says that it counts on the pin. If no length would fit, it asks for the pin to be changed or removed first. If new facts make a pinned girder late, missing or of the wrong type, the pin is released and the page says so.
 - **The crew is on plan** from when a girder is recorded just as it was planned, until any change but another such recording, a pin that agrees with the plan or a corrected name. A run's daily number doesn't count either. An import that also changes other spans is such a change. After that the search is free again, but it doesn't trade a span that was released at the last recording for a plan with fewer swaps or holds.
@@ -113,11 +113,18 @@ The rest is only tested:
 - **A run's daily number is used only for delays.**
 - **Printing pins nothing.**
 - **Days are only a way of looking at the order.** Both are included, and a blank one sets no limit. They never change the project or the plan, they aren't saved, and Undo passes over them. Each span left that's due on them has its row, with the number, girder and figures that it has in the whole order. If the last day is before the first, there are no rows, and nothing to print or download.
-- **A sheet for some days** names them, and its counts and notes are of its own rows, apart from the count already erected. If a row waits, it also says where that gantry stops, and why. Notes on erected girders appear only while both days are blank.
+- **A sheet for some days** names them, and its counts and notes are of its own rows, apart from the count already erected. If a row waits, it also says where that gantry stops, and why. If it releases a row in a run, it says which of that run's earlier spans have to go up first. Notes on erected girders appear only while both days are blank.
 - **Neighbours are planned round a held pin,** since she may be asking the designer to accept it.
 - **Nearby empty spans keep their whole ranges to cast,** with a warning to enter one girder before casting the next. One late girder may be named for both.
 - **The search needn't empty a later span to fill an earlier one, except where a gantry stops.** She can pin that. Spans in no run are still released beyond a hold.
 - **The search needn't look for a shift that frees a span beside a held pin.** A trial shows whether one would.
+- **A range to cast can narrow as its neighbours go up,** so cast to its middle.
+- **An offered delay may need pins to release its span.**
+- **A gantry needn't try swaps before its stop.**
+- **Long lists of changed spans are cut short.**
+- **"Ahead" is toward rising chainage,** whichever way a gantry goes.
+- **A download has no notes without runs.**
+- **A paste drops a column with no heading, and ditto marks can join its rows.**
 - **A recorded erection can't be corrected, nor can its type's bearing inset.** Recording one clears Undo, and the way back is a file that was saved earlier.
 
 ## The code

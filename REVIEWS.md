@@ -1,5 +1,7 @@
 # Reviews
 
+Each finding below has since been fixed, or accepted by the owner. README.md says what holds today.
+
 ## 2027-01-09, at fcb5b43
 
 Three bugs, all in how the plan is worked out again after a change. None puts a girder out of tolerance or loses saved work. I found no bug in the sheet for chosen days.

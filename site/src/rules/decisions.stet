@@ -160,8 +160,10 @@ fn only_adds_or_pins(after: Records, plan: Plan) -> Bool {
     if span.intended != was.intended and after.girders.size <= before.girders.size { return false }
     if span.decision == was.decision { continue }
     suggested = plan.layout[at] else return false
-    is_new_pin = was.decision is :open and span.decision is :pinned(_, _)
-    if not is_new_pin or fit.decided_placement(after, at) != suggested { return false }
+    (:open, :pinned(mark, shift)) = (was.decision, span.decision) else return false
+    if mark != suggested.girder.mark or shift != fit.shift_of(before, at, suggested) {
+      return false
+    }
   }
 
   true

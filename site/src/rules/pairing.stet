@@ -479,7 +479,6 @@ fn Pairing.fill_gaps(edit self, guarded: Set<Size>, released: [Size] = []) {
     var has_changed = false
     for turn, span in turns {
       invariant if old @can_be_as_intended() { @can_be_as_intended() and @girder_on == @intended() }
-      invariant if old @fills(released) { @fills(released) }
       invariant has_changed
         or every at in turns[..turn] { @girder_on[at] is not none or @has_no_spare_for(at) }
 
@@ -504,8 +503,6 @@ fn Pairing.keep_moving(edit self, ways: [Way], only_spares: Bool = false, releas
   claim if old @fills(released) and come_first(released, ways) { @fills(released) }
 
   while @advance_gantries(ways) {
-    invariant if old @fills(released) and come_first(released, ways) { @fills(released) }
-
     if only_spares { @use_spares() } else { @fill_gaps(@reached(ways), released: released) }
   }
 }

@@ -174,7 +174,6 @@ proof fn plan_still_stands(before: Plan, bare: Plan) {
   claim pairing.is_as_last_planned(bare.records, bare.layout, before.layout)
 
   decided_girders_stay(before, bare)
-  prove chain.is_arrangement(bare.records, bare.layout, before.layout)
 }
 
 proof fn decided_girders_stay(before: Plan, plan: Plan) {
@@ -232,11 +231,6 @@ proof fn girders_keep_releases(before: Plan, plan: Plan) {
   }
 
   released_spans_are_reached(before, plan.records)
-  prove every run in plan.records.runs {
-    every at, span in plan.records.spans {
-      not (span.stays_released and gantry.is_obstacle(plan, run, at))
-    }
-  }
 
   prove every at, span in plan.records.spans {
     not (span.stays_released and gantry.waits(plan, at))

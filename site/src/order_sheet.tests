@@ -1,7 +1,8 @@
 // Reads the order as the crew would, on paper and as a download. Each girder is set down where its
 // row says, and the other figures are then measured from the survey without any of the page's sums.
 import test_tabs { css }
-import ./page_helpers { open_project, order_rows }
+import ./page_tests/helpers/actions { open_project }
+import ./page_tests/helpers/readings { order_rows }
 import ./rules/records { Records }
 import ./rules/rough_lines { troubled_line, with_runs }
 

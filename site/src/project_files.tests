@@ -1,6 +1,7 @@
 import json
 import test_tabs { BrowserTab, css, open_tab, role, wait }
-import ./page_helpers { in_days, joined }
+import ./page_tests/helpers/lines { in_days }
+import ./page_tests/helpers/readings { joined }
 import ./rules/fixtures { line }
 
 with test_tabs

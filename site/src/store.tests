@@ -1,6 +1,6 @@
 // A tab that was frozen or in the browser's cache doesn't hear what another tab saves meanwhile.
 import test_tabs { BrowserTab, css, open_tab, wait }
-import ./page_helpers { joined }
+import ./page_tests/helpers/readings { joined }
 
 with test_tabs
 

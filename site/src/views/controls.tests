@@ -1,5 +1,5 @@
 import test_tabs { BrowserTab, css, open_tab, wait }
-import ../page_helpers { joined }
+import ../page_tests/helpers/readings { joined }
 
 with test_tabs
 

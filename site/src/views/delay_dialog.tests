@@ -1,5 +1,7 @@
 import test_tabs { BrowserTab, css, role }
-import ../page_helpers { gantry_line, in_days, joined, open_project, order_rows, read_order }
+import ../page_tests/helpers/actions { open_project }
+import ../page_tests/helpers/lines { gantry_line, in_days }
+import ../page_tests/helpers/readings { joined, order_rows, read_order }
 import ../rules/run { DailyNumber }
 
 with test_tabs

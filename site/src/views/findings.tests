@@ -1,5 +1,6 @@
 import test_tabs { css, open_tab }
-import ../page_helpers { in_days, joined }
+import ../page_tests/helpers/lines { in_days }
+import ../page_tests/helpers/readings { joined }
 
 with test_tabs
 

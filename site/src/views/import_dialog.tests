@@ -1,5 +1,6 @@
 import test_tabs { BrowserTab, css, open_tab, role, wait }
-import ../page_helpers { in_days, joined, table_row }
+import ../page_tests/helpers/lines { in_days }
+import ../page_tests/helpers/readings { joined, table_row }
 
 with test_tabs
 

@@ -1,8 +1,8 @@
 import csv
 import test_tabs { BrowserTab, css, open_tab }
-import ../page_helpers {
-  gantry_line, in_days, joined, open_project, open_sample_without_run, order_rows,
-}
+import ../page_tests/helpers/actions { open_project, open_sample_without_run }
+import ../page_tests/helpers/lines { gantry_line, in_days }
+import ../page_tests/helpers/readings { joined, order_rows }
 import ../rules/run { Run }
 
 with test_tabs

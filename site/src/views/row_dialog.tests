@@ -1,5 +1,7 @@
 import test_tabs { BrowserTab, css, open_tab, role }
-import ../page_helpers { in_days, joined, open_sample_without_run, table_row }
+import ../page_tests/helpers/actions { open_sample_without_run }
+import ../page_tests/helpers/lines { in_days }
+import ../page_tests/helpers/readings { joined, table_row }
 
 with test_tabs
 

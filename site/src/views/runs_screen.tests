@@ -1,5 +1,7 @@
 import test_tabs { BrowserTab, css, role }
-import ../page_helpers { gantry_line, joined, open_project, table_row }
+import ../page_tests/helpers/actions { open_project }
+import ../page_tests/helpers/lines { gantry_line }
+import ../page_tests/helpers/readings { joined, table_row }
 import ../rules/records { Records }
 
 with test_tabs

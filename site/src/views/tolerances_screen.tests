@@ -1,6 +1,6 @@
 import test_tabs { css, open_tab, role }
 import ../desk { Screen }
-import ../page_helpers { joined, table_row }
+import ../page_tests/helpers/readings { joined, table_row }
 
 with test_tabs
 

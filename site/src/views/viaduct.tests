@@ -1,5 +1,5 @@
 import test_tabs { css, open_tab }
-import ../page_helpers { joined }
+import ../page_tests/helpers/readings { joined }
 
 with test_tabs
 

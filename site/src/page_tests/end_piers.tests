@@ -1,6 +1,8 @@
 // A line whose survey stops at an ordinary pier, with a seat for another type beyond it.
 import test_tabs
-import ./page_helpers { gantry_line, joined, open_project, order_rows, read_order }
+import ./helpers/actions { open_project }
+import ./helpers/lines { gantry_line }
+import ./helpers/readings { joined, order_rows, read_order }
 
 with test_tabs
 

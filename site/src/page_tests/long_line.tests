@@ -1,11 +1,11 @@
 // A casting yard's whole section of line, entered as an engineer would.
 import random
 import test_tabs { BrowserTab, css, open_tab, wait }
-import ./notation
-import ./page_helpers {
-  changed, enter_girder, gantry_line, in_days, joined, notice, open_project, order_rows, paste,
-}
-import ./rules/run { Run }
+import ../notation
+import ../rules/run { Run }
+import ./helpers/actions { enter_girder, open_project, paste }
+import ./helpers/lines { gantry_line, in_days }
+import ./helpers/readings { changed, joined, notice, order_rows }
 
 const span_count = 600
 

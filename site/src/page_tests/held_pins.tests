@@ -1,7 +1,9 @@
 // What Plan and the erection order say of the spans beside a pin that's out of tolerance.
 import test_tabs { BrowserTab, css }
-import ./page_helpers { in_days, joined, open_project, plain_line, read_order }
-import ./rules/records { Records }
+import ../rules/records { Records }
+import ./helpers/actions { open_project }
+import ./helpers/lines { in_days, plain_line }
+import ./helpers/readings { joined, read_order }
 
 with test_tabs
 

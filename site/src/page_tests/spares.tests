@@ -1,7 +1,9 @@
 // Which span gets a spare that could serve either of two.
 import test_tabs { BrowserTab }
-import ./page_helpers { add_girder, in_days, joined, open_project, plain_line, read_order }
-import ./rules/records { Records }
+import ../rules/records { Records }
+import ./helpers/actions { open_project }
+import ./helpers/lines { add_girder, in_days, plain_line }
+import ./helpers/readings { joined, read_order }
 
 with test_tabs
 

@@ -1,13 +1,13 @@
 // The erection order for just some of its days.
 import csv
 import test_tabs { BrowserTab, css }
-import ./page_helpers {
-  gantry_line, in_days, joined, line_with_long_span, open_project, order_rows, plain_line,
-}
-import ./rules/fixtures { march }
-import ./rules/records { Records }
-import ./rules/rough_lines { troubled_line, with_runs }
-import ./rules/run { Run }
+import ../rules/fixtures { march }
+import ../rules/records { Records }
+import ../rules/rough_lines { troubled_line, with_runs }
+import ../rules/run { Run }
+import ./helpers/actions { open_project }
+import ./helpers/lines { gantry_line, in_days, line_with_long_span, plain_line }
+import ./helpers/readings { joined, order_rows }
 
 with test_tabs
 

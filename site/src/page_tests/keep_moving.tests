@@ -1,8 +1,10 @@
 // A gantry that would stop at an empty span takes a girder from further along its run.
 import test_tabs
-import ./page_helpers { add_girder, gantry_line, in_days, joined, open_project, read_order }
-import ./rules/records { Records }
-import ./rules/run { Run }
+import ../rules/records { Records }
+import ../rules/run { Run }
+import ./helpers/actions { open_project }
+import ./helpers/lines { add_girder, gantry_line, in_days }
+import ./helpers/readings { joined, read_order }
 
 with test_tabs
 

@@ -1,6 +1,8 @@
 // What becomes of the spans' intended girders when a mark is corrected.
 import test_tabs { BrowserTab }
-import ./page_helpers { edit_row, enter_girder, open_project, plain_line, read_order, table_row }
+import ./helpers/actions { edit_row, enter_girder, open_project }
+import ./helpers/lines { plain_line }
+import ./helpers/readings { read_order, table_row }
 
 with test_tabs
 

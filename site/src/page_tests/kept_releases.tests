@@ -1,10 +1,9 @@
 // Adding a girder, or pinning a suggestion as it stands, never takes back a release.
 import test_tabs { BrowserTab }
-import ./page_helpers {
-  add_girder, changed, edit_row, enter_girder, gantry_line, in_days, joined, notice, open_project,
-  paste, plain_line, read_order,
-}
-import ./rules/records { Length, Records }
+import ../rules/records { Length, Records }
+import ./helpers/actions { edit_row, enter_girder, open_project, paste }
+import ./helpers/lines { add_girder, gantry_line, in_days, plain_line }
+import ./helpers/readings { changed, joined, notice, read_order }
 
 with test_tabs
 

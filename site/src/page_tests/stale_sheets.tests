@@ -2,13 +2,13 @@
 import json
 import random
 import test_tabs { BrowserTab, css, wait }
-import ./page_helpers {
-  changed, edit_row, enter_girder, gantry_line, notice, open_project, paste, plain_line, read_order,
-}
-import ./rules/records { Records }
-import ./rules/fixtures { march }
-import ./rules/rough_lines { undecided_line, with_runs }
-import ./words
+import ../rules/records { Records }
+import ../rules/fixtures { march }
+import ../rules/rough_lines { undecided_line, with_runs }
+import ../words
+import ./helpers/actions { edit_row, enter_girder, open_project, paste }
+import ./helpers/lines { gantry_line, plain_line }
+import ./helpers/readings { changed, notice, read_order }
 
 with test_tabs
 

@@ -1,14 +1,13 @@
 // An erection can be recorded by its dialog, or by importing its span's row.
 import test_tabs { BrowserTab, css, open_tab, wait }
-import ./page_helpers {
-  changed, gantry_line, in_days, joined, line_with_long_span, notice, open_project, order_rows,
-  plain_line, read_order,
-}
-import ./rules/fit
-import ./rules/planner { suggest }
-import ./rules/project { Project }
-import ./rules/records { Records }
-import ./rules/rough_lines { troubled_line }
+import ../rules/fit
+import ../rules/planner { suggest }
+import ../rules/project { Project }
+import ../rules/records { Records }
+import ../rules/rough_lines { troubled_line }
+import ./helpers/actions { open_project }
+import ./helpers/lines { gantry_line, in_days, line_with_long_span, plain_line }
+import ./helpers/readings { changed, joined, notice, order_rows, read_order }
 
 with test_tabs
 

@@ -1,11 +1,10 @@
 // Where a gantry stops, and what the page says of the spans that wait for it.
 import csv
 import test_tabs { css, role }
-import ./page_helpers {
-  add_girder, gantry_line, in_days, joined, line_with_long_span, open_project, order_rows,
-  read_order,
-}
-import ./rules/run { Run }
+import ../rules/run { Run }
+import ./helpers/actions { open_project }
+import ./helpers/lines { add_girder, gantry_line, in_days, line_with_long_span }
+import ./helpers/readings { joined, order_rows, read_order }
 
 with test_tabs
 

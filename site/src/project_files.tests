@@ -1,16 +1,11 @@
 import json
 import test_tabs { BrowserTab, css, open_tab, role, wait }
+import ./page_tests/helpers/actions { open_file, paste }
 import ./page_tests/helpers/lines { in_days }
 import ./page_tests/helpers/readings { joined }
 import ./rules/fixtures { line }
 
 with test_tabs
-
-fn open_file(tab: BrowserTab, text: Str) {
-  tab.add_file("line.json", "application/json", text.bytes)
-  tab.type("Open", "line.json")
-  wait(1s)
-}
 
 test "a viaduct is entered from nothing, and planned" {
   tab = open_tab("/")
@@ -29,10 +24,7 @@ test "a viaduct is entered from nothing, and planned" {
   tab.click("Close")
   tab.click("Plan")
   expect joined(tab, ".bay .caption") == "Unresolved Unresolved"
-  tab.click("Girders")
-  tab.click("Import…")
-  tab.type("Rows", "A,32 m box,32616,{in_days(0)}\nB,32 m box,32616,{in_days(1)}")
-  tab.click("Import these")
+  paste(tab, "Girders", ["A,32 m box,32616,{in_days(0)}", "B,32 m box,32616,{in_days(1)}"])
   tab.click("Plan")
   expect joined(tab, ".bay .mark, .bay .nudge") == "A ← 3 mm B 3 mm →"
   expect joined(tab, ".pier .joint") == "– 90 –"
@@ -147,16 +139,8 @@ test "the page says so if it can't save, or can't read what was saved" {
 test "undoing the only piers while their span is being tried goes back to the first steps" {
   tab = open_tab("/")
   tab.click("New")
-  for (screen, rows) in [
-    ("Girders", "A,32 m box,32600,{in_days(0)}"),
-    ("Piers", "P1,,0\nP2,,32.7"),
-  ] {
-    tab.click(screen)
-    tab.click("Import…")
-    tab.paste("Rows", rows)
-    tab.click("Import these")
-  }
-
+  paste(tab, "Girders", ["A,32 m box,32600,{in_days(0)}"])
+  paste(tab, "Piers", ["P1,,0", "P2,,32.7"])
   tab.click("Plan")
   tab.click("Shift 1 mm back")
   tab.click("Undo")

@@ -5,7 +5,7 @@ import ../rules/fixtures { march }
 import ../rules/records { Records }
 import ../rules/rough_lines { troubled_line, with_runs }
 import ../rules/run { Run }
-import ./helpers/actions { open_project }
+import ./helpers/actions { choose_days, choose_run, open_project }
 import ./helpers/lines { gantry_line, in_days, line_with_long_span, plain_line }
 import ./helpers/readings { joined, order_rows }
 
@@ -17,12 +17,6 @@ fn open_order(records: Records) -> BrowserTab {
   tab = open_project(records)
   tab.click("Erection order")
   tab
-}
-
-// Today is day 0, and none leaves the field blank.
-fn choose_days(tab: BrowserTab, first: Int?, last: Int?) {
-  tab.type("First day", first.map(day => "{in_days(day)}") else "")
-  tab.type("Last day", last.map(day => "{in_days(day)}") else "")
 }
 
 // Each row's number, span and girder.
@@ -85,7 +79,7 @@ test "days and a run can be chosen together, and the heading names both, on pape
   whole = order_rows(tab)
   choose_days(tab, none, 2)
   expect listed(tab) == ["1 P0–P1 G1", "2 P4–P5 G5", "3 P1–P2 G2", "4 P3–P4 G4"]
-  tab.type("Spans to show", "Right alone")
+  choose_run(tab, "Right")
   expect listed(tab) == ["2 P4–P5 G5", "4 P3–P4 G4"]
   expect download(tab).map(cells => cells[0]) == ["No.", "2", "4"]
   expect tab.downloads()[0].name == "erection-order-Right-up-to-{in_days(2)}.csv"
@@ -142,7 +136,7 @@ test "only the gantries with a waiting row on the sheet say where they stop" {
   choose_days(tab, 4, 5)
   expect tab.texts(css(".notes li")) == [left, right]
   expect download(tab)[1..].map(cells => cells[13]) == [left, right, ""]
-  tab.type("Spans to show", "Right alone")
+  choose_run(tab, "Right")
   expect tab.texts(css(".notes li")) == [right]
 }
 
@@ -292,13 +286,13 @@ test "on rough lines, every sheet is what she'd pick out of the whole order" {
   (whole, whole_file) = (order_rows(tab), download(tab))
   (holds, stops) = (tab.texts(css(".topic-hold li")), tab.texts(css(".topic-stop li")))
   waiting = whole.first_where(row => row[3] == "WAIT") else panic("these lines have a wait")
-  for run in ["", waiting[10][..]] {
-    tab.type("Spans to show", if run.is_empty() { "The whole line" } else { "{run} alone" })
+  for run in [none, some(waiting[10])] {
+    choose_run(tab, run)
     for (first, last) in [(9, 10), (11, 13), (12, 12), (14, 20)] {
       (from, to) = ("{march(first)}", "{march(last)}")
       tab.type("First day", from)
       tab.type("Last day", to)
-      rows = whole.filter(row => from <= row[1] <= to and (run.is_empty() or row[10] == run))
+      rows = whole.filter(row => from <= row[1] <= to and (run is none or row[10] == run))
       expect tab.texts(css(".order td span")) == rows.flat_map(row => row)
       expect tab.texts(css(".topic-hold li"))
         == holds.filter(note => rows.any(row => note.starts_with("{row[2]}: ")))

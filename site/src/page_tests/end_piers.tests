@@ -1,6 +1,6 @@
 // A line whose survey stops at an ordinary pier, with a seat for another type beyond it.
 import test_tabs
-import ./helpers/actions { open_project }
+import ./helpers/actions { open_project, paste }
 import ./helpers/lines { gantry_line }
 import ./helpers/readings { joined, order_rows, read_order }
 
@@ -8,12 +8,14 @@ with test_tabs
 
 const all_centred: List<Text> = ["P0–P1 G1 centred", "P1–P2 G2 centred", "P2–P3 G3 centred"]
 
+type OddSeat = far_behind | just_behind | far_ahead
+
 test "a girder that fits exactly is released, centred, whatever the seat beyond the end" {
   var records = gantry_line(days: [1, 2, 3])
-  match each(0..3) {
-    0 => records.piers[0].back_seat = 700
-    1 => records.piers[0].back_seat = 635
-    else => records.piers[3].ahead_seat = 700
+  match each(OddSeat.all) {
+    :far_behind => records.piers[0].back_seat = 700
+    :just_behind => records.piers[0].back_seat = 635
+    :far_ahead => records.piers[3].ahead_seat = 700
   }
 
   tab = open_project(records)
@@ -35,9 +37,6 @@ test "adding the next pier gets the joint checked" {
   records.piers[0].back_seat = 635
   tab = open_project(records)
   expect read_order(tab) == all_centred
-  tab.click("Piers")
-  tab.click("Import…")
-  tab.paste("Rows", "Q,,DK0+967.300")
-  tab.click("Import these")
+  paste(tab, "Piers", ["Q,,DK0+967.300"])
   expect read_order(tab).has("P0–P1 G1 10 mm back")
 }

@@ -1,7 +1,7 @@
 // What Plan and the erection order say of the spans beside a pin that's out of tolerance.
 import test_tabs { BrowserTab, css }
 import ../rules/records { Records }
-import ./helpers/actions { open_project }
+import ./helpers/actions { choose_span, open_project, unpin }
 import ./helpers/lines { in_days, plain_line }
 import ./helpers/readings { joined, read_order }
 
@@ -16,8 +16,7 @@ fn line_with_short_girder() -> Records {
 
 // Why Plan says that the span is unresolved, which has to be what the order says too.
 fn reason(tab: BrowserTab, span: Str) -> Text {
-  tab.click("Plan")
-  tab.click("Span {span}")
+  choose_span(tab, span)
   said = joined(tab, ".verdict .trouble, .verdict .remedy")
   tab.click("Erection order")
   expect tab.texts(css(".notes li")).has("{span}: {said}")
@@ -35,9 +34,7 @@ test "Plan has the spans unresolved that the order holds, and names the pin that
   expect reason(tab, "P0–P1")
     == "G1 leaves a joint at P1 that no girder in tolerance could close. It's beside the held pin on P1–P2. Change or remove the pin on P1–P2."
 
-  tab.click("Plan")
-  tab.click("Span P1–P2")
-  tab.click("Unpin")
+  unpin(tab, "P1–P2")
   expect joined(tab, ".summary").ends_with("leaves none unresolved.")
   expect read_order(tab) == ["P0–P1 G1 5 mm ahead", "P1–P2 G2 15 mm back", "P2–P3 G3 5 mm back"]
 }
@@ -60,9 +57,7 @@ test "a length to cast says that it counts on a held pin, until that's taken off
   expect reason(tab, "P0–P1")
     == "G1 hasn't been measured. It's beside the held pin on P1–P2. It needs a 32 m box of 32,595 to 32,630 mm, ready by {in_days(1)}. That length counts on the pin on P1–P2."
 
-  tab.click("Plan")
-  tab.click("Span P1–P2")
-  tab.click("Unpin")
+  unpin(tab, "P1–P2")
   expect reason(tab, "P0–P1")
     == "G1 hasn't been measured. It needs a 32 m box of 32,570 to 32,630 mm, ready by {in_days(1)}."
 }
@@ -79,8 +74,7 @@ test "a trial says which spans pinning it would hold" {
   tab.click("Pin")
   expect read_order(tab)[..2] == ["P0–P1 HOLD", "P1–P2 HOLD"]
 
-  tab.click("Plan")
-  tab.click("Span P0–P1")
+  choose_span(tab, "P0–P1")
   expect joined(tab, ".inspector .outcome") == "G1, centred, is on hold."
   tab.type("Shift", "4")
   expect joined(tab, ".inspector .outcome") == "G1, 4 mm ahead, would be on hold."

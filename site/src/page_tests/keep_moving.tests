@@ -2,7 +2,7 @@
 import test_tabs
 import ../rules/records { Records }
 import ../rules/run { Run }
-import ./helpers/actions { open_project }
+import ./helpers/actions { open_project, pin, redate }
 import ./helpers/lines { add_girder, gantry_line, in_days }
 import ./helpers/readings { joined, read_order }
 
@@ -67,9 +67,7 @@ test "an earlier span in no run gets a spare, but not a girder that has come for
   ]
   tab = open_project(records)
   expect read_order(tab) == order
-  tab.click("Plan")
-  tab.click("Span P1–P2")
-  tab.click("Pin")
+  pin(tab, "P1–P2")
   expect read_order(tab) == order
 }
 
@@ -80,14 +78,9 @@ test "a spare that a gantry had goes to a span in no run, once that's due first"
   add_girder(edit records, "S1", 32_600)
   tab = open_project(records)
   expect read_order(tab) == ["P1–P2 S1 centred", "P2–P3 G3 centred", "P0–P1 HOLD"]
-  tab.click("Plan")
-  tab.click("Span P2–P3")
-  tab.click("Pin")
+  pin(tab, "P2–P3")
   tab.click("Unpin")
-  tab.click("Span P0–P1")
-  tab.click("Edit span")
-  tab.type("Erection date", "{in_days(1)}")
-  tab.click("Save")
+  redate(tab, "P0–P1", 1)
   expect read_order(tab) == ["P0–P1 S1 centred", "P1–P2 G3 centred", "P2–P3 HOLD"]
 }
 

@@ -1,7 +1,9 @@
 // Adding a girder, or pinning a suggestion as it stands, never takes back a release.
 import test_tabs { BrowserTab }
 import ../rules/records { Length, Records }
-import ./helpers/actions { edit_row, enter_girder, open_project, paste }
+import ./helpers/actions {
+  choose_span, edit_row, enter_girder, open_project, paste, pin, record_as_planned,
+}
 import ./helpers/lines { add_girder, gantry_line, in_days, plain_line }
 import ./helpers/readings { changed, joined, notice, read_order }
 
@@ -11,12 +13,6 @@ fn expect_lasting_order(tab: BrowserTab, order: [Text]) {
   expect read_order(tab) == order
   tab.reload()
   expect read_order(tab) == order
-}
-
-fn pin(tab: BrowserTab, span: Str) {
-  tab.click("Plan")
-  tab.click("Span {span}")
-  tab.click("Pin")
 }
 
 fn girders_in(order: [Text]) -> Text { order.map(row => "{row.words().list()[1]}").join(" ") }
@@ -51,11 +47,7 @@ const one_hold: List<Text> = [
 test "a new girder for one hold doesn't send a released span's girder to another" {
   tab = open_project(line_with_two_holds())
   erected = each(1, 0)
-  if erected == 1 {
-    tab.click("Span P0–P1")
-    tab.click("Record as erected…")
-    tab.click("Record for good")
-  }
+  if erected == 1 { record_as_planned(tab, "P0–P1") }
 
   expect read_order(tab).last() == "P3–P4 G4 centred"
   enter_girder(tab, "N1", 32_600, ready: 2)
@@ -122,8 +114,7 @@ test "the releases outlast an import, a trial, a corrected name, Undo and Redo" 
   tab.click("Redo")
   expect read_order(tab) == one_hold
 
-  tab.click("Plan")
-  tab.click("Span P2–P3")
+  choose_span(tab, "P2–P3")
   tab.click("Shift 1 mm ahead")
   tab.click("Shift 1 mm back")
   expect joined(tab, ".consequences").ends_with("No other span's plan would change.")

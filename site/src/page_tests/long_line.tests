@@ -3,7 +3,7 @@ import random
 import test_tabs { BrowserTab, css, open_tab, wait }
 import ../notation
 import ../rules/run { Run }
-import ./helpers/actions { enter_girder, open_project, paste }
+import ./helpers/actions { enter_girder, open_project, paste, record_as_planned }
 import ./helpers/lines { gantry_line, in_days }
 import ./helpers/readings { changed, joined, notice, order_rows }
 
@@ -77,9 +77,7 @@ test "one bad girder brings the other 599 of its run forward, in either directio
   records.runs = [Run { name: "Long", first, last, per_day: 10 }]
   records.girders[bad].length = 32_550
   tab = open_project(records)
-  tab.click("Span {start}")
-  tab.click("Record as erected…")
-  tab.click("Record for good")
+  record_as_planned(tab, "{start}")
   expect tab.count(css("[data-kind=warning]")) == 0
   tab.click("Erection order")
   expect joined(tab, ".tally") == "598 to erect, 1 on hold, 1 already erected"

@@ -5,7 +5,7 @@ import ../rules/planner { suggest }
 import ../rules/project { Project }
 import ../rules/records { Records }
 import ../rules/rough_lines { troubled_line }
-import ./helpers/actions { open_project }
+import ./helpers/actions { finish_recording, open_project, paste, preview_import, start_recording }
 import ./helpers/lines { gantry_line, in_days, line_with_long_span, plain_line }
 import ./helpers/readings { changed, joined, notice, order_rows, read_order }
 
@@ -14,10 +14,31 @@ with test_tabs
 // The tests' clock starts before any span of a troubled line is due.
 fn wait_until_due() { wait(24h * 30) }
 
-fn paste_erection(tab: BrowserTab, span: Size, mark: Str, shift: Int) {
-  tab.click("Spans")
-  tab.click("Import…")
-  tab.paste("Rows", "From pier,Erected girder,Erected shift\nP{span},{mark},{shift}")
+fn preview_erection(tab: BrowserTab, span: Size, mark: Str, shift: Int) {
+  preview_import(tab, "Spans", ["From pier,Erected girder,Erected shift", "P{span},{mark},{shift}"])
+}
+
+type Way = dialog | pasted
+
+// Returns what the page warned of first, apart from its being for good.
+fn record(tab: BrowserTab, way: Way, span: Size, mark: Str, shift: Int) -> ignorable Text {
+  if way is :pasted {
+    preview_erection(tab, span, mark, shift)
+    warning = joined(tab, "dialog .warning").cut_text("can't be undone.").1?.trim() else ""
+    tab.click("Import these")
+    return warning
+  }
+
+  start_recording(tab, "P{span}–P{span + 1}")
+  tab.type("Girder erected", mark)
+  tab.type("Shift as built, mm", "{shift}")
+  warning = joined(tab, "dialog .warning")
+  finish_recording(tab)
+  warning
+}
+
+fn record_centred(tab: BrowserTab, way: Way, span: Size, mark: Str) {
+  record(tab, way, span, mark, 0)
 }
 
 test "importing an erection that went just as ordered puts no other span on hold" {
@@ -26,15 +47,14 @@ test "importing an erection that went just as ordered puts no other span on hold
   plan = suggest(Project(records))
   placement = plan.layout[10] else panic("that span has a girder")
   tab = open_project(records)
-  paste_erection(tab, 10, placement.girder.mark, fit.shift_of(records, 10, placement))
-  tab.click("Import these")
+  record(tab, :pasted, 10, placement.girder.mark, fit.shift_of(records, 10, placement))
   tab.click("Plan")
   expect tab.count(css(".bay.vacant")) == plan.layout.count(placed => placed is none)
 }
 
 test "an import warns before it records a girder out of tolerance" {
   tab = open_tab("/")
-  paste_erection(tab, 3, "G104", -3)
+  preview_erection(tab, 3, "G104", -3)
   expect joined(tab, "dialog .warning")
     .ends_with("Out of tolerance: G104 leaves a joint of 84 mm at P3, under the limit of 90.")
 }
@@ -52,43 +72,17 @@ test "the dialog and an import give the same warning, and save the same project"
   (mark, shift) = (plan.layout[span]?.girder.mark else "", seed - 5)
 
   typed = open_project(records, browser: "typed")
-  typed.click("Span {records.span_name(span)}")
-  typed.click("Record as erected…")
+  start_recording(typed, records.span_name(span))
   typed.type("Shift as built, mm", "{shift}")
   pasted = open_project(records, browser: "pasted")
-  paste_erection(pasted, span, mark, shift)
+  preview_erection(pasted, span, mark, shift)
   expect joined(pasted, "dialog .warning").cut_text("can't be undone.").1?.trim()
     == joined(typed, "dialog .warning")
 
-  typed.click("Record for good")
+  finish_recording(typed)
   pasted.click("Import these")
   expect typed.count(css(".bay.tone-erected")) == records.erected_count() + 1
   expect pasted.stored(:unsent, "project") == typed.stored(:unsent, "project")
-}
-
-type Way = dialog | pasted
-
-fn record_centred(tab: BrowserTab, way: Way, span: Size, mark: Str) {
-  _ = record(tab, way, span, mark, 0)
-}
-
-// Returns what the page warned of first, apart from its being for good.
-fn record(tab: BrowserTab, way: Way, span: Size, mark: Str, shift: Int) -> Text {
-  if way is :pasted {
-    paste_erection(tab, span, mark, shift)
-    warning = joined(tab, "dialog .warning").cut_text("can't be undone.").1?.trim() else ""
-    tab.click("Import these")
-    return warning
-  }
-
-  tab.click("Plan")
-  tab.click("Span P{span}–P{span + 1}")
-  tab.click("Record as erected…")
-  tab.type("Girder erected", mark)
-  tab.type("Shift as built, mm", "{shift}")
-  warning = joined(tab, "dialog .warning")
-  tab.click("Record for good")
-  warning
 }
 
 // G1 fits nowhere. Once two girders are up, G4 could serve either of the spans that are left.
@@ -117,10 +111,7 @@ test "the next span still keeps its girder when the yard enters another that's n
   tab = open_project(line_short_of_a_girder())
   record_centred(tab, :dialog, 0, "G2")
   record_centred(tab, :dialog, 1, "G3")
-  tab.click("Girders")
-  tab.click("Import…")
-  tab.paste("Rows", "S1,24 m box,24600,{in_days(0)}")
-  tab.click("Import these")
+  paste(tab, "Girders", ["S1,24 m box,24600,{in_days(0)}"])
   expect read_order(tab) == ["P2–P3 G4 centred", "P3–P4 HOLD"]
 }
 
@@ -137,8 +128,7 @@ test "a recording names a span that it holds, or that has to shift" {
   is_pinned = each(true, false)
   if is_pinned { records.spans[1].decision = :pinned("G2", 0) }
   tab = open_project(records)
-  paste_erection(tab, 0, "G1", -11)
-  tab.click("Import these")
+  record(tab, :pasted, 0, "G1", -11)
   if is_pinned {
     expect notice(tab).starts_with("The girder, shift, hold or wait changed for P1–P2.")
   } else {
@@ -162,7 +152,7 @@ test "a recording names the one span whose ordered shift changed, in a run or no
   var records = gantry_line(days: last_five_days)
   if each(true, false) { records.runs = [] }
   tab = open_project(records)
-  _ = record(tab, each(Way.dialog, Way.pasted), 0, "G1", 15)
+  record(tab, each(Way.dialog, Way.pasted), 0, "G1", 15)
   expect notice(tab) == changed("P1–P2")
   expect read_order(tab)[0] == "P1–P2 G2 5 mm ahead" and order_rows(tab)[0][8] == "90 / 95"
 }
@@ -175,7 +165,7 @@ test "a recording names the spans whose wait it ends" {
 
 test "a waiting span has no ordered shift, so it isn't named for a new one" {
   tab = open_project(line_with_long_span(days: last_five_days))
-  _ = record(tab, :dialog, 3, "G4", 15)
+  record(tab, :dialog, 3, "G4", 15)
   tab.click("Span P4–P5")
   expect joined(tab, ".inspector .outcome") == "Shift G5 5 mm ahead." and notice(tab) == ""
 }

@@ -1,7 +1,7 @@
 // Which span gets a spare that could serve either of two.
-import test_tabs { BrowserTab }
+import test_tabs
 import ../rules/records { Records }
-import ./helpers/actions { open_project }
+import ./helpers/actions { open_project, pin, redate }
 import ./helpers/lines { add_girder, in_days, plain_line }
 import ./helpers/readings { joined, read_order }
 
@@ -15,14 +15,6 @@ fn line_with_one_spare(days: [Int]) -> Records {
   records
 }
 
-fn move_first_span(tab: BrowserTab, days: Int) {
-  tab.click("Plan")
-  tab.click("Span P0–P1")
-  tab.click("Edit span")
-  tab.type("Erection date", "{in_days(days)}")
-  tab.click("Save")
-}
-
 test "the only spare goes to tomorrow's span, on a line that's erected backward" {
   tab = open_project(line_with_one_spare([21, 10, 1]))
   expect read_order(tab) == ["P2–P3 S1 centred", "P1–P2 G2 centred", "P0–P1 HOLD"]
@@ -33,10 +25,8 @@ test "on one date the spare goes to the lower chainage, and it follows the dates
   tab = open_project(line_with_one_spare([1, 1, 1]))
   expect read_order(tab) == ["P0–P1 S1 centred", "P1–P2 G2 centred", "P2–P3 HOLD"]
   is_spare_pinned = each(false, true)
-  tab.click("Plan")
-  tab.click(if is_spare_pinned { "Span P0–P1" } else { "Span P1–P2" })
-  tab.click("Pin")
-  move_first_span(tab, 21)
+  pin(tab, if is_spare_pinned { "P0–P1" } else { "P1–P2" })
+  redate(tab, "P0–P1", 21)
   expect read_order(tab)
     == if is_spare_pinned {
       ["P1–P2 G2 centred", "P2–P3 HOLD", "P0–P1 S1 centred"]

@@ -6,7 +6,10 @@ import ../rules/records { Records }
 import ../rules/fixtures { march }
 import ../rules/rough_lines { undecided_line, with_runs }
 import ../words
-import ./helpers/actions { edit_row, enter_girder, open_project, paste }
+import ./helpers/actions {
+  choose_span, edit_row, enter_girder, open_file, open_project, paste, record_as_planned,
+  remove_row,
+}
 import ./helpers/lines { gantry_line, plain_line }
 import ./helpers/readings { changed, notice, read_order }
 
@@ -35,9 +38,7 @@ test "a girder that fits nowhere changes no released row without a word" {
   for at, error in [15, -20, -10, 0, -20] { records.piers[at].chainage += error }
   for at, error in [-5, 15, 30, -30] { records.girders["G{at + 1}"].length += error }
   tab = open_project(records)
-  tab.click("Span P0–P1")
-  tab.click("Record as erected…")
-  tab.click("Record for good")
+  record_as_planned(tab, "P0–P1")
   before = read_order(tab)
   expect before.map(row => "{row.words().list()[1]}") == ["G3", "G2", "G1"]
 
@@ -80,8 +81,7 @@ test "a span is known by its piers when others come and go, and is named if it g
   edit_row(tab, "Piers", "P1", "Pier", "P1A")
   expect notice(tab) == ""
 
-  tab.click("Edit P3")
-  tab.click("Remove")
+  remove_row(tab, "Piers", "P3")
   expect take_notice(tab).contains(changed("P2–P3"))
 
   // That freed G3 for the new span, which has to give it back.
@@ -103,10 +103,7 @@ test "a trial, New, Open and Sample give no notice" {
   expect notice(tab) == ""
   button = each("New", "Open", "Sample")
   if button == "Open" {
-    other = json.encode(plain_line([32_600], [1, 2, 3]))
-    tab.add_file("line.json", "application/json", other.bytes)
-    tab.type("Open", "line.json")
-    wait(1s)
+    open_file(tab, json.encode(plain_line([32_600], [1, 2, 3])))
   } else {
     tab.click(button)
   }
@@ -134,8 +131,7 @@ fn make(tab: BrowserTab, change: Change, at: Int, amount: Int) {
       click_if_enabled(tab, "Apply")
     }
     :pin => {
-      tab.click("Plan")
-      tab.click("Span P{at}–P{at + 1}")
+      choose_span(tab, "P{at}–P{at + 1}")
       for button in ["Unpin", "Shift 1 mm ahead", "Pin"] {
         if notice(tab) == "" { click_if_enabled(tab, button) }
       }

@@ -2,7 +2,7 @@
 import csv
 import test_tabs { css, role }
 import ../rules/run { Run }
-import ./helpers/actions { open_project }
+import ./helpers/actions { open_project, pin }
 import ./helpers/lines { add_girder, gantry_line, in_days, line_with_long_span }
 import ./helpers/readings { joined, order_rows, read_order }
 
@@ -53,8 +53,7 @@ test "Plan marks and counts waiting spans apart from unresolved ones, and they c
   expect joined(tab, ".bay .mark") == "G1 G2 G4 G5"
   expect joined(tab, ".summary").ends_with("leaves 1 unresolved and 2 waiting.")
   expect joined(tab, ".stops li") == "East stops at P2–P3, which is unresolved."
-  tab.click("Span P4–P5")
-  tab.click("Pin")
+  pin(tab, "P4–P5")
   expect joined(tab, ".inspector .tag, .verdict")
     == "Waiting G5 is pinned, centred. East stops at P2–P3, which is unresolved."
   expect joined(tab, ".bay .basis") == "Fits Pinned"

@@ -79,6 +79,14 @@ test "erecting as ordered makes no released span wait, and keeps the gantries mo
   expect_steady_order(with_runs(badly_pinned_line(seed, count), seed), seed)
 }
 
+type Move = pin_all | pin_one | erect | add_girder
+
+// Each is listed as often as it should come up in ten turns.
+const moves: List<Move> = [
+  :pin_all, :pin_one, :pin_one, :pin_one, :pin_one, :erect, :add_girder, :add_girder, :add_girder,
+  :add_girder,
+]
+
 // Adds girders, pins suggestions and erects as ordered, at random, and holds each order to the one
 // before. A corrected name in between has to change nothing.
 fn expect_releases_kept(records: Records, seed: u64) {
@@ -86,19 +94,19 @@ fn expect_releases_kept(records: Records, seed: u64) {
   for turn in 0..10 {
     at = rng.below(records.spans.size)
     span = copy plan.records.spans[at]
-    next = match rng.below(10) {
-      0 => after(plan, it => pin_suggestions(edit it, plan))
-      1..=4 => {
+    next = match moves[rng.below(moves.size)] {
+      :pin_all => after(plan, it => pin_suggestions(edit it, plan))
+      :pin_one => {
         placement = plan.layout[at] else continue
         if span.decision is :erected(_, _) { continue }
         shift = Shift(fit.shift_of(records, at, placement))
         after(plan, it => pin(edit it, plan, at, placement.girder.mark, shift))
       }
-      5 => {
+      :erect => {
         if span.decision is :erected(_, _) or order.as_ordered(plan)[at] is none { continue }
         after_erecting(plan, at)
       }
-      else => {
+      :add_girder => {
         cast = Girder {
           mark: if plan.records.girders.has("G{at}") { "N{turn}" } else { "G{at}" },
           kind: span.kind,
@@ -159,22 +167,26 @@ test "a gantry that an erection lets go on takes a waiting girder, and no releas
     == ["G0", "G1", "G3", none, none, "S"]
 }
 
+type RunChange = rename | change_pace | shorten | remove | redate_pinned_span
+
 test "a change to a run's piers or dates takes the crew off plan, and its name or pace doesn't" {
   var records = line([0, 0, 0])
   records.runs = [Run { name: "East", first: 0, last: 3, per_day: 1 }]
   records.spans[2].decision = :pinned("G2", 0)
   plan = after_erecting(suggest(Project(records)), 0)
-  change = each(0..5)
+  change = each(RunChange.all)
   next = after(plan, it => match change {
-    0 => it.runs[0].name = "Renamed"
-    1 => it.runs[0].per_day = 10
-    2 => it.runs[0].last = 2
-    3 => it.runs = []
-    else => it.spans[2].date = march(20)
+    :rename => it.runs[0].name = "Renamed"
+    :change_pace => it.runs[0].per_day = 10
+    :shorten => it.runs[0].last = 2
+    :remove => it.runs = []
+    :redate_pinned_span => it.spans[2].date = march(20)
   })
 
-  expect next.records.is_on_plan == (change < 2)
+  expect next.records.is_on_plan == (change is :rename | :change_pace)
 }
+
+type Harmless = rename_project | rename_pier | rename_girder | rename_kind | pin_as_planned
 
 test "a plan that the crew is working to outlasts a corrected name, and pins that agree with it" {
   plan = after_erecting(suggest(Project(troubled_line(99, 8))), 0)
@@ -182,16 +194,18 @@ test "a plan that the crew is working to outlasts a corrected name, and pins tha
   // Left to itself, the search would now change this plan for one with fewer swaps.
   expect suggest(Project(Records { ..plan.records, is_on_plan: false })).layout != plan.layout
 
-  (change, span) = (each(0..5), each(1..8))
+  (change, span) = (each(Harmless.all), each(1..8))
   placement = plan.layout[span] else return
   if plan.records.spans[span].decision is not :open { return }
   (mark, kind) = (placement.girder.mark, placement.girder.kind)
   next = after(plan, records => match change {
-    0 => records.title = "Renamed"
-    1 => records.piers[span].name = "NEW"
-    2 => edits.put_girder(edit records, mark, Girder { ..placement.girder, mark: "NEW" })
-    3 => edits.put_kind(edit records, kind.name, Kind { ..kind, name: "New" })
-    else => pin(edit records, plan, span, mark, Shift(fit.shift_of(records, span, placement)))
+    :rename_project => records.title = "Renamed"
+    :rename_pier => records.piers[span].name = "NEW"
+    :rename_girder =>
+      edits.put_girder(edit records, mark, Girder { ..placement.girder, mark: "NEW" })
+    :rename_kind => edits.put_kind(edit records, kind.name, Kind { ..kind, name: "New" })
+    :pin_as_planned =>
+      pin(edit records, plan, span, mark, Shift(fit.shift_of(records, span, placement)))
   })
 
   expect next.layout.map(it => (it?.start, it?.girder.length))

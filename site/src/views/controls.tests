@@ -41,14 +41,16 @@ test "a pin is saved, and can be taken off, undone and redone" {
   expect outcome(tab) == "G104 is pinned, 6 mm ahead."
 }
 
+type WayOut = cancel | escape | next_span | reload
+
 test "a trial is dropped by Cancel, by Escape, by another span and by a reload" {
   tab = open_tab("/")
   tab.type("Shift", "6")
-  match each(0..4) {
-    0 => tab.click("Cancel")
-    1 => tab.press("escape")
-    2 => tab.click("Next span")
-    else => tab.reload()
+  match each(WayOut.all) {
+    :cancel => tab.click("Cancel")
+    :escape => tab.press("escape")
+    :next_span => tab.click("Next span")
+    :reload => tab.reload()
   }
 
   tab.click("Span P3–P4")

@@ -1,5 +1,5 @@
 import test_tabs { BrowserTab, css, role }
-import ../page_tests/helpers/actions { open_project }
+import ../page_tests/helpers/actions { open_project, start_delay }
 import ../page_tests/helpers/lines { gantry_line, in_days }
 import ../page_tests/helpers/readings { joined, order_rows, read_order }
 import ../rules/run { DailyNumber }
@@ -10,12 +10,6 @@ const as_intended: List<Text> = [
   "P0–P1 G1 centred", "P1–P2 G2 centred", "P2–P3 G3 centred", "P3–P4 G4 centred",
   "P4–P5 G5 centred",
 ]
-
-fn start_delay(tab: BrowserTab, span: Str) {
-  tab.click("Plan")
-  tab.click("Span {span}")
-  tab.click("Delay…")
-}
 
 fn is_due_in(tab: BrowserTab, days: [Int]) -> Bool {
   tab.click("Erection order")

@@ -1,4 +1,5 @@
 import test_tabs { css, open_tab, role, wait }
+import ../page_tests/helpers/actions { finish_recording, record_as_planned }
 import ../page_tests/helpers/lines { in_days }
 import ../page_tests/helpers/readings { joined }
 
@@ -11,7 +12,7 @@ test "an erected girder has no controls, can't be undone, and isn't offered else
   expect tab.value("Girder erected") == "G104" and tab.value("Shift as built, mm") == "3"
   tab.type("Erected on", "{in_days(-1)}")
   tab.type("Shift as built, mm", "5")
-  tab.click("Record for good")
+  finish_recording(tab)
   expect joined(tab, ".inspector .outcome") == "G104 was erected on {in_days(-1)}, 5 mm ahead."
   expect tab.count(css(".inspector select, .inspector input, .inspector footer button")) == 0
   expect tab.is_disabled("Undo")
@@ -26,7 +27,7 @@ test "a girder that went up out of tolerance is recorded as it is, after a warni
   tab.type("Shift as built, mm", "-1")
   fault = "G104 leaves a joint of 86 mm at P3, under the limit of 90."
   expect joined(tab, "dialog .warning") == "Out of tolerance: {fault}"
-  tab.click("Record for good")
+  finish_recording(tab)
   expect joined(tab, ".inspector .trouble") == fault
 }
 
@@ -34,14 +35,14 @@ test "a record is refused for a day to come, a girder that wasn't ready, or a ba
   tab = open_tab("/")
   tab.click("Record as erected…")
   tab.type("Erected on", "{in_days(1)}")
-  tab.click("Record for good")
+  finish_recording(tab)
   expect tab.has_text(role(:alert), "{in_days(1)} hasn't come yet.")
   tab.type("Erected on", "{in_days(0)}")
   tab.type("Girder erected", "G110")
-  tab.click("Record for good")
+  finish_recording(tab)
   expect tab.has_text(role(:alert), "G110 isn't ready until {in_days(8)}")
   tab.type("Shift as built, mm", "2.5")
-  tab.click("Record for good")
+  finish_recording(tab)
   expect tab.has_text(role(:alert), "The shift has to be whole millimetres")
   tab.click("Cancel")
   expect tab.count(css(".bay.tone-erected")) == 3
@@ -51,8 +52,7 @@ test "two tabs can't both record one span" {
   (here, there) = (open_tab("/"), open_tab("/"))
   here.click("Record as erected…")
   here.type("Girder erected", "G105")
-  there.click("Record as erected…")
-  there.click("Record for good")
+  record_as_planned(there, "P3–P4")
   wait(1s)
   expect here.count(css("dialog")) == 0
   expect joined(here, ".bay.tone-erected .mark") == "G101 G102 G103 G104"
@@ -60,9 +60,7 @@ test "two tabs can't both record one span" {
 
 test "a span that goes up early is dated today, and its swap has no arrow any more" {
   tab = open_tab("/")
-  tab.click("Span P5–P6")
-  tab.click("Record as erected…")
-  tab.click("Record for good")
+  record_as_planned(tab, "P5–P6")
   expect joined(tab, ".inspector .outcome") == "G109 was erected on {in_days(0)}, centred."
   expect tab.count(css(".move")) == 3 and tab.count(css(".move[data-to='5']")) == 0
 }
@@ -73,6 +71,6 @@ test "what's saved is the position for the shift that was typed" {
   tab = open_tab("/")
   tab.click("Record as erected…")
   tab.type("Shift as built, mm", typed)
-  tab.click("Record for good")
+  finish_recording(tab)
   expect (tab.stored(:unsent, "project") else "").contains("\{\"erected\":[\"G104\",{start}]}")
 }

@@ -1,4 +1,5 @@
 import test_tabs { BrowserTab, css, open_tab, role, wait }
+import ../page_tests/helpers/actions { paste, preview_import }
 import ../page_tests/helpers/lines { in_days }
 import ../page_tests/helpers/readings { joined, table_row }
 
@@ -62,9 +63,7 @@ test "an exported file imports unchanged, and one that isn't UTF-8 is refused" {
 test "an import warns of the pins that it would cost" {
   tab = open_tab("/")
   tab.click("Pin")
-  tab.click("Girders")
-  tab.click("Import…")
-  tab.paste("Rows", "Mark,Ready date\nG104,{in_days(1)}")
+  preview_import(tab, "Girders", ["Mark,Ready date", "G104,{in_days(1)}"])
   expect joined(tab, "dialog .warning") == "This unpins P3–P4."
 }
 
@@ -83,16 +82,13 @@ test "an import warns that a misspelled pier would split a span" {
 
 test "a mark that a spreadsheet would turn into a number or a date is downloaded as text" {
   mark = each("007", "3-4", "12E3")
-  tab = open_import("Girders")
-  tab.paste("Rows", "{mark},24 m box,24604,{in_days(0)}")
-  tab.click("Import these")
+  tab = open_tab("/")
+  paste(tab, "Girders", ["{mark},24 m box,24604,{in_days(0)}"])
   tab.click("Export")
   tab.click("Erection order")
   tab.click("Download CSV")
   expect tab.downloads().map(file => file.text().contains("'{mark}")) == [true, true]
 
-  tab.click("Girders")
-  tab.click("Import…")
-  tab.paste("Rows", tab.downloads()[0].text())
+  preview_import(tab, "Girders", [tab.downloads()[0].text()])
   expect joined(tab, ".preview") == "0 new, 0 changed, 16 unchanged."
 }

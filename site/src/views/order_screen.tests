@@ -1,6 +1,6 @@
 import csv
 import test_tabs { BrowserTab, css, open_tab }
-import ../page_tests/helpers/actions { open_project, open_sample_without_run }
+import ../page_tests/helpers/actions { choose_run, open_project, open_sample_without_run }
 import ../page_tests/helpers/lines { gantry_line, in_days }
 import ../page_tests/helpers/readings { joined, order_rows }
 import ../rules/run { Run }
@@ -98,7 +98,7 @@ test "one run's rows can be shown, printed and downloaded alone, with the same f
   whole = order_rows(tab)
   expect whole.map(cells => cells[10]) == ["West", "West", "West", "West", ""]
   tab.click("Download CSV")
-  tab.type("Spans to show", "West alone")
+  choose_run(tab, "West")
   expect order_rows(tab) == whole[..4] and (whole[0][2], whole[0][8]) == ("P3–P4", "100 / 100")
   tab.click("Download CSV")
   sheets = tab.downloads().map(file => csv.rows(file.text(), ','))
@@ -126,11 +126,11 @@ test "one run's notes and tally are its own, in the download too" {
   notes = tab.texts(css(".notes li"))
   expect notes.size == 5
 
-  tab.type("Spans to show", "East alone")
+  choose_run(tab, "East")
   expect tab.texts(css(".notes li")) == [notes[0], "East stops at P0–P1, which is unresolved."]
   expect joined(tab, ".tally") == "0 to erect, 1 on hold, 1 waiting, 0 already erected"
 
-  tab.type("Spans to show", "West alone")
+  choose_run(tab, "West")
   expect tab.texts(css(".notes li")) == [notes[1], notes[3], notes[4]]
   expect joined(tab, ".tally") == "0 to erect, 1 on hold, 1 waiting, 1 already erected"
   tab.click("Download CSV")

@@ -1,5 +1,5 @@
 import test_tabs { BrowserTab, css, open_tab, role }
-import ../page_tests/helpers/actions { open_sample_without_run }
+import ../page_tests/helpers/actions { choose_span, edit_row, open_sample_without_run, remove_row }
 import ../page_tests/helpers/lines { in_days }
 import ../page_tests/helpers/readings { joined, table_row }
 
@@ -53,23 +53,22 @@ test "a half-filled form says what's missing, and keeps nothing once it's closed
 test "a girder that's running late loses its pin, and the page says so" {
   tab = open_tab("/")
   tab.click("Pin")
-  tab.click("Girders")
-  tab.click("Edit G104")
-  tab.type("Ready date", "{in_days(1)}")
-  tab.click("Save")
+  edit_row(tab, "Girders", "G104", "Ready date", "{in_days(1)}")
   expect tab.is_visible("Unpinned P3–P4, as the girder can no longer go there.")
   expect not table_row(tab, "G104").contains("P3–P4")
   tab.click("Undo")
   expect table_row(tab, "G104").ends_with("|Pinned|P3–P4|")
 }
 
+type Change = measure | rename | remove
+
 test "an erected girder can't be measured again, renamed or removed" {
   tab = open_screen("Girders")
   tab.click("Edit G102")
-  match each(0..3) {
-    0 => tab.type("Length", "32600")
-    1 => tab.type("Mark", "G999")
-    else => tab.click("Remove")
+  match each(Change.all) {
+    :measure => tab.type("Length", "32600")
+    :rename => tab.type("Mark", "G999")
+    :remove => tab.click("Remove")
   }
 
   if tab.count(role(:alert)) == 0 { tab.click("Save") }
@@ -78,12 +77,8 @@ test "an erected girder can't be measured again, renamed or removed" {
 
 test "a new survey of a pier leaves the erected girders where they stand" {
   tab = open_sample_without_run()
-  tab.click("Piers")
-  tab.click("Edit P2")
-  tab.type("Chainage", "DK128+515.669")
-  tab.click("Save")
-  tab.click("Plan")
-  tab.click("Span P2–P3")
+  edit_row(tab, "Piers", "P2", "Chainage", "DK128+515.669")
+  choose_span(tab, "P2–P3")
   expect tab.texts(css(".gauge .reading")) == ["104 mm", "−20 mm out", "+5 mm", "90 mm"]
   tab.click("Erection order")
   expect tab.texts(css(".notes h3"))
@@ -95,9 +90,7 @@ test "a new survey of a pier leaves the erected girders where they stand" {
 test "removing the selected span's pier leaves the plan with a span to show" {
   tab = open_sample_without_run()
   tab.click("Span P13–A14")
-  tab.click("Piers")
-  tab.click("Edit A14")
-  tab.click("Remove")
+  remove_row(tab, "Piers", "A14")
   tab.click("Plan")
   expect joined(tab, "#inspector-title") == "P3–P4"
   tab.click("Undo")

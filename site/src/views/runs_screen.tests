@@ -1,5 +1,5 @@
 import test_tabs { BrowserTab, css, role }
-import ../page_tests/helpers/actions { open_project }
+import ../page_tests/helpers/actions { open_project, remove_row }
 import ../page_tests/helpers/lines { gantry_line }
 import ../page_tests/helpers/readings { joined, table_row }
 import ../rules/records { Records }
@@ -65,9 +65,7 @@ test "a run can be changed and removed, and each can be undone" {
 
 test "a run's end pier can't be removed, and the run follows it when it's renamed" {
   tab = open_with_west()
-  tab.click("Piers")
-  tab.click("Edit P4")
-  tab.click("Remove")
+  remove_row(tab, "Piers", "P4")
   expect tab.has_text(role(:alert), "West starts at P4. Change or remove that run first.")
   tab.type(css("#field-pier"), "P4A")
   tab.click("Save")

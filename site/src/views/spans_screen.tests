@@ -1,5 +1,5 @@
 import test_tabs { css, open_tab, role }
-import ../page_tests/helpers/actions { open_sample_without_run }
+import ../page_tests/helpers/actions { edit_row, open_sample_without_run, redate }
 import ../page_tests/helpers/lines { in_days }
 import ../page_tests/helpers/readings { joined, table_row }
 
@@ -20,10 +20,7 @@ test "each span's check is beside its plan, and leads to its close-up" {
 
 test "waiting for the late girder, as the remedy says, resolves the span and puts it last" {
   tab = open_sample_without_run()
-  tab.click("Span P12–P13")
-  tab.click("Edit span")
-  tab.type("Erection date", "{in_days(16)}")
-  tab.click("Save")
+  redate(tab, "P12–P13", 16)
   expect joined(tab, ".inspector .outcome") == "Use the spare G115, centred."
   tab.click("Erection order")
   expect joined(tab, ".order .girder").ends_with("G110 G114 G115") and tab.count(css(".notes")) == 0
@@ -31,9 +28,6 @@ test "waiting for the late girder, as the remedy says, resolves the span and put
 
 test "an erected span's date can't be changed" {
   tab = open_tab("/")
-  tab.click("Spans")
-  tab.click("Edit P1–P2")
-  tab.type("Erection date", "{in_days(-1)}")
-  tab.click("Save")
+  edit_row(tab, "Spans", "P1–P2", "Erection date", "{in_days(-1)}")
   expect tab.has_text(role(:alert), "G102 is erected on P1–P2, and that can't be changed.")
 }

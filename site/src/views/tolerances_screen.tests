@@ -1,5 +1,6 @@
 import test_tabs { css, open_tab, role }
 import ../desk { Screen }
+import ../page_tests/helpers/actions { edit_row, remove_row }
 import ../page_tests/helpers/readings { joined, table_row }
 
 with test_tabs
@@ -31,9 +32,7 @@ test "limits that cross are refused" {
 
 test "a type can be renamed everywhere, but not removed while it's in use" {
   tab = open_tab("/")
-  tab.click("Tolerances")
-  tab.click("Edit 24 m box")
-  tab.click("Remove")
+  remove_row(tab, "Tolerances", "24 m box")
   expect tab.has_text(role(:alert), "24 m box is still the type of some spans or girders.")
   tab.type("Name", "24米箱梁")
   tab.click("Save")
@@ -44,10 +43,7 @@ test "a type can be renamed everywhere, but not removed while it's in use" {
 
 test "once a girder of a type is erected, the type can be renamed but its bearings can't move" {
   tab = open_tab("/")
-  tab.click("Tolerances")
-  tab.click("Edit 32 m box")
-  tab.type("Bearing inset", "600")
-  tab.click("Save")
+  edit_row(tab, "Tolerances", "32 m box", "Bearing inset", "600")
   expect tab.has_text(role(:alert), "G101 is erected on A0–P1, and that can't be changed.")
   tab.type("Bearing inset", "550")
   tab.type("Name", "32米箱梁")
@@ -68,8 +64,8 @@ test "a limit that isn't applied yet is still there after a look at the plan" {
 
 test "every other screen says that a setting is waiting, until it's applied" {
   set_time_limit(2m)
-  field = settings.setting_fields[each(0..4)]
-  screen = Screen.all.filter(it => it is not :tolerances)[each(0..5)]
+  field = each(settings.setting_fields)
+  screen = each(Screen.all.filter(it => it is not :tolerances))
   waiting = "What you typed under Tolerances isn't applied yet."
   tab = open_tab("/")
   tab.click("Tolerances")

@@ -1,5 +1,4 @@
 // The erection order for just some of its days.
-import csv
 import test_tabs { BrowserTab, css }
 import ../rules/fixtures { march }
 import ../rules/records { Records }
@@ -7,7 +6,7 @@ import ../rules/rough_lines { troubled_line, with_runs }
 import ../rules/run { Run }
 import ./helpers/actions { choose_days, choose_run, open_project }
 import ./helpers/lines { gantry_line, in_days, line_with_long_span, plain_line }
-import ./helpers/readings { joined, order_rows }
+import ./helpers/readings { DownloadRow, OrderRow, download_order, joined, order_rows }
 
 with test_tabs
 
@@ -21,25 +20,20 @@ fn open_order(records: Records) -> BrowserTab {
 
 // Each row's number, span and girder.
 fn listed(tab: BrowserTab) -> List<Text> {
-  order_rows(tab).map(cells => "{cells[0]} {cells[2]} {cells[3]}")
-}
-
-fn download(tab: BrowserTab) -> List<List<Text>> {
-  tab.click("Download CSV")
-  csv.rows((tab.downloads().last() else panic("nothing was downloaded")).text(), ',')
+  order_rows(tab).map(row => "{row.number} {row.span} {row.girder}")
 }
 
 test "two days give their two rows, as the whole order has them, and a blank day is no limit" {
   tab = open_order(line_without_run())
-  (whole, whole_file) = (order_rows(tab), download(tab))
+  (whole, whole_file) = (order_rows(tab), download_order(tab))
   expect (tab.value("First day"), tab.value("Last day")) == ("", "") and whole.size == 5
 
   choose_days(tab, 2, 3)
   expect listed(tab) == ["2 P1–P2 G2", "3 P2–P3 G3"] and order_rows(tab) == whole[1..3]
-  expect order_rows(tab).all(cells => cells[5] == "centred" and cells[8] == "100 / 100")
+  expect order_rows(tab).all(row => row.shift == "centred" and row.joints == "100 / 100")
   expect joined(tab, "#sheet-title") == "Erection order: New viaduct, {in_days(2)} to {in_days(3)}"
   expect joined(tab, ".tally") == "2 to erect, 0 on hold, 0 already erected"
-  expect download(tab) == [whole_file[0], whole_file[2], whole_file[3]]
+  expect download_order(tab) == whole_file[1..3]
 
   tab.type("Last day", "")
   expect order_rows(tab) == whole[1..]
@@ -53,9 +47,9 @@ test "two days give their two rows, as the whole order has them, and a blank day
 test "a joint with a girder that goes up after the last day is still given" {
   tab = open_order(gantry_line())
   choose_days(tab, none, 2)
-  expect listed(tab) == ["1 P0–P1 G1", "2 P1–P2 G2"] and order_rows(tab)[1][8] == "100 / 100"
+  expect listed(tab) == ["1 P0–P1 G1", "2 P1–P2 G2"] and order_rows(tab)[1].joints == "100 / 100"
   choose_days(tab, 1, 1)
-  expect listed(tab) == ["1 P0–P1 G1"] and order_rows(tab)[0][8] == "open / 100"
+  expect listed(tab) == ["1 P0–P1 G1"] and order_rows(tab)[0].joints == "open / 100"
   expect joined(tab, "#sheet-title") == "Erection order: New viaduct, {in_days(1)}"
 }
 
@@ -81,7 +75,7 @@ test "days and a run can be chosen together, and the heading names both, on pape
   expect listed(tab) == ["1 P0–P1 G1", "2 P4–P5 G5", "3 P1–P2 G2", "4 P3–P4 G4"]
   choose_run(tab, "Right")
   expect listed(tab) == ["2 P4–P5 G5", "4 P3–P4 G4"]
-  expect download(tab).map(cells => cells[0]) == ["No.", "2", "4"]
+  expect download_order(tab).map(row => row.number) == ["2", "4"]
   expect tab.downloads()[0].name == "erection-order-Right-up-to-{in_days(2)}.csv"
 
   expect tab.is_visible("Last day")
@@ -92,14 +86,14 @@ test "days and a run can be chosen together, and the heading names both, on pape
 
 test "the notes are for the sheet's own spans" {
   tab = open_order(line_with_long_span())
-  (notes, whole_file) = (tab.texts(css(".notes li")), download(tab))
+  (notes, whole_file) = (tab.texts(css(".notes li")), download_order(tab))
   choose_days(tab, none, 2)
-  expect listed(tab) == ["1 P0–P1 G1", "2 P1–P2 G2"] and order_rows(tab)[1][8] == "100 / open"
-  expect tab.count(css(".notes")) == 0 and download(tab) == whole_file[..3]
+  expect listed(tab) == ["1 P0–P1 G1", "2 P1–P2 G2"] and order_rows(tab)[1].joints == "100 / open"
+  expect tab.count(css(".notes")) == 0 and download_order(tab) == whole_file[..2]
 
   choose_days(tab, none, 4)
   expect joined(tab, ".tally") == "2 to erect, 1 on hold, 1 waiting, 0 already erected"
-  expect tab.texts(css(".notes li")) == notes and download(tab) == whole_file[..5]
+  expect tab.texts(css(".notes li")) == notes and download_order(tab) == whole_file[..4]
   expect notes[0].starts_with("P2–P3: ") and notes[0].contains("32 m box of 32,630 to 32,690 mm")
   expect notes[1..] == ["East stops at P2–P3, which is unresolved."]
 
@@ -113,10 +107,19 @@ test "a waiting row is explained though its gantry stops on another day, in the 
   stop = "East stops at P2–P3, which is unresolved."
   choose_days(tab, 5, 5)
   expect listed(tab) == ["5 P4–P5 WAIT"] and tab.texts(css(".notes li")) == [stop]
-  expect download(tab)[1..].map(cells => cells.join("|"))
-    == ["5|{in_days(5)}|P4–P5|WAIT|Waiting||||||||East|{stop}"]
+  expect download_order(tab) == [
+    DownloadRow {
+      number: "5",
+      date: "{in_days(5)}",
+      span: "P4–P5",
+      girder: "WAIT",
+      basis: "Waiting",
+      run: "East",
+      notes: stop,
+    },
+  ]
   choose_days(tab, 4, 5)
-  expect download(tab)[1..].map(cells => cells[13]) == [stop, ""]
+  expect download_order(tab).map(row => row.notes) == [stop, ""]
 }
 
 test "only the gantries with a waiting row on the sheet say where they stop" {
@@ -135,7 +138,7 @@ test "only the gantries with a waiting row on the sheet say where they stop" {
   expect tab.texts(css(".notes li")) == [left]
   choose_days(tab, 4, 5)
   expect tab.texts(css(".notes li")) == [left, right]
-  expect download(tab)[1..].map(cells => cells[13]) == [left, right, ""]
+  expect download_order(tab).map(row => row.notes) == [left, right, ""]
   choose_run(tab, "Right")
   expect tab.texts(css(".notes li")) == [right]
 }
@@ -147,7 +150,7 @@ test "a sheet says which of a run's spans have to go up first, on paper and in t
   expect listed(tab) == ["3 P2–P3 G3", "4 P3–P4 G4"]
   expect joined(tab, ".tally") == "2 to erect, 0 on hold, 0 already erected"
   expect tab.texts(css(".notes li")) == [note]
-  expect download(tab)[1..].map(cells => cells[13]) == [note, ""]
+  expect download_order(tab).map(row => row.notes) == [note, ""]
   tab.set_printing(true)
   expect tab.is_visible(note)
 }
@@ -184,10 +187,10 @@ test "a note on an erected girder goes once either day is given, even its own da
   var records = gantry_line(days: [-1, 2, 3, 4, 5])
   records.spans[0].decision = :erected("G1", 1_000_034)
   tab = open_order(records)
-  expect tab.texts(css(".topic-erected li strong")) == ["P0–P1:"] and download(tab).size == 6
+  expect tab.texts(css(".topic-erected li strong")) == ["P0–P1:"] and download_order(tab).size == 5
   (first, last) = each((some(-1), none), (none, some(5)), (some(-1), some(5)))
   choose_days(tab, first, last)
-  expect tab.count(css(".notes")) == 0 and listed(tab).size == 4 and download(tab).size == 5
+  expect tab.count(css(".notes")) == 0 and listed(tab).size == 4 and download_order(tab).size == 4
   choose_days(tab, none, none)
   expect tab.texts(css(".topic-erected li strong")) == ["P0–P1:"]
 }
@@ -196,7 +199,7 @@ test "a sheet with no rows says that nothing is due, and not that no span is lef
   tab = open_order(line_with_long_span())
   choose_days(tab, 6, 9)
   expect joined(tab, ".order").ends_with("Nothing is due on those days.")
-  expect tab.count(css(".order .girder, .notes")) == 0 and download(tab).size == 1
+  expect tab.count(css(".order .girder, .notes")) == 0 and download_order(tab).is_empty()
   expect joined(tab, ".tally") == "0 to erect, 0 on hold, 0 already erected"
   tab.set_printing(true)
   expect tab.is_visible("Nothing is due on those days.")
@@ -244,29 +247,29 @@ test "Undo and Redo pass over the days" {
   tab.click("Pin")
   tab.click("Erection order")
   choose_days(tab, 1, 1)
-  expect order_rows(tab).map(cells => cells[9]) == ["Pinned"]
+  expect order_rows(tab).map(row => row.basis) == ["Pinned"]
   tab.click("Undo")
-  expect order_rows(tab).map(cells => cells[9]) == ["As intended"]
+  expect order_rows(tab).map(row => row.basis) == ["As intended"]
   choose_days(tab, 1, 2)
   tab.click("Redo")
-  expect order_rows(tab).map(cells => cells[9]) == ["Pinned", "As intended"]
+  expect order_rows(tab).map(row => row.basis) == ["Pinned", "As intended"]
 }
 
 // Walks each gantry through the sheet, and notes the spans left that it has to cross but wasn't
 // given. Each note comes with the span of the row that needs it.
-fn crossings(records: Records, rows: [List<Text>]) -> List<(Text, Text)> {
+fn crossings(records: Records, rows: [OrderRow]) -> List<(Text, Text)> {
   var found = List<(Text, Text)>()
   for run in records.runs {
     var left = run.spans()
       .filter(span => records.spans[span].decision is not :erected(_, _))
       .map(span => records.span_name(span))
-    for row in rows.filter(it => it[10] == run.name and it[3] is not "HOLD" | "WAIT") {
-      count = left.find(row[2]) else panic("a gantry never goes back")
+    for row in rows.filter(it => it.run == run.name and it.is_released()) {
+      count = left.find(row.span) else panic("a gantry never goes back")
       if count == 1 {
-        found.push((row[2], "{run.name}'s 1 span, {left[0]}, has to go up first."))
+        found.push((row.span, "{run.name}'s 1 span, {left[0]}, has to go up first."))
       } else if count > 1 {
         spans = "{count} spans from {left[0]} to {left[count - 1]}"
-        found.push((row[2], "{run.name}'s {spans} have to go up first."))
+        found.push((row.span, "{run.name}'s {spans} have to go up first."))
       }
 
       left.remove_range(0, count + 1)
@@ -276,6 +279,8 @@ fn crossings(records: Records, rows: [List<Text>]) -> List<(Text, Text)> {
   found
 }
 
+fn without_notes(row: DownloadRow) -> DownloadRow { DownloadRow { ..row, notes: "" } }
+
 // These lines' spans are due from March 10 to 14. A date's text sorts as the date does, so the
 // sheet can be picked out of the whole order as she would by hand.
 test "on rough lines, every sheet is what she'd pick out of the whole order" {
@@ -283,34 +288,39 @@ test "on rough lines, every sheet is what she'd pick out of the whole order" {
   seed = u64(each(0..6))
   records = with_runs(troubled_line(seed, 40), seed)
   tab = open_order(records)
-  (whole, whole_file) = (order_rows(tab), download(tab))
+  (whole, whole_file) = (order_rows(tab), download_order(tab))
   (holds, stops) = (tab.texts(css(".topic-hold li")), tab.texts(css(".topic-stop li")))
-  waiting = whole.first_where(row => row[3] == "WAIT") else panic("these lines have a wait")
-  for run in [none, some(waiting[10])] {
+  waiting = whole.first_where(row => row.girder == "WAIT") else panic("these lines have a wait")
+  for run in [none, some(waiting.run)] {
     choose_run(tab, run)
     for (first, last) in [(9, 10), (11, 13), (12, 12), (14, 20)] {
       (from, to) = ("{march(first)}", "{march(last)}")
       tab.type("First day", from)
       tab.type("Last day", to)
-      rows = whole.filter(row => from <= row[1] <= to and (run is none or row[10] == run))
-      expect tab.texts(css(".order td span")) == rows.flat_map(row => row)
+      rows = whole.filter(row => from <= row.date <= to and (run is none or row.run == run))
+      expect order_rows(tab) == rows
       expect tab.texts(css(".topic-hold li"))
-        == holds.filter(note => rows.any(row => note.starts_with("{row[2]}: ")))
+        == holds.filter(note => rows.any(row => note.starts_with("{row.span}: ")))
       said = stops.filter(note => rows.any(row => {
-        note.contains(" stops at {row[2]},")
-          or (row[3] == "WAIT" and note.starts_with("{row[10]} "))
+        note.contains(" stops at {row.span},")
+          or (row.girder == "WAIT" and note.starts_with("{row.run} "))
       }))
 
       expect tab.texts(css(".topic-stop li")) == said and tab.count(css(".topic-erected")) == 0
-      file = download(tab)[1..]
-      expect file.map(row => row[..13].list())
-        == whole_file.filter(row => rows.any(it => it[0] == row[0])).map(row => row[..13].list())
+      file = download_order(tab)
+      expect file.map(row => without_notes(row))
+        == whole_file
+          .filter(row => rows.any(it => it.number == row.number))
+          .map(row => without_notes(row))
       crossed = crossings(records, rows)
       expect tab.texts(css(".topic-backlog li")) == crossed.map(it => it.1)
-      expect file.filter(row => row[13].contains("go up")).map(row => (row[2], row[13])).sorted()
+      expect file
+          .filter(row => row.notes.contains("go up"))
+          .map(row => (row.span, row.notes))
+          .sorted()
         == crossed.sorted()
       expect stops.all(
-        note => file.count(row => row[13].contains(note)) == said.count(it => it == note)
+        note => file.count(row => row.notes.contains(note)) == said.count(it => it == note)
       )
     }
   }

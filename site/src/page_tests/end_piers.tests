@@ -20,7 +20,7 @@ test "a girder that fits exactly is released, centred, whatever the seat beyond 
 
   tab = open_project(records)
   expect read_order(tab) == all_centred
-  expect order_rows(tab).map(cells => cells[8]) == ["open / 100", "100 / 100", "100 / open"]
+  expect order_rows(tab).map(row => row.joints) == ["open / 100", "100 / 100", "100 / open"]
 }
 
 test "only the bearings limit the length to cast between two end piers" {

@@ -5,7 +5,7 @@ import ./helpers/actions {
   choose_span, edit_row, enter_girder, open_project, paste, pin, record_as_planned,
 }
 import ./helpers/lines { add_girder, gantry_line, in_days, plain_line }
-import ./helpers/readings { changed, joined, notice, read_order }
+import ./helpers/readings { joined, notice, ordered_girders, print_again, read_order }
 
 with test_tabs
 
@@ -15,8 +15,6 @@ fn expect_lasting_order(tab: BrowserTab, order: [Text]) {
   expect read_order(tab) == order
 }
 
-fn girders_in(order: [Text]) -> Text { order.map(row => "{row.words().list()[1]}").join(" ") }
-
 test "the girder that the page asks for takes the gantry one span further" {
   var records = Records { ..gantry_line(), girders: Map() }
   records.piers[3].chainage -= 10
@@ -25,13 +23,12 @@ test "the girder that the page asks for takes the gantry one span further" {
   add_girder(edit records, "G5", 32_575)
   records.girders["G1"].ready = in_days(2)
   tab = open_project(records)
-  expect girders_in(read_order(tab)) == "G5 G4 G1 HOLD HOLD"
+  expect ordered_girders(tab) == "G5 G4 G1 HOLD HOLD"
   expect joined(tab, ".topic-hold li:first-child").contains("32,590 to 32,640")
 
   enter_girder(tab, "N1", 32_615, ready: 4)
-  order = read_order(tab)
-  expect girders_in(order) == "G5 G4 G1 N1 HOLD"
-  expect_lasting_order(tab, order)
+  expect ordered_girders(tab) == "G5 G4 G1 N1 HOLD"
+  expect_lasting_order(tab, read_order(tab))
 }
 
 fn line_with_two_holds() -> Records {
@@ -46,13 +43,13 @@ const one_hold: List<Text> = [
 
 test "a new girder for one hold doesn't send a released span's girder to another" {
   tab = open_project(line_with_two_holds())
-  erected = each(1, 0)
-  if erected == 1 { record_as_planned(tab, "P0–P1") }
+  is_first_up = each(true, false)
+  if is_first_up { record_as_planned(tab, "P0–P1") }
 
   expect read_order(tab).last() == "P3–P4 G4 centred"
   enter_girder(tab, "N1", 32_600, ready: 2)
   expect notice(tab) == ""
-  expect_lasting_order(tab, one_hold[erected..])
+  expect_lasting_order(tab, if is_first_up { one_hold[1..] } else { one_hold })
 }
 
 test "pinning a suggestion as it stands moves no spare off a released span" {
@@ -61,7 +58,7 @@ test "pinning a suggestion as it stands moves no spare off a released span" {
   add_girder(edit records, "G3", 32_600)
   tab = open_project(records)
   order = read_order(tab)
-  expect girders_in(order) == "G3 G1 HOLD"
+  expect ordered_girders(tab) == "G3 G1 HOLD"
   pin(tab, "P1–P2")
   expect_lasting_order(tab, order)
 }
@@ -70,9 +67,9 @@ test "a new girder still takes its intended span, and the page says so" {
   var records = gantry_line(days: [1, 2, 3, 4])
   records.girders.retain((mark, _) => mark is "G1" | "G3")
   tab = open_project(records)
-  expect girders_in(read_order(tab)) == "G1 G3 HOLD HOLD"
+  expect ordered_girders(tab) == "G1 G3 HOLD HOLD"
   enter_girder(tab, "G2", 32_600)
-  expect girders_in(read_order(tab)) == "G1 G2 G3 HOLD" and notice(tab) == changed("P1–P2")
+  expect ordered_girders(tab) == "G1 G2 G3 HOLD" and notice(tab) == print_again("P1–P2")
 }
 
 // G3 is pinned off its seat. P1–P2 is released only if its girder ends within 75 mm of P2, since
@@ -119,7 +116,7 @@ test "the releases outlast an import, a trial, a corrected name, Undo and Redo" 
   tab.click("Shift 1 mm back")
   expect joined(tab, ".consequences").ends_with("No other span's plan would change.")
   edit_row(tab, "Girders", "G4", "Mark", "G4A")
-  expect girders_in(read_order(tab)) == "G1 HOLD N1 G4A"
+  expect ordered_girders(tab) == "G1 HOLD N1 G4A"
 }
 
 test "a girder that a span had spelled another way keeps the releases too" {
@@ -136,5 +133,5 @@ test "a new girder that's a spare still follows a change of date, and the page s
   enter_girder(tab, "N2", 24_600)
   expect read_order(tab)[1] == "P1–P2 N1 centred"
   edit_row(tab, "Spans", "P1–P2", "Erection date", "{in_days(9)}")
-  expect read_order(tab)[1] == "P2–P3 N1 centred" and notice(tab) == changed("P1–P2")
+  expect read_order(tab)[1] == "P2–P3 N1 centred" and notice(tab) == print_again("P1–P2")
 }

@@ -5,7 +5,7 @@ import ../notation
 import ../rules/run { Run }
 import ./helpers/actions { enter_girder, open_project, paste, record_as_planned }
 import ./helpers/lines { gantry_line, in_days }
-import ./helpers/readings { changed, joined, notice, order_rows }
+import ./helpers/readings { joined, notice, order_rows, print_again, view_order }
 
 const span_count = 600
 
@@ -37,8 +37,7 @@ test "600 spans are planned, pinned and put in order" with test_tabs {
   tab.click("Shift 1 mm ahead")
   tab.click("Cancel")
   tab.click("Pin all suggestions")
-  tab.click("Erection order")
-  marks = tab.texts(css(".order .girder")).filter(mark => mark != "HOLD")
+  marks = view_order(tab).map(row => row.girder).filter(mark => mark != "HOLD")
   expect Set.of(marks).size == marks.size
   expect joined(tab, ".tally") == "597 to erect, 3 on hold, 0 already erected"
 }
@@ -67,7 +66,7 @@ test "a gantry along 600 spans gets past their holds, and its first span is dela
   expect tab.count(css(".new-dates li")) == 600
   tab.click("Delay")
   tab.click("Erection order")
-  expect order_rows(tab)[599][1] == "{in_days(600)}"
+  expect order_rows(tab)[599].date == "{in_days(600)}"
 }
 
 test "one bad girder brings the other 599 of its run forward, in either direction" with test_tabs {
@@ -90,10 +89,10 @@ test "a recast girder sends 599 others back to their spans, and a late sheet cou
   records.girders.retain((mark, _) => mark != "G1")
   tab = open_project(records)
   enter_girder(tab, "G1", 32_600)
-  expect notice(tab) == changed("P0–P1, P1–P2, P2–P3 and 596 more")
+  expect notice(tab) == print_again("P0–P1, P1–P2, P2–P3 and 596 more")
   tab.click("Erection order")
   tab.type("First day", "{in_days(299)}")
-  expect order_rows(tab).map(cells => cells[3]) == ["G599", "G600"]
+  expect order_rows(tab).map(row => row.girder) == ["G599", "G600"]
   expect joined(tab, ".notes li") == "East's 598 spans from P0–P1 to P597–P598 have to go up first."
 }
 

@@ -7,7 +7,7 @@ import ../rules/records { Records }
 import ../rules/rough_lines { troubled_line }
 import ./helpers/actions { finish_recording, open_project, paste, preview_import, start_recording }
 import ./helpers/lines { gantry_line, in_days, line_with_long_span, plain_line }
-import ./helpers/readings { changed, joined, notice, order_rows, read_order }
+import ./helpers/readings { joined, notice, order_rows, print_again, read_order }
 
 with test_tabs
 
@@ -118,7 +118,7 @@ test "the next span still keeps its girder when the yard enters another that's n
 test "a recording names the other spans whose girder changed" {
   tab = open_project(plain_line([32_600, 32_600, 32_600], [-3, -2, -1]))
   record_centred(tab, each(Way.dialog, Way.pasted), 0, "G2")
-  expect notice(tab) == changed("P1–P2")
+  expect notice(tab) == print_again("P1–P2")
   expect read_order(tab) == ["P1–P2 G1 centred", "P2–P3 G3 centred"]
 }
 
@@ -132,7 +132,7 @@ test "a recording names a span that it holds, or that has to shift" {
   if is_pinned {
     expect notice(tab).starts_with("The girder, shift, hold or wait changed for P1–P2.")
   } else {
-    expect notice(tab) == changed("P1–P2") and read_order(tab)[0] == "P1–P2 G2 1 mm back"
+    expect notice(tab) == print_again("P1–P2") and read_order(tab)[0] == "P1–P2 G2 1 mm back"
   }
 }
 
@@ -153,14 +153,14 @@ test "a recording names the one span whose ordered shift changed, in a run or no
   if each(true, false) { records.runs = [] }
   tab = open_project(records)
   record(tab, each(Way.dialog, Way.pasted), 0, "G1", 15)
-  expect notice(tab) == changed("P1–P2")
-  expect read_order(tab)[0] == "P1–P2 G2 5 mm ahead" and order_rows(tab)[0][8] == "90 / 95"
+  expect notice(tab) == print_again("P1–P2")
+  expect read_order(tab)[0] == "P1–P2 G2 5 mm ahead" and order_rows(tab)[0].joints == "90 / 95"
 }
 
 test "a recording names the spans whose wait it ends" {
   tab = open_project(gantry_line(days: [-5, -4, -2, -3, -1]))
   record_centred(tab, each(Way.dialog, Way.pasted), 2, "G3")
-  expect notice(tab) == changed("P3–P4 and P4–P5")
+  expect notice(tab) == print_again("P3–P4 and P4–P5")
 }
 
 test "a waiting span has no ordered shift, so it isn't named for a new one" {

@@ -11,7 +11,7 @@ import ./helpers/actions {
   remove_row,
 }
 import ./helpers/lines { gantry_line, plain_line }
-import ./helpers/readings { changed, notice, read_order }
+import ./helpers/readings { OrderRow, notice, print_again, read_order, view_order }
 
 with test_tabs
 
@@ -24,11 +24,15 @@ fn take_notice(tab: BrowserTab) -> Text {
 }
 
 // What she'd find by laying the two sheets side by side. These spans' names sort along the line.
-fn notice_for(before: [Text], after: [Text]) -> Text {
+fn notice_for(before: [OrderRow], after: [OrderRow]) -> Text {
   stale = before
-    .filter(row => not (row.ends_with("HOLD") or row.ends_with("WAIT") or after.has(row)))
-    .map(row => "{row.cut(' ').0}")
-  if stale.is_empty() { "" } else { changed(words.listed(stale.sorted())) }
+    .filter(row => row.is_released() and not after.any(other => says_the_same(row, other)))
+    .map(row => row.span)
+  if stale.is_empty() { "" } else { print_again(words.listed(stale.sorted())) }
+}
+
+fn says_the_same(one: OrderRow, other: OrderRow) -> Bool {
+  one.span == other.span and one.girder == other.girder and one.shift == other.shift
 }
 
 fn three_spans() -> Records { plain_line([32_600, 32_600, 32_600], [1, 2, 3]) }
@@ -39,11 +43,11 @@ test "a girder that fits nowhere changes no released row without a word" {
   for at, error in [-5, 15, 30, -30] { records.girders["G{at + 1}"].length += error }
   tab = open_project(records)
   record_as_planned(tab, "P0–P1")
-  before = read_order(tab)
-  expect before.map(row => "{row.words().list()[1]}") == ["G3", "G2", "G1"]
+  before = view_order(tab)
+  expect before.map(row => row.girder) == ["G3", "G2", "G1"]
 
   enter_girder(tab, "N1", 24_600)
-  expect notice(tab) == notice_for(before, read_order(tab))
+  expect notice(tab) == notice_for(before, view_order(tab))
 }
 
 test "a new length names the spans that it shifts, and so do Undo and Redo" {
@@ -55,10 +59,10 @@ test "a new length names the spans that it shifts, and so do Undo and Redo" {
   }
 
   expect read_order(tab) == ["P0–P1 G1 2 mm back", "P1–P2 G2 centred", "P2–P3 G3 2 mm ahead"]
-  expect take_notice(tab) == changed("P0–P1 and P2–P3")
+  expect take_notice(tab) == print_again("P0–P1 and P2–P3")
   for button in ["Undo", "Redo", "Undo"] {
     tab.click(button)
-    expect take_notice(tab) == changed("P0–P1 and P2–P3")
+    expect take_notice(tab) == print_again("P0–P1 and P2–P3")
   }
 
   enter_girder(tab, "N1", 32_600)
@@ -70,7 +74,7 @@ test "a span that goes on hold is named with those that now wait, and none is wh
   tab = open_project(gantry_line(days: [1, 2, 3]))
   edit_row(tab, "Spans", "P1–P2", "Type", "24 m box")
   expect read_order(tab) == ["P0–P1 G1 centred", "P1–P2 HOLD", "P2–P3 WAIT"]
-  expect take_notice(tab) == changed("P1–P2 and P2–P3")
+  expect take_notice(tab) == print_again("P1–P2 and P2–P3")
   tab.click("Undo")
   expect notice(tab) == ""
 }
@@ -82,11 +86,11 @@ test "a span is known by its piers when others come and go, and is named if it g
   expect notice(tab) == ""
 
   remove_row(tab, "Piers", "P3")
-  expect take_notice(tab).contains(changed("P2–P3"))
+  expect take_notice(tab).contains(print_again("P2–P3"))
 
   // That freed G3 for the new span, which has to give it back.
   tab.click("Undo")
-  expect take_notice(tab) == changed("Q–P0")
+  expect take_notice(tab) == print_again("Q–P0")
   for _ in 0..2 { tab.click("Undo") }
   expect notice(tab) == "" and tab.is_disabled("Undo")
 }
@@ -94,7 +98,7 @@ test "a span is known by its piers when others come and go, and is named if it g
 test "a corrected mark names its span, since the sheet has the old one" {
   tab = open_project(three_spans())
   edit_row(tab, "Girders", "G2", "Mark", "G2A")
-  expect notice(tab) == changed("P1–P2")
+  expect notice(tab) == print_again("P1–P2")
 }
 
 test "a trial, New, Open and Sample give no notice" {
@@ -149,10 +153,10 @@ test "on rough lines, each change names just the released rows that it alters" {
   set_time_limit(2m)
   seed = u64(each(0..8))
   tab = open_project(with_runs(undecided_line(seed, 7, 4), seed))
-  var rng = random.new(seed), before = read_order(tab)
+  var rng = random.new(seed), before = view_order(tab)
   for turn in 0..2 * Change.all.size {
     make(tab, Change.all[turn % Change.all.size], rng.below(7), rng.below(5))
-    after = read_order(tab)
+    after = view_order(tab)
     said = tab.texts(css("[data-kind=warning]")).filter(it => not it.starts_with("Unpinned"))
     expect said.join(" ").replace(" ×", "") == notice_for(before, after)
     _ = take_notice(tab)

@@ -1,10 +1,9 @@
 // Where a gantry stops, and what the page says of the spans that wait for it.
-import csv
 import test_tabs { css, role }
 import ../rules/run { Run }
 import ./helpers/actions { open_project, pin }
 import ./helpers/lines { add_girder, gantry_line, in_days, line_with_long_span }
-import ./helpers/readings { joined, order_rows, read_order }
+import ./helpers/readings { DownloadRow, OrderRow, download_order, joined, order_rows, read_order }
 
 with test_tabs
 
@@ -24,10 +23,13 @@ test "the spans beyond a hold wait, until a spare fills it" {
     == ["P0–P1 G1 centred", "P1–P2 G2 centred", "P2–P3 HOLD", "P3–P4 WAIT", "P4–P5 WAIT"]
   expect joined(tab, ".tally") == "2 to erect, 1 on hold, 2 waiting, 0 already erected"
   expect joined(tab, ".notes li").contains("It needs a 32 m box of 32,630 to 32,690 mm")
-  expect order_rows(tab)[3][3..10].join("|") == "WAIT||||||Waiting"
-  tab.click("Download CSV")
-  expect csv.rows(tab.downloads()[0].text(), ',')[4].join("|")
-    == "4|{in_days(4)}|P3–P4|WAIT|Waiting||||||||East|"
+
+  // A waiting row has no figures, on the screen or in the download.
+  (date, span) = ("{in_days(4)}", "P3–P4")
+  expect order_rows(tab)[3]
+    == OrderRow { number: "4", date, span, girder: "WAIT", basis: "Waiting", run: "East" }
+  expect download_order(tab)[3]
+    == DownloadRow { number: "4", date, span, girder: "WAIT", basis: "Waiting", run: "East" }
   expect joined(tab, ".topic-stop li") == "East stops at P2–P3, which is unresolved."
 
   add_girder(edit records, "S1", 32_660)
@@ -42,7 +44,7 @@ test "a gantry stops at a span that's dated earlier than the one before it" {
   tab = open_project(gantry_line(days: [1, 2, 4, 3, 5]))
   expect read_order(tab)
     == ["P0–P1 G1 centred", "P1–P2 G2 centred", "P3–P4 WAIT", "P2–P3 G3 centred", "P4–P5 WAIT"]
-  expect order_rows(tab)[3][8] == "100 / open"
+  expect order_rows(tab)[3].joints == "100 / open"
   expect joined(tab, ".notes li") == "East stops at P3–P4, which is dated earlier than P2–P3."
   expect joined(tab, ".tally") == "3 to erect, 0 on hold, 2 waiting, 0 already erected"
 }

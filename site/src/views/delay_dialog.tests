@@ -1,7 +1,7 @@
 import test_tabs { BrowserTab, css, role }
 import ../page_tests/helpers/actions { open_project, start_delay }
 import ../page_tests/helpers/lines { gantry_line, in_days }
-import ../page_tests/helpers/readings { joined, order_rows, read_order }
+import ../page_tests/helpers/readings { joined, read_order, view_order }
 import ../rules/run { DailyNumber }
 
 with test_tabs
@@ -12,8 +12,7 @@ const as_intended: List<Text> = [
 ]
 
 fn is_due_in(tab: BrowserTab, days: [Int]) -> Bool {
-  tab.click("Erection order")
-  order_rows(tab).map(cells => cells[1]) == days.map(it => "{in_days(it)}")
+  view_order(tab).map(row => row.date) == days.map(it => "{in_days(it)}")
 }
 
 fn line_with_late_girders(per_day: DailyNumber) -> Records {

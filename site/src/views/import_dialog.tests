@@ -1,7 +1,7 @@
 import test_tabs { BrowserTab, css, open_tab, role, wait }
 import ../page_tests/helpers/actions { paste, preview_import }
 import ../page_tests/helpers/lines { in_days }
-import ../page_tests/helpers/readings { joined, table_row }
+import ../page_tests/helpers/readings { download_order, joined, table_row }
 
 with test_tabs
 
@@ -86,7 +86,7 @@ test "a mark that a spreadsheet would turn into a number or a date is downloaded
   paste(tab, "Girders", ["{mark},24 m box,24604,{in_days(0)}"])
   tab.click("Export")
   tab.click("Erection order")
-  tab.click("Download CSV")
+  _ = download_order(tab)
   expect tab.downloads().map(file => file.text().contains("'{mark}")) == [true, true]
 
   preview_import(tab, "Girders", [tab.downloads()[0].text()])

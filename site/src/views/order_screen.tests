@@ -1,32 +1,34 @@
-import csv
 import test_tabs { BrowserTab, css, open_tab }
 import ../page_tests/helpers/actions { choose_run, open_project, open_sample_without_run }
 import ../page_tests/helpers/lines { gantry_line, in_days }
-import ../page_tests/helpers/readings { joined, order_rows }
+import ../page_tests/helpers/readings { DownloadRow, OrderRow, download_order, joined, order_rows }
 import ../rules/run { Run }
 
 with test_tabs
 
-fn row(tab: BrowserTab, number: Int) -> List<Text> { order_rows(tab)[number - 1] }
+fn row(tab: BrowserTab, number: Int) -> OrderRow { order_rows(tab)[number - 1] }
 
 test "the order gives the crew each girder's place, and holds the unresolved span" {
   tab = open_sample_without_run()
   tab.click("Erection order")
   expect joined(tab, ".tally") == "10 to erect, 1 on hold, 3 already erected"
   expect joined(tab, ".order .girder") == "G104 G105 G109 G107 G108 G106 G112 G111 G110 HOLD G114"
-  expect row(tab, 1) == [
-    "1",
-    "{in_days(0)}",
-    "P3–P4",
-    "G104",
-    "32,613",
-    "3 mm ahead",
-    "DK128+548.398",
-    "−5 / +10",
-    "90 / 96",
-    "Suggested shift",
-  ]
-  expect row(tab, 11)[6..] == ["DK128+859.411", "−3 / +2", "open / 98", "As intended"]
+  expect row(tab, 1) == OrderRow {
+    number: "1",
+    date: "{in_days(0)}",
+    span: "P3–P4",
+    girder: "G104",
+    length: "32,613",
+    shift: "3 mm ahead",
+    back_end: "DK128+548.398",
+    bearings: "−5 / +10",
+    joints: "90 / 96",
+    basis: "Suggested shift",
+  }
+
+  last = row(tab, 11)
+  expect [last.back_end, last.bearings, last.joints, last.basis]
+    == ["DK128+859.411", "−3 / +2", "open / 98", "As intended"]
   expect joined(tab, ".notes h3") == "Unresolved spans: do not erect"
   expect joined(tab, ".notes li").starts_with("P12–P13: G113 is 41 mm shorter")
   expect joined(tab, ".notes li").contains("It needs a 24 m box of 24,574 to 24,634 mm")
@@ -44,24 +46,34 @@ test "a trial isn't in the order, and a pin that's out of tolerance is on hold" 
   tab = open_sample_without_run()
   tab.type("Shift", "2")
   tab.click("Erection order")
-  expect row(tab, 1)[5] == "3 mm ahead"
+  expect row(tab, 1).shift == "3 mm ahead"
   tab.click("Plan")
   tab.type("Shift", "2")
   tab.click("Pin")
   tab.click("Erection order")
-  expect row(tab, 1)[3] == "HOLD"
+  expect row(tab, 1).girder == "HOLD"
   expect joined(tab, ".tally") == "9 to erect, 2 on hold, 3 already erected"
 }
 
 test "the download has the rows that are shown" {
   tab = open_sample_without_run()
   tab.click("Erection order")
-  tab.click("Download CSV")
-  rows = csv.rows(tab.downloads()[0].text(), ',')
-  expect rows.size == 12 and rows[0][3] == "Girder"
-  expect rows[1].join("|")
-    == "1|{in_days(0)}|P3–P4|G104|Suggested shift|32613|3|DK128+548.398|-5|10|90|96"
-  expect rows[10][3] == "HOLD"
+  rows = download_order(tab)
+  expect rows.size == 11 and rows[9].girder == "HOLD"
+  expect rows[0] == DownloadRow {
+    number: "1",
+    date: "{in_days(0)}",
+    span: "P3–P4",
+    girder: "G104",
+    basis: "Suggested shift",
+    length: "32613",
+    shift: "3",
+    back_end: "DK128+548.398",
+    back_bearing: "-5",
+    ahead_bearing: "10",
+    back_joint: "90",
+    ahead_joint: "96",
+  }
 }
 
 test "on paper there's only the order, and it fits across an A4 sheet" {
@@ -78,7 +90,8 @@ test "the order tells a pin from a suggestion" {
   tab = open_tab("/")
   tab.click("Pin")
   tab.click("Erection order")
-  expect [1, 2, 3].map(number => row(tab, number)[9]) == ["Pinned", "As intended", "Suggested swap"]
+  expect [1, 2, 3].map(number => row(tab, number).basis)
+    == ["Pinned", "As intended", "Suggested swap"]
 }
 
 test "a pin that's on hold gives no joint, and doesn't put an erected girder out of tolerance" {
@@ -87,7 +100,7 @@ test "a pin that's on hold gives no joint, and doesn't put an erected girder out
   tab.click("Pin")
   tab.click("Erection order")
   expect joined(tab, ".notes h3") == "Unresolved spans: do not erect"
-  expect row(tab, 2)[8] == "open / 104"
+  expect row(tab, 2).joints == "open / 104"
 }
 
 test "one run's rows can be shown, printed and downloaded alone, with the same figures" {
@@ -96,13 +109,12 @@ test "one run's rows can be shown, printed and downloaded alone, with the same f
   tab = open_project(records)
   tab.click("Erection order")
   whole = order_rows(tab)
-  expect whole.map(cells => cells[10]) == ["West", "West", "West", "West", ""]
-  tab.click("Download CSV")
+  expect whole.map(it => it.run) == ["West", "West", "West", "West", ""]
+  whole_file = download_order(tab)
   choose_run(tab, "West")
-  expect order_rows(tab) == whole[..4] and (whole[0][2], whole[0][8]) == ("P3–P4", "100 / 100")
-  tab.click("Download CSV")
-  sheets = tab.downloads().map(file => csv.rows(file.text(), ','))
-  expect sheets[0].size == 6 and sheets[1] == sheets[0][..5]
+  expect order_rows(tab) == whole[..4]
+    and (whole[0].span, whole[0].joints) == ("P3–P4", "100 / 100")
+  expect whole_file.size == 5 and download_order(tab) == whole_file[..4]
 
   tab.set_printing(true)
   expect joined(tab, "#sheet-title") == "Erection order: New viaduct, run West"
@@ -133,12 +145,10 @@ test "one run's notes and tally are its own, in the download too" {
   choose_run(tab, "West")
   expect tab.texts(css(".notes li")) == [notes[1], notes[3], notes[4]]
   expect joined(tab, ".tally") == "0 to erect, 1 on hold, 1 waiting, 1 already erected"
-  tab.click("Download CSV")
-  rows = csv.rows(tab.downloads()[0].text(), ',')
-  expect rows.map(it => "{it[0]} {it[3]} {it[12]} {it[2]}: {it[13]}") == [
-    "No. Girder Run Span: Notes",
-    "2 HOLD West {notes[1]} West stops at P3–P4, which is unresolved.",
-    "4 WAIT West P2–P3: ",
-    "  West {notes[4]}",
-  ]
+  expect download_order(tab).map(it => "{it.number} {it.girder} {it.run} {it.span}: {it.notes}")
+    == [
+      "2 HOLD West {notes[1]} West stops at P3–P4, which is unresolved.",
+      "4 WAIT West P2–P3: ",
+      "  West {notes[4]}",
+    ]
 }

@@ -183,6 +183,36 @@ test "the spans that have to go up first are named in their gantry's direction" 
   expect joined(tab, ".notes li") == "West's 3 spans from P4–P5 to P2–P3 have to go up first."
 }
 
+test "each gantry has its own note of what has to go up first" {
+  var records = gantry_line(days: [-1, 0, 1, 1, 0, -1])
+  records.runs = [
+    Run { name: "Left", first: 0, last: 3, per_day: 2 },
+    Run { name: "Right", first: 6, last: 3, per_day: 2 },
+  ]
+  tab = open_order(records)
+  left = "Left's 2 spans from P0–P1 to P1–P2 have to go up first."
+  right = "Right's 2 spans from P5–P6 to P4–P5 have to go up first."
+  choose_days(tab, 1, 1)
+  expect listed(tab) == ["5 P2–P3 G3", "6 P3–P4 G4"]
+  expect tab.texts(css(".notes li")) == [left, right]
+  expect download_order(tab).map(row => (row.run, row.notes)) == [("Left", left), ("Right", right)]
+  choose_run(tab, "Right")
+  expect tab.texts(css(".notes li")) == [right]
+}
+
+test "spans have to go up first only for a released row, and that note comes before the others" {
+  tab = open_order(line_with_long_span(days: [-2, -1, 0, 1, 2]))
+  choose_days(tab, 0, 1)
+  expect listed(tab) == ["3 P2–P3 HOLD", "4 P3–P4 WAIT"] and tab.count(css(".topic-backlog")) == 0
+
+  choose_days(tab, -1, 1)
+  expect listed(tab) == ["2 P1–P2 G2", "3 P2–P3 HOLD", "4 P3–P4 WAIT"]
+  [backlog, hold, stop] = tab.texts(css(".notes li")) else panic("there are three notes")
+  expect backlog == "East's 1 span, P0–P1, has to go up first."
+  expect hold.starts_with("P2–P3: ") and hold.contains("32 m box of 32,630 to 32,690 mm")
+  expect stop == "East stops at P2–P3, which is unresolved."
+}
+
 test "a note on an erected girder goes once either day is given, even its own day" {
   var records = gantry_line(days: [-1, 2, 3, 4, 5])
   records.spans[0].decision = :erected("G1", 1_000_034)

@@ -1,7 +1,8 @@
 // A line whose survey stops at an ordinary pier, with a seat for another type beyond it.
 import test_tabs
-import ./helpers/actions { open_project, paste }
-import ./helpers/lines { gantry_line }
+import ../rules/records { Pier }
+import ./helpers/actions { enter_girder, open_project, paste }
+import ./helpers/lines { gantry_line, plain_line }
 import ./helpers/readings { joined, order_rows, read_order }
 
 with test_tabs
@@ -30,6 +31,26 @@ test "only the bearings limit the length to cast between two end piers" {
   tab = open_project(records)
   expect read_order(tab) == ["P0–P1 HOLD"]
   expect joined(tab, ".topic-hold li").contains("It needs a 32 m box of 32,570 to 32,630 mm")
+}
+
+test "an abutment's joint limits the length to cast, and an end pier's doesn't" {
+  var records = plain_line([], [1])
+  records.piers[0] = Pier {
+    name: "P0",
+    chainage: 999_950,
+    back_seat: 650,
+    ahead_seat: 650,
+    is_abutment: true,
+  }
+
+  records.piers[1].ahead_seat = 700
+  tab = open_project(records)
+  expect read_order(tab) == ["P0–P1 HOLD"]
+  expect joined(tab, ".topic-hold li").contains("It needs a 32 m box of 32,575 to 32,625 mm")
+
+  enter_girder(tab, "G1", 32_625)
+  expect read_order(tab) == ["P0–P1 G1 3 mm ahead"]
+  expect order_rows(tab).map(row => (row.bearings, row.joints)) == [("−10 / +15", "90 / open")]
 }
 
 test "adding the next pier gets the joint checked" {

@@ -1,11 +1,11 @@
 // Adding a girder, or pinning a suggestion as it stands, never takes back a release.
-import test_tabs { BrowserTab }
+import test_tabs { BrowserTab, open_tab }
 import ../rules/records { Length, Records }
 import ./helpers/actions {
-  choose_span, edit_row, enter_girder, open_project, paste, pin, record_as_planned,
+  choose_span, edit_row, enter_girder, open_file, open_project, paste, pin, record_as_planned,
 }
 import ./helpers/lines { add_girder, gantry_line, in_days, plain_line }
-import ./helpers/readings { joined, notice, ordered_girders, print_again, read_order }
+import ./helpers/readings { joined, notice, ordered_girders, print_again, read_order, take_notice }
 
 with test_tabs
 
@@ -134,4 +134,27 @@ test "a new girder that's a spare still follows a change of date, and the page s
   expect read_order(tab)[1] == "P1–P2 N1 centred"
   edit_row(tab, "Spans", "P1–P2", "Erection date", "{in_days(9)}")
   expect read_order(tab)[1] == "P2–P3 N1 centred" and notice(tab) == print_again("P1–P2")
+}
+
+// An earlier version of the page saved this, from the line with two holds, once G1 had been
+// recorded and N1 added. Browsers and files still have projects in that form.
+const saved_with_releases: Str = embed "../golden/kept_releases.json"
+
+test "a project is saved with its releases just as it always was" {
+  tab = open_project(line_with_two_holds())
+  record_as_planned(tab, "P0–P1")
+  enter_girder(tab, "N1", 32_600, ready: 2)
+  tab.click("Save file")
+  expect tab.downloads()[0].text() == saved_with_releases
+}
+
+test "a file keeps its releases until a girder is measured again, and Undo brings them back" {
+  tab = open_tab("/")
+  open_file(tab, saved_with_releases)
+  expect read_order(tab) == one_hold[1..]
+
+  edit_row(tab, "Girders", "N1", "Length", "32602")
+  expect ordered_girders(tab) == "G4 N1 HOLD" and take_notice(tab) == print_again("P3–P4")
+  tab.click("Undo")
+  expect read_order(tab) == one_hold[1..] and notice(tab) == print_again("P1–P2")
 }

@@ -1,27 +1,21 @@
 // Any change that makes the crew's sheet wrong says to print it again.
 import json
 import random
-import test_tabs { BrowserTab, css, wait }
+import test_tabs { BrowserTab, css }
 import ../rules/records { Records }
 import ../rules/fixtures { march }
 import ../rules/rough_lines { undecided_line, with_runs }
 import ../words
 import ./helpers/actions {
-  choose_span, edit_row, enter_girder, open_file, open_project, paste, record_as_planned,
-  remove_row,
+  choose_span, edit_row, enter_girder, open_file, open_project, paste, pin, record_as_planned,
+  remove_row, start_delay,
 }
-import ./helpers/lines { gantry_line, plain_line }
-import ./helpers/readings { OrderRow, notice, print_again, read_order, view_order }
+import ./helpers/lines { gantry_line, in_days, plain_line }
+import ./helpers/readings {
+  OrderRow, notice, order_rows, ordered_girders, print_again, read_order, take_notice, view_order,
+}
 
 with test_tabs
-
-// Reads the notice, and waits for it to go.
-fn take_notice(tab: BrowserTab) -> Text {
-  said = notice(tab)
-  wait(15s)
-  expect notice(tab) == ""
-  said
-}
 
 // What she'd find by laying the two sheets side by side. These spans' names sort along the line.
 fn notice_for(before: [OrderRow], after: [OrderRow]) -> Text {
@@ -99,6 +93,29 @@ test "a corrected mark names its span, since the sheet has the old one" {
   tab = open_project(three_spans())
   edit_row(tab, "Girders", "G2", "Mark", "G2A")
   expect notice(tab) == print_again("P1–P2")
+}
+
+test "removing a pinned girder says both that it's unpinned and to print again" {
+  tab = open_project(three_spans())
+  pin(tab, "P1–P2")
+  remove_row(tab, "Girders", "G2")
+  expect take_notice(tab)
+    == "Unpinned P1–P2, as the girder can no longer go there. {print_again("P1–P2")}"
+  expect ordered_girders(tab) == "G1 HOLD G3"
+
+  tab.click("Undo")
+  expect ordered_girders(tab) == "G1 G2 G3" and order_rows(tab)[1].basis == "Pinned"
+  expect notice(tab) == ""
+}
+
+test "a delay that changes only dates gives no notice" {
+  tab = open_project(gantry_line(days: [1, 2, 3]))
+  start_delay(tab, "P0–P1")
+  tab.type("New date", "{in_days(3)}")
+  tab.click("Delay")
+  expect read_order(tab) == ["P0–P1 G1 centred", "P1–P2 G2 centred", "P2–P3 G3 centred"]
+  expect order_rows(tab).map(row => row.date) == [3, 3, 4].map(day => "{in_days(day)}")
+  expect notice(tab) == ""
 }
 
 test "a trial, New, Open and Sample give no notice" {

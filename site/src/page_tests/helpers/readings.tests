@@ -1,6 +1,6 @@
 // What the engineer sees on the page, and in what she downloads from it.
 import csv
-import test_tabs { BrowserTab, css }
+import test_tabs { BrowserTab, css, wait }
 
 // The text of all that a selector finds, with spaces between.
 pub fn joined(tab: BrowserTab, selector: Literal) -> Text { tab.texts(css(selector)).join(" ") }
@@ -125,6 +125,14 @@ pub fn ordered_girders(tab: BrowserTab) -> Text { view_order(tab).map(row => row
 
 // What the page warns of, without the button that dismisses it.
 pub fn notice(tab: BrowserTab) -> Text { joined(tab, "[data-kind=warning]").replace(" ×", "") }
+
+// Reads the notice, and waits for it to go.
+pub fn take_notice(tab: BrowserTab) -> Text {
+  said = notice(tab)
+  wait(15s)
+  expect notice(tab) == ""
+  said
+}
 
 // The notice that names these spans.
 pub fn print_again(spans: Str) -> Text {

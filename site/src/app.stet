@@ -81,7 +81,7 @@ view Page() {
         "This browser couldn't save your changes. Save the project to a file."
       </p>
     }
-    if tolerances_screen.is_waiting and desk.screen is not :tolerances {
+    if tolerances_screen.is_unapplied and desk.screen is not :tolerances {
       <p class="alert warning" role="status">
         "What you typed under Tolerances isn't applied yet."
       </p>

@@ -1,7 +1,7 @@
 // Which dialog is open, and the saving of what's entered in one.
 import widgets/toasts
 import ./desk
-import ./entry/sheets { Sheet }
+import ./entry/lists { EntryList }
 import ./notices { warn }
 import ./rules/edits
 import ./rules/project { Refusal }
@@ -10,9 +10,9 @@ import ./store
 import ./words
 
 pub type Dialog =
-  | adding(Sheet)
-  | editing(Sheet, key: Text)
-  | importing(Sheet)
+  | adding(EntryList)
+  | editing(EntryList, key: Text)
+  | importing(EntryList)
   | recording(span: Size)
   | delaying(span: Size)
 
@@ -42,10 +42,10 @@ pub fn close() { @latest = none }
 // Saves new facts, and says so if they cost any spans or pins.
 pub fn enter(make_change: fn(edit Records) fails Refusal) fails Refusal {
   before = copy store.records
-  var released = List<Text>()
+  var unpinned = List<Text>()
   store.change(records => {
     make_change(edit records)
-    released = edits.release_broken_pins(edit records)
+    unpinned = edits.remove_broken_pins(edit records)
   })
 
   lost = edits.lost_spans(before, store.records)
@@ -53,7 +53,7 @@ pub fn enter(make_change: fn(edit Records) fails Refusal) fails Refusal {
     warn("Removed {words.listed(lost)}, with any date, intended girder and pin.")
   }
 
-  if not released.is_empty() {
-    warn("Unpinned {words.listed(released)}, as the girder can no longer go there.")
+  if not unpinned.is_empty() {
+    warn("Unpinned {words.listed(unpinned)}, as the girder can no longer go there.")
   }
 }

@@ -6,14 +6,14 @@ import ../notation
 import ../rules/project { Refusal }
 import ../rules/records { Records }
 import ./row { Field, Row }
-import ./sheets { Sheet }
+import ./lists { EntryList }
 
 const around_unit = ascii_set(" ,()")
 
-pub fn write(sheet: Sheet, records: Records) -> Text {
-  var out = csv.Writer.for_people(',', columns: sheet.fields().map(format_of))
-  out.write_row(sheet.fields().map(field => "{field.label}"))
-  for _, row in sheet.rows(records) { out.write_row(sheet.fields().map(field => row.raw(field))) }
+pub fn write(list: EntryList, records: Records) -> Text {
+  var out = csv.Writer.for_people(',', columns: list.fields().map(format_of))
+  out.write_row(list.fields().map(field => "{field.label}"))
+  for _, row in list.rows(records) { out.write_row(list.fields().map(field => row.raw(field))) }
 
   // Excel needs this mark to read the file as UTF-8.
   "\u{feff}{out.take_text()}"
@@ -24,20 +24,20 @@ fn format_of(field: Field) -> csv.ColumnFormat {
   if field is :pier | :from_pier | :mark | :intended | :erected | :kind { :words } else { :general }
 }
 
-// `ignored` has the headings that aren't the sheet's.
+// `ignored` has the headings that aren't the list's.
 pub data Tally { added: Int = 0, changed: Int = 0, unchanged: Int = 0, ignored: List<Text> = [] }
 
 // Adds the rows that are new and updates the rest. A blank or missing cell keeps what's there.
-pub fn read(sheet: Sheet, edit records: Records, text: Str, today: Date) -> Tally fails Refusal {
+pub fn read(list: EntryList, edit records: Records, text: Str, today: Date) -> Tally fails Refusal {
   lines = split_lines(text)
   first = lines.first() else fail Refusal { reason: "There are no rows to import." }
-  headed = first.cells.map(heading => field_called(sheet, heading))
+  headed = first.cells.map(heading => field_called(list, heading))
 
   // The word "pier" is both a heading and a value, but a row of headings has no figures.
   has_headings = headed.any(field => field is not none)
     and first.cells.all(cell => notation.read_chainage(cell) is none)
-  columns = if has_headings { copy headed } else { sheet.fields().map(field => some(field)) }
-  check_columns(sheet, columns)
+  columns = if has_headings { copy headed } else { list.fields().map(field => some(field)) }
+  check_columns(list, columns)
 
   var tally = Tally {}, seen = Set<Text>()
   for at, cell in first.cells {
@@ -45,21 +45,21 @@ pub fn read(sheet: Sheet, edit records: Records, text: Str, today: Date) -> Tall
     if headed[at] is some(field) { check_unit(field, cell) } else { tally.ignored.push(cell) }
   }
 
-  existing = sheet.rows(records)
+  existing = list.rows(records)
   for line in lines[if has_headings { 1 } else { 0 }..] {
     {
-      given = row_in(line, columns).respelled([sheet.key()], records)
-      key = given.name(sheet.key())
+      given = row_in(line, columns).respelled([list.key()], records)
+      key = given.name(list.key())
       if seen.has(key) { fail Refusal { reason: "{key} is listed twice." } }
       seen.add(key)
       former: read Row? = existing.get(key)
-      sheet.put(edit records, former.map(_ => key), overlaid(former, given), today)
+      list.put(edit records, former.map(_ => key), overlaid(former, given), today)
     } catch refusal {
       fail Refusal { reason: "Row {line.number}: {refusal.reason}" }
     }
   }
 
-  now = sheet.rows(records)
+  now = list.rows(records)
   tally.added = now.size - existing.size
   tally.changed = existing.count((key, row) => now.get(key) != row)
   tally.unchanged = seen.size - tally.added - tally.changed
@@ -87,9 +87,9 @@ fn split_lines(text: Str) -> List<Line> fails Refusal {
 }
 
 // A heading can be in any case, and can have a unit after it, as in "Length (mm)" or "Length, mm".
-fn field_called(sheet: Sheet, heading: Str) -> Field? {
+fn field_called(list: EntryList, heading: Str) -> Field? {
   name = heading.cut('(').0.cut(',').0.trim()
-  sheet.fields().first_where(field => field.label.equals_no_case_ascii(name))
+  list.fields().first_where(field => field.label.equals_no_case_ascii(name))
 }
 
 // The units in which a field's figures are read. One that has no figures has none.
@@ -107,12 +107,12 @@ fn check_unit(field: Field, heading: Str) {
   fail Refusal { reason: "{field.label} has to be in {units[0]}, and its heading says “{unit}”." }
 }
 
-fn check_columns(sheet: Sheet, columns: [Field?]) {
-  if not columns.has(sheet.key()) {
-    fail Refusal { reason: "There's no column headed {sheet.key().label}." }
+fn check_columns(list: EntryList, columns: [Field?]) {
+  if not columns.has(list.key()) {
+    fail Refusal { reason: "There's no column headed {list.key().label}." }
   }
 
-  for field in sheet.fields() {
+  for field in list.fields() {
     if columns.count(it => it == field) > 1 {
       fail Refusal { reason: "Two columns are headed {field.label}." }
     }

@@ -1,8 +1,8 @@
 import ../rules/fixtures { girder, line, march }
 
-fn refusal_of(sheet: Sheet, text: Str) -> Text {
+fn refusal_of(list: EntryList, text: Str) -> Text {
   var records = line([0, 0])
-  _ = read(sheet, edit records, text, march(20)) catch refusal { return refusal.reason }
+  _ = read(list, edit records, text, march(20)) catch refusal { return refusal.reason }
   ""
 }
 
@@ -10,8 +10,8 @@ test "a project can be rebuilt from its exported lists" {
   var built = line([3, -5, 0])
   built.spans[0].decision = :erected("G0", 100_045)
   var rebuilt = Records { ..built, piers: [], spans: [], girders: Map() }
-  for sheet in [Sheet.piers, Sheet.girders, Sheet.spans] {
-    _ = read(sheet, edit rebuilt, write(sheet, built), march(20))
+  for list in [EntryList.piers, EntryList.girders, EntryList.spans] {
+    _ = read(list, edit rebuilt, write(list, built), march(20))
   }
 
   expect rebuilt == built
@@ -44,7 +44,7 @@ test "a mistake is reported with its row" {
   expect refusal_of(:girders, "Mark\n\"G0").starts_with("Line 2: ")
 }
 
-test "no text can make an import panic" (sheet: Sheet, text: Text) { _ = refusal_of(sheet, text) }
+test "no text can make an import panic" (list: EntryList, text: Text) { _ = refusal_of(list, text) }
 
 type Style = plain | lower | wide | wide_lower | with_invisible
 type Spelling = (Style, Style, Style, Style)
@@ -64,15 +64,15 @@ test "a name means the same pier or girder in every list, however it's typed eac
 ) {
   var records = line([0])
   records.piers[0].is_abutment = false
-  for (sheet, text) in [
-    (Sheet.piers, "{spelled(first)},,67.2"),
-    (Sheet.piers, "{spelled(second)},,67.3"),
-    (Sheet.spans, "{spelled(third)},,,{spelled(first)}"),
-    (Sheet.girders, "{spelled(second)},32 m,32601,2027-03-01"),
-    (Sheet.girders, "{spelled(third)},,32602"),
-    (Sheet.spans, "{spelled(second)},,,,{spelled(first)},0"),
+  for (list, text) in [
+    (EntryList.piers, "{spelled(first)},,67.2"),
+    (EntryList.piers, "{spelled(second)},,67.3"),
+    (EntryList.spans, "{spelled(third)},,,{spelled(first)}"),
+    (EntryList.girders, "{spelled(second)},32 m,32601,2027-03-01"),
+    (EntryList.girders, "{spelled(third)},,32602"),
+    (EntryList.spans, "{spelled(second)},,,,{spelled(first)},0"),
   ] {
-    _ = read(sheet, edit records, text, march(20))
+    _ = read(list, edit records, text, march(20))
   }
 
   expect records.piers.map(pier => pier.chainage) == [67_300, 99_950, 132_750]
@@ -81,11 +81,11 @@ test "a name means the same pier or girder in every list, however it's typed eac
   expect records.spans[0].intended == mark and records.spans[0].decision.mark() == mark
 
   // Nor can a form add it again, or give its name to another.
-  for (sheet, other) in [(Sheet.piers, "P0"), (Sheet.girders, "G0")] {
-    var row = copy sheet.rows(records)[other]
-    row.cells[sheet.key()] = spelled(third)
-    expect sheet.put(edit records, none, row, march(20)) fails Refusal { .. }
-    expect sheet.put(edit records, other, row, march(20)) fails Refusal { .. }
+  for (list, other) in [(EntryList.piers, "P0"), (EntryList.girders, "G0")] {
+    var row = copy list.rows(records)[other]
+    row.cells[list.key()] = spelled(third)
+    expect list.put(edit records, none, row, march(20)) fails Refusal { .. }
+    expect list.put(edit records, other, row, march(20)) fails Refusal { .. }
   }
 }
 
@@ -99,18 +99,18 @@ test "an erected shift with no girder isn't passed over" {
 }
 
 test "a figure is read in the unit that its heading gives, or else is refused" {
-  (sheet, keys, row, field, distance) = each(
-    (Sheet.piers, "Pier", "P1", Field.chainage, 132_710),
-    (Sheet.piers, "Pier", "P1", Field.back_seat, 1000),
-    (Sheet.piers, "Pier", "P1", Field.ahead_seat, 1000),
-    (Sheet.girders, "Mark", "G1", Field.length, 32_610),
-    (Sheet.spans, "From pier\tErected girder", "P1\tG1", Field.erected_shift, 10),
+  (list, keys, row, field, distance) = each(
+    (EntryList.piers, "Pier", "P1", Field.chainage, 132_710),
+    (EntryList.piers, "Pier", "P1", Field.back_seat, 1000),
+    (EntryList.piers, "Pier", "P1", Field.ahead_seat, 1000),
+    (EntryList.girders, "Mark", "G1", Field.length, 32_610),
+    (EntryList.spans, "From pier\tErected girder", "P1\tG1", Field.erected_shift, 10),
   )
   (unit, size) = each(("mm", 1), ("MM", 1), ("毫米", 1), ("cm", 10), ("m", 1000), ("km", 1_000_000))
   heading = each("{field.label} ({unit})", "{field.label}, {unit}")
   var records = line([0, 0])
   _ = read(
-    sheet,
+    list,
     edit records,
     "{keys}\t{heading}\n{row}\t{F64(distance) / F64(size)}",
     march(20),
@@ -119,6 +119,6 @@ test "a figure is read in the unit that its heading gives, or else is refused" {
     return
   }
 
-  saved = sheet.rows(records)[row.cut('\t').0].raw(field)
+  saved = list.rows(records)[row.cut('\t').0].raw(field)
   expect saved == if field is :chainage { notation.chainage(distance) } else { "{distance}" }
 }

@@ -191,13 +191,13 @@ spec fn makes_way(plan: Plan, at: Size, girder: Girder, layout: [Placement?]) ->
 // The girders of a span's type that no other span has pinned or erected, with those nearest to its
 // ideal length first.
 pub fn free_girders(records: Records, at: Size) -> List<Girder> {
-  var held = Set<Text>()
+  var taken = Set<Text>()
   for other, span in records.spans {
-    if other != at and span.decision.mark() is some(mark) { held.add(mark) }
+    if other != at and span.decision.mark() is some(mark) { taken.add(mark) }
   }
 
   ideal = fit.ideal_length(records, at)
   records.girders.values()
-    .filter(girder => girder.kind == records.spans[at].kind and not held.has(girder.mark))
+    .filter(girder => girder.kind == records.spans[at].kind and not taken.has(girder.mark))
     .sorted_by(girder => (girder.length - ideal).abs())
 }

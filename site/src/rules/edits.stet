@@ -193,8 +193,8 @@ pub fn lost_spans(before: Records, after: Records) -> List<Text> {
 }
 
 // A late or missing girder is a fact, so its pin gives way. Returns the spans that were unpinned.
-pub fn release_broken_pins(edit records: Records) -> List<Text> {
-  var released = List<Text>()
+pub fn remove_broken_pins(edit records: Records) -> List<Text> {
+  var unpinned = List<Text>()
   for at in 0..records.spans.size {
     :pinned(mark, _) = records.spans[at].decision else continue
     if records.girders.get(mark) is some(girder) and girder.can_serve(records.spans[at]) {
@@ -202,8 +202,8 @@ pub fn release_broken_pins(edit records: Records) -> List<Text> {
     }
 
     records.spans[at].decision = :open
-    released.push(records.span_name(at))
+    unpinned.push(records.span_name(at))
   }
 
-  released
+  unpinned
 }

@@ -89,13 +89,13 @@ test "a changed type reaches its spans and girders, and one in use can't be remo
   expect records.kinds == [changed]
 }
 
-test "a pin is released when its girder is late or gone" {
+test "a pin is removed when its girder is late or gone" {
   var records = line([0, 0, 0])
   for at in 0..3 { records.spans[at].decision = :pinned("G{at}", 0) }
   records.girders["G0"].ready = march(11)
   records.girders["G1"].ready = march(11)
   remove_girder(edit records, "G2")
-  expect release_broken_pins(edit records) == ["P0–P1", "P2–P3"]
+  expect remove_broken_pins(edit records) == ["P0–P1", "P2–P3"]
   expect records.spans.map(it => it.decision.mark()) == [none, "G1", none]
 }
 

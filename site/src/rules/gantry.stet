@@ -20,8 +20,8 @@ pub spec fn is_left(plan: Plan, span: Int) -> Bool {
   0 <= span < plan.layout.size and plan.records.spans[span].decision is not :erected(_, _)
 }
 
-// The ticket compares a span with the one left just before it. The first span that's earlier than
-// that one is also the first that's earlier than any before it.
+// A gantry stops at a span that's dated earlier than the one left just before it. The first such
+// span is also the first that's earlier than any left before it, which is simpler to state.
 pub spec fn is_early(plan: Plan, run: Run, span: Int) -> Bool {
   is_left(plan, span) and any earlier in 0..plan.layout.size {
     run.is_before(earlier, span)

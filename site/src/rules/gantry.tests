@@ -1,4 +1,4 @@
-// Compares the order with a model that walks each gantry along its run, as the ticket words it.
+// Compares the order with a model that walks each gantry along its run, a span at a time.
 import ./decisions
 import ./long_model { SpanCount, chosen_in, expect_spares_by_date, least_cost }
 import ./order

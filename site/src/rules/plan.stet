@@ -40,7 +40,7 @@ pub spec fn may_be_suggested(records: Records, layout: [Placement?], span: Size)
     and not fit.loses_release(records, span, placement)
 }
 
-// The brief's rule, worked out from the survey's own figures and without the help of fit.stet.
+// The rule in SPEC.md, worked out from the survey's own figures and without the help of fit.stet.
 // Beside an empty span, a joint is taken against the end of a girder that's centred on its seat,
 // and may be out by as much as that girder's bearing could make up. Nothing is known of what goes
 // beyond an ordinary pier at the end of the line, so its joint has no limit.

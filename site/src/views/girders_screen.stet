@@ -3,7 +3,7 @@ import extra/data_table { DataTable, column }
 import ../notation
 import ../rules/plan { Plan }
 import ../store
-import ./sheet_panel { EditButton, SheetPanel }
+import ./list_panel { EditButton, ListPanel }
 
 data Line { mark: Text, kind: Text, length: Int, excess: Int, ready: Text, usage: Text, span: Text }
 Line is fields.Fields
@@ -42,8 +42,8 @@ pub view GirdersScreen() {
   live table =
     data_table.table(lines(store.plan), line => line.mark, @columns, default_sort: "mark")
 
-  <SheetPanel
-    sheet={:girders}
+  <ListPanel
+    list={:girders}
     title="Girders"
     about="Each girder in the yard, as it was measured, and the day from which it may be erected."
   >
@@ -52,10 +52,10 @@ pub view GirdersScreen() {
         match field {
           "length" => "{notation.plain(line.length)}"
           "excess" => "{notation.signed(line.excess)}"
-          "actions" => <EditButton sheet={:girders} row_key={line.mark} name={line.mark}/>
+          "actions" => <EditButton list={:girders} row_key={line.mark} name={line.mark}/>
           else => "{@table.cell_text(line, field)}"
         }
       }
     </DataTable>
-  </SheetPanel>
+  </ListPanel>
 }

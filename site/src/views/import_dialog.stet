@@ -2,7 +2,7 @@
 import time { Date }
 import uploads
 import ../dialogs
-import ../entry/sheets { Sheet }
+import ../entry/lists { EntryList }
 import ../entry/spreadsheet
 import ../rules/edits
 import ../rules/plan { Plan }
@@ -11,12 +11,12 @@ import ../store
 import ../words
 import ./entry_dialog { EntryDialog }
 
-pub view ImportDialog(sheet: Sheet) {
+pub view ImportDialog(list: EntryList) {
   var text = ""
   var today = store.today()
   var problem: Text? = none
 
-  live preview = preview_of(store.project, store.plan, sheet, @text, @today)
+  live preview = preview_of(store.project, store.plan, list, @text, @today)
 
   action open_file(files: List<File>) {
     restart if running
@@ -32,7 +32,7 @@ pub view ImportDialog(sheet: Sheet) {
 
   fn accept() {
     dialogs.enter(records => {
-      _ = spreadsheet.read(sheet, edit records, @text, @today)
+      _ = spreadsheet.read(list, edit records, @text, @today)
     }) catch refusal {
       @problem = refusal.reason
       return
@@ -42,7 +42,7 @@ pub view ImportDialog(sheet: Sheet) {
   }
 
   <EntryDialog
-    title="Import {sheet.plural}"
+    title="Import {list.plural}"
     accept="Import these"
     problem={@problem else @preview.problem}
     on.accept={accept()}
@@ -50,7 +50,7 @@ pub view ImportDialog(sheet: Sheet) {
   >
     <p>
       "Paste cells from a spreadsheet, or drop a CSV file. The columns are "
-      <strong>{sheet.fields().map(field => field.label).join(", ")}</strong>
+      <strong>{list.fields().map(field => field.label).join(", ")}</strong>
       ". With a row of headings, they can be in any order. A blank cell keeps what's there."
     </p>
     <uploads.DropZone on.files={open_file(value)}>
@@ -58,7 +58,7 @@ pub view ImportDialog(sheet: Sheet) {
         aria-label="Rows"
         spellcheck="false"
         wrap="off"
-        placeholder={example(sheet)}
+        placeholder={example(list)}
         value={edit @text}
         on.input={@problem = none}
       ></textarea>
@@ -73,7 +73,7 @@ pub view ImportDialog(sheet: Sheet) {
   </EntryDialog>
 }
 
-table example(sheet: Sheet) -> Str {
+table example(list: EntryList) -> Str {
   :piers          => "A0, abutment, DK128+450.200\nP1, pier, DK128+482.952, 598, 603"
   :spans          => "A0, 32 m box, 2027-03-09, G101, G101, -2\nP1, 32 m box, 2027-03-10, G102"
   :girders        => "G101, 32 m box, 32605, 2027-03-01\nG102, 32 m box, 32.594, 2027/3/2"
@@ -82,14 +82,14 @@ table example(sheet: Sheet) -> Str {
 
 data Preview { summary: Text = "", warning: Text = "", problem: Text? = none }
 
-fn preview_of(project: Project, plan: Plan, sheet: Sheet, text: Str, today: Date) -> Preview {
+fn preview_of(project: Project, plan: Plan, list: EntryList, text: Str, today: Date) -> Preview {
   if text.is_blank() { return Preview {} }
   var next = copy project.records, tried = copy project
-  tally = spreadsheet.read(sheet, edit next, text, today) catch refusal {
+  tally = spreadsheet.read(list, edit next, text, today) catch refusal {
     return Preview { problem: refusal.reason }
   }
 
-  released = edits.release_broken_pins(edit next)
+  unpinned = edits.remove_broken_pins(edit next)
   erected = next.erected_count() - project.records.erected_count()
   tried.revise(next) catch refusal { return Preview { problem: refusal.reason } }
 
@@ -103,7 +103,7 @@ fn preview_of(project: Project, plan: Plan, sheet: Sheet, text: Str, today: Date
     warnings.push("This removes {words.listed(lost)}, with any date, intended girder and pin.")
   }
 
-  if not released.is_empty() { warnings.push("This unpins {words.listed(released)}.") }
+  if not unpinned.is_empty() { warnings.push("This unpins {words.listed(unpinned)}.") }
   if erected > 0 {
     warnings.push(
       "This records {erected.with_noun("girder", "girders")} as erected, which can't be undone."

@@ -6,9 +6,9 @@ import ./row_dialog { RowDialog }
 
 pub view OpenDialog() {
   match dialogs.current {
-    some(:adding(sheet)) => <RowDialog sheet={sheet} former={none}/>
-    some(:editing(sheet, key)) => <RowDialog sheet={sheet} former={key}/>
-    some(:importing(sheet)) => <ImportDialog sheet={sheet}/>
+    some(:adding(list)) => <RowDialog list={list} former={none}/>
+    some(:editing(list, key)) => <RowDialog list={list} former={key}/>
+    some(:importing(list)) => <ImportDialog list={list}/>
     some(:recording(span)) => <ErectionDialog span={span} on.close={dialogs.close()}/>
     some(:delaying(span)) => <DelayDialog span={span}/>
     none => {}

@@ -3,7 +3,7 @@ import extra/data_table { DataTable, column }
 import ../notation
 import ../rules/records { Records }
 import ../store
-import ./sheet_panel { EditButton, SheetPanel }
+import ./list_panel { EditButton, ListPanel }
 
 // An abutment has no seat on its outer side.
 data Line { name: Text, support: Text, chainage: Int, back_seat: Int?, ahead_seat: Int?, gap: Int? }
@@ -36,8 +36,8 @@ pub view PiersScreen() {
   live table =
     data_table.table(lines(store.records), line => line.name, @columns, default_sort: "chainage")
 
-  <SheetPanel
-    sheet={:piers}
+  <ListPanel
+    list={:piers}
     title="Piers"
     about="Where each support was surveyed, and how far its bearing seats are from there. Each two in a row make a span."
   >
@@ -46,10 +46,10 @@ pub view PiersScreen() {
         match field {
           "chainage" => "{notation.chainage(line.chainage)}"
           "gap" => "{line.gap.map(it => notation.plain(it)) else ""}"
-          "actions" => <EditButton sheet={:piers} row_key={line.name} name={line.name}/>
+          "actions" => <EditButton list={:piers} row_key={line.name} name={line.name}/>
           else => "{@table.cell_text(line, field)}"
         }
       }
     </DataTable>
-  </SheetPanel>
+  </ListPanel>
 }

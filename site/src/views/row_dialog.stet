@@ -1,14 +1,14 @@
 // The form for adding to any of the lists, or changing one of its rows.
 import ../dialogs
 import ../entry/row { Field, Row, row_of }
-import ../entry/sheets { Sheet }
+import ../entry/lists { EntryList }
 import ../store
 import ./entry_dialog { EntryDialog }
 
 // `former` is the key of the row that's being changed, or none to add rows.
-pub view RowDialog(sheet: Sheet, former: Text?) {
+pub view RowDialog(list: EntryList, former: Text?) {
   var draft = if former is some(key) {
-    sheet.rows(store.records).get(key) else Row {}
+    list.rows(store.records).get(key) else Row {}
   } else {
     first_draft()
   }
@@ -18,7 +18,7 @@ pub view RowDialog(sheet: Sheet, former: Text?) {
 
   fn save() {
     @added = none
-    dialogs.enter(records => sheet.put(edit records, former, @draft, store.today())) catch refusal {
+    dialogs.enter(records => list.put(edit records, former, @draft, store.today())) catch refusal {
       @problem = refusal.reason
       return
     }
@@ -26,13 +26,13 @@ pub view RowDialog(sheet: Sheet, former: Text?) {
     if former is not none { return dialogs.close() }
 
     // The form stays open for the next row, which is likely to have the same type and date.
-    (@problem, @added) = (none, @draft.text(sheet.key()))
+    (@problem, @added) = (none, @draft.text(list.key()))
     @draft = row_of([(:support, "pier"), (:kind, @draft.raw(:kind)), (:ready, @draft.raw(:ready))])
-    Window.focus("field-{sheet.key().name}")
+    Window.focus("field-{list.key().name}")
   }
 
   fn remove(key: Str) {
-    dialogs.enter(records => sheet.remove(edit records, key, store.today())) catch refusal {
+    dialogs.enter(records => list.remove(edit records, key, store.today())) catch refusal {
       @problem = refusal.reason
       return
     }
@@ -41,7 +41,7 @@ pub view RowDialog(sheet: Sheet, former: Text?) {
   }
 
   <EntryDialog
-    title={title(sheet, former)}
+    title={title(list, former)}
     accept={if former is none { "Add" } else { "Save" }}
     decline={if former is none { "Close" } else { "Cancel" }}
     problem={@problem}
@@ -49,7 +49,7 @@ pub view RowDialog(sheet: Sheet, former: Text?) {
     on.close={dialogs.close()}
   >
     <div class="pair">
-      for field in form_fields(sheet) { <Input field={field} row={edit @draft}/> }
+      for field in form_fields(list) { <Input field={field} row={edit @draft}/> }
     </div>
     if former is none {
       <p class="success" role="status">
@@ -57,16 +57,16 @@ pub view RowDialog(sheet: Sheet, former: Text?) {
       </p>
     }
     view extra() {
-      if former is some(key) and sheet is not :spans {
+      if former is some(key) and list is not :spans {
         <button type="button" class="ghost danger" on.click={remove(key)}>"Remove"</button>
       }
     }
   </EntryDialog>
 }
 
-fn title(sheet: Sheet, former: Text?) -> Text {
-  key = former else return "Add {sheet.plural}"
-  if sheet is :spans { "Span ahead of {key}" } else { "Edit {sheet.singular} {key}" }
+fn title(list: EntryList, former: Text?) -> Text {
+  key = former else return "Add {list.plural}"
+  if list is :spans { "Span ahead of {key}" } else { "Edit {list.singular} {key}" }
 }
 
 fn first_draft() -> Row {
@@ -78,8 +78,8 @@ fn first_draft() -> Row {
 }
 
 // An erection is recorded in a dialog of its own, which warns that it's for good.
-fn form_fields(sheet: Sheet) -> List<Field> {
-  sheet.fields().filter(field => field is not :from_pier | :erected | :erected_shift)
+fn form_fields(list: EntryList) -> List<Field> {
+  list.fields().filter(field => field is not :from_pier | :erected | :erected_shift)
 }
 
 pub view Input(field: Field, edit row: Row) {

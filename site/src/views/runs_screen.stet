@@ -2,7 +2,7 @@ import fields
 import extra/data_table { column }
 import ../rules/records { Records }
 import ../store
-import ./sheet_panel { EditButton, SheetPanel }
+import ./list_panel { EditButton, ListPanel }
 
 data Line { name: Text, first: Text, last: Text, spans: Int, per_day: Int }
 Line is fields.Fields
@@ -35,8 +35,8 @@ pub view RunsScreen() {
     data_table.Query { page_size: max(store.records.runs.size, 1) },
   )
 
-  <SheetPanel
-    sheet={:runs}
+  <ListPanel
+    list={:runs}
     title="Gantry runs"
     about="A launching gantry erects its spans in turn, from its first pier to its last, and can't pass a gap. Runs may share a pier, but not a span."
   >
@@ -47,10 +47,10 @@ pub view RunsScreen() {
     >
       view cell(line, field) {
         match field {
-          "actions" => <EditButton sheet={:runs} row_key={line.name} name={line.name}/>
+          "actions" => <EditButton list={:runs} row_key={line.name} name={line.name}/>
           else => "{@table.cell_text(line, field)}"
         }
       }
     </data_table.Table>
-  </SheetPanel>
+  </ListPanel>
 }

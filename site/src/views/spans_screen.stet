@@ -10,7 +10,7 @@ import ../rules/plan { Plan }
 import ../store
 import ./elevation
 import ./findings { StatusTag }
-import ./sheet_panel { EditButton, SheetPanel }
+import ./list_panel { EditButton, ListPanel }
 
 data Line {
   at: Size,
@@ -65,8 +65,8 @@ pub view SpansScreen() {
   ]
   live table = data_table.table(lines(store.plan, store.intended), line => "{line.at}", @columns)
 
-  <SheetPanel
-    sheet={:spans}
+  <ListPanel
+    list={:spans}
     title="Spans"
     about="A new span is given the nearest type, and the day after the span behind it. Edit it to set those and its intended girder."
   >
@@ -83,7 +83,7 @@ pub view SpansScreen() {
           "shift" => "{line.shift.map(it => notation.signed(it)) else ""}"
           "status" => <StatusTag status={@statuses[line.at]}/>
           "actions" => <EditButton
-            sheet={:spans}
+            list={:spans}
             row_key={store.records.piers[line.at].name}
             name={line.name}
           />
@@ -91,7 +91,7 @@ pub view SpansScreen() {
         }
       }
     </DataTable>
-  </SheetPanel>
+  </ListPanel>
 }
 
 fn show_in_plan(span: Size) {

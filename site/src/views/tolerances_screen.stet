@@ -6,7 +6,7 @@ import ../entry/settings
 import ../notation
 import ../store
 import ./row_dialog { Input }
-import ./sheet_panel { EditButton, SheetPanel }
+import ./list_panel { EditButton, ListPanel }
 
 data Line { name: Text, length: Int, inset: Int }
 Line is fields.Fields
@@ -16,7 +16,7 @@ live saved = settings.as_row(store.records)
 // What's typed is kept outside the form, so that it outlasts a look at another screen.
 var draft = copy @saved
 var problem: Text? = none
-pub live is_waiting = @draft != @saved
+pub live is_unapplied = @draft != @saved
 
 // An undo, another tab or another project can change what's saved.
 task follow_saved {
@@ -40,8 +40,8 @@ pub view TolerancesScreen() {
 
   <div class="tolerances">
     <SettingsForm/>
-    <SheetPanel
-      sheet={:kinds}
+    <ListPanel
+      list={:kinds}
       title="Girder types"
       about="A girder can serve only a span of its own type."
     >
@@ -53,12 +53,12 @@ pub view TolerancesScreen() {
         view cell(line, field) {
           match field {
             "length" => "{notation.plain(line.length)}"
-            "actions" => <EditButton sheet={:kinds} row_key={line.name} name={line.name}/>
+            "actions" => <EditButton list={:kinds} row_key={line.name} name={line.name}/>
             else => "{@table.cell_text(line, field)}"
           }
         }
       </data_table.Table>
-    </SheetPanel>
+    </ListPanel>
   </div>
 }
 
@@ -86,9 +86,9 @@ view SettingsForm() {
       if @problem is some(reason) { <p class="alert danger" role="alert">{reason}</p> }
       <footer>
         <span class="muted" role="status">
-          if @is_waiting { "Not applied yet." } else { "These are in force." }
+          if @is_unapplied { "Not applied yet." } else { "These are in force." }
         </span>
-        <button class="primary" disabled={not @is_waiting}>"Apply"</button>
+        <button class="primary" disabled={not @is_unapplied}>"Apply"</button>
       </footer>
     </form>
   </section>

@@ -62,21 +62,21 @@ test "a limit that isn't applied yet is still there after a look at the plan" {
   expect tab.value("Bearing limit") == "5" and tab.is_visible("Not applied yet.")
 }
 
-test "every other screen says that a setting is waiting, until it's applied" {
+test "every other screen says that a setting isn't applied, until it is" {
   set_time_limit(2m)
   field = each(settings.setting_fields)
   screen = each(Screen.all.filter(it => it is not :tolerances))
-  waiting = "What you typed under Tolerances isn't applied yet."
+  reminder = "What you typed under Tolerances isn't applied yet."
   tab = open_tab("/")
   tab.click("Tolerances")
   tab.type(field.label, "100")
   tab.click(screen.label)
-  expect tab.is_visible(waiting)
+  expect tab.is_visible(reminder)
   tab.click("Tolerances")
   expect tab.value(field.label) == "100"
   tab.click("Apply")
   tab.click(screen.label)
-  expect not tab.is_visible(waiting)
+  expect not tab.is_visible(reminder)
   tab.click("Undo")
-  expect not tab.is_visible(waiting)
+  expect not tab.is_visible(reminder)
 }

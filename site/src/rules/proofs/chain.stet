@@ -65,7 +65,7 @@ proof fn allows_end(chain: Chain, lengths: [Int?], starts: [Int?], span: Int) {
   if span + 1 < lengths.size { allows_end(chain, lengths, starts, span + 1) }
 }
 
-// The chain's idea of lying well is no stricter than the brief's.
+// The chain's idea of lying well is no stricter than the rule in SPEC.md.
 pub proof fn arrangement_lies_well(
   chain: Chain,
   records: Records,
@@ -81,7 +81,7 @@ pub proof fn arrangement_lies_well(
   )
 }
 
-// The chain's idea of lying well is no looser than the brief's either.
+// The chain's idea of lying well is no looser than that rule either.
 pub proof fn lying_well_is_arrangement(
   chain: Chain,
   records: Records,

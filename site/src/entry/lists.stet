@@ -10,15 +10,15 @@ import ../rules/run { Run }
 import ../rules/survey
 import ./row { Field, Row, row_of }
 
-pub table Sheet | singular: Str | plural: Str {
-  piers         | "pier"        | "piers"
-  spans         | "span"        | "spans"
-  girders       | "girder"      | "girders"
-  kinds         | "type"        | "types"
-  runs          | "run"         | "runs"
+pub table EntryList | singular: Str | plural: Str {
+  piers             | "pier"        | "piers"
+  spans             | "span"        | "spans"
+  girders           | "girder"      | "girders"
+  kinds             | "type"        | "types"
+  runs              | "run"         | "runs"
 }
 
-pub fn Sheet.fields(self) -> List<Field> {
+pub fn EntryList.fields(self) -> List<Field> {
   match self {
     :piers => [:pier, :support, :chainage, :back_seat, :ahead_seat]
     :spans => [:from_pier, :kind, :date, :intended, :erected, :erected_shift]
@@ -28,10 +28,10 @@ pub fn Sheet.fields(self) -> List<Field> {
   }
 }
 
-pub fn Sheet.key(self) -> Field { @fields()[0] }
+pub fn EntryList.key(self) -> Field { @fields()[0] }
 
-// The sheet's rows in order, under their keys.
-pub fn Sheet.rows(self, records: Records) -> Map<Text, Row> {
+// The list's rows in order, under their keys.
+pub fn EntryList.rows(self, records: Records) -> Map<Text, Row> {
   rows = match self {
     :piers => records.piers.map(pier_row)
     :spans => List.filled_by(records.spans.size, span => span_row(records, span))
@@ -44,7 +44,8 @@ pub fn Sheet.rows(self, records: Records) -> Map<Text, Row> {
 }
 
 // `former` is the key of the row that this one replaces, or none if it's new.
-pub fn Sheet.put(self, edit records: Records, former: Str?, row: Row, today: Date) fails Refusal {
+pub fn EntryList.put(self, edit records: Records, former: Str?, row: Row, today: Date)
+    fails Refusal {
   match self {
     :piers => edits.put_pier(edit records, former, read_pier(row), today)
     :spans => {
@@ -57,7 +58,7 @@ pub fn Sheet.put(self, edit records: Records, former: Str?, row: Row, today: Dat
   }
 }
 
-pub fn Sheet.remove(self, edit records: Records, key: Str, today: Date) fails Refusal {
+pub fn EntryList.remove(self, edit records: Records, key: Str, today: Date) fails Refusal {
   match self {
     :piers => edits.remove_pier(edit records, key, today)
     :spans => fail Refusal { reason: "A span goes only when one of its piers does." }

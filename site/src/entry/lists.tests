@@ -2,9 +2,9 @@ import ../rules/fixtures { box, line, march }
 import ../rules/project { Project }
 
 // Returns why the row is refused, or "" if it's taken.
-fn put(edit records: Records, sheet: Sheet, cells: [Text]) -> Text {
-  row = row_of(List.filled_by(cells.size, at => (sheet.fields()[at], cells[at])))
-  sheet.put(edit records, none, row, march(20)) catch refusal { return refusal.reason }
+fn put(edit records: Records, list: EntryList, cells: [Text]) -> Text {
+  row = row_of(List.filled_by(cells.size, at => (list.fields()[at], cells[at])))
+  list.put(edit records, none, row, march(20)) catch refusal { return refusal.reason }
   ""
 }
 
@@ -14,8 +14,8 @@ test "putting a row back as it was read changes nothing" {
   records.spans[1].decision = :pinned("G2", 1)
   records.runs = [Run { name: "West", first: 3, last: 1, per_day: 4 }]
   before = copy records
-  sheet = each(Sheet.piers, Sheet.spans, Sheet.girders, Sheet.kinds, Sheet.runs)
-  for key, row in sheet.rows(before) { sheet.put(edit records, key, row, march(20)) }
+  list = each(EntryList.piers, EntryList.spans, EntryList.girders, EntryList.kinds, EntryList.runs)
+  for key, row in list.rows(before) { list.put(edit records, key, row, march(20)) }
   expect records == before
 }
 
@@ -53,13 +53,17 @@ test "a span's row can record its girder as erected" {
 
 // With so few names, and some that differ only in case or spaces, the entries often collide.
 type Pick = Int where 0 <= it <= 4
-type Entry = add(Sheet, Pick, Pick) | change(Sheet, Pick, Pick, Pick) | remove(Sheet, Pick)
 
-fn typed_row(sheet: Sheet, name: Pick, detail: Pick) -> Row {
+type Entry =
+  | add(EntryList, Pick, Pick)
+  | change(EntryList, Pick, Pick, Pick)
+  | remove(EntryList, Pick)
+
+fn typed_row(list: EntryList, name: Pick, detail: Pick) -> Row {
   pier = ["P0", " p1", "P2\u{3000}", "x", "X"][name]
   mark = ["G0", " g1", "G2\u{3000}", "s", "S"][name]
   kinds = ["32 m", "32 M ", "24 m", "40 m", "40 M"]
-  cells: List<Text> = match sheet {
+  cells: List<Text> = match list {
     :piers => [pier, "", "{110 + 20 * detail}"]
     :spans => [pier, kinds[detail], "2027-03-12"]
     :girders => [mark, kinds[detail], "32600", "2027-03-01"]
@@ -67,23 +71,23 @@ fn typed_row(sheet: Sheet, name: Pick, detail: Pick) -> Row {
     :runs => [mark, "2", pier, "P{detail}"]
   }
 
-  row_of(List.filled_by(cells.size, at => (sheet.fields()[at], cells[at])))
+  row_of(List.filled_by(cells.size, at => (list.fields()[at], cells[at])))
 }
 
 fn enter(edit records: Records, entry: Entry) fails Refusal {
-  (sheet, pick) = match entry {
+  (list, pick) = match entry {
     :add(into, name, detail) => {
       return into.put(edit records, none, typed_row(into, name, detail), march(20))
     }
     :change(into, which, _, _) | :remove(into, which) => (into, which)
   }
 
-  keys = sheet.rows(records).keys()
+  keys = list.rows(records).keys()
   key = keys.get(pick) else return
   if entry is :change(_, _, name, detail) {
-    sheet.put(edit records, key, typed_row(sheet, name, detail), march(20))
+    list.put(edit records, key, typed_row(list, name, detail), march(20))
   } else {
-    sheet.remove(edit records, key, march(20))
+    list.remove(edit records, key, march(20))
   }
 }
 

@@ -89,7 +89,7 @@ pub fn lines_for(plan: Plan, run: Text?, days: Days) -> List<Line> {
 
   // The crew never misses a span that's due, unless it's outside the run that was chosen.
   claim every at, span in plan.records.spans {
-    if span.decision is not :erected(_, _)
+    if not span.is_erected()
         and days.has(span.date)
         and (run is none or any it in plan.records.runs { it.name == run and it.has(at) }) {
       any it in result {
@@ -100,14 +100,13 @@ pub fn lines_for(plan: Plan, run: Text?, days: Days) -> List<Line> {
 
   whole = lines(plan)
   prove every at, span in plan.records.spans {
-    span.decision is :erected(_, _) or any it in whole {
+    span.is_erected() or any it in whole {
       it.span == plan.records.span_name(at)
         and it.date == span.date
         and it.run == plan.records.run_of(at)?.name
     }
   } by {
-    prove span.decision is :erected(_, _)
-      or any step in order.erection_order(plan) { step.span == at }
+    prove span.is_erected() or any step in order.erection_order(plan) { step.span == at }
   }
 
   whole.filter(it => (run is none or it.run == run) and days.has(it.date))

@@ -216,7 +216,7 @@ pub fn backlog(records: Records, run: Run, spans: [Size]) -> Text? {
 pub fn summary(plan: Plan, intended: Intended) -> Text {
   var to_erect = 0, misfits = 0, unresolved = 0
   for at, span in plan.records.spans {
-    if span.decision is :erected(_, _) { continue }
+    if span.is_erected() { continue }
     to_erect += 1
     if not intended.faults[at].is_empty() { misfits += 1 }
     if plan.is_unresolved(at) { unresolved += 1 }

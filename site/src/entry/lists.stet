@@ -140,7 +140,7 @@ fn read_run(row: Row, records: Records) -> Run {
 
 fn span_row(records: Records, at: Size) -> Row {
   span = records.spans[at]
-  erected = if span.decision is :erected(_, _) { fit.decided_placement(records, at) } else { none }
+  erected = if span.is_erected() { fit.decided_placement(records, at) } else { none }
   row_of([
     (:from_pier, records.piers[at].name),
     (:kind, span.kind.name),

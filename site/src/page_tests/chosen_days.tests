@@ -291,7 +291,7 @@ fn crossings(records: Records, rows: [OrderRow]) -> List<(Text, Text)> {
   var found = List<(Text, Text)>()
   for run in records.runs {
     var left = run.spans()
-      .filter(span => records.spans[span].decision is not :erected(_, _))
+      .filter(span => not records.spans[span].is_erected())
       .map(span => records.span_name(span))
     for row in rows.filter(it => it.run == run.name and it.is_released()) {
       count = left.find(row.span) else panic("a gantry never goes back")

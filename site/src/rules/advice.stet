@@ -44,7 +44,7 @@ pub fn status_of(plan: Plan, at: Size) -> Status {
   claim result is not :waiting
 
   span = plan.records.spans[at]
-  if span.decision is :erected(_, _) { return :erected }
+  if span.is_erected() { return :erected }
   placement = plan.layout[at] else return :unresolved
   if plan.is_unresolved(at) { return :unresolved }
   if span.decision is :pinned(_, _) { return :pinned }

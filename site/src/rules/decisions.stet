@@ -106,7 +106,7 @@ pub fn go_on_from(edit records: Records, plan: Plan) {
     remember(edit records, plan)
     for span, placed in order.as_ordered(plan) {
       records.spans[span].stays_released =
-        placed is not none and records.spans[span].decision is not :erected(_, _)
+        placed is not none and not records.spans[span].is_erected()
     }
   } else if not is_following {
     for edit span in records.spans { span.stays_released = false }

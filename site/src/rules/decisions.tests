@@ -98,12 +98,12 @@ fn expect_releases_kept(records: Records, seed: u64) {
       :pin_all => after(plan, it => pin_suggestions(edit it, plan))
       :pin_one => {
         placement = plan.layout[at] else continue
-        if span.decision is :erected(_, _) { continue }
+        if span.is_erected() { continue }
         shift = Shift(fit.shift_of(records, at, placement))
         after(plan, it => pin(edit it, plan, at, placement.girder.mark, shift))
       }
       :erect => {
-        if span.decision is :erected(_, _) or order.as_ordered(plan)[at] is none { continue }
+        if span.is_erected() or order.as_ordered(plan)[at] is none { continue }
         after_erecting(plan, at)
       }
       :add_girder => {

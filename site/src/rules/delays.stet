@@ -21,17 +21,15 @@ pub fn delayed(before: Records, span: Size, date: Date) -> Records {
     every at, was in before.spans {
       result.spans[at] == Span { ..was, date: result.spans[at].date }
         and (result.spans[at].date == was.date
-          or (result.spans[at].date > was.date
-            and was.decision is not :erected(_, _)
-            and any run in before.runs {
-              run.has(span) and (at == span or run.is_before(span, at))
-            }))
+          or (result.spans[at].date > was.date and not was.is_erected() and any run in before.runs {
+            run.has(span) and (at == span or run.is_before(span, at))
+          }))
     }
   }
 
   run = before.run_of(span) else fail Refusal { reason: "Only a span in a run can be delayed." }
   (name, was) = (before.span_name(span), before.spans[span])
-  if was.decision is :erected(_, _) { fail Refusal { reason: "{name} is already erected." } }
+  if was.is_erected() { fail Refusal { reason: "{name} is already erected." } }
   if date <= was.date {
     fail Refusal { reason: "{name} is due on {was.date}, so a delay has to be to a later date." }
   }
@@ -43,14 +41,14 @@ pub fn delayed(before: Records, span: Size, date: Date) -> Records {
       spans[other] == Span { ..it, date: spans[other].date }
         and if other == span {
           spans[other].date == date
-        } else if run.is_before(span, other) and it.decision is not :erected(_, _) {
+        } else if run.is_before(span, other) and not it.is_erected() {
           spans[other].date >= it.date
         } else {
           spans[other].date == it.date
         }
     }
 
-    if not run.is_before(span, at) or spans[at].decision is :erected(_, _) { continue }
+    if not run.is_before(span, at) or spans[at].is_erected() { continue }
     latest = first_free_day(spans, run, at, max(spans[at].date, latest))
     spans[at].date = latest
   }

@@ -10,7 +10,7 @@ fn dates_after_delay(records: Records, run: Run, delayed_span: Size, date: Date)
   for span in run.spans() {
     if span == delayed_span {
       (dates[span], previous) = (date, date)
-    } else if previous is some(floor) and records.spans[span].decision is not :erected(_, _) {
+    } else if previous is some(floor) and not records.spans[span].is_erected() {
       dates[span] = dates[span].through(march(99))
           .first_where(day => { day >= floor and booked.count(it => it == day) < run.per_day })
         else panic("some day is free")
@@ -31,7 +31,7 @@ test "each span after a delay takes the first day that it can" (
   records = with_runs(troubled_line(seed, count), seed)
   for at, span in records.spans {
     date = march(span.date.day + days)
-    if records.run_of(at) is some(run) and span.decision is not :erected(_, _) {
+    if records.run_of(at) is some(run) and not span.is_erected() {
       expect delayed(records, at, date).spans.map(it => it.date)
         == dates_after_delay(records, run, at, date)
     } else {

@@ -51,13 +51,12 @@ pub fn check_intended(records: Records) -> Intended {
 
   // A pairing passes just when its girder is in place and in tolerance.
   claim every at, span in records.spans {
-    span.decision is :erected(_, _)
-      or result.faults[at].is_empty() == is_in_tolerance(records, result.layout, at)
+    span.is_erected() or result.faults[at].is_empty() == is_in_tolerance(records, result.layout, at)
   }
 
   // What's in place is the intended girder, centred, if it's of the span's type and is ready.
   claim every at, span in records.spans {
-    span.decision is :erected(_, _) or is_intended_or_none(records, at, result.layout[at])
+    span.is_erected() or is_intended_or_none(records, at, result.layout[at])
   }
 
   var layout = Layout(), obstacles = List<Fault?>()
@@ -65,12 +64,12 @@ pub fn check_intended(records: Records) -> Intended {
   for at, span in records.spans {
     invariant layout.size == at and obstacles.size == at
     invariant every done in 0..at {
-      records.spans[done].decision is :erected(_, _)
+      records.spans[done].is_erected()
         or ((layout[done] is none) == (obstacles[done] is not none)
           and is_intended_or_none(records, done, layout[done]))
     }
 
-    if span.decision is :erected(_, _) {
+    if span.is_erected() {
       layout.push(fit.decided_placement(records, at))
       obstacles.push(none)
       continue

@@ -17,7 +17,7 @@ pub spec fn Way.is_in_turn(self, span_count: Int) -> Bool {
 }
 
 pub spec fn is_left(plan: Plan, span: Int) -> Bool {
-  0 <= span < plan.layout.size and plan.records.spans[span].decision is not :erected(_, _)
+  0 <= span < plan.layout.size and not plan.records.spans[span].is_erected()
 }
 
 // A gantry stops at a span that's dated earlier than the one left just before it. The first such
@@ -133,7 +133,7 @@ fn first_stop(plan: Plan, run: Run, passes_open: Bool) -> Stop? {
       run.has(previous) and run.turn_of(previous) < turn and is_left(plan, previous)
     }
 
-    if spans[span].decision is :erected(_, _) { continue }
+    if spans[span].is_erected() { continue }
     is_unresolved = not (passes_open and spans[span].decision is :open) and plan.is_unresolved(span)
     is_sooner = behind is some(previous) and spans[span].date < spans[previous].date
     if is_unresolved or is_sooner {
@@ -173,7 +173,7 @@ pub fn waiting(plan: Plan) -> List<Bool> {
       }
 
       if at != stop.span and not run.is_before(stop.span, at) { continue }
-      found[at] = span.decision is not :erected(_, _) and not plan.is_unresolved(at)
+      found[at] = not (span.is_erected() or plan.is_unresolved(at))
     }
   }
 

@@ -15,7 +15,7 @@ fn expect_reachable_order(plan: Plan) {
       next = if run.last > pier { pier + 1 } else { pier - 1 }
       span = Size(min(pier, next))
       pier = next
-      if spans[span].decision is :erected(_, _) { continue }
+      if spans[span].is_erected() { continue }
       is_early = left.last() is some(previous) and spans[span].date < spans[previous].date
       if not has_stopped and (is_early or plan.is_unresolved(span)) {
         expect stop_of(plan, run)?.span == span

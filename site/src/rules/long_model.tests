@@ -145,7 +145,7 @@ test "renaming a girder changes nothing in the plan but its mark" (
 
   layout = planner.suggest(Project(records)).layout
   span = Size(seed % u64(count))
-  if records.spans[span].decision is :erected(_, _) { return }
+  if records.spans[span].is_erected() { return }
   placement = layout[span] else return
   renamed = Girder { ..placement.girder, mark: "NEW" }
   edits.put_girder(edit records, placement.girder.mark, renamed)

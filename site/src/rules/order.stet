@@ -25,7 +25,7 @@ pub fn as_ordered(plan: Plan) -> Layout {
   // Each girder that goes up is the plan's. It's in tolerance there, and also among just the
   // girders that will be standing, so it never counts on one that waits or is on hold.
   claim every span in 0..spans.size {
-    if spans[span].decision is :erected(_, _) {
+    if spans[span].is_erected() {
       result[span] == plan.layout[span]
     } else if result[span] is not none {
       result[span] == plan.layout[span]
@@ -46,7 +46,7 @@ pub fn without_holds(plan: Plan) -> Layout {
 
   // Each girder that's left is the plan's, and never counts on one that's on hold.
   claim every span in 0..spans.size {
-    if spans[span].decision is :erected(_, _) {
+    if spans[span].is_erected() {
       result[span] == plan.layout[span]
     } else if result[span] is not none {
       result[span] == plan.layout[span]
@@ -72,15 +72,11 @@ fn without_misfits(records: Records, layout: [Placement?]) -> Layout {
   claim result.size == layout.size
   claim every at, span in records.spans {
     result[at]
-      == if span.decision is :erected(_, _) or is_in_tolerance(records, layout, at) {
-        layout[at]
-      } else {
-        none
-      }
+      == if span.is_erected() or is_in_tolerance(records, layout, at) { layout[at] } else { none }
   }
 
   List.filled_by(layout.size, span => {
-    stays = records.spans[span].decision is :erected(_, _) or fit.fits(records, layout, span)
+    stays = records.spans[span].is_erected() or fit.fits(records, layout, span)
     if stays { layout[span] } else { none }
   })
 }
@@ -91,7 +87,7 @@ pub fn changed_spans(before: Plan, after: Plan) -> List<Size> {
   require before.layout.size == after.layout.size
   claim every at, span in after.records.spans {
     result.has(at)
-      == (span.decision is not :erected(_, _)
+      == (not span.is_erected()
         and (before.layout[at]?.girder.mark != after.layout[at]?.girder.mark
           or (without_holds(before)[at] is none) != (without_holds(after)[at] is none)
           or gantry.waits(before, at) != gantry.waits(after, at)
@@ -102,7 +98,7 @@ pub fn changed_spans(before: Plan, after: Plan) -> List<Size> {
   (waited, waits) = (gantry.waiting(before), gantry.waiting(after))
   var changed = List<Size>()
   for at, span in after.records.spans {
-    if span.decision is :erected(_, _) { continue }
+    if span.is_erected() { continue }
     has_other_girder = before.layout[at]?.girder.mark != after.layout[at]?.girder.mark
     if has_other_girder or was[at]?.start != now[at]?.start or waited[at] != waits[at] {
       changed.push(at)
@@ -125,7 +121,7 @@ pub fn stale_spans(before: Plan, after: Plan) -> List<Size> {
   (was, ordered) = (as_ordered(before), as_ordered(after))
   var stale = List<Size>()
   for at, span in before.records.spans {
-    if span.decision is :erected(_, _) { continue }
+    if span.is_erected() { continue }
     given = was[at] else continue
     stands = before.records.span_after(at, after.records) is some(now)
       and ordered[now] is some(placement)
@@ -152,8 +148,7 @@ pub fn erection_order(plan: Plan) -> List<Step> {
 
   // Every span that isn't erected has one step, and no other span has any.
   claim every span in 0..spans.size {
-    result.count(step => step.span == span)
-      == if spans[span].decision is :erected(_, _) { 0 } else { 1 }
+    result.count(step => step.span == span) == if spans[span].is_erected() { 0 } else { 1 }
   }
 
   // A step has its span's date, and the girder that's to go up there, if any.
@@ -183,7 +178,7 @@ pub fn erection_order(plan: Plan) -> List<Step> {
     every run in plan.records.runs {
       every span in 0..spans.size {
         if step.placement is not none and run.is_before(span, step.span) {
-          spans[span].decision is :erected(_, _) or any above in 0..row {
+          spans[span].is_erected() or any above in 0..row {
             result[above].span == span and result[above].placement is not none
           }
         }
@@ -196,10 +191,10 @@ pub fn erection_order(plan: Plan) -> List<Step> {
   for at, span in plan.records.spans {
     invariant every other in 0..spans.size {
       steps.count(step => step.span == other)
-        == if other >= at or spans[other].decision is :erected(_, _) { 0 } else { 1 }
+        == if other >= at or spans[other].is_erected() { 0 } else { 1 }
     }
 
-    if span.decision is :erected(_, _) { continue }
+    if span.is_erected() { continue }
     steps.push(Step { span: at, date: span.date, placement: ordered[at], is_waiting: waiting[at] })
   }
 
@@ -268,7 +263,7 @@ pub fn backlog_of(plan: Plan, run: Run, days: Days) -> Backlog? {
     }
 
     if span == stop { return none }
-    if plan.records.spans[span].decision is :erected(_, _) { continue }
+    if plan.records.spans[span].is_erected() { continue }
     if days.has(plan.records.spans[span].date) { return Backlog { next: span, spans: passed } }
     passed.push(span)
   }

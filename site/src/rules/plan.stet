@@ -129,7 +129,7 @@ pub fn Plan.is_unresolved(self, span: Size) -> Bool {
   require span < @layout.size
   claim result == (order.without_holds(self)[span] is none)
 
-  if @records.spans[span].decision is :erected(_, _) { return false }
+  if @records.spans[span].is_erected() { return false }
   not @fits(span) or @leans_on(span, span - 1) or @leans_on(span, span + 1)
 }
 

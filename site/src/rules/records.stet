@@ -82,6 +82,12 @@ pub fn Decision.mark(self) -> Text? {
   }
 }
 
+pub fn Span.is_erected(self) -> Bool {
+  claim result == (@decision is not :open | :pinned(_, _))
+
+  @decision is :erected(_, _)
+}
+
 pub fn Girder.can_serve(self, span: Span) -> Bool {
   claim result == (@kind == span.kind and not (span.date < @ready))
 
@@ -104,7 +110,7 @@ pub fn Records.does_without_pin(self, span: Size, beside: Int) -> Bool {
   @spans[span].stays_released and @spans.get(beside)?.decision is some(:pinned(_, _))
 }
 
-pub fn Records.erected_count(self) -> Int { @spans.count(span => span.decision is :erected(_, _)) }
+pub fn Records.erected_count(self) -> Int { @spans.count(span => span.is_erected()) }
 
 pub fn Records.pier_names(self) -> List<Text> { @piers.map(pier => pier.name) }
 

@@ -53,7 +53,7 @@ pub fn of_plan(plan: Plan, tried_span: Size?) -> Elevation {
 pub fn of_intended(records: Records, intended: Intended) -> Elevation {
   bays = List.filled_by(records.spans.size, span => {
     fault = intended.faults[span].first()
-    status: Status = if records.spans[span].decision is :erected(_, _) {
+    status: Status = if records.spans[span].is_erected() {
       :erected
     } else if fault is none {
       :fits

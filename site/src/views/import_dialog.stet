@@ -112,7 +112,7 @@ fn preview_of(project: Project, plan: Plan, list: EntryList, text: Str, today: D
     // Only the list of spans records erections, and it can't add or remove a span.
     recorded = List
       .filled_by(tried.records.spans.size, at => Size(at))
-      .filter(at => tried.records.spans[at].decision is :erected(_, _))
+      .filter(at => tried.records.spans[at].is_erected())
     waiting = words.waiting_warning(plan, recorded)
     if not waiting.is_empty() { warnings.push(waiting) }
   }

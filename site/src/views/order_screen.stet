@@ -113,7 +113,7 @@ pub view OrderScreen() {
 }
 
 fn tally(lines: [Line], records: Records, run: Run?) -> Text {
-  erected = run.map(it => it.spans().count(span => records.spans[span].decision is :erected(_, _)))
+  erected = run.map(it => it.spans().count(span => records.spans[span].is_erected()))
     else records.erected_count()
   (held, waiting) = (lines.count(line => line.is_held()), lines.count(line => line.is_waiting))
   waits = if waiting == 0 { "" } else { " {waiting} waiting," }

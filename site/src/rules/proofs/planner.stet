@@ -204,9 +204,7 @@ proof fn released_spans_are_reached(before: Plan, records: Records) {
   claim every run in records.runs {
     every later, span in records.spans {
       every earlier, crossed in records.spans {
-        if span.stays_released
-            and run.is_before(earlier, later)
-            and crossed.decision is not :erected(_, _) {
+        if span.stays_released and run.is_before(earlier, later) and not crossed.is_erected() {
           crossed.stays_released and crossed.date <= span.date
         }
       }

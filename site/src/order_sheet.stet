@@ -6,15 +6,18 @@ import ./notation
 import ./rules/advice
 import ./rules/days { Days }
 import ./rules/faults { Intended }
-import ./rules/fit { Layout }
+import ./rules/fit { Layout, Placement }
 import ./rules/gantry
-import ./rules/order { Step }
+import ./rules/order { Clearance, Step }
 import ./rules/plan { Plan }
 import ./rules/records { Tolerances }
 import ./rules/survey
 import ./words
 
+// What the crew is told of a girder that's released. `basis` is why it was chosen.
 pub data Figures {
+  mark: Text,
+  basis: Text,
   length: Int,
   shift: Int,
   start: Int,
@@ -24,17 +27,7 @@ pub data Figures {
   ahead_joint: Int?,
 }
 
-// A span that waits or is on hold has no figures.
-pub data Line {
-  number: Int,
-  date: Date,
-  span: Text,
-  run: Text?,
-  girder: Text,
-  basis: Text,
-  figures: Figures?,
-  is_waiting: Bool,
-}
+pub data Line { number: Int, date: Date, span: Text, run: Text?, clearance: Clearance<Figures> }
 
 pub Line is fields.Fields
 
@@ -70,7 +63,7 @@ pub fn lines(plan: Plan) -> List<Line> {
 
   // Nobody is handed a figure that's outside the limits at the foot of the sheet.
   claim every it in result {
-    if it.figures is some(figures) { is_within(figures, plan.records.tolerances) }
+    if it.clearance is :released(figures) { is_within(figures, plan.records.tolerances) }
   }
 
   (steps, ordered) = (order.erection_order(plan), order.as_ordered(plan))
@@ -116,13 +109,17 @@ spec fn describes(line: Line, plan: Plan, step: Step) -> Bool {
   (records, span) = (plan.records, step.span)
   if span >= records.spans.size or line.date != step.date { return false }
   if line.span != "{records.piers[span].name}–{records.piers[span + 1].name}" { return false }
-  if line.is_waiting != step.is_waiting { return false }
   if line.run != records.run_of(span)?.name { return false }
-  placement = step.placement
-    else return line.figures is none
-      and line.girder == if step.is_waiting { "WAIT" } else { "HOLD" }
-  figures = line.figures else return false
-  line.girder == placement.girder.mark
+  match (step.clearance, line.clearance) {
+    (:released(placement), :released(figures)) => are_true(figures, plan, span, placement)
+    (:waiting, :waiting) | (:held, :held) => true
+    else => false
+  }
+}
+
+spec fn are_true(figures: Figures, plan: Plan, span: Size, placement: Placement) -> Bool {
+  records = plan.records
+  figures.mark == placement.girder.mark
     and figures.length == placement.girder.length
     and figures.start == placement.start
     and survey.has_shift(records, span, placement, figures.shift)
@@ -142,38 +139,37 @@ spec fn is_within(figures: Figures, limits: Tolerances) -> Bool {
 }
 
 fn line(plan: Plan, ordered: Layout, number: Int, step: Step) -> Line {
-  records = plan.records
-  blank = Line {
+  Line {
     number,
     date: step.date,
-    span: records.span_name(step.span),
-    run: records.run_of(step.span)?.name,
-    girder: if step.is_waiting { "WAIT" } else { "HOLD" },
-    basis: if step.is_waiting { "Waiting" } else { "Unresolved" },
-    figures: none,
-    is_waiting: step.is_waiting,
+    span: plan.records.span_name(step.span),
+    run: plan.records.run_of(step.span)?.name,
+    clearance: match step.clearance {
+      :released(placement) => :released(figures_of(plan, ordered, step.span, placement))
+      :waiting => :waiting
+      :held => :held
+    },
   }
+}
 
-  placement = step.placement else return blank
-  (back_bearing, ahead_bearing) = fit.bearing_offsets(records, step.span, placement)
-  figures = Figures {
+fn figures_of(plan: Plan, ordered: Layout, span: Size, placement: Placement) -> Figures {
+  (records, status) = (plan.records, advice.status_of(plan, span))
+  (back_bearing, ahead_bearing) = fit.bearing_offsets(records, span, placement)
+  Figures {
+    mark: placement.girder.mark,
+    basis: match status {
+      :fits => "As intended"
+      :pinned => "Pinned"
+      else => "Suggested {status.name}"
+    },
     length: placement.girder.length,
-    shift: fit.shift_of(records, step.span, placement),
+    shift: fit.shift_of(records, span, placement),
     start: placement.start,
     back_bearing,
     ahead_bearing,
-    back_joint: fit.joint_at(records, ordered, step.span).width,
-    ahead_joint: fit.joint_at(records, ordered, step.span + 1).width,
+    back_joint: fit.joint_at(records, ordered, span).width,
+    ahead_joint: fit.joint_at(records, ordered, span + 1).width,
   }
-
-  status = advice.status_of(plan, step.span)
-  basis: Text = match status {
-    :fits => "As intended"
-    :pinned => "Pinned"
-    else => "Suggested {status.name}"
-  }
-
-  Line { ..blank, girder: placement.girder.mark, basis, figures }
 }
 
 pub fn notes(plan: Plan, intended: Intended) -> List<Note> {
@@ -222,29 +218,40 @@ pub fn notes_for(all_notes: [Note], rows: [Line], run: Text?, days: Days) -> Lis
       :backlog | :hold | :stop if has_row => note
       :backlog | :hold => none
       :stop => rows
-        .first_where(row => row.is_waiting and row.run == note.run)
+        .first_where(row => row.clearance is :waiting and row.run == note.run)
         .map(row => Note { ..note, span: row.span })
     }
   })
 }
 
-pub fn Line.is_held(self) -> Bool { @figures is none and not @is_waiting }
-
 pub fn Line.cell(self, column: Column) -> Text {
-  match (column, @figures) {
+  // Nobody is sent for a girder on a span that waits or is on hold.
+  claim if column is :girder {
+    result == match @clearance {
+      :released(figures) => figures.mark
+      :waiting => "WAIT"
+      :held => "HOLD"
+    }
+  }
+
+  match (column, @clearance) {
     (:number, _) => "{@number}"
     (:date, _) => "{@date}"
     (:span, _) => @span
-    (:girder, _) => @girder
-    (:basis, _) => @basis
     (:run, _) => @run else ""
-    (_, none) => ""
-    (:length, some(it)) => notation.plain(it.length)
-    (:shift, some(it)) => notation.shift(it.shift)
-    (:start, some(it)) => notation.chainage(it.start)
-    (:bearings, some(it)) =>
+    (:girder, :waiting) => "WAIT"
+    (:basis, :waiting) => "Waiting"
+    (:girder, :held) => "HOLD"
+    (:basis, :held) => "Unresolved"
+    (_, :waiting | :held) => ""
+    (:girder, :released(it)) => it.mark
+    (:basis, :released(it)) => it.basis
+    (:length, :released(it)) => notation.plain(it.length)
+    (:shift, :released(it)) => notation.shift(it.shift)
+    (:start, :released(it)) => notation.chainage(it.start)
+    (:bearings, :released(it)) =>
       "{notation.signed(it.back_bearing)} / {notation.signed(it.ahead_bearing)}"
-    (:joints, some(it)) => "{joint(it.back_joint)} / {joint(it.ahead_joint)}"
+    (:joints, :released(it)) => "{joint(it.back_joint)} / {joint(it.ahead_joint)}"
   }
 }
 
@@ -266,23 +273,25 @@ pub fn to_csv(lines: [Line], all_notes: [Note], has_runs: Bool) -> Text {
   out.write_row(csv_headings[..width])
   for it in lines {
     said = all_notes.filter(note => note.span == it.span).map(note => note.text).join(" ")
-    cells: List<Text> = ["{it.number}", "{it.date}", it.span, it.girder, it.basis]
-      + figure_cells(it.figures)
+    cells: List<Text> = ["{it.number}", "{it.date}", it.span, it.cell(:girder), it.cell(:basis)]
+      + figure_cells(it.clearance)
       + [it.run else "", said]
     out.write_row(cells[..width])
   }
 
   for it in all_notes.filter(note => has_runs and note.topic is :erected) {
-    out.write_row(["", "", it.span, "", "Erected"] + figure_cells(none) + [it.run else "", it.text])
+    out.write_row(["", "", it.span, "", "Erected"] + no_figures() + [it.run else "", it.text])
   }
 
   // Excel needs this mark to read the file as UTF-8.
   "\u{feff}{out.take_text()}"
 }
 
-fn figure_cells(figures: Figures?) -> List<Text> {
+fn no_figures() -> List<Text> { List.filled(7, "") }
+
+fn figure_cells(clearance: Clearance<Figures>) -> List<Text> {
   claim result.size == 7
-  claim if figures is some(given) {
+  claim if clearance is :released(given) {
     result[0].to_int() == given.length
       and result[1].to_int() == given.shift
       and result[3].to_int() == given.back_bearing
@@ -293,7 +302,7 @@ fn figure_cells(figures: Figures?) -> List<Text> {
     every cell in result { cell.is_empty() }
   }
 
-  it = figures else return List.filled(7, "")
+  :released(it) = clearance else return no_figures()
   [
     "{it.length}",
     "{it.shift}",

@@ -31,7 +31,7 @@ test "the plan counts the order's holds, and one beside a held pin is told of th
 ) {
   records = badly_pinned_line(seed, count)
   (plan, intended) = (suggest(Project(records)), faults.check_intended(records))
-  held = order.erection_order(plan).filter(step => step.placement is none).map(step => step.span)
+  held = order.erection_order(plan).filter(step => step.clearance is :held).map(step => step.span)
   expect held.is_empty() or summary(plan, intended).ends_with("leaves {held.size} unresolved.")
 
   for span in held {

@@ -30,8 +30,8 @@ pub fn statuses(plan: Plan) -> List<Status> {
   // Plan and the erection order agree on which spans wait, and on which are unresolved.
   claim result.size == plan.layout.size
   claim every step in order.erection_order(plan) {
-    (result[step.span] is :waiting) == step.is_waiting
-      and (result[step.span] is :unresolved) == (step.placement is none and not step.is_waiting)
+    (result[step.span] is :waiting) == (step.clearance is :waiting)
+      and (result[step.span] is :unresolved) == (step.clearance is :held)
   }
 
   waiting = gantry.waiting(plan)

@@ -104,9 +104,8 @@ pub fn go_on_from(edit records: Records, plan: Plan) {
   records.is_on_plan = (erects or plan.records.is_on_plan) and is_following
   if only_adds_or_pins(records, plan) {
     remember(edit records, plan)
-    for span, placed in order.as_ordered(plan) {
-      records.spans[span].stays_released =
-        placed is not none and not records.spans[span].is_erected()
+    for span, placed in order.releases(plan) {
+      records.spans[span].stays_released = placed is not none
     }
   } else if not is_following {
     for edit span in records.spans { span.stays_released = false }

@@ -43,7 +43,7 @@ fn expect_steady_order(records: Records, seed: u64) {
   var plan = suggest(Project(records)), rng = random.new(seed)
   spans = List.filled_by(records.spans.size, span => span)
   loop {
-    released = order.erection_order(plan).filter(step => step.placement is not none)
+    released = order.erection_order(plan).filter(step => step.clearance is :released(_))
     if released.is_empty() { return }
     next = after_erecting(plan, released[rng.below(released.size)].span)
     (was, now) = (order.as_ordered(plan), order.as_ordered(next))

@@ -24,8 +24,10 @@ fn expect_reachable_order(plan: Plan) {
 
       if has_stopped and not plan.is_unresolved(span) { waits.push(span) }
       row = steps.find_where(step => step.span == span) else panic("each span left has a row")
-      if steps[row].placement is not none {
-        expect left.all(it => steps[..row].any(up => up.span == it and up.placement is not none))
+      if steps[row].clearance is :released(_) {
+        expect left.all(
+          it => steps[..row].any(up => up.span == it and up.clearance is :released(_))
+        )
       }
 
       left.push(span)
@@ -35,8 +37,8 @@ fn expect_reachable_order(plan: Plan) {
   }
 
   for step in steps {
-    expect step.is_waiting == waits.has(step.span)
-    expect (step.placement is none) == (step.is_waiting or plan.is_unresolved(step.span))
+    expect (step.clearance is :waiting) == waits.has(step.span)
+    expect (step.clearance is :held) == plan.is_unresolved(step.span)
   }
 }
 

@@ -10,8 +10,35 @@ import ./survey
 
 part proofs/order
 
-// With no placement, the span either waits or is on hold.
-pub data Step { span: Size, date: Date, placement: Placement?, is_waiting: Bool }
+// What the order says of a span that's left. Only a released span has anything to put up.
+pub type Clearance<T> =
+  | released(T)
+  // It has a girder in tolerance, but its gantry stops before it can put that up.
+  | waiting
+  // It's unresolved.
+  | held
+
+pub data Step { span: Size, date: Date, clearance: Clearance<Placement> }
+
+pub spec fn is_released(plan: Plan, span: Int) -> Bool {
+  gantry.is_left(plan, span) and as_ordered(plan)[span] is not none
+}
+
+// The girders that the order gives the crew to put up. A span has none here if it's erected, waits
+// or is on hold.
+pub fn releases(plan: Plan) -> Layout {
+  claim result.size == plan.layout.size
+  claim every span, placed in result {
+    placed == if is_released(plan, span) { as_ordered(plan)[span] } else { none }
+  }
+
+  var layout = as_ordered(plan)
+  for at, span in plan.records.spans {
+    if span.is_erected() { layout[at] = none }
+  }
+
+  layout
+}
 
 // The line as it will stand once the crew has done all that the order says.
 pub fn as_ordered(plan: Plan) -> Layout {
@@ -118,11 +145,10 @@ pub fn stale_spans(before: Plan, after: Plan) -> List<Size> {
           and has_same_order(before, at, after, now)))
   }
 
-  (was, ordered) = (as_ordered(before), as_ordered(after))
+  (was, ordered) = (releases(before), as_ordered(after))
   var stale = List<Size>()
-  for at, span in before.records.spans {
-    if span.is_erected() { continue }
-    given = was[at] else continue
+  for at, released in was {
+    given = released else continue
     stands = before.records.span_after(at, after.records) is some(now)
       and ordered[now] is some(placement)
       and placement.girder.mark == given.girder.mark
@@ -155,13 +181,12 @@ pub fn erection_order(plan: Plan) -> List<Step> {
   claim every step in result {
     step.span < spans.size
       and step.date == spans[step.span].date
-      and step.placement == as_ordered(plan)[step.span]
-      and step.is_waiting == gantry.waits(plan, step.span)
+      and has_clearance(plan, step.span, step.clearance)
   }
 
   // The crew is never sent for a girder that isn't ready.
   claim every step in result {
-    if step.placement is some(placement) { placement.girder.ready <= step.date }
+    if step.clearance is :released(placement) { placement.girder.ready <= step.date }
   }
 
   claim every at in 1..result.size { result[at - 1].date <= result[at].date }
@@ -177,9 +202,9 @@ pub fn erection_order(plan: Plan) -> List<Step> {
   claim every row, step in result {
     every run in plan.records.runs {
       every span in 0..spans.size {
-        if step.placement is not none and run.is_before(span, step.span) {
+        if step.clearance is :released(_) and run.is_before(span, step.span) {
           spans[span].is_erected() or any above in 0..row {
-            result[above].span == span and result[above].placement is not none
+            result[above].span == span and result[above].clearance is :released(_)
           }
         }
       }
@@ -195,7 +220,13 @@ pub fn erection_order(plan: Plan) -> List<Step> {
     }
 
     if span.is_erected() { continue }
-    steps.push(Step { span: at, date: span.date, placement: ordered[at], is_waiting: waiting[at] })
+    clearance: Clearance<Placement> = match ordered[at] {
+      some(placement) => :released(placement)
+      none if waiting[at] => :waiting
+      none => :held
+    }
+
+    steps.push(Step { span: at, date: span.date, clearance })
   }
 
   steps.sort_by(step => (step.date, place_in_day(plan.records, step.span)))
@@ -210,6 +241,17 @@ pub fn erection_order(plan: Plan) -> List<Step> {
 
   proof rows_can_be_reached(plan, steps)
   steps
+}
+
+spec fn has_clearance(plan: Plan, span: Size, clearance: Clearance<Placement>) -> Bool {
+  require span < plan.layout.size
+
+  (ordered, waits) = (as_ordered(plan)[span], gantry.waits(plan, span))
+  match clearance {
+    :released(placement) => ordered == placement and not waits
+    :waiting => ordered is none and waits
+    :held => ordered is none and not waits
+  }
 }
 
 // `next` is the first span of a run that a sheet releases, and `spans` are those left before it.
@@ -273,10 +315,6 @@ pub fn backlog_of(plan: Plan, run: Run, days: Days) -> Backlog? {
 
 spec fn is_released_on(plan: Plan, days: Days, span: Int) -> Bool {
   is_released(plan, span) and days.has(plan.records.spans[span].date)
-}
-
-pub spec fn is_released(plan: Plan, span: Int) -> Bool {
-  gantry.is_left(plan, span) and as_ordered(plan)[span] is not none
 }
 
 spec fn comes_first(records: Records, one: Int, other: Int) -> Bool {

@@ -91,8 +91,8 @@ pub view OrderScreen() {
           view cell(line, field) {
             column = Column.from_name(field) else return
             <span
-              class.held={line.is_held()}
-              class.waiting={line.is_waiting}
+              class.held={line.clearance is :held}
+              class.waiting={line.clearance is :waiting}
               class.girder={column is :girder}
             >
               {line.cell(column)}
@@ -115,7 +115,8 @@ pub view OrderScreen() {
 fn tally(lines: [Line], records: Records, run: Run?) -> Text {
   erected = run.map(it => it.spans().count(span => records.spans[span].is_erected()))
     else records.erected_count()
-  (held, waiting) = (lines.count(line => line.is_held()), lines.count(line => line.is_waiting))
+  (held, waiting) =
+    (lines.count(line => line.clearance is :held), lines.count(line => line.clearance is :waiting))
   waits = if waiting == 0 { "" } else { " {waiting} waiting," }
   "{lines.size - held - waiting} to erect, {held} on hold,{waits} {erected} already erected"
 }

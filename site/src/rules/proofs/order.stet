@@ -32,7 +32,7 @@ proof fn rows_can_be_reached(plan: Plan, steps: [Step]) {
   require every step in steps {
     gantry.is_left(plan, step.span)
       and step.date == plan.records.spans[step.span].date
-      and step.placement == as_ordered(plan)[step.span]
+      and has_clearance(plan, step.span, step.clearance)
   }
 
   require every later, step in steps {
@@ -46,11 +46,11 @@ proof fn rows_can_be_reached(plan: Plan, steps: [Step]) {
   claim every row, step in steps {
     every run in plan.records.runs {
       every span in 0..plan.layout.size {
-        if step.placement is not none
+        if step.clearance is :released(_)
             and run.is_before(span, step.span)
             and gantry.is_left(plan, span) {
           any above in 0..row {
-            steps[above].span == span and steps[above].placement is not none
+            steps[above].span == span and steps[above].clearance is :released(_)
           }
         }
       }

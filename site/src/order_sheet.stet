@@ -1,4 +1,4 @@
-// The erection order in words and figures, as it's printed and downloaded.
+// The crew's sheet: the erection order in words and figures, as it's printed and downloaded.
 import csv
 import fields
 import time { Date }
@@ -11,6 +11,7 @@ import ./rules/gantry
 import ./rules/order { Clearance, Step }
 import ./rules/plan { Plan }
 import ./rules/records { Tolerances }
+import ./rules/run { Run }
 import ./rules/survey
 import ./words
 
@@ -54,7 +55,43 @@ pub table Topic | title: Str {
 
 pub data Note { topic: Topic, span: Text, run: Text?, text: Text }
 
-pub fn lines(plan: Plan) -> List<Line> {
+// The order for the chosen run and days. `erected` is how many girders are already up in that run,
+// or on the whole line.
+pub data Sheet { lines: List<Line>, notes: List<Note>, erected: Int, has_runs: Bool }
+
+// What every sheet of a plan is picked from. The `notes` are those that don't depend on the days.
+// They're slow to word on a long line, so they're kept while she tries other runs and days.
+pub type WholeOrder { plan: Plan, notes: List<Note> }
+
+pub fn WholeOrder.new(plan: Plan, intended: Intended) -> WholeOrder {
+  claim identical(result.plan, plan)
+
+  WholeOrder { plan, notes: span_notes(plan, intended) }
+}
+
+// With no run, it's for the whole line.
+pub fn WholeOrder.sheet(self, run: Run?, days: Days) -> Sheet {
+  claim result.lines == lines_for(@plan, run?.name, days)
+
+  (records, rows) = (@plan.records, lines_for(@plan, run?.name, days))
+  Sheet {
+    lines: rows,
+    notes: notes_for(backlog_notes(@plan, days) + @notes, rows, run?.name, days),
+    erected: run.map(it => it.spans().count(span => records.spans[span].is_erected()))
+      else records.erected_count(),
+    has_runs: not records.runs.is_empty(),
+  }
+}
+
+pub fn Sheet.tally(self) -> Text {
+  released = @lines.count(it => it.clearance is :released(_))
+  held = @lines.count(it => it.clearance is :held)
+  waiting = @lines.count(it => it.clearance is :waiting)
+  waits = if waiting == 0 { "" } else { " {waiting} waiting," }
+  "{released} to erect, {held} on hold,{waits} {@erected} already erected"
+}
+
+fn lines(plan: Plan) -> List<Line> {
   // There's a line for each step of the order, with that step's girder and its true figures.
   claim result.size == order.erection_order(plan).size
   claim every at, step in order.erection_order(plan) {
@@ -72,7 +109,7 @@ pub fn lines(plan: Plan) -> List<Line> {
 
 // The rows for these days, on the whole line or in the run that's named. They're picked from the
 // whole order, so that no number or joint depends on what else is on the sheet.
-pub fn lines_for(plan: Plan, run: Text?, days: Days) -> List<Line> {
+fn lines_for(plan: Plan, run: Text?, days: Days) -> List<Line> {
   // Each row is the whole order's row of that number, and they come in the same sequence.
   claim every it in result {
     lines(plan).get(it.number - 1) == it and days.has(it.date) and (run is none or it.run == run)
@@ -172,7 +209,9 @@ fn figures_of(plan: Plan, ordered: Layout, span: Size, placement: Placement) -> 
   }
 }
 
-pub fn notes(plan: Plan, intended: Intended) -> List<Note> {
+// Why each span is on hold, which erected girders are out of tolerance, and where each gantry
+// stops.
+fn span_notes(plan: Plan, intended: Intended) -> List<Note> {
   (records, ordered) = (plan.records, order.as_ordered(plan))
   var found = List<(Topic, Size, Text)>()
   for at in 0..ordered.size {
@@ -196,7 +235,7 @@ pub fn notes(plan: Plan, intended: Intended) -> List<Note> {
 }
 
 // What has to go up before each gantry can start on these days. It's noted on its first row.
-pub fn backlog_notes(plan: Plan, days: Days) -> List<Note> {
+fn backlog_notes(plan: Plan, days: Days) -> List<Note> {
   plan.records.runs.filter_map(run => {
     backlog = try order.backlog_of(plan, run, days)
     Note {
@@ -210,7 +249,7 @@ pub fn backlog_notes(plan: Plan, days: Days) -> List<Note> {
 
 // The notes that go with `rows`, which are those for this run and these days. If a gantry stops at
 // a span that has no row, the note moves to its first waiting row, so that a download has it too.
-pub fn notes_for(all_notes: [Note], rows: [Line], run: Text?, days: Days) -> List<Note> {
+fn notes_for(all_notes: [Note], rows: [Line], run: Text?, days: Days) -> List<Note> {
   all_notes.filter_map(note => {
     has_row = rows.any(row => row.span == note.span)
     match note.topic {
@@ -264,22 +303,22 @@ const csv_headings: List<Text> = [
 
 // Each figure has a cell of its own, so that a spreadsheet takes it as a number. A project with
 // runs has two more columns, and a note on an erected span then gets a row to itself, at the end.
-pub fn to_csv(lines: [Line], all_notes: [Note], has_runs: Bool) -> Text {
-  width = csv_headings.size - if has_runs { 0 } else { 2 }
+pub fn Sheet.to_csv(self) -> Text {
+  width = csv_headings.size - if @has_runs { 0 } else { 2 }
   var out = csv.Writer.for_people(',', columns: csv_headings.map(heading => {
     if heading is "Span" | "Girder" | "Run" { csv.ColumnFormat.words } else { :general }
   }))
 
   out.write_row(csv_headings[..width])
-  for it in lines {
-    said = all_notes.filter(note => note.span == it.span).map(note => note.text).join(" ")
+  for it in @lines {
+    said = @notes.filter(note => note.span == it.span).map(note => note.text).join(" ")
     cells: List<Text> = ["{it.number}", "{it.date}", it.span, it.cell(:girder), it.cell(:basis)]
       + figure_cells(it.clearance)
       + [it.run else "", said]
     out.write_row(cells[..width])
   }
 
-  for it in all_notes.filter(note => has_runs and note.topic is :erected) {
+  for it in @notes.filter(note => @has_runs and note.topic is :erected) {
     out.write_row(["", "", it.span, "", "Erected"] + no_figures() + [it.run else "", it.text])
   }
 

@@ -3,10 +3,8 @@ import browser
 import icons { Icon }
 import extra/data_table
 import ../notation
-import ../order_sheet { Column, Line, Note, Topic }
+import ../order_sheet { Column, Note, Topic, WholeOrder }
 import ../rules/days { Days }
-import ../rules/records { Records }
-import ../rules/run { Run }
 import ../store
 
 pub view OrderScreen() {
@@ -15,25 +13,22 @@ pub view OrderScreen() {
 
   // With none, the whole line is shown.
   live run = store.records.runs.first_where(it => it.name == @chosen)
-  live has_runs = not store.records.runs.is_empty()
-  live lines = order_sheet.lines_for(store.plan, @run?.name, @days)
-  live all_notes = order_sheet.notes(store.plan, store.intended)
-  live backlogs = order_sheet.backlog_notes(store.plan, @days)
-  live notes = order_sheet.notes_for(@backlogs + @all_notes, @lines, @run?.name, @days)
+  live whole = WholeOrder(store.plan, store.intended)
+  live sheet = @whole.sheet(@run, @days)
   live columns = Column.all
-    .filter(it => @has_runs or it is not :run)
+    .filter(it => @sheet.has_runs or it is not :run)
     .map(it => data_table.column(it.name, it.label, has_data: false))
 
   // One page holds every row, so that each is printed and no cell is cut short.
-  live table = data_table.table(@lines, line => "{line.number}", @columns, data_table.Query {
-    page_size: max(@lines.size, 1),
+  live table = data_table.table(@sheet.lines, line => "{line.number}", @columns, data_table.Query {
+    page_size: max(@sheet.lines.size, 1),
   })
 
   fn download() {
     var name = "erection-order"
     if @run is some(run) { name.add("-{run.name}") }
     if notation.period(@days) is some(period) { name.add("-{period.replace(" ", "-")}") }
-    Files.download(File([order_sheet.to_csv(@lines, @notes, has_runs: @has_runs)], "{name}.csv"))
+    Files.download(File([@sheet.to_csv()], "{name}.csv"))
   }
 
   limits = store.records.tolerances
@@ -46,10 +41,10 @@ pub view OrderScreen() {
           if @run is some(run) { ", run {run.name}" }
           if notation.period(@days) is some(period) { ", {period}" }
         </h2>
-        <p class="tally">{tally(@lines, store.records, @run)}</p>
+        <p class="tally">{@sheet.tally()}</p>
       </hgroup>
       <div class="row buttons">
-        if @has_runs {
+        if @sheet.has_runs {
           <select aria-label="Spans to show" value={@run?.name else ""} on.change={@chosen = value}>
             <option value="">"The whole line"</option>
             for run in store.records.runs key run.name {
@@ -74,7 +69,7 @@ pub view OrderScreen() {
       <p class="alert danger backward" role="alert">"The last day is before the first."</p>
     } else {
       <div class="contents">
-        for topic in Topic.all { <Notes topic={topic} notes={@notes}/> }
+        for topic in Topic.all { <Notes topic={topic} notes={@sheet.notes}/> }
         <data_table.Table
           table={@table}
           label="Erection order"
@@ -110,15 +105,6 @@ pub view OrderScreen() {
       </div>
     }
   </section>
-}
-
-fn tally(lines: [Line], records: Records, run: Run?) -> Text {
-  erected = run.map(it => it.spans().count(span => records.spans[span].is_erected()))
-    else records.erected_count()
-  (held, waiting) =
-    (lines.count(line => line.clearance is :held), lines.count(line => line.clearance is :waiting))
-  waits = if waiting == 0 { "" } else { " {waiting} waiting," }
-  "{lines.size - held - waiting} to erect, {held} on hold,{waits} {erected} already erected"
 }
 
 // These come first, so that nobody starts on a long order without seeing them.

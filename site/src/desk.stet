@@ -4,6 +4,7 @@ import ./rules/advice
 import ./rules/decisions
 import ./rules/fit
 import ./rules/gantry
+import ./rules/memory
 import ./rules/plan { Plan }
 import ./rules/planner
 import ./rules/project { Project, Refusal }
@@ -54,8 +55,8 @@ pub fn calls_for_decision(span: Size) -> Bool {
 
 fn plan_with(tried: Trial, saved: Plan) -> Plan {
   var records = copy saved.records
-  decisions.pin(edit records, saved, tried.span, tried.mark, tried.shift)
-  decisions.go_on_from(edit records, saved)
+  decisions.pin(edit records, tried.span, tried.mark, tried.shift)
+  memory.update(edit records, saved)
   planner.suggest(Project(records) catch _ { panic("only girders that can serve are offered") })
 }
 
@@ -83,21 +84,19 @@ pub fn pin(span: Size) {
   placement = copy (@plan.layout[span] else return)
   (mark, shift) = (placement.girder.mark, Shift(fit.shift_of(store.records, span, placement)))
   @chosen = span
-  saved = copy store.plan
-  report(() => store.change(records => decisions.pin(edit records, saved, span, mark, shift)))
+  report(() => store.decide(records => decisions.pin(edit records, span, mark, shift)))
   drop_trial()
 }
 
 pub fn unpin(span: Size) {
   @chosen = span
-  saved = copy store.plan
-  report(() => store.change(records => decisions.unpin(edit records, saved, span)))
+  report(() => store.decide(records => decisions.unpin(edit records, span)))
 }
 
 pub fn pin_suggestions() {
   @chosen = @selected
   saved = copy store.plan
-  report(() => store.change(records => decisions.pin_suggestions(edit records, saved)))
+  report(() => store.decide(records => decisions.pin_suggestions(edit records, saved)))
 }
 
 // Runs a change that has no form in which to show a refusal.

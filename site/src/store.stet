@@ -4,8 +4,8 @@ import storage
 import time { Date }
 import extra/undo
 import ./notices
-import ./rules/decisions
 import ./rules/faults
+import ./rules/memory
 import ./rules/planner
 import ./rules/project { Project, Refusal }
 import ./rules/records { Records }
@@ -87,14 +87,23 @@ fn save(next: Records) fails Refusal {
 }
 
 pub fn change(make_change: fn(edit Records) fails Refusal) fails Refusal {
-  before = copy @records
-  var next = copy before
+  var next = copy @records
   make_change(edit next)
-  if next == before { return }
+  if next != @records { take_change(next) }
+}
 
-  // However a change is entered, the rest of the line goes on from the plan that it was made to.
+// Pins or unpins. A pin that's made again just as it stood still accepts the plan that's shown, so
+// it counts as a change if that plan isn't remembered yet.
+pub fn decide(make_decision: fn(edit Records)) fails Refusal {
+  var next = copy @records
+  make_decision(edit next)
+  if next != @records or not memory.has_girders_of(@plan) { take_change(next) }
+}
+
+fn take_change(take next: Records) fails Refusal {
+  before = copy @records
   erects = next.erected_count() > before.erected_count()
-  decisions.go_on_from(edit next, @plan)
+  memory.update(edit next, @plan)
   save(next)
 
   // The project would refuse to go back to a time before an erection, so that isn't offered.

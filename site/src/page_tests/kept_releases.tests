@@ -136,6 +136,19 @@ test "a new girder that's a spare still follows a change of date, and the page s
   expect read_order(tab)[1] == "P2–P3 N1 centred" and notice(tab) == print_again("P1–P2")
 }
 
+test "pinning a span again as it stands is a change only if the plan wasn't remembered yet" {
+  var records = line_with_two_holds()
+  records.spans[0].decision = :pinned("G1", 0)
+  tab = open_project(records)
+  for _ in 0..2 {
+    choose_span(tab, "P0–P1")
+    for button in ["Shift 1 mm ahead", "Shift 1 mm back", "Pin"] { tab.click(button) }
+  }
+
+  tab.click("Undo")
+  expect tab.is_disabled("Undo")
+}
+
 // An earlier version of the page saved this, from the line with two holds, once G1 had been
 // recorded and N1 added. Browsers and files still have projects in that form.
 const saved_with_releases: Str = embed "../golden/kept_releases.json"

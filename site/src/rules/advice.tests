@@ -1,6 +1,7 @@
 import ./decisions
 import ./fixtures { girder, line, march }
 import ./long_model { SpanCount, chosen_in, least_cost }
+import ./memory
 import ./planner { suggest }
 import ./project { Project }
 import ./records { Length, Shift }
@@ -80,7 +81,8 @@ test "a girder cast to either end of the range can be pinned, and costs no other
       for shift in [shifts.low, shifts.high] {
         var records = copy plan.records
         records.girders["NEW"] = cast
-        decisions.pin(edit records, plan, at, "NEW", Shift(shift))
+        memory.set_girders(edit records, plan)
+        decisions.pin(edit records, at, "NEW", Shift(shift))
         pinned = suggest(Project(records))
         expect pinned.fits(at) and empty_spans(pinned) < empty_spans(plan)
       }

@@ -3,6 +3,7 @@ import ./edits
 import ./fixtures { girder, line, march }
 import ./gantry
 import ./long_model { SpanCount }
+import ./memory
 import ./order
 import ./planner { suggest }
 import ./project { Project }
@@ -14,7 +15,7 @@ import ./run { Run }
 fn after(plan: Plan, make_change: fn(edit Records) fails Refusal) -> Plan {
   var records = copy plan.records
   make_change(edit records)
-  go_on_from(edit records, plan)
+  memory.update(edit records, plan)
   suggest(Project(records))
 }
 
@@ -100,7 +101,7 @@ fn expect_releases_kept(records: Records, seed: u64) {
         placement = plan.layout[at] else continue
         if span.is_erected() { continue }
         shift = Shift(fit.shift_of(records, at, placement))
-        after(plan, it => pin(edit it, plan, at, placement.girder.mark, shift))
+        after(plan, it => pin(edit it, at, placement.girder.mark, shift))
       }
       :erect => {
         if span.is_erected() or order.as_ordered(plan)[at] is none { continue }
@@ -204,8 +205,7 @@ test "a plan that the crew is working to outlasts a corrected name, and pins tha
     :rename_girder =>
       edits.put_girder(edit records, mark, Girder { ..placement.girder, mark: "NEW" })
     :rename_kind => edits.put_kind(edit records, kind.name, Kind { ..kind, name: "New" })
-    :pin_as_planned =>
-      pin(edit records, plan, span, mark, Shift(fit.shift_of(records, span, placement)))
+    :pin_as_planned => pin(edit records, span, mark, Shift(fit.shift_of(records, span, placement)))
   })
 
   expect next.layout.map(it => (it?.start, it?.girder.length))
@@ -231,6 +231,6 @@ test "a spare follows a change of date, after a girder has gone up as ordered" {
 
 test "a girder that was pinned on an earlier span goes back to its own when it's unpinned" {
   first = suggest(Project(line([0, 60, 0])))
-  plan = after_erecting(after(first, records => pin(edit records, first, 1, "G2", 0)), 0)
-  expect after(plan, records => unpin(edit records, plan, 1)).span_of("G2") == 2
+  plan = after_erecting(after(first, records => pin(edit records, 1, "G2", 0)), 0)
+  expect after(plan, records => unpin(edit records, 1)).span_of("G2") == 2
 }

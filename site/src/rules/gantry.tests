@@ -1,6 +1,6 @@
 // Compares the order with a model that walks each gantry along its run, a span at a time.
-import ./decisions
 import ./long_model { SpanCount, chosen_in, expect_spares_by_date, least_cost }
+import ./memory
 import ./order
 import ./planner { suggest }
 import ./project { Project }
@@ -78,7 +78,7 @@ test "a gantry stops at an empty span only if no girder could go there, whatever
   plan = suggest(Project(records))
   for run in records.runs { expect_no_needless_stop(plan, run) }
 
-  decisions.remember(edit records, suggest(Project(line)))
+  memory.set_girders(edit records, suggest(Project(line)))
   for edit span in records.spans { span.was_released = true }
   resumed = suggest(Project(records))
   for run in records.runs { expect_no_needless_stop(resumed, run) }

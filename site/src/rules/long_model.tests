@@ -1,10 +1,10 @@
 // Compares the search with a model that tries every shift of every girder, a span at a time. That
 // suits lines of any length, with mixed types and either kind of end. The model knows nothing of
 // rooms or chains, and only asks fit.stet whether a girder is in tolerance where it lies.
-import ./decisions
 import ./edits
 import ./fit
 import ./fixtures { march }
+import ./memory
 import ./pairing
 import ./plan { Plan }
 import ./planner
@@ -140,7 +140,7 @@ test "renaming a girder changes nothing in the plan but its mark" (
 ) {
   var records = troubled_line(seed, count)
   if is_remembered {
-    decisions.remember(edit records, planner.suggest(Project(records)))
+    memory.set_girders(edit records, planner.suggest(Project(records)))
   }
 
   layout = planner.suggest(Project(records)).layout
@@ -180,7 +180,7 @@ test "a spare goes to the earliest span that it could serve, also once the dates
   plan = planner.suggest(Project(records))
   expect_spares_by_date(plan)
 
-  decisions.remember(edit records, plan)
+  memory.set_girders(edit records, plan)
   for at, edit span in records.spans {
     span.was_released = plan.layout[at] is not none and seed % 2 == 0
     if span.decision is :open { span.date = march(24 - span.date.day) }

@@ -1,8 +1,8 @@
 // Puts the search together: first which girder goes where, and then how far each is shifted.
 import ./chain
-import ./decisions
 import ./fit { Placement }
 import ./gantry
+import ./memory { must_keep_releases }
 import ./order
 import ./pairing
 import ./plan { Plan, is_in_tolerance }
@@ -68,12 +68,12 @@ pub fn suggest(project: Project) -> Plan {
 
   // Adding girders, or pinning suggestions as they stand, never takes back a release.
   claim every before: Plan {
-    if goes_on_from(project.records, before) { releases_all_of(result, before) }
+    if must_keep_releases(project.records, before) { releases_all_of(result, before) }
   }
 
   found = search(project, :best)
   proof girders_keep_spans_released(found)
-  if not project.records.is_on_plan or has_last_girders(found) { return found }
+  if not project.records.is_on_plan or memory.has_girders_of(found) { return found }
 
   // The crew is working to the last plan, so it stands unless there's a reason to change it.
   kept = search(project, :last)
@@ -90,13 +90,6 @@ fn may_replace(plan: Plan, kept: Plan) -> Bool {
   require plan.layout.size == kept.layout.size
 
   not releases_more(kept, plan) and (releases_more(plan, kept) or has_intended_girders(plan))
-}
-
-fn has_last_girders(plan: Plan) -> Bool {
-  claim if result { is_as_last_planned(plan) }
-
-  plan.layout.map(placed => placed?.girder.mark)
-    == plan.records.spans.map(span => span.last_planned)
 }
 
 // The first plan's order releases a span that the second's doesn't.
@@ -149,7 +142,7 @@ fn search(project: Project, aim: Aim) -> Plan {
 
   claim aim is :last or keeps_gantries_moving(result)
   claim every before: Plan {
-    if goes_on_from(project.records, before) { releases_all_of(result, before) }
+    if must_keep_releases(project.records, before) { releases_all_of(result, before) }
   }
 
   // The plan checks each placement, and never has to refuse one.
@@ -194,10 +187,6 @@ fn search(project: Project, aim: Aim) -> Plan {
 
   proof releases_are_kept(plan, bare, pairs, ways)
   plan
-}
-
-spec fn goes_on_from(records: Records, before: Plan) -> Bool {
-  decisions.adds_or_pins(records, before) and decisions.has_releases_of(records, before)
 }
 
 spec fn releases_all_of(plan: Plan, before: Plan) -> Bool {

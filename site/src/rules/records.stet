@@ -47,12 +47,9 @@ pub data Span {
   date: Date,
   intended: Text? = none,
   decision: Decision = :open,
-  // The girder that the plan had here at the latest decision, on any span, or new girder.
+  // These three aren't entered. They're remembered from the last plan, as memory.stet describes.
   last_planned: Text? = none,
-  // Whether the order released this span when the latest erection was recorded.
   was_released: Bool = false,
-  // The order released this span before a girder was added or a suggestion pinned, and nothing
-  // since has departed from the plan. So it has to have a girder, though not the same one.
   stays_released: Bool = false,
 }
 
@@ -64,8 +61,7 @@ pub data Records {
   piers: List<Pier> = [],
   spans: List<Span> = [],
   girders: Map<Text, Girder> = Map(),
-  // A girder has gone up just as it was last planned, and nothing since has departed from that
-  // plan.
+  // This isn't entered, but is remembered from the last plan (memory.stet).
   is_on_plan: Bool = false,
   runs: List<Run> = [],
 } where spans.size == max(piers.size - 1, 0)

@@ -5,6 +5,7 @@ import ./advice
 import ./decisions
 import ./fit { Layout }
 import ./fixtures { girder, line, march }
+import ./memory
 import ./pairing
 import ./planner
 import ./project { Project }
@@ -145,14 +146,18 @@ fn empty_spans(records: Records) -> Int {
 
 fn expect_safe_to_accept(records: Records) {
   plan = planner.suggest(Project(records))
-  var accepted = copy records
+
+  // Only the girders are remembered, so that this doesn't count on the rule that keeps releases.
+  var remembered = copy records
+  memory.set_girders(edit remembered, plan)
+  var accepted = copy remembered
   decisions.pin_suggestions(edit accepted, plan)
   expect empty_spans(accepted) <= empty_spans(records)
   for span, placed in plan.layout {
     if placed is some(placement) and advice.status_of(plan, span).is_suggestion() {
-      var one = copy records
+      var one = copy remembered
       shift = Shift(fit.shift_of(records, span, placement))
-      decisions.pin(edit one, plan, span, placement.girder.mark, shift)
+      decisions.pin(edit one, span, placement.girder.mark, shift)
       expect empty_spans(one) <= empty_spans(records)
     }
   }

@@ -156,7 +156,7 @@ proof fn releases_are_kept(plan: Plan, bare: Plan, pairs: pairing.Pairing, ways:
 
   require pairs.serves_releases(plan.records, bare.layout, ways)
   claim every before: Plan {
-    if goes_on_from(plan.records, before) { releases_all_of(plan, before) }
+    if must_keep_releases(plan.records, before) { releases_all_of(plan, before) }
   } by {
     plan_still_stands(before, bare)
     releases_come_first(before, bare, ways)
@@ -166,7 +166,7 @@ proof fn releases_are_kept(plan: Plan, bare: Plan, pairs: pairing.Pairing, ways:
 
 // The plan from before the change is still one that the search could choose.
 proof fn plan_still_stands(before: Plan, bare: Plan) {
-  require goes_on_from(bare.records, before)
+  require must_keep_releases(bare.records, before)
   require every at, span in bare.records.spans {
     span.decision is not :open or bare.layout[at] is none
   }
@@ -177,14 +177,14 @@ proof fn plan_still_stands(before: Plan, bare: Plan) {
 }
 
 proof fn decided_girders_stay(before: Plan, plan: Plan) {
-  require goes_on_from(plan.records, before)
+  require must_keep_releases(plan.records, before)
   claim every at, span in plan.records.spans {
     span.decision is :open or plan.layout[at] == before.layout[at]
   }
 }
 
 proof fn releases_come_first(before: Plan, bare: Plan, ways: [gantry.Way]) {
-  require goes_on_from(bare.records, before)
+  require must_keep_releases(bare.records, before)
   require every at, span in bare.records.spans {
     span.decision is not :open or bare.layout[at] is none
   }
@@ -200,7 +200,7 @@ proof fn releases_come_first(before: Plan, bare: Plan, ways: [gantry.Way]) {
 
 // A gantry comes to a span that stays released only over others that do, and in order of date.
 proof fn released_spans_are_reached(before: Plan, records: Records) {
-  require goes_on_from(records, before)
+  require must_keep_releases(records, before)
   claim every run in records.runs {
     every later, span in records.spans {
       every earlier, crossed in records.spans {
@@ -215,7 +215,7 @@ proof fn released_spans_are_reached(before: Plan, records: Records) {
 }
 
 proof fn girders_keep_releases(before: Plan, plan: Plan) {
-  require goes_on_from(plan.records, before)
+  require must_keep_releases(plan.records, before)
   require every at, span in plan.records.spans {
     not span.stays_released or plan.layout[at] is not none
   }
@@ -236,7 +236,7 @@ proof fn girders_keep_releases(before: Plan, plan: Plan) {
 }
 
 proof fn girder_keeps_span_resolved(before: Plan, plan: Plan, span: Size) {
-  require goes_on_from(plan.records, before), span < plan.layout.size
+  require must_keep_releases(plan.records, before), span < plan.layout.size
   require plan.records.spans[span].stays_released, plan.layout[span] is not none
   claim order.without_holds(plan)[span] is not none
 

@@ -7,11 +7,11 @@ import ./plan { Plan }
 import ./records { Decision, Pier, Records }
 
 pub fn kind_of(after: Records, plan: Plan) -> Change {
-  claim (result is :new_girders | :pin_as_suggested) == adds_or_pins(after, plan)
+  claim (result is :new_girders | :suggested_pin) == adds_or_pins(after, plan)
 
   before = plan.records
   if after.erected_count() > before.erected_count() {
-    return if leaves_plan_standing(after, plan) { :recording_as_planned } else { :other_recording }
+    return if leaves_plan_standing(after, plan) { :planned_recording } else { :other_recording }
   }
 
   if changes_entries(before, after) {
@@ -25,7 +25,7 @@ pub fn kind_of(after: Records, plan: Plan) -> Change {
     if not pins_suggestion(span.decision, plan, at) { return :other_pin }
   }
 
-  if after.girders.size > before.girders.size { :new_girders } else { :pin_as_suggested }
+  if after.girders.size > before.girders.size { :new_girders } else { :suggested_pin }
 }
 
 // All that she had entered is as it was, apart from new girders, and new pins that are just as the

@@ -2,7 +2,8 @@
 //
 // The plan itself isn't saved, but is worked out again after every change. The search isn't
 // exhaustive, so by itself it could come back with another plan than the one that the engineer has
-// just accepted, or that the crew is working to. It's given four things to go on from:
+// just accepted, or that the crew is working to. It's given four things to go on from. The
+// first three are saved with each span, and the last is for the whole line:
 //
 // - `last_planned` is the girder that the plan had on a span. One of the searches starts from
 //   these, and a corrected mark is corrected here too.
@@ -18,7 +19,8 @@ import ./order
 import ./plan { Plan }
 import ./records { Records }
 
-type Effect =
+// What a change does to one of the things that are remembered.
+type Fate =
   // It's taken from the plan that the change was made to. For `is_on_plan`, it becomes true.
   | set
   | keep
@@ -26,25 +28,24 @@ type Effect =
   // It's cleared only on the span that was unpinned.
   | clear_own
 
-// changes.stet tells which kind a change is.
-pub table Change | last_planned: Effect | was_released: Effect | stays_released: Effect
-    | is_on_plan: Effect {
+// changes.stet tells which kind a change is. `girders` stands for the spans' `last_planned`.
+pub table Change    | girders: Fate | was_released: Fate | stays_released: Fate | is_on_plan: Fate {
   // Girders are recorded just where the plan had them.
-  recording_as_planned | :set  | :set       | :keep  | :set
+  planned_recording | :set          | :set               | :keep                | :set
   // They're recorded elsewhere, or by an import that also brings new facts.
-  other_recording      | :set  | :set       | :clear | :clear
+  other_recording   | :set          | :set               | :clear               | :clear
   // Girders are added, and those that were there are left alone.
-  new_girders          | :set  | :keep      | :set   | :clear
+  new_girders       | :set          | :keep              | :set                 | :clear
   // Suggestions are pinned just as they stand.
-  pin_as_suggested     | :set  | :keep      | :set   | :keep
+  suggested_pin     | :set          | :keep              | :set                 | :keep
   // Another girder or shift is pinned.
-  other_pin            | :set  | :keep      | :clear | :clear
+  other_pin         | :set          | :keep              | :clear               | :clear
   // The span may have been released only by taking another span's girder, which can now go back.
-  unpin                | :set  | :clear_own | :clear | :clear
+  unpin             | :set          | :clear_own         | :clear               | :clear
   // Nothing changes that the plan depends on. A name and a run's daily number are examples.
-  correction           | :keep | :keep      | :keep  | :keep
+  correction        | :keep         | :keep              | :keep                | :keep
   // Anything else, such as a measurement, a date or a tolerance.
-  new_facts            | :keep | :keep      | :clear | :clear
+  new_facts         | :keep         | :keep              | :clear               | :clear
 }
 
 // `records` has a change that was made while `plan` was shown.
@@ -52,23 +53,11 @@ pub fn update(edit records: Records, plan: Plan) {
   claim if changes.adds_or_pins(old records, plan) { must_keep_releases(records, plan) }
 
   change = changes.kind_of(records, plan)
-  if change.last_planned is :set { set_girders(edit records, plan) }
-
-  if change.was_released is :set {
-    for span, placed in order.as_ordered(plan) {
-      records.spans[span].was_released = placed is not none
-    }
-  } else if change.was_released is :clear_own {
-    for at, edit span in records.spans {
-      if span.decision != plan.records.spans[at].decision { span.was_released = false }
-    }
-  }
-
-  if change.stays_released is :set {
-    for span, placed in order.releases(plan) {
-      records.spans[span].stays_released = placed is not none
-    }
-  } else if change.stays_released is :clear {
+  if change.girders is :set { set_girders(edit records, plan) }
+  if change.was_released is :set { set_was_released(edit records, plan) }
+  if change.was_released is :clear_own { clear_unpinned(edit records, plan) }
+  if change.stays_released is :set { set_stays_released(edit records, plan) }
+  if change.stays_released is :clear {
     for edit span in records.spans { span.stays_released = false }
   }
 
@@ -78,6 +67,24 @@ pub fn update(edit records: Records, plan: Plan) {
 
 pub fn set_girders(edit records: Records, plan: Plan) {
   for span, placed in plan.layout { records.spans[span].last_planned = placed?.girder.mark }
+}
+
+fn set_was_released(edit records: Records, plan: Plan) {
+  for span, placed in order.as_ordered(plan) {
+    records.spans[span].was_released = placed is not none
+  }
+}
+
+fn clear_unpinned(edit records: Records, plan: Plan) {
+  for at, edit span in records.spans {
+    if span.decision != plan.records.spans[at].decision { span.was_released = false }
+  }
+}
+
+fn set_stays_released(edit records: Records, plan: Plan) {
+  for span, placed in order.releases(plan) {
+    records.spans[span].stays_released = placed is not none
+  }
 }
 
 // The plan has just the girders that its records remember.

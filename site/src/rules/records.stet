@@ -1,5 +1,6 @@
-// What the engineer has entered. Every distance is a whole number of millimetres. "Back" is toward
-// the start of the line, and "ahead" is toward its end.
+// What's saved of a project. That's what the engineer has entered, apart from four fields that
+// remember the last plan. Every distance is a whole number of millimetres. "Back" is toward the
+// start of the line, and "ahead" is toward its end.
 import json { Json }
 import time { Date }
 import ./run { Run }

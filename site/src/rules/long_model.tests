@@ -59,7 +59,7 @@ test "the plan takes all that the search finds, at the smallest shifts" (
 ) {
   project = Project(troubled_line(seed, count))
   (records, plan) = (project.records, planner.suggest(project))
-  pairs = pairing.pair_up(records, Plan(project).layout)
+  pairs = pairing.pair_up(records, Plan(project).layout, [], :best)
   expect chosen_in(plan) == List.filled_by(count, span => pairs.girder(span))
 
   var cost = 0

@@ -1,5 +1,7 @@
-// Searches for a girder for each open span. This file runs the searches, and its parts have their
-// steps:
+// Searches for a girder for each open span. A search starts either afresh, from the intended
+// pairings, or from the last plan, as the records remember it (memory.stet). Whichever is chosen, a
+// span that has to stay released isn't left empty. This file runs the searches, and its parts have
+// their steps:
 //
 // - state has the girders' places, and the basic moves.
 // - repairs fills the empty spans.
@@ -17,16 +19,19 @@ import ./run { Run }
 
 part pairing/state, pairing/repairs, pairing/gantries, pairing/choice, pairing/specs, proofs/pairing
 
-// `fixed` has the girders that are pinned or erected. The search is run from the intended pairings,
-// and again from those that were last planned, which are kept unless the first does better. With
-// `keeps_last`, no span gives up the girder that was last planned for it, except to keep a gantry
-// moving on one of the `ways`. In either case, a span that stays released isn't left empty.
-pub fn pair_up(
-  records: Records,
-  fixed: [Placement?],
-  ways: [Way] = [],
-  keeps_last: Bool = false,
-) -> Pairing {
+pub type Aim =
+  // The search is run afresh, and again from the last plan, which is kept unless the first does
+  // better.
+  | best
+  // Each span keeps the girder that was last planned for it, and unused girders fill what they can.
+  // The gantries are ignored.
+  | last
+  // The same, except that a span gives up its girder to keep a gantry moving.
+  | last_moving
+
+// `fixed` has the girders that are pinned or erected, and there's one of the `ways` for each
+// gantry.
+pub fn pair_up(records: Records, fixed: [Placement?], ways: [Way], aim: Aim) -> Pairing {
   require fixed.size == records.spans.size
   proved require every mark, girder in records.girders { girder.mark == mark }
   proved require every way in ways { way.is_in_turn(fixed.size) }
@@ -51,19 +56,21 @@ pub fn pair_up(
 
   claim result.leaves_no_room(records, fixed)
   claim result.serves_releases(records, fixed, ways)
-  claim every way in ways { result.is_stuck_on(way, records, fixed) }
+  claim aim is :last or every way in ways { result.is_stuck_on(way, records, fixed) }
 
   // If the intended girders could all be in tolerance, they're the ones that are chosen.
   claim every layout: Layout {
-    if not keeps_last and is_as_intended(records, fixed, layout) {
+    if aim is :best and is_as_intended(records, fixed, layout) {
       every span in 0..fixed.size {
         fixed[span] is not none or result.girder(span) == layout[span]?.girder
       }
     }
   }
 
+  // If the last plan's girders could all be in tolerance, they stay, unless a gantry needs one.
   claim every layout: Layout {
-    if keeps_last and ways.is_empty() and is_as_last_planned(records, fixed, layout) {
+    if (aim is :last or (aim is :last_moving and ways.is_empty()))
+        and is_as_last_planned(records, fixed, layout) {
       every span in 0..fixed.size {
         if fixed[span] is none and layout[span] is some(kept) { result.girder(span) == kept.girder }
       }
@@ -89,7 +96,7 @@ pub fn pair_up(
 
   var resumed = copy fresh
   resumed.restore(resumed.needs.map(need => need.last_planned))
-  released = fresh.released(records)
+  released = fresh.releases_to_keep(records)
   prove every layout: Layout {
     if is_as_last_planned(records, fixed, layout) and has_releases(records, fixed, ways, layout) {
       resumed.fills(released) and come_first(released, ways) and every span in 0..fixed.size {
@@ -98,30 +105,38 @@ pub fn pair_up(
     }
   }
 
-  if keeps_last {
-    resumed.use_spares()
-    resumed.keep_moving(ways, only_spares: true, released: released)
-    proof search_is_spent(resumed, ways, records, fixed)
-    return resumed
-  }
+  match aim {
+    :last => {
+      resumed.use_spares()
+      proof search_is_spent(resumed, [], records, fixed)
+      resumed
+    }
+    :last_moving => {
+      resumed.use_spares()
+      resumed.keep_moving_by_spares(ways)
+      proof search_is_spent(resumed, ways, records, fixed)
+      resumed
+    }
+    :best => {
+      // At first the spares go just by date, as if there were no gantries.
+      fresh.fill_gaps(Set())
+      fresh.keep_moving_by_repairs(ways, [])
+      proof search_is_spent(fresh, ways, records, fixed)
+      if resumed.needs.all(need => need.last_planned is none) { return fresh }
 
-  // At first the spares go just by date, as if there were no gantries.
-  fresh.fill_gaps(Set())
-  fresh.keep_moving(ways)
-  proof search_is_spent(fresh, ways, records, fixed)
-  if resumed.needs.all(need => need.last_planned is none) { return fresh }
-
-  resumed.go_on(ways, released)
-  proof search_is_spent(resumed, ways, records, fixed)
-  if fresh.fills(released) and fresh.is_better_than(resumed, records, ways) {
-    fresh
-  } else {
-    resumed
+      resumed.improve_last_plan(ways, released)
+      proof search_is_spent(resumed, ways, records, fixed)
+      if fresh.fills(released) and fresh.is_better_than(resumed, records, ways) {
+        fresh
+      } else {
+        resumed
+      }
+    }
   }
 }
 
 // The open spans that stay released.
-fn Pairing.released(self, records: Records) -> List<Size> {
+fn Pairing.releases_to_keep(self, records: Records) -> List<Size> {
   proved require records.spans.size == @needs.size
   claim every span in result { span < @needs.size }
   claim every span, need in @needs {
@@ -136,22 +151,23 @@ fn Pairing.released(self, records: Records) -> List<Size> {
   spans
 }
 
-// Goes on from the last plan. If that would empty one of the `released` spans, it starts again, and
-// gives the unused girders the first turn.
-fn Pairing.go_on(edit self, ways: [Way], released: [Size]) {
+// Fills the last plan's gaps, and keeps its gantries moving. If that would empty one of the
+// `released` spans, it starts again, gives the unused girders the first turn, and lets those spans
+// keep their spares.
+fn Pairing.improve_last_plan(edit self, ways: [Way], released: [Size]) {
   proved require every way in ways { way.is_in_turn(@needs.size) }
-  claim every span, girder in @girder_on { girder is not none or @has_no_spare_for(span) }
+  claim @has_used_spares()
   claim every way in ways { @is_stuck(way) }
   claim if old @fills(released) and come_first(released, ways) { @fills(released) }
 
   last = copy self
   @fill_gaps(@brought_forward(ways))
-  @keep_moving(ways)
+  @keep_moving_by_repairs(ways, [])
   if @fills(released) { return }
 
   self = last
   @restore(@needs.map(need => need.intended))
   @use_spares()
-  @fill_gaps(@brought_forward(ways), released: released)
-  @keep_moving(ways, released: released)
+  @fill_gaps(@brought_forward(ways).union(Set.of(released)))
+  @keep_moving_by_repairs(ways, released)
 }

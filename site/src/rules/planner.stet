@@ -4,7 +4,7 @@ import ./fit { Placement }
 import ./gantry
 import ./memory { must_keep_releases }
 import ./order
-import ./pairing
+import ./pairing { Aim }
 import ./plan { Plan, is_in_tolerance }
 import ./project { Project }
 import ./records { Position, Records }
@@ -12,10 +12,6 @@ import ./run { Run }
 import ./shifts
 
 part proofs/planner
-
-// The best plan that can be found, or else the one that was last planned. That's either as it was,
-// or changed only to keep the gantries moving.
-type Aim = best | last | last_moving
 
 pub fn suggest(project: Project) -> Plan {
   claim result.records == project.records
@@ -156,8 +152,8 @@ fn search(project: Project, aim: Aim) -> Plan {
     plan_is_known_to_search(other, plan)
   }
 
-  ways = records.runs.filter(_ => aim is not :last).map(run => gantry.way_of(plan, run))
-  pairs = pairing.pair_up(records, plan.layout, ways: ways, keeps_last: aim is not :best)
+  ways = records.runs.map(run => gantry.way_of(plan, run))
+  pairs = pairing.pair_up(records, plan.layout, ways, aim)
   starts = shifts.choose_starts(pairs.chain, span => {
     fit.centred_start(records, span, pairs.girder(span) else panic("the span is in the chain"))
   })

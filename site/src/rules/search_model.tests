@@ -78,7 +78,8 @@ test "the shifts are the smallest there are, and the plan takes all that the sea
   records = rough_line(seed, 5)
   layout = planner.suggest(Project(records)).layout
   chosen = chosen_in(records, layout)
-  pairs = pairing.pair_up(records, List.filled_by(5, span => fit.decided_placement(records, span)))
+  fixed = List.filled_by(5, span => fit.decided_placement(records, span))
+  pairs = pairing.pair_up(records, fixed, [], :best)
   expect chosen == List.filled_by(5, span => pairs.girder(span))
 
   var cost = 0

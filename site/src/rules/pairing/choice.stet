@@ -2,6 +2,8 @@
 // plan.
 part of pairing
 
+// `self` is the fresh pairing, and `other` came from the last plan, so it wins a tie. Taking a
+// gantry further counts most, then serving an earlier span, and then fewer holds and fewer swaps.
 fn Pairing.is_better_than(self, other: Pairing, records: Records, ways: [Way]) -> Bool {
   proved require other.needs == @needs and records.spans.size == @needs.size
   claim if @is_all_content() { result or other.is_all_content() }
@@ -47,6 +49,7 @@ fn Pairing.serves_earlier_than(self, other: Pairing) -> Bool {
   first is some(span) and @girder_on[span] is not none
 }
 
+// One of the gantries gets past a gap at which it stops in the other.
 fn Pairing.passes_a_stop_of(self, other: Pairing, ways: [Way]) -> Bool {
   proved require other.needs == @needs
   claim if other.is_all_content() { not result }

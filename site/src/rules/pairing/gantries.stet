@@ -2,21 +2,35 @@
 // its run, which may leave a gap there in its turn.
 part of pairing
 
-// Each round takes a gantry further and sets none back, so this ends. With `only_spares`, the gaps
-// that it leaves are filled only if no other girder has to move.
-fn Pairing.keep_moving(edit self, ways: [Way], only_spares: Bool = false, released: [Size] = []) {
+// The gaps that are left behind are repaired, but not with the spare of a span that a gantry
+// reaches, or that's `released`. Each round takes a gantry further and sets none back, so this
+// ends.
+fn Pairing.keep_moving_by_repairs(edit self, ways: [Way], released: [Size]) {
   proved require every way in ways { way.is_in_turn(@needs.size) }
-  proved require every span, girder in @girder_on { girder is not none or @has_no_spare_for(span) }
-  claim every span, girder in @girder_on { girder is not none or @has_no_spare_for(span) }
+  proved require @has_used_spares()
+  claim @has_used_spares()
   claim every way in ways { @is_stuck(way) }
   claim if ways.is_empty() or old @is_all_content() { @girder_on == old @girder_on }
   claim if old @fills(released) and come_first(released, ways) { @fills(released) }
 
-  while @advance_gantries(ways) {
-    if only_spares { @use_spares() } else { @fill_gaps(@reached(ways), released: released) }
-  }
+  while @advance_gantries(ways) { @fill_gaps(@reached(ways).union(Set.of(released))) }
 }
 
+// The same, but a gap that's left behind gets only an unused girder, so no other has to move.
+fn Pairing.keep_moving_by_spares(edit self, ways: [Way]) {
+  proved require every way in ways { way.is_in_turn(@needs.size) }
+  proved require @has_used_spares()
+  claim @has_used_spares()
+  claim every way in ways { @is_stuck(way) }
+  claim if ways.is_empty() or old @is_all_content() { @girder_on == old @girder_on }
+  claim every released: List<Size> {
+    if old @fills(released) and come_first(released, ways) { @fills(released) }
+  }
+
+  while @advance_gantries(ways) { @use_spares() }
+}
+
+// Takes each gantry past its first gap, if it can, and says whether any moved.
 fn Pairing.advance_gantries(edit self, ways: [Way]) -> Bool {
   proved require every way in ways { way.is_in_turn(@needs.size) }
   claim result or (identical(self, old self) and every way in ways { @is_stuck(way) })
@@ -125,8 +139,8 @@ fn Pairing.reached(self, ways: [Way]) -> Set<Size> {
   spans
 }
 
-// Of those, the spans whose girders were intended for their own run, and so aren't spares to
-// others.
+// Of the spans that they reach, those whose girders were intended for their own run, and so aren't
+// spares to others.
 fn Pairing.brought_forward(self, ways: [Way]) -> Set<Size> {
   reached = @reached(ways)
   Set.of(ways.flat_map(way => {

@@ -10,19 +10,18 @@ const most_lifts = 3
 // this many tries, to keep a long line responsive.
 const most_tries = 20_000
 
-// Neither the `guarded` spans nor the `released` ones give up their spares.
-fn Pairing.fill_gaps(edit self, guarded: Set<Size>, released: [Size] = []) {
-  claim every span, girder in @girder_on { girder is not none or @has_no_spare_for(span) }
+// The `guarded` spans don't give up their spares.
+fn Pairing.fill_gaps(edit self, guarded: Set<Size>) {
+  claim @has_used_spares()
   claim if old @can_be_as_intended() { @girder_on == @intended() }
-  claim if old @fills(released) { @fills(released) }
+  claim empties_none_of(guarded, old self, self)
 
   turns = copy @turns
-  keepers = guarded.union(Set.of(released))
 
   // A repair can free a girder or make room, so the spans that are left get another look.
   loop {
     invariant if old @can_be_as_intended() { @can_be_as_intended() }
-    invariant if old @fills(released) { @fills(released) }
+    invariant empties_none_of(guarded, old self, self)
 
     @restore(@needs.map(need => need.intended))
     var has_changed = false
@@ -32,7 +31,7 @@ fn Pairing.fill_gaps(edit self, guarded: Set<Size>, released: [Size] = []) {
         or every at in turns[..turn] { @girder_on[at] is not none or @has_no_spare_for(at) }
 
       if @girder_on[span] is none
-          and (@repair(span) or @take_spare(span, turns[turn + 1..], keepers)) {
+          and (@repair(span) or @take_spare(span, turns[turn + 1..], guarded)) {
         has_changed = true
       }
     }
@@ -41,6 +40,7 @@ fn Pairing.fill_gaps(edit self, guarded: Set<Size>, released: [Size] = []) {
   }
 }
 
+// Fills the span if it can, taking girders off as few other spans as possible.
 fn Pairing.repair(edit self, span: Size) -> Bool {
   proved require @are_empty([span])
   claim result or (has_same_girders(old self, self) and @has_no_spare_for(span))
@@ -66,9 +66,7 @@ fn Pairing.take_spare(edit self, span: Size, later: [Size], guarded: Set<Size>) 
   proved require @are_empty([span]) and every donor in later { donor < @needs.size }
   claim result or has_same_girders(old self, self)
   claim if @needs[span].options.is_empty() { not result }
-  claim every at, girder in old @girder_on {
-    girder is none or not guarded.has(at) or @girder_on[at] is not none
-  }
+  claim empties_none_of(guarded, old self, self)
 
   for donor in reverse later {
     girder = @girder_on[donor] else continue

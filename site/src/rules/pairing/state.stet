@@ -204,7 +204,7 @@ fn Pairing.spares_for(self, span: Size) -> List<Size> {
 
 // Fills what it can without moving any girder.
 fn Pairing.use_spares(edit self) {
-  claim every span, girder in @girder_on { girder is not none or @has_no_spare_for(span) }
+  claim @has_used_spares()
   claim every span, girder in old @girder_on { girder is none or @girder_on[span] == girder }
 
   loop {

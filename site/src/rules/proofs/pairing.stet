@@ -1,4 +1,4 @@
-// The words that the search's own claims are written in, and its lemmas.
+// The words that the claims of the search's steps are written in, and its lemmas.
 part of pairing
 
 spec fn has_same_task(was: Pairing, now: Pairing) -> Bool {
@@ -19,6 +19,13 @@ spec fn has_same_girders(was: Pairing, now: Pairing) -> Bool {
 spec fn empties_none(was: Pairing, now: Pairing) -> Bool {
   now.girder_on.size == was.girder_on.size
     and every span, girder in was.girder_on { girder is none or now.girder_on[span] is not none }
+}
+
+// The same, for just these spans.
+spec fn empties_none_of(spans: Set<Size>, was: Pairing, now: Pairing) -> Bool {
+  now.girder_on.size == was.girder_on.size and every span, girder in was.girder_on {
+    girder is none or not spans.has(span) or now.girder_on[span] is not none
+  }
 }
 
 // Each gantry comes to these spans before any other that's open.
@@ -108,6 +115,11 @@ spec fn Pairing.has_no_spare_for(self, span: Size) -> Bool {
   every girder in @needs[span].options {
     not (@is_spare_for(girder, span) and @chain.rooms[span].holds(@stock[girder].length))
   }
+}
+
+// Each span has a girder, or has no room for any that's unused.
+spec fn Pairing.has_used_spares(self) -> Bool {
+  every span, girder in @girder_on { girder is not none or @has_no_spare_for(span) }
 }
 
 spec fn Pairing.intended(self) -> [Size?] { @needs.map(need => need.intended) }
@@ -271,10 +283,7 @@ spec fn Pairing.is_stuck(self, way: Way) -> Bool {
 // What's known of the search's own lists holds of the yard's girders too.
 proof fn search_is_spent(pairing: Pairing, ways: [Way], records: Records, fixed: [Placement?]) {
   require pairing.is_on(records, fixed), pairing.has_every_option(records, fixed)
-  require every span, girder in pairing.girder_on {
-    girder is not none or pairing.has_no_spare_for(span)
-  }
-
+  require pairing.has_used_spares()
   require every way in ways { pairing.is_stuck(way) }
   claim pairing.leaves_no_room(records, fixed)
   claim every way in ways { pairing.is_stuck_on(way, records, fixed) } by {

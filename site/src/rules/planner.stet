@@ -13,6 +13,7 @@ import ./shifts
 
 part proofs/planner
 
+// proofs/planner.stet says which lemmas serve each of these claims.
 pub fn suggest(project: Project) -> Plan {
   claim result.records == project.records
 

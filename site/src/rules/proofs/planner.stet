@@ -1,22 +1,27 @@
-// What the plan's claims rest on.
+// The lemmas behind `suggest`'s claims. Each of those starts from a claim of `pairing.pair_up`,
+// which speaks of layouts and not of plans. The lemmas carry it over, in this order:
+//
+// - Intended girders are used if they all fit: `plan_is_known_to_search`, which most others use
+//   too.
+// - No plan has one more girder: `nothing_more_fits`.
+// - No gantry stops where a girder could go: `gantries_are_stuck`.
+// - While the crew is on plan, a released span stays so: `girders_keep_spans_released`.
+// - While the crew is on plan, no span loses its girder: `plan_is_known_to_search` again.
+// - A new girder or a pinned suggestion takes back no release: `releases_are_kept`.
+//
+// Each is followed by the lemmas that only it uses.
 part of planner
 
-// What's said here of a plan, in the words of the search's own claims.
-spec fn is_known_to_search(plan: Plan, fixed: [Placement?]) -> Bool {
-  chain.is_arrangement(plan.records, fixed, plan.layout)
-    and (not is_as_intended(plan) or pairing.is_as_intended(plan.records, fixed, plan.layout))
-    and (not is_as_last_planned(plan)
-      or pairing.is_as_last_planned(plan.records, fixed, plan.layout))
+// The plan has just the girders that are pinned or erected, as it does before the search.
+spec fn is_bare(plan: Plan) -> Bool {
+  every at, span in plan.records.spans { span.decision is not :open or plan.layout[at] is none }
 }
 
-// `bare` has just the girders that are pinned or erected.
-proof fn plan_is_known_to_search(plan: Plan, bare: Plan) {
-  require identical(plan.records, bare.records)
-  require every at, span in bare.records.spans {
-    span.decision is not :open or bare.layout[at] is none
+// Each of these is the way of one of the plan's gantries.
+spec fn are_ways_of(ways: [gantry.Way], plan: Plan) -> Bool {
+  every way in ways {
+    plan.records.runs.has(way.run) and gantry.is_way_of(way, plan, way.run)
   }
-
-  claim is_known_to_search(plan, bare.layout)
 }
 
 // The plan has the girders that the search chose, between those that are fixed.
@@ -30,6 +35,22 @@ spec fn has_chosen(plan: Plan, pairs: pairing.Pairing, fixed: [Placement?]) -> B
   }
 }
 
+// What's said here of a plan, in the words of the search's own claims.
+spec fn is_known_to_search(plan: Plan, fixed: [Placement?]) -> Bool {
+  chain.is_arrangement(plan.records, fixed, plan.layout)
+    and (not is_as_intended(plan) or pairing.is_as_intended(plan.records, fixed, plan.layout))
+    and (not is_as_last_planned(plan)
+      or pairing.is_as_last_planned(plan.records, fixed, plan.layout))
+}
+
+// Any plan that keeps the rules is one of the layouts that the search's claims cover.
+proof fn plan_is_known_to_search(plan: Plan, bare: Plan) {
+  require identical(plan.records, bare.records)
+  require is_bare(bare)
+  claim is_known_to_search(plan, bare.layout)
+}
+
+// A plan with one more girder would have found room that the search says isn't there.
 proof fn nothing_more_fits(plan: Plan, pairs: pairing.Pairing, fixed: [Placement?]) {
   require has_chosen(plan, pairs, fixed), pairs.leaves_no_room(plan.records, fixed)
   require every other: Plan {
@@ -56,13 +77,10 @@ proof fn nothing_more_fits(plan: Plan, pairs: pairing.Pairing, fixed: [Placement
   }
 }
 
-// `bare` has just the girders that are pinned or erected.
+// Where the plan stops a gantry at an empty span, the search was stuck too.
 proof fn gantries_are_stuck(plan: Plan, bare: Plan, pairs: pairing.Pairing, ways: [gantry.Way]) {
   require identical(plan.records, bare.records), has_chosen(plan, pairs, bare.layout)
-  require every at, span in bare.records.spans {
-    span.decision is not :open or bare.layout[at] is none
-  }
-
+  require is_bare(bare)
   require every run in plan.records.runs {
     any way in ways { gantry.is_way_of(way, bare, run) }
   }
@@ -97,10 +115,7 @@ proof fn stop_is_first_gap(
   stop: Size,
 ) {
   require identical(plan.records, bare.records), has_chosen(plan, pairs, bare.layout)
-  require every at, span in bare.records.spans {
-    span.decision is not :open or bare.layout[at] is none
-  }
-
+  require is_bare(bare)
   require gantry.is_way_of(way, bare, way.run)
   require stop < plan.layout.size, plan.layout[stop] is none, gantry.stops_at(plan, way.run, stop)
   claim pairs.is_first_gap(way, stop)
@@ -143,17 +158,11 @@ proof fn stays_resolved(last: Plan, plan: Plan, span: Size) {
   }
 }
 
-// `bare` has just the girders that are pinned or erected.
+// The search fills each span that has to stay released, and that's enough to release it.
 proof fn releases_are_kept(plan: Plan, bare: Plan, pairs: pairing.Pairing, ways: [gantry.Way]) {
   require identical(plan.records, bare.records), has_chosen(plan, pairs, bare.layout)
-  require every at, span in bare.records.spans {
-    span.decision is not :open or bare.layout[at] is none
-  }
-
-  require every way in ways {
-    bare.records.runs.has(way.run) and gantry.is_way_of(way, bare, way.run)
-  }
-
+  require is_bare(bare)
+  require are_ways_of(ways, bare)
   require pairs.serves_releases(plan.records, bare.layout, ways)
   claim every before: Plan {
     if must_keep_releases(plan.records, before) { releases_all_of(plan, before) }
@@ -167,10 +176,7 @@ proof fn releases_are_kept(plan: Plan, bare: Plan, pairs: pairing.Pairing, ways:
 // The plan from before the change is still one that the search could choose.
 proof fn plan_still_stands(before: Plan, bare: Plan) {
   require must_keep_releases(bare.records, before)
-  require every at, span in bare.records.spans {
-    span.decision is not :open or bare.layout[at] is none
-  }
-
+  require is_bare(bare)
   claim pairing.is_as_last_planned(bare.records, bare.layout, before.layout)
 
   decided_girders_stay(before, bare)
@@ -185,14 +191,8 @@ proof fn decided_girders_stay(before: Plan, plan: Plan) {
 
 proof fn releases_come_first(before: Plan, bare: Plan, ways: [gantry.Way]) {
   require must_keep_releases(bare.records, before)
-  require every at, span in bare.records.spans {
-    span.decision is not :open or bare.layout[at] is none
-  }
-
-  require every way in ways {
-    bare.records.runs.has(way.run) and gantry.is_way_of(way, bare, way.run)
-  }
-
+  require is_bare(bare)
+  require are_ways_of(ways, bare)
   claim pairing.has_releases(bare.records, bare.layout, ways, before.layout)
 
   released_spans_are_reached(before, bare.records)

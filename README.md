@@ -1,139 +1,236 @@
 # Cast Girders Against Spans
 
-A web page, with no server, for the engineer who has to put precast girders on a rail viaduct when neither the girders nor the piers came out quite as drawn. It checks each intended pairing, suggests swaps and small lengthwise shifts for the misfits, and prints an erection order with the spans that are still unresolved.
+This is a web page for the engineer who has to put precast girders on a rail viaduct, when neither the girders nor the piers came out quite as drawn. She enters the survey of the piers and the measured girders. The page checks whether each girder fits where it was meant to go, and suggests swaps and small lengthwise shifts for those that don't. It then prints an erection order, which tells the crew what to put where, and what can't go up yet.
 
-It's written in Stet, whose pages are experimental, and has been tried only in Chromium.
+There's no server, and the project is kept in the browser.
+
+## Running it
+
+The page is written in Stet, whose pages are experimental, and it has been tried only in Chromium.
 
     stet run --watch    # serves it at http://127.0.0.1:8080
     stet prove          # proves the claims
     stet test           # runs the tests, some of them in Chromium
     stet release        # writes the site to site/dist
 
-## Using it
+## From a survey to a printed order
 
-It opens on a made-up sample, with one gantry run. Press **New** for a viaduct of your own.
+A **span** is the gap between two piers, and one girder bridges it. The girder has a **bearing** near each end, which rests on a **seat** on the pier. A **joint** is the gap between the ends of two girders. A girder is **in tolerance** if its bearings are near enough to the centres of their seats, and its joints are neither too narrow nor too wide.
 
-1. Fill in **Tolerances**, **Piers**, **Girders** and **Spans**. The last three can be pasted from a spreadsheet, and their **Export** gives a template.
-2. On **Plan**, compare the line *as intended* with the line *as planned*, and choose a span to see it close up.
-3. Try another girder or shift. The joints move as you do, and the page says which other spans would change. **Pin** what you decide, and the rest is planned round it.
-4. An unresolved span says what length to cast, and names an unused girder that would fit if the span waited for it.
-5. Under **Runs**, say which spans each launching gantry erects, and in which direction. Plan says where each gantry stops, and the spans from there on wait. **Delay** a span, and the later dates in its run follow.
-6. Print the **Erection order**, for the whole line or for one run. Give a **First day**, a **Last day** or both for a sheet of just those days' work. Record each girder as it goes up. If that changes another span's girder, ordered shift, hold or wait, the page names the span, so that you can print again. Any other change does the same for the spans that were released.
+The page opens on a made-up sample. To enter a viaduct of three spans:
 
-The project is kept in the browser. **Save file** downloads a copy.
+**1.** Press **New**. Under **Tolerances**, a new project lets a bearing be 15 mm out, and a joint be 90 to 110 mm wide. Those figures suit this example, but they aren't from any standard, so use your own for real work.
 
-## The rules, and what's proved
+**2.** Under **Piers**, press **Import…**, paste these rows, and press **Import these**. Each has a pier's name, a blank cell to say that it's an ordinary pier, and its **chainage**, which is its distance along the railway.
 
-An **open** span is one that's neither pinned nor erected. A span is **released** if the erection order gives it a girder to put up. The crew is **on plan** after a girder is recorded just as it was planned, until almost any other change (the decisions below say which).
+```
+P0,,DK1+000.000
+P1,,DK1+032.720
+P2,,DK1+065.400
+P3,,DK1+098.100
+```
 
-The rules in bold are proved for every input. Their files are in site/src, and most are in its rules folder. They share two gaps:
+**3.** Do the same under **Girders**. Each row has a girder's name, which is called its **mark**, and then its type, its length in millimetres and the day on which it's ready.
 
-- **What's typed and what's shown are only tested.** That's reading fields and splitting an import into rows, and all that the page draws, words, counts, prints and downloads.
-- **The plan is worked out again after every change, and no proof says that it stays the same or gets no worse.** The exceptions are the rules on erecting as ordered, and on adding a girder or pinning a suggestion. Any change can give a released span another girder or shift, and one such as a delay or a new measurement can put it on hold. The page then says so.
+```
+G1,32 m box,32580,2027-03-01
+G2,32 m box,32620,2027-03-01
+G3,32 m box,32550,2027-03-01
+```
+
+**4.** Do the same under **Spans**. Each row has the pier where a span starts, the span's type, the day on which it's due and its **intended** girder, which is the one that was meant for it.
+
+```
+P0,32 m box,2027-03-10,G1
+P1,32 m box,2027-03-11,G2
+P2,32 m box,2027-03-12,G3
+```
+
+**5.** Open **Erection order**, and press **Print** or **Download CSV**. The order has these rows:
+
+| No. | Date | Span | Girder | Length | Shift | Back end at | Bearings | Joints | Basis |
+|-|-|-|-|-|-|-|-|-|-|
+| 1 | 2027-03-10 | P0–P1 | G2 | 32,620 | centred | DK1+000.050 | 0 / 0 | open / 100 | Suggested swap |
+| 2 | 2027-03-11 | P1–P2 | G1 | 32,580 | centred | DK1+032.770 | 0 / 0 | 100 / open | Suggested swap |
+| 3 | 2027-03-12 | P2–P3 | HOLD | | | | | | Unresolved |
+
+The first span is 20 mm long and the second is 20 mm short, so G1 and G2 have changed places. A joint is "open" where there's no girder on its other side. G3 is too short for any span, so a note says that P2–P3 needs a girder of 32,570 to 32,630 mm.
+
+For a real viaduct, **Export** gives a template of each list, and **Save file** downloads a copy of the project. The other screens help to settle the order:
+
+- **Plan** draws the line, either as intended or as planned. Choose a span to see it close up, and to try another girder or shift. The joints move as you do, and the page says which other spans would change. Press **Pin** to keep your choice, and the rest is planned round it.
+- **Runs** is where you say which spans each launching gantry erects, and in which direction. You can then **Delay** one of those spans on Plan, and the later dates follow.
+- As each girder goes up, choose its span on Plan and press **Record as erected…**.
+
+## Words used below
+
+- The **plan** says which girder goes on each span, and where it lies. The **search** works it out again after every change.
+- A **shift** is how far a girder lies from where it would be centred between its seats. **Ahead** is toward rising chainage, whichever way a gantry goes, and **back** is the other way.
+- A **pin** is the engineer's own choice of a span's girder and shift, and a **trial** is one that she's only trying out. A **suggestion** is the search's choice.
+- A span is **left** until its girder is recorded as erected. It's **open** if it's neither pinned nor erected, and **empty** if the plan has no girder for it.
+- A **spare** is any girder that isn't on its intended span. The page calls it a **swap** if another span intends it.
+- A **run** is the stretch of the line that one gantry erects, a span at a time.
+- The order says one of three things about each span that's left. It's **on hold**, which Plan calls **unresolved**, if it has no girder that can go up in tolerance. It **waits** if it has one, but its gantry is stopped. Otherwise it's **released**, which means that its girder may go up.
+- A **held pin** is a pin on a span that's on hold.
+- A **sheet** is the order as it's printed or downloaded, either whole or for one run or some days.
+
+## What's proved, and what's only tested
+
+Stet proves the following for every input:
+
+- A girder serves at most one span, of its own type, and never before it's ready.
+- An erected girder is never moved or reassigned.
+- Every girder that's suggested or released is in tolerance, and its figures in the order are those that the survey gives.
+- The order never sends a gantry past a span that has no girder.
+
+In the rules below, each sentence in bold is proved too, and the file with its claim is named. Take the rest as only tested, even where it explains a proved rule. These are the main things that no proof covers:
+
+- Reading what's typed or imported is only tested. So is all that the page draws, words, counts, prints and downloads, and so is saving a project and reading it back.
+- No proof says that the search finds the best plan. The tests compare it with trying every possibility, as "Choosing girders" describes.
+- No proof says that a plan gets no worse after a change, except as "Keeping releases" describes.
+- No proof says that the page never panics, or that the search ends. The search checks, as it runs, that each girder it puts down has room.
+
+## The rules
 
 ### The project
 
-- **A girder serves at most one span, of its own type, and never before its ready date.** That holds for pins, for erected girders and for suggestions (project.stet, plan.stet).
-- **An erected girder is never moved or reassigned.** No change to a project, including an undo or an import, alters which piers it's on, its position, its length, its date or its type, and every plan has it where it stands. Its type can be renamed, but keeps its bearing inset. This is checked on every change, and it's proved that the check refuses just the changes that break a rule (project.stet).
-- **No two piers or runs share a name, no two girders share a mark, no span is in two runs, and every type that's used is in the project's list.** The same check covers this, and also whatever is opened (project.stet). The proof compares names byte for byte. Knowing a name in another spelling, such as g104 or Ｇ１０４ for G104, is only tested, and a project file isn't checked for full-width look-alikes, which the owner accepts. That a run keeps its piers as others are added, removed or renamed is only tested.
-- **A change is saved only if that check has passed, and never over a saved project that can't be read. Only New, Open and Sample replace a whole project, and only after a yes if there's saved work** (app.stet). This rests on Stet's experimental model of a page. That what's written is the project that was checked, and knowing whether there's saved work and whether it can be read, are only tested.
-- **An erection is recorded with the girder, the shift and the day that were entered,** in its dialog or in an import (erection.stet, sheets.stet). An imported row that gives an erected girder or shift is never passed over: it's refused, or that girder ends up erected on its span.
-- **If a span already intends a girder's new mark, in any spelling, changing the mark leaves every span's intended girder alone** (edits.stet). Otherwise the spans that intended the old mark follow it, which is only tested.
-- **A delay never brings a date forward, and changes no entry but the dates of its span and of those left after it in that run** (delays.stet). Which day each later span takes, which delays are refused and the date that's offered are only tested.
+**A girder serves at most one span, of its own type, and never before its ready date.** That holds for pins, erected girders and suggestions (project.stet, plan.stet).
 
-### The plan
+**No two piers or runs share a name, no two girders share a mark, no span is in two runs, and every type that's used is in the project's list** (project.stet). The rules for a project are checked at every change and on whatever is opened, and it's proved that the check refuses just what breaks them.
 
-- **An intended pairing passes only if its girder is of the right type, is ready, and is in tolerance when centred** (faults.stet). That a fair pairing isn't reported as missing or taken, and which fault is named, are only tested.
-- **Every suggested placement has both bearings and both joints in tolerance.** Beside an empty span there's no joint yet, so the girder has to leave one that a later girder could close with its own bearing in tolerance. An ordinary pier at the end of the line has no limit on its joint (plan.stet). The plan checks each placement that the search offers, and it's proved that it never has to refuse one (planner.stet).
-- **Adding girders, or pinning suggestions as they stand, never takes back a release,** though girders may change spans (decisions.stet, planner.stet). It's proved that such a change notes the releases in the project, and that the plan keeps them. That the page's forms, imports and buttons change nothing else, and that a reload keeps the releases, are only tested. This rule comes before those below: none of them counts a placement that would leave such a span with a joint that only a held pin could close.
-- **If shifts are enough to put its intended girder on every open span, nothing is swapped,** unless that would take back a released span while the crew is on plan (planner.stet). This says nothing once any one span can't have its intended girder.
-- **A span is never left empty if an unused girder could serve it,** with the other suggestions shifting to make room (planner.stet). This says nothing of swaps.
-- **Erecting a girder just as ordered never puts a released span on hold, or makes it wait. Nor does another span lose its girder, unless that releases one more span or gives every open span its intended girder** (planner.stet). Shifts may still change. It's proved that the plan keeps to this while the crew is on plan. That a recording puts the crew on plan, and remembers that plan, is only tested. So are the spans beside a pin that's out of tolerance, and those after them in a run.
-- **A gantry stops at the first span left in its run that's unresolved, or is dated earlier than one left before it. The spans that wait are just those from there on that aren't erected or unresolved** (gantry.stet).
-- **A gantry stops at an empty span only if no girder could go there, even one that's suggested for a later span of its run** (planner.stet). The spans before the stop, and those outside the run, may shift for this but keep their girders, so swapping those might take the gantry further. While the crew is on plan, girders are moved for a gantry only if that releases a span and takes none back, judged for all the runs together. That a gantry is still kept moving then, if there's no held pin and its stop isn't also dated too early, is only tested.
-- **A girder of any length in the range to cast would fit its span as the plan now stands, and no other length would. A late girder that's named would fit too** (advice.stet). The other spans keep their girders for this, the open ones may shift, and the empty ones stay empty. So the range can narrow when a neighbour is pinned or erected, even just as ordered. Nor is it proved that the next plan uses the girder there, once it's entered or the span is delayed. The warning that two spans count on the same room is only tested.
-- **Plan and the erection order always agree on which spans are unresolved and which wait, and Pin all suggestions passes over the unresolved ones** (plan.stet, advice.stet, decisions.stet).
+That proof compares names byte for byte. Marks and piers' names are kept in capitals, so g104 is G104, and a file that has them otherwise isn't opened. A run's name keeps its capitals as typed, but two can't differ only in case. Full-width letters and invisible characters don't make a new name, and a name keeps its first spelling. A project file isn't checked for such look-alikes.
+
+When a mark is corrected, the spans that intended the old mark follow it. But **if a span already intends the new mark, in any spelling, every span's intended girder is left alone** (edits.stet).
+
+Adding or removing a pier replaces the spans that it splits or joins, so their dates, intended girders and pins are lost. The page says which, and Undo brings them back. A run stays between the same two piers as others are added, removed or renamed.
+
+In an import, a figure's heading can be followed only by its unit. That's m for a chainage, mm or m for a length, and mm for the rest. A column with no heading is dropped, and ditto marks can join two pasted rows into one.
+
+### Saving
+
+**A change is saved only if the project's check has passed, and never over a saved project that can't be read. Only New, Open and Sample replace a whole project, and they ask first if there's saved work** (app.stet). This proof rests on Stet's experimental model of a page. It's only tested that what's written is the project that was checked, and that the page can tell whether there's saved work and whether it can be read.
+
+If the saved project can't be read, the page shows the sample, which can't then be changed. Save file downloads what was saved.
+
+A tab that has missed another tab's change has its own change refused, and then catches up. Two tabs that save within a few milliseconds can still overwrite each other, since a browser has no lock on its storage.
+
+### Tolerance and pins
+
+The viaduct is one line, in whole millimetres. A girder's bearings are a fixed inset from its ends, which its type gives. Curves, skew, levels, temperature and breaks in chainage aren't allowed for.
+
+A line ends at an abutment's wall, or at an ordinary pier if the survey goes no further. Nothing is known of what's beyond that pier, so only the bearing has a limit there, until the next pier is added.
+
+**An intended pairing passes only if its girder is of the right type, is ready, and is in tolerance when centred** (faults.stet). That a good one is never reported as missing or taken is only tested.
+
+**Every suggestion has both bearings and both joints in tolerance** (plan.stet, planner.stet). Beside an empty span, a girder has to leave a joint that a later girder could close with its own bearing in tolerance.
+
+A pin may be out of tolerance, but its span is then on hold. So is a neighbour whose joint only that pin could close. The neighbours are still planned round the pin, since the designer may yet accept it. An unresolved one names the pin, and asks for it to be changed if no length would fit. The search doesn't look for a shift that would free such a neighbour, but a trial shows whether one would.
+
+If a pinned girder turns out to be late, missing or of the wrong type, its span is unpinned and the page says so. **Pin all suggestions passes over the spans that are on hold** (decisions.stet), but it does pin those that wait. Printing pins nothing.
+
+### Choosing girders
+
+Where the search's aims clash, pins come first, then keeping releases, and then keeping the gantries moving. Fewer holds, fewer swaps and giving spares out by date come after those.
+
+**If shifts are enough to put its intended girder on every open span, nothing is swapped,** except to keep a release (planner.stet). This says nothing once any one span can't have its intended girder.
+
+**A span is never left empty if an unused girder could serve it, with the other suggestions shifting to make room** (planner.stet). This says nothing of swaps.
+
+If a spare could serve either of two spans that have no other girder, it goes to the one that's due first, and on one date to the lower chainage. Spares are given out like this across the whole line, in a run or not, and the gantries are then kept moving with what remains. Apart from that, the search doesn't empty a later span to fill an earlier one, though a pin can.
+
+To fill a span, the search moves the girders of at most three others, and it makes only a limited number of tries at moving two or three. So a span may be unresolved although some chain of swaps would fill it. These things are tested, on lines with no runs:
+
+- On lines of up to 40 spans, the shifts are the smallest by their sum of squares, spares go by date, and no span is left empty that one swap and a spare could fill.
+- On lines of four spans of one type, no span is left empty that any arrangement could have filled as well.
+- On lines of 600 spans, which are the longest tested, a misfit that one swap would mend is mended, however far apart the two spans are.
+
+### Gantries
+
+A run can go in either direction, and its gantry can't pass a gap. **It stops at the first span left in its run that's on hold, or is dated earlier than one left before it. The spans that wait are just those from there on that aren't erected or on hold** (gantry.stet). A span in no run never waits. Plan shows a waiting span's girder and joints as planned.
+
+A gantry that would stop at an empty span takes an unused girder, or else a later span's spare, or else the nearest later girder in its run that fits. So one missing girder can bring all the rest of a run forward by a span. A span that the gantry reaches doesn't give up its girder to fill the gap that this leaves.
+
+**A gantry stops at an empty span only if no girder could go there, even one that's suggested for a later span of its run** (planner.stet). The next section has the exceptions. The spans before the stop, and those outside the run, may shift for this but keep their girders. So swapping those by hand might take the gantry further.
+
+A delayed span takes the date that's chosen, even if that day is full. The later spans of its run follow it, at no more than the run's number of girders a day, which is used for nothing else. **A delay never brings a date forward, and changes only the dates of its span and of those left after it in that run** (delays.stet). The page offers the date of a late girder that would fit the span, or else of its intended girder, if that's late. The span may still need pins before it's released.
+
+### Keeping releases
+
+A change can give a released span another girder or shift, and one such as a new date, a measurement or an unpin can put it on hold. Since the crew may already have a sheet, there are two protections against that.
+
+**Adding girders, or pinning suggestions as they stand, never takes back a release** (memory.stet, planner.stet). Girders may change spans, but of two plans that are equally good, the earlier one stays. No other rule counts a girder as fitting if it would leave such a span with a joint that only a held pin could close. So a new girder can be left unused, even if it has a length that the page asked for, though it can still be pinned. It's only tested that the forms, imports and buttons change nothing else, and that a reload keeps the releases.
+
+Once a girder is recorded just as it was planned, the crew is said to be *on plan*. **While the crew is on plan, a released span neither goes on hold nor waits. Nor does any span lose its girder, unless that releases one more span or gives every open span its intended girder** (planner.stet). Girders then move for a gantry only if that releases a span and takes none back, judged for all the runs together. The proof leaves out the spans beside a pin that's out of tolerance, and those after them in a run. It's only tested that a recording puts the crew on plan, and that a gantry is still kept moving then, if there's no held pin and its stop isn't also dated too early.
+
+Both protections last through recordings as planned, pins that agree with the plan, corrected names and a change to a run's number of girders a day. A new girder keeps the releases, but the crew is no longer on plan. Any other change ends both, and so does an import that also changes other spans, or girders that were already there. Even then, a span that was released at the last recording isn't given up just for fewer swaps or holds. Undo and Redo bring back exactly the plan that there was.
+
+### Lengths to cast
+
+An empty span says what range of lengths to cast for it, within the 1 to 200 m that any girder can have. It also names an unused girder that would fit, but is late. **Any length in that range would fit as the plan now stands, and no other would. The late girder would fit too** (advice.stet). For this the other spans keep their girders, the open ones may shift, and the empty ones stay empty.
+
+The range can narrow when a neighbour is pinned or erected, even just as ordered, so cast to its middle. It isn't proved that the next plan uses the new girder there, or the late one after a delay. Beside a held pin, the range says that it counts on that pin.
+
+Two empty spans that count on the same room each keep their whole range, with a warning to enter one girder before casting the next. One late girder may be named for both.
 
 ### The erection order
 
-- **The order has each span that isn't erected exactly once, by date,** and on one date by rising chainage or in its run's direction (order.stet).
-- **Each girder that it releases is the plan's, and is in tolerance without counting on one that waits or is on hold.** A girder is held only if it's out of tolerance, or would be once the pins that are out of tolerance were taken away (order.stet).
-- **It never releases a span of a run unless every span before it in that run is erected, or is released higher up the whole order** (order.stet).
-- **Nor does a sheet for some days, unless every span before it is erected, is released on that sheet, or is among those that have to go up first. Those are just the earlier spans of the run that are neither erected nor due on its days** (order.stet). The note that gives how many, and the first and last in the gantry's direction, is only tested, on the screen, on paper and in the download.
-- **A row's length, shift, back end, bearings and joints are those that the survey gives, and no shift, bearing or joint is beyond its limit** (order_sheet.stet). A row that waits or is held has no girder or figures, and a joint beside it is given as "open". The download's cells read back as those numbers, apart from the back end. Writing that as a chainage, and putting each cell under its heading, are only tested.
-- **A sheet has a row for each span left that's due on the chosen days, unless the span is outside the chosen run, and has no others. Each is the whole order's row, with the same number, girder and figures, and they're in the same sequence** (order_sheet.stet, days.stet). Which notes go with a sheet, and that choosing days changes nothing that's saved or planned, are only tested.
-- **After a recording, the page finds just the spans left whose girder, hold, wait or ordered shift changed** (order.stet). It names up to four, or else three and how many more. A change in a length to cast isn't among these. The warning before a waiting span is recorded is only tested.
-- **After any other change, it finds just the spans that were released and now have another girder or shift, wait, are on hold or have gone** (order.stet). Knowing a span again once piers are added or removed is only tested. So is showing the notice, which every change does, including an import, Undo and Redo. A trial, New, Open and Sample don't.
+- **It has each span that's left exactly once, by date. One day's spans go by rising chainage, except that a run's go in its direction** (order.stet).
+- **Each girder that it releases is the plan's, and is in tolerance without counting on one that waits or is on hold. A girder is held only if it's out of tolerance, or would be once the pins that are out of tolerance were taken away** (order.stet).
+- **It releases a span of a run only if every span before it in that run is erected, or is released higher up the order** (order.stet).
+- **Plan and the order agree on which spans are on hold and which wait** (plan.stet, advice.stet).
+- **A row's length, shift, back end, bearings and joints are those that the survey gives, and none is beyond its limit. A row that waits or is held has no girder or figures, and a joint beside it has no width** (order_sheet.stet). **A download's figures read back as those numbers,** apart from the back end.
 
-### What isn't proved
+### Sheets
 
-No proof says that the page never panics, or that the search ends. The search checks at run time that each girder it puts down has room.
+A sheet can be for one run, and from a First day to a Last day. Both days are included, and a blank one sets no limit. If the last is before the first, there's nothing to print or download. These choices change nothing that's saved or planned, Undo passes over them, and they're forgotten on leaving Erection order.
 
-The rest is only tested:
+**A sheet has a row for just those spans left that are due on its days and are in its run. Each is the whole order's row, with the same number, girder and figures, and they're in the same sequence** (order_sheet.stet, days.stet).
 
-- **That the search finds a good plan.** These tests have no runs. On lines of up to 40 spans, with mixed types and either kind of end, it's compared with trying every shift: the shifts are the smallest by their sum of squares, and no span is left empty that one swap and a spare could fill. On lines of four spans of one type, no span is left empty that any arrangement could have filled as well. On lines of 600 spans, the longest tested, one misfit that a plain swap would mend is mended, however far apart the two spans are. A repair disturbs at most three other spans, and one that disturbs two or three has a limited number of tries, so "unresolved" doesn't mean that no chain of swaps exists.
-- **Where a spare could serve either of two spans that have no other girder, the earlier date gets it, and on one date the lower chainage.** That's compared with trying every shift, before and after the dates are changed. A spare here is any girder that isn't on its intended span. Pins come first, and so do the plan that the crew is on and the releases that a new girder or a pinned suggestion has to keep. A span that a gantry reaches may keep its girder too, as the decisions below say.
-- That a tab which has missed another's change can't overwrite it. Two tabs that save within a few milliseconds of each other still can, since a browser has no lock on its storage. The owner accepts that.
-- Saving the project in the browser or to a file, and reading it back.
+A sheet's heading and its download's name give its run and days. Its counts and notes are of its own rows, except that the count already erected ignores the days. If a row waits, a note says where that gantry stops, and why. Notes on erected girders appear only while both days are blank.
 
-## What was decided where the brief is silent
+If a sheet releases a span of a run, it says which earlier spans have to go up first. **Those are just the earlier spans of that run that are neither erected nor due on its days, so a gantry has no others to cross that the sheet doesn't release** (order.stet). A sheet says nothing of earlier spans that are in no run, though its joints count on them. Leave the first day blank to take them in.
 
-- **The geometry is one line, in whole millimetres.** A girder's bearings are a fixed inset from its ends, which its type gives. Curves, skew, levels, temperature and breaks in chainage aren't allowed for. The starting tolerances are examples, and aren't from any standard.
-- **A shift** is measured from where the girder is centred between its seats.
-- **A line ends at an abutment's wall, or at an ordinary pier** if the survey goes no further. Nothing is known of what goes beyond that pier, so its joint stays open and sets no limit, on a placement or on a length to cast. The bearing's limit stands. Adding the next pier gets that joint checked.
-- **A pin may be out of tolerance,** but its span is then unresolved and on hold. So is any neighbour whose joint only that pin could close. An unresolved span beside a held pin names it, and any length to cast there says that it counts on the pin. If no length would fit, it asks for the pin to be changed or removed first. If new facts make a pinned girder late, missing or of the wrong type, the pin is released and the page says so.
-- **The crew is on plan** from when a girder is recorded just as it was planned, until any change but another such recording, a pin that agrees with the plan or a corrected name. A run's daily number doesn't count either. An import that also changes other spans is such a change. After that the search is free again, but it doesn't trade a span that was released at the last recording for a plan with fewer swaps or holds.
-- **The releases that a new girder or a pinned suggestion has to keep** last through the same changes as the crew's being on plan. Any other change frees the search again, and so does an import that also changes a girder that was there. Undo and Redo bring back just the plan that there was. Of two plans that are equally good, the one from before the new girder stays.
-- **A new girder is left unused if it fits only by making a released span count on a held pin,** even if it's in the range that was given to cast. She can still pin it.
-- **The notice to print again** goes by what the crew's sheet says. It has a span's name from before the change, and a corrected mark counts as another girder. A span isn't named for a new name, date, length or back end alone. Only the tab that made the change shows it.
-- **A run's name** keeps its capitals as typed, but two can't differ only in case or width. A pier that's added or removed inside a run leaves the run between the same two piers.
-- **A waiting span's joints** are shown on Plan as planned, and the order leaves them open.
-- **A delayed span** takes the date that's chosen even if that day is full.
-- **One run's order** keeps its rows' numbers from the whole line's. In a project with runs, the download has two more columns at its end, for the run and the notes.
-- **The chosen days** are blank again once she leaves Erection order, as the chosen run is. A download has them in its name. If the span where a gantry stops has no row in it, the stop is in the notes of that run's first waiting row.
-- **The note on spans that have to go up first** is on its run's first row in a download. A sheet says nothing of earlier spans that are in no run, though its joints count on those going up as ordered. Leave the first day blank to take them in.
-- **An erected girder is recorded as it was built,** even out of tolerance. Its piers can be surveyed again, which doesn't move it.
-- **Marks and piers' names** are kept in capitals, so g104 is G104. A project file that breaks this rule or any other isn't opened. Full-width letters and invisible characters don't make a new name, and a name keeps its first spelling. In a download, one such as 007 has a ' before it, so that a spreadsheet leaves it alone.
-- **A figure's heading in an import** can be followed only by its unit: m for a chainage, mm or m for a length, and mm for the rest. An imported erection with no date takes its span's planned date.
-- **Adding or removing a pier** replaces the spans that it splits or joins, with their dates, intended girders and pins. The page says which, and Undo brings them back.
-- **A saved project that can't be read** is left where it is, and the sample is shown but can't be changed. Save file downloads what was saved. New, Open and Sample ask before they replace it.
-- **A change made in a tab that's out of date** is refused, and the tab catches up.
-- **A length to cast** is from 1 to 200 m, like any girder's.
+A download has notes only if the project has runs, in which case it has two more columns, for the run and the notes. The spans that have to go up first are noted on their run's first row. A stop that has no row of its own is noted on its run's first waiting row. In any download, a name such as 007 has a ' before it, so that a spreadsheet leaves it alone.
 
-## What the owner has decided
+### Recording an erection
 
-- **Lines are erected in either direction.** Spares go by date, and one day's spans are listed by rising chainage, except that a run's go in its direction.
-- **A gantry can't pass a gap.** It stops at the first span left in its run that's unresolved, or is dated earlier than the span left before it. From there on, each span that isn't erected or unresolved waits, with its planned girder. One can still be recorded, after a warning, since a crane may have done it.
-- **Keeping a gantry moving outranks fewer holds, fewer swaps and spares by date.** Only pins, the rule on erecting as ordered and the next decision come first.
-- **Adding a girder, or pinning a suggestion as it stands, keeps every release.** That comes before spares by date, and before moving another gantry.
-- **A gantry that would stop takes an unused girder, then a later span's spare, and then the nearest later girder that fits.** So one missing girder can bring all the rest of its run forward by a span.
-- **Spares go by date first, even away from a run,** and the gantries are then kept moving with what's left. A span that a gantry reaches doesn't give up its girder to fill a gap that this leaves.
-- **A waiting span's suggestion** is pinned by Pin all suggestions, like any other.
-- **The date that's offered for a delay** is that of the late girder that would fit the span, or else of its intended girder, if that's late.
-- **A run's daily number is used only for delays.**
-- **Printing pins nothing.**
-- **Days are only a way of looking at the order.** Both are included, and a blank one sets no limit. They never change the project or the plan, they aren't saved, and Undo passes over them. Each span left that's due on them has its row, with the number, girder and figures that it has in the whole order. If the last day is before the first, there are no rows, and nothing to print or download.
-- **A sheet for some days** names them, and its counts and notes are of its own rows, apart from the count already erected. If a row waits, it also says where that gantry stops, and why. If it releases a row in a run, it says which of that run's earlier spans have to go up first. Notes on erected girders appear only while both days are blank.
-- **Neighbours are planned round a held pin,** since she may be asking the designer to accept it.
-- **Nearby empty spans keep their whole ranges to cast,** with a warning to enter one girder before casting the next. One late girder may be named for both.
-- **The search needn't empty a later span to fill an earlier one, except where a gantry stops.** She can pin that. Spans in no run are still released beyond a hold.
-- **The search needn't look for a shift that frees a span beside a held pin.** A trial shows whether one would.
-- **A range to cast can narrow as its neighbours go up,** so cast to its middle.
-- **An offered delay may need pins to release its span.**
-- **A gantry needn't try swaps before its stop.**
-- **Long lists of changed spans are cut short.**
-- **"Ahead" is toward rising chainage,** whichever way a gantry goes.
-- **A download has no notes without runs.**
-- **A paste drops a column with no heading, and ditto marks can join its rows.**
-- **A recorded erection can't be corrected, nor can its type's bearing inset.** Recording one clears Undo, and the way back is a file that was saved earlier.
+**An erection is recorded with the girder, the shift and the day that were entered,** in its dialog or in an import (erection.stet, lists.stet). **An imported row that gives an erected girder or shift is either refused, or ends with that girder erected on its span.** If the row has no date, it takes the span's.
+
+A girder is recorded as it was built, even out of tolerance. A waiting span can be recorded after a warning, since a crane may have done it.
+
+**No change, including an undo or an import, alters an erected girder's piers, position, length, date or type, and every plan has it where it stands** (project.stet, plan.stet). Its type can be renamed, but keeps its bearing inset. Its piers can be surveyed again, which doesn't move it. So a recording can't be corrected. It clears Undo, and the only way back is a file that was saved earlier.
+
+### The notice to print again
+
+When a change makes the crew's sheet wrong, the page names the spans and says to print again (reprint.stet).
+
+- **After a recording, it finds just the spans left whose girder, ordered shift, hold or wait has changed.**
+- **After any other change, it finds just the spans that were released, and that now have another girder or shift, wait, are on hold or have gone.** Knowing a span again once piers are added or removed is only tested.
+
+A corrected mark counts as another girder. A span isn't named just for a new name, date, length, back end or length to cast. The notice uses the names from before the change, and gives up to four of them, or else three and how many more.
+
+Only the tab that made the change shows it. An import, Undo and Redo count as changes, but a trial, New, Open and Sample don't.
 
 ## The code
 
-site/src/rules has the rules and the search, and site/src/entry reads forms and spreadsheets. Neither has any state or views. store.stet has the saved project, desk.stet has what's being tried, and site/src/views draws them. The lemmas are in rules/proofs, and rules/survey.stet has the measurements that claims use, which must stay apart from the code that they check.
+It's all in site/src.
+
+| Where | What's there |
+|-|-|
+| rules | The rules, with no state or views. planner.stet makes a plan, with the search in pairing.stet and its parts. memory.stet says what each kind of change keeps of the last plan, and order.stet turns a plan into an order. |
+| rules/proofs | The lemmas that the claims rest on. |
+| entry | Reading forms and spreadsheets. |
+| store.stet, desk.stet | The saved project, and what's being looked at or tried. |
+| order_sheet.stet, words.stet | The crew's sheet, and the sentences that explain a plan. |
+| views | The screens and dialogs. |
+| page_tests | Each feature, tested through the page. Its helpers are what the engineer starts from, does and sees. Other tests are beside the files that they test. |
+
+Some definitions look like copies of the code that they check, such as rules/survey.stet, `is_in_tolerance`, `adds_or_pins` and the tests' models. Keep them apart from it, or one slip would change both.
 
 The page uses Stet's look, data tables, dialogs, tabs, toasts, tooltips, shortcuts, uploads, icons and undo. These parts were left out:
 
-- **extra/data_table's grid,** since one form for both adding and editing, with a previewed import for bulk, can refuse a change as a whole and say why.
-- **extra/zoomable,** since the line is a long strip that only needs to scroll, and the close-up magnifies errors and not the picture.
-- **combobox and menus.Select,** since the girders come sorted by fit in two groups, which a plain select shows.
-- **extra/sortable,** since the order follows from the dates, and **extra/panes,** since the panels stack on a phone and the page scrolls as a whole.
+- extra/data_table's grid isn't used, because a form or a previewed import can refuse a change as a whole and say why.
+- extra/zoomable isn't used, because the line only needs to scroll, and the close-up magnifies the errors and not the picture.
+- combobox and menus.Select aren't used, because a plain select can show the girders in two groups, sorted by fit.
+- extra/sortable isn't used, because the order follows from the dates.
+- extra/panes isn't used, because the panels stack on a phone and the page scrolls as a whole.

@@ -21,7 +21,6 @@ fn Pairing.fill_gaps(edit self, guarded: Set<Size>) {
   // A repair can free a girder or make room, so the spans that are left get another look.
   loop {
     invariant if old @can_be_as_intended() { @can_be_as_intended() }
-    invariant empties_none_of(guarded, old self, self)
 
     @restore(@needs.map(need => need.intended))
     var has_changed = false

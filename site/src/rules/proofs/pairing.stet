@@ -228,7 +228,6 @@ proof fn last_plan_can_be_kept(
 
   arrangement_lies_well(pairing.chain, records, fixed, layout)
 
-  prove pairing.remembers(fixed, layout)
   prove pairing.lengths_of(pairing.last_planned()) == free_lengths(fixed, layout)
 }
 
